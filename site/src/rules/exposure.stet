@@ -1,0 +1,36 @@
+// The radiometer equation: noise falls with the square root of the time spent on a source.
+// It's worked in whole numbers, so that no rounding can make a fainter signal come out cheaper.
+import ./instrument { Receiver }
+
+pub type Microjanskys = Decimal(1)
+pub type Flux = Microjanskys where 0.1 <= it <= 1_000_000, "Give 0.1 to 1,000,000 µJy."
+
+// How many times stronger than the noise a signal has to be.
+pub type Sigma = Int where 1 <= it <= 100, "Give a whole number from 1 to 100."
+
+// Whether noise / √minutes is at most flux / sigma, with both sides squared.
+spec fn detects(receiver: Receiver, flux: Flux, sigma: Sigma, minutes: Int) -> Bool {
+  faintest_in_a_minute = 10 * receiver.noise * sigma
+  faintest_in_a_minute * faintest_in_a_minute <= minutes * (flux.units * flux.units)
+}
+
+// The fewest whole minutes on the target that detect the signal.
+pub fn exposure_minutes(receiver: Receiver, flux: Flux, sigma: Sigma) -> Int {
+  claim result >= 1
+  claim detects(receiver, flux, sigma, result)
+  claim not detects(receiver, flux, sigma, result - 1)
+
+  threshold = 10 * receiver.noise * sigma  // A Flux counts in tenths.
+  (threshold * threshold).ceil_div(flux.units * flux.units)
+}
+
+pub proof fn fainter_is_never_shorter(receiver: Receiver, faint: Flux, bright: Flux, sigma: Sigma) {
+  require faint <= bright
+
+  claim exposure_minutes(receiver, faint, sigma) >= exposure_minutes(receiver, bright, sigma)
+}
+
+// The rms noise, in microjanskys, that's left after this many minutes.
+pub fn noise_after(receiver: Receiver, minutes: Int) -> F64 {
+  F64(receiver.noise) / F64(minutes).sqrt()
+}
