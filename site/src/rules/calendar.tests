@@ -1,0 +1,24 @@
+test "an observing year runs from March to February, with its leap day" {
+  expect date_text(whole_year(2027).from) == "1 Mar 2027"
+  expect date_text(whole_year(2027).to - 1) == "29 Feb 2028"
+  expect whole_year(2027).minutes() == 366 * 1440
+  expect whole_year(2028).minutes() == 365 * 1440
+}
+
+test "the seasons are the southern ones, and fill the year" (year: Year, season: Season) {
+  span = season.of_year(year)
+  expect season_at(span.from) == season and season_at(span.to - 1) == season
+  expect season_at(span.from - 1) != season and season_at(span.to) != season
+  expect span.is_within(whole_year(year))
+  expect season_at(month_start(year, 7)) == :winter
+}
+
+test "a night runs from noon to noon" {
+  midnight = month_start(2027, 6)
+  expect noon_before(midnight + 719) == midnight - 720
+  expect noon_before(midnight + 720) == midnight + 720
+  expect clock_text(midnight - 55) == "23:05"
+}
+
+expect [0, 59, 60, 61, 60_001].map(length_text)
+  == ["0 min", "59 min", "1 h", "1 h 1 min", "1,000 h 1 min"]
