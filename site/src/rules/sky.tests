@@ -1,0 +1,36 @@
+import ./almanac
+
+type MinuteOfYear = Int where 0 <= it < 525_600
+
+test "elevations agree with the almanac" (place: Position, year: Year, into: MinuteOfYear) {
+  minute = calendar.whole_year(year).from + into
+  expected = almanac.elevation(place, F64(minute))
+  expect in_year(place, year).elevation(minute).is_near(expected, 0.02)
+  expect sun_at(minute).elevation(minute).is_near(almanac.sun_elevation(F64(minute)), 0.03)
+}
+
+test "a pass begins and ends at the elevation" (place: Position, year: Year, into: MinuteOfYear) {
+  source = in_year(place, year)
+  pass = source.pass(calendar.whole_year(year).from + into, 15.0)
+  ends = [pass.from, pass.to].map(minute => almanac.elevation(place, F64(minute)))
+  match source.half_arc(15.0) {
+    arc if arc == 0.0 => expect source.highest_elevation() <= 15.0
+    arc if arc == 180.0 => expect ends.all(end => end > 14.98)
+    else => expect ends.all(end => end.is_near(15.0, 0.35))
+  }
+
+  expect source.elevation(pass.middle()).is_near(source.highest_elevation(), 0.15)
+}
+
+test "a night begins and ends with the Sun at the elevation" (year: Year, into: MinuteOfYear) {
+  limit = each(-1.0, -18.0)
+  night = night_after(calendar.noon_before(calendar.whole_year(year).from + into), limit)
+  expect 390 < night.minutes() < 850  // Full darkness lasts 6 h 36 min at midsummer.
+  expect almanac.sun_elevation(F64(night.from)).is_near(limit, 0.4)
+  expect almanac.sun_elevation(F64(night.to)).is_near(limit, 0.4)
+}
+
+test "the Milky Way runs through the Galactic Centre and the Southern Cross" {
+  expect on_milky_way(0.0).angle_to(in_2000(position.at("17:45:37", "-28:56:10"))) < 0.05
+  expect on_milky_way(300.0).angle_to(in_2000(position.at("12:26:36", "-63:06"))) < 0.5
+}
