@@ -1,0 +1,85 @@
+// One sitting at the telescope. It turns to the calibrator and takes a long look. Then it goes back
+// and forth, so that every scan of the target has a visit to the calibrator on each side.
+import ./calendar { Minute, Span }
+import ./instrument { Turn, first_turn, first_visit, later_visit }
+
+pub table Activity | label: Str {
+  exposure         | "Exposure"
+  calibration      | "Calibration"
+  turning          | "Turning"
+}
+
+pub data Step { activity: Activity, minutes: Int }
+
+pub fn Step.minutes_of(self, activity: Activity) -> Int {
+  if @activity == activity { @minutes } else { 0 }
+}
+
+// The longest that a scan may be, and the time that it takes to turn to or from the calibrator.
+pub data Rhythm { scan: Int, turn: Turn } where scan >= 1
+
+// What each scan costs besides its exposure.
+fn Rhythm.round_trip(self) -> Int { 2 * @turn + later_visit }
+
+// How long a session with this much exposure lasts.
+pub fn Rhythm.length_for(self, exposure: Int) -> Int {
+  first_turn + first_visit + exposure + exposure.ceil_div(@scan) * @round_trip()
+}
+
+// The most exposure that fits in a session of this length.
+pub fn Rhythm.exposure_in(self, length: Int) -> Int {
+  claim result >= 0
+  claim every exposure: Size {
+    if exposure >= 1 { (@length_for(exposure) <= length) == (exposure <= result) }
+  }
+
+  spare = max(length - first_turn - first_visit, 0)
+  cycle = @scan + @round_trip()
+  spare / cycle * @scan + max(spare % cycle - @round_trip(), 0)
+}
+
+pub type Session { pub readonly span: Span, pub readonly steps: List<Step> }
+  // The steps fill the session, with no minute left over.
+  claim @span.minutes() == @steps.sum(step => step.minutes)
+  claim every step in @steps { step.minutes >= 1 }
+
+pub fn Session.minutes_of(self, activity: Activity) -> Int {
+  @steps.sum(step => step.minutes_of(activity))
+}
+
+pub fn Session.scans(self) -> Int { @steps.count(step => step.activity == :exposure) }
+
+pub fn Session.new(start: Minute, exposure: Int, rhythm: Rhythm) -> Session {
+  require exposure >= 1
+  claim result.span == Span { from: start, to: start + rhythm.length_for(exposure) }
+  claim result.minutes_of(:exposure) == exposure
+  claim every step in result.steps { step.minutes_of(:exposure) <= rhythm.scan }
+
+  turn = Step { activity: :turning, minutes: rhythm.turn }
+  var steps: List<Step> = [
+    Step { activity: :turning, minutes: first_turn },
+    Step { activity: :calibration, minutes: first_visit },
+  ]
+
+  // The scans are as even as whole minutes allow.
+  var left = exposure, scans_left = exposure.ceil_div(rhythm.scan)
+  while scans_left > 0 {
+    invariant 0 <= scans_left <= left <= scans_left * rhythm.scan
+    invariant steps.sum(step => step.minutes_of(:exposure)) == exposure - left
+    invariant steps.sum(step => step.minutes) + left + scans_left * rhythm.round_trip()
+      == rhythm.length_for(exposure)
+    invariant every step in steps {
+      step.minutes >= 1 and step.minutes_of(:exposure) <= rhythm.scan
+    }
+
+    scan = left.ceil_div(scans_left)
+    steps.push(turn)
+    steps.push(Step { activity: :exposure, minutes: scan })
+    steps.push(turn)
+    steps.push(Step { activity: :calibration, minutes: later_visit })
+    left -= scan
+    scans_left -= 1
+  }
+
+  Session { span: Span { from: start, to: start + rhythm.length_for(exposure) }, steps }
+}
