@@ -1,0 +1,79 @@
+// Estimates when a target could be observed, from the times of rising, setting, dusk and dawn.
+// These are only suggestions. booking.stet goes over each one that it uses, minute by minute.
+import ./calendar { Minute, Span, Year, minutes_a_day }
+import ./calibrators { Calibrator }
+import ./instrument
+import ./sky { Direction }
+import ./target { Darkness, Target }
+
+// Sessions keep a tenth of a degree above the limit. That's several times the error of sky.stet.
+pub const planning_limit = instrument.elevation_limit + 0.1
+
+const sidereal_day = 1436
+
+// `peak` is when the target is highest, which needn't be within the span.
+pub data Opening { span: Span, peak: Minute }
+
+// At most one opening for each pass of the target, with the best first. A long one is best, since
+// it wastes least on setting up. Of equally long ones, the best peaks nearest to midnight.
+pub fn find(target: Target, calibrator: Calibrator, year: Year, taken: [Span]) -> List<Opening> {
+  source = sky.in_year(target.position, year)
+  reference = sky.in_year(calibrator.position, year)
+  period = target.period(year)
+
+  var found = List<Opening>()
+  for peak in peaks(source, period) {
+    if source.angle_to(sky.sun_at(peak)) < instrument.sun_clearance + 0.6 { continue }
+    up = both_up(source, reference, peak).overlap(period)
+    span = longest_free(dark_parts(up, target.darkness), taken) else continue
+    if span.minutes() < instrument.shortest_window { continue }
+    length = min(span.minutes(), instrument.longest_session)
+    found.push(Opening { span: span.part_near(peak, length), peak })
+  }
+
+  found.sorted_by(opening => (-opening.span.minutes(), minutes_from_midnight(opening.peak)))
+}
+
+// The peaks of all the passes that might reach into the period.
+pub fn peaks(source: Direction, period: Span) -> List<Minute> {
+  var found = List<Minute>(), peak = source.transit(period.from)
+  while peak < period.to + sidereal_day / 2 {
+    found.push(peak)
+    peak = source.transit(peak + sidereal_day)
+  }
+
+  found
+}
+
+fn both_up(source: Direction, reference: Direction, peak: Minute) -> Span {
+  pass = source.pass(peak, planning_limit)
+  never_sets = reference.half_arc(planning_limit) == 180.0
+  if never_sets { pass } else { pass.overlap(reference.pass(peak, planning_limit)) }
+}
+
+// A long pass can catch the end of one night and the start of the next.
+fn dark_parts(span: Span, darkness: Darkness) -> List<Span> {
+  sun_below = darkness.sun_below else return [span]
+  noon = calendar.noon_before(span.from)
+  [noon, noon + minutes_a_day].map(day => span.overlap(sky.night_after(day, sun_below)))
+}
+
+fn longest_free(parts: [Span], taken: [Span]) -> Span? {
+  parts.filter_map(part => free_part(part, taken)).max_by(part => part.minutes())
+}
+
+// The longest stretch of the span that's clear of all those that are taken.
+fn free_part(span: Span, taken: [Span]) -> Span? {
+  var gaps = List<Span>(), from = span.from
+  for other in taken.filter(other => not span.is_apart_from(other)).sorted_by(other => other.from) {
+    gaps.push(Span { from, to: other.from })
+    from = max(from, other.to)
+  }
+
+  gaps.push(Span { from, to: span.to })
+  gaps.filter(gap => gap.minutes() > 0).max_by(gap => gap.minutes())
+}
+
+fn minutes_from_midnight(minute: Minute) -> Int {
+  ((minute + 720).floor_mod(minutes_a_day) - 720).abs()
+}

@@ -1,0 +1,37 @@
+// What the astronomer asks for.
+import json { Json }
+import ./calendar { Season, Span, Year }
+import ./exposure { Flux, Sigma }
+import ./instrument { Receiver }
+import ./position { Position }
+
+// `sun_below` is an elevation in degrees. The Sun's edge goes from sight at about -0.8.
+pub table Darkness | label: Str      | sun_below: F64? {
+  any_time         | "Day or night"  | none
+  sun_down         | "Sun down"      | -1.0
+  full             | "Full darkness" | -18.0
+}
+
+pub data Target {
+  key id: Int = 0,
+  name: Text,
+  position: Position,
+  receiver: Receiver = :l_band,
+  flux: Flux = 25.0,
+  sigma: Sigma = 5,
+  darkness: Darkness = :any_time,
+  season: Season? = none,
+}
+
+Target is Json
+
+pub fn Target.exposure(self) -> Int { exposure.exposure_minutes(@receiver, @flux, @sigma) }
+
+// The part of the year in which it may be observed.
+pub fn Target.period(self, year: Year) -> Span {
+  if @season is some(season) { season.of_year(year) } else { calendar.whole_year(year) }
+}
+
+pub fn Target.title(self) -> Text {
+  if @name.is_blank() { "Unnamed target" } else { @name.trim() }
+}
