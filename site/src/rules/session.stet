@@ -11,7 +11,7 @@ pub table Activity | label: Str {
 
 pub data Step { activity: Activity, minutes: Int }
 
-pub fn Step.minutes_of(self, activity: Activity) -> Int {
+fn Step.minutes_of(self, activity: Activity) -> Int {
   if @activity == activity { @minutes } else { 0 }
 }
 
@@ -27,8 +27,7 @@ pub fn Rhythm.length_for(self, exposure: Int) -> Int {
 }
 
 // The most exposure that fits in a session of this length.
-pub fn Rhythm.exposure_in(self, length: Int) -> Int {
-  claim result >= 0
+pub fn Rhythm.exposure_in(self, length: Int) -> Size {
   claim every exposure: Size {
     if exposure >= 1 { (@length_for(exposure) <= length) == (exposure <= result) }
   }
@@ -38,21 +37,26 @@ pub fn Rhythm.exposure_in(self, length: Int) -> Int {
   spare / cycle * @scan + max(spare % cycle - @round_trip(), 0)
 }
 
-pub type Session { pub readonly span: Span, pub readonly steps: List<Step> }
-  // The steps fill the session, with no minute left over.
-  claim @span.minutes() == @steps.sum(step => step.minutes)
-  claim every step in @steps { step.minutes >= 1 }
-
-pub fn Session.minutes_of(self, activity: Activity) -> Int {
-  @steps.sum(step => step.minutes_of(activity))
+pub type Session {
+  pub readonly span: Span,
+  pub readonly steps: List<Step>,
+  pub readonly exposure: Int,
+  pub readonly calibration: Int,
+  pub readonly turning: Int,
 }
+  // The steps fill the session, with no minute left over.
+  claim @span.to - @span.from == @exposure + @calibration + @turning
+  claim @exposure == @steps.sum(step => step.minutes_of(:exposure))
+  claim @calibration == @steps.sum(step => step.minutes_of(:calibration))
+  claim @turning == @steps.sum(step => step.minutes_of(:turning))
+  claim every step in @steps { step.minutes >= 1 }
 
 pub fn Session.scans(self) -> Int { @steps.count(step => step.activity == :exposure) }
 
 pub fn Session.new(start: Minute, exposure: Int, rhythm: Rhythm) -> Session {
   require exposure >= 1
   claim result.span == Span { from: start, to: start + rhythm.length_for(exposure) }
-  claim result.minutes_of(:exposure) == exposure
+  claim result.exposure == exposure
   claim every step in result.steps { step.minutes_of(:exposure) <= rhythm.scan }
 
   turn = Step { activity: :turning, minutes: rhythm.turn }
@@ -62,12 +66,15 @@ pub fn Session.new(start: Minute, exposure: Int, rhythm: Rhythm) -> Session {
   ]
 
   // The scans are as even as whole minutes allow.
-  var left = exposure, scans_left = exposure.ceil_div(rhythm.scan)
+  scans = exposure.ceil_div(rhythm.scan)
+  var left = exposure, scans_left = scans
   while scans_left > 0 {
     invariant 0 <= scans_left <= left <= scans_left * rhythm.scan
     invariant steps.sum(step => step.minutes_of(:exposure)) == exposure - left
-    invariant steps.sum(step => step.minutes) + left + scans_left * rhythm.round_trip()
-      == rhythm.length_for(exposure)
+    invariant steps.sum(step => step.minutes_of(:calibration))
+      == first_visit + (scans - scans_left) * later_visit
+    invariant steps.sum(step => step.minutes_of(:turning))
+      == first_turn + (scans - scans_left) * 2 * rhythm.turn
     invariant every step in steps {
       step.minutes >= 1 and step.minutes_of(:exposure) <= rhythm.scan
     }
@@ -81,5 +88,11 @@ pub fn Session.new(start: Minute, exposure: Int, rhythm: Rhythm) -> Session {
     scans_left -= 1
   }
 
-  Session { span: Span { from: start, to: start + rhythm.length_for(exposure) }, steps }
+  Session {
+    span: Span { from: start, to: start + rhythm.length_for(exposure) },
+    steps,
+    exposure,
+    calibration: first_visit + scans * later_visit,
+    turning: first_turn + scans * 2 * rhythm.turn,
+  }
 }

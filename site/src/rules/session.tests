@@ -6,7 +6,7 @@ test "each scan has a calibrator visit on both sides, and the scans are even" {
   session = Session(100, 41, Rhythm { scan: 20, turn: 2 })
   expect outline(session) == "t5 c8 t2 e14 t2 c2 t2 e14 t2 c2 t2 e13 t2 c2"
   expect session.span == Span { from: 100, to: 172 }
-  expect Activity.all.map(activity => session.minutes_of(activity)) == [41, 14, 17]
+  expect (session.exposure, session.calibration, session.turning) == (41, 14, 17)
   expect session.scans() == 3
 }
 

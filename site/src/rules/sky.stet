@@ -66,6 +66,8 @@ pub fn Direction.elevation(self, minute: Minute) -> F64 {
   90.0 - @angle_to(toward(sidereal_angle(minute), instrument.latitude))
 }
 
+pub fn sun_elevation(minute: Minute) -> F64 { sun_at(minute).elevation(minute) }
+
 pub fn Direction.highest_elevation(self) -> F64 { 90.0 - (@dec() - instrument.latitude).abs() }
 
 // How far the sky turns between this direction's highest point and its sinking to `elevation`.

@@ -6,7 +6,7 @@ test "elevations agree with the almanac" (place: Position, year: Year, into: Min
   minute = calendar.whole_year(year).from + into
   expected = almanac.elevation(place, F64(minute))
   expect in_year(place, year).elevation(minute).is_near(expected, 0.02)
-  expect sun_at(minute).elevation(minute).is_near(almanac.sun_elevation(F64(minute)), 0.03)
+  expect sun_elevation(minute).is_near(almanac.sun_elevation(F64(minute)), 0.03)
 }
 
 test "a pass begins and ends at the elevation" (place: Position, year: Year, into: MinuteOfYear) {

@@ -1,0 +1,138 @@
+// Divides one target's exposure into sessions.
+import ./calendar { Minute, Span, Year }
+import ./calibrators { Calibrator }
+import ./conditions { Conditions, is_dark_enough }
+import ./instrument { elevation_limit }
+import ./openings { Opening }
+import ./session { Rhythm, Session }
+import ./shares { share_out }
+import ./sky
+import ./target { Target }
+
+pub type Booking {
+  pub readonly year: Year,
+  pub readonly target: Target,
+  pub readonly calibrator: Calibrator,
+  pub readonly sessions: List<Session>,
+}
+  // Neither source is below the limit at any minute of a session, from its first to its last.
+  claim every session in @sessions {
+    every minute in session.span.from..=session.span.to {
+      sky.in_year(@target.position, @year).elevation(minute) >= elevation_limit
+        and sky.in_year(@calibrator.position, @year).elevation(minute) >= elevation_limit
+        and is_dark_enough(@target.darkness, minute)
+    }
+  }
+  // The target gets just the exposure that it needs.
+  claim @sessions.sum(session => session.exposure) == @target.exposure()
+  // The sessions are in order of time, and don't overlap.
+  claim every later in 0..@sessions.size {
+    every earlier in 0..later { @sessions[earlier].span.to <= @sessions[later].span.from }
+  }
+
+pub fn rhythm_for(target: Target, calibrator: Calibrator) -> Rhythm {
+  turn = instrument.turn_across(calibrator.degrees_from(target.position))
+  Rhythm { scan: target.receiver.scan, turn }
+}
+
+// How much exposure these openings have room for.
+pub fn room_in(found: [Opening], rhythm: Rhythm) -> Int {
+  found.sum(opening => rhythm.exposure_in(opening.span.minutes()))
+}
+
+// Books the target at times that aren't taken. It's none if the year hasn't enough of those.
+pub fn book(target: Target, calibrator: Calibrator, year: Year, taken: [Span]) -> Booking? {
+  claim if result is some(booking) {
+    booking.target == target
+      and booking.year == year
+      and booking.calibrator == calibrator
+      and every session in booking.sessions { is_free(session.span, taken) }
+  }
+
+  rhythm = rhythm_for(target, calibrator)
+  found = openings.find(target, calibrator, year, taken)
+  if room_in(found, rhythm) < target.exposure() { return none }
+
+  conditions = Conditions {
+    target: sky.in_year(target.position, year),
+    calibrator: sky.in_year(calibrator.position, year),
+    darkness: target.darkness,
+  }
+
+  chosen = choose(found, conditions, rhythm, target.exposure(), taken)
+  if room_in(chosen, rhythm) < target.exposure() { return none }
+  Booking { year, target, calibrator, sessions: fill(chosen, rhythm, target.exposure()) }
+}
+
+pub fn is_free(span: Span, taken: [Span]) -> Bool { taken.all(other => span.is_apart_from(other)) }
+
+// Takes the best openings until they have room for the exposure, and puts them in order of time.
+// Each is cut down to the minutes at which the conditions really hold.
+fn choose(
+  found: [Opening],
+  conditions: Conditions,
+  rhythm: Rhythm,
+  exposure: Int,
+  taken: [Span],
+) -> List<Opening> {
+  claim every opening in result {
+    is_free(opening.span, taken)
+      and every minute in opening.span.from..=opening.span.to { conditions.hold_at(minute) }
+  }
+
+  claim is_in_order(result)
+
+  var chosen = List<Opening>(), room = 0
+  for opening in found {
+    if room >= exposure { break }
+    span = conditions.stretch_of(opening.span) else continue
+    if not is_free(span, taken) { continue }
+    place = place_for(span, chosen) else continue
+    chosen.insert(place, Opening { span, peak: opening.peak })
+    room += rhythm.exposure_in(span.minutes())
+  }
+
+  chosen
+}
+
+spec fn is_in_order(chosen: [Opening]) -> Bool {
+  every later in 0..chosen.size {
+    every earlier in 0..later { chosen[earlier].span.to <= chosen[later].span.from }
+  }
+}
+
+// Where the span goes in order of time. It's none if it would overlap one that's there.
+fn place_for(span: Span, chosen: [Opening]) -> Size? {
+  place = chosen.find_where(other => other.span.to > span.from) else chosen.size
+  if chosen[place..].all(other => span.to <= other.span.from) { place } else { none }
+}
+
+// Shares the exposure among the openings by their size, so that the last isn't left with a scrap.
+// Each session is put where the target is highest.
+fn fill(chosen: [Opening], rhythm: Rhythm, exposure: Int) -> List<Session> {
+  proved require is_in_order(chosen)
+  claim result.sum(session => session.exposure) == exposure
+  claim every session in result {
+    any opening in chosen { session.span.is_within(opening.span) }
+  }
+
+  claim every later in 0..result.size {
+    every earlier in 0..later { result[earlier].span.to <= result[later].span.from }
+  }
+
+  rooms = chosen.map(opening => rhythm.exposure_in(opening.span.minutes()))
+  shares = share_out(exposure, rooms)
+  var sessions = List<Session>()
+  for at, opening in chosen {
+    invariant sessions.sum(session => session.exposure) == shares[..at].sum()
+    invariant every session in sessions {
+      every later in chosen[at..] { session.span.to <= later.span.from }
+    }
+
+    if shares[at] == 0 { continue }
+    span = opening.span.part_near(opening.peak, rhythm.length_for(shares[at]))
+    sessions.push(Session(span.from, shares[at], rhythm))
+  }
+
+  sessions
+}

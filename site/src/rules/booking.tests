@@ -1,0 +1,46 @@
+import ./almanac
+import ./position
+
+const centaurus_a = Target { name: "Cen A", position: position.at("13:25:27.6", "-43:01:09") }
+
+fn booked(target: Target, taken: [Span] = []) -> Booking {
+  book(target, calibrators.nearest(target.position), 2027, taken) else panic("it fits")
+}
+
+test "a short exposure is one session, with the target's peak in its middle" {
+  [only] = booked(Target { ..centaurus_a, flux: 35.0 }).sessions else panic("there's one")
+  expect only.span.minutes() == 100 + 13 + 5 * 4
+  rising = almanac.elevation(centaurus_a.position, F64(only.span.from))
+  expect rising.is_near(almanac.elevation(centaurus_a.position, F64(only.span.to)), 0.3)
+}
+
+test "a little more than a session holds makes two even sessions" {
+  // These need 383 and 389 minutes, and eight hours hold 387.
+  expect booked(Target { ..centaurus_a, flux: 17.9 }).sessions.size == 1
+  expect booked(Target { ..centaurus_a, flux: 7.1, sigma: 2 }).sessions.map(it => it.exposure)
+    == [195, 194]
+}
+
+test "an opening that's wrong is cut down to where both sources are up" {
+  conditions = Conditions {
+    target: sky.in_year(centaurus_a.position, 2027),
+    calibrator: sky.in_year(position.at("15:00", "-30"), 2027),
+    darkness: :any_time,
+  }
+
+  peak = conditions.target.transit(calendar.month_start(2027, 5))
+  whole_day = Opening { span: Span { from: peak - 700, to: peak + 700 }, peak }
+  [kept] = choose([whole_day, whole_day], conditions, Rhythm { scan: 20, turn: 1 }, 9999, [])
+    else panic("the second overlaps the first")
+  expect almanac.elevation(position.at("15:00", "-30"), F64(kept.span.from)).is_near(15.2, 0.15)
+  expect almanac.elevation(centaurus_a.position, F64(kept.span.to)).is_near(15.2, 0.15)
+}
+
+test "time that's taken is left alone" {
+  autumn = calendar.Season.autumn.of_year(2027)
+  expect booked(centaurus_a).sessions[0].span.is_within(autumn)
+  expect booked(centaurus_a, taken: [autumn]).sessions[0].span.is_apart_from(autumn)
+  expect book(centaurus_a, calibrators.nearest(centaurus_a.position), 2027, [
+    calendar.whole_year(2027),
+  ]) is none
+}
