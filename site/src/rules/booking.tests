@@ -44,3 +44,26 @@ test "time that's taken is left alone" {
     calendar.whole_year(2027),
   ]) is none
 }
+
+// Otherwise a target could be refused although the page says that there's room for it.
+test "no estimated opening has to be cut down" (
+  place: position.Position,
+  darkness: target.Darkness,
+  year: Year,
+) {
+  calibrator = calibrators.nearest(place)
+  conditions = Conditions {
+    target: sky.in_year(place, year),
+    calibrator: sky.in_year(calibrator.position, year),
+    darkness,
+  }
+
+  for opening in openings.find(
+    Target { name: "", position: place, darkness },
+    calibrator,
+    year,
+    [],
+  ) {
+    expect conditions.hold_at(opening.span.from) and conditions.hold_at(opening.span.to)
+  }
+}

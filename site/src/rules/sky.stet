@@ -85,16 +85,18 @@ pub fn Direction.transit(self, near: Minute) -> Minute {
 
 // From rising above `elevation` to sinking below it, in the pass that peaks nearest to `near`.
 pub fn Direction.pass(self, near: Minute, elevation: F64) -> Span {
-  half = (@half_arc(elevation) / spin_a_minute).floor().to_int_clamped()
+  // The peak is rounded to a minute, so half of one is kept in hand at each end.
+  half = (@half_arc(elevation) / spin_a_minute - 0.5).floor().to_int_clamped(low: 0)
   peak = @transit(near)
   Span { from: peak - half, to: peak + half }
 }
 
 // From the Sun's sinking below `elevation` after this noon, to its rising above it again.
 pub fn night_after(noon: Minute, elevation: F64) -> Span {
-  // The Sun is taken where it is at about dusk and dawn, since it moves a degree a day.
+  // The Sun is taken where it is at about dusk and dawn, since it moves a degree a day. That's
+  // good to three minutes, which are left off each end.
   Span {
-    from: sun_at(noon + 450).pass(noon, elevation).to,
-    to: sun_at(noon + 1060).pass(noon + 1440, elevation).from,
+    from: sun_at(noon + 450).pass(noon, elevation).to + 3,
+    to: sun_at(noon + 1060).pass(noon + 1440, elevation).from - 3,
   }
 }

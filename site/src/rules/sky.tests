@@ -9,25 +9,31 @@ test "elevations agree with the almanac" (place: Position, year: Year, into: Min
   expect sun_elevation(minute).is_near(almanac.sun_elevation(F64(minute)), 0.03)
 }
 
-test "a pass begins and ends at the elevation" (place: Position, year: Year, into: MinuteOfYear) {
+test "a pass begins and ends just above the elevation" (
+  place: Position,
+  year: Year,
+  into: MinuteOfYear,
+) {
   source = in_year(place, year)
   pass = source.pass(calendar.whole_year(year).from + into, 15.0)
   ends = [pass.from, pass.to].map(minute => almanac.elevation(place, F64(minute)))
   match source.half_arc(15.0) {
     arc if arc == 0.0 => expect source.highest_elevation() <= 15.0
     arc if arc == 180.0 => expect ends.all(end => end > 14.98)
-    else => expect ends.all(end => end.is_near(15.0, 0.35))
+    else => expect ends.all(end => 14.97 < end < 15.45)  // It may end two minutes early.
   }
 
   expect source.elevation(pass.middle()).is_near(source.highest_elevation(), 0.15)
 }
 
-test "a night begins and ends with the Sun at the elevation" (year: Year, into: MinuteOfYear) {
+test "a night begins and ends with the Sun just below the elevation" (
+  year: Year,
+  into: MinuteOfYear,
+) {
   limit = each(-1.0, -18.0)
   night = night_after(calendar.noon_before(calendar.whole_year(year).from + into), limit)
-  expect 390 < night.minutes() < 850  // Full darkness lasts 6 h 36 min at midsummer.
-  expect almanac.sun_elevation(F64(night.from)).is_near(limit, 0.4)
-  expect almanac.sun_elevation(F64(night.to)).is_near(limit, 0.4)
+  expect 385 < night.minutes() < 850  // Full darkness lasts 6 h 36 min at midsummer.
+  for end in [night.from, night.to] { expect limit - 0.8 < almanac.sun_elevation(F64(end)) < limit }
 }
 
 test "the Milky Way runs through the Galactic Centre and the Southern Cross" {

@@ -1,0 +1,62 @@
+// Adds up the minutes of some sessions.
+import ./calendar { Season, season_at }
+import ./session { Activity, Session }
+
+pub type Budget {
+  pub readonly requested: Int,
+  pub readonly exposure: Int,
+  pub readonly calibration: Int,
+  pub readonly turning: Int,
+  pub readonly sessions: Int,
+}
+  claim @requested == @exposure + @calibration + @turning
+
+// What's requested is the time on the clock, from the start of each session to its end.
+pub fn Budget.of(sessions: [Session]) -> Budget {
+  claim result.requested == sessions.sum(session => session.span.to - session.span.from)
+  claim result.exposure == sessions.sum(session => session.exposure)
+  claim result.calibration == sessions.sum(session => session.calibration)
+  claim result.turning == sessions.sum(session => session.turning)
+  claim result.sessions == sessions.size
+
+  Budget {
+    requested: sessions.sum(session => session.span.to - session.span.from),
+    exposure: sessions.sum(session => session.exposure),
+    calibration: sessions.sum(session => session.calibration),
+    turning: sessions.sum(session => session.turning),
+    sessions: sessions.size,
+  }
+}
+
+pub fn Budget.minutes_of(self, activity: Activity) -> Int {
+  match activity {
+    :exposure => @exposure
+    :calibration => @calibration
+    :turning => @turning
+  }
+}
+
+fn Budget.plus(self, session: Session) -> Budget {
+  Budget {
+    requested: @requested + session.span.minutes(),
+    exposure: @exposure + session.exposure,
+    calibration: @calibration + session.calibration,
+    turning: @turning + session.turning,
+    sessions: @sessions + 1,
+  }
+}
+
+// A budget for each of Season.all. A session counts toward the season in which it starts.
+pub fn by_season(sessions: [Session]) -> List<Budget> {
+  claim result.size == Season.all.size
+  claim result.sum(season => season.requested)
+    == sessions.sum(session => session.span.to - session.span.from)
+
+  var seasons = List.filled(Season.all.size, Budget.of([]))
+  for session in sessions {
+    place = Int(season_at(session.span.from))
+    seasons[place] = seasons[place].plus(session)
+  }
+
+  seasons
+}

@@ -1,0 +1,106 @@
+import ./almanac
+import ./calendar { Season }
+import ./exposure
+import ./instrument { Receiver }
+import ./position { Position, at }
+import ./target { Darkness }
+
+const centre = Target { name: "Sgr A*", position: at("17:45:40", "-29:00:28") }
+
+fn verdicts(targets: [Target]) -> List<Text> {
+  Plan(targets, 2027).entries.map(entry => match entry.outcome {
+    :booked(booking) => booking.calibrator.name
+    :flagged(problem) => problem.label()
+  })
+}
+
+fn verdict(target: Target) -> Text { verdicts([target])[0] }
+
+test "each kind of unreachable target gets its own reason" {
+  expect verdict(centre) == "J1830-3602"
+  expect verdict(Target { ..centre, position: at("13:29:53", "+47:11:43") }) == "Too low"
+  expect verdict(Target { ..centre, position: at("13:30", "+44:20") }) == "Up too briefly"
+  expect verdict(Target { ..centre, receiver: :s_band }) == "No calibrator"
+  expect verdict(Target { ..centre, flux: 0.5 }) == "Too faint"
+  expect verdict(Target {
+    ..centre,
+    position: at("13:30", "+43"),
+    darkness: :full,
+    season: :spring,
+  }) == "Not up in the dark"
+}
+
+// diagnose relies on this, and it would stop being true if a calibrator were added far to the
+// north.
+test "only darkness can leave a target that has a calibrator with no time at all" (
+  ra: position.RightAscension,
+) {
+  place = Position { ra, dec: at("0", each("+40", "+44", "+44:12", "-75")).dec }
+  expect verdict(Target { ..centre, position: place, receiver: :uhf, flux: 0.1 })
+    != "Not up in the dark"
+}
+
+test "of two targets that want the same nights, the first gets them" {
+  deep = Target { ..centre, flux: 2.2, darkness: :full, season: :winter }
+  expect verdicts([deep, deep, centre]) == ["J1830-3602", "Crowded out", "J1830-3602"]
+}
+
+test "sources at the pole and on the far side of it can be booked" {
+  expect verdict(Target { ..centre, position: at("0", "-90") }) == "J1619-8418"
+  expect verdict(Target { ..centre, position: at("0", "+90") }) == "Too low"
+}
+
+test "no targets make an empty plan" { expect Plan([], 2027).sessions.is_empty() }
+
+// The exposure is up to about 250 hours, so that the test is quick.
+type Depth = Int where 30 <= it <= 2000
+
+data Wish {
+  position: Position,
+  receiver: Receiver,
+  depth: Depth,
+  darkness: Darkness,
+  season: Season?,
+}
+
+fn Wish.target(self) -> Target {
+  flux = exposure.Microjanskys.units(@depth * @receiver.noise / 70)
+  Target {
+    name: "",
+    position: @position,
+    receiver: @receiver,
+    flux,
+    darkness: @darkness,
+    season: @season,
+  }
+}
+
+test "by the almanac, every session keeps the rules, between whole minutes too" (
+  first: Wish,
+  second: Wish,
+  year: Year,
+) {
+  for entry in Plan([first.target(), second.target(), first.target()], year).entries {
+    :booked(booking) = entry.outcome else continue
+    for session in booking.sessions {
+      expect 0 < session.span.minutes() <= 480
+      expect session.span.is_within(entry.target.period(year))
+      for part in 0..=7 {
+        moment = F64(session.span.from) + F64(session.span.minutes() * part) / 7.0
+        expect almanac.elevation(entry.target.position, moment) > 15.0
+        expect almanac.elevation(booking.calibrator.position, moment) > 15.0
+        expect almanac.angle_to_sun(entry.target.position, moment) > 10.0
+        expect almanac.sun_elevation(moment) < (entry.target.darkness.sun_below else 90.0) + 0.03
+      }
+    }
+  }
+}
+
+test "a bright target that's well up, with a calibrator in reach, is never flagged" (
+  position: Position,
+  darkness: Darkness,
+  year: Year,
+) {
+  if position.dec.degrees() > 35.0 or calibrators.near(position, 15).is_empty() { return }
+  expect not Plan([Target { name: "", position, darkness }], year).entries[0].is_flagged()
+}

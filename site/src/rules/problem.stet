@@ -1,0 +1,49 @@
+// Why a target can't be observed.
+import ./booking
+import ./calendar { Span, Year }
+import ./calibrators
+import ./instrument
+import ./openings { planning_limit }
+import ./sky
+import ./target { Target }
+
+pub type Problem =
+  | too_low
+  | too_brief(minutes_up: Int)
+  | no_calibrator
+  | never_dark
+  // It would fit, but for the targets that come before it.
+  | crowded_out(room: Int)
+  | too_faint(room: Int)
+
+pub table Problem.label(self) -> Str {
+  :too_low        => "Too low"
+  :too_brief(_)   => "Up too briefly"
+  :no_calibrator  => "No calibrator"
+  :never_dark     => "Not up in the dark"
+  :crowded_out(_) => "Crowded out"
+  :too_faint(_)   => "Too faint"
+}
+
+// The most basic reason why a target couldn't be booked.
+pub fn diagnose(target: Target, year: Year, taken: [Span]) -> Problem {
+  source = sky.in_year(target.position, year)
+  if source.highest_elevation() < instrument.elevation_limit { return :too_low }
+  minutes_up = source.pass(0, planning_limit).minutes()
+  if minutes_up < instrument.shortest_window { return :too_brief(minutes_up) }
+  if calibrators.near(target.position, target.receiver.reach).is_empty() { return :no_calibrator }
+
+  room = most_room(target, year, [])
+  if room >= target.exposure() { return :crowded_out(most_room(target, year, taken)) }
+  if room > 0 { :too_faint(room) } else { :never_dark }
+}
+
+// The most exposure that there's room for, with whichever calibrator is best.
+pub fn most_room(target: Target, year: Year, taken: [Span]) -> Int {
+  rooms = calibrators.near(target.position, target.receiver.reach).map(calibrator => {
+    found = openings.find(target, calibrator, year, taken)
+    booking.room_in(found, booking.rhythm_for(target, calibrator))
+  })
+
+  rooms.max() else 0
+}
