@@ -34,3 +34,8 @@ pub proof fn fainter_is_never_shorter(receiver: Receiver, faint: Flux, bright: F
 pub fn noise_after(receiver: Receiver, minutes: Int) -> F64 {
   F64(receiver.noise) / F64(minutes).sqrt()
 }
+
+pub fn flux_text(flux: Flux) -> Text {
+  tenths = if flux.units % 10 == 0 { "" } else { ".{flux.units % 10}" }
+  "{(flux.units / 10).with_commas()}{tenths} µJy"
+}

@@ -15,3 +15,5 @@ test "the noise that's left is low enough" (receiver: Receiver, flux: Flux, sigm
   noise = noise_after(receiver, exposure_minutes(receiver, flux, sigma))
   expect noise * F64(sigma) <= F64(flux.units) / 10.0 * 1.000001
 }
+
+expect flux_text(0.1) == "0.1 µJy" and flux_text(1200.0) == "1,200 µJy"

@@ -35,3 +35,5 @@ pub fn Target.period(self, year: Year) -> Span {
 pub fn Target.title(self) -> Text {
   if @name.is_blank() { "Unnamed target" } else { @name.trim() }
 }
+
+pub fn Target.flux_text(self) -> Text { exposure.flux_text(@flux) }

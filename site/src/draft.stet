@@ -1,0 +1,60 @@
+// The proposal that's being written, which the browser keeps, and the plan that follows from it.
+import storage
+import extra/undo
+import ./rules/budget { Budget }
+import ./rules/example
+import ./rules/plan { Entry, Plan }
+import ./rules/proposal { Proposal }
+
+var history = undo.History<Proposal>.new(max_steps: 200)
+var last_burst: Text? = none
+var chosen_id: Int? = none
+
+// Undo would erase another tab's work, so it's forgotten when one saves.
+live saved = storage.slot("proposal", example.galaxies, on.outside_change: forget_history())
+
+pub live current = @saved.value
+
+// These two keep the plan from being made again when only the title or the aim changes.
+live targets = @current.targets
+live year = @current.year
+
+pub live planned = Plan(@targets, @year)
+pub live total = Budget.of(@planned.sessions)
+
+pub live selected: Entry? =
+  @planned.entries.first_where(entry => entry.target.id == @chosen_id) else @planned.entries.first()
+
+pub live can_undo = @history.can_undo()
+pub live can_redo = @history.can_redo()
+
+pub fn select(id: Int) { @chosen_id = id }
+
+// Changes in a row that name the same `burst`, such as the keys typed in one field, undo as one.
+pub fn change(make_change: fn(edit Proposal), burst: Text? = none) {
+  var next = copy @current
+  make_change(edit next)
+  if next == @current { return }
+  if burst is none or burst != @last_burst { @history.record(@current) }
+  @last_burst = burst
+  @saved.set(next)
+}
+
+pub fn end_burst() { @last_burst = none }
+
+pub fn undo_change() {
+  var restored = copy @current
+  if @history.undo(edit restored) { @saved.set(restored) }
+  end_burst()
+}
+
+pub fn redo_change() {
+  var restored = copy @current
+  if @history.redo(edit restored) { @saved.set(restored) }
+  end_burst()
+}
+
+fn forget_history() {
+  @history.clear()
+  end_burst()
+}

@@ -1,0 +1,21 @@
+import ./example
+
+fn ids(proposal: Proposal) -> List<Int> { proposal.targets.map(target => target.id) }
+
+test "targets are added, moved and removed by id" {
+  var proposal = Proposal { year: 2027 }
+  for target in example.galaxies.targets[..3] { _ = proposal.add(target) }
+  proposal.move(3, 1)
+  proposal.move(1, none)
+  expect ids(proposal) == [3, 2, 1]
+  proposal.remove(2)
+  proposal.remove(2)
+  expect proposal.add(proposal.targets[0]) == 4
+  expect ids(proposal) == [3, 1, 4]
+}
+
+test "a proposal reads back from JSON, unless two targets share an id" {
+  text = json.encode(example.galaxies)
+  expect json.try_decode<Proposal>(text) == example.galaxies
+  expect json.try_decode<Proposal>(text.replace(`"id":2`, `"id":1`)) is none
+}
