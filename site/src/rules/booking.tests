@@ -1,5 +1,6 @@
 import ./almanac
 import ./position
+import ./samples { Spot }
 
 const centaurus_a = Target { name: "Cen A", position: position.at("13:25:27.6", "-43:01:09") }
 
@@ -46,11 +47,8 @@ test "time that's taken is left alone" {
 }
 
 // Otherwise a target could be refused although the page says that there's room for it.
-test "no estimated opening has to be cut down" (
-  place: position.Position,
-  darkness: target.Darkness,
-  year: Year,
-) {
+test "no estimated opening has to be cut down" (spot: Spot, darkness: target.Darkness, year: Year) {
+  place = spot.position()
   calibrator = calibrators.nearest(place)
   conditions = Conditions {
     target: sky.in_year(place, year),

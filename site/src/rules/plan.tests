@@ -3,6 +3,7 @@ import ./calendar { Season }
 import ./exposure
 import ./instrument { Receiver }
 import ./position { Position, at }
+import ./samples { Spot }
 import ./target { Darkness }
 
 const centre = Target { name: "Sgr A*", position: at("17:45:40", "-29:00:28") }
@@ -32,10 +33,8 @@ test "each kind of unreachable target gets its own reason" {
 
 // diagnose relies on this, and it would stop being true if a calibrator were added far to the
 // north.
-test "only darkness can leave a target that has a calibrator with no time at all" (
-  ra: position.RightAscension,
-) {
-  place = Position { ra, dec: at("0", each("+40", "+44", "+44:12", "-75")).dec }
+test "only darkness can leave a target that has a calibrator with no time at all" (spot: Spot) {
+  place = Position { ra: spot.position().ra, dec: at("0", each("+40", "+44", "+44:12", "-75")).dec }
   expect verdict(Target { ..centre, position: place, receiver: :uhf, flux: 0.1 })
     != "Not up in the dark"
 }
@@ -55,19 +54,13 @@ test "no targets make an empty plan" { expect Plan([], 2027).sessions.is_empty()
 // The exposure is up to about 250 hours, so that the test is quick.
 type Depth = Int where 30 <= it <= 2000
 
-data Wish {
-  position: Position,
-  receiver: Receiver,
-  depth: Depth,
-  darkness: Darkness,
-  season: Season?,
-}
+data Wish { spot: Spot, receiver: Receiver, depth: Depth, darkness: Darkness, season: Season? }
 
 fn Wish.target(self) -> Target {
   flux = exposure.Microjanskys.units(@depth * @receiver.noise / 70)
   Target {
     name: "",
-    position: @position,
+    position: @spot.position(),
     receiver: @receiver,
     flux,
     darkness: @darkness,
@@ -97,10 +90,11 @@ test "by the almanac, every session keeps the rules, between whole minutes too" 
 }
 
 test "a bright target that's well up, with a calibrator in reach, is never flagged" (
-  position: Position,
+  spot: Spot,
   darkness: Darkness,
   year: Year,
 ) {
-  if position.dec.degrees() > 35.0 or calibrators.near(position, 15).is_empty() { return }
-  expect not Plan([Target { name: "", position, darkness }], year).entries[0].is_flagged()
+  place = spot.position()
+  if place.dec.degrees() > 35.0 or calibrators.near(place, 15).is_empty() { return }
+  expect not Plan([Target { name: "", position: place, darkness }], year).entries[0].is_flagged()
 }

@@ -1,21 +1,18 @@
 import ./almanac
+import ./samples { Spot, When }
 
-type MinuteOfYear = Int where 0 <= it < 525_600
-
-test "elevations agree with the almanac" (place: Position, year: Year, into: MinuteOfYear) {
-  minute = calendar.whole_year(year).from + into
+test "elevations agree with the almanac" (spot: Spot, when: When) {
+  place = spot.position()
+  minute = when.time()
   expected = almanac.elevation(place, F64(minute))
-  expect in_year(place, year).elevation(minute).is_near(expected, 0.02)
+  expect in_year(place, when.year).elevation(minute).is_near(expected, 0.02)
   expect sun_elevation(minute).is_near(almanac.sun_elevation(F64(minute)), 0.03)
 }
 
-test "a pass begins and ends just above the elevation" (
-  place: Position,
-  year: Year,
-  into: MinuteOfYear,
-) {
-  source = in_year(place, year)
-  pass = source.pass(calendar.whole_year(year).from + into, 15.0)
+test "a pass begins and ends just above the elevation" (spot: Spot, when: When) {
+  place = spot.position()
+  source = in_year(place, when.year)
+  pass = source.pass(when.time(), 15.0)
   ends = [pass.from, pass.to].map(minute => almanac.elevation(place, F64(minute)))
   match source.half_arc(15.0) {
     arc if arc == 0.0 => expect source.highest_elevation() <= 15.0
@@ -26,12 +23,9 @@ test "a pass begins and ends just above the elevation" (
   expect source.elevation(pass.middle()).is_near(source.highest_elevation(), 0.15)
 }
 
-test "a night begins and ends with the Sun just below the elevation" (
-  year: Year,
-  into: MinuteOfYear,
-) {
+test "a night begins and ends with the Sun just below the elevation" (when: When) {
   limit = each(-1.0, -18.0)
-  night = night_after(calendar.noon_before(calendar.whole_year(year).from + into), limit)
+  night = night_after(calendar.noon_before(when.time()), limit)
   expect 385 < night.minutes() < 850  // Full darkness lasts 6 h 36 min at midsummer.
   for end in [night.from, night.to] { expect limit - 0.8 < almanac.sun_elevation(F64(end)) < limit }
 }
