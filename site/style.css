@@ -17,7 +17,7 @@
   --gutter: max(1rem, (100vw - 82rem) / 2 + 1.5rem);
 }
 
-body { background: var(--paper); }
+html, body { background: var(--paper); }
 h1, h2, h3 { letter-spacing: 0; }
 
 .masthead {
@@ -41,3 +41,8 @@ main { padding: 1.25rem var(--gutter) 3rem; }
   display: inline-block; width: 0.6em; height: 0.6em; margin-right: 0.4em;
   border-radius: 2px; background: var(--activity);
 }
+
+.panel { padding: 1rem 1.15rem; border: 1px solid var(--border); border-radius: 12px; background: var(--card); min-width: 0; }
+.panel h2 { margin: 0; font-size: 1.25rem; font-weight: 600; }
+
+.target-list li:has([aria-current="true"]) { border-color: var(--primary); box-shadow: inset 3px 0 var(--primary); }

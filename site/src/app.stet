@@ -1,9 +1,10 @@
 import icons { Icon }
 import site
+import widgets/toasts
 import widgets/tooltips
 import ./draft
 import ./rules/instrument
-import ./views/target_list { TargetList }
+import ./views/targets { Targets }
 import ./views/totals { Totals }
 
 const config = site.Config { base: "./" }
@@ -14,7 +15,8 @@ view Page() {
       <Toolbar/>
       <Totals/>
     </header>
-    <main><TargetList/></main>
+    <main><Targets/></main>
+    <toasts.ToastList/>
     <tooltips.Tooltips/>
   </div>
 }

@@ -5,6 +5,7 @@ import ./rules/budget { Budget }
 import ./rules/example
 import ./rules/plan { Entry, Plan }
 import ./rules/proposal { Proposal }
+import ./rules/target { Target }
 
 var history = undo.History<Proposal>.new(max_steps: 200)
 var last_burst: Text? = none
@@ -38,6 +39,10 @@ pub fn change(make_change: fn(edit Proposal), burst: Text? = none) {
   if burst is none or burst != @last_burst { @history.record(@current) }
   @last_burst = burst
   @saved.set(next)
+}
+
+pub fn change_target(id: Int, make_change: fn(edit Target), burst: Str? = none) {
+  change(it => it.change_target(id, make_change), burst: burst.map(field => "{field} of {id}"))
 }
 
 pub fn end_burst() { @last_burst = none }

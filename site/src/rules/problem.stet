@@ -9,7 +9,7 @@ import ./target { Target }
 
 pub type Problem =
   | too_low
-  | too_brief(minutes_up: Int)
+  | too_brief
   | no_calibrator
   | never_dark
   // It would fit, but for the targets that come before it.
@@ -18,7 +18,7 @@ pub type Problem =
 
 pub table Problem.label(self) -> Str {
   :too_low        => "Too low"
-  :too_brief(_)   => "Up too briefly"
+  :too_brief      => "Up too briefly"
   :no_calibrator  => "No calibrator"
   :never_dark     => "Not up in the dark"
   :crowded_out(_) => "Crowded out"
@@ -29,8 +29,7 @@ pub table Problem.label(self) -> Str {
 pub fn diagnose(target: Target, year: Year, taken: [Span]) -> Problem {
   source = sky.in_year(target.position, year)
   if source.highest_elevation() < instrument.elevation_limit { return :too_low }
-  minutes_up = source.pass(0, planning_limit).minutes()
-  if minutes_up < instrument.shortest_window { return :too_brief(minutes_up) }
+  if source.pass(0, planning_limit).minutes() < instrument.shortest_window { return :too_brief }
   if calibrators.near(target.position, target.receiver.reach).is_empty() { return :no_calibrator }
 
   room = most_room(target, year, [])

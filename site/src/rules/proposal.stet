@@ -23,8 +23,8 @@ pub fn Proposal.add(edit self, target: Target) -> Int {
   id
 }
 
-pub fn Proposal.replace(edit self, target: Target) {
-  if @place_of(target.id) is some(place) { @targets[place] = target }
+pub fn Proposal.change_target(edit self, id: Int, make_change: fn(edit Target)) {
+  if @place_of(id) is some(place) { make_change(edit @targets[place]) }
 }
 
 pub fn Proposal.remove(edit self, id: Int) { @targets.retain(target => target.id != id) }

@@ -77,16 +77,18 @@ pub fn Direction.half_arc(self, elevation: F64) -> F64 {
   ((sin(elevation) - sin(instrument.latitude) * @z) / swing).clamp(-1.0, 1.0).acos().to_degrees()
 }
 
+pub fn minutes_to_turn(degrees: F64) -> F64 { degrees / spin_a_minute }
+
 // The minute nearest to `near` at which this direction is highest.
 pub fn Direction.transit(self, near: Minute) -> Minute {
   still_to_turn = (@ra() - sidereal_angle(near) + 180.0).floor_mod(360.0) - 180.0
-  near + (still_to_turn / spin_a_minute).round().to_int_clamped()
+  near + minutes_to_turn(still_to_turn).round().to_int_clamped()
 }
 
 // From rising above `elevation` to sinking below it, in the pass that peaks nearest to `near`.
 pub fn Direction.pass(self, near: Minute, elevation: F64) -> Span {
   // The peak is rounded to a minute, so half of one is kept in hand at each end.
-  half = (@half_arc(elevation) / spin_a_minute - 0.5).floor().to_int_clamped(low: 0)
+  half = (minutes_to_turn(@half_arc(elevation)) - 0.5).floor().to_int_clamped(low: 0)
   peak = @transit(near)
   Span { from: peak - half, to: peak + half }
 }

@@ -1,0 +1,59 @@
+// Sentences about a target, which the editor and the technical case share.
+import ./booking { Booking }
+import ./calendar { length_text }
+import ./calibrators
+import ./instrument
+import ./problem { Problem }
+import ./sky
+import ./target { Target }
+
+pub fn degrees_text(degrees: F64) -> Text { "{degrees.to_fixed(1)}°" }
+
+pub const limit_text = "{instrument.elevation_limit.to_fixed(0)}°"
+
+// How long the target is above the limit on each pass.
+pub fn visibility(target: Target, year: calendar.Year) -> Text {
+  source = sky.in_year(target.position, year)
+  highest = degrees_text(source.highest_elevation())
+  arc = source.half_arc(instrument.elevation_limit)
+  if arc == 180.0 {
+    return "It climbs to {highest}, and never sinks below the {limit_text} limit."
+  }
+
+  minutes = sky.minutes_to_turn(2.0 * arc).round().to_int_clamped()
+  "It climbs to {highest}, and is above the {limit_text} limit for {length_text(minutes)} a day."
+}
+
+pub fn calibration(booking: Booking) -> Text {
+  away = degrees_text(booking.calibrator.degrees_from(booking.target.position))
+  "Its calibrator is {booking.calibrator.name}, {away} away, which is visited after every {booking.target.receiver.scan} minutes of exposure or sooner."
+}
+
+pub fn explain(problem: Problem, target: Target, year: calendar.Year) -> Text {
+  needs = "It needs {length_text(target.exposure())} of exposure"
+  match problem {
+    :too_low => too_low(sky.in_year(target.position, year).highest_elevation())
+    :too_brief => "It only grazes the {limit_text} limit, and a session needs it safely above that for {instrument.shortest_window} minutes."
+    :no_calibrator => no_calibrator(target)
+    :never_dark => "In {period_text(target)}, it's never up for {instrument.shortest_window} minutes while the sky is dark enough."
+    :crowded_out(room) => "{needs}, and the targets ahead of it leave room for {length_text(room)}."
+    :too_faint(room) => "{needs}, and {period_text(target)} has room for {length_text(room)}."
+  }
+}
+
+fn too_low(highest: F64) -> Text {
+  if highest <= 0.0 { return "It never rises over the Karoo." }
+
+  // It's rounded down, so that 14.96° doesn't look as if it reached the limit.
+  "It climbs to only {degrees_text((highest * 10.0).floor() / 10.0)}, and the dishes can't point below {limit_text}."
+}
+
+fn no_calibrator(target: Target) -> Text {
+  nearest = calibrators.nearest(target.position)
+  away = degrees_text((nearest.degrees_from(target.position) * 10.0).ceil() / 10.0)
+  "The {target.receiver.label} needs a calibrator within {target.receiver.reach}°, and the nearest, {nearest.name}, is {away} away."
+}
+
+fn period_text(target: Target) -> Text {
+  if target.season is some(season) { season.name } else { "the whole year" }
+}

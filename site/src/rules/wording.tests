@@ -1,0 +1,40 @@
+import ./plan { Plan }
+import ./position { at }
+
+const centre = Target { name: "Sgr A*", position: at("17:45:40", "-29:00:28") }
+
+// Why the last of these can't be observed.
+fn reason(targets: [Target]) -> Text {
+  entry = Plan(targets, 2027).entries[targets.size - 1]
+  if entry.outcome is :flagged(problem) { explain(problem, entry.target, 2027) } else { "booked" }
+}
+
+test "a source on the equator is up for 2 × acos(sin 15° / cos 30.7°) of the sky's turn" {
+  expect visibility(Target { name: "", position: at("06:00", "0") }, 2027)
+    == "It climbs to 59.3°, and is above the 15° limit for 9 h 38 min a day."
+  expect visibility(Target { name: "", position: at("06:00", "-80") }, 2027)
+    == "It climbs to 40.7°, and never sinks below the 15° limit."
+}
+
+test "each flag is explained with its figures" {
+  expect reason([Target { ..centre, position: at("06:00", "+70") }])
+    == "It never rises over the Karoo."
+  expect reason([Target { ..centre, position: at("06:00", "+44:20") }])
+    == "It climbs to only 14.9°, and the dishes can't point below 15°."
+  expect reason([Target { ..centre, position: at("06:00", "+44:15") }])
+    .starts_with("It only grazes")
+  expect reason([Target { ..centre, receiver: :s_band }])
+    == "The S band needs a calibrator within 10°, and the nearest, J1830-3602, is 11.7° away."
+  expect reason([
+    Target { ..centre, position: at("13:30", "+43"), darkness: :full, season: :spring },
+  ]) == "In spring, it's never up for 30 minutes while the sky is dark enough."
+}
+
+// That is 92 whole sessions of 359 minutes, and 340 in the pass that is under way as June begins.
+test "a target that needs too long is told how much room there is" {
+  winter = Target { ..centre, season: :winter }
+  expect reason([Target { ..winter, flux: 1.0 }])
+    == "It needs 2,041 h 40 min of exposure, and winter has room for 556 h 8 min."
+  expect reason([Target { ..winter, flux: 2.0 }, Target { ..winter, flux: 2.0 }])
+    .starts_with("It needs 510 h 25 min of exposure, and the targets ahead of it leave room for ")
+}

@@ -1,0 +1,56 @@
+// The selected target: what's asked for, and what that comes to.
+import icons { Icon }
+import widgets/toasts
+import ../draft
+import ../rules/booking { Booking }
+import ../rules/budget { Budget }
+import ../rules/plan { Entry }
+import ../rules/problem { Problem }
+import ../rules/target { Target }
+import ../rules/wording
+import ./target_form { TargetForm }
+import ./totals { Sum }
+
+pub view Editor(entry: Entry) {
+  <article class="editor">
+    <section class="panel request">
+      <header>
+        <h2>{entry.target.title()}</h2>
+        <button
+          class="ghost icon"
+          aria-label="Remove this target"
+          data-tip="Remove this target"
+          on.click={remove(entry.target)}
+        >
+          <Icon name={icons.trash_2}/>
+        </button>
+      </header>
+      <TargetForm key={entry.target.id} target={entry.target}/>
+    </section>
+    <section class="panel verdict" aria-label="Verdict">
+      match entry.outcome {
+        :booked(booking) => <Booked booking={booking}/>
+        :flagged(problem) => <Flagged problem={problem} target={entry.target}/>
+      }
+    </section>
+  </article>
+}
+
+fn remove(target: Target) {
+  toasts.show("{target.title()} was removed. Undo brings it back.")
+  draft.change(it => it.remove(target.id))
+}
+
+view Booked(booking: Booking) {
+  <h3 class="success" role="status">
+    <Icon name={icons.circle_check}/>
+    "Fits in {booking.sessions.size.with_noun("session", "sessions")}"
+  </h3>
+  <Sum budget={Budget.of(booking.sessions)}/>
+  <p>"{wording.visibility(booking.target, booking.year)} {wording.calibration(booking)}"</p>
+}
+
+view Flagged(problem: Problem, target: Target) {
+  <h3 class="danger" role="status"><Icon name={icons.flag}/>{problem.label()}</h3>
+  <p>"{wording.explain(problem, target, draft.planned.year)} No time is requested for it."</p>
+}

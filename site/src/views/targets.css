@@ -1,0 +1,7 @@
+.workspace { display: grid; grid-template-columns: 17.5rem minmax(0, 1fr); gap: 1rem; align-items: start; }
+aside { display: grid; gap: 0.75rem; }
+aside > small { color: var(--muted-foreground); }
+
+@media (max-width: 760px) {
+  .workspace { grid-template-columns: minmax(0, 1fr); }
+}
