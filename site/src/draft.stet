@@ -45,6 +45,13 @@ pub fn change_target(id: Int, make_change: fn(edit Target), burst: Str? = none) 
   change(it => it.change_target(id, make_change), burst: burst.map(field => "{field} of {id}"))
 }
 
+// Adds the targets as one step, and selects the first of them.
+pub fn add(added: [Target]) {
+  first_place = @current.targets.size
+  change(it => for target in added { it.add(target) })
+  @chosen_id = @current.targets.get(first_place)?.id
+}
+
 pub fn end_burst() { @last_burst = none }
 
 pub fn undo_change() {

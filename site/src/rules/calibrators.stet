@@ -12,13 +12,13 @@ const names = """
   J0447-2203 J0453-2807 J0503+0203 J0521+1638 J0538-4405 J0609-1542 J0616-3456 J0632+1022
   J0725-0054 J0730-1141 J0735-1735 J0739+0137 J0745+1011 J0825-5010 J0828-3731 J0842+1835
   J0854+2006 J0906-6829 J1008+0730 J1051-2023 J1058+0133 J1120-2508 J1130-1449 J1154-3505
-  J1215-1731 J1239-1023 J1246-2547 J1256-0547 J1311-2216 J1318-4620 J1323-4452 J1331+3030
-  J1337-1257 J1347+1217 J1424-4913 J1427-4206 J1445+0958 J1501-3918 J1512-0906 J1517-2422
-  J1550+0527 J1605-1734 J1609+2641 J1619-8418 J1726-5529 J1733-1304 J1744-5144 J1830-3602
-  J1833-2103 J1859-6615 J1911-2006 J1923-2104 J1924-2914 J1939-6342 J1951-2737 J2007-1016
-  J2011-0644 J2052-3640 J2130+0502 J2131-1207 J2134-0153 J2147-8132 J2148+0657 J2152-2828
-  J2158-1501 J2206-1835 J2212+0152 J2214-3835 J2225-0457 J2229-3823 J2232+1143 J2236+2828
-  J2246-1206 J2253+1608
+  J1215-1731 J1229+0203 J1239-1023 J1246-2547 J1256-0547 J1311-2216 J1318-4620 J1323-4452
+  J1331+3030 J1337-1257 J1347+1217 J1424-4913 J1427-4206 J1445+0958 J1501-3918 J1512-0906
+  J1517-2422 J1550+0527 J1605-1734 J1609+2641 J1619-8418 J1726-5529 J1733-1304 J1744-5144
+  J1830-3602 J1833-2103 J1859-6615 J1911-2006 J1923-2104 J1924-2914 J1939-6342 J1951-2737
+  J2007-1016 J2011-0644 J2052-3640 J2130+0502 J2131-1207 J2134-0153 J2147-8132 J2148+0657
+  J2152-2828 J2158-1501 J2206-1835 J2212+0152 J2214-3835 J2225-0457 J2229-3823 J2232+1143
+  J2236+2828 J2246-1206 J2253+1608
   """
 
 pub const all: List<Calibrator> = names.words().list().map(named)

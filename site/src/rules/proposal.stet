@@ -16,11 +16,10 @@ pub data Proposal {
 
 Proposal is Json
 
-// Adds the target at the end, and returns the id that it's given.
-pub fn Proposal.add(edit self, target: Target) -> Int {
+// Adds the target at the end, with an id of its own.
+pub fn Proposal.add(edit self, target: Target) {
   id = (@targets.map(other => other.id).max() else 0) + 1
   @targets.push(Target { ..target, id })
-  id
 }
 
 pub fn Proposal.change_target(edit self, id: Int, make_change: fn(edit Target)) {

@@ -4,13 +4,13 @@ fn ids(proposal: Proposal) -> List<Int> { proposal.targets.map(target => target.
 
 test "targets are added, moved and removed by id" {
   var proposal = Proposal { year: 2027 }
-  for target in example.galaxies.targets[..3] { _ = proposal.add(target) }
+  for target in example.galaxies.targets[..3] { proposal.add(target) }
   proposal.move(3, 1)
   proposal.move(1, none)
   expect ids(proposal) == [3, 2, 1]
   proposal.remove(2)
   proposal.remove(2)
-  expect proposal.add(proposal.targets[0]) == 4
+  proposal.add(example.galaxies.targets[0])
   expect ids(proposal) == [3, 1, 4]
 }
 

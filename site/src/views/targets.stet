@@ -1,11 +1,13 @@
 // The tab on which targets are listed and edited.
 import ../draft
+import ./adding { AddButtons }
 import ./editor { Editor }
 import ./target_list { TargetList }
 
 pub view Targets() {
   <div class="workspace">
     <aside aria-label="Targets">
+      <AddButtons/>
       <TargetList/>
       if draft.planned.entries.size > 1 {
         <small>

@@ -1,0 +1,54 @@
+// Reads targets from what someone has typed or pasted.
+import ./exposure
+import ./position { Declination, Position, RightAscension }
+import ./target { Target }
+
+pub data Unreadable { reason: Text }
+
+pub fn read(name: Str, ra: Str, dec: Str) -> Target {
+  if name.is_blank() { fail Unreadable { reason: "The target needs a name." } }
+  Target {
+    name: name.trim(),
+    position: Position {
+      ra: RightAscension.read(ra)
+        else fail Unreadable { reason: "The right ascension {RightAscension.misfit}." },
+      dec: Declination.read(dec)
+        else fail Unreadable { reason: "The declination {Declination.misfit}." },
+    },
+  }
+}
+
+pub data Listing { targets: List<Target> = [], mistakes: List<Text> = [] }
+
+// Reads a line such as "Pictor A, 05:19:49.7, -45:46:44, 30" for each target. The flux is optional.
+pub fn read_list(text: Str) -> Listing {
+  var listing = Listing {}
+  for index, line in text.lines() {
+    if line.is_blank() or line.trim().starts_with("#") { continue }
+    target = read_line(line) catch e {
+      listing.mistakes.push("Line {index + 1}: {e.reason}")
+      continue
+    }
+
+    listing.targets.push(target)
+  }
+
+  listing
+}
+
+fn read_line(line: Str) -> Target {
+  // A spreadsheet's cells come with tabs between them, and may have commas inside.
+  cells = line.split(if line.has('\t') { '\t' } else { ',' }).list()
+  match cells {
+    [name, ra, dec] => read(name, ra, dec)
+    [name, ra, dec, flux] if flux.is_blank() => read(name, ra, dec)
+    [name, ra, dec, flux] => Target {
+      ..read(name, ra, dec),
+      flux: exposure.read_flux(flux)
+        else fail Unreadable { reason: "The signal {exposure.flux_rule}." },
+    }
+    else => fail Unreadable {
+      reason: "Give a name, a right ascension and a declination, with commas between.",
+    }
+  }
+}

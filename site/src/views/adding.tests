@@ -1,0 +1,42 @@
+import test_tabs { css, open_tab, role }
+
+with test_tabs
+
+test "a famous source's position is filled in, and the new target is selected" {
+  tab = open_tab("/")
+  tab.click("Add a target")
+  tab.type("Source name", "m87")
+  tab.click(role(:option, "Virgo A (M87)"))
+  tab.click("Add")
+  expect tab.value("Name") == "Virgo A (M87)" and tab.value("Declination") == "+12:23:28.0"
+  expect tab.texts(css(".verdict .sum dd"))[1] == "3 h 16 min"
+  expect tab.count(css(".target-row")) == 7 and tab.count(css("dialog[open]")) == 0
+}
+
+test "a form that's half filled says what's missing, and adds nothing if it's canceled" {
+  tab = open_tab("/")
+  tab.click("Add a target")
+  tab.click("Add")
+  expect tab.is_visible("The target needs a name.")
+  tab.type("Source name", "My field")
+  tab.type("Right ascension, J2000", "10:00")
+  tab.click("Add")
+  expect tab.has_text(css("dialog .alert"), "The declination must be")
+  tab.click("Cancel")
+  expect tab.count(css(".target-row")) == 6
+  tab.click("Add a target")
+  expect tab.value("Source name") == ""
+}
+
+test "a pasted list waits until its mistakes are mended, and is undone in one step" {
+  tab = open_tab("/")
+  tab.click("Paste a list")
+  expect tab.is_disabled("Add 0 targets")
+  tab.type("One target on each line", "One, 10:00, -20, 35\nTwo, 11:00")
+  expect tab.has_text(css(".mistakes"), "Line 2:") and tab.is_disabled("Add 1 target")
+  tab.type("One target on each line", "One, 10:00, -20, 35\nTwo, 11:00, 80")
+  tab.click("Add 2 targets")
+  expect tab.texts(css(".target-row small"))[6..] == ["L band · 35 µJy", "L band · 25 µJy"]
+  tab.click("Undo")
+  expect tab.count(css(".target-row")) == 6
+}
