@@ -46,3 +46,11 @@ main { padding: 1.25rem var(--gutter) 3rem; }
 .panel h2 { margin: 0; font-size: 1.25rem; font-weight: 600; }
 
 .target-list li:has([aria-current="true"]) { border-color: var(--primary); box-shadow: inset 3px 0 var(--primary); }
+
+/* Charts are of the sky, so they're dark in both themes. */
+.chart { margin: 0; padding: 0.6rem 0.75rem; border-radius: 10px; background: var(--night); color: var(--starlight); }
+.chart svg { display: block; width: 100%; height: auto; fill: var(--starlight); }
+.chart figcaption {
+  display: flex; flex-wrap: wrap; justify-content: center; gap: 0.1rem 1.1rem;
+  margin-top: 0.3rem; color: inherit; font-size: 0.78rem;
+}

@@ -34,6 +34,11 @@ fn Direction.turned_about_z(self, angle: F64) -> Direction {
   Direction { x: @x * cos(angle) - @y * sin(angle), y: @x * sin(angle) + @y * cos(angle), z: @z }
 }
 
+// Where one gets by going `distance` degrees from here. `bearing` says which way.
+pub fn Direction.moved(self, distance: F64, bearing: F64) -> Direction {
+  toward(bearing, 90.0 - distance).turned_about_x(90.0 - @dec()).turned_about_z(@ra() + 90.0)
+}
+
 pub fn in_2000(position: Position) -> Direction {
   toward(position.ra.degrees(), position.dec.degrees())
 }

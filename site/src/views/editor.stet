@@ -8,6 +8,7 @@ import ../rules/plan { Entry }
 import ../rules/problem { Problem }
 import ../rules/target { Target }
 import ../rules/wording
+import ./sky_map { SkyMap }
 import ./target_form { TargetForm }
 import ./totals { Sum }
 
@@ -32,6 +33,7 @@ pub view Editor(entry: Entry) {
         :booked(booking) => <Booked booking={booking}/>
         :flagged(problem) => <Flagged problem={problem} target={entry.target}/>
       }
+      <SkyMap selected={entry}/>
     </section>
   </article>
 }

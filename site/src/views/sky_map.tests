@@ -1,0 +1,22 @@
+import test_tabs { BrowserTab, css, open_tab }
+
+with test_tabs
+
+fn spot(tab: BrowserTab, selector: Str) -> Text {
+  "{tab.attribute(css(selector), "cx") else ""},{tab.attribute(css(selector), "cy") else ""}"
+}
+
+test "targets and the chosen calibrator are drawn where Hammer's formula puts them" {
+  tab = open_tab("/")
+  expect spot(tab, `.target[data-tip="Centaurus A"]`) == "251.9,212.8"
+  expect spot(tab, ".target.flagged") == "252.1,64.7"
+  expect spot(tab, ".spotlight .chosen") == "253.4,215.6"
+}
+
+test "a click on the map selects that target, and the ring follows its receiver" {
+  tab = open_tab("/")
+  tab.click(css(`.target[data-tip="Fornax A"]`))
+  expect tab.value("Name") == "Fornax A"
+  expect tab.texts(css(".spotlight text")) == ["Fornax A"]
+  expect tab.is_visible("A calibrator has to lie within the 20° ring.")
+}
