@@ -8,8 +8,8 @@
   --radius: 8px;
   --paper: light-dark(#f7f2ea, #171412);
   --night: #101831;
-  --twilight: #283660;
-  --daylight: #5878a8;
+  --twilight: #222f58;
+  --daylight: #41608f;
   --starlight: #c5cde4;
   --target: #f5ad42;
   --calibrator: #54c7bd;
@@ -54,3 +54,12 @@ main { padding: 1.25rem var(--gutter) 3rem; }
   display: flex; flex-wrap: wrap; justify-content: center; gap: 0.1rem 1.1rem;
   margin-top: 0.3rem; color: inherit; font-size: 0.78rem;
 }
+.is-day { --activity: var(--daylight); }
+.is-sun_down { --activity: var(--twilight); }
+.is-full { --activity: #070b1a; }
+.chart .swatch { outline: 1px solid #ffffff40; }
+
+/* On a phone these scroll sideways, since their labels would be too small to read. */
+.wide-chart { overflow-x: auto; }
+.wide-chart svg { min-width: 36rem; }
+.wide-chart figcaption { position: sticky; left: 0; }

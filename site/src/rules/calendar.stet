@@ -76,6 +76,8 @@ pub fn clock_text(minute: Minute) -> Text {
   "{(of_day / 60).zero_pad(2)}:{(of_day % 60).zero_pad(2)}"
 }
 
+pub fn Span.clock_text(self) -> Text { "{clock_text(@from)}–{clock_text(@to)}" }
+
 pub fn month_text(minute: Minute) -> Text {
   names = ["Jan", "Feb", "Mar", "Apr", "May", "Jun", "Jul", "Aug", "Sep", "Oct", "Nov", "Dec"]
   names[date_at(minute).month - 1]

@@ -8,6 +8,7 @@ import ../rules/plan { Entry }
 import ../rules/problem { Problem }
 import ../rules/target { Target }
 import ../rules/wording
+import ./day_chart { SampleDay, SessionBrowser }
 import ./sky_map { SkyMap }
 import ./target_form { TargetForm }
 import ./totals { Sum }
@@ -34,6 +35,13 @@ pub view Editor(entry: Entry) {
         :flagged(problem) => <Flagged problem={problem} target={entry.target}/>
       }
       <SkyMap selected={entry}/>
+    </section>
+    <section class="panel across">
+      if entry.outcome is :booked(booking) {
+        <SessionBrowser key={entry.target.id} booking={booking}/>
+      } else {
+        <SampleDay target={entry.target} year={draft.planned.year}/>
+      }
     </section>
   </article>
 }

@@ -1,0 +1,169 @@
+// One session, drawn against its target's rising and setting, and then step by step.
+import icons { Icon }
+import ../charts/day { Day, left, right, y }
+import ../charts/points { points_text }
+import ../rules/booking { Booking }
+import ../rules/calendar { Span, clock_text, date_text, length_text }
+import ../rules/instrument { elevation_limit }
+import ../rules/session { Session }
+import ../rules/sky { Direction }
+import ../rules/target { Darkness, Target }
+import ../rules/wording
+
+pub view SessionBrowser(booking: Booking) {
+  var wanted = 0
+  live place = min(@wanted, booking.sessions.size - 1)
+  live session = booking.sessions[@place]
+  live source = sky.in_year(booking.target.position, booking.year)
+  live shown = Day { peak: @source.transit(@session.span.middle()) }
+
+  <header>
+    <hgroup>
+      <h2>"Session {@place + 1} of {booking.sessions.size}"</h2>
+      <p class="when">"{date_text(@session.span.from)}, {@session.span.clock_text()} SAST"</p>
+    </hgroup>
+    <button
+      class="icon"
+      aria-label="Earlier session"
+      disabled={@place == 0}
+      on.click={@wanted = @place - 1}
+    >
+      <Icon name={icons.chevron_left}/>
+    </button>
+    <button
+      class="icon"
+      aria-label="Later session"
+      disabled={@place == booking.sessions.size - 1}
+      on.click={@wanted = @place + 1}
+    >
+      <Icon name={icons.chevron_right}/>
+    </button>
+  </header>
+  <figure class="chart wide-chart">
+    <DayChart shown={@shown}>
+      <rect
+        class="session"
+        x={@shown.x(@session.span.from)}
+        y={y(90.0)}
+        width={@shown.x(@session.span.to) - @shown.x(@session.span.from)}
+        height={y(0.0) - y(90.0)}
+      />
+      <g class="path is-calibration">
+        <Path
+          shown={@shown}
+          source={sky.in_year(booking.calibrator.position, booking.year)}
+          during={@shown.span()}
+        />
+      </g>
+      <g class="path is-exposure"><Path shown={@shown} source={@source} during={@shown.span()}/></g>
+      <g class="path is-exposure observed">
+        <Path shown={@shown} source={@source} during={@session.span}/>
+      </g>
+    </DayChart>
+    <figcaption>
+      <span><i class="swatch is-exposure"></i>{booking.target.title()}</span>
+      <span><i class="swatch is-calibration"></i>{booking.calibrator.name}</span>
+      <SkyKey/>
+    </figcaption>
+  </figure>
+  <Steps session={@session}/>
+}
+
+// A target that has no sessions is shown on a day in the middle of its season.
+pub view SampleDay(target: Target, year: calendar.Year) {
+  live source = sky.in_year(target.position, year)
+  live shown = Day { peak: @source.transit(target.period(year).middle()) }
+
+  <header>
+    <hgroup>
+      <h2>"Its path across the sky"</h2>
+      <p class="when">"Around {date_text(@shown.peak)}, in SAST"</p>
+    </hgroup>
+  </header>
+  <figure class="chart wide-chart">
+    <DayChart shown={@shown}>
+      <g class="path is-exposure"><Path shown={@shown} source={@source} during={@shown.span()}/></g>
+    </DayChart>
+    <figcaption>
+      <span><i class="swatch is-exposure"></i>{target.title()}</span><SkyKey/>
+    </figcaption>
+  </figure>
+}
+
+pub view SkyKey() {
+  <span><i class="swatch is-day"></i>"Day"</span>
+  <span><i class="swatch is-sun_down"></i>"Twilight"</span>
+  <span><i class="swatch is-full"></i>"Full darkness"</span>
+}
+
+view DayChart(shown: Day, children: view()) {
+  <svg
+    class="day"
+    viewBox="0 10 {day.width} {day.height - 10.0}"
+    role="img"
+    aria-label="Elevation through the day"
+  >
+    <Shade class="is-day" shown={shown} span={shown.span()}/>
+    for darkness in Darkness.all {
+      sun_below = darkness.sun_below else continue
+      for night in shown.nights(sun_below) key night.from {
+        <Shade class="is-{darkness.name}" shown={shown} span={night}/>
+      }
+    }
+    <rect
+      class="too-low"
+      x={left}
+      y={y(elevation_limit)}
+      width={right - left}
+      height={y(0.0) - y(elevation_limit)}
+    />
+    for degrees in 0..=90 by 30 {
+      <line x1={left} x2={right} y1={y(F64(degrees))} y2={y(F64(degrees))}/>
+      <text class="degrees" x={left - 6.0} y={y(F64(degrees)) + 4.0}>"{degrees}°"</text>
+    }
+    <line class="limit" x1={left} x2={right} y1={y(elevation_limit)} y2={y(elevation_limit)}/>
+    <text class="degrees limit" x={left - 6.0} y={y(elevation_limit) + 4.0}>
+      {wording.limit_text}
+    </text>
+    for tick in shown.ticks() {
+      <text class="hour" x={min(shown.x(tick), right - 10.0)} y={y(0.0) + 17.0}>
+        {clock_text(tick)}
+      </text>
+    }
+    children()
+  </svg>
+}
+
+view Shade(shown: Day, span: Span, ...rect) {
+  <rect
+    style.fill="var(--activity)"
+    x={shown.x(span.from)}
+    y={y(90.0)}
+    width={shown.x(span.to) - shown.x(span.from)}
+    height={y(0.0) - y(90.0)}
+    ...
+  />
+}
+
+view Path(shown: Day, source: Direction, during: Span) {
+  for i, line in shown.path(source, during) key i { <polyline points={points_text(line)}/> }
+}
+
+view Steps(session: Session) {
+  <div class="steps" role="img" aria-label="The steps of the session">
+    for i, step in session.steps key i {
+      <i
+        class="is-{step.activity.name}"
+        style.flex-grow={step.minutes}
+        data-tip="{step.activity.label}, {step.minutes} min"
+      ></i>
+    }
+  </div>
+  <p class="ends">
+    <span>{clock_text(session.span.from)}</span>
+    <span class="parts">
+      "{length_text(session.exposure)} of exposure in {session.scans().with_noun("scan", "scans")}, {length_text(session.calibration)} of calibration and {length_text(session.turning)} of turning"
+    </span>
+    <span>{clock_text(session.span.to)}</span>
+  </p>
+}

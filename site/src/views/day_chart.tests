@@ -1,0 +1,68 @@
+import test_tabs { BrowserTab, css, open_tab }
+import ../rules/almanac
+import ../rules/position
+
+with test_tabs
+
+fn number(tab: BrowserTab, selector: Str, attribute: Str) -> F64 {
+  (tab.attribute(css(selector), attribute) else "").to_float()
+    else panic("{selector} has no {attribute}")
+}
+
+// The elevations that a line on the chart stands for.
+fn elevations(tab: BrowserTab, selector: Str) -> List<F64> {
+  text = tab.attribute(css(selector), "points") else panic("{selector} isn't drawn")
+  text.words()
+    .list()
+    .map(
+      point => (204.0 - ((point.cut(',').1 else "").to_float() else panic("it's a number"))) / 2.0
+    )
+}
+
+test "the chart shows the session's times, and the elevations that the almanac gives for them" {
+  tab = open_tab("/")
+
+  // It peaks at 00:06 that night, when the sidereal time is 13:27.
+  expect tab.texts(css(".when")) == ["20 Apr 2027, 20:54–03:18 SAST"]
+  start = F64(calendar.month_start(2027, 4) + 19 * 1440 + 20 * 60 + 54)
+  drawn = elevations(tab, ".observed polyline")
+  centaurus = position.at("13:25:27.6", "-43:01:09")
+  expect drawn[0].is_near(almanac.elevation(centaurus, start), 0.1)
+  expect drawn[drawn.size - 1].is_near(almanac.elevation(centaurus, start + 384.0), 0.1)
+  expect number(tab, "rect.session", "width").is_near(856.0 * 384.0 / 1440.0, 0.2)
+  expect number(tab, "line.limit", "y1") == 174.0
+
+  // J1323-4452 is 14.3° south of the zenith at its highest.
+  expect elevations(tab, ".path.is-calibration polyline").any(it => it.is_near(75.7, 0.1))
+  expect elevations(tab, ".path.is-calibration polyline").all(it => it < 75.8)
+}
+
+test "a session that needs full darkness is drawn within it" {
+  tab = open_tab("/")
+  tab.click(css(".target-row strong", text: "Sagittarius A*"))
+  (night, session) = (".day rect.is-full", "rect.session")
+  expect number(tab, night, "x") < number(tab, session, "x")
+  expect number(tab, session, "x") + number(tab, session, "width")
+    < number(tab, night, "x") + number(tab, night, "width")
+}
+
+test "a session's steps are listed, and the sessions can be paged through" {
+  tab = open_tab("/")
+  expect tab.texts(css(".parts"))
+    == ["5 h 7 min of exposure in 16 scans, 40 min of calibration and 37 min of turning"]
+  expect tab.count(css(".steps .is-exposure")) == 16
+    and tab.count(css(".steps .is-calibration")) == 17
+  expect tab.is_disabled("Earlier session")
+  for _ in 0..3 { tab.click("Later session") }
+  expect tab.is_visible("Session 4 of 4") and tab.is_disabled("Later session")
+  tab.type("Slide the faintest signal", "38")
+  expect tab.is_visible("Session 1 of 1")
+}
+
+test "a target that's too low is drawn under the limit" {
+  tab = open_tab("/")
+  tab.click(css(".target-row strong", text: "Whirlpool Galaxy (M51)"))
+  expect elevations(tab, ".path polyline").all(it => it < 12.3)
+  expect elevations(tab, ".path polyline").any(it => it > 12.1)
+  expect tab.count(css("rect.session")) == 0
+}
