@@ -12,6 +12,7 @@ import ./day_chart { SampleDay, SessionBrowser }
 import ./sky_map { SkyMap }
 import ./target_form { TargetForm }
 import ./totals { Sum }
+import ./year_chart { TargetYear }
 
 pub view Editor(entry: Entry) {
   <article class="editor">
@@ -42,6 +43,10 @@ pub view Editor(entry: Entry) {
       } else {
         <SampleDay target={entry.target} year={draft.planned.year}/>
       }
+    </section>
+    <section class="panel across stack">
+      <h2>"Through the year"</h2>
+      <TargetYear target={entry.target}/>
     </section>
   </article>
 }

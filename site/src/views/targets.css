@@ -2,6 +2,10 @@
 aside { display: grid; gap: 0.75rem; }
 aside > small { color: var(--muted-foreground); }
 
+@media (min-width: 761px) {
+  aside { position: sticky; top: 1rem; max-height: calc(100dvh - 2rem); overflow-y: auto; margin: -4px; padding: 4px; }
+}
+
 @media (max-width: 760px) {
   .workspace { grid-template-columns: minmax(0, 1fr); }
 }
