@@ -6,6 +6,7 @@ import ../rules/booking { Booking }
 import ../rules/budget { Budget }
 import ../rules/plan { Entry }
 import ../rules/problem { Problem }
+import ../rules/remedies
 import ../rules/target { Target }
 import ../rules/wording
 import ./day_chart { SampleDay, SessionBrowser }
@@ -30,7 +31,7 @@ pub view Editor(entry: Entry) {
       </header>
       <TargetForm key={entry.target.id} target={entry.target}/>
     </section>
-    <section class="panel verdict" aria-label="Verdict">
+    <section class="panel verdict" aria-label="Verdict" tabindex="-1">
       match entry.outcome {
         :booked(booking) => <Booked booking={booking}/>
         :flagged(problem) => <Flagged problem={problem} target={entry.target}/>
@@ -66,6 +67,18 @@ view Booked(booking: Booking) {
 }
 
 view Flagged(problem: Problem, target: Target) {
+  live offered = remedies.find(target, draft.planned.year, draft.planned.taken_before(target.id))
+
   <h3 class="danger" role="status"><Icon name={icons.flag}/>{problem.label()}</h3>
   <p>"{wording.explain(problem, target, draft.planned.year)} No time is requested for it."</p>
+  <div class="row remedies">
+    for remedy in @offered {
+      <button
+        class="small"
+        on.click={draft.change_target(target.id, it => it = copy remedy.target)}
+      >
+        {remedy.label}
+      </button>
+    }
+  </div>
 }

@@ -126,3 +126,14 @@ test "work goes on when the browser's storage is full" {
   enter(tab, "Faintest signal, µJy", "35")
   expect figures(tab)[1] == "1 h 40 min"
 }
+
+test "a flag offers a change that clears it" {
+  tab = open_tab("/")
+  tab.click(css(".target-row strong", text: "Sagittarius A*"))
+  tab.type("Receiver", "s_band")
+  expect tab.texts(css(".verdict h3")) == ["No calibrator"]
+  expect tab.texts(css(".remedies button")) == ["Use the L band"]
+  tab.click("Use the L band")
+  expect tab.texts(css(".verdict h3")) == ["Fits in 3 sessions"]
+    and tab.value("Receiver") == "l_band"
+}
