@@ -42,7 +42,7 @@ main { padding: 1.25rem var(--gutter) 3rem; }
   border-radius: 2px; background: var(--activity);
 }
 
-.panel { padding: 1rem 1.15rem; border: 1px solid var(--border); border-radius: 12px; background: var(--card); min-width: 0; }
+.panel { padding: 1rem 1.15rem; border: 1px solid var(--border); border-radius: 12px; background: var(--card); min-width: 0; --background: var(--card); }
 .panel h2 { margin: 0; font-size: 1.25rem; font-weight: 600; }
 
 .target-list li:has([aria-current="true"]) { border-color: var(--primary); box-shadow: inset 3px 0 var(--primary); }
@@ -63,3 +63,6 @@ main { padding: 1.25rem var(--gutter) 3rem; }
 .wide-chart { overflow-x: auto; }
 .wide-chart svg { min-width: 36rem; }
 .wide-chart figcaption { position: sticky; left: 0; }
+
+.masthead [role="tablist"] { border: 0; box-shadow: none; }
+.masthead [role="tab"][aria-selected="true"] { color: #fff; }

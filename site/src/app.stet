@@ -1,21 +1,46 @@
 import icons { Icon }
 import site
+import widgets/tabs
 import widgets/toasts
 import widgets/tooltips
 import ./draft
 import ./rules/instrument
+import ./views/schedule { Schedule }
 import ./views/targets { Targets }
 import ./views/totals { Totals }
 
 const config = site.Config { base: "./" }
 
+table Tab  | label: Str {
+  targets  | "Targets"
+  schedule | "Schedule"
+}
+
 view Page() {
+  var tab = Tab.targets
+
   <div class="page">
     <header class="masthead dark">
       <Toolbar/>
       <Totals/>
+      <tabs.Tabs
+        id="parts"
+        aria-label="Parts of the proposal"
+        items={Tab.all}
+        selected={@tab}
+        on.select={@tab = value}
+      >
+        view label(item) { {item.label} }
+      </tabs.Tabs>
     </header>
-    <main><Targets/></main>
+    <main>
+      <tabs.Panel id="parts">
+        match @tab {
+          :targets => <Targets/>
+          :schedule => <Schedule/>
+        }
+      </tabs.Panel>
+    </main>
     <toasts.ToastList/>
     <tooltips.Tooltips/>
   </div>

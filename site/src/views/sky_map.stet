@@ -22,6 +22,7 @@ pub view SkyMap(selected: Entry) {
         spot = place(sky.in_2000(entry.target.position))
         <circle
           class="target"
+          role="presentation"
           class.flagged={entry.is_flagged()}
           cx={spot.x.round_to(1)}
           cy={spot.y.round_to(1)}

@@ -1,6 +1,6 @@
 .totals {
   display: flex; flex-wrap: wrap; justify-content: space-between; align-items: end;
-  gap: 1.25rem 3rem; padding-block: 0.5rem 1.25rem;
+  gap: 1.25rem 3rem; padding-block: 0.3rem 0.75rem;
 }
 h1 { margin: 0 0 0.6rem; font-size: 1.7rem; font-weight: 500; overflow-wrap: anywhere; }
 dl, dd { margin: 0; }

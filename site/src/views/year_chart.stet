@@ -33,6 +33,24 @@ pub view TargetYear(target: Target) {
   </figure>
 }
 
+pub view WholeYear() {
+  live booked = draft.planned.entries.filter(entry => not entry.is_flagged())
+
+  <figure class="chart wide-chart">
+    <YearChart year={draft.planned.year}>
+      for i, entry in @booked key entry.target.id {
+        <Sessions class="shade-{i % 8}" entry={entry}/>
+      }
+    </YearChart>
+    <figcaption>
+      for i, entry in @booked key entry.target.id {
+        <span><i class="swatch shade-{i % 8}"></i>{entry.target.title()}</span>
+      }
+    </figcaption>
+    <figcaption><SkyKey/></figcaption>
+  </figure>
+}
+
 view YearChart(year: calendar.Year, children: view()) {
   live chart = Nights { year }
 

@@ -1,0 +1,54 @@
+import test_tabs { BrowserTab, css, open_tab }
+
+with test_tabs
+
+fn open_schedule() -> BrowserTab {
+  tab = open_tab("/")
+  tab.click("Schedule")
+  tab
+}
+
+fn cells(tab: BrowserTab, column: Int) -> List<Text> {
+  tab.texts(css("tbody tr > :nth-child({column})"))
+}
+
+fn total(tab: BrowserTab, column: Int) -> Int {
+  cells(tab, column).sum(cell => cell.to_int() else panic("it's a number"))
+}
+
+test "the sessions are listed in order of time, and add up to the hours requested" {
+  tab = open_schedule()
+
+  // The calibrator is lowest at the end, when it's 3 h 14 min past its peak at declination -45°.
+  expect tab.texts(css("tbody tr:first-child > *")) == [
+    "20 Apr 2027", "Centaurus A", "Autumn", "20:54–03:18", "10:14–16:39", "J1323-4452", "49.7°",
+    "307", "40", "37", "384",
+  ]
+  expect cells(tab, 2).map(name => name[..2]).join(" ") == "Ce Ce Ce Ce Sa Sa Sa Sc Sc Fo Fo Ta Ta"
+  expect [8, 9, 10, 11].map(column => total(tab, column)) == [4003, 494, 661, 5158]
+}
+
+test "the chart has a color for each target that's booked" {
+  tab = open_schedule()
+  expect List.filled_by(6, shade => tab.count(css(".year .shade-{shade} rect")))
+    == [4, 2, 3, 2, 2, 0]
+  expect tab.texts(css("figcaption span:has(.shade-2)")) == ["Sagittarius A*"]
+}
+
+test "the download has every session" {
+  tab = open_schedule()
+  tab.click("Download CSV")
+  [file] = tab.downloads() else panic("there's one file")
+  lines = file.text().replace(`"`, "").lines()
+  expect lines.size == 14
+  expect lines[1]
+    == "2027-04-20,20:54–03:18,10:14–16:39,Autumn,Centaurus A,J1323-4452,49.7,307,40,37,384"
+}
+
+test "with no targets, the schedule says so" {
+  tab = open_tab("/")
+  for _ in 0..6 { tab.click("Remove this target") }
+  tab.click("Schedule")
+  expect tab.is_visible("There are no sessions yet. Add a target that can be observed.")
+  expect tab.is_disabled("Download CSV")
+}
