@@ -43,6 +43,7 @@ main { padding: 1.25rem var(--gutter) 3rem; }
 }
 
 .panel { padding: 1rem 1.15rem; border: 1px solid var(--border); border-radius: 12px; background: var(--card); min-width: 0; --background: var(--card); }
+.panel tr { --row-background: var(--card); }
 .panel h2 { margin: 0; font-size: 1.25rem; font-weight: 600; }
 
 .target-list li:has([aria-current="true"]) { border-color: var(--primary); box-shadow: inset 3px 0 var(--primary); }
@@ -66,3 +67,9 @@ main { padding: 1.25rem var(--gutter) 3rem; }
 
 .masthead [role="tablist"] { border: 0; box-shadow: none; }
 .masthead [role="tab"][aria-selected="true"] { color: #fff; }
+
+@media print {
+  html, body { background: none; }
+  main { padding: 0; }
+  .page:has(.sheet) .masthead { display: none; }
+}

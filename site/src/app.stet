@@ -5,6 +5,7 @@ import widgets/toasts
 import widgets/tooltips
 import ./draft
 import ./rules/instrument
+import ./views/case { TechnicalCase }
 import ./views/schedule { Schedule }
 import ./views/targets { Targets }
 import ./views/totals { Totals }
@@ -14,6 +15,7 @@ const config = site.Config { base: "./" }
 table Tab  | label: Str {
   targets  | "Targets"
   schedule | "Schedule"
+  case     | "Technical case"
 }
 
 view Page() {
@@ -38,6 +40,7 @@ view Page() {
         match @tab {
           :targets => <Targets/>
           :schedule => <Schedule/>
+          :case => <TechnicalCase/>
         }
       </tabs.Panel>
     </main>

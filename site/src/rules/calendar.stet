@@ -6,8 +6,11 @@ pub type Minute = Int
 
 pub const minutes_a_day = 1440
 
+pub const first_year = 2020
+pub const last_year = 2050
+
 // An observing year runs from 1 March, so that it holds four whole seasons.
-pub type Year = Int where 2020 <= it <= 2050, "Give a year from 2020 to 2050."
+pub type Year = Int where first_year <= it <= last_year
 
 pub table Season | label: Str | months: Str | first_month: Int {
   autumn         | "Autumn"   | "Mar–May"   | 3

@@ -2,11 +2,12 @@
 
 pub const name = "Korhaan Array"
 
-// These four are in degrees.
+// These five are in degrees.
 pub const latitude = -30.7
 pub const longitude = 21.4
 pub const elevation_limit = 15.0
 pub const sun_clearance = 10.0
+pub const short_turn = 8.0
 
 // These are in minutes.
 pub const longest_session = 480
@@ -28,5 +29,5 @@ pub type Turn = Int where 1 <= it <= 2
 
 // The minutes that it takes to turn between a target and its calibrator, and to settle there.
 pub fn turn_across(degrees: F64) -> Turn {
-  if degrees <= 8.0 { 1 } else { 2 }
+  if degrees <= short_turn { 1 } else { 2 }
 }

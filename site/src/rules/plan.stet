@@ -14,6 +14,10 @@ pub fn Entry.sessions(self) -> [Session] {
   if @outcome is :booked(booking) { booking.sessions[..] } else { [] }
 }
 
+pub fn Entry.booking(self) -> Booking? {
+  if @outcome is :booked(found) { found } else { none }
+}
+
 pub fn Entry.is_flagged(self) -> Bool { @outcome is :flagged(_) }
 
 pub type Plan {

@@ -1,8 +1,9 @@
 // Sentences about a target, which the editor and the technical case share.
 import ./booking { Booking }
+import ./budget { Budget }
 import ./calendar { length_text }
 import ./calibrators
-import ./instrument
+import ./instrument { Receiver }
 import ./problem { Problem }
 import ./sky
 import ./target { Target }
@@ -57,3 +58,15 @@ fn no_calibrator(target: Target) -> Text {
 fn period_text(target: Target) -> Text {
   if target.season is some(season) { season.name } else { "the whole year" }
 }
+
+pub fn parts_text(spent: Budget) -> Text {
+  "{length_text(spent.exposure)} of exposure, {length_text(spent.calibration)} of calibration and {length_text(spent.turning)} of turning"
+}
+
+pub const method: List<Text> = [
+  "Exposure follows the radiometer equation. It is (noise × significance ÷ signal)² minutes, rounded up, where the noise is the receiver's in one minute. So half the signal takes four times as long.",
+  "That noise is {Receiver.all.map(it => "{it.noise.with_commas()} µJy in the {it.label}").join(", ")}.",
+  "A session starts with {instrument.first_turn} minutes of turning and {instrument.first_visit} on the calibrator. Each scan of the target is followed by {instrument.later_visit} more minutes on the calibrator. A turn between the two takes 1 minute, or 2 if they are over {instrument.short_turn.to_fixed(0)}° apart.",
+  "A session lasts {length_text(instrument.longest_session)} at most. The target and its calibrator are both above {limit_text} throughout, and the target is at least {instrument.sun_clearance.to_fixed(0)}° from the Sun. No two sessions overlap.",
+  "Times are in South African Standard Time (UTC+2). The seasons are the southern ones, and a session counts toward the one in which it starts.",
+]

@@ -1,0 +1,153 @@
+// The document that justifies the hours. The page and the text download both show this.
+import fields
+import ./booking { Booking }
+import ./budget { Budget }
+import ./calendar { Season, date_text, length_text, year_text }
+import ./exposure
+import ./instrument
+import ./plan { Plan }
+import ./proposal { Proposal }
+import ./wording
+
+// `lead` is set in bold, ahead of the rest.
+pub data Paragraph { lead: Text = "", body: Text }
+
+pub data Line {
+  id: Text,
+  label: Text,
+  sessions: Text,
+  exposure: Text,
+  calibration: Text,
+  turning: Text,
+  requested: Text,
+}
+
+pub Line is fields.Fields
+
+pub data Section { key title: Text, paragraphs: List<Paragraph> = [], lines: List<Line> = [] }
+
+pub data Case { heading: Text, byline: Text, sections: List<Section> }
+
+pub fn write(proposal: Proposal, planned: Plan) -> Case {
+  bookings = planned.entries.filter_map(entry => entry.booking())
+  total = line("total", "Total", Budget.of(planned.sessions))
+  sections = [
+    Section { title: "Aim", paragraphs: paragraphs_of(proposal.aim) },
+    Section { title: "Request", paragraphs: [Paragraph { body: request(planned) }] },
+    Section { title: "Hours by season", lines: season_lines(planned) + [total] },
+    Section {
+      title: "Hours by target",
+      lines: if bookings.is_empty() { [] } else { bookings.map(target_line) + [total] },
+    },
+    Section { title: "Targets", paragraphs: bookings.map(justify) },
+    Section { title: "Not requested", paragraphs: flags(planned) },
+    Section { title: "Method", paragraphs: wording.method.map(body => Paragraph { body }) },
+  ]
+  credits = [proposal.investigator.trim(), instrument.name, year_text(planned.year)[..]]
+
+  Case {
+    heading: proposal.heading(),
+    byline: credits.filter(part => not part.is_empty()).join(" · "),
+    sections: sections.filter(section => section.paragraphs.size + section.lines.size > 0),
+  }
+}
+
+fn paragraphs_of(text: Str) -> List<Paragraph> {
+  text.lines().filter(part => not part.is_blank()).map(part => Paragraph { body: part.trim() })
+}
+
+fn request(planned: Plan) -> Text {
+  total = Budget.of(planned.sessions)
+  if total.sessions == 0 {
+    return "No time is requested, since there's no target that can be observed."
+  }
+
+  booked = planned.entries.count(entry => not entry.is_flagged())
+  "We request {length_text(total.requested)} ({total.requested.with_commas()} minutes), in {total.sessions.with_noun("session", "sessions")} on {booked.with_noun("target", "targets")}. That is {wording.parts_text(total)}."
+}
+
+fn line(id: Str, label: Str, spent: Budget) -> Line {
+  Line {
+    id,
+    label,
+    sessions: "{spent.sessions}",
+    exposure: length_text(spent.exposure),
+    calibration: length_text(spent.calibration),
+    turning: length_text(spent.turning),
+    requested: length_text(spent.requested),
+  }
+}
+
+fn season_lines(planned: Plan) -> List<Line> {
+  seasons = budget.by_season(planned.sessions)
+  Season.all.map(
+    season => line(season.name, "{season.label}, {season.months}", seasons[Int(season)])
+  )
+}
+
+fn target_line(booking: Booking) -> Line {
+  line("{booking.target.id}", booking.target.title(), Budget.of(booking.sessions))
+}
+
+fn justify(booking: Booking) -> Paragraph {
+  target = booking.target
+  noise = exposure.noise_after(target.receiver, target.exposure())
+  sentences = [
+    "J2000 {target.position.ra} {target.position.dec}.",
+    "A {target.sigma}σ detection of {target.flux_text()} in the {target.receiver.label} takes {length_text(target.exposure())} of exposure, which brings the noise down to {noise.to_fixed(2)} µJy.",
+    wording.visibility(target, booking.year),
+    wording.calibration(booking),
+    timing(booking),
+  ]
+  Paragraph { lead: target.title(), body: sentences.join(" ") }
+}
+
+fn timing(booking: Booking) -> Text {
+  dates = booking.sessions.map(session => date_text(session.span.from))
+  when = match dates {
+    [only] => "one session, on {only}"
+    else => "{dates.size} sessions, from {dates[0]} to {dates[dates.size - 1]}"
+  }
+
+  match booking.target.darkness {
+    :any_time => "It needs no darkness, and is observed in {when}."
+    :sun_down => "It is observed with the Sun down, in {when}."
+    :full => "It is observed with the Sun at least 18° down, in {when}."
+  }
+}
+
+fn flags(planned: Plan) -> List<Paragraph> {
+  planned.entries.filter_map(entry => match entry.outcome {
+    :booked(_) => none
+    :flagged(problem) => some(Paragraph {
+      lead: entry.target.title(),
+      body: wording.explain(problem, entry.target, planned.year),
+    })
+  })
+}
+
+pub fn Case.plain_text(self) -> Text {
+  var blocks: List<Text> = ["{@heading}\n{@byline}"]
+  for section in @sections {
+    blocks.push(section.title.upper_ascii())
+    for paragraph in section.paragraphs {
+      blocks.push(
+        if paragraph.lead.is_empty() {
+          paragraph.body
+        } else {
+          "{paragraph.lead}: {paragraph.body}"
+        }
+      )
+    }
+
+    if not section.lines.is_empty() {
+      blocks.push(section.lines.map(it => it.plain_text()).join("\n"))
+    }
+  }
+
+  "{blocks.join("\n\n")}\n"
+}
+
+fn Line.plain_text(self) -> Text {
+  "{@label}: {@requested} = {@exposure} exposure + {@calibration} calibration + {@turning} turning"
+}

@@ -1,0 +1,84 @@
+import test_tabs { BrowserTab, css, open_tab }
+
+with test_tabs
+
+fn open_case() -> BrowserTab {
+  tab = open_tab("/")
+  tab.click("Technical case")
+  tab
+}
+
+fn part(tab: BrowserTab, title: Str, within: Str) -> List<Text> {
+  tab.texts(css("section[aria-label=\"{title}\"] {within}"))
+}
+
+test "the case states the request, and totals it by season and by target" {
+  tab = open_case()
+  expect part(tab, "Request", "p") == [
+    "We request 85 h 58 min (5,158 minutes), in 13 sessions on 5 targets. That is 66 h 43 min of exposure, 8 h 14 min of calibration and 11 h 1 min of turning.",
+  ]
+  expect part(tab, "Hours by season", "tbody tr > :last-child")
+    == ["25 h 33 min", "19 h 20 min", "27 h 2 min", "14 h 3 min", "85 h 58 min"]
+  expect part(tab, "Hours by season", "tbody tr:nth-child(3) > *")
+    == ["Spring, Sep–Nov", "4", "21 h 42 min", "2 h 20 min", "3 h", "27 h 2 min"]
+  expect part(tab, "Hours by target", "tbody tr > :last-child")
+    == ["25 h 33 min", "15 h 39 min", "19 h 20 min", "11 h 23 min", "14 h 3 min", "85 h 58 min"]
+}
+
+test "each target is justified, and the flagged one is explained" {
+  tab = open_case()
+  notes = part(tab, "Targets", "p")
+  expect notes.size == 5
+  expect notes[1].starts_with(
+    "Fornax A. J2000 03:22:41.70 -37:12:30.0. A 5σ detection of 20 µJy in the UHF band takes 12 h 37 min of exposure, which brings the noise down to 4.00 µJy."
+  )
+  expect notes[1].ends_with(
+    "It is observed with the Sun down, in 2 sessions, from 19 Nov 2027 to 20 Nov 2027."
+  )
+  expect part(tab, "Not requested", "p")
+    == ["Whirlpool Galaxy (M51). It climbs to only 12.2°, and the dishes can't point below 15°."]
+}
+
+test "the cover details go into the case, and the year moves the sessions" {
+  tab = open_case()
+  tab.type("Title", " ")
+  tab.type("Investigator", "A. Botha")
+  tab.type("Observing year", "2030")
+  tab.type("Scientific aim", "First.\n\nSecond.")
+  tab.reload()
+  tab.click("Technical case")
+  expect tab.texts(css(".sheet h2")) == ["Untitled proposal"]
+  expect tab.texts(css(".byline")) == ["A. Botha · Korhaan Array · March 2030 to February 2031"]
+  expect part(tab, "Aim", "p") == ["First.", "Second."]
+  expect part(tab, "Targets", "p")[0].ends_with("Apr 2030.")
+}
+
+test "the copy and the download have the same case" {
+  tab = open_case()
+  tab.click("Copy")
+  tab.click("Download")
+  text = tab.downloads()[0].text()
+  expect tab.copied() == text
+  expect text.contains(
+    "\nWinter, Jun–Aug: 19 h 20 min = 14 h 11 min exposure + 1 h 54 min calibration + 3 h 15 min turning\n"
+  )
+  expect text.contains("\nNOT REQUESTED\n\nWhirlpool Galaxy (M51): It climbs")
+}
+
+test "a long list of targets with one name is tabled in full" {
+  tab = open_tab("/")
+  tab.click("Paste a list")
+  tab.type("One target on each line", "Total, 13:00, -40, 350\n".repeat(30))
+  tab.click("Add 30 targets")
+  tab.click("Technical case")
+  hours = part(tab, "Hours by target", "tbody tr > :last-child")
+  expect hours.count(it => it == "18 min") == 30 and hours[35] == "94 h 58 min"
+}
+
+test "a case with no targets requests nothing" {
+  tab = open_tab("/")
+  for _ in 0..6 { tab.click("Remove this target") }
+  tab.click("Technical case")
+  expect tab.texts(css(".sheet h3")) == ["Aim", "Request", "Hours by season", "Method"]
+  expect part(tab, "Request", "p")[0].starts_with("No time is requested")
+}
