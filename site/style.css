@@ -27,7 +27,11 @@ h1, h2, h3 { letter-spacing: 0; }
   --muted-foreground: var(--starlight);
 }
 .toolbar { display: flex; align-items: center; gap: 0.25rem; padding-block: 0.6rem 0.3rem; }
-.wordmark { display: flex; align-items: center; gap: 0.6rem; margin: 0 auto 0 0; }
+@media (max-width: 480px) {
+  .toolbar { gap: 0; }
+  .toolbar button { padding-inline: 0.55rem; }
+}
+.wordmark { white-space: nowrap; display: flex; align-items: center; gap: 0.6rem; margin: 0 auto 0 0; }
 .wordmark svg { color: var(--target); font-size: 1.25rem; }
 .wordmark span { color: var(--starlight); }
 

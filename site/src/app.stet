@@ -1,13 +1,13 @@
-import icons { Icon }
 import site
+import widgets/shortcuts { Command }
 import widgets/tabs
 import widgets/toasts
 import widgets/tooltips
 import ./draft
-import ./rules/instrument
 import ./views/case { TechnicalCase }
 import ./views/schedule { Schedule }
 import ./views/targets { Targets }
+import ./views/toolbar { Toolbar }
 import ./views/totals { Totals }
 
 const config = site.Config { base: "./" }
@@ -18,10 +18,27 @@ table Tab  | label: Str {
   case     | "Technical case"
 }
 
+type Shortcut = undo | redo
+
+const commands: List<Command<Shortcut>> = [
+  Command { id: :undo, label: "Undo", keys: "mod+z" },
+  Command { id: :redo, label: "Redo", keys: "mod+shift+z" },
+]
+
 view Page() {
+  var listener = shortcuts.Listener()
   var tab = Tab.targets
 
-  <div class="page">
+  <div
+    class="page"
+    on.keydown={
+      shortcut = @listener.press(event, commands) else return
+      match shortcut {
+        :undo => draft.undo_change()
+        :redo => draft.redo_change()
+      }
+    }
+  >
     <header class="masthead dark">
       <Toolbar/>
       <Totals/>
@@ -46,33 +63,5 @@ view Page() {
     </main>
     <toasts.ToastList/>
     <tooltips.Tooltips/>
-  </div>
-}
-
-view Toolbar() {
-  <div class="toolbar">
-    <p class="wordmark">
-      <Icon name={icons.satellite_dish}/>
-      <strong>{instrument.name}</strong>
-      <span class="wide-only">"Telescope time proposal"</span>
-    </p>
-    <button
-      class="ghost icon"
-      aria-label="Undo"
-      data-tip="Undo"
-      disabled={not draft.can_undo}
-      on.click={draft.undo_change()}
-    >
-      <Icon name={icons.undo_2}/>
-    </button>
-    <button
-      class="ghost icon"
-      aria-label="Redo"
-      data-tip="Redo"
-      disabled={not draft.can_redo}
-      on.click={draft.redo_change()}
-    >
-      <Icon name={icons.redo_2}/>
-    </button>
   </div>
 }

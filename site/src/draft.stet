@@ -45,6 +45,11 @@ pub fn change_target(id: Int, make_change: fn(edit Target), burst: Str? = none) 
   change(it => it.change_target(id, make_change), burst: burst.map(field => "{field} of {id}"))
 }
 
+pub fn replace(other: Proposal) {
+  change(it => it = copy other)
+  @chosen_id = none
+}
+
 // Adds the targets as one step, and selects the first of them.
 pub fn add(added: [Target]) {
   first_place = @current.targets.size

@@ -50,6 +50,12 @@ pub fn month_start(year: Year, month: Int) -> Minute {
   time.days_between(epoch, first) * minutes_a_day
 }
 
+// The next observing year that hasn't begun.
+pub fn next_year(now: Moment) -> Year {
+  today = time.date(now)
+  (if today.month < 3 { today.year } else { today.year + 1 }).clamp(first_year, last_year)
+}
+
 pub fn whole_year(year: Year) -> Span {
   Span { from: month_start(year, 3), to: month_start(year, 15) }
 }

@@ -22,3 +22,9 @@ test "a night runs from noon to noon" {
 
 expect [0, 59, 60, 61, 60_001].map(length_text)
   == ["0 min", "59 min", "1 h", "1 h 1 min", "1,000 h 1 min"]
+
+test "a new proposal is for the next observing year that hasn't begun" {
+  expect ["2027-02-28", "2027-03-01", "2099-01-01"].map(
+    day => next_year((time.Date.parse(day) else panic("it's a date")).start_of_day())
+  ) == [2027, 2028, 2050]
+}

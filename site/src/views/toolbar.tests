@@ -1,0 +1,54 @@
+import test_tabs { BrowserTab, css, open_tab }
+
+with test_tabs
+
+fn open_text(tab: BrowserTab, text: Str) {
+  tab.add_file("mine.json", "application/json", text.bytes)
+  tab.type(css("input[type=file]"), "mine.json")
+}
+
+fn requested(tab: BrowserTab) -> Text { tab.texts(css(".totals .whole dd"))[0] }
+
+test "a copy that's saved opens again, in another browser" {
+  tab = open_tab("/")
+  tab.type("Season", "summer")
+  tab.type("Slide the faintest signal", "38")
+  tab.click("Save a copy")
+  other = open_tab("/", browser: "laptop")
+  open_text(other, tab.downloads()[0].text())
+  expect other.value("Season") == "summer" and requested(other) == "60 h 55 min"
+}
+
+test "a file that isn't a proposal, or breaks a limit, changes nothing" {
+  target = `{"name":"A","position":{"ra":"1:00","dec":"-20"},"flux":0}`
+  tab = open_tab("/")
+  open_text(tab, each("", "[1]", "\{}", `{"year":1999}`, "\{\"year\":2027,\"targets\":[{target}]}"))
+  expect tab.has_text(css(".toast"), "That file isn't a proposal")
+  expect requested(tab) == "85 h 58 min" and tab.is_disabled("Undo")
+}
+
+test "New empties the proposal, and the keys undo and redo that" {
+  tab = open_tab("/")
+  tab.click("New")
+  tab.click("New")
+  expect requested(tab) == "0 min" and tab.texts(css("h1")) == ["Untitled proposal"]
+  tab.press("ctrl+z")
+  expect requested(tab) == "85 h 58 min"
+  tab.press("ctrl+shift+z")
+  expect requested(tab) == "0 min"
+}
+
+test "the example says that it's one until it's changed, and can be brought back" {
+  tab = open_tab("/")
+  tab.click("Start your own")
+  expect not tab.is_visible("Start your own")
+  tab.click("Show the example")
+  expect requested(tab) == "85 h 58 min" and tab.is_visible("Start your own")
+}
+
+test "saved text that's damaged gives way to the example" {
+  tab = open_tab("/")
+  tab.store(:local, "proposal", `{"year":"soon"}`)
+  tab.reload()
+  expect requested(tab) == "85 h 58 min"
+}
