@@ -7,15 +7,17 @@ import ./draft
 import ./views/case { TechnicalCase }
 import ./views/schedule { Schedule }
 import ./views/targets { Targets }
+import ./views/telescope { Telescope }
 import ./views/toolbar { Toolbar }
 import ./views/totals { Totals }
 
 const config = site.Config { base: "./" }
 
-table Tab  | label: Str {
-  targets  | "Targets"
-  schedule | "Schedule"
-  case     | "Technical case"
+table Tab   | label: Str {
+  targets   | "Targets"
+  schedule  | "Schedule"
+  case      | "Technical case"
+  telescope | "Telescope"
 }
 
 type Shortcut = undo | redo
@@ -58,6 +60,7 @@ view Page() {
           :targets => <Targets/>
           :schedule => <Schedule/>
           :case => <TechnicalCase/>
+          :telescope => <Telescope/>
         }
       </tabs.Panel>
     </main>

@@ -28,3 +28,17 @@ test "targets can be put in another order, and that can be undone and redone" {
   tab.reload()
   expect tab.texts(css(".target-row strong"))[..2] == ["Fornax A", "Centaurus A"]
 }
+
+test "no tab is wider than a phone" {
+  tab = open_tab("/")
+  tab.resize(360, 740)
+  for name in ["Targets", "Schedule", "Technical case", "Telescope"] {
+    tab.click(name)
+    expect not tab.overflows_horizontally(css("html"))
+  }
+}
+
+test "random use breaks nothing" {
+  set_time_limit(120s)
+  open_tab("/").run_random_steps(80)
+}

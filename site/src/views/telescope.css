@@ -1,0 +1,3 @@
+.guide { max-width: 52rem; margin-inline: auto; padding: clamp(1.1rem, 4vw, 2.5rem); --gap: 0.8rem; }
+h3 { margin: 1rem 0 0; }
+p { margin: 0; line-height: 1.55; }
