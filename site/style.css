@@ -54,7 +54,10 @@ main { padding: 1.25rem var(--gutter) 3rem; }
 
 /* Charts are of the sky, so they're dark in both themes. */
 .chart { margin: 0; padding: 0.6rem 0.75rem; border-radius: 10px; background: var(--night); color: var(--starlight); }
-.chart svg { display: block; width: 100%; height: auto; fill: var(--starlight); }
+.chart svg[role="img"] { display: block; width: 100%; height: auto; fill: var(--starlight); }
+/* The sky map's zoom buttons go in a corner that the map leaves empty. */
+.chart :has(> button) { inset: 0 0 auto auto; gap: 2px; }
+.chart button { width: 1.6rem; height: 1.6rem; min-width: 0; min-height: 0; padding: 0; border: 0; background: #ffffff1c; color: #fff; }
 .chart figcaption {
   display: flex; flex-wrap: wrap; justify-content: center; gap: 0.1rem 1.1rem;
   margin-top: 0.3rem; color: inherit; font-size: 0.78rem;
@@ -63,11 +66,6 @@ main { padding: 1.25rem var(--gutter) 3rem; }
 .is-sun_down { --activity: var(--twilight); }
 .is-full { --activity: #070b1a; }
 .chart .swatch { outline: 1px solid #ffffff40; }
-
-/* On a phone these scroll sideways, since their labels would be too small to read. */
-.wide-chart { overflow-x: auto; }
-.wide-chart svg { min-width: 36rem; }
-.wide-chart figcaption { position: sticky; left: 0; }
 
 .masthead [role="tablist"] { border: 0; box-shadow: none; }
 .masthead [role="tab"][aria-selected="true"] { color: #fff; }

@@ -1,4 +1,4 @@
-import test_tabs { css, open_tab }
+import test_tabs { becomes_true, css, open_tab }
 
 with test_tabs
 
@@ -41,4 +41,12 @@ test "no tab is wider than a phone" {
 test "random use breaks nothing" {
   set_time_limit(120s)
   open_tab("/").run_random_steps(80)
+}
+
+test "on a phone, choosing a target brings its form into sight" {
+  tab = open_tab("/")
+  tab.resize(360, 740)
+  tab.click(css(".target-row strong", text: "Fornax A"))
+  expect becomes_true(2s, () => tab.bounding_box(css("#editor")).y < 50.0)
+  expect tab.attribute(css("svg.day"), "viewBox") == "0 10 400 216"
 }

@@ -3,17 +3,16 @@ import ../rules/calendar { Minute, Span }
 import ../rules/sky { Direction }
 import ./points { Point }
 
-pub const width = 900.0
 pub const height = 226.0
 pub const left = 36.0
-pub const right = 892.0
 
-pub data Day { peak: Minute }
+pub data Day { peak: Minute, width: F64 }
 
+pub fn Day.right(self) -> F64 { @width - 8.0 }
 pub fn Day.span(self) -> Span { Span { from: @peak - 720, to: @peak + 720 } }
 
 pub fn Day.x(self, minute: Minute) -> F64 {
-  (left + (right - left) * F64(minute - @span().from) / 1440.0).round_to(1)
+  (left + (@right() - left) * F64(minute - @span().from) / 1440.0).round_to(1)
 }
 
 pub fn y(elevation: F64) -> F64 { 204.0 - 2.0 * elevation }

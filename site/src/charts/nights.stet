@@ -5,19 +5,19 @@ import ../rules/openings
 import ../rules/sky { Direction }
 import ./points { Point }
 
-pub const width = 900.0
 pub const height = 290.0
 pub const left = 44.0
-pub const right = 892.0
 
-pub data Nights { year: Year }
+pub data Nights { year: Year, width: F64 }
 pub data Block { x: F64, y: F64, height: F64 }
+
+pub fn Nights.right(self) -> F64 { @width - 8.0 }
 
 // The year begins at midnight, so its first night began the day before.
 fn Nights.first_noon(self) -> Minute { noon_before(calendar.whole_year(@year).from) }
 fn Nights.count(self) -> Int { calendar.whole_year(@year).minutes() / minutes_a_day + 1 }
 
-pub fn Nights.column_width(self) -> F64 { (right - left) / F64(@count()) }
+pub fn Nights.column_width(self) -> F64 { (@right() - left) / F64(@count()) }
 
 pub fn Nights.x(self, minute: Minute) -> F64 {
   (left + F64((minute - @first_noon()).floor_div(minutes_a_day)) * @column_width()).round_to(2)

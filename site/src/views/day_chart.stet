@@ -1,6 +1,6 @@
 // One session, drawn against its target's rising and setting, and then step by step.
 import icons { Icon }
-import ../charts/day { Day, left, right, y }
+import ../charts/day { Day, left, y }
 import ../charts/points { points_text }
 import ../rules/booking { Booking }
 import ../rules/calendar { Span, clock_text, date_text, length_text }
@@ -9,13 +9,14 @@ import ../rules/session { Session }
 import ../rules/sky { Direction }
 import ../rules/target { Darkness, Target }
 import ../rules/wording
+import ./screen
 
 pub view SessionBrowser(booking: Booking) {
   var wanted = 0
   live place = min(@wanted, booking.sessions.size - 1)
   live session = booking.sessions[@place]
   live source = sky.in_year(booking.target.position, booking.year)
-  live shown = Day { peak: @source.transit(@session.span.middle()) }
+  live shown = Day { peak: @source.transit(@session.span.middle()), width: screen.chart_width }
 
   <header>
     <hgroup>
@@ -39,7 +40,7 @@ pub view SessionBrowser(booking: Booking) {
       <Icon name={icons.chevron_right}/>
     </button>
   </header>
-  <figure class="chart wide-chart">
+  <figure class="chart">
     <DayChart shown={@shown}>
       <rect
         class="session"
@@ -72,7 +73,10 @@ pub view SessionBrowser(booking: Booking) {
 // A target that has no sessions is shown on a day in the middle of its season.
 pub view SampleDay(target: Target, year: calendar.Year) {
   live source = sky.in_year(target.position, year)
-  live shown = Day { peak: @source.transit(target.period(year).middle()) }
+  live shown = Day {
+    peak: @source.transit(target.period(year).middle()),
+    width: screen.chart_width,
+  }
 
   <header>
     <hgroup>
@@ -80,7 +84,7 @@ pub view SampleDay(target: Target, year: calendar.Year) {
       <p class="when">"Around {date_text(@shown.peak)}, in SAST"</p>
     </hgroup>
   </header>
-  <figure class="chart wide-chart">
+  <figure class="chart">
     <DayChart shown={@shown}>
       <g class="path is-exposure"><Path shown={@shown} source={@source} during={@shown.span()}/></g>
     </DayChart>
@@ -99,7 +103,7 @@ pub view SkyKey() {
 view DayChart(shown: Day, children: view()) {
   <svg
     class="day"
-    viewBox="0 10 {day.width} {day.height - 10.0}"
+    viewBox="0 10 {shown.width} {day.height - 10.0}"
     role="img"
     aria-label="Elevation through the day"
   >
@@ -114,19 +118,25 @@ view DayChart(shown: Day, children: view()) {
       class="too-low"
       x={left}
       y={y(elevation_limit)}
-      width={right - left}
+      width={shown.right() - left}
       height={y(0.0) - y(elevation_limit)}
     />
     for degrees in 0..=90 by 30 {
-      <line x1={left} x2={right} y1={y(F64(degrees))} y2={y(F64(degrees))}/>
+      <line x1={left} x2={shown.right()} y1={y(F64(degrees))} y2={y(F64(degrees))}/>
       <text class="degrees" x={left - 6.0} y={y(F64(degrees)) + 4.0}>"{degrees}°"</text>
     }
-    <line class="limit" x1={left} x2={right} y1={y(elevation_limit)} y2={y(elevation_limit)}/>
+    <line
+      class="limit"
+      x1={left}
+      x2={shown.right()}
+      y1={y(elevation_limit)}
+      y2={y(elevation_limit)}
+    />
     <text class="degrees limit" x={left - 6.0} y={y(elevation_limit) + 4.0}>
       {wording.limit_text}
     </text>
     for tick in shown.ticks() {
-      <text class="hour" x={min(shown.x(tick), right - 10.0)} y={y(0.0) + 17.0}>
+      <text class="hour" x={min(shown.x(tick), shown.right() - 10.0)} y={y(0.0) + 17.0}>
         {clock_text(tick)}
       </text>
     }

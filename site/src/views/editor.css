@@ -1,4 +1,4 @@
-.editor { display: grid; grid-template-columns: 21.5rem minmax(0, 1fr); gap: 1rem; align-content: start; min-width: 0; }
+.editor { display: grid; grid-template-columns: 21.5rem minmax(0, 1fr); gap: 1rem; align-content: start; min-width: 0; scroll-margin-top: 0.5rem; }
 .request header { display: flex; align-items: center; justify-content: space-between; gap: 0.5rem; margin-bottom: 0.5rem; }
 .across { grid-column: 1 / -1; }
 h2 { overflow-wrap: anywhere; }

@@ -16,7 +16,7 @@ import ./totals { Sum }
 import ./year_chart { TargetYear }
 
 pub view Editor(entry: Entry) {
-  <article class="editor">
+  <article id="editor" class="editor">
     <section class="panel request">
       <header>
         <h2>{entry.target.title()}</h2>

@@ -1,4 +1,5 @@
 // The whole sky, with the targets, the calibrators and the part that's out of reach.
+import extra/zoomable { Zoomable }
 import ../charts/points { Point, points_text }
 import ../charts/projection { center, half_height, half_width, place, project }
 import ../draft
@@ -12,27 +13,29 @@ const northern_limit = 90.0 + instrument.latitude - instrument.elevation_limit
 
 pub view SkyMap(selected: Entry) {
   <figure class="chart">
-    <svg
-      viewBox="0 0 {projection.width} {projection.height}"
-      role="img"
-      aria-label="The targets and calibrators on a map of the sky"
-    >
-      <Backdrop/>
-      for entry in draft.planned.entries key entry.target.id {
-        spot = place(sky.in_2000(entry.target.position))
-        <circle
-          class="target"
-          role="presentation"
-          class.flagged={entry.is_flagged()}
-          cx={spot.x.round_to(1)}
-          cy={spot.y.round_to(1)}
-          r="4"
-          data-tip={entry.target.title()}
-          on.click={draft.select(entry.target.id)}
-        />
-      }
-      <Spotlight entry={selected}/>
-    </svg>
+    <Zoomable label="Sky map">
+      <svg
+        viewBox="0 0 {projection.width} {projection.height}"
+        role="img"
+        aria-label="The targets and calibrators on a map of the sky"
+      >
+        <Backdrop/>
+        for entry in draft.planned.entries key entry.target.id {
+          spot = place(sky.in_2000(entry.target.position))
+          <circle
+            class="target"
+            role="presentation"
+            class.flagged={entry.is_flagged()}
+            cx={spot.x.round_to(1)}
+            cy={spot.y.round_to(1)}
+            r="4"
+            data-tip={entry.target.title()}
+            on.click={draft.select(entry.target.id)}
+          />
+        }
+        <Spotlight entry={selected}/>
+      </svg>
+    </Zoomable>
     <figcaption>
       <span><i class="swatch is-exposure"></i>"Targets"</span>
       <span><i class="swatch is-calibration"></i>"Calibrators"</span>

@@ -5,6 +5,7 @@ import ../draft
 import ../rules/budget { Budget }
 import ../rules/calendar { length_text }
 import ../rules/plan { Entry }
+import ./screen
 
 pub view TargetList() {
   <Sortable
@@ -23,7 +24,10 @@ view TargetRow(entry: Entry) {
   <button
     class="plain target-row"
     aria-current={draft.selected?.target.id == entry.target.id}
-    on.click={draft.select(entry.target.id)}
+    on.click={
+      draft.select(entry.target.id)
+      if screen.is_narrow { Window.scroll_to("editor") }
+    }
   >
     <strong>{entry.target.title()}</strong>
     <small>"{entry.target.receiver.label} · {entry.target.flux_text()}"</small>

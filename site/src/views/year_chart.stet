@@ -1,5 +1,5 @@
 // Every session of the year, against the lengthening and shortening nights.
-import ../charts/nights { Nights, left, right, y }
+import ../charts/nights { Nights, left, y }
 import ../charts/points { points_text }
 import ../draft
 import ../rules/calendar { Season, clock_text, date_text, month_start, month_text }
@@ -7,15 +7,17 @@ import ../rules/plan { Entry }
 import ../rules/sky
 import ../rules/target { Darkness, Target }
 import ./day_chart { SkyKey }
+import ./screen
+
+live year = draft.planned.year
+live chart = Nights { year: @year, width: screen.chart_width }
 
 // One target stands out, along with the hours when it's up.
 pub view TargetYear(target: Target) {
-  live year = draft.planned.year
-  live time_up =
-    Nights { year: @year }.time_up(sky.in_year(target.position, @year), target.period(@year))
+  live time_up = @chart.time_up(sky.in_year(target.position, @year), target.period(@year))
 
-  <figure class="chart wide-chart">
-    <YearChart year={@year}>
+  <figure class="chart">
+    <YearChart>
       <path class="time-up" d={@time_up}/>
       for entry in draft.planned.entries key entry.target.id {
         <Sessions
@@ -36,8 +38,8 @@ pub view TargetYear(target: Target) {
 pub view WholeYear() {
   live booked = draft.planned.entries.filter(entry => not entry.is_flagged())
 
-  <figure class="chart wide-chart">
-    <YearChart year={draft.planned.year}>
+  <figure class="chart">
+    <YearChart>
       for i, entry in @booked key entry.target.id {
         <Sessions class="shade-{i % 8}" entry={entry}/>
       }
@@ -51,16 +53,20 @@ pub view WholeYear() {
   </figure>
 }
 
-view YearChart(year: calendar.Year, children: view()) {
-  live chart = Nights { year }
-
+view YearChart(children: view()) {
   <svg
     class="year"
-    viewBox="0 0 {nights.width} {nights.height}"
+    viewBox="0 0 {@chart.width} {nights.height}"
     role="img"
     aria-label="The sessions through the year"
   >
-    <rect class="sky is-day" x={left} y={y(0)} width={right - left} height={y(1440) - y(0)}/>
+    <rect
+      class="sky is-day"
+      x={left}
+      y={y(0)}
+      width={@chart.right() - left}
+      height={y(1440) - y(0)}
+    />
     for darkness in Darkness.all {
       sun_below = darkness.sun_below else continue
       <polygon class="sky is-{darkness.name}" points={points_text(@chart.darkness(sun_below))}/>
@@ -69,7 +75,7 @@ view YearChart(year: calendar.Year, children: view()) {
       <text class="hour" x={left - 6.0} y={y(hour * 60) + 4.0}>{clock_text(720 + hour * 60)}</text>
     }
     for month in 3..15 {
-      start = month_start(year, month)
+      start = month_start(@year, month)
       <line
         class.season={month % 3 == 0}
         x1={@chart.x(start)}
@@ -80,15 +86,13 @@ view YearChart(year: calendar.Year, children: view()) {
       <text x={@chart.x(start + 15 * 1440)} y={y(1440) + 17.0}>{month_text(start)}</text>
     }
     for season in Season.all {
-      <text class="season" x={@chart.x(season.of_year(year).middle())} y="15">{season.label}</text>
+      <text class="season" x={@chart.x(season.of_year(@year).middle())} y="15">{season.label}</text>
     }
     children()
   </svg>
 }
 
 view Sessions(entry: Entry, ...g) {
-  live chart = Nights { year: draft.planned.year }
-
   <g style.fill="var(--activity)" ...>
     for session in entry.sessions() key session.span.from {
       tip = "{entry.target.title()}, {date_text(session.span.from)}, {session.span.clock_text()}"
@@ -96,7 +100,7 @@ view Sessions(entry: Entry, ...g) {
         <rect
           x={block.x}
           y={block.y}
-          width={(@chart.column_width() - 0.35).round_to(2)}
+          width={(@chart.column_width() * 0.85).round_to(2)}
           height={block.height}
           data-tip={tip}
         />
