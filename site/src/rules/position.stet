@@ -3,6 +3,7 @@ import json { Json }
 
 const centiseconds_a_degree = 24_000
 const deciarcseconds_a_degree = 36_000
+const number_bytes = ascii_set("0123456789.")
 
 pub data RightAscension { centiseconds: Int } where 0 <= centiseconds < 8_640_000
 pub data Declination { deciarcseconds: Int } where -3_240_000 <= deciarcseconds <= 3_240_000
@@ -27,11 +28,11 @@ pub Declination is Shown {
 pub RightAscension is FromText {
   misfit = "must be hours such as 13:25:27.6, or degrees under 360"
 
-  // A lone number is in degrees, unless it ends in "h".
+  // A lone number is in degrees, unless it ends in "h" or a colon.
   fn read(text: Str) -> RightAscension? {
-    parts = try split_parts(text, ["h", "m", "s", "°", "d"])
+    parts = try split_parts(text, [": h d °", ": m", "s"])
     says_degrees = text.contains("°") or text.contains("d")
-    is_hours = not says_degrees and (parts.size > 1 or text.contains("h"))
+    is_hours = not says_degrees and (parts.size > 1 or text.contains("h") or text.contains(":"))
     degrees = (try add_parts(parts)) * (if is_hours { 15.0 } else { 1.0 })
     if degrees >= 360.0 { return none }
     centiseconds = try (degrees * F64(centiseconds_a_degree)).round().to_int()
@@ -46,8 +47,7 @@ pub Declination is FromText {
   fn read(text: Str) -> Declination? {
     signed = text.trim().replace("−", "-").replace("–", "-")
     digits = signed.strip_prefix("-") else signed.strip_prefix("+") else signed[..]
-    degrees =
-      try add_parts(try split_parts(digits, ["d", "°", "m", "'", "′", "s", `"`, "\u{2033}"]))
+    degrees = try add_parts(try split_parts(digits, [": d °", ": m ' ′", "s \" \u{2033}"]))
     if degrees > 90.0 { return none }
     size = try (degrees * F64(deciarcseconds_a_degree)).round().to_int()
     Declination { deciarcseconds: if signed.starts_with("-") { -size } else { size } }
@@ -62,18 +62,22 @@ pub fn at(ra: Str, dec: Str) -> Position {
   }
 }
 
-// The one to three unsigned numbers in a text such as "13h25m27.6s" or "13:25".
-fn split_parts(text: Str, units: [Str]) -> List<F64>? {
-  var spaced = text.replace(":", " ")
-  for unit in units { spaced = spaced.replace(unit, " ") }
+// The one to three unsigned numbers in a text such as "13h25m27.6s" or "13:25". `marks` has the
+// signs that may follow each of them, so "30m" isn't taken for 30 degrees.
+fn split_parts(text: Str, marks: [Str]) -> List<F64>? {
+  var parts = List<F64>(), rest = text.trim()
+  for allowed in marks {
+    size = rest.bytes.skip(0, number_bytes)
+    parts.push(try rest[..size].to_float())
+    rest = rest[size..].trim()
+    if allowed.words().list().first_where(mark => rest.starts_with(mark)) is some(mark) {
+      rest = rest[mark.size..].trim()
+    }
 
-  var parts = List<F64>()
-  for word in spaced.words() {
-    if not word.bytes.all(c => c.is_digit() or c == '.') { return none }
-    parts.push(try word.to_float())
+    if rest.is_empty() { return parts }
   }
 
-  if 1 <= parts.size <= 3 { parts } else { none }
+  none
 }
 
 // Each part counts sixtieths of the one before, and only the last may have a fraction.

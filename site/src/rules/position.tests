@@ -23,3 +23,9 @@ test "what isn't a position is refused" {
 test "a position reads back from its text" (position: Position) {
   expect at("{position.ra}", "{position.dec}") == position
 }
+
+test "a unit in the wrong place is refused, and isn't read as degrees" {
+  expect dec(each("30s", "30m", "10d30s", "10::30")) == "refused"
+  expect ra(each("30m", "h13", "13h30s")) == "refused"
+  expect ra("13:") == "13:00:00.00"
+}
