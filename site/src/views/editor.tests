@@ -50,6 +50,7 @@ test "a target that's moved out of reach is flagged, and its hours are left out"
   expect tab.texts(css(".verdict p"))
     == ["It never rises over the Karoo. No time is requested for it."]
   expect tab.texts(css(".totals .whole dd")) == ["60 h 25 min"]
+  expect tab.texts(css(".left-out")) == ["2 targets left out"]
 }
 
 test "a slip in a position stays in its field to be mended, and changes nothing" {

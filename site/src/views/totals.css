@@ -7,6 +7,9 @@ dl, dd { margin: 0; }
 dt { color: var(--muted-foreground); font-size: 0.8rem; font-weight: 400; white-space: nowrap; }
 dd { font-variant-numeric: tabular-nums; white-space: nowrap; }
 
+.request { display: flex; flex-wrap: wrap; align-items: end; gap: 0.5rem 1.5rem; }
+.left-out { display: flex; align-items: center; gap: 0.3rem; margin: 0; color: var(--flagged); font-size: 0.85rem; }
+
 .sum { display: flex; flex-wrap: wrap; align-items: end; gap: 0.4rem 0; }
 .sum > div:not(.whole) { position: relative; padding-left: 2rem; }
 .sum > div:not(.whole)::before {

@@ -1,4 +1,5 @@
-// The hours that are requested, which stay in sight above every tab.
+// The hours that are requested, which are shown above every tab.
+import icons { Icon }
 import ../draft
 import ../rules/budget { Budget }
 import ../rules/calendar { Season, length_text }
@@ -6,12 +7,18 @@ import ../rules/session { Activity }
 
 pub view Totals() {
   live seasons = budget.by_season(draft.planned.sessions)
+  live flagged = draft.planned.entries.count(entry => entry.is_flagged())
   live busiest = @seasons.map(season => season.requested).max() else 0
 
   <section class="totals" aria-label="Time requested">
     <div>
       <h1>{draft.current.heading()}</h1>
-      <Sum budget={draft.total}/>
+      <div class="request">
+        <Sum budget={draft.total}/>
+        if @flagged > 0 {
+          <p class="left-out"><Icon name={icons.flag}/>"{@flagged.with_noun("target", "targets")} left out"</p>
+        }
+      </div>
     </div>
     <dl class="seasons">
       for i, season in Season.all key season {
