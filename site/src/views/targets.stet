@@ -29,7 +29,7 @@ pub view Targets() {
       <section class="panel empty">
         <h2>"Where shall we point?"</h2>
         <p>"Add a target, and its exposure, calibrator and sessions are worked out for you."</p>
-        <button on.click={draft.replace(example.galaxies)}>"Show the example"</button>
+        <button on.click={toolbar.show_example()}>"Show the example"</button>
       </section>
     }
   </div>

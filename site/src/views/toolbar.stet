@@ -3,9 +3,11 @@ import browser
 import icons { Icon }
 import json
 import uploads { FileButton }
+import widgets/dialog
 import widgets/toasts
 import ../draft
 import ../rules/calendar
+import ../rules/example
 import ../rules/instrument
 import ../rules/proposal { Proposal }
 
@@ -56,7 +58,28 @@ pub view Toolbar() {
   </div>
 }
 
-pub fn start_afresh() {
+// Undo doesn't outlast a reload, so someone's own work isn't replaced without asking.
+fn may_replace() -> Bool {
+  is_blank = draft.current == Proposal { year: draft.current.year }
+  if is_blank or draft.current == example.galaxies { return true }
+  await dialog.confirm(
+    "Replace “{draft.current.heading()}”?",
+    detail: "This browser keeps one proposal. To keep this one, use Save a copy first.",
+    accept: "Replace",
+    is_destructive: true,
+  )
+}
+
+pub action show_example() {
+  skip if running
+
+  if await may_replace() { draft.replace(example.galaxies) }
+}
+
+pub action start_afresh() {
+  skip if running
+
+  if not await may_replace() { return }
   draft.replace(Proposal { year: calendar.next_year(Clock.now()) })
   toasts.show("This is a new proposal. Undo brings back the last one.")
 }
@@ -74,6 +97,7 @@ action open_file(file: File) {
     return
   }
 
+  if not await may_replace() { return }
   draft.replace(opened)
   toasts.show("Opened “{opened.heading()}”. Undo brings back the last proposal.")
 }

@@ -52,3 +52,14 @@ test "saved text that's damaged gives way to the example" {
   tab.reload()
   expect requested(tab) == "85 h 58 min"
 }
+
+test "someone's own work is only replaced if they agree" {
+  tab = open_tab("/")
+  tab.type("Slide the faintest signal", "38")
+  if each(true, false) { tab.click("New") } else { open_text(tab, `{"year":2028}`) }
+  tab.click("Cancel")
+  expect requested(tab) == "60 h 55 min"
+  open_text(tab, `{"year":2028}`)
+  tab.click("Replace")
+  expect requested(tab) == "0 min"
+}
