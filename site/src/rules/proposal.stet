@@ -18,7 +18,8 @@ Proposal is Json
 
 // Adds the target at the end, with an id of its own.
 pub fn Proposal.add(edit self, target: Target) {
-  id = (@targets.map(other => other.id).max() else 0) + 1
+  var id = 1
+  while @place_of(id) is not none { id += 1 }
   @targets.push(Target { ..target, id })
 }
 

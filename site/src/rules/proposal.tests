@@ -11,7 +11,14 @@ test "targets are added, moved and removed by id" {
   proposal.remove(2)
   proposal.remove(2)
   proposal.add(example.galaxies.targets[0])
-  expect ids(proposal) == [3, 1, 4]
+  expect ids(proposal) == [3, 1, 2]
+}
+
+test "a target can be added to a file that has the largest id there is" {
+  target = example.galaxies.targets[0]
+  var proposal = Proposal { year: 2027, targets: [Target { ..target, id: Int.max_value() }] }
+  proposal.add(target)
+  expect ids(proposal) == [Int.max_value(), 1]
 }
 
 test "a proposal reads back from JSON, unless two targets share an id" {
