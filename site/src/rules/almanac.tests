@@ -1,5 +1,5 @@
 // A second model of the sky, for tests to judge the first by. It follows Jean Meeus's Astronomical
-// Algorithms, with angles in place of vectors, and shares no formula or figure with sky.stet.
+// Algorithms, with angles in place of vectors, and shares no code with sky.stet.
 import ./position { Position }
 
 fn sin(degrees: F64) -> F64 { degrees.floor_mod(360.0).to_radians().sin() }

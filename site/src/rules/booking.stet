@@ -2,6 +2,7 @@
 import ./calendar { Minute, Span, Year }
 import ./calibrators { Calibrator }
 import ./conditions { Conditions, is_dark_enough }
+import ./exposure { fainter_is_never_shorter }
 import ./instrument { elevation_limit }
 import ./openings { Opening }
 import ./session { Rhythm, Session }
@@ -23,12 +24,27 @@ pub type Booking {
         and is_dark_enough(@target.darkness, minute)
     }
   }
+  // The calibrator is near enough for the receiver.
+  claim @calibrator.degrees_from(@target.position) <= F64(@target.receiver.reach)
   // The target gets just the exposure that it needs.
   claim @sessions.sum(session => session.exposure) == @target.exposure()
   // The sessions are in order of time, and don't overlap.
   claim every later in 0..@sessions.size {
     every earlier in 0..later { @sessions[earlier].span.to <= @sessions[later].span.from }
   }
+
+// The sessions that are booked keep the exposure's rule too, whatever their calibrator or year.
+pub proof fn fainter_never_gets_less(faint: Booking, bright: Booking) {
+  require faint.target.receiver == bright.target.receiver, faint.target.sigma == bright.target.sigma
+  require faint.target.flux <= bright.target.flux
+
+  claim faint.sessions.sum(session => session.exposure)
+    >= bright.sessions.sum(session => session.exposure)
+
+  fainter_is_never_shorter(
+    faint.target.receiver, faint.target.flux, bright.target.flux, faint.target.sigma,
+  )
+}
 
 pub fn rhythm_for(target: Target, calibrator: Calibrator) -> Rhythm {
   turn = instrument.turn_across(calibrator.degrees_from(target.position))
@@ -40,7 +56,8 @@ pub fn room_in(found: [Opening], rhythm: Rhythm) -> Int {
   found.sum(opening => rhythm.exposure_in(opening.span.minutes()))
 }
 
-// Books the target at times that aren't taken. It's none if the year hasn't enough of those.
+// Books the target at times that aren't taken. It's none if the year hasn't enough of those, or if
+// the calibrator is too far off.
 pub fn book(target: Target, calibrator: Calibrator, year: Year, taken: [Span]) -> Booking? {
   claim if result is some(booking) {
     booking.target == target
@@ -49,6 +66,7 @@ pub fn book(target: Target, calibrator: Calibrator, year: Year, taken: [Span]) -
       and every session in booking.sessions { is_free(session.span, taken) }
   }
 
+  if not (calibrator.degrees_from(target.position) <= F64(target.receiver.reach)) { return none }
   rhythm = rhythm_for(target, calibrator)
   found = openings.find(target, calibrator, year, taken)
   if room_in(found, rhythm) < target.exposure() { return none }

@@ -67,11 +67,10 @@ fn outcome_for(target: Target, year: Year, taken: [Span]) -> Outcome {
 }
 
 // Uses the nearest calibrator with which the target fits.
-pub fn try_to_book(target: Target, year: Year, taken: [Span]) -> Booking? {
+fn try_to_book(target: Target, year: Year, taken: [Span]) -> Booking? {
   claim if result is some(booking) {
     booking.target == target
       and booking.year == year
-      and booking.calibrator.degrees_from(target.position) <= F64(target.receiver.reach)
       and every session in booking.sessions { is_free(session.span, taken) }
   }
 

@@ -16,7 +16,9 @@ pub view Totals() {
       <div class="request">
         <Sum budget={draft.total}/>
         if @flagged > 0 {
-          <p class="left-out"><Icon name={icons.flag}/>"{@flagged.with_noun("target", "targets")} left out"</p>
+          <p class="left-out">
+            <Icon name={icons.flag}/>"{@flagged.with_noun("target", "targets")} left out"
+          </p>
         }
       </div>
     </div>
