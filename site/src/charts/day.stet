@@ -6,10 +6,15 @@ import ./points { Point }
 pub const height = 226.0
 pub const left = 36.0
 
-pub data Day { peak: Minute, width: F64 }
+pub data Day { middle: Minute, width: F64 }
+
+// The middle moves off the peak if that's what it takes to show all of the span.
+pub fn Day.showing(source: Direction, span: Span, width: F64) -> Day {
+  Day { middle: source.transit(span.middle()).clamp(span.to - 660, span.from + 660), width }
+}
 
 pub fn Day.right(self) -> F64 { @width - 8.0 }
-pub fn Day.span(self) -> Span { Span { from: @peak - 720, to: @peak + 720 } }
+pub fn Day.span(self) -> Span { Span { from: @middle - 720, to: @middle + 720 } }
 
 pub fn Day.x(self, minute: Minute) -> F64 {
   (left + (@right() - left) * F64(minute - @span().from) / 1440.0).round_to(1)

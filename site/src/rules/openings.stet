@@ -14,7 +14,7 @@ const sidereal_day = 1436
 // `peak` is when the target is highest, which needn't be within the span.
 pub data Opening { span: Span, peak: Minute }
 
-// At most one opening for each pass of the target, with the best first. A long one is best, since
+// About one opening a day at most, with the best first. A long one is best, since
 // it wastes least on setting up. Of equally long ones, the best peaks nearest to midnight.
 pub fn find(target: Target, calibrator: Calibrator, year: Year, taken: [Span]) -> List<Opening> {
   source = sky.in_year(target.position, year)
@@ -22,10 +22,10 @@ pub fn find(target: Target, calibrator: Calibrator, year: Year, taken: [Span]) -
   period = target.period(year)
 
   var found = List<Opening>()
-  for peak in peaks(source, period) {
+  for up in both_up(source, reference, period, target.darkness) {
+    peak = source.transit(up.middle())
     if source.angle_to(sky.sun_at(peak)) < instrument.sun_clearance + 0.6 { continue }
-    up = both_up(source, reference, peak).overlap(period)
-    span = longest_free(dark_parts(up, target.darkness), taken) else continue
+    span = longest_free(dark_parts(up.overlap(period), target.darkness), taken) else continue
     if span.minutes() < instrument.shortest_window { continue }
     length = min(span.minutes(), instrument.longest_session)
     found.push(Opening { span: span.part_near(peak, length), peak })
@@ -45,10 +45,36 @@ pub fn peaks(source: Direction, period: Span) -> List<Minute> {
   found
 }
 
-fn both_up(source: Direction, reference: Direction, peak: Minute) -> Span {
-  pass = source.pass(peak, planning_limit)
-  never_sets = reference.half_arc(planning_limit) == 180.0
-  if never_sets { pass } else { pass.overlap(reference.pass(peak, planning_limit)) }
+// The stretches in which both sources are up. None is longer than a day.
+fn both_up(
+  source: Direction,
+  reference: Direction,
+  period: Span,
+  darkness: Darkness,
+) -> List<Span> {
+  match (sets(source), sets(reference)) {
+    (true, true) => passes(source, period)
+      .map(pass => pass.overlap(reference.pass(pass.middle(), planning_limit)))
+    (false, true) => passes(reference, period)
+
+    // These have no setting to end a stretch, and noon is where a cut loses no darkness.
+    (false, false) if darkness != :any_time => days(period)
+    else => passes(source, period)
+  }
+}
+
+fn sets(source: Direction) -> Bool { source.half_arc(planning_limit) < 180.0 }
+
+fn passes(source: Direction, period: Span) -> List<Span> {
+  peaks(source, period).map(peak => source.pass(peak, planning_limit))
+}
+
+fn days(period: Span) -> List<Span> {
+  first_noon = calendar.noon_before(period.from)
+  List.filled_by(period.minutes() / minutes_a_day + 1, day => {
+    noon = first_noon + day * minutes_a_day
+    Span { from: noon, to: noon + minutes_a_day }
+  })
 }
 
 // A long pass can catch the end of one night and the start of the next.

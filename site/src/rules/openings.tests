@@ -41,3 +41,14 @@ test "the longest gap between other sessions is found, in whatever order they co
   expect free_part(day, [Span { from: -1, to: 101 }]) is none
   expect free_part(day, []) == day
 }
+
+test "a source that never sets gets whole nights, even those in which it's lowest" {
+  polar = Target {
+    name: "",
+    position: position.at("23:58", "-84"),
+    darkness: :sun_down,
+    season: :autumn,
+  }
+
+  expect openings_for(polar).count(opening => opening.span.minutes() == 480) == 91
+}

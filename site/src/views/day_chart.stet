@@ -16,7 +16,7 @@ pub view SessionBrowser(booking: Booking) {
   live place = min(@wanted, booking.sessions.size - 1)
   live session = booking.sessions[@place]
   live source = sky.in_year(booking.target.position, booking.year)
-  live shown = Day { peak: @source.transit(@session.span.middle()), width: screen.chart_width }
+  live shown = Day.showing(@source, @session.span, screen.chart_width)
 
   <header>
     <hgroup>
@@ -74,14 +74,14 @@ pub view SessionBrowser(booking: Booking) {
 pub view SampleDay(target: Target, year: calendar.Year) {
   live source = sky.in_year(target.position, year)
   live shown = Day {
-    peak: @source.transit(target.period(year).middle()),
+    middle: @source.transit(target.period(year).middle()),
     width: screen.chart_width,
   }
 
   <header>
     <hgroup>
       <h2>"Its path across the sky"</h2>
-      <p class="when">"Around {date_text(@shown.peak)}, in SAST"</p>
+      <p class="when">"Around {date_text(@shown.middle)}, in SAST"</p>
     </hgroup>
   </header>
   <figure class="chart">

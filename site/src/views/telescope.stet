@@ -41,7 +41,7 @@ pub view Telescope() {
     for paragraph in wording.method { <p>{paragraph}</p> }
     <h3>"How the nights are chosen"</h3>
     <p>
-      "Targets are booked from the top of your list. Each gets the nearest of the {calibrators.all.size} calibrators that lets it fit, and then the longest openings that are left, with one session for each pass across the sky. Of equally long openings, it gets those where it's highest near midnight."
+      "Targets are booked from the top of your list. Each gets the nearest of the {calibrators.all.size} calibrators that lets it fit, and then the longest openings that are left, with one session in each, and about one a day at most. Of equally long openings, it gets those where it's highest near midnight."
     </p>
     <p>
       "A target that doesn't fit in full is flagged, and no time is requested for it. Your proposal is kept in this browser, and isn't sent anywhere."
