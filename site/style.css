@@ -71,6 +71,7 @@ main { padding: 1.25rem var(--gutter) 3rem; }
 .masthead [role="tab"][aria-selected="true"] { color: #fff; }
 
 @media print {
+  :root { color-scheme: light; }
   html, body { background: none; }
   main { padding: 0; }
   .page:has(.sheet) .masthead { display: none; }

@@ -82,3 +82,11 @@ test "a case with no targets requests nothing" {
   expect tab.texts(css(".sheet h3")) == ["Aim", "Request", "Hours by season", "Method"]
   expect part(tab, "Request", "p")[0].starts_with("No time is requested")
 }
+
+test "the printout is the case alone" {
+  tab = open_case()
+  expect tab.is_visible("Print") and tab.is_visible("Save a copy")
+  tab.set_printing(true)
+  expect tab.is_visible("Hours by season")
+  expect not tab.is_visible("Print") and not tab.is_visible("Save a copy")
+}
