@@ -52,6 +52,7 @@ test "a session's steps are listed, and the sessions can be paged through" {
     == ["5 h 7 min of exposure in 16 scans, 40 min of calibration and 37 min of turning"]
   expect tab.count(css(".steps .is-exposure")) == 16
     and tab.count(css(".steps .is-calibration")) == 17
+  expect tab.attribute(css(".steps > :nth-child(2)"), "style") == "flex-grow: 8;"
   expect tab.is_disabled("Earlier session")
   for _ in 0..3 { tab.click("Later session") }
   expect tab.is_visible("Session 4 of 4") and tab.is_disabled("Later session")

@@ -138,3 +138,26 @@ test "a flag offers a change that clears it" {
   expect tab.texts(css(".verdict h3")) == ["Fits in 3 sessions"]
     and tab.value("Receiver") == "l_band"
 }
+
+test "a target that's crowded out is only offered what fits in the time that's left" {
+  tab = open_tab("/")
+  tab.click("New")
+  tab.click("Paste a list")
+  tab.type("One target on each line", "First, 13:25, -43, 2\nSecond, 13:25, -43, 2")
+  tab.click("Add 2 targets")
+  tab.type("Season", "autumn")
+  tab.click(css(".target-row strong", text: "Second"))
+  tab.type("Season", "autumn")
+  expect tab.texts(css(".verdict h3")) == ["Crowded out"]
+  expect tab.count(css(".remedies button")) == 2
+  tab.click(css(".remedies button:last-child"))
+  expect tab.has_text(css(".verdict h3"), "Fits in")
+}
+
+test "the most that can be asked for is flagged with its true exposure" {
+  tab = open_tab("/")
+  tab.type("Receiver", "hydrogen")
+  enter(tab, "Significance, σ", "100")
+  enter(tab, "Faintest signal, µJy", "0.1")
+  expect tab.has_text(css(".verdict p"), "It needs 294,000,000,000 h of exposure")
+}

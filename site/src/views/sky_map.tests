@@ -20,3 +20,17 @@ test "a click on the map selects that target, and the ring follows its receiver"
   expect tab.texts(css(".spotlight text")) == ["Fornax A"]
   expect tab.is_visible("A calibrator has to lie within the 20° ring.")
 }
+
+fn outline(tab: BrowserTab, selector: Str) -> Text {
+  tab.attribute(css(selector), "points") else ""
+}
+
+test "the ring is at the receiver's reach, and the red zone begins at +44.3°" {
+  tab = open_tab("/")
+
+  // These points are 15° and 20° due north of Centaurus A, and at twelve hours on the zone's edge.
+  expect outline(tab, ".spotlight polyline").contains("247.4,188.8")
+  tab.type("Receiver", "uhf")
+  expect outline(tab, ".spotlight polyline").contains("246.4,180.5")
+  expect outline(tab, "polygon.too-low").contains("280.0,69.5")
+}
