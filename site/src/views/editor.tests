@@ -161,3 +161,13 @@ test "the most that can be asked for is flagged with its true exposure" {
   enter(tab, "Faintest signal, µJy", "0.1")
   expect tab.has_text(css(".verdict p"), "It needs 294,000,000,000 h of exposure")
 }
+
+test "a target that's only up by day is flagged until daylight is allowed" {
+  tab = open_tab("/")
+  enter(tab, "Declination", "43")
+  tab.type("Season", "spring")
+  tab.type("Darkness", "full")
+  expect tab.texts(css(".verdict h3")) == ["Not up in the dark"]
+  tab.type("Darkness", "any_time")
+  expect tab.has_text(css(".verdict h3"), "Fits in")
+}
