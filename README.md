@@ -51,8 +51,10 @@ These are proved too:
 - By the page's own formulas, the calibrator is within the receiver's reach, and the Sun is low enough
   at every whole minute of a session that needs darkness.
 
-The proofs cover calls that return, and don't rule out a panic. A planner that flagged everything
-would also meet them, so it's tested that a reachable target does get booked.
+The rules about elevation, darkness, overlap and reach hold because they're checked on every booking,
+and a window or a calibrator that fails is passed over. So a planner that flagged everything would
+meet them too, and it's only tested that a reachable target does get booked. The proofs cover calls
+that return, and don't rule out a panic.
 
 These are only tested: the reasons for flags and the changes offered for them, that a session stays
 in its season, lasts 8 hours at most and keeps 10° from the Sun, that each scan has a calibrator visit
