@@ -52,6 +52,10 @@ pub fn angle_to_sun(position: Position, minute: F64) -> F64 {
   between(precessed(position, minute), sun(minute))
 }
 
+pub fn angle_between(a: Position, b: Position) -> F64 {
+  between((a.ra.degrees(), a.dec.degrees()), (b.ra.degrees(), b.dec.degrees()))
+}
+
 fn minute_of(julian_day: F64) -> F64 { (julian_day - 2451544.5) * 1440.0 + 120.0 }
 
 test "this model gives the answers to Meeus's examples 12.a, 21.b and 25.a" {

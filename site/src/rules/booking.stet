@@ -3,7 +3,7 @@ import ./calendar { Minute, Span, Year }
 import ./calibrators { Calibrator }
 import ./conditions { Conditions, is_dark_enough }
 import ./exposure { fainter_is_never_shorter }
-import ./instrument { elevation_limit }
+import ./instrument { elevation_limit, short_turn }
 import ./openings { Opening }
 import ./session { Rhythm, Session }
 import ./shares { share_out }
@@ -26,6 +26,12 @@ pub type Booking {
   }
   // The calibrator is near enough for the receiver.
   claim @calibrator.degrees_from(@target.position) <= F64(@target.receiver.reach)
+  // Its scans are the receiver's, and its turns are as long as the calibrator's distance calls for.
+  claim every session in @sessions {
+    session.rhythm.scan == @target.receiver.scan
+      and session.rhythm.turn
+        == if @calibrator.degrees_from(@target.position) <= short_turn { 1 } else { 2 }
+  }
   // The target gets just the exposure that it needs.
   claim @sessions.sum(session => session.exposure) == @target.exposure()
   // The sessions are in order of time, and don't overlap.
@@ -131,7 +137,7 @@ fn fill(chosen: [Opening], rhythm: Rhythm, exposure: Int) -> List<Session> {
   proved require is_in_order(chosen)
   claim result.sum(session => session.exposure) == exposure
   claim every session in result {
-    any opening in chosen { session.span.is_within(opening.span) }
+    session.rhythm == rhythm and any opening in chosen { session.span.is_within(opening.span) }
   }
 
   claim every later in 0..result.size {

@@ -22,6 +22,22 @@ test "a little more than a session holds makes two even sessions" {
     == [195, 194]
 }
 
+// The claims take the scans and the 8° from instrument.stet, so these figures were worked by hand.
+test "each receiver has its own scans, and a turn takes longer beyond 8°" {
+  (receiver, tenths, scans) = each(
+    (instrument.Receiver.uhf, 500, 5),
+    (instrument.Receiver.l_band, 319, 7),
+    (instrument.Receiver.s_band, 365, 11),
+    (instrument.Receiver.hydrogen, 19100, 7),
+  )
+  (dec, turn) = each(("-50:55", 1), ("-51:05", 2))
+  calibrator = Calibrator { name: "Due south", position: position.at("13:25:27.6", dec) }
+  wanted = Target { ..centaurus_a, receiver, flux: exposure.Microjanskys.units(tenths) }
+  booking = book(wanted, calibrator, 2027, []) else panic("it fits")
+  expect booking.sessions.map(it => (it.exposure, it.calibration, it.turning))
+    == [(121, 8 + 2 * scans, 5 + 2 * turn * scans)]
+}
+
 test "an opening that's wrong is cut down to where both sources are up" {
   conditions = Conditions {
     target: sky.in_year(centaurus_a.position, 2027),

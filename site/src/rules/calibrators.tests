@@ -1,3 +1,6 @@
+import ./almanac
+import ./samples { Spot }
+
 test "a name gives its position, and no name comes twice" {
   expect named("J0423-0120").position == position.at("04:23:00", "-01:20:00")
   expect named("J0725-0054").position.dec.degrees() == -0.9
@@ -14,4 +17,12 @@ test "the calibrators near Centaurus A come nearest first" {
 
 test "nearness wraps round at zero hours" {
   expect nearest(position.at("23:58", "-42")).name == "J0010-4153"
+}
+
+// The claims on reach and on turns both rest on degrees_from.
+test "distances agree with the almanac" (spot: Spot) {
+  place = spot.position()
+  for it in all {
+    expect it.degrees_from(place).is_near(almanac.angle_between(it.position, place), 1e-5)
+  }
 }

@@ -39,6 +39,7 @@ pub fn Rhythm.exposure_in(self, length: Int) -> Size {
 
 pub type Session {
   pub readonly span: Span,
+  pub readonly rhythm: Rhythm,
   pub readonly steps: List<Step>,
   pub readonly exposure: Int,
   pub readonly calibration: Int,
@@ -50,13 +51,44 @@ pub type Session {
   claim @calibration == @steps.sum(step => step.minutes_of(:calibration))
   claim @turning == @steps.sum(step => step.minutes_of(:turning))
   claim every step in @steps { step.minutes >= 1 }
+  // After the opening turn and visit, it's all rounds of a turn, a scan, a turn and a visit.
+  claim @steps.size == 2 + 4 * @exposure.ceil_div(@rhythm.scan) and @exposure >= 1
+  claim every place, step in @steps { belongs_at(place, step, @rhythm) }
+  // It has no more rounds than its exposure needs, so the request isn't padded.
+  claim @calibration == first_visit + @exposure.ceil_div(@rhythm.scan) * later_visit
+  claim @turning == first_turn + @exposure.ceil_div(@rhythm.scan) * 2 * @rhythm.turn
+
+spec fn belongs_at(place: Int, step: Step, rhythm: Rhythm) -> Bool {
+  if place % 2 == 0 {
+    step.activity == :turning and step.minutes == if place == 0 { first_turn } else { rhythm.turn }
+  } else if place % 4 == 1 {
+    step.activity == :calibration
+      and step.minutes == if place == 1 { first_visit } else { later_visit }
+  } else {
+    step.activity == :exposure and step.minutes <= rhythm.scan
+  }
+}
+
+// Data that's taken without a visit on each side can't be calibrated.
+pub proof fn no_scan_goes_uncalibrated(session: Session) {
+  claim any step in session.steps { step.activity == :exposure }
+  claim every place, step in session.steps {
+    if step.activity == :exposure {
+      2 <= place < session.steps.size - 2
+        and session.steps[place - 2].activity == :calibration
+        and session.steps[place - 1].activity == :turning
+        and session.steps[place + 1].activity == :turning
+        and session.steps[place + 2].activity == :calibration
+    }
+  }
+}
 
 pub fn Session.scans(self) -> Int { @steps.count(step => step.activity == :exposure) }
 
 pub fn Session.new(start: Minute, exposure: Int, rhythm: Rhythm) -> Session {
   require exposure >= 1
   claim result.span == Span { from: start, to: start + rhythm.length_for(exposure) }
-  claim result.exposure == exposure
+  claim result.exposure == exposure and result.rhythm == rhythm
   claim every step in result.steps { step.minutes_of(:exposure) <= rhythm.scan }
 
   turn = Step { activity: :turning, minutes: rhythm.turn }
@@ -75,9 +107,8 @@ pub fn Session.new(start: Minute, exposure: Int, rhythm: Rhythm) -> Session {
       == first_visit + (scans - scans_left) * later_visit
     invariant steps.sum(step => step.minutes_of(:turning))
       == first_turn + (scans - scans_left) * 2 * rhythm.turn
-    invariant every step in steps {
-      step.minutes >= 1 and step.minutes_of(:exposure) <= rhythm.scan
-    }
+    invariant steps.size == 2 + 4 * (scans - scans_left)
+    invariant every place, step in steps { step.minutes >= 1 and belongs_at(place, step, rhythm) }
 
     scan = left.ceil_div(scans_left)
     steps.push(turn)
@@ -90,6 +121,7 @@ pub fn Session.new(start: Minute, exposure: Int, rhythm: Rhythm) -> Session {
 
   Session {
     span: Span { from: start, to: start + rhythm.length_for(exposure) },
+    rhythm,
     steps,
     exposure,
     calibration: first_visit + scans * later_visit,
