@@ -3,7 +3,7 @@ import ./calendar { Minute, Span, Year }
 import ./calibrators { Calibrator }
 import ./conditions { Conditions, is_dark_enough }
 import ./exposure { fainter_is_never_shorter }
-import ./instrument { elevation_limit, short_turn }
+import ./instrument { elevation_limit, longest_session, short_turn }
 import ./openings { Opening }
 import ./session { Rhythm, Session }
 import ./shares { share_out }
@@ -23,6 +23,11 @@ pub type Booking {
         and sky.in_year(@calibrator.position, @year).elevation(minute) >= elevation_limit
         and is_dark_enough(@target.darkness, minute)
     }
+  }
+  // No session is too long, or strays from the year or the season that was asked for.
+  claim every session in @sessions {
+    session.span.to - session.span.from <= longest_session
+      and session.span.is_within(@target.period(@year))
   }
   // The calibrator is near enough for the receiver.
   claim @calibrator.degrees_from(@target.position) <= F64(@target.receiver.reach)
@@ -101,6 +106,7 @@ fn choose(
 ) -> List<Opening> {
   claim every opening in result {
     is_free(opening.span, taken)
+      and (any estimate in found { opening.span.is_within(estimate.span) })
       and every minute in opening.span.from..=opening.span.to { conditions.hold_at(minute) }
   }
 

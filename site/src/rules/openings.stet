@@ -17,6 +17,11 @@ pub data Opening { span: Span, peak: Minute }
 // About one opening a day at most, with the best first. A long one is best, since
 // it wastes least on setting up. Of equally long ones, the best peaks nearest to midnight.
 pub fn find(target: Target, calibrator: Calibrator, year: Year, taken: [Span]) -> List<Opening> {
+  claim every opening in result {
+    instrument.shortest_window <= opening.span.minutes() <= instrument.longest_session
+      and opening.span.is_within(target.period(year))
+  }
+
   source = sky.in_year(target.position, year)
   reference = sky.in_year(calibrator.position, year)
   period = target.period(year)
@@ -79,19 +84,29 @@ fn days(period: Span) -> List<Span> {
 
 // A long pass can catch the end of one night and the start of the next.
 fn dark_parts(span: Span, darkness: Darkness) -> List<Span> {
+  claim every part in result { part.is_within(span) }
+
   sun_below = darkness.sun_below else return [span]
   noon = calendar.noon_before(span.from)
   [noon, noon + minutes_a_day].map(day => span.overlap(sky.night_after(day, sun_below)))
 }
 
 fn longest_free(parts: [Span], taken: [Span]) -> Span? {
+  claim if result is some(longest) {
+    any part in parts { longest.is_within(part) }
+  }
+
   parts.filter_map(part => free_part(part, taken)).max_by(part => part.minutes())
 }
 
 // The longest stretch of the span that's clear of all those that are taken.
 fn free_part(span: Span, taken: [Span]) -> Span? {
+  claim if result is some(free) { free.is_within(span) }
+
   var gaps = List<Span>(), from = span.from
   for other in taken.filter(other => not span.is_apart_from(other)).sorted_by(other => other.from) {
+    invariant from >= span.from and every gap in gaps { gap.is_within(span) }
+
     gaps.push(Span { from, to: other.from })
     from = max(from, other.to)
   }

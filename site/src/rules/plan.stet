@@ -26,6 +26,11 @@ pub type Plan {
   pub readonly sessions: List<Session>,
 }
   claim @sessions == @entries.flat_map(entry => entry.sessions())
+  claim every entry in @entries {
+    if entry.outcome is :booked(booking) {
+      booking.target == entry.target and booking.year == @year
+    }
+  }
   // The telescope is never asked to be in two places at once.
   claim every later in 0..@sessions.size {
     every earlier in 0..later { @sessions[earlier].span.is_apart_from(@sessions[later].span) }

@@ -1,0 +1,29 @@
+// What the technical case promises the committee. The figures and the months are written out here,
+// so that a slip in instrument.stet or calendar.stet can't change a rule along with the code.
+import time
+import ./booking { Booking }
+import ./calendar { Season, Year, date_at }
+
+spec fn is_in_year(date: time.Date, year: Year) -> Bool {
+  date.year == year and date.month >= 3 or date.year == year + 1 and date.month <= 2
+}
+
+spec fn is_in_season(date: time.Date, season: Season) -> Bool {
+  match season {
+    :autumn => date.month is 3 | 4 | 5
+    :winter => date.month is 6 | 7 | 8
+    :spring => date.month is 9 | 10 | 11
+    :summer => date.month is 12 | 1 | 2
+  }
+}
+
+pub proof fn sessions_are_when_she_asked(booking: Booking) {
+  claim every session in booking.sessions {
+    session.span.to - session.span.from <= 8 * 60
+      and every minute in session.span.from..session.span.to {
+        date_at(minute) returns _
+          and is_in_year(date_at(minute), booking.year)
+          and if booking.target.season is some(season) { is_in_season(date_at(minute), season) }
+      }
+  }
+}
