@@ -3,7 +3,7 @@ import ./calendar { Minute, Span, Year }
 import ./calibrators { Calibrator }
 import ./conditions { Conditions, is_dark_enough }
 import ./exposure { fainter_is_never_shorter }
-import ./instrument { elevation_limit, longest_session, short_turn }
+import ./instrument { elevation_limit, longest_session, short_turn, sun_clearance }
 import ./openings { Opening }
 import ./session { Rhythm, Session }
 import ./shares { share_out }
@@ -22,6 +22,12 @@ pub type Booking {
       sky.in_year(@target.position, @year).elevation(minute) >= elevation_limit
         and sky.in_year(@calibrator.position, @year).elevation(minute) >= elevation_limit
         and is_dark_enough(@target.darkness, minute)
+    }
+  }
+  // The target keeps clear of the Sun throughout.
+  claim every session in @sessions {
+    every minute in session.span.from..=session.span.to {
+      sky.in_year(@target.position, @year).angle_to(sky.sun_at(minute)) >= sun_clearance
     }
   }
   // No session is too long, or strays from the year or the season that was asked for.

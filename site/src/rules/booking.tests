@@ -53,6 +53,20 @@ test "an opening that's wrong is cut down to where both sources are up" {
   expect almanac.elevation(centaurus_a.position, F64(kept.span.to)).is_near(15.2, 0.15)
 }
 
+test "an opening that's wrong is cut off before the Sun comes within 10°" {
+  // This is on the Sun's path, which it reaches on 21 March. So it's 10° off on the 11th.
+  place = position.at("0", "0")
+  source = sky.in_year(place, 2027)
+  conditions = Conditions { target: source, calibrator: source, darkness: :any_time }
+  found = List.filled_by(31, day => {
+    peak = source.transit(calendar.month_start(2027, 3) + day * 1440 + 720)
+    Opening { span: Span { from: peak - 240, to: peak + 240 }, peak }
+  })
+
+  kept = choose(found, conditions, Rhythm { scan: 20, turn: 1 }, 99_999, [])
+  expect kept.map(it => calendar.date_at(it.span.from).day) == [1, 2, 3, 4, 5, 6, 7, 8, 9, 10, 31]
+}
+
 test "time that's taken is left alone" {
   autumn = calendar.Season.autumn.of_year(2027)
   expect booked(centaurus_a).sessions[0].span.is_within(autumn)

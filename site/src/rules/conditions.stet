@@ -1,18 +1,22 @@
 // What has to hold at every minute of a session.
 import ./calendar { Minute, Span }
-import ./openings { planning_limit }
+import ./openings { planning_clearance, planning_limit }
 import ./sky { Direction }
 import ./target { Darkness }
 
 pub data Conditions { target: Direction, calibrator: Direction, darkness: Darkness }
 
+// This runs for each minute that's booked, so it finds the zenith and the Sun just once.
 pub fn Conditions.hold_at(self, minute: Minute) -> Bool {
-  @target.elevation(minute) >= planning_limit
-    and @calibrator.elevation(minute) >= planning_limit
-    and is_dark_enough(@darkness, minute)
+  zenith = sky.zenith_at(minute)
+  sun = sky.sun_at(minute)
+  @target.elevation_under(zenith) >= planning_limit
+    and @calibrator.elevation_under(zenith) >= planning_limit
+    and @target.angle_to(sun) >= planning_clearance
+    and (@darkness.sun_below is not some(limit) or sun.elevation_under(zenith) <= limit)
 }
 
-pub fn is_dark_enough(darkness: Darkness, minute: Minute) -> Bool {
+pub spec fn is_dark_enough(darkness: Darkness, minute: Minute) -> Bool {
   sun_below = darkness.sun_below else return true
   sky.sun_elevation(minute) <= sun_below
 }

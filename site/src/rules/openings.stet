@@ -6,8 +6,12 @@ import ./instrument
 import ./sky { Direction }
 import ./target { Darkness, Target }
 
-// Sessions keep a tenth of a degree above the limit. That's several times the error of sky.stet.
+// Sessions keep a tenth of a degree in hand. That's several times the error of sky.stet.
 pub const planning_limit = instrument.elevation_limit + 0.1
+pub const planning_clearance = instrument.sun_clearance + 0.1
+
+// The Sun moves this far at most between a target's peak and either end of its pass.
+const sun_drift = 0.5
 
 const sidereal_day = 1436
 
@@ -29,7 +33,7 @@ pub fn find(target: Target, calibrator: Calibrator, year: Year, taken: [Span]) -
   var found = List<Opening>()
   for up in both_up(source, reference, period, target.darkness) {
     peak = source.transit(up.middle())
-    if source.angle_to(sky.sun_at(peak)) < instrument.sun_clearance + 0.6 { continue }
+    if source.angle_to(sky.sun_at(peak)) < planning_clearance + sun_drift { continue }
     span = longest_free(dark_parts(up.overlap(period), target.darkness), taken) else continue
     if span.minutes() < instrument.shortest_window { continue }
     length = min(span.minutes(), instrument.longest_session)

@@ -3,6 +3,7 @@
 import time
 import ./booking { Booking }
 import ./calendar { Season, Year, date_at }
+import ./sky
 
 spec fn is_in_year(date: time.Date, year: Year) -> Bool {
   date.year == year and date.month >= 3 or date.year == year + 1 and date.month <= 2
@@ -25,5 +26,22 @@ pub proof fn sessions_are_when_she_asked(booking: Booking) {
           and is_in_year(date_at(minute), booking.year)
           and if booking.target.season is some(season) { is_in_season(date_at(minute), season) }
       }
+  }
+}
+
+pub proof fn the_sky_allows_every_session(booking: Booking) {
+  spec target = sky.in_year(booking.target.position, booking.year)
+  spec calibrator = sky.in_year(booking.calibrator.position, booking.year)
+  claim every session in booking.sessions {
+    every minute in session.span.from..=session.span.to {
+      target.elevation(minute) >= 15.0
+        and calibrator.elevation(minute) >= 15.0
+        and target.angle_to(sky.sun_at(minute)) >= 10.0
+        and match booking.target.darkness {
+          :any_time => true
+          :sun_down => sky.sun_elevation(minute) <= -1.0
+          :full => sky.sun_elevation(minute) <= -18.0
+        }
+    }
   }
 }

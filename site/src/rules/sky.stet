@@ -50,7 +50,12 @@ pub fn in_year(position: Position, year: Year) -> Direction {
   in_2000(position).turned_about_x(-obliquity).turned_about_z(drift).turned_about_x(obliquity)
 }
 
-pub fn on_ecliptic(longitude: F64) -> Direction { toward(longitude, 0.0).turned_about_x(obliquity) }
+const solstice = toward(90.0, obliquity)
+
+pub fn on_ecliptic(longitude: F64) -> Direction {
+  along = sin(longitude)
+  Direction { x: cos(longitude), y: along * solstice.y, z: along * solstice.z }
+}
 
 pub fn on_milky_way(longitude: F64) -> Direction {
   toward(longitude - 32.93, 0.0).turned_about_x(62.87).turned_about_z(282.86)
@@ -67,9 +72,13 @@ pub fn sidereal_angle(minute: Minute) -> F64 {
   (280.46061837 + instrument.longitude + F64(minute - j2000) * spin_a_minute).floor_mod(360.0)
 }
 
-pub fn Direction.elevation(self, minute: Minute) -> F64 {
-  90.0 - @angle_to(toward(sidereal_angle(minute), instrument.latitude))
+pub fn zenith_at(minute: Minute) -> Direction {
+  toward(sidereal_angle(minute), instrument.latitude)
 }
+
+pub fn Direction.elevation_under(self, zenith: Direction) -> F64 { 90.0 - @angle_to(zenith) }
+
+pub fn Direction.elevation(self, minute: Minute) -> F64 { @elevation_under(zenith_at(minute)) }
 
 pub fn sun_elevation(minute: Minute) -> F64 { sun_at(minute).elevation(minute) }
 

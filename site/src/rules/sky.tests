@@ -9,6 +9,13 @@ test "elevations agree with the almanac" (spot: Spot, when: When) {
   expect sun_elevation(minute).is_near(almanac.sun_elevation(F64(minute)), 0.03)
 }
 
+test "distances from the Sun agree with the almanac" (spot: Spot, when: When) {
+  place = spot.position()
+  expect in_year(place, when.year)
+    .angle_to(sun_at(when.time()))
+    .is_near(almanac.angle_to_sun(place, F64(when.time())), 0.04)
+}
+
 test "a pass begins and ends just above the elevation" (spot: Spot, when: When) {
   place = spot.position()
   source = in_year(place, when.year)
