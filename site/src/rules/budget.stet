@@ -46,16 +46,48 @@ fn Budget.plus(self, session: Session) -> Budget {
   }
 }
 
+pub spec fn Budget.is_total_of(self, sessions: [Session]) -> Bool {
+  @requested == sessions.sum(session => session.span.to - session.span.from)
+    and @exposure == sessions.sum(session => session.exposure)
+    and @calibration == sessions.sum(session => session.calibration)
+    and @turning == sessions.sum(session => session.turning)
+    and @sessions == sessions.size
+}
+
+pub spec fn starting_in(season: Season, sessions: [Session]) -> [Session] {
+  sessions.filter(session => season_at(session.span.from) == season)
+}
+
 // A budget for each of Season.all. A session counts toward the season in which it starts.
 pub fn by_season(sessions: [Session]) -> List<Budget> {
   claim result.size == Season.all.size
   claim result.sum(season => season.requested)
     == sessions.sum(session => session.span.to - session.span.from)
+  claim every season: Season {
+    result[Int(season)].is_total_of(starting_in(season, sessions))
+  }
 
   var seasons = List.filled(Season.all.size, Budget.of([]))
-  for session in sessions {
+  for at, session in sessions {
+    invariant every season: Season {
+      seasons[Int(season)].is_total_of(starting_in(season, sessions[..at]))
+    }
+
+    spec before = seasons
     place = Int(season_at(session.span.from))
     seasons[place] = seasons[place].plus(session)
+    prove every season: Season {
+      seasons[Int(season)].is_total_of(starting_in(season, sessions[..at + 1]))
+    } by {
+      spec earlier = starting_in(season, sessions[..at])
+      prove before[Int(season)].is_total_of(earlier)
+      if season == season_at(session.span.from) {
+        prove starting_in(season, sessions[..at + 1]) == earlier + [session]
+      } else {
+        prove starting_in(season, sessions[..at + 1]) == earlier
+        prove seasons[Int(season)] == before[Int(season)]
+      }
+    }
   }
 
   seasons

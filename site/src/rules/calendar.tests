@@ -13,6 +13,16 @@ test "the seasons are the southern ones, and fill the year" (year: Year, season:
   expect season_at(month_start(year, 7)) == :winter
 }
 
+// The claims on seasons rest on date_at, so here it's set beside the clock's own dates.
+test "a date changes at midnight in South Africa, which is 22:00 UTC" {
+  midnight = time.parse("1999-12-31T22:00:00Z") else panic("it's a time")
+  for day in 7000..19_000 {
+    for minute in [day * 1440, day * 1440 + 1439] {
+      expect date_at(minute) == time.date(midnight + 1m * minute + 2h)
+    }
+  }
+}
+
 test "a night runs from noon to noon" {
   midnight = month_start(2027, 6)
   expect noon_before(midnight + 719) == midnight - 720

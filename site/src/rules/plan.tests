@@ -1,9 +1,6 @@
 import ./almanac
-import ./calendar { Season }
-import ./exposure
-import ./instrument { Receiver }
 import ./position { Position, at }
-import ./samples { Spot }
+import ./samples { Spot, Wish }
 import ./target { Darkness }
 
 const centre = Target { name: "Sgr A*", position: at("17:45:40", "-29:00:28") }
@@ -50,23 +47,6 @@ test "sources at the pole and on the far side of it can be booked" {
 }
 
 test "no targets make an empty plan" { expect Plan([], 2027).sessions.is_empty() }
-
-// The exposure is up to about 250 hours, so that the test is quick.
-type Depth = Int where 30 <= it <= 2000
-
-data Wish { spot: Spot, receiver: Receiver, depth: Depth, darkness: Darkness, season: Season? }
-
-fn Wish.target(self) -> Target {
-  flux = exposure.Microjanskys.units(@depth * @receiver.noise / 70)
-  Target {
-    name: "",
-    position: @spot.position(),
-    receiver: @receiver,
-    flux,
-    darkness: @darkness,
-    season: @season,
-  }
-}
 
 test "by the almanac, every session keeps the rules, between whole minutes too" (
   first: Wish,

@@ -2,7 +2,7 @@
 // so that a slip in instrument.stet or calendar.stet can't change a rule along with the code.
 import time
 import ./booking { Booking }
-import ./calendar { Season, Year, date_at }
+import ./calendar { Minute, Season, Year, date_at, season_at }
 import ./sky
 
 spec fn is_in_year(date: time.Date, year: Year) -> Bool {
@@ -43,5 +43,11 @@ pub proof fn the_sky_allows_every_session(booking: Booking) {
           :full => sky.sun_elevation(minute) <= -18.0
         }
     }
+  }
+}
+
+pub proof fn seasons_go_by_the_month(minute: Minute, season: Season) {
+  claim if date_at(minute) returns date {
+    (season_at(minute) == season) == is_in_season(date, season)
   }
 }

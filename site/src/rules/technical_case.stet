@@ -7,6 +7,7 @@ import ./exposure
 import ./instrument
 import ./plan { Plan }
 import ./proposal { Proposal }
+import ./session { Session }
 import ./wording
 
 // `lead` is set in bold, ahead of the rest.
@@ -28,7 +29,34 @@ pub data Section { key title: Text, paragraphs: List<Paragraph> = [], lines: Lis
 
 pub data Case { heading: Text, byline: Text, sections: List<Section> }
 
+// Whether each column has its own total of just these sessions.
+spec fn Line.shows(self, sessions: [Session]) -> Bool {
+  any spent: Budget {
+    spent.is_total_of(sessions)
+      and @sessions == "{spent.sessions}"
+      and @exposure == length_text(spent.exposure)
+      and @calibration == length_text(spent.calibration)
+      and @turning == length_text(spent.turning)
+      and @requested == length_text(spent.requested)
+  }
+}
+
+spec fn are_by_season(lines: [Line], planned: Plan) -> Bool {
+  lines.size >= 4 and every i, season in Season.all {
+    lines[i].label == "{season.label}, {season.months}"
+      and lines[i].shows(budget.starting_in(season, planned.sessions))
+  }
+}
+
 pub fn write(proposal: Proposal, planned: Plan) -> Case {
+  // The main table has a line for each season, and then their total.
+  claim any section in result.sections {
+    section.title == "Hours by season"
+      and section.lines.size == 5
+      and are_by_season(section.lines, planned)
+      and section.lines[4].shows(planned.sessions)
+  }
+
   bookings = planned.entries.filter_map(entry => entry.booking())
   total = line("total", "Total", Budget.of(planned.sessions))
   sections = [
@@ -79,6 +107,8 @@ fn line(id: Str, label: Str, spent: Budget) -> Line {
 }
 
 fn season_lines(planned: Plan) -> List<Line> {
+  claim result.size == 4 and are_by_season(result, planned)
+
   seasons = budget.by_season(planned.sessions)
   Season.all.map(
     season => line(season.name, "{season.label}, {season.months}", seasons[Int(season)])
