@@ -70,7 +70,50 @@ pub fn rhythm_for(target: Target, calibrator: Calibrator) -> Rhythm {
 
 // How much exposure these openings have room for.
 pub fn room_in(found: [Opening], rhythm: Rhythm) -> Int {
+  claim result == exact_room_in(found, rhythm)
+
   found.sum(opening => rhythm.exposure_in(opening.span.minutes()))
+}
+
+spec fn exact_room_in(found: [Opening], rhythm: Rhythm) -> Int {
+  found.sum(opening => rhythm.exact_exposure_in(opening.span.to - opening.span.from))
+}
+
+fn conditions_for(target: Target, calibrator: Calibrator, year: Year) -> Conditions {
+  Conditions {
+    target: sky.in_year(target.position, year),
+    calibrator: sky.in_year(calibrator.position, year),
+    darkness: target.darkness,
+  }
+}
+
+// The most exposure that the target could get with this calibrator, by the estimate.
+pub fn room_for(target: Target, calibrator: Calibrator, year: Year, taken: [Span]) -> Int {
+  room_in(openings.find(target, calibrator, year, taken), rhythm_for(target, calibrator))
+}
+
+// Whether each opening can be used in full, and along with all the others.
+spec fn are_sound(found: [Opening], conditions: Conditions, taken: [Span]) -> Bool {
+  every later, opening in found {
+    opening.span.from < opening.span.to
+      and conditions.hold_throughout(opening.span)
+      and is_free(opening.span, taken)
+      and every earlier in 0..later { found[earlier].span.is_apart_from(opening.span) }
+  }
+}
+
+// This rests on sines and cosines, so that it's always true is only tested.
+pub spec fn is_estimate_sound(
+  target: Target,
+  calibrator: Calibrator,
+  year: Year,
+  taken: [Span],
+) -> Bool {
+  are_sound(
+    openings.find(target, calibrator, year, taken),
+    conditions_for(target, calibrator, year),
+    taken,
+  )
 }
 
 // Books the target at times that aren't taken. It's none if the year hasn't enough of those, or if
@@ -83,17 +126,23 @@ pub fn book(target: Target, calibrator: Calibrator, year: Year, taken: [Span]) -
       and every session in booking.sessions { is_free(session.span, taken) }
   }
 
+  // Nothing but its reach and its room decides whether it's booked.
+  claim if result is not none {
+    room_for(target, calibrator, year, taken) >= target.exposure()
+  }
+
+  claim if result is none
+      and calibrator.degrees_from(target.position) <= F64(target.receiver.reach)
+      and is_estimate_sound(target, calibrator, year, taken) {
+    room_for(target, calibrator, year, taken) < target.exposure()
+  }
+
   if not (calibrator.degrees_from(target.position) <= F64(target.receiver.reach)) { return none }
   rhythm = rhythm_for(target, calibrator)
   found = openings.find(target, calibrator, year, taken)
   if room_in(found, rhythm) < target.exposure() { return none }
 
-  conditions = Conditions {
-    target: sky.in_year(target.position, year),
-    calibrator: sky.in_year(calibrator.position, year),
-    darkness: target.darkness,
-  }
-
+  conditions = conditions_for(target, calibrator, year)
   chosen = choose(found, conditions, rhythm, target.exposure(), taken)
   if room_in(chosen, rhythm) < target.exposure() { return none }
   Booking { year, target, calibrator, sessions: fill(chosen, rhythm, target.exposure()) }
@@ -117,9 +166,17 @@ fn choose(
   }
 
   claim is_in_order(result)
+  claim if are_sound(found, conditions, taken) {
+    exact_room_in(result, rhythm) >= min(exposure, exact_room_in(found, rhythm))
+  }
 
   var chosen = List<Opening>(), room = 0
-  for opening in found {
+  for at, opening in found {
+    invariant room == exact_room_in(chosen, rhythm)
+    invariant if are_sound(found, conditions, taken) {
+      room == exact_room_in(found[..at], rhythm) and every kept in chosen { found[..at].has(kept) }
+    }
+
     if room >= exposure { break }
     span = conditions.stretch_of(opening.span) else continue
     if not is_free(span, taken) { continue }
@@ -139,6 +196,12 @@ spec fn is_in_order(chosen: [Opening]) -> Bool {
 
 // Where the span goes in order of time. It's none if it would overlap one that's there.
 fn place_for(span: Span, chosen: [Opening]) -> Size? {
+  claim if span.from < span.to and is_in_order(chosen) and every other in chosen {
+    other.span.from < other.span.to and other.span.is_apart_from(span)
+  } {
+    result is not none
+  }
+
   place = chosen.find_where(other => other.span.to > span.from) else chosen.size
   if chosen[place..].all(other => span.to <= other.span.from) { place } else { none }
 }

@@ -21,6 +21,10 @@ pub spec fn is_dark_enough(darkness: Darkness, minute: Minute) -> Bool {
   sky.sun_elevation(minute) <= sun_below
 }
 
+pub spec fn Conditions.hold_throughout(self, span: Span) -> Bool {
+  every minute in span.from..=span.to { @hold_at(minute) }
+}
+
 // The first unbroken stretch of the span in which the conditions hold.
 pub fn Conditions.stretch_of(self, span: Span) -> Span? {
   claim if result is some(stretch) {
@@ -28,6 +32,7 @@ pub fn Conditions.stretch_of(self, span: Span) -> Span? {
   }
 
   claim (result is none) == every minute in span.from..=span.to { not @hold_at(minute) }
+  claim if span.from <= span.to and @hold_throughout(span) { result == some(span) }
 
   var from = span.from
   while from <= span.to and not @hold_at(from) { from += 1 }

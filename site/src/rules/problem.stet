@@ -39,10 +39,8 @@ pub fn diagnose(target: Target, year: Year, taken: [Span]) -> Problem {
 
 // The most exposure that there's room for, with whichever calibrator is best.
 pub fn most_room(target: Target, year: Year, taken: [Span]) -> Int {
-  rooms = calibrators.near(target.position, target.receiver.reach).map(calibrator => {
-    found = openings.find(target, calibrator, year, taken)
-    booking.room_in(found, booking.rhythm_for(target, calibrator))
-  })
+  rooms = calibrators.near(target.position, target.receiver.reach)
+    .map(calibrator => booking.room_for(target, calibrator, year, taken))
 
   rooms.max() else 0
 }

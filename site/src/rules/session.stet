@@ -32,9 +32,20 @@ pub fn Rhythm.exposure_in(self, length: Int) -> Size {
     if exposure >= 1 { (@length_for(exposure) <= length) == (exposure <= result) }
   }
 
+  claim result == @exact_exposure_in(length)
+
   spare = max(length - first_turn - first_visit, 0)
   cycle = @scan + @round_trip()
   spare / cycle * @scan + max(spare % cycle - @round_trip(), 0)
+}
+
+// The same for proofs, whose sums can't use a function that might overflow.
+pub spec fn Rhythm.exact_exposure_in(self, length: Int) -> Int {
+  opaque
+
+  spare = max(length - first_turn - first_visit, 0)
+  round_trip = 2 * @turn + later_visit
+  spare / (@scan + round_trip) * @scan + max(spare % (@scan + round_trip) - round_trip, 0)
 }
 
 pub type Session {
