@@ -109,6 +109,8 @@ pub spec fn is_estimate_sound(
   year: Year,
   taken: [Span],
 ) -> Bool {
+  opaque
+
   are_sound(
     openings.find(target, calibrator, year, taken),
     conditions_for(target, calibrator, year),

@@ -40,6 +40,11 @@ pub fn nearest(place: Position) -> Calibrator {
 
 // Those that are within `reach` degrees, with the nearest first.
 pub fn near(place: Position, reach: Int) -> List<Calibrator> {
+  claim every it in result { all.has(it) and it.degrees_from(place) <= F64(reach) }
+  claim every it in all {
+    if it.degrees_from(place) <= F64(reach) { result.has(it) }
+  }
+
   all
     .filter(it => it.degrees_from(place) <= F64(reach))
     .sorted_by(it => it.degrees_from(place).ordered_bits())

@@ -1,7 +1,7 @@
 // Why a target can't be observed.
 import ./booking
 import ./calendar { Span, Year }
-import ./calibrators
+import ./calibrators { Calibrator }
 import ./instrument
 import ./openings { planning_limit }
 import ./sky
@@ -25,8 +25,36 @@ pub table Problem.label(self) -> Str {
   :too_faint(_)   => "Too faint"
 }
 
+// What each reason says, and the figure that it gives.
+pub spec fn Problem.is_true_of(self, target: Target, year: Year, taken: [Span]) -> Bool {
+  opaque
+
+  match self {
+    :too_low => sky.in_year(target.position, year).highest_elevation() < instrument.elevation_limit
+    :too_brief => sky.in_year(target.position, year).pass(0, planning_limit).minutes()
+      < instrument.shortest_window
+    :no_calibrator => every it in calibrators.all { not is_in_reach(it, target) }
+    :never_dark => most_room(target, year, []) <= 0
+    :crowded_out(room) =>
+      room == most_room(target, year, taken) and most_room(target, year, []) >= target.exposure()
+    :too_faint(room) => room == most_room(target, year, []) and 0 < room < target.exposure()
+  }
+}
+
+pub spec fn is_in_reach(calibrator: Calibrator, target: Target) -> Bool {
+  calibrator.degrees_from(target.position) <= F64(target.receiver.reach)
+}
+
+pub spec fn are_estimates_sound(target: Target, year: Year, taken: [Span]) -> Bool {
+  every it in calibrators.all {
+    if is_in_reach(it, target) { booking.is_estimate_sound(target, it, year, taken) }
+  }
+}
+
 // The most basic reason why a target couldn't be booked.
 pub fn diagnose(target: Target, year: Year, taken: [Span]) -> Problem {
+  claim result.is_true_of(target, year, taken)
+
   source = sky.in_year(target.position, year)
   if source.highest_elevation() < instrument.elevation_limit { return :too_low }
   if source.pass(0, planning_limit).minutes() < instrument.shortest_window { return :too_brief }
@@ -39,6 +67,14 @@ pub fn diagnose(target: Target, year: Year, taken: [Span]) -> Problem {
 
 // The most exposure that there's room for, with whichever calibrator is best.
 pub fn most_room(target: Target, year: Year, taken: [Span]) -> Int {
+  claim every it in calibrators.all {
+    if is_in_reach(it, target) { booking.room_for(target, it, year, taken) <= result }
+  }
+
+  claim result == 0 or any it in calibrators.all {
+    is_in_reach(it, target) and booking.room_for(target, it, year, taken) == result
+  }
+
   rooms = calibrators.near(target.position, target.receiver.reach)
     .map(calibrator => booking.room_for(target, calibrator, year, taken))
 

@@ -8,6 +8,19 @@ import ./target { Darkness, Target }
 pub data Remedy { key label: Text, target: Target }
 
 pub fn find(target: Target, year: Year, taken: [Span]) -> List<Remedy> {
+  // There's room for each, so by Plan.new's claim it's booked wherever the estimates are sound.
+  claim every remedy in result {
+    most_room(remedy.target, year, taken) >= remedy.target.exposure()
+  }
+
+  // It's still the same source, at the same significance.
+  claim every remedy in result {
+    remedy.target.id == target.id
+      and remedy.target.name == target.name
+      and remedy.target.position == target.position
+      and remedy.target.sigma == target.sigma
+  }
+
   kinds = [
     whole_year(target),
     more_light(target),
