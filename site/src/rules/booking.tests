@@ -1,6 +1,6 @@
 import ./almanac
 import ./position
-import ./samples { Spot }
+import ./samples { Crowd, Scene, Spot }
 
 const centaurus_a = Target { name: "Cen A", position: position.at("13:25:27.6", "-43:01:09") }
 
@@ -93,5 +93,22 @@ test "no estimated opening has to be cut down" (spot: Spot, darkness: target.Dar
     [],
   ) {
     expect conditions.hold_at(opening.span.from) and conditions.hold_at(opening.span.to)
+  }
+}
+
+// This is is_estimate_sound, which the claims on flags take as given.
+test "every estimated opening can be used in full, in any season and however crowded" (
+  crowd: Crowd,
+) {
+  set_time_limit(120s)
+  Scene { year, taken, target, .. } = crowd.scene()
+  for calibrator in calibrators.near(target.position, target.receiver.reach) {
+    conditions = conditions_for(target, calibrator, year)
+    spans =
+      openings.find(target, calibrator, year, taken).map(it => it.span).sorted_by(it => it.from)
+    for i, span in spans {
+      expect span.from < span.to and conditions.stretch_of(span) == span
+      expect is_free(span, taken) and (i == 0 or spans[i - 1].to <= span.from)
+    }
   }
 }

@@ -1,7 +1,9 @@
-import ./calendar { Minute, Season, Year }
+import ./calendar { Minute, Season, Span, Year }
 import ./exposure
 import ./instrument { Receiver }
+import ./plan { Plan }
 import ./position { Declination, Position, RightAscension }
+import ./problem
 import ./target { Darkness, Target }
 
 // A generated Position is nearly always close to zero, so tests draw one of these in its place.
@@ -42,4 +44,67 @@ pub fn Wish.target(self) -> Target {
     darkness: @darkness,
     season: @season,
   }
+}
+
+// The same target at each significance, with the two fluxes whose exposures are nearest to this.
+fn depths_near(target: Target, minutes: Int) -> List<Target> {
+  var found = List<Target>()
+  for sigma in 1..=100 {
+    tenths = F64(10 * target.receiver.noise * sigma) / F64(max(minutes, 1)).sqrt()
+    for units in [tenths.floor(), tenths.ceil(), tenths.floor() + 1.0] {
+      flux = exposure.Flux.of(exposure.Microjanskys.units(units.to_int_clamped())) else continue
+      found.push(Target { ..target, flux, sigma })
+    }
+  }
+
+  found
+}
+
+// The deepest that the target can go in this much exposure, or none if that's none.
+pub fn deepest_within(target: Target, minutes: Int) -> Target? {
+  depths_near(target, minutes).filter(it => it.exposure() <= minutes).max_by(it => it.exposure())
+}
+
+pub fn just_beyond(target: Target, minutes: Int) -> Target {
+  depths_near(target, minutes).filter(it => it.exposure() > minutes).min_by(it => it.exposure())
+    else panic("a faint enough signal takes longer")
+}
+
+// A target that's ahead in the list. It's up at much the same time, and takes some quarters of all
+// the room that it has.
+pub data Rival { hours_later: Offset, darkness: Darkness, quarters: Quarters }
+
+pub type Offset = Int where -6 <= it <= 6
+pub type Quarters = Int where 0 <= it <= 4
+
+// A target of any kind, in a year that two others may have crowded.
+pub data Crowd { year: Year, wish: Wish, first: Rival, second: Rival }
+
+pub data Scene { year: Year, ahead: List<Target>, taken: List<Span>, target: Target }
+
+pub fn Crowd.scene(self) -> Scene {
+  target = Target { ..@wish.target(), id: 3 }
+  var ahead = List<Target>(), taken = List<Span>()
+  for i, rival in [@first, @second] {
+    hour = (@wish.spot.hour + rival.hours_later).floor_mod(24)
+    wanted = Target {
+      id: i + 1,
+      name: "",
+      position: Spot { ..@wish.spot, hour, degree: -20 }.position(),
+      receiver: :uhf,
+      darkness: rival.darkness,
+      season: target.season,
+    }
+
+    room = problem.most_room(wanted, @year, taken)
+    ahead.push(deepest_within(wanted, room * rival.quarters / 4) else continue)
+    taken = Plan(ahead, @year).sessions.map(session => session.span)
+  }
+
+  Scene { year: @year, ahead, taken, target }
+}
+
+// What becomes of this target at the end of the list.
+pub fn Scene.outcome(self, target: Target) -> plan.Outcome {
+  Plan(@ahead + [target], @year).entries[@ahead.size].outcome
 }

@@ -37,6 +37,16 @@ test "a night begins and ends with the Sun just below the elevation" (when: When
   for end in [night.from, night.to] { expect limit - 0.8 < almanac.sun_elevation(F64(end)) < limit }
 }
 
+// An estimated night that ran a minute over would promise room that a booking then couldn't find.
+test "no night of any year runs into the twilight" {
+  limit = each(-1.0, -18.0)
+  first = calendar.noon_before(calendar.whole_year(calendar.first_year).from) - 1440
+  for noon in first..=calendar.whole_year(calendar.last_year).to + 1440 by 1440 {
+    night = night_after(noon, limit)
+    expect sun_elevation(night.from) <= limit and sun_elevation(night.to) <= limit
+  }
+}
+
 test "the Milky Way runs through the Galactic Centre and the Southern Cross" {
   expect on_milky_way(0.0).angle_to(in_2000(position.at("17:45:37", "-28:56:10"))) < 0.05
   expect on_milky_way(300.0).angle_to(in_2000(position.at("12:26:36", "-63:06"))) < 0.5
