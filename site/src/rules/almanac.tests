@@ -46,6 +46,17 @@ pub fn elevation(position: Position, minute: F64) -> F64 {
   90.0 - between(precessed(position, minute), zenith(minute))
 }
 
+// The elevation at each of these minutes. Precession is worked out once a day, to save time.
+pub fn elevations(position: Position, from: Int, to: Int) -> List<F64> {
+  var found = List<F64>(), place = (0.0, 0.0)
+  for minute in from..to {
+    if (minute - from) % 1440 == 0 { place = precessed(position, F64(minute)) }
+    found.push(90.0 - between(place, zenith(F64(minute))))
+  }
+
+  found
+}
+
 pub fn sun_elevation(minute: F64) -> F64 { 90.0 - between(sun(minute), zenith(minute)) }
 
 pub fn angle_to_sun(position: Position, minute: F64) -> F64 {

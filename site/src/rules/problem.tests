@@ -1,5 +1,6 @@
 import ./plan
 import ./samples { Crowd, deepest_within, just_beyond }
+import ./survey
 
 test "a target is booked up to the room that a flag states, and flagged beyond it" (crowd: Crowd) {
   set_time_limit(120s)
@@ -18,4 +19,11 @@ test "a target is booked up to the room that a flag states, and flagged beyond i
   } else {
     expect plan.Plan([deeper], scene.year).entries[0].outcome == :flagged(problem)
   }
+}
+
+test "the room is what a look at every minute finds, less the margins" (crowd: Crowd) {
+  set_time_limit(120s)
+  scene = crowd.scene()
+  (least, most) = survey.room_between(scene.target, scene.year, scene.taken)
+  expect least <= most_room(scene.target, scene.year, scene.taken) <= most
 }
