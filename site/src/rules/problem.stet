@@ -11,6 +11,7 @@ pub type Problem =
   | too_low
   | too_brief
   | no_calibrator
+  // It may be up in the dark by itself, but not along with a calibrator.
   | never_dark
   // It would fit, but for the targets that come before it.
   | crowded_out(room: Int)

@@ -1,5 +1,6 @@
+import ./almanac
 import ./plan
-import ./samples { Crowd, deepest_within, just_beyond }
+import ./samples { Crowd, Spot, Wish, deepest_within, just_beyond }
 import ./survey
 
 test "a target is booked up to the room that a flag states, and flagged beyond it" (crowd: Crowd) {
@@ -26,4 +27,28 @@ test "the room is what a look at every minute finds, less the margins" (crowd: C
   scene = crowd.scene()
   (least, most) = survey.room_between(scene.target, scene.year, scene.taken)
   expect least <= most_room(scene.target, scene.year, scene.taken) <= most
+}
+
+type NorthernDegree = Int where 25 <= it <= 45
+
+test "a flagged northern target is told a reason that the almanac bears out" (
+  wish: Wish,
+  degree: NorthernDegree,
+  year: Year,
+) {
+  set_time_limit(120s)
+  target = Wish { ..wish, spot: Spot { ..wish.spot, degree } }.target()
+  :flagged(problem) = plan.Plan([target], year).entries[0].outcome else return
+  peak = sky.in_year(target.position, year).transit(calendar.month_start(year, 11))
+  heights = almanac.elevations(target.position, peak - 700, peak + 700)
+  distances = calibrators.all.map(it => almanac.angle_between(it.position, target.position))
+  match problem {
+    :too_low => expect heights.all(it => it < 15.02)
+    :too_brief => expect heights.any(it => it > 14.98) and heights.count(it => it > 15.12) < 33
+    :no_calibrator => expect distances.all(away => away > F64(target.receiver.reach))
+    :never_dark =>
+      expect target.darkness != :any_time and survey.room_between(target, year, []).0 == 0
+    :too_faint(room) => expect 0 < room < target.exposure()
+    :crowded_out(_) => panic("there's no other target")
+  }
 }

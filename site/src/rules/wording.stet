@@ -36,7 +36,7 @@ pub fn explain(problem: Problem, target: Target, year: calendar.Year) -> Text {
     :too_low => too_low(sky.in_year(target.position, year).highest_elevation())
     :too_brief => "It only grazes the {limit_text} limit, and a session needs it safely above that for {instrument.shortest_window} minutes."
     :no_calibrator => no_calibrator(target)
-    :never_dark => "In {period_text(target)}, it's never up for {instrument.shortest_window} minutes while the sky is dark enough."
+    :never_dark => "In {period_text(target)}, it and a calibrator are never both up for {instrument.shortest_window} minutes while the sky is dark enough."
     :crowded_out(room) => "{needs}, and the targets ahead of it leave room for {length_text(room)}."
     :too_faint(room) => "{needs}, and {period_text(target)} has room for {length_text(room)}."
   }

@@ -1,3 +1,4 @@
+import ./almanac
 import ./plan { Plan }
 import ./position { at }
 
@@ -27,7 +28,17 @@ test "each flag is explained with its figures" {
     == "The S band needs a calibrator within 10°, and the nearest, J1830-3602, is 11.7° away."
   expect reason([
     Target { ..centre, position: at("13:30", "+43"), darkness: :full, season: :spring },
-  ]) == "In spring, it's never up for 30 minutes while the sky is dark enough."
+  ])
+    == "In spring, it and a calibrator are never both up for 30 minutes while the sky is dark enough."
+}
+
+test "a target that rises before dawn, ahead of its calibrator, isn't said to be never up" {
+  place = at("01:00", "+30")
+  last_morning = F64(calendar.month_start(2027, 6) - 1440 + 6 * 60)
+  expect almanac.elevation(place, last_morning) > 15.0
+  expect almanac.sun_elevation(last_morning + 60.0) < -1.0
+  expect reason([Target { ..centre, position: place, darkness: :sun_down, season: :autumn }])
+    == "In autumn, it and a calibrator are never both up for 30 minutes while the sky is dark enough."
 }
 
 // That is 92 whole sessions of 359 minutes, and 340 in the pass that is under way as June begins.
