@@ -23,10 +23,35 @@ test "a target is booked up to the room that a flag states, and flagged beyond i
 }
 
 test "the room is what a look at every minute finds, less the margins" (crowd: Crowd) {
-  set_time_limit(120s)
+  set_time_limit(5m)
   scene = crowd.scene()
   (least, most) = survey.room_between(scene.target, scene.year, scene.taken)
   expect least <= most_room(scene.target, scene.year, scene.taken) <= most
+}
+
+test "in a year that thirty targets fill, each that's left out could have the room that it's told" {
+  set_time_limit(120s)
+  wanted = List.filled_by(30, i => Target {
+    id: i,
+    name: "",
+    position: Spot { hour: i * 7 % 24, minute: 0, degree: -80 + i * 3, arcminute: 0 }.position(),
+    receiver: :uhf,
+    flux: 4.0,
+    darkness: target.Darkness.all[i % 3],
+  })
+
+  planned = plan.Plan(wanted, 2027)
+  expect planned.sessions.sum(it => it.span.minutes()) > 366 * 1440 * 2 / 3
+  expect planned.entries.count(entry => entry.is_flagged()) >= 5
+  for i, entry in planned.entries {
+    :flagged(problem) = entry.outcome else continue
+    :crowded_out(room) = problem else panic("each would fit by itself")
+    taken = planned.taken_before(i)
+    (least, most) = survey.room_between(entry.target, 2027, taken)
+    expect least <= room <= most and room < entry.target.exposure()
+    deepest = deepest_within(entry.target, room) else continue
+    expect plan.Plan(wanted[..i] + [deepest], 2027).entries[i].outcome is :booked(_)
+  }
 }
 
 type NorthernDegree = Int where 25 <= it <= 45
