@@ -174,6 +174,7 @@ fn choose(
 
   var chosen = List<Opening>(), room = 0
   for at, opening in found {
+    // If the estimate is sound, every opening so far has been kept whole.
     invariant room == exact_room_in(chosen, rhythm)
     invariant if are_sound(found, conditions, taken) {
       room == exact_room_in(found[..at], rhythm) and every kept in chosen { found[..at].has(kept) }

@@ -46,12 +46,12 @@ pub fn Wish.target(self) -> Target {
   }
 }
 
-// The same target at each significance, with the two fluxes whose exposures are nearest to this.
+// The same target at each significance, with the fluxes whose exposures are nearest to this.
 fn depths_near(target: Target, minutes: Int) -> List<Target> {
   var found = List<Target>()
   for sigma in 1..=100 {
     tenths = F64(10 * target.receiver.noise * sigma) / F64(max(minutes, 1)).sqrt()
-    for units in [tenths.floor(), tenths.ceil(), tenths.floor() + 1.0] {
+    for units in [tenths.floor() - 1.0, tenths.floor(), tenths.floor() + 1.0] {
       flux = exposure.Flux.of(exposure.Microjanskys.units(units.to_int_clamped())) else continue
       found.push(Target { ..target, flux, sigma })
     }
@@ -60,7 +60,7 @@ fn depths_near(target: Target, minutes: Int) -> List<Target> {
   found
 }
 
-// The deepest that the target can go in this much exposure, or none if that's none.
+// The deepest that the target can go in this much exposure, if there's room for a minute.
 pub fn deepest_within(target: Target, minutes: Int) -> Target? {
   depths_near(target, minutes).filter(it => it.exposure() <= minutes).max_by(it => it.exposure())
 }
@@ -68,6 +68,13 @@ pub fn deepest_within(target: Target, minutes: Int) -> Target? {
 pub fn just_beyond(target: Target, minutes: Int) -> Target {
   depths_near(target, minutes).filter(it => it.exposure() > minutes).min_by(it => it.exposure())
     else panic("a faint enough signal takes longer")
+}
+
+test "there's a depth on each side of an exposure that a round flux needs exactly" {
+  target = Target { name: "", position: position.at("0", "0") }
+  expect deepest_within(target, 100)?.exposure() == 100
+    and just_beyond(target, 100).exposure() == 101
+  expect deepest_within(target, 0) is none and just_beyond(target, 0).exposure() == 1
 }
 
 // A target that's ahead in the list. It's up at much the same time, and takes some quarters of all
