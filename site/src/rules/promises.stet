@@ -3,6 +3,7 @@
 import time
 import ./booking { Booking }
 import ./calendar { Minute, Season, Year, date_at, season_at }
+import ./plan { Plan }
 import ./sky
 
 spec fn is_in_year(date: time.Date, year: Year) -> Bool {
@@ -50,4 +51,22 @@ pub proof fn seasons_go_by_the_month(minute: Minute, season: Season) {
   claim if date_at(minute) returns date {
     (season_at(minute) == season) == is_in_season(date, season)
   }
+}
+
+pub proof fn no_minute_is_booked_twice(planned: Plan, minute: Minute) {
+  claim every i, one in planned.sessions {
+    every j, other in planned.sessions {
+      if one.span.from <= minute < one.span.to and other.span.from <= minute < other.span.to {
+        i == j
+      }
+    }
+  }
+}
+
+// The totals are made from the plan's sessions, so none may be lost or added on the way there.
+pub proof fn the_plan_has_just_what_is_booked(planned: Plan) {
+  claim planned.sessions == planned.entries.flat_map(entry => match entry.outcome {
+    :booked(booking) => booking.sessions[..]
+    :flagged(_) => []
+  })
 }
