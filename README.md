@@ -28,15 +28,16 @@ Undo takes back any change until the page is reloaded. Save a copy and Open use 
 
 **No session includes a time when its target or calibrator is below the elevation limit.** It's
 proved that the page's own formula puts both at 15° or more at every whole minute of a session,
-including its first and last. The planner gets there by looking at each minute of a window before it
-uses it. The formula itself is only tested: it agrees to 0.02° with a second model, which follows
-Meeus's *Astronomical Algorithms* and gives the answers to three of its examples. Sessions keep 0.1°
-in hand for that error and for the moments between minutes, and that's tested with the second model.
+including its first and last. The formula itself is only tested: it agrees to 0.02° with a second
+model, which follows Meeus's *Astronomical Algorithms* and gives the answers to three of its examples.
+Sessions keep 0.1° in hand for that error and for the moments between minutes, and that's tested with
+the second model.
 
 **The requested minutes equal exposure plus calibration plus turning, exactly.** This is proved for
 each session and for every total, where what's requested is the time on the clock from start to end.
-It's also proved that the four seasons add up to the whole request. Which season a session falls in
-is only tested.
+It's also proved that the four seasons add up to the whole request, and that each line of the case's
+Hours by season totals, in every column, just the sessions that start in that season's months. Turning
+a minute into a date, and minutes into text such as "2 h 5 min", is only tested.
 
 **Asking for a fainter signal never shortens the exposure.** This is proved for the exposure that a
 target needs, and for the exposure that its sessions hold. A target that's too faint to fit is
@@ -46,19 +47,36 @@ These are proved too:
 
 - The exposure is the fewest whole minutes that meet the radiometer equation, and a booked target's
   sessions hold exactly that much.
-- Every target is either flagged, or booked as it was asked for.
+- Every target is either flagged, or booked as it was asked for, with a calibrator from the page's list.
+- Every scan has a calibrator visit on both sides, with only a turn between. No scan is longer than
+  its receiver allows, and a session has no more scans than its exposure needs. Its visits and turns
+  are as long as the instrument's figures say, for its calibrator's distance.
+- A session lasts 8 hours at most, and lies wholly in the proposal's year, and in the target's season
+  if it has one.
 - No two sessions overlap.
-- By the page's own formulas, the calibrator is within the receiver's reach, and the Sun is low enough
-  at every whole minute of a session that needs darkness.
+- By the page's own formulas, the calibrator is within the receiver's reach. At every whole minute of
+  a session, the target is 10° or more from the Sun, and the Sun is low enough if it needs darkness.
+  Those formulas are only tested, against the second model.
 
-The rules about elevation, darkness, overlap and reach hold because they're checked on every booking,
-and a window or a calibrator that fails is passed over. So a planner that flagged everything would
-meet them too, and it's only tested that a reachable target does get booked. The proofs cover calls
-that return, and don't rule out a panic.
+The rules about elevation, the Sun, darkness, overlap and reach hold because they're checked on every
+booking, and a window or a calibrator that fails is cut down or passed over.
 
-These are only tested: the reasons for flags and the changes offered for them, that a session stays
-in its season, lasts 8 hours at most and keeps 10° from the Sun, that each scan has a calibrator visit
-on both sides, the reading of positions and files, and all that the page shows, draws and saves.
+**A target that fits isn't flagged.** This is partly proved. The room that a flag states, and the
+changes that it offers, come from a quick estimate of each day's window. An estimate is *sound* if the
+booking's checks would pass all of its windows whole.
+
+- It's proved that where the estimates are sound, a target is flagged only if they give it too little
+  room with every calibrator in reach, in the time that the targets ahead of it leave. It's proved
+  that a flag's figure is the estimate's, and that the estimate has room for each change that's offered.
+- It's only tested that the estimates are sound, and that they miss no time. One that found no windows
+  would meet every claim. The tests draw deep targets, chosen seasons and crowded years. They compare
+  the room with a slow model that looks at every minute, allowing for the planner's margins. They book
+  a target just within its room and just beyond it. They also book each change, to see that the right
+  ones are offered.
+
+The proofs cover calls that return, and don't rule out a panic. These are only tested: that the
+reason for a flag is true of the real sky, the schedule's rows, the rest of the technical case, the
+reading of positions and files, and all that the page shows, draws and saves.
 
 ## Choices that the brief left open
 
@@ -75,8 +93,10 @@ on both sides, the reading of positions and files, and all that the page shows, 
 
 ## The code
 
-site/src/rules has the rules, as plain functions. Start with booking.stet and plan.stet. site/src/charts
-has the drawings' geometry, site/src/draft.stet the state, and site/src/views the views.
+site/src/rules has the rules, as plain functions. Start with booking.stet and plan.stet. promises.stet
+restates what the committee is told, in plain figures, for the prover alone. almanac.tests and
+survey.tests are the second models of the sky and of a target's room. site/src/charts has the drawings'
+geometry, site/src/draft.stet the state, and site/src/views the views.
 
 The page uses Stet's look, data tables, sortable list, zoomable frame, undo, file button, icons, tabs,
 dialogs, toasts, tooltips, shortcuts and combobox. It leaves out extra/panes, since the page scrolls as
