@@ -78,3 +78,12 @@ test "a bright target that's well up, with a calibrator in reach, is never flagg
   if place.dec.degrees() > 35.0 or calibrators.near(place, 15).is_empty() { return }
   expect not Plan([Target { name: "", position: place, darkness }], year).entries[0].is_flagged()
 }
+
+// The Sun passes J0854+2006 early in August, and stays over 10° from this target.
+test "a calibrator isn't visited while the Sun is beside it" {
+  deep = Target { name: "", position: at("09:00", "+30"), flux: 2.8, season: :winter }
+  booking = Plan([deep], 2027).entries[0].booking() else panic("it fits")
+  for session in booking.sessions {
+    expect almanac.angle_to_sun(booking.calibrator.position, F64(session.span.from)) > 10.0
+  }
+}
