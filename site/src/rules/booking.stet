@@ -24,10 +24,11 @@ pub type Booking {
         and is_dark_enough(@target.darkness, minute)
     }
   }
-  // The target keeps clear of the Sun throughout.
+  // Both sources keep clear of the Sun throughout.
   claim every session in @sessions {
     every minute in session.span.from..=session.span.to {
       sky.in_year(@target.position, @year).angle_to(sky.sun_at(minute)) >= sun_clearance
+        and sky.in_year(@calibrator.position, @year).angle_to(sky.sun_at(minute)) >= sun_clearance
     }
   }
   // No session is too long, or strays from the year or the season that was asked for.

@@ -63,6 +63,7 @@ test "by the almanac, every session keeps the rules, between whole minutes too" 
         expect almanac.elevation(entry.target.position, moment) > 15.0
         expect almanac.elevation(booking.calibrator.position, moment) > 15.0
         expect almanac.angle_to_sun(entry.target.position, moment) > 10.0
+        expect almanac.angle_to_sun(booking.calibrator.position, moment) > 10.0
         expect almanac.sun_elevation(moment) < (entry.target.darkness.sun_below else 90.0) + 0.03
       }
     }

@@ -38,6 +38,7 @@ pub proof fn the_sky_allows_every_session(booking: Booking) {
       target.elevation(minute) >= 15.0
         and calibrator.elevation(minute) >= 15.0
         and target.angle_to(sky.sun_at(minute)) >= 10.0
+        and calibrator.angle_to(sky.sun_at(minute)) >= 10.0
         and match booking.target.darkness {
           :any_time => true
           :sun_down => sky.sun_elevation(minute) <= -1.0
