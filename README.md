@@ -55,8 +55,8 @@ These are proved too:
   if it has one.
 - No two sessions overlap.
 - By the page's own formulas, the calibrator is within the receiver's reach. At every whole minute of
-  a session, the target is 10° or more from the Sun, and the Sun is low enough if it needs darkness.
-  Those formulas are only tested, against the second model.
+  a session, both sources are 10° or more from the Sun, and the Sun is low enough if the target needs
+  darkness. Those formulas are only tested, against the second model.
 
 The rules about elevation, the Sun, darkness, overlap and reach hold because they're checked on every
 booking, and a window or a calibrator that fails is cut down or passed over.

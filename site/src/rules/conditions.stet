@@ -13,6 +13,7 @@ pub fn Conditions.hold_at(self, minute: Minute) -> Bool {
   @target.elevation_under(zenith) >= planning_limit
     and @calibrator.elevation_under(zenith) >= planning_limit
     and @target.angle_to(sun) >= planning_clearance
+    and @calibrator.angle_to(sun) >= planning_clearance
     and (@darkness.sun_below is not some(limit) or sun.elevation_under(zenith) <= limit)
 }
 

@@ -33,7 +33,9 @@ pub fn find(target: Target, calibrator: Calibrator, year: Year, taken: [Span]) -
   var found = List<Opening>()
   for up in both_up(source, reference, period, target.darkness) {
     peak = source.transit(up.middle())
-    if source.angle_to(sky.sun_at(peak)) < planning_clearance + sun_drift { continue }
+    sun = sky.sun_at(peak)
+    if source.angle_to(sun) < planning_clearance + sun_drift { continue }
+    if reference.angle_to(sun) < planning_clearance + sun_drift { continue }
     span = longest_free(dark_parts(up.overlap(period), target.darkness), taken) else continue
     if span.minutes() < instrument.shortest_window { continue }
     length = min(span.minutes(), instrument.longest_session)

@@ -23,6 +23,7 @@ pub fn room_between(target: Target, year: Year, taken: [Span]) -> (Int, Int) {
   period = target.period(year)
   (from, to) = (period.from - lead, period.to + lead)
   heights = almanac.elevations(target.position, from, to)
+  angles = sun_angles(target.position, from, to)
   open = [full_margins, no_margins].map(margins => open_minutes(target, period, taken, margins))
 
   var rooms = [0, 0]
@@ -30,12 +31,14 @@ pub fn room_between(target: Target, year: Year, taken: [Span]) -> (Int, Int) {
     away = almanac.angle_between(calibrator.position, target.position)
     if away > F64(target.receiver.reach) { continue }
     its_heights = almanac.elevations(calibrator.position, from, to)
+    its_sun_angles = sun_angles(calibrator.position, from, to)
     day = days(target, calibrator.position, year, from, to)
     for i, margins in [full_margins, no_margins] {
       usable = List.filled_by(to - from, at => {
         open[i][at]
           and is_up(heights, at, margins)
           and is_up(its_heights, at, margins)
+          and min(angles[at / 60], its_sun_angles[at / 60]) >= 10.0 + margins.sun
           and day[at - margins.rising_minutes] == day[at + margins.rising_minutes]
       })
 
@@ -52,18 +55,19 @@ fn is_up(heights: [F64], at: Int, margins: Margins) -> Bool {
   min(heights[at - slack], heights[at + 1 + slack]) >= 15.0 + margins.elevation
 }
 
-// Which minutes are in the period, not taken, dark enough and clear of the Sun.
+// There's one for each hour, in which the Sun moves only 0.04°.
+fn sun_angles(position: Position, from: Int, to: Int) -> List<F64> {
+  List.filled_by(
+    (to - from).ceil_div(60),
+    hour => almanac.angle_to_sun(position, F64(from + 60 * hour)),
+  )
+}
+
+// Which minutes are in the period, not taken and dark enough.
 fn open_minutes(target: Target, period: Span, taken: [Span], margins: Margins) -> List<Bool> {
   from = period.from - lead
-  var open = List.filled(period.minutes() + 2 * lead, false), is_clear = false
-  for minute in period.from..period.to {
-    // The Sun moves only 0.04° in an hour.
-    if minute % 60 == 0 {
-      is_clear = almanac.angle_to_sun(target.position, F64(minute)) >= 10.0 + margins.sun
-    }
-
-    open[minute - from] = is_clear
-  }
+  var open = List.filled(period.minutes() + 2 * lead, false)
+  for minute in period.from..period.to { open[minute - from] = true }
 
   if target.darkness.sun_below is some(limit) {
     dark = List.filled_by(open.size, at => almanac.sun_elevation(F64(from + at)) <= limit)

@@ -75,6 +75,6 @@ test "the method promises the figures that are proved" {
     "A session starts with 5 minutes of turning and 8 on the calibrator. Each scan of the target is followed by 2 more minutes on the calibrator. A turn between the two takes 1 minute, or 2 if they are over 8° apart."
   )
   expect text.contains(
-    "A session lasts 8 h at most. The target and its calibrator are both above 15° throughout, and the target is at least 10° from the Sun. No two sessions overlap."
+    "A session lasts 8 h at most. The target and its calibrator are both above 15° throughout, and at least 10° from the Sun. No two sessions overlap."
   )
 }

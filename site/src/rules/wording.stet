@@ -67,6 +67,6 @@ pub const method: List<Text> = [
   "Exposure follows the radiometer equation. It is (noise × significance ÷ signal)² minutes, rounded up, where the noise is the receiver's in one minute. So half the signal takes four times as long.",
   "That noise is {Receiver.all.map(it => "{it.noise.with_commas()} µJy in the {it.label}").join(", ")}.",
   "A session starts with {instrument.first_turn} minutes of turning and {instrument.first_visit} on the calibrator. Each scan of the target is followed by {instrument.later_visit} more minutes on the calibrator. A turn between the two takes 1 minute, or 2 if they are over {instrument.short_turn.to_fixed(0)}° apart.",
-  "A session lasts {length_text(instrument.longest_session)} at most. The target and its calibrator are both above {limit_text} throughout, and the target is at least {instrument.sun_clearance.to_fixed(0)}° from the Sun. No two sessions overlap.",
+  "A session lasts {length_text(instrument.longest_session)} at most. The target and its calibrator are both above {limit_text} throughout, and at least {instrument.sun_clearance.to_fixed(0)}° from the Sun. No two sessions overlap.",
   "Times are in South African Standard Time (UTC+2). The seasons are the southern ones, and a session counts toward the one in which it starts.",
 ]
