@@ -88,3 +88,20 @@ test "a calibrator isn't visited while the Sun is beside it" {
     expect almanac.angle_to_sun(booking.calibrator.position, F64(session.span.from)) > 10.0
   }
 }
+
+// J1239-1023 is really at 12:39:43, so it rises 43 seconds later than its name says.
+test "a session doesn't begin before the real calibrator has risen" {
+  deep = Target {
+    name: "",
+    position: at("12:30", "-10"),
+    flux: 2.8,
+    darkness: :full,
+    season: :summer,
+  }
+
+  booking = Plan([deep], 2027).entries[0].booking() else panic("it fits")
+  expect booking.calibrator.name == "J1239-1023"
+  for session in booking.sessions {
+    expect almanac.elevation(at("12:39:43", "-10:23:29"), F64(session.span.from)) >= 15.0
+  }
+}
