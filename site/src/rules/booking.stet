@@ -1,6 +1,6 @@
 // Divides one target's exposure into sessions.
 import ./calendar { Minute, Span, Year }
-import ./calibrators { Calibrator }
+import ./calibrators { Calibrator, position_error }
 import ./conditions { Conditions, is_dark_enough }
 import ./exposure { fainter_is_never_shorter }
 import ./instrument { elevation_limit, longest_session, short_turn, sun_clearance }
@@ -16,11 +16,12 @@ pub type Booking {
   pub readonly calibrator: Calibrator,
   pub readonly sessions: List<Session>,
 }
-  // Neither source is below the limit at any minute of a session, from its first to its last.
+  // Neither source is below the limit at any minute of a session, from its first to its last. That
+  // goes for the real calibrator, which may be a little off its listed position.
   claim every session in @sessions {
     every minute in session.span.from..=session.span.to {
       sky.in_year(@target.position, @year).elevation(minute) >= elevation_limit
-        and sky.in_year(@calibrator.position, @year).elevation(minute) >= elevation_limit
+        and sky.in_year(@calibrator.position, @year).elevation(minute) >= elevation_limit + position_error
         and is_dark_enough(@target.darkness, minute)
     }
   }
@@ -28,7 +29,7 @@ pub type Booking {
   claim every session in @sessions {
     every minute in session.span.from..=session.span.to {
       sky.in_year(@target.position, @year).angle_to(sky.sun_at(minute)) >= sun_clearance
-        and sky.in_year(@calibrator.position, @year).angle_to(sky.sun_at(minute)) >= sun_clearance
+        and sky.in_year(@calibrator.position, @year).angle_to(sky.sun_at(minute)) >= sun_clearance + position_error
     }
   }
   // No session is too long, or strays from the year or the season that was asked for.

@@ -21,6 +21,9 @@ const names = """
   J2236+2828 J2246-1206 J2253+1608
   """
 
+// The real source is within this many degrees of that position.
+pub const position_error = 0.3
+
 pub const all: List<Calibrator> = names.words().list().map(named)
 
 fn named(name: Str) -> Calibrator {

@@ -26,3 +26,14 @@ test "distances agree with the almanac" (spot: Spot) {
     expect it.degrees_from(place).is_near(almanac.angle_between(it.position, place), 1e-5)
   }
 }
+
+// The claims on a calibrator's elevation and its distance from the Sun leave this much to spare.
+test "any source that could have a calibrator's name is within 0.3° of its position" {
+  (seconds, arcseconds) = (each("00", "59.99"), each("00", "59.9"))
+  for it in all {
+    name = it.name
+    real =
+      position.at("{name[1..3]}:{name[3..5]}:{seconds}", "{name[5..8]}:{name[8..10]}:{arcseconds}")
+    expect almanac.angle_between(real, it.position) < 0.3
+  }
+}

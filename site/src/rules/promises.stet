@@ -30,15 +30,16 @@ pub proof fn sessions_are_when_she_asked(booking: Booking) {
   }
 }
 
+// The calibrator has 0.3° to spare, since the real source may be that far from its listed position.
 pub proof fn the_sky_allows_every_session(booking: Booking) {
   spec target = sky.in_year(booking.target.position, booking.year)
   spec calibrator = sky.in_year(booking.calibrator.position, booking.year)
   claim every session in booking.sessions {
     every minute in session.span.from..=session.span.to {
       target.elevation(minute) >= 15.0
-        and calibrator.elevation(minute) >= 15.0
+        and calibrator.elevation(minute) >= 15.3
         and target.angle_to(sky.sun_at(minute)) >= 10.0
-        and calibrator.angle_to(sky.sun_at(minute)) >= 10.0
+        and calibrator.angle_to(sky.sun_at(minute)) >= 10.3
         and match booking.target.darkness {
           :any_time => true
           :sun_down => sky.sun_elevation(minute) <= -1.0
