@@ -31,7 +31,8 @@ proved that the page's own formula puts both at 15° or more at every whole minu
 including its first and last. The formula itself is only tested: it agrees to 0.02° with a second
 model, which follows Meeus's *Astronomical Algorithms* and gives the answers to three of its examples.
 Sessions keep 0.1° in hand for that error and for the moments between minutes, and that's tested with
-the second model.
+the second model. A calibrator is proved to clear the limit by a further 0.3°, and it's tested that
+any real source of its name lies that near to the position that the page uses.
 
 **The requested minutes equal exposure plus calibration plus turning, exactly.** This is proved for
 each session and for every total, where what's requested is the time on the clock from start to end.

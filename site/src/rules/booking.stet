@@ -21,7 +21,8 @@ pub type Booking {
   claim every session in @sessions {
     every minute in session.span.from..=session.span.to {
       sky.in_year(@target.position, @year).elevation(minute) >= elevation_limit
-        and sky.in_year(@calibrator.position, @year).elevation(minute) >= elevation_limit + position_error
+        and sky.in_year(@calibrator.position, @year).elevation(minute)
+          >= elevation_limit + position_error
         and is_dark_enough(@target.darkness, minute)
     }
   }
@@ -29,7 +30,8 @@ pub type Booking {
   claim every session in @sessions {
     every minute in session.span.from..=session.span.to {
       sky.in_year(@target.position, @year).angle_to(sky.sun_at(minute)) >= sun_clearance
-        and sky.in_year(@calibrator.position, @year).angle_to(sky.sun_at(minute)) >= sun_clearance + position_error
+        and sky.in_year(@calibrator.position, @year).angle_to(sky.sun_at(minute))
+          >= sun_clearance + position_error
     }
   }
   // No session is too long, or strays from the year or the season that was asked for.

@@ -49,7 +49,7 @@ test "an opening that's wrong is cut down to where both sources are up" {
   whole_day = Opening { span: Span { from: peak - 700, to: peak + 700 }, peak }
   [kept] = choose([whole_day, whole_day], conditions, Rhythm { scan: 20, turn: 1 }, 9999, [])
     else panic("the second overlaps the first")
-  expect almanac.elevation(position.at("15:00", "-30"), F64(kept.span.from)).is_near(15.2, 0.15)
+  expect almanac.elevation(position.at("15:00", "-30"), F64(kept.span.from)).is_near(15.5, 0.15)
   expect almanac.elevation(centaurus_a.position, F64(kept.span.to)).is_near(15.2, 0.15)
 }
 
@@ -57,14 +57,21 @@ test "an opening that's wrong is cut off before the Sun comes within 10°" {
   // This is on the Sun's path, which it reaches on 21 March. So it's 10° off on the 11th.
   place = position.at("0", "0")
   source = sky.in_year(place, 2027)
-  conditions = Conditions { target: source, calibrator: source, darkness: :any_time }
+  clear = sky.in_year(position.at("0", "-30"), 2027)
+
+  // A calibrator keeps 0.3° more, which costs it the last day.
+  (conditions, last_days) = each(
+    (Conditions { target: source, calibrator: clear, darkness: :any_time }, 1),
+    (Conditions { target: clear, calibrator: source, darkness: :any_time }, 0),
+  )
   found = List.filled_by(31, day => {
     peak = source.transit(calendar.month_start(2027, 3) + day * 1440 + 720)
     Opening { span: Span { from: peak - 240, to: peak + 240 }, peak }
   })
 
   kept = choose(found, conditions, Rhythm { scan: 20, turn: 1 }, 99_999, [])
-  expect kept.map(it => calendar.date_at(it.span.from).day) == [1, 2, 3, 4, 5, 6, 7, 8, 9, 10, 31]
+  expect kept.map(it => calendar.date_at(it.span.from).day)
+    == [1, 2, 3, 4, 5, 6, 7, 8, 9, 10] + List.filled(last_days, 31)
 }
 
 test "time that's taken is left alone" {

@@ -1,6 +1,6 @@
 // What has to hold at every minute of a session.
 import ./calendar { Minute, Span }
-import ./openings { planning_clearance, planning_limit }
+import ./openings { calibrator_clearance, calibrator_limit, planning_clearance, planning_limit }
 import ./sky { Direction }
 import ./target { Darkness }
 
@@ -11,9 +11,9 @@ pub fn Conditions.hold_at(self, minute: Minute) -> Bool {
   zenith = sky.zenith_at(minute)
   sun = sky.sun_at(minute)
   @target.elevation_under(zenith) >= planning_limit
-    and @calibrator.elevation_under(zenith) >= planning_limit
+    and @calibrator.elevation_under(zenith) >= calibrator_limit
     and @target.angle_to(sun) >= planning_clearance
-    and @calibrator.angle_to(sun) >= planning_clearance
+    and @calibrator.angle_to(sun) >= calibrator_clearance
     and (@darkness.sun_below is not some(limit) or sun.elevation_under(zenith) <= limit)
 }
 

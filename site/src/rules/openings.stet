@@ -10,6 +10,10 @@ import ./target { Darkness, Target }
 pub const planning_limit = instrument.elevation_limit + 0.1
 pub const planning_clearance = instrument.sun_clearance + 0.1
 
+// A calibrator needs more, since it may not be just where it's listed.
+pub const calibrator_limit = planning_limit + calibrators.position_error
+pub const calibrator_clearance = planning_clearance + calibrators.position_error
+
 // The Sun moves this far at most between a target's peak and either end of its pass.
 const sun_drift = 0.5
 
@@ -35,7 +39,7 @@ pub fn find(target: Target, calibrator: Calibrator, year: Year, taken: [Span]) -
     peak = source.transit(up.middle())
     sun = sky.sun_at(peak)
     if source.angle_to(sun) < planning_clearance + sun_drift { continue }
-    if reference.angle_to(sun) < planning_clearance + sun_drift { continue }
+    if reference.angle_to(sun) < calibrator_clearance + sun_drift { continue }
     span = longest_free(dark_parts(up.overlap(period), target.darkness), taken) else continue
     if span.minutes() < instrument.shortest_window { continue }
     length = min(span.minutes(), instrument.longest_session)
@@ -63,21 +67,21 @@ fn both_up(
   period: Span,
   darkness: Darkness,
 ) -> List<Span> {
-  match (sets(source), sets(reference)) {
-    (true, true) => passes(source, period)
-      .map(pass => pass.overlap(reference.pass(pass.middle(), planning_limit)))
-    (false, true) => passes(reference, period)
+  match (sets(source, planning_limit), sets(reference, calibrator_limit)) {
+    (true, true) => passes(source, period, planning_limit)
+      .map(pass => pass.overlap(reference.pass(pass.middle(), calibrator_limit)))
+    (false, true) => passes(reference, period, calibrator_limit)
 
     // These have no setting to end a stretch, and noon is where a cut loses no darkness.
     (false, false) if darkness != :any_time => days(period)
-    else => passes(source, period)
+    else => passes(source, period, planning_limit)
   }
 }
 
-fn sets(source: Direction) -> Bool { source.half_arc(planning_limit) < 180.0 }
+fn sets(source: Direction, limit: F64) -> Bool { source.half_arc(limit) < 180.0 }
 
-fn passes(source: Direction, period: Span) -> List<Span> {
-  peaks(source, period).map(peak => source.pass(peak, planning_limit))
+fn passes(source: Direction, period: Span, limit: F64) -> List<Span> {
+  peaks(source, period).map(peak => source.pass(peak, limit))
 }
 
 fn days(period: Span) -> List<Span> {

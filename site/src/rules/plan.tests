@@ -61,9 +61,9 @@ test "by the almanac, every session keeps the rules, between whole minutes too" 
       for part in 0..=7 {
         moment = F64(session.span.from) + F64(session.span.minutes() * part) / 7.0
         expect almanac.elevation(entry.target.position, moment) > 15.0
-        expect almanac.elevation(booking.calibrator.position, moment) > 15.0
+        expect almanac.elevation(booking.calibrator.position, moment) > 15.3
         expect almanac.angle_to_sun(entry.target.position, moment) > 10.0
-        expect almanac.angle_to_sun(booking.calibrator.position, moment) > 10.0
+        expect almanac.angle_to_sun(booking.calibrator.position, moment) > 10.3
         expect almanac.sun_elevation(moment) < (entry.target.darkness.sun_below else 90.0) + 0.03
       }
     }

@@ -15,6 +15,10 @@ const no_margins = Margins { elevation: 0.0, sun: 0.0, rising_minutes: 0, twilig
 // These are what the planner may keep in hand.
 const full_margins = Margins { elevation: 0.13, sun: 1.0, rising_minutes: 2, twilight_minutes: 6 }
 
+// The real calibrator may be this many degrees off its listed position, so it has to clear each
+// limit by that much.
+const doubt = 0.3
+
 // The lists below start this many minutes before the period, and end as many after it.
 const lead = 10
 
@@ -30,8 +34,8 @@ pub fn room_between(target: Target, year: Year, taken: [Span]) -> (Int, Int) {
   for calibrator in calibrators.all {
     away = almanac.angle_between(calibrator.position, target.position)
     if away > F64(target.receiver.reach) { continue }
-    its_heights = almanac.elevations(calibrator.position, from, to)
-    its_sun_angles = sun_angles(calibrator.position, from, to)
+    its_heights = almanac.elevations(calibrator.position, from, to).map(it => it - doubt)
+    its_sun_angles = sun_angles(calibrator.position, from, to).map(it => it - doubt)
     day = days(target, calibrator.position, year, from, to)
     for i, margins in [full_margins, no_margins] {
       usable = List.filled_by(to - from, at => {
@@ -90,13 +94,20 @@ fn open_minutes(target: Target, period: Span, taken: [Span], margins: Margins) -
 // target is lowest, or if only its calibrator sets, when that is. If neither sets and it needs the
 // dark, it starts at noon. That's a choice and not a fact of the sky, so it goes by sky.stet.
 fn days(target: Target, calibrator: Position, year: Year, from: Int, to: Int) -> List<Int> {
-  sources = [target.position, calibrator].map(place => sky.in_year(place, year))
-  setting = sources.first_where(source => source.half_arc(15.1) < 180.0)
+  (source, reference) = (sky.in_year(target.position, year), sky.in_year(calibrator, year))
+  setting = if source.half_arc(15.1) < 180.0 {
+    some(source)
+  } else if reference.half_arc(15.1 + doubt) < 180.0 {
+    some(reference)
+  } else {
+    none
+  }
+
   if setting is none and target.darkness != :any_time {
     return List.filled_by(to - from, at => (from + at - 720) / 1440)
   }
 
-  turned = (sky.sidereal_angle(from) - (setting else sources[0]).ra() + 180.0).floor_mod(360.0)
+  turned = (sky.sidereal_angle(from) - (setting else source).ra() + 180.0).floor_mod(360.0)
   List.filled_by(to - from, at => {
     (turned / 360.0 + F64(at) / sky.minutes_to_turn(360.0)).floor().to_int_clamped()
   })
