@@ -105,3 +105,8 @@ test "a session doesn't begin before the real calibrator has risen" {
     expect almanac.elevation(at("12:39:43", "-10:23:29"), F64(session.span.from)) >= 15.0
   }
 }
+
+// 3C 273 is the calibrator J1229+0203.
+test "a target isn't its own calibrator" {
+  expect verdict(Target { ..centre, position: at("12:29:06.7", "+02:03:09") }) == "J1256-0547"
+}
