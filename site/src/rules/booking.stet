@@ -39,8 +39,8 @@ pub type Booking {
     session.span.to - session.span.from <= longest_session
       and session.span.is_within(@target.period(@year))
   }
-  // The calibrator is near enough for the receiver.
-  claim @calibrator.degrees_from(@target.position) <= F64(@target.receiver.reach)
+  // The calibrator is near enough for the receiver, and too far off to be the target itself.
+  claim position_error < @calibrator.degrees_from(@target.position) <= F64(@target.receiver.reach)
   // Its scans are the receiver's, and its turns are as long as the calibrator's distance calls for.
   claim every session in @sessions {
     session.rhythm.scan == @target.receiver.scan

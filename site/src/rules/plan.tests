@@ -2,6 +2,7 @@ import ./almanac
 import ./position { Position, at }
 import ./samples { Spot, Wish }
 import ./target { Darkness }
+import ./instrument
 
 const centre = Target { name: "Sgr A*", position: at("17:45:40", "-29:00:28") }
 
@@ -109,4 +110,16 @@ test "a session doesn't begin before the real calibrator has risen" {
 // 3C 273 is the calibrator J1229+0203.
 test "a target isn't its own calibrator" {
   expect verdict(Target { ..centre, position: at("12:29:06.7", "+02:03:09") }) == "J1256-0547"
+}
+
+test "a target that's one of the calibrators is given another, or is told that there's none" {
+  receiver = each(instrument.Receiver.uhf, instrument.Receiver.s_band)
+  for own in calibrators.all {
+    others = calibrators.all.filter(it => {
+      it != own and almanac.angle_between(it.position, own.position) <= F64(receiver.reach)
+    })
+
+    got = verdict(Target { name: "", position: own.position, receiver, flux: 300.0 })
+    expect if others.is_empty() { got == "No calibrator" } else { others.any(it => it.name == got) }
+  }
 }
