@@ -55,9 +55,10 @@ These are proved too:
 - A session lasts 8 hours at most, and lies wholly in the proposal's year, and in the target's season
   if it has one.
 - No two sessions overlap.
-- By the page's own formulas, the calibrator is within the receiver's reach. At every whole minute of
-  a session, both sources are 10° or more from the Sun, and the Sun is low enough if the target needs
-  darkness. Those formulas are only tested, against the second model.
+- By the page's own formulas, the calibrator is within the receiver's reach, and is over 0.3° away, so
+  it isn't the target itself. At every whole minute of a session, both sources are 10° or more from
+  the Sun, and the Sun is low enough if the target needs darkness.
+  Those formulas are only tested, against the second model.
 
 The rules about elevation, the Sun, darkness, overlap and reach hold because they're checked on every
 booking, and a window or a calibrator that fails is cut down or passed over.
@@ -84,7 +85,7 @@ reading of positions and files, and all that the page shows, draws and saves.
 - An observing year runs from 1 March, so that it holds four whole southern seasons. A session counts
   toward the season in which it starts. Times are South African Standard Time.
 - A session has one calibrator, which is the nearest in reach that lets the target fit. It serves for
-  flux as well as phase.
+  flux as well as phase. One that's within 0.3° is passed over, since it may be the target itself.
 - Targets are booked in the order of the list, each in full or not at all, and with about one session
   a day at most. That's greedy, so another order may fit a target that this one crowds out.
 - "Sun down" means 1° below the horizon, and "Full darkness" 18°. The Moon and refraction are ignored.

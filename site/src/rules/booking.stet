@@ -67,6 +67,11 @@ pub proof fn fainter_never_gets_less(faint: Booking, bright: Booking) {
   )
 }
 
+// One that may be the target itself doesn't count.
+pub spec fn is_in_reach(calibrator: Calibrator, target: Target) -> Bool {
+  position_error < calibrator.degrees_from(target.position) <= F64(target.receiver.reach)
+}
+
 pub fn rhythm_for(target: Target, calibrator: Calibrator) -> Rhythm {
   turn = instrument.turn_across(calibrator.degrees_from(target.position))
   Rhythm { scan: target.receiver.scan, turn }
@@ -123,7 +128,7 @@ pub spec fn is_estimate_sound(
 }
 
 // Books the target at times that aren't taken. It's none if the year hasn't enough of those, or if
-// the calibrator is too far off.
+// the calibrator can't serve it.
 pub fn book(target: Target, calibrator: Calibrator, year: Year, taken: [Span]) -> Booking? {
   claim if result is some(booking) {
     booking.target == target
@@ -138,12 +143,12 @@ pub fn book(target: Target, calibrator: Calibrator, year: Year, taken: [Span]) -
   }
 
   claim if result is none
-      and calibrator.degrees_from(target.position) <= F64(target.receiver.reach)
+      and is_in_reach(calibrator, target)
       and is_estimate_sound(target, calibrator, year, taken) {
     room_for(target, calibrator, year, taken) < target.exposure()
   }
 
-  if not (calibrator.degrees_from(target.position) <= F64(target.receiver.reach)) { return none }
+  if not calibrator.can_serve(target.position, target.receiver.reach) { return none }
   rhythm = rhythm_for(target, calibrator)
   found = openings.find(target, calibrator, year, taken)
   if room_in(found, rhythm) < target.exposure() { return none }

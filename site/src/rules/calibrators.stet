@@ -37,18 +37,29 @@ pub fn Calibrator.degrees_from(self, place: Position) -> F64 {
   sky.in_2000(@position).angle_to(sky.in_2000(place))
 }
 
-pub fn nearest(place: Position) -> Calibrator {
-  all.min_by(it => it.degrees_from(place).ordered_bits()) else panic("there are calibrators")
+// A target that's this close may be the calibrator itself, and can't be its own reference.
+pub fn Calibrator.may_be_at(self, place: Position) -> Bool {
+  @degrees_from(place) <= position_error
 }
 
-// Those that are within `reach` degrees, with the nearest first.
+pub fn Calibrator.can_serve(self, place: Position, reach: Int) -> Bool {
+  position_error < @degrees_from(place) <= F64(reach)
+}
+
+// The nearest that's surely another source.
+pub fn nearest(place: Position) -> Calibrator {
+  all.filter(it => not it.may_be_at(place)).min_by(it => it.degrees_from(place).ordered_bits())
+    else panic("there are calibrators")
+}
+
+// Those that can serve a target here, with the nearest first.
 pub fn near(place: Position, reach: Int) -> List<Calibrator> {
-  claim every it in result { all.has(it) and it.degrees_from(place) <= F64(reach) }
+  claim every it in result { all.has(it) and it.can_serve(place, reach) }
   claim every it in all {
-    if it.degrees_from(place) <= F64(reach) { result.has(it) }
+    if it.can_serve(place, reach) { result.has(it) }
   }
 
   all
-    .filter(it => it.degrees_from(place) <= F64(reach))
+    .filter(it => it.can_serve(place, reach))
     .sorted_by(it => it.degrees_from(place).ordered_bits())
 }

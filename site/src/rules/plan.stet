@@ -1,8 +1,8 @@
 // Books every target of a proposal, in order of priority, or says why it can't be.
-import ./booking { Booking, is_free }
+import ./booking { Booking, is_free, is_in_reach }
 import ./calendar { Span, Year }
 import ./calibrators
-import ./problem { Problem, are_estimates_sound, is_in_reach, most_room }
+import ./problem { Problem, are_estimates_sound, most_room }
 import ./session { Session }
 import ./target { Target }
 

@@ -1,7 +1,7 @@
 // Why a target can't be observed.
-import ./booking
+import ./booking { is_in_reach }
 import ./calendar { Span, Year }
-import ./calibrators { Calibrator }
+import ./calibrators
 import ./instrument
 import ./openings { planning_limit }
 import ./sky
@@ -40,10 +40,6 @@ pub spec fn Problem.is_true_of(self, target: Target, year: Year, taken: [Span]) 
       room == most_room(target, year, taken) and most_room(target, year, []) >= target.exposure()
     :too_faint(room) => room == most_room(target, year, []) and 0 < room < target.exposure()
   }
-}
-
-pub spec fn is_in_reach(calibrator: Calibrator, target: Target) -> Bool {
-  calibrator.degrees_from(target.position) <= F64(target.receiver.reach)
 }
 
 pub spec fn are_estimates_sound(target: Target, year: Year, taken: [Span]) -> Bool {

@@ -70,7 +70,7 @@ test "a flagged northern target is told a reason that the almanac bears out" (
   match problem {
     :too_low => expect heights.all(it => it < 15.02)
     :too_brief => expect heights.any(it => it > 14.98) and heights.count(it => it > 15.12) < 33
-    :no_calibrator => expect distances.all(away => away > F64(target.receiver.reach))
+    :no_calibrator => expect distances.all(away => away <= 0.3 or away > F64(target.receiver.reach))
     :never_dark =>
       expect target.darkness != :any_time and survey.room_between(target, year, []).0 == 0
     :too_faint(room) => expect 0 < room < target.exposure()

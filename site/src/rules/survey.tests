@@ -33,7 +33,7 @@ pub fn room_between(target: Target, year: Year, taken: [Span]) -> (Int, Int) {
   var rooms = [0, 0]
   for calibrator in calibrators.all {
     away = almanac.angle_between(calibrator.position, target.position)
-    if away > F64(target.receiver.reach) { continue }
+    if away <= doubt or away > F64(target.receiver.reach) { continue }
     its_heights = almanac.elevations(calibrator.position, from, to).map(it => it - doubt)
     its_sun_angles = sun_angles(calibrator.position, from, to).map(it => it - doubt)
     day = days(target, calibrator.position, year, from, to)

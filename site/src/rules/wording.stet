@@ -52,7 +52,12 @@ fn too_low(highest: F64) -> Text {
 fn no_calibrator(target: Target) -> Text {
   nearest = calibrators.nearest(target.position)
   away = degrees_text((nearest.degrees_from(target.position) * 10.0).ceil() / 10.0)
-  "The {target.receiver.label} needs a calibrator within {target.receiver.reach}°, and the nearest, {nearest.name}, is {away} away."
+  needs = "The {target.receiver.label} needs a calibrator within {target.receiver.reach}°"
+  if calibrators.all.first_where(it => it.may_be_at(target.position)) is some(own) {
+    return "{needs}. {own.name} may be the target itself, and the next, {nearest.name}, is {away} away."
+  }
+
+  "{needs}, and the nearest, {nearest.name}, is {away} away."
 }
 
 fn period_text(target: Target) -> Text {

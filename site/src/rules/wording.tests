@@ -26,6 +26,8 @@ test "each flag is explained with its figures" {
     .starts_with("It only grazes")
   expect reason([Target { ..centre, receiver: :s_band }])
     == "The S band needs a calibrator within 10°, and the nearest, J1830-3602, is 11.7° away."
+  expect reason([Target { ..centre, position: at("12:29:06.7", "+02:03:09"), receiver: :s_band }])
+    == "The S band needs a calibrator within 10°. J1229+0203 may be the target itself, and the next, J1256-0547, is 10.4° away."
   expect reason([
     Target { ..centre, position: at("13:30", "+43"), darkness: :full, season: :spring },
   ])
