@@ -51,3 +51,28 @@ test "a target that needs too long is told how much room there is" {
   expect reason([Target { ..winter, flux: 2.0 }, Target { ..winter, flux: 2.0 }])
     .starts_with("It needs 510 h 25 min of exposure, and the targets ahead of it leave room for ")
 }
+
+test "a season that can hold more than the room that's stated says what the room assumes" {
+  winter = Target { ..centre, season: :winter }
+  twice = Plan([Target { ..winter, flux: 2.0 }, Target { ..winter, flux: 4.5 }], 2027)
+  expect twice.sessions.sum(session => session.exposure) > 600 * 60
+  expect reason([Target { ..winter, flux: 1.9 }])
+    == "It needs 565 h 34 min of exposure, and at one session a day, winter has room for 556 h 8 min."
+}
+
+test "a target that only lacks the planner's margins isn't told that it never has 30 minutes" {
+  place = at("15:30", "+43")
+  calibrator = calibrators.nearest(place).position
+  last_day = calendar.month_start(2027, 15) - 1440
+  usable = List.filled_by(1440, at => F64(last_day + at)).count(minute => {
+    almanac.sun_elevation(minute) <= -18.0
+      and almanac.elevation(place, minute) >= 15.0
+      and almanac.elevation(calibrator, minute) >= 15.3
+  })
+
+  expect usable > 30
+  expect reason([
+    Target { ..centre, position: place, receiver: :uhf, darkness: :full, season: :summer },
+  ])
+    == "In summer, it and a calibrator are never both up in the dark for long enough. A session needs 30 minutes, and a margin at each end."
+}
