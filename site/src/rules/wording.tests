@@ -1,6 +1,7 @@
 import ./almanac
 import ./plan { Plan }
 import ./position { at }
+import ./samples
 
 const centre = Target { name: "Sgr A*", position: at("17:45:40", "-29:00:28") }
 
@@ -75,4 +76,21 @@ test "a target that only lacks the planner's margins isn't told that it never ha
     Target { ..centre, position: place, receiver: :uhf, darkness: :full, season: :summer },
   ])
     == "In summer, it and a calibrator are never both up in the dark for long enough. A session needs 30 minutes, and a margin at each end."
+}
+
+// survey.tests needs these limits to arrive at a flag's figure, so a reader needs them too.
+test "every flag that speaks of room or of minutes gives the limit that it assumes" (
+  problem: Problem,
+  wish: samples.Wish,
+) {
+  sentence = explain(problem, wish.target(), 2027)
+  expect sentence.contains("room") == sentence.contains("at one session a day")
+  expect sentence.contains("30 minutes")
+    == (sentence.contains("margin") or sentence.contains("safely"))
+}
+
+test "the method gives every limit that the slow model of a target's room has" {
+  limit =
+    each("one session a day", "30 minutes", "8 h", "15°", "10°", "0.1°", "0.4°", "dusk and dawn")
+  expect method.any(paragraph => paragraph.contains(limit))
 }
