@@ -7,8 +7,9 @@ import ./sky { Direction }
 import ./target { Darkness, Target }
 
 // Sessions keep a tenth of a degree in hand. That's several times the error of sky.stet.
-pub const planning_limit = instrument.elevation_limit + 0.1
-pub const planning_clearance = instrument.sun_clearance + 0.1
+pub const margin = 0.1
+pub const planning_limit = instrument.elevation_limit + margin
+pub const planning_clearance = instrument.sun_clearance + margin
 
 // A calibrator needs more, since it may not be just where it's listed.
 pub const calibrator_limit = planning_limit + calibrators.position_error

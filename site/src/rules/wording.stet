@@ -4,6 +4,7 @@ import ./budget { Budget }
 import ./calendar { length_text }
 import ./calibrators
 import ./instrument { Receiver }
+import ./openings
 import ./problem { Problem }
 import ./sky
 import ./target { Target }
@@ -36,9 +37,10 @@ pub fn explain(problem: Problem, target: Target, year: calendar.Year) -> Text {
     :too_low => too_low(sky.in_year(target.position, year).highest_elevation())
     :too_brief => "It only grazes the {limit_text} limit, and a session needs it safely above that for {instrument.shortest_window} minutes."
     :no_calibrator => no_calibrator(target)
-    :never_dark => "In {period_text(target)}, it and a calibrator are never both up for {instrument.shortest_window} minutes while the sky is dark enough."
-    :crowded_out(room) => "{needs}, and the targets ahead of it leave room for {length_text(room)}."
-    :too_faint(room) => "{needs}, and {period_text(target)} has room for {length_text(room)}."
+    :never_dark => "In {period_text(target)}, it and a calibrator are never both up in the dark for long enough. A session needs {instrument.shortest_window} minutes, and a margin at each end."
+    :crowded_out(room) => "{needs}, and at one session a day, the targets ahead of it leave room for {length_text(room)}."
+    :too_faint(room) =>
+      "{needs}, and at one session a day, {period_text(target)} has room for {length_text(room)}."
   }
 }
 
@@ -73,5 +75,6 @@ pub const method: List<Text> = [
   "That noise is {Receiver.all.map(it => "{it.noise.with_commas()} µJy in the {it.label}").join(", ")}.",
   "A session starts with {instrument.first_turn} minutes of turning and {instrument.first_visit} on the calibrator. Each scan of the target is followed by {instrument.later_visit} more minutes on the calibrator. A turn between the two takes 1 minute, or 2 if they are over {instrument.short_turn.to_fixed(0)}° apart.",
   "A session lasts {length_text(instrument.longest_session)} at most. The target and its calibrator are both above {limit_text} throughout, and at least {instrument.sun_clearance.to_fixed(0)}° from the Sun. No two sessions overlap.",
+  "A target gets about one session a day at most, in a free window of {instrument.shortest_window} minutes or more. The window has a margin of {degrees_text(openings.margin)} from each limit, or {degrees_text(openings.margin + calibrators.position_error)} for the calibrator, and of a few minutes at dusk and dawn.",
   "Times are in South African Standard Time (UTC+2). The seasons are the southern ones, and a session counts toward the one in which it starts.",
 ]

@@ -32,7 +32,7 @@ test "each flag is explained with its figures" {
   expect reason([
     Target { ..centre, position: at("13:30", "+43"), darkness: :full, season: :spring },
   ])
-    == "In spring, it and a calibrator are never both up for 30 minutes while the sky is dark enough."
+    == "In spring, it and a calibrator are never both up in the dark for long enough. A session needs 30 minutes, and a margin at each end."
 }
 
 test "a target that rises before dawn, ahead of its calibrator, isn't said to be never up" {
@@ -41,16 +41,17 @@ test "a target that rises before dawn, ahead of its calibrator, isn't said to be
   expect almanac.elevation(place, last_morning) > 15.0
   expect almanac.sun_elevation(last_morning + 60.0) < -1.0
   expect reason([Target { ..centre, position: place, darkness: :sun_down, season: :autumn }])
-    == "In autumn, it and a calibrator are never both up for 30 minutes while the sky is dark enough."
+    == "In autumn, it and a calibrator are never both up in the dark for long enough. A session needs 30 minutes, and a margin at each end."
 }
 
 // That is 92 whole sessions of 359 minutes, and 340 in the pass that is under way as June begins.
 test "a target that needs too long is told how much room there is" {
   winter = Target { ..centre, season: :winter }
   expect reason([Target { ..winter, flux: 1.0 }])
-    == "It needs 2,041 h 40 min of exposure, and winter has room for 556 h 8 min."
-  expect reason([Target { ..winter, flux: 2.0 }, Target { ..winter, flux: 2.0 }])
-    .starts_with("It needs 510 h 25 min of exposure, and the targets ahead of it leave room for ")
+    == "It needs 2,041 h 40 min of exposure, and at one session a day, winter has room for 556 h 8 min."
+  expect reason([Target { ..winter, flux: 2.0 }, Target { ..winter, flux: 2.0 }]).starts_with(
+    "It needs 510 h 25 min of exposure, and at one session a day, the targets ahead of it leave room for "
+  )
 }
 
 test "a season that can hold more than the room that's stated says what the room assumes" {
