@@ -171,3 +171,10 @@ test "a target that's only up by day is flagged until daylight is allowed" {
   tab.type("Darkness", "any_time")
   expect tab.has_text(css(".verdict h3"), "Fits in")
 }
+
+test "a double click on Remove doesn't take the first target too" {
+  tab = open_tab("/")
+  tab.click(css(".target-row strong", text: "Tarantula Nebula"))
+  tab.double_click("Remove this target")
+  expect tab.texts(css(".target-row strong"))[0] == "Centaurus A"
+}
