@@ -178,3 +178,24 @@ test "a double click on Remove doesn't take the first target too" {
   tab.double_click("Remove this target")
   expect tab.texts(css(".target-row strong"))[0] == "Centaurus A"
 }
+
+type Press = click | double_click | held_enter
+
+test "however Remove is pressed, just the chosen target goes" {
+  (place, press) = (each(0, 3, 5), each(Press.click, Press.double_click, Press.held_enter))
+  tab = open_tab("/")
+  var names = tab.texts(css(".target-row strong"))
+  tab.click(css(".target-row strong", text: names.remove(place)))
+  match press {
+    :click => tab.click("Remove this target")
+    :double_click => tab.double_click("Remove this target")
+    :held_enter => {
+      tab.focus("Remove this target")
+      tab.key_down("enter")
+      for _ in 0..3 { tab.key_repeat("enter") }
+      tab.key_up("enter")
+    }
+  }
+
+  expect tab.texts(css(".target-row strong")) == names
+}
