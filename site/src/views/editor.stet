@@ -17,10 +17,12 @@ import ./year_chart { TargetYear }
 
 pub view Editor(entry: Entry) {
   <article id="editor" class="editor">
-    <section class="panel request">
+    <section class="panel request" tabindex="-1">
       <header>
         <h2>{entry.target.title()}</h2>
+        // With a key, the next target's button is a new one, which a double click doesn't reach.
         <button
+          key={entry.target.id}
           class="ghost icon"
           aria-label="Remove this target"
           data-tip="Remove this target"

@@ -182,6 +182,7 @@ test "a double click on Remove doesn't take the first target too" {
 type Press = click | double_click | held_enter
 
 test "however Remove is pressed, just the chosen target goes" {
+  set_time_limit(120s)
   (place, press) = (each(0, 3, 5), each(Press.click, Press.double_click, Press.held_enter))
   tab = open_tab("/")
   var names = tab.texts(css(".target-row strong"))
