@@ -40,3 +40,12 @@ test "a pasted list waits until its mistakes are mended, and is undone in one st
   tab.click("Undo")
   expect tab.count(css(".target-row")) == 6
 }
+
+test "Escape doesn't throw away a list that's being mended" {
+  tab = open_tab("/")
+  tab.click("Paste a list")
+  tab.type("One target on each line", "One, 10:00, -20\nTwo, 11:00")
+  tab.press("escape")
+  tab.click("Paste a list")
+  expect tab.value("One target on each line") == "One, 10:00, -20\nTwo, 11:00"
+}
