@@ -11,6 +11,8 @@ test "a famous source's position is filled in, and the new target is selected" {
   expect tab.value("Name") == "Virgo A (M87)" and tab.value("Declination") == "+12:23:28.0"
   expect tab.texts(css(".verdict .sum dd"))[1] == "3 h 16 min"
   expect tab.count(css(".target-row")) == 7 and tab.count(css("dialog[open]")) == 0
+  tab.click("Add a target")
+  expect tab.value("Source name") == "" and tab.value("Declination, J2000") == ""
 }
 
 test "a form that's half filled says what's missing, and adds nothing if it's canceled" {
@@ -39,6 +41,8 @@ test "a pasted list waits until its mistakes are mended, and is undone in one st
   expect tab.texts(css(".target-row small"))[6..] == ["L band · 35 µJy", "L band · 25 µJy"]
   tab.click("Undo")
   expect tab.count(css(".target-row")) == 6
+  tab.click("Paste a list")
+  expect tab.value("One target on each line") == ""
 }
 
 test "Escape doesn't throw away a list that's being mended" {
@@ -48,4 +52,26 @@ test "Escape doesn't throw away a list that's being mended" {
   tab.press("escape")
   tab.click("Paste a list")
   expect tab.value("One target on each line") == "One, 10:00, -20\nTwo, 11:00"
+}
+
+test "what's typed in any field of a dialog stays until it's added or canceled" {
+  (button, field) = each(
+    ("Add a target", "Source name"),
+    ("Add a target", "Right ascension, J2000"),
+    ("Add a target", "Declination, J2000"),
+    ("Paste a list", "One target on each line"),
+  )
+  tab = open_tab("/")
+  tab.click(button)
+  tab.type(field, "12:34")
+  if field == "Source name" { tab.press("escape") }  // The first closes the suggestions.
+  tab.press("escape")
+  expect tab.count(css("dialog[open]")) == 0
+  tab.click("Schedule")
+  tab.click("Targets")
+  tab.click(button)
+  expect tab.value(field) == "12:34"
+  tab.click("Cancel")
+  tab.click(button)
+  expect tab.value(field) == ""
 }
