@@ -9,6 +9,12 @@ import ../rules/typed_targets
 
 type Way = one | list
 
+// These outlast their dialogs, so that a stray Escape loses nothing. Add and Cancel clear them.
+var name = ""
+var ra = ""
+var dec = ""
+var list_text = ""
+
 pub view AddButtons() {
   var open: Way? = none
 
@@ -24,9 +30,6 @@ pub view AddButtons() {
 }
 
 view AddOne(on.close) {
-  var name = ""
-  var ra = ""
-  var dec = ""
   var mistake: Text? = none
   live matches = known_sources.all.filter(source => text_search.contains(source.name, @name.trim()))
 
@@ -42,6 +45,11 @@ view AddOne(on.close) {
     }
 
     draft.add([target])
+    finish()
+  }
+
+  fn finish() {
+    (@name, @ra, @dec) = ("", "", "")
     on.close()
   }
 
@@ -74,7 +82,7 @@ view AddOne(on.close) {
       </div>
       if @mistake is some(reason) { <p class="alert danger" role="alert">{reason}</p> }
       <footer>
-        <button type="button" on.click={on.close()}>"Cancel"</button>
+        <button type="button" on.click={finish()}>"Cancel"</button>
         <button class="primary">"Add"</button>
       </footer>
     </form>
@@ -82,11 +90,15 @@ view AddOne(on.close) {
 }
 
 view AddList(on.close) {
-  var text = ""
-  live listing = typed_targets.read_list(@text)
+  live listing = typed_targets.read_list(@list_text)
 
   fn add() {
     draft.add(@listing.targets)
+    finish()
+  }
+
+  fn finish() {
+    @list_text = ""
     on.close()
   }
 
@@ -100,7 +112,7 @@ view AddList(on.close) {
           aria-label="One target on each line"
           spellcheck="false"
           placeholder="Pictor A, 05:19:49.7, -45:46:44, 30"
-          value={edit @text}
+          value={edit @list_text}
         ></textarea>
         <small>
           "Give its name, right ascension, declination and, if you like, its faintest signal in µJy. Cells from a spreadsheet work too."
@@ -112,7 +124,7 @@ view AddList(on.close) {
         </ul>
       }
       <footer>
-        <button type="button" on.click={on.close()}>"Cancel"</button>
+        <button type="button" on.click={finish()}>"Cancel"</button>
         <button
           class="primary"
           disabled={@listing.targets.is_empty() or not @listing.mistakes.is_empty()}
