@@ -63,3 +63,12 @@ test "someone's own work is only replaced if they agree" {
   tab.click("Replace")
   expect requested(tab) == "0 min"
 }
+
+test "saved text that can't be read is owned up to, and can be downloaded" {
+  tab = open_tab("/")
+  tab.store(:local, "proposal", `{"year":"soon","aim":"A week's work"}`)
+  tab.reload()
+  expect tab.has_text(css("main"), "can't be read")
+  tab.click("Download what was saved")
+  expect tab.downloads()[0].text() == `{"year":"soon","aim":"A week's work"}`
+}
