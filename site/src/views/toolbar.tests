@@ -72,3 +72,22 @@ test "saved text that can't be read is owned up to, and can be downloaded" {
   tab.click("Download what was saved")
   expect tab.downloads()[0].text() == `{"year":"soon","aim":"A week's work"}`
 }
+
+test "however the saved text is damaged, it's still offered after the example has been edited" {
+  whole = json.encode(Proposal { ..example.galaxies, title: "Mine" })
+  damaged = each(
+    whole[..whole.size / 2],
+    whole.replace("l_band", "x_band")[..],
+    whole.replace(`"id":2`, `"id":1`)[..],
+    whole.replace("2027", "2051")[..],
+  )
+  tab = open_tab("/")
+  tab.store(:local, "proposal", whole)
+  tab.reload()
+  expect tab.texts(css("h1")) == ["Mine"] and not tab.is_visible("Download what was saved")
+  tab.store(:local, "proposal", damaged)
+  if each(true, false) { tab.reload() }
+  tab.type("Name", "Edited")
+  tab.click("Download what was saved")
+  expect tab.downloads()[0].text() == damaged
+}
