@@ -9,7 +9,7 @@ import ./views/case { TechnicalCase }
 import ./views/schedule { Schedule }
 import ./views/targets { Targets }
 import ./views/telescope { Telescope }
-import ./views/toolbar { Toolbar }
+import ./views/toolbar { Toolbar, UnreadNotice }
 import ./views/totals { Totals }
 
 const config = site.Config { base: "./" }
@@ -56,6 +56,7 @@ view Page() {
       </tabs.Tabs>
     </header>
     <main>
+      <UnreadNotice/>
       <tabs.Panel id="parts">
         match @tab {
           :targets => <Targets/>

@@ -16,6 +16,15 @@ live saved = storage.slot("proposal", example.galaxies, on.outside_change: forge
 
 pub live current = @saved.value
 
+// Saved text that couldn't be read. It's held here, since the next change is saved over it.
+pub var unread: Text? = none
+
+task hold_unread {
+  restart on @saved.is_unreadable
+
+  if @saved.is_unreadable { @unread = Storage.get(:local, "proposal") }
+}
+
 // These two keep the plan from being made again when only the title or the aim changes.
 live targets = @current.targets
 live year = @current.year

@@ -101,3 +101,16 @@ action open_file(file: File) {
   draft.replace(opened)
   toasts.show("Opened “{opened.heading()}”. Undo brings back the last proposal.")
 }
+
+pub view UnreadNotice() {
+  if draft.unread is some(text) {
+    <div class="alert warning row unread" role="alert">
+      <span>
+        "The proposal that this browser had saved can't be read, so the example has taken its place. Download it now if you want to keep it."
+      </span>
+      <button class="small" on.click={Files.download(File([text], "unread-proposal.json"))}>
+        "Download what was saved"
+      </button>
+    </div>
+  }
+}

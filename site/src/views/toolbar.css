@@ -1,0 +1,5 @@
+.unread { margin-bottom: 1rem; }
+
+@media print {
+  .unread { display: none; }
+}
