@@ -50,3 +50,10 @@ test "on a phone, choosing a target brings its form into sight" {
   expect becomes_true(2s, () => tab.bounding_box(css("#editor")).y < 50.0)
   expect tab.attribute(css("svg.day"), "viewBox") == "0 10 400 216"
 }
+
+// No test can kill the browser, but only this area outlasts that.
+test "a change is saved where a crash can't undo it" {
+  tab = open_tab("/")
+  tab.type("Name", "NGC 5128")
+  expect (tab.stored(:unsent, "proposal") else "").contains("NGC 5128")
+}
