@@ -57,3 +57,15 @@ test "a change is saved where a crash can't undo it" {
   tab.type("Name", "NGC 5128")
   expect (tab.stored(:unsent, "proposal") else "").contains("NGC 5128")
 }
+
+test "a proposal that an earlier version of the page saved is carried on with" {
+  tab = open_tab("/")
+  tab.store(:local, "proposal", `{"year":2028,"title":"Mine","aim":"To look."}`)
+  tab.reload()
+  tab.click("Technical case")
+  expect tab.value("Title") == "Mine"
+  tab.type("Title", "Still mine")
+  tab.reload()
+  tab.click("Technical case")
+  expect tab.value("Title") == "Still mine" and tab.value("Scientific aim") == "To look."
+}

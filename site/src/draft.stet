@@ -11,8 +11,13 @@ var history = undo.History<Proposal>.new(max_steps: 200)
 var last_burst: Text? = none
 var chosen_id: Int? = none
 
-// Undo would erase another tab's work, so it's forgotten when one saves.
-live saved = storage.slot("proposal", example.galaxies, on.outside_change: forget_history())
+// Earlier versions of the page saved here. It's only read, and stands in until the first change.
+live earlier = storage.slot("proposal", example.galaxies)
+
+// This area outlasts a crash. Undo would erase another tab's work, so it's forgotten when one
+// saves.
+live saved =
+  storage.slot("proposal", @earlier.value, area: :unsent, on.outside_change: forget_history())
 
 pub live current = @saved.value
 
@@ -22,7 +27,11 @@ pub var unread: Text? = none
 task hold_unread {
   restart on @saved.is_unreadable
 
-  if @saved.is_unreadable { @unread = Storage.get(:local, "proposal") }
+  if @saved.is_unreadable {
+    @unread = Storage.get(:unsent, "proposal")
+  } else if @saved.found is none and @earlier.is_unreadable {
+    @unread = Storage.get(:local, "proposal")
+  }
 }
 
 // These two keep the plan from being made again when only the title or the aim changes.

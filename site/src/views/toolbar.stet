@@ -106,7 +106,7 @@ pub view UnreadNotice() {
   if draft.unread is some(text) {
     <div class="alert warning row unread" role="alert">
       <span>
-        "The proposal that this browser had saved can't be read, so the example has taken its place. Download it now if you want to keep it."
+        "The proposal that this browser had saved can't be read, so it isn't the one that's shown. Download it now if you want to keep it."
       </span>
       <button class="small" on.click={Files.download(File([text], "unread-proposal.json"))}>
         "Download what was saved"

@@ -1,4 +1,4 @@
-import test_tabs { BrowserTab, css, open_tab }
+import test_tabs { BrowserTab, TabStorageArea, css, open_tab }
 
 with test_tabs
 
@@ -48,7 +48,7 @@ test "the example says that it's one until it's changed, and can be brought back
 
 test "saved text that's damaged gives way to the example" {
   tab = open_tab("/")
-  tab.store(:local, "proposal", `{"year":"soon"}`)
+  tab.store(each(TabStorageArea.unsent, TabStorageArea.local), "proposal", `{"year":"soon"}`)
   tab.reload()
   expect requested(tab) == "85 h 58 min"
 }
@@ -66,7 +66,11 @@ test "someone's own work is only replaced if they agree" {
 
 test "saved text that can't be read is owned up to, and can be downloaded" {
   tab = open_tab("/")
-  tab.store(:local, "proposal", `{"year":"soon","aim":"A week's work"}`)
+  tab.store(
+    each(TabStorageArea.unsent, TabStorageArea.local),
+    "proposal",
+    `{"year":"soon","aim":"A week's work"}`,
+  )
   tab.reload()
   expect tab.has_text(css("main"), "can't be read")
   tab.click("Download what was saved")
@@ -82,10 +86,10 @@ test "however the saved text is damaged, it's still offered after the example ha
     whole.replace("2027", "2051")[..],
   )
   tab = open_tab("/")
-  tab.store(:local, "proposal", whole)
+  tab.store(:unsent, "proposal", whole)
   tab.reload()
   expect tab.texts(css("h1")) == ["Mine"] and not tab.is_visible("Download what was saved")
-  tab.store(:local, "proposal", damaged)
+  tab.store(:unsent, "proposal", damaged)
   if each(true, false) { tab.reload() }
   tab.type("Name", "Edited")
   tab.click("Download what was saved")
