@@ -67,3 +67,17 @@ test "a target that's too low is drawn under the limit" {
   expect elevations(tab, ".path polyline").any(it => it > 12.1)
   expect tab.count(css("rect.session")) == 0
 }
+
+test "a session's steps can be read without a pointer" {
+  tab = open_tab("/")
+  tab.press_in(css("summary"), "enter")
+  steps = tab.texts(css(".step-list li"))
+  expect steps.size == 2 + 4 * 16
+  expect steps[..4] == [
+    "20:54 Turning, 5 min",
+    "20:59 Calibration, 8 min",
+    "21:07 Turning, 1 min",
+    "21:08 Exposure, 20 min",
+  ]
+  expect steps[65] == "03:16 Calibration, 2 min"
+}
