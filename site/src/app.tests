@@ -69,3 +69,19 @@ test "a proposal that an earlier version of the page saved is carried on with" {
   tab.click("Technical case")
   expect tab.value("Title") == "Still mine" and tab.value("Scientific aim") == "To look."
 }
+
+// A shape can't take the focus, so the keyboard never sees its tooltip.
+test "whatever a shape's tooltip tells is also written out somewhere" {
+  tab = open_tab("/")
+  tab.click(css("summary"))
+  tips = [".target", ".steps i", ".year rect", ".calibrator"].map(
+    shape => tab.count(css("{shape}[data-tip]"))
+  )
+  expect tab.count(css(":not(button)[data-tip]")) == tips.sum()
+  expect tab.count(css(".target-row")) == tips[0] and tab.count(css(".step-list li")) == tips[1]
+  tab.click("Schedule")
+  expect tab.count(css(":not(button)[data-tip]")) == tips[2]
+  expect tab.count(css("tbody tr")) == tips[2]
+  tab.click("Telescope")
+  expect tab.count(css(".calibrators li")) == tips[3]
+}
