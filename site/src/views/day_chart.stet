@@ -176,4 +176,13 @@ view Steps(session: Session) {
     </span>
     <span>{clock_text(session.span.to)}</span>
   </p>
+  <details>
+    <summary>"Step by step"</summary>
+    <ol class="step-list">
+      for i, step in session.steps key i {
+        start = session.span.from + session.steps[..i].sum(earlier => earlier.minutes)
+        <li>"{clock_text(start)} {step.activity.label}, {step.minutes} min"</li>
+      }
+    </ol>
+  </details>
 }

@@ -46,5 +46,12 @@ pub view Telescope() {
     <p>
       "A target that doesn't fit in full is flagged, and no time is requested for it. Your proposal is kept in this browser, and isn't sent anywhere."
     </p>
+    <h3>"The calibrators"</h3>
+    <p>
+      "Each name gives a J2000 position, in hours and minutes and then degrees and arcminutes. One that's within {wording.degrees_text(calibrators.position_error)} of a target is passed over, since it may be the target itself."
+    </p>
+    <ul class="calibrators">
+      for calibrator in calibrators.all { <li>{calibrator.name}</li> }
+    </ul>
   </article>
 }
