@@ -75,3 +75,11 @@ test "what's typed in any field of a dialog stays until it's added or canceled" 
   tab.click(button)
   expect tab.value(field) == ""
 }
+
+test "a line that's taken for a comment isn't left out in silence" {
+  tab = open_tab("/")
+  tab.click("Paste a list")
+  tab.type("One target on each line", "North, 10:00, -20\n#2 south, 10:00, -22")
+  expect tab.is_visible("Line 2 starts with #, so it's left out.")
+    and tab.is_enabled("Add 1 target")
+}
