@@ -18,7 +18,8 @@ pub fn read(name: Str, ra: Str, dec: Str) -> Target {
   }
 }
 
-pub data Listing { targets: List<Target> = [], mistakes: List<Text> = [] }
+// A mistake has to be mended before the list is added, and a note doesn't.
+pub data Listing { targets: List<Target> = [], mistakes: List<Text> = [], notes: List<Text> = [] }
 
 // Reads a line such as "Pictor A, 05:19:49.7, -45:46:44, 30" for each target. The flux is optional.
 pub fn read_list(text: Str) -> Listing {

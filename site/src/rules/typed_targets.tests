@@ -20,8 +20,11 @@ test "each mistake is given with its line" {
   ]
 }
 
-test "every line with something on it is a target or a mistake" (text: Text) {
-  listing = read_list(text.replace("#", ""))
-  expect listing.targets.size + listing.mistakes.size
-    == text.replace("#", "").lines().count(line => not line.is_blank())
+test "every line with something on it is a target, or has something said of it" (
+  lines: List<(Bool, Text)>,
+) {
+  text = lines.map(((has_mark, rest)) => if has_mark { "#{rest}" } else { rest }).join("\n")
+  listing = read_list(text)
+  expect listing.targets.size + listing.mistakes.size + listing.notes.size
+    == text.lines().count(line => not line.is_blank())
 }
