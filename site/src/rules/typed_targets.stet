@@ -25,7 +25,12 @@ pub data Listing { targets: List<Target> = [], mistakes: List<Text> = [], notes:
 pub fn read_list(text: Str) -> Listing {
   var listing = Listing {}
   for index, line in text.lines() {
-    if line.is_blank() or line.trim().starts_with("#") { continue }
+    if line.is_blank() { continue }
+    if line.trim().starts_with("#") {
+      listing.notes.push("Line {index + 1} starts with #, so it's left out.")
+      continue
+    }
+
     target = read_line(line) catch e {
       listing.mistakes.push("Line {index + 1}: {e.reason}")
       continue

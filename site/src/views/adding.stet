@@ -118,9 +118,10 @@ view AddList(on.close) {
           "Give its name, right ascension, declination and, if you like, its faintest signal in µJy. Cells from a spreadsheet work too."
         </small>
       </label>
-      if not @listing.mistakes.is_empty() {
-        <ul class="mistakes danger" role="status">
-          for mistake in @listing.mistakes { <li>{mistake}</li> }
+      if @listing.mistakes.size + @listing.notes.size > 0 {
+        <ul class="mistakes" role="status">
+          for mistake in @listing.mistakes { <li class="danger">{mistake}</li> }
+          for note in @listing.notes { <li class="muted">{note}</li> }
         </ul>
       }
       <footer>
