@@ -38,3 +38,7 @@ test "a new proposal is for the next observing year that hasn't begun" {
     day => next_year((time.Date.parse(day) else panic("it's a date")).start_of_day())
   ) == [2027, 2028, 2050]
 }
+
+test "a year has begun once it's March in South Africa" {
+  expect next_year(time.parse("2027-03-01T00:30:00+02:00") else panic("it's a time")) == 2028
+}
