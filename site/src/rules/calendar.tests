@@ -42,3 +42,11 @@ test "a new proposal is for the next observing year that hasn't begun" {
 test "a year has begun once it's March in South Africa" {
   expect next_year(time.parse("2027-03-01T00:30:00+02:00") else panic("it's a time")) == 2028
 }
+
+type Offset = Int where -200 <= it <= 200
+
+test "the next year changes at the very minute that a year begins" (year: Year, offset: Offset) {
+  midnight = time.parse("1999-12-31T22:00:00Z") else panic("it's a time")
+  next = next_year(midnight + 1m * (whole_year(year).from + offset))
+  expect next == if offset < 0 { year } else { min(year + 1, 2050) }
+}
