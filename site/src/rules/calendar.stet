@@ -52,7 +52,7 @@ pub fn month_start(year: Year, month: Int) -> Minute {
 
 // The next observing year that hasn't begun.
 pub fn next_year(now: Moment) -> Year {
-  today = time.date(now)
+  today = time.date(now + 2h)  // This is the date in South Africa.
   (if today.month < 3 { today.year } else { today.year + 1 }).clamp(first_year, last_year)
 }
 
