@@ -49,6 +49,15 @@ pub proof fn the_sky_allows_every_session(booking: Booking) {
   }
 }
 
+// The noise after m minutes is the receiver's over √m, and the signal has to be sigma times that.
+// Both sides are squared here, and are in tenths of a microjansky.
+pub proof fn the_exposure_is_just_enough(booking: Booking) {
+  spec minutes = booking.sessions.sum(session => session.exposure)
+  spec signal = booking.target.flux.units
+  spec noise = 10 * booking.target.receiver.noise * booking.target.sigma
+  claim (minutes - 1) * (signal * signal) < noise * noise <= minutes * (signal * signal)
+}
+
 pub proof fn seasons_go_by_the_month(minute: Minute, season: Season) {
   claim if date_at(minute) returns date {
     (season_at(minute) == season) == is_in_season(date, season)
