@@ -12,6 +12,20 @@ It's written in Stet, whose pages are experimental. It has been tried only in Ch
     stet prove          # proves the claims
     stet release        # writes the site to site/dist
 
+## Questions for the owner
+
+- **Should a target that's too faint keep the time that does fit?** It gets none. Sagittarius A* in
+  winter has 510 h of exposure at 2 µJy, and is flagged at 1.9 µJy. The exposure that it needs never
+  falls, but the proposal's does. The alternative is to book what fits, and state the depth reached.
+- **May a target have more than one session a day?** It gets about one, of 8 hours at most, and its
+  flag says so. Sagittarius A* is offered 556 h in winter, though over 600 h fit with a second session.
+- **Should a target make way for a fussier one below it?** It doesn't. Sagittarius A* at 2 µJy, at any
+  time, crowds out the same source at 3 µJy in winter's full darkness. In the other order both fit.
+- **Should dates that have passed be refused?** Any year from 2020 can be chosen with no warning, and
+  the example is always for 2027.
+- **Should a pasted list allow decimal commas?** `A, 150, -20,5` is read as declination -20 and a signal
+  of 5 µJy. With tabs between the cells, a decimal comma is refused.
+
 ## Using it
 
 - **Targets.** Add one by name or position, or paste a list. Each shows its hours, its place on the
@@ -20,9 +34,13 @@ It's written in Stet, whose pages are experimental. It has been tried only in Ch
 - **Schedule** lists every session, and downloads them as CSV.
 - **Technical case** takes the title, the aim and the year. It gives the case, with its hours by
   season, to print, copy or download.
-- **Telescope** has the instrument's figures, so that you can check the sums.
+- **Telescope** has the instrument's figures, so that you can check the sums, and lists the calibrators.
 
-Undo takes back any change until the page is reloaded. Save a copy and Open use a JSON file.
+Undo takes back the last 200 changes, until the page is reloaded or another tab makes a change. Each
+change is saved at once, and outlasts a crash of the browser. A position, a signal or a significance
+counts once you press Enter or leave its field. What's typed in a dialog stays until Add, Cancel or a
+reload. If what's saved can't be read, the page says so, and offers it as a download. Save a copy and
+Open use a JSON file.
 
 ## The rules
 
@@ -57,11 +75,11 @@ These are proved too:
 - No two sessions overlap.
 - By the page's own formulas, the calibrator is within the receiver's reach, and is over 0.3° away, so
   it isn't the target itself. At every whole minute of a session, both sources are 10° or more from
-  the Sun, and the Sun is low enough if the target needs darkness.
-  Those formulas are only tested, against the second model.
+  the Sun, and the Sun is low enough if the target needs darkness. Those formulas are only tested,
+  against the second model.
 
-The rules about elevation, the Sun, darkness, overlap and reach hold because they're checked on every
-booking, and a window or a calibrator that fails is cut down or passed over.
+The rules about elevation, the Sun, darkness, overlap and the calibrator's distance hold because they're
+checked on every booking, and a window or a calibrator that fails is cut down or passed over.
 
 **A target that fits isn't flagged.** This is partly proved. The room that a flag states, and the
 changes that it offers, come from a quick estimate of each day's window. An estimate is *sound* if the
@@ -89,7 +107,9 @@ reading of positions and files, and all that the page shows, draws and saves.
 - Targets are booked in the order of the list, each in full or not at all, and with about one session
   a day at most. That's greedy, so another order may fit a target that this one crowds out.
 - "Sun down" means 1° below the horizon, and "Full darkness" 18°. The Moon and refraction are ignored.
-- Positions are J2000. A right ascension that's a lone number is in degrees.
+- A window of under 30 minutes isn't used, even for a session that would be shorter.
+- Positions are J2000. A right ascension that's a lone number is in degrees. A pasted line that starts
+  with # is left out.
 - The calibrators are named after real sources, but their positions come from those names, and are
   only good to about a quarter of a degree. Don't point a real telescope with them.
 
