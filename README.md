@@ -12,35 +12,42 @@ It's written in Stet, whose pages are experimental. It has been tried only in Ch
     stet prove          # proves the claims
     stet release        # writes the site to site/dist
 
-## Questions for the owner
-
-- **Should a target that's too faint keep the time that does fit?** It gets none. Sagittarius A* in
-  winter has 510 h of exposure at 2 µJy, and is flagged at 1.9 µJy. The exposure that it needs never
-  falls, but the proposal's does. The alternative is to book what fits, and state the depth reached.
-- **May a target have more than one session a day?** It gets about one, of 8 hours at most, and its
-  flag says so. Sagittarius A* is offered 556 h in winter, though over 600 h fit with a second session.
-- **Should a target make way for a fussier one below it?** It doesn't. Sagittarius A* at 2 µJy, at any
-  time, crowds out the same source at 3 µJy in winter's full darkness. In the other order both fit.
-- **Should dates that have passed be refused?** Any year from 2020 can be chosen with no warning, and
-  the example is always for 2027.
-- **Should a pasted list allow decimal commas?** `A, 150, -20,5` is read as declination -20 and a signal
-  of 5 µJy. With tabs between the cells, a decimal comma is refused.
-
 ## Using it
 
 - **Targets.** Add one by name or position, or paste a list. Each shows its hours, its place on the
   sky, and its sessions through the day and the year. One that can't be observed is flagged with the
   reason, and with buttons for changes that would clear the flag. Drag to change priorities.
+- **Groups.** Give nearby targets the same Group, in their forms or as you paste them, and they share
+  sessions.
 - **Schedule** lists every session, and downloads them as CSV.
 - **Technical case** takes the title, the aim and the year. It gives the case, with its hours by
   season, to print, copy or download.
 - **Telescope** has the instrument's figures, so that you can check the sums, and lists the calibrators.
 
 Undo takes back the last 200 changes, until the page is reloaded or another tab makes a change. Each
-change is saved at once, and outlasts a crash of the browser. A position, a signal or a significance
-counts once you press Enter or leave its field. What's typed in a dialog stays until Add, Cancel or a
-reload. If what's saved can't be read, the page says so, and offers it as a download. Save a copy and
-Open use a JSON file.
+change is saved at once, and outlasts a crash of the browser. A position, a signal, a significance or a
+group counts once you press Enter or leave its field. What's typed in a dialog stays until Add, Cancel
+or a reload. If what's saved can't be read, the page says so, and offers it as a download. Save a copy
+and Open use a JSON file.
+
+## Groups
+
+- Targets whose group names match, ignoring case and outer spaces, are observed together. They have one
+  receiver, darkness and season. A target that joins takes the group's, and a change to one member's is
+  a change to all. Open refuses a file whose members disagree.
+- A group is booked at its first member's place in the list. Members are admitted in list order, each
+  in full or not at all. One that would fit alone in the group's place is flagged if no calibrator
+  serves it along with those already admitted, or if there's too little time for them all.
+- The calibrator is in reach of every booked member, and over 0.3° from each. Of those that let the
+  group fit, it's the one whose farthest member is nearest. It and all the booked members keep the
+  limits on elevation and the Sun throughout every session.
+- A group gets one session if that's enough. Otherwise it takes the longest windows first, and a
+  member's exposure may be divided between sessions.
+- After its opening turn and visit, a session is made of rounds: a turn, one or more scans with a turn
+  between each two, a turn back, and a visit. A round's scans and the turns between them last no longer
+  than the receiver's longest scan. Members go in list order, and a scan joins the current round if it
+  fits whole.
+- Every button on a member's flag clears it. One of them takes it out of the group, where that works.
 
 ## The rules
 
@@ -104,12 +111,18 @@ reading of positions and files, and all that the page shows, draws and saves.
   toward the season in which it starts. Times are South African Standard Time.
 - A session has one calibrator, which is the nearest in reach that lets the target fit. It serves for
   flux as well as phase. One that's within 0.3° is passed over, since it may be the target itself.
-- Targets are booked in the order of the list, each in full or not at all, and with about one session
-  a day at most. That's greedy, so another order may fit a target that this one crowds out.
+- Targets are booked in the order of the list, and none makes way for a fussier one below it. That's
+  greedy, so another order may fit a target that this one crowds out.
+- A target is booked in full or not at all, so one that's too faint doesn't keep the time that does fit.
+  Sagittarius A* in winter has 510 h of exposure at 2 µJy, and none at 1.9 µJy.
+- A target or a group gets about one session a day at most, even where a second would let it fit.
+- Dates that have passed aren't refused. Any year from 2020 can be chosen, and the example is for 2027.
 - "Sun down" means 1° below the horizon, and "Full darkness" 18°. The Moon and refraction are ignored.
 - A window of under 30 minutes isn't used, even for a session that would be shorter.
 - Positions are J2000. A right ascension that's a lone number is in degrees. A pasted line that starts
   with # is left out.
+- A pasted list has no decimal commas. `A, 150, -20,5` is read as declination -20 and a signal of 5 µJy.
+  With tabs between the cells, a decimal comma is refused.
 - The calibrators are named after real sources, but their positions come from those names, and are
   only good to about a quarter of a degree. Don't point a real telescope with them.
 
