@@ -12,7 +12,7 @@ var last_burst: Text? = none
 var chosen_id: Int? = none
 
 // Earlier versions of the page saved here. It's only read, and stands in until the first change.
-live earlier = storage.slot("proposal", example.galaxies)
+live earlier = storage.slot("proposal", example.galaxies())
 
 // This area outlasts a crash. Undo would erase another tab's work, so it's forgotten when one
 // saves.

@@ -12,19 +12,50 @@ pub data Proposal {
   targets: List<Target> = [],
 }
   where Set.of(targets.map(target => target.id)).size == targets.size,
-    "Each target needs an id of its own."
+    "Each target needs an id of its own.",
+    groups_agree(targets), "A group's members need the same receiver, darkness and season."
 
 Proposal is Json
+
+fn groups_agree(targets: [Target]) -> Bool {
+  var first_places = Map<Text, Size>()
+  for place, target in targets {
+    key = target.group_key() else continue
+    if not target.agrees_with(targets[first_places.get_or_insert(key, place)]) { return false }
+  }
+
+  true
+}
 
 // Adds the target at the end, with an id of its own.
 pub fn Proposal.add(edit self, target: Target) {
   var id = 1
   while @place_of(id) is not none { id += 1 }
-  @targets.push(Target { ..target, id })
+  @targets.push(@joined(Target { ..target, id }))
 }
 
+// A target that joins a group takes its receiver, darkness and season.
+fn Proposal.joined(self, target: Target) -> Target {
+  key = target.group_key() else return target
+  target.following(@targets.first_where(other => other.group_key() == key) else return target)
+}
+
+// A change to a member's receiver, darkness or season is made to its whole group.
 pub fn Proposal.change_target(edit self, id: Int, make_change: fn(edit Target)) {
-  if @place_of(id) is some(place) { make_change(edit @targets[place]) }
+  place = @place_of(id) else return
+  var changed = copy @targets[place]
+  make_change(edit changed)
+  key = changed.group_key()
+  if key != @targets[place].group_key() { changed = @joined(changed) }
+  @targets = @targets.map(other => {
+    if other.id == id {
+      changed
+    } else if key is not none and other.group_key() == key {
+      other.following(changed)
+    } else {
+      other
+    }
+  })
 }
 
 pub fn Proposal.remove(edit self, id: Int) { @targets.retain(target => target.id != id) }

@@ -1,5 +1,6 @@
 // What the astronomer asks for.
 import json { Json }
+import unicode
 import ./calendar { Season, Span, Year }
 import ./exposure { Flux, Sigma }
 import ./instrument { Receiver }
@@ -21,6 +22,8 @@ pub data Target {
   sigma: Sigma = 5,
   darkness: Darkness = :any_time,
   season: Season? = none,
+  // This is as she typed it, and is blank for a target that's observed by itself.
+  group: Text = "",
 }
 
 Target is Json
@@ -34,6 +37,25 @@ pub fn Target.period(self, year: Year) -> Span {
 
 pub fn Target.title(self) -> Text {
   if @name.is_blank() { "Unnamed target" } else { @name.trim() }
+}
+
+pub fn Target.group_name(self) -> Text? {
+  trimmed = unicode.trim(@group)
+  if trimmed.is_empty() { none } else { some(trimmed) }
+}
+
+// Targets are in one group if they have the same key.
+pub fn Target.group_key(self) -> Text? { unicode.name_key(try @group_name()) }
+
+// A group has one receiver, darkness and season.
+pub fn Target.agrees_with(self, other: Target) -> Bool {
+  @receiver == other.receiver and @darkness == other.darkness and @season == other.season
+}
+
+pub fn Target.following(self, other: Target) -> Target {
+  claim result.agrees_with(other)
+
+  Target { ..self, receiver: other.receiver, darkness: other.darkness, season: other.season }
 }
 
 pub fn Target.flux_text(self) -> Text { exposure.flux_text(@flux) }

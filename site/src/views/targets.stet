@@ -16,7 +16,7 @@ pub view Targets() {
           "Targets higher in the list get first pick of the nights. Drag one to move it."
         </small>
       }
-      if draft.current == example.galaxies {
+      if draft.current == example.galaxies() {
         <p class="welcome">
           "This is an example. Change anything, and the hours are worked out again. "
           <button class="link" on.click={toolbar.start_afresh()}>"Start your own"</button>

@@ -61,7 +61,7 @@ pub view Toolbar() {
 // Undo doesn't outlast a reload, so someone's own work isn't replaced without asking.
 fn may_replace() -> Bool {
   is_blank = draft.current == Proposal { year: draft.current.year }
-  if is_blank or draft.current == example.galaxies { return true }
+  if is_blank or draft.current == example.galaxies() { return true }
   await dialog.confirm(
     "Replace “{draft.current.heading()}”?",
     detail: "This browser keeps one proposal. To keep this one, use Save a copy first.",
@@ -73,7 +73,7 @@ fn may_replace() -> Bool {
 pub action show_example() {
   skip if running
 
-  if await may_replace() { draft.replace(example.galaxies) }
+  if await may_replace() { draft.replace(example.galaxies()) }
 }
 
 pub action start_afresh() {

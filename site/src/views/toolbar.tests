@@ -79,7 +79,7 @@ test "saved text that can't be read is owned up to, and can be downloaded" {
 
 test "however the saved text is damaged, it's still offered after the example has been edited" {
   set_time_limit(120s)
-  whole = json.encode(Proposal { ..example.galaxies, title: "Mine" })
+  whole = json.encode(Proposal { ..example.galaxies(), title: "Mine" })
   damaged = each(
     whole[..whole.size / 2],
     whole.replace("l_band", "x_band")[..],
