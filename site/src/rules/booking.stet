@@ -3,9 +3,9 @@ import ./calendar { Minute, Span, Year }
 import ./calibrators { Calibrator, position_error }
 import ./conditions { Conditions, is_dark_enough }
 import ./exposure { fainter_is_never_shorter }
-import ./instrument { elevation_limit, longest_session, short_turn, sun_clearance }
+import ./instrument { elevation_limit, longest_session, sun_clearance }
 import ./openings { Opening }
-import ./session { Rhythm, Session }
+import ./session { Rhythm, Session, rhythm_for }
 import ./shares { share_out }
 import ./sky
 import ./target { Target }
@@ -41,12 +41,8 @@ pub type Booking {
   }
   // The calibrator is near enough for the receiver, and too far off to be the target itself.
   claim position_error < @calibrator.degrees_from(@target.position) <= F64(@target.receiver.reach)
-  // Its scans are the receiver's, and its turns are as long as the calibrator's distance calls for.
-  claim every session in @sessions {
-    session.rhythm.scan == @target.receiver.scan
-      and session.rhythm.turn
-        == if @calibrator.degrees_from(@target.position) <= short_turn { 1 } else { 2 }
-  }
+  // Its rounds are the receiver's, and its turns are as long as their distances call for.
+  claim every session in @sessions { session.suits([@target], @calibrator) }
   // The target gets just the exposure that it needs.
   claim @sessions.sum(session => session.exposure) == @target.exposure()
   // The sessions are in order of time, and don't overlap.
@@ -70,11 +66,6 @@ pub proof fn fainter_never_gets_less(faint: Booking, bright: Booking) {
 // One that may be the target itself doesn't count.
 pub spec fn is_in_reach(calibrator: Calibrator, target: Target) -> Bool {
   position_error < calibrator.degrees_from(target.position) <= F64(target.receiver.reach)
-}
-
-pub fn rhythm_for(target: Target, calibrator: Calibrator) -> Rhythm {
-  turn = instrument.turn_across(calibrator.degrees_from(target.position))
-  Rhythm { scan: target.receiver.scan, turn }
 }
 
 // How much exposure these openings have room for.
@@ -156,7 +147,7 @@ pub fn book(target: Target, calibrator: Calibrator, year: Year, taken: [Span]) -
   conditions = conditions_for(target, calibrator, year)
   chosen = choose(found, conditions, rhythm, target.exposure(), taken)
   if room_in(chosen, rhythm) < target.exposure() { return none }
-  Booking { year, target, calibrator, sessions: fill(chosen, rhythm, target.exposure()) }
+  Booking { year, target, calibrator, sessions: fill(chosen, target, calibrator) }
 }
 
 pub fn is_free(span: Span, taken: [Span]) -> Bool { taken.all(other => span.is_apart_from(other)) }
@@ -220,19 +211,20 @@ fn place_for(span: Span, chosen: [Opening]) -> Size? {
 
 // Shares the exposure among the openings by their size, so that the last isn't left with a scrap.
 // Each session is put where the target is highest.
-fn fill(chosen: [Opening], rhythm: Rhythm, exposure: Int) -> List<Session> {
+fn fill(chosen: [Opening], target: Target, calibrator: Calibrator) -> List<Session> {
   proved require is_in_order(chosen)
-  claim result.sum(session => session.exposure) == exposure
+  claim result.sum(session => session.exposure) == target.exposure()
   claim every session in result {
-    session.rhythm == rhythm and any opening in chosen { session.span.is_within(opening.span) }
+    any opening in chosen { session.span.is_within(opening.span) }
   }
 
   claim every later in 0..result.size {
     every earlier in 0..later { result[earlier].span.to <= result[later].span.from }
   }
 
+  rhythm = rhythm_for(target, calibrator)
   rooms = chosen.map(opening => rhythm.exposure_in(opening.span.minutes()))
-  shares = share_out(exposure, rooms)
+  shares = share_out(target.exposure(), rooms)
   var sessions = List<Session>()
   for at, opening in chosen {
     invariant sessions.sum(session => session.exposure) == shares[..at].sum()
@@ -241,8 +233,7 @@ fn fill(chosen: [Opening], rhythm: Rhythm, exposure: Int) -> List<Session> {
     }
 
     if shares[at] == 0 { continue }
-    span = opening.span.part_near(opening.peak, rhythm.length_for(shares[at]))
-    sessions.push(Session(span.from, shares[at], rhythm))
+    sessions.push(Session(opening.span, opening.peak, [shares[at]], [target], calibrator))
   }
 
   sessions

@@ -1,7 +1,9 @@
-// One sitting at the telescope. It turns to the calibrator and takes a long look. Then it goes back
-// and forth, so that every scan of the target has a visit to the calibrator on each side.
+// One sitting at the telescope. It turns to the calibrator and takes a long look. Then come rounds
+// of one or more scans, so that every scan has a visit to the calibrator on each side.
 import ./calendar { Minute, Span }
-import ./instrument { Turn, first_turn, first_visit, later_visit }
+import ./calibrators { Calibrator }
+import ./instrument { Turn, first_turn, first_visit, later_visit, short_turn, turn_across }
+import ./target { Target }
 
 pub table Activity | label: Str {
   exposure         | "Exposure"
@@ -9,19 +11,30 @@ pub table Activity | label: Str {
   turning          | "Turning"
 }
 
-pub data Step { activity: Activity, minutes: Int }
+// A scan's `member` is the place of its target among those that are booked together.
+pub data Step { activity: Activity, minutes: Int, member: Size? = none }
 
 fn Step.minutes_of(self, activity: Activity) -> Int {
   if @activity == activity { @minutes } else { 0 }
 }
 
+fn Step.is_on(self, member: Int) -> Bool { @member is some(own) and own == member }
+
+fn Step.minutes_on(self, member: Int) -> Int {
+  if @is_on(member) { @minutes } else { 0 }
+}
+
 // The longest that a scan may be, and the time that it takes to turn to or from the calibrator.
 pub data Rhythm { scan: Int, turn: Turn } where scan >= 1
 
-// What each scan costs besides its exposure.
-fn Rhythm.round_trip(self) -> Int { 2 * @turn + later_visit }
+pub fn rhythm_for(target: Target, calibrator: Calibrator) -> Rhythm {
+  Rhythm { scan: target.receiver.scan, turn: turn_across(calibrator.degrees_from(target.position)) }
+}
 
-// How long a session with this much exposure lasts.
+// What a round of one scan costs besides its exposure.
+pub fn Rhythm.round_trip(self) -> Int { 2 * @turn + later_visit }
+
+// How long a session with this much exposure of one target lasts.
 pub fn Rhythm.length_for(self, exposure: Int) -> Int {
   first_turn + first_visit + exposure + exposure.ceil_div(@scan) * @round_trip()
 }
@@ -50,7 +63,6 @@ pub spec fn Rhythm.exact_exposure_in(self, length: Int) -> Int {
 
 pub type Session {
   pub readonly span: Span,
-  pub readonly rhythm: Rhythm,
   pub readonly steps: List<Step>,
   pub readonly exposure: Int,
   pub readonly calibration: Int,
@@ -61,23 +73,89 @@ pub type Session {
   claim @exposure == @steps.sum(step => step.minutes_of(:exposure))
   claim @calibration == @steps.sum(step => step.minutes_of(:calibration))
   claim @turning == @steps.sum(step => step.minutes_of(:turning))
-  claim every step in @steps { step.minutes >= 1 }
-  // After the opening turn and visit, it's all rounds of a turn, a scan, a turn and a visit.
-  claim @steps.size == 2 + 4 * @exposure.ceil_div(@rhythm.scan) and @exposure >= 1
-  claim every place, step in @steps { belongs_at(place, step, @rhythm) }
-  // It has no more rounds than its exposure needs, so the request isn't padded.
-  claim @calibration == first_visit + @exposure.ceil_div(@rhythm.scan) * later_visit
-  claim @turning == first_turn + @exposure.ceil_div(@rhythm.scan) * 2 * @rhythm.turn
+  // After the opening turn and visit, it's all rounds, and it ends with the last one's visit.
+  claim are_in_turn(@steps) and @steps.size > 2 and @steps[@steps.size - 1].activity == :calibration
 
-spec fn belongs_at(place: Int, step: Step, rhythm: Rhythm) -> Bool {
-  if place % 2 == 0 {
-    step.activity == :turning and step.minutes == if place == 0 { first_turn } else { rhythm.turn }
-  } else if place % 4 == 1 {
-    step.activity == :calibration
-      and step.minutes == if place == 1 { first_visit } else { later_visit }
-  } else {
-    step.activity == :exposure and step.minutes <= rhythm.scan
+// Each scan or visit follows a turn, and no turn leads back to where it began. So a target that's
+// by itself has a visit just before and just after each scan.
+spec fn are_in_turn(steps: [Step]) -> Bool {
+  steps.size >= 2 and steps.size % 2 == 0 and every place, step in steps {
+    step.minutes >= 1
+      and (step.activity == :turning) == (place % 2 == 0)
+      and (step.activity == :exposure) == (step.member is not none)
+      and (if place == 0 { step.minutes == first_turn })
+      and (if place == 1 {
+        step.activity == :calibration and step.minutes == first_visit
+      })
+      and (if place > 1 and step.activity == :calibration { step.minutes == later_visit })
+      and if place > 1 and place % 2 == 1 { step.member != steps[place - 2].member }
   }
+}
+
+// The minutes from one member to another, where none stands for the calibrator.
+fn turn_between(from: Size?, to: Size?, members: [Target], calibrator: Calibrator) -> Turn {
+  turn_across(match (from, to) {
+    (some(one), some(other)) => members[one].degrees_from(members[other])
+    (some(one), none) | (none, some(one)) => calibrator.degrees_from(members[one].position)
+    (none, none) => 0.0
+  })
+}
+
+// Each turn after the first is as long as its distance calls for.
+pub spec fn turns_suit(steps: [Step], members: [Target], calibrator: Calibrator) -> Bool {
+  (every step in steps {
+    if step.member is some(member) { member < members.size }
+  })
+    and every place in 2..steps.size - 1 {
+      if steps[place].activity == :turning {
+        steps[place].minutes == match (steps[place - 1].member, steps[place + 1].member) {
+          (some(one), some(other)) => turn_over(members[one].degrees_from(members[other]))
+          (some(one), none) | (none, some(one)) =>
+            turn_over(calibrator.degrees_from(members[one].position))
+          (none, none) => 0
+        }
+      }
+    }
+}
+
+spec fn turn_over(degrees: F64) -> Int {
+  if degrees <= short_turn { 1 } else { 2 }
+}
+
+// From the start of one scan to the end of another, with no visit between, is never over `longest`.
+pub spec fn rounds_are_within(steps: [Step], longest: Int) -> Bool {
+  every last in 0..steps.size {
+    every first in 0..=last {
+      if are_in_one_round(steps, first, last) {
+        steps[first..last + 1].sum(step => step.minutes) <= longest
+      }
+    }
+  }
+}
+
+pub spec fn are_in_one_round(steps: [Step], first: Int, last: Int) -> Bool {
+  0 <= first <= last < steps.size
+    and steps[first].activity == :exposure
+    and steps[last].activity == :exposure
+    and every place in first..last { steps[place].activity != :calibration }
+}
+
+// Whether it keeps the instrument's figures for these targets, and the request isn't padded.
+pub spec fn Session.suits(self, members: [Target], calibrator: Calibrator) -> Bool {
+  opaque
+
+  first = members.first() else return false
+  longest = first.receiver.scan
+  turns_suit(@steps, members, calibrator)
+    and rounds_are_within(@steps, longest)
+    and (every member in 0..members.size {
+      @steps.count(step => step.is_on(member)) == @exposure_of(member).ceil_div(longest)
+    })
+    and if members.size == 1 {
+      rounds = @exposure.ceil_div(longest)
+      @calibration == first_visit + rounds * later_visit
+        and @turning == first_turn + rounds * 2 * turn_over(calibrator.degrees_from(first.position))
+    }
 }
 
 // Data that's taken without a visit on each side can't be calibrated.
@@ -85,57 +163,94 @@ pub proof fn no_scan_goes_uncalibrated(session: Session) {
   claim any step in session.steps { step.activity == :exposure }
   claim every place, step in session.steps {
     if step.activity == :exposure {
-      2 <= place < session.steps.size - 2
-        and session.steps[place - 2].activity == :calibration
-        and session.steps[place - 1].activity == :turning
-        and session.steps[place + 1].activity == :turning
-        and session.steps[place + 2].activity == :calibration
+      (any before in 0..place { session.steps[before].activity == :calibration })
+        and any after in place + 1..session.steps.size {
+          session.steps[after].activity == :calibration
+        }
     }
   }
 }
 
 pub fn Session.scans(self) -> Int { @steps.count(step => step.activity == :exposure) }
 
-pub fn Session.new(start: Minute, exposure: Int, rhythm: Rhythm) -> Session {
-  require exposure >= 1
-  claim result.span == Span { from: start, to: start + rhythm.length_for(exposure) }
-  claim result.exposure == exposure and result.rhythm == rhythm
-  claim every step in result.steps { step.minutes_of(:exposure) <= rhythm.scan }
+pub fn Session.exposure_of(self, member: Int) -> Int { @steps.sum(step => step.minutes_on(member)) }
 
-  turn = Step { activity: :turning, minutes: rhythm.turn }
-  var steps: List<Step> = [
-    Step { activity: :turning, minutes: first_turn },
-    Step { activity: :calibration, minutes: first_visit },
-  ]
+// A session's steps so far. `away` is how long the current round's scans, and the turns between
+// them, have lasted.
+type Tour { members: [Target], calibrator: Calibrator, steps: List<Step>, away: Int }
 
-  // The scans are as even as whole minutes allow.
-  scans = exposure.ceil_div(rhythm.scan)
-  var left = exposure, scans_left = scans
+fn Tour.longest_scan(self) -> Int { @members[0].receiver.scan }
+
+// Where the dishes point: at a member, or else at the calibrator.
+fn Tour.pointing(self) -> Size? { @steps[@steps.size - 1].member }
+
+fn Tour.turn_to(self, to: Size?) -> Step {
+  Step { activity: :turning, minutes: turn_between(@pointing(), to, @members, @calibrator) }
+}
+
+fn Tour.end_round(edit self) {
+  @steps.extend([@turn_to(none), Step { activity: :calibration, minutes: later_visit }])
+  @away = 0
+}
+
+// A scan joins the current round if it fits whole. Two of one member's never would.
+fn Tour.add_scan(edit self, member: Size, minutes: Int) {
+  if @pointing() is some(last) {
+    joined = @away + @turn_to(member).minutes + minutes
+    if last == member or joined > @longest_scan() { @end_round() }
+  }
+
+  turn = @turn_to(member)
+  @away = if @pointing() is none { minutes } else { @away + turn.minutes + minutes }
+  @steps.extend([turn, Step { activity: :exposure, minutes, member }])
+}
+
+// The scans are as even as whole minutes allow.
+fn Tour.add_exposure(edit self, member: Size, exposure: Int) {
+  var left = exposure, scans_left = exposure.ceil_div(@longest_scan())
   while scans_left > 0 {
-    invariant 0 <= scans_left <= left <= scans_left * rhythm.scan
-    invariant steps.sum(step => step.minutes_of(:exposure)) == exposure - left
-    invariant steps.sum(step => step.minutes_of(:calibration))
-      == first_visit + (scans - scans_left) * later_visit
-    invariant steps.sum(step => step.minutes_of(:turning))
-      == first_turn + (scans - scans_left) * 2 * rhythm.turn
-    invariant steps.size == 2 + 4 * (scans - scans_left)
-    invariant every place, step in steps { step.minutes >= 1 and belongs_at(place, step, rhythm) }
-
     scan = left.ceil_div(scans_left)
-    steps.push(turn)
-    steps.push(Step { activity: :exposure, minutes: scan })
-    steps.push(turn)
-    steps.push(Step { activity: :calibration, minutes: later_visit })
+    @add_scan(member, scan)
     left -= scan
     scans_left -= 1
   }
+}
 
+// Gives each member its exposure, in their order. The session is put in the window, with its middle
+// as near to `best` as can be.
+pub fn Session.new(
+  window: Span,
+  best: Minute,
+  exposures: [Size],
+  members: [Target],
+  calibrator: Calibrator,
+) -> Session {
+  require exposures.size == members.size and exposures.any(exposure => exposure > 0)
+  claim result.span.is_within(window) and result.suits(members, calibrator)
+  claim result.exposure == exposures.sum()
+  claim every member, exposure in exposures { result.exposure_of(member) == exposure }
+
+  var tour = Tour {
+    members,
+    calibrator,
+    steps: [
+      Step { activity: :turning, minutes: first_turn },
+      Step { activity: :calibration, minutes: first_visit },
+    ],
+    away: 0,
+  }
+
+  for member, exposure in exposures { tour.add_exposure(member, exposure) }
+  tour.end_round()
+
+  exposure = tour.steps.sum(step => step.minutes_of(:exposure))
+  calibration = tour.steps.sum(step => step.minutes_of(:calibration))
+  turning = tour.steps.sum(step => step.minutes_of(:turning))
   Session {
-    span: Span { from: start, to: start + rhythm.length_for(exposure) },
-    rhythm,
-    steps,
+    span: window.part_near(best, exposure + calibration + turning),
+    steps: tour.steps,
     exposure,
-    calibration: first_visit + scans * later_visit,
-    turning: first_turn + scans * 2 * rhythm.turn,
+    calibration,
+    turning,
   }
 }

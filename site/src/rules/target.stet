@@ -5,6 +5,7 @@ import ./calendar { Season, Span, Year }
 import ./exposure { Flux, Sigma }
 import ./instrument { Receiver }
 import ./position { Position }
+import ./sky
 
 // `sun_below` is an elevation in degrees. The Sun's edge goes from sight at about -0.8.
 pub table Darkness | label: Str      | sun_below: F64? {
@@ -33,6 +34,10 @@ pub fn Target.exposure(self) -> Int { exposure.exposure_minutes(@receiver, @flux
 // The part of the year in which it may be observed.
 pub fn Target.period(self, year: Year) -> Span {
   if @season is some(season) { season.of_year(year) } else { calendar.whole_year(year) }
+}
+
+pub fn Target.degrees_from(self, other: Target) -> F64 {
+  sky.in_2000(@position).angle_to(sky.in_2000(other.position))
 }
 
 pub fn Target.title(self) -> Text {
