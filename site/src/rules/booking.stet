@@ -2,6 +2,7 @@
 import ./calendar { Minute, Span, Year }
 import ./calibrators { Calibrator, position_error }
 import ./conditions { Conditions, is_dark_enough }
+import ./division { exact_room_in, room_in }
 import ./exposure { fainter_is_never_shorter }
 import ./instrument { elevation_limit, longest_session, sun_clearance }
 import ./openings { Opening }
@@ -66,17 +67,6 @@ pub proof fn fainter_never_gets_less(faint: Booking, bright: Booking) {
 // One that may be the target itself doesn't count.
 pub spec fn is_in_reach(calibrator: Calibrator, target: Target) -> Bool {
   position_error < calibrator.degrees_from(target.position) <= F64(target.receiver.reach)
-}
-
-// How much exposure these openings have room for.
-pub fn room_in(found: [Opening], rhythm: Rhythm) -> Int {
-  claim result == exact_room_in(found, rhythm)
-
-  found.sum(opening => rhythm.exposure_in(opening.span.minutes()))
-}
-
-spec fn exact_room_in(found: [Opening], rhythm: Rhythm) -> Int {
-  found.sum(opening => rhythm.exact_exposure_in(opening.span.to - opening.span.from))
 }
 
 fn conditions_for(target: Target, calibrator: Calibrator, year: Year) -> Conditions {

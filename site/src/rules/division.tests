@@ -1,0 +1,63 @@
+import ./calendar { Span }
+import ./instrument { Receiver }
+import ./position { at }
+import ./samples
+import ./session { Session }
+
+const calibrator = Calibrator { name: "On the equator", position: at("100", "0") }
+
+// A target that's this many degrees north of the calibrator, and needs up to this many minutes.
+fn member(minutes: Int, degrees: Int, receiver: Receiver = :l_band) -> Target {
+  samples.deepest_within(Target { name: "", position: at("100", "{degrees}"), receiver }, minutes)
+    else panic("there's room for a minute")
+}
+
+fn openings_of(lengths: [Int]) -> List<Opening> {
+  lengths.map(length => Opening { span: Span { from: 0, to: length }, peak: 0 })
+}
+
+fn divided(lengths: [Int], exposures: [Int]) -> Text {
+  members = exposures.map(minutes => member(minutes, 1))
+  division = divide(openings_of(lengths), members, calibrator) else return "no room"
+  division.map(portions => portions.map(it => "{it}").join("+")).join(", ")
+}
+
+test "one session is used if it's enough, and otherwise the longest openings come first" {
+  expect divided([40, 58, 50], [11, 11, 11]) == ", 11+11+11, "
+  expect divided([40, 56, 50], [11, 11, 11]) == ", 11+11+9, 0+0+2"
+  expect divided([30, 30], [11, 11, 11]) == "no room"
+  expect divided([], [1, 1]) == "no room"
+}
+
+test "a target that's by itself is spread evenly" {
+  expect divided([100, 100], [80]) == "40, 40" and divided([100], [80]) == "no room"
+}
+
+type Minutes = Int where 1 <= it <= 70
+type Degrees = Int where -10 <= it <= 10
+type Length = Int where 30 <= it <= 480
+
+fn length_of(portions: [Size], members: [Target]) -> Int {
+  Session(Span { from: 0, to: 9999 }, 0, portions, members, calibrator).span.minutes()
+}
+
+// Tally adds up what Session.new plays out step by step.
+test "a session gets all that fits in its opening, and not a minute more" (
+  first: (Minutes, Degrees),
+  rest: List<(Minutes, Degrees)>,
+  receiver: Receiver,
+  length: Length,
+) {
+  members = ([first] + rest).map(((minutes, degrees)) => member(minutes, degrees, receiver))
+  wanted: List<Size> = members.map(target => target.exposure())
+  portions = portions_in(length, wanted, members, calibrator)
+  expect length_of(portions, members) <= length
+
+  short = List.filled_by(members.size, i => i).first_where(i => portions[i] < wanted[i]) else return
+  expect portions[short + 1..].all(minutes => minutes == 0)
+  for more in portions[short] + 1..=wanted[short] {
+    var fuller = copy portions
+    fuller[short] = more
+    expect length_of(fuller, members) > length
+  }
+}
