@@ -1,67 +1,80 @@
-// Divides one target's exposure into sessions.
+// Books the sessions of one target, or of several that share them.
 import ./calendar { Minute, Span, Year }
 import ./calibrators { Calibrator, position_error }
 import ./conditions { Conditions, is_dark_enough }
-import ./division { exact_room_in, room_in }
+import ./division { Portions, divide, exact_room_in, is_complete, portion_of, room_in }
 import ./exposure { fainter_is_never_shorter }
 import ./instrument { elevation_limit, longest_session, sun_clearance }
 import ./openings { Opening }
+import ./party { Party, serves_all }
 import ./session { Rhythm, Session, rhythm_for }
-import ./shares { share_out }
 import ./sky
 import ./target { Target }
 
+// A target that has no group is its booking's only member.
 pub type Booking {
   pub readonly year: Year,
-  pub readonly target: Target,
+  pub readonly members: List<Target>,
   pub readonly calibrator: Calibrator,
   pub readonly sessions: List<Session>,
 }
-  // Neither source is below the limit at any minute of a session, from its first to its last. That
-  // goes for the real calibrator, which may be a little off its listed position.
+  claim @members.size >= 1 and every member in @members { member.agrees_with(@members[0]) }
+  // No source is below the limit at any minute of a session, from its first to its last. That goes
+  // for the real calibrator, which may be a little off its listed position.
   claim every session in @sessions {
     every minute in session.span.from..=session.span.to {
-      sky.in_year(@target.position, @year).elevation(minute) >= elevation_limit
-        and sky.in_year(@calibrator.position, @year).elevation(minute)
-          >= elevation_limit + position_error
-        and is_dark_enough(@target.darkness, minute)
+      sky.in_year(@calibrator.position, @year).elevation(minute) >= elevation_limit + position_error
+        and every member in @members {
+          sky.in_year(member.position, @year).elevation(minute) >= elevation_limit
+            and is_dark_enough(member.darkness, minute)
+        }
     }
   }
-  // Both sources keep clear of the Sun throughout.
+  // Every source keeps clear of the Sun throughout.
   claim every session in @sessions {
     every minute in session.span.from..=session.span.to {
-      sky.in_year(@target.position, @year).angle_to(sky.sun_at(minute)) >= sun_clearance
-        and sky.in_year(@calibrator.position, @year).angle_to(sky.sun_at(minute))
+      sky.in_year(@calibrator.position, @year).angle_to(sky.sun_at(minute))
           >= sun_clearance + position_error
+        and every member in @members {
+          sky.in_year(member.position, @year).angle_to(sky.sun_at(minute)) >= sun_clearance
+        }
     }
   }
   // No session is too long, or strays from the year or the season that was asked for.
   claim every session in @sessions {
     session.span.to - session.span.from <= longest_session
-      and session.span.is_within(@target.period(@year))
+      and session.span.is_within(@members[0].period(@year))
   }
-  // The calibrator is near enough for the receiver, and too far off to be the target itself.
-  claim position_error < @calibrator.degrees_from(@target.position) <= F64(@target.receiver.reach)
+  // The calibrator is near enough for the receiver, and too far off to be a target itself.
+  claim every member in @members { is_in_reach(@calibrator, member) }
   // Its rounds are the receiver's, and its turns are as long as their distances call for.
-  claim every session in @sessions { session.suits([@target], @calibrator) }
-  // The target gets just the exposure that it needs.
-  claim @sessions.sum(session => session.exposure) == @target.exposure()
+  claim every session in @sessions { session.suits(@members, @calibrator) }
+  // Each member gets just the exposure that it needs, and there's no other exposure.
+  claim every place, member in @members {
+    @sessions.sum(session => session.exposure_of(place)) == member.exposure()
+  }
+  claim @sessions.sum(session => session.exposure) == @members.sum(member => member.exposure())
   // The sessions are in order of time, and don't overlap.
   claim every later in 0..@sessions.size {
     every earlier in 0..later { @sessions[earlier].span.to <= @sessions[later].span.from }
   }
 
-// The sessions that are booked keep the exposure's rule too, whatever their calibrator or year.
-pub proof fn fainter_never_gets_less(faint: Booking, bright: Booking) {
-  require faint.target.receiver == bright.target.receiver, faint.target.sigma == bright.target.sigma
-  require faint.target.flux <= bright.target.flux
+// Its receiver, darkness, season and group go for all the members.
+pub fn Booking.first(self) -> Target { @members[0] }
 
-  claim faint.sessions.sum(session => session.exposure)
-    >= bright.sessions.sum(session => session.exposure)
+// The sessions that are booked keep the exposure's rule too, whatever their group, calibrator or
+// year.
+pub proof fn fainter_never_gets_less(one: Booking, faint: Size, other: Booking, bright: Size) {
+  require faint < one.members.size, bright < other.members.size
+  require one.members[faint].receiver == other.members[bright].receiver
+  require one.members[faint].sigma == other.members[bright].sigma
+  require one.members[faint].flux <= other.members[bright].flux
 
-  fainter_is_never_shorter(
-    faint.target.receiver, faint.target.flux, bright.target.flux, faint.target.sigma,
-  )
+  claim one.sessions.sum(session => session.exposure_of(faint))
+    >= other.sessions.sum(session => session.exposure_of(bright))
+
+  spec target = one.members[faint]
+  fainter_is_never_shorter(target.receiver, target.flux, other.members[bright].flux, target.sigma)
 }
 
 // One that may be the target itself doesn't count.
@@ -69,11 +82,11 @@ pub spec fn is_in_reach(calibrator: Calibrator, target: Target) -> Bool {
   position_error < calibrator.degrees_from(target.position) <= F64(target.receiver.reach)
 }
 
-fn conditions_for(target: Target, calibrator: Calibrator, year: Year) -> Conditions {
+fn conditions_for(members: [Target], calibrator: Calibrator, year: Year) -> Conditions {
   Conditions {
-    target: sky.in_year(target.position, year),
+    targets: members.map(member => sky.in_year(member.position, year)),
     calibrator: sky.in_year(calibrator.position, year),
-    darkness: target.darkness,
+    darkness: members[0].darkness,
   }
 }
 
@@ -103,41 +116,54 @@ pub spec fn is_estimate_sound(
 
   are_sound(
     openings.find(target, calibrator, year, taken),
-    conditions_for(target, calibrator, year),
+    conditions_for([target], calibrator, year),
     taken,
   )
 }
 
-// Books the target at times that aren't taken. It's none if the year hasn't enough of those, or if
-// the calibrator can't serve it.
-pub fn book(target: Target, calibrator: Calibrator, year: Year, taken: [Span]) -> Booking? {
+// Books the party at times that aren't taken. It's none if the year hasn't enough of those, or if
+// the calibrator can't serve every member.
+pub fn book(party: Party, calibrator: Calibrator, taken: [Span]) -> Booking? {
   claim if result is some(booking) {
-    booking.target == target
-      and booking.year == year
+    booking.members == party.members
+      and booking.year == party.year
       and booking.calibrator == calibrator
       and every session in booking.sessions { is_free(session.span, taken) }
   }
 
-  // Nothing but its reach and its room decides whether it's booked.
-  claim if result is not none {
-    room_for(target, calibrator, year, taken) >= target.exposure()
+  // Nothing but its reach and its room decides whether one target is booked.
+  claim if party.members is [target] and result is not none {
+    room_for(target, calibrator, party.year, taken) >= target.exposure()
   }
 
-  claim if result is none
+  claim if party.members is [target]
+      and result is none
       and is_in_reach(calibrator, target)
-      and is_estimate_sound(target, calibrator, year, taken) {
-    room_for(target, calibrator, year, taken) < target.exposure()
+      and is_estimate_sound(target, calibrator, party.year, taken) {
+    room_for(target, calibrator, party.year, taken) < target.exposure()
   }
 
-  if not calibrator.can_serve(target.position, target.receiver.reach) { return none }
-  rhythm = rhythm_for(target, calibrator)
-  found = openings.find(target, calibrator, year, taken)
-  if room_in(found, rhythm) < target.exposure() { return none }
+  (members, year) = (party.members, party.year)
+  if not serves_all(calibrator, members) { return none }
+  found = party.openings(calibrator, taken)
+  room = try room_needed(found, members, calibrator)
 
-  conditions = conditions_for(target, calibrator, year)
-  chosen = choose(found, conditions, rhythm, target.exposure(), taken)
-  if room_in(chosen, rhythm) < target.exposure() { return none }
-  Booking { year, target, calibrator, sessions: fill(chosen, target, calibrator) }
+  conditions = conditions_for(members, calibrator, year)
+  chosen = choose(found, conditions, rhythm_for(members[0], calibrator), room, taken)
+  sessions = fill(chosen, try divide(chosen, members, calibrator), members, calibrator)
+  Booking { year, members, calibrator, sessions }
+}
+
+// How much of the openings the members take up, as exposure of the first that would fit there. It's
+// none if they need more than there is.
+fn room_needed(found: [Opening], members: [Target], calibrator: Calibrator) -> Int? {
+  rhythm = rhythm_for(members[0], calibrator)
+  if members is [only] {
+    return if room_in(found, rhythm) < only.exposure() { none } else { only.exposure() }
+  }
+
+  used = (try divide(found, members, calibrator)).count(portions => not portions.is_empty())
+  room_in(found[..used], rhythm)
 }
 
 pub fn is_free(span: Span, taken: [Span]) -> Bool { taken.all(other => span.is_apart_from(other)) }
@@ -199,31 +225,42 @@ fn place_for(span: Span, chosen: [Opening]) -> Size? {
   if chosen[place..].all(other => span.to <= other.span.from) { place } else { none }
 }
 
-// Shares the exposure among the openings by their size, so that the last isn't left with a scrap.
-// Each session is put where the target is highest.
-fn fill(chosen: [Opening], target: Target, calibrator: Calibrator) -> List<Session> {
-  proved require is_in_order(chosen)
-  claim result.sum(session => session.exposure) == target.exposure()
+// Each session is put where the first member is highest.
+fn fill(
+  chosen: [Opening],
+  division: [Portions],
+  members: [Target],
+  calibrator: Calibrator,
+) -> List<Session> {
+  proved require is_in_order(chosen) and division.size == chosen.size
+  proved require is_complete(division, members)
+  claim every place, member in members {
+    result.sum(session => session.exposure_of(place)) == member.exposure()
+  }
+
+  claim result.sum(session => session.exposure) == members.sum(member => member.exposure())
   claim every session in result {
-    any opening in chosen { session.span.is_within(opening.span) }
+    session.suits(members, calibrator)
+      and any opening in chosen { session.span.is_within(opening.span) }
   }
 
   claim every later in 0..result.size {
     every earlier in 0..later { result[earlier].span.to <= result[later].span.from }
   }
 
-  rhythm = rhythm_for(target, calibrator)
-  rooms = chosen.map(opening => rhythm.exposure_in(opening.span.minutes()))
-  shares = share_out(target.exposure(), rooms)
   var sessions = List<Session>()
   for at, opening in chosen {
-    invariant sessions.sum(session => session.exposure) == shares[..at].sum()
+    invariant every place in 0..members.size {
+      sessions.sum(session => session.exposure_of(place))
+        == division[..at].sum(portions => portion_of(portions, place))
+    }
+
     invariant every session in sessions {
       every later in chosen[at..] { session.span.to <= later.span.from }
     }
 
-    if shares[at] == 0 { continue }
-    sessions.push(Session(opening.span, opening.peak, [shares[at]], [target], calibrator))
+    if division[at].is_empty() { continue }
+    sessions.push(Session(opening.span, opening.peak, division[at], members, calibrator))
   }
 
   sessions

@@ -1,11 +1,11 @@
 import ./almanac
 import ./position
-import ./samples { Crowd, Scene, Spot }
+import ./samples { Companion, Crowd, Scene, Spot }
 
 const centaurus_a = Target { name: "Cen A", position: position.at("13:25:27.6", "-43:01:09") }
 
 fn booked(target: Target, taken: [Span] = []) -> Booking {
-  book(target, calibrators.nearest(target.position), 2027, taken) else panic("it fits")
+  book(Party(target, 2027), calibrators.nearest(target.position), taken) else panic("it fits")
 }
 
 test "a short exposure is one session, with the target's peak in its middle" {
@@ -33,19 +33,19 @@ test "each receiver has its own scans, and a turn takes longer beyond 8°" {
   (dec, turn) = each(("-50:55", 1), ("-51:05", 2))
   calibrator = Calibrator { name: "Due south", position: position.at("13:25:27.6", dec) }
   wanted = Target { ..centaurus_a, receiver, flux: exposure.Microjanskys.units(tenths) }
-  booking = book(wanted, calibrator, 2027, []) else panic("it fits")
+  booking = book(Party(wanted, 2027), calibrator, []) else panic("it fits")
   expect booking.sessions.map(it => (it.exposure, it.calibration, it.turning))
     == [(121, 8 + 2 * scans, 5 + 2 * turn * scans)]
 }
 
 test "an opening that's wrong is cut down to where both sources are up" {
   conditions = Conditions {
-    target: sky.in_year(centaurus_a.position, 2027),
+    targets: [sky.in_year(centaurus_a.position, 2027)],
     calibrator: sky.in_year(position.at("15:00", "-30"), 2027),
     darkness: :any_time,
   }
 
-  peak = conditions.target.transit(calendar.month_start(2027, 5))
+  peak = conditions.targets[0].transit(calendar.month_start(2027, 5))
   whole_day = Opening { span: Span { from: peak - 700, to: peak + 700 }, peak }
   [kept] = choose([whole_day, whole_day], conditions, Rhythm { scan: 20, turn: 1 }, 9999, [])
     else panic("the second overlaps the first")
@@ -61,8 +61,9 @@ test "an opening that's wrong is cut off before the Sun comes within 10°" {
 
   // A calibrator keeps 0.3° more, which costs it the last day.
   (conditions, last_days) = each(
-    (Conditions { target: source, calibrator: clear, darkness: :any_time }, 1),
-    (Conditions { target: clear, calibrator: source, darkness: :any_time }, 0),
+    (Conditions { targets: [clear, source], calibrator: clear, darkness: :any_time }, 1),
+    (Conditions { targets: [source], calibrator: clear, darkness: :any_time }, 1),
+    (Conditions { targets: [clear], calibrator: source, darkness: :any_time }, 0),
   )
   found = List.filled_by(31, day => {
     peak = source.transit(calendar.month_start(2027, 3) + day * 1440 + 720)
@@ -78,7 +79,7 @@ test "time that's taken is left alone" {
   autumn = calendar.Season.autumn.of_year(2027)
   expect booked(centaurus_a).sessions[0].span.is_within(autumn)
   expect booked(centaurus_a, taken: [autumn]).sessions[0].span.is_apart_from(autumn)
-  expect book(centaurus_a, calibrators.nearest(centaurus_a.position), 2027, [
+  expect book(Party(centaurus_a, 2027), calibrators.nearest(centaurus_a.position), [
     calendar.whole_year(2027),
   ]) is none
 }
@@ -88,7 +89,7 @@ test "no estimated opening has to be cut down" (spot: Spot, darkness: target.Dar
   place = spot.position()
   calibrator = calibrators.nearest(place)
   conditions = Conditions {
-    target: sky.in_year(place, year),
+    targets: [sky.in_year(place, year)],
     calibrator: sky.in_year(calibrator.position, year),
     darkness,
   }
@@ -110,7 +111,7 @@ test "every estimated opening can be used in full, in any season and however cro
   set_time_limit(120s)
   Scene { year, taken, target, .. } = crowd.scene()
   for calibrator in calibrators.near(target.position, target.receiver.reach) {
-    conditions = conditions_for(target, calibrator, year)
+    conditions = conditions_for([target], calibrator, year)
     spans =
       openings.find(target, calibrator, year, taken).map(it => it.span).sorted_by(it => it.from)
     for i, span in spans {
@@ -118,4 +119,32 @@ test "every estimated opening can be used in full, in any season and however cro
       expect is_free(span, taken) and (i == 0 or spans[i - 1].to <= span.from)
     }
   }
+}
+
+test "every estimated opening of a group can be used in full" (
+  crowd: Crowd,
+  second: Companion,
+  third: Companion,
+) {
+  set_time_limit(120s)
+  Scene { year, taken, target, .. } = crowd.scene()
+  party = Party(target, year).along_with(second.of(target)).along_with(third.of(target))
+  calibrator = party.best_calibrators().first() else return
+  conditions = conditions_for(party.members, calibrator, year)
+  spans = party.openings(calibrator, taken).map(it => it.span).sorted_by(it => it.from)
+  for i, span in spans {
+    expect span.from < span.to and conditions.stretch_of(span) == span
+    expect is_free(span, taken) and (i == 0 or spans[i - 1].to <= span.from)
+  }
+}
+
+test "targets that are up at different times only share the time when both are" {
+  first = Target { name: "N1", position: position.at("190", "38"), flux: 20.0 }
+  party = Party(first, 2027).along_with(Target { ..first, position: position.at("212", "38") })
+  [calibrator] = party.best_calibrators() else panic("only one serves both")
+  booking = book(party, calibrator, []) else panic("they fit")
+
+  // About 172 minutes hold six rounds of 26, and each target needs 307.
+  expect booking.sessions.map(it => (it.exposure_of(0), it.exposure_of(1)))
+    == [(120, 0), (120, 0), (67, 47), (0, 120), (0, 120), (0, 20)]
 }

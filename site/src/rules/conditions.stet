@@ -4,15 +4,16 @@ import ./openings { calibrator_clearance, calibrator_limit, planning_clearance, 
 import ./sky { Direction }
 import ./target { Darkness }
 
-pub data Conditions { target: Direction, calibrator: Direction, darkness: Darkness }
+pub data Conditions { targets: List<Direction>, calibrator: Direction, darkness: Darkness }
 
 // This runs for each minute that's booked, so it finds the zenith and the Sun just once.
 pub fn Conditions.hold_at(self, minute: Minute) -> Bool {
   zenith = sky.zenith_at(minute)
   sun = sky.sun_at(minute)
-  @target.elevation_under(zenith) >= planning_limit
+  @targets.all(target => {
+    target.elevation_under(zenith) >= planning_limit and target.angle_to(sun) >= planning_clearance
+  })
     and @calibrator.elevation_under(zenith) >= calibrator_limit
-    and @target.angle_to(sun) >= planning_clearance
     and @calibrator.angle_to(sun) >= calibrator_clearance
     and (@darkness.sun_below is not some(limit) or sun.elevation_under(zenith) <= limit)
 }

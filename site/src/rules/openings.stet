@@ -50,6 +50,37 @@ pub fn find(target: Target, calibrator: Calibrator, year: Year, taken: [Span]) -
   found.sorted_by(opening => (-opening.span.minutes(), minutes_from_midnight(opening.peak)))
 }
 
+// The parts of its period in which a target is too low or too near the Sun, in order of time.
+pub fn times_out(target: Target, year: Year) -> List<Span> {
+  source = sky.in_year(target.position, year)
+  period = target.period(year)
+  if not sets(source, planning_limit) { return [] }  // It's far from the Sun's path too.
+
+  var found = List<Span>(), from = period.from
+  for pass in passes(source, period, planning_limit) {
+    if source.angle_to(sky.sun_at(pass.middle())) < planning_clearance + sun_drift { continue }
+    found.push(Span { from, to: pass.from })
+    from = pass.to
+  }
+
+  found.push(Span { from, to: period.to })
+  found.filter(span => span.minutes() > 0)
+}
+
+// The same times, in order, with those that overlap joined up.
+pub fn merged(spans: [Span]) -> List<Span> {
+  var joined = List<Span>()
+  for span in spans.sorted_by(span => span.from) {
+    if joined.last() is some(last) and span.from <= last.to {
+      joined[joined.size - 1].to = max(last.to, span.to)
+    } else {
+      joined.push(span)
+    }
+  }
+
+  joined
+}
+
 // The peaks of all the passes that might reach into the period.
 pub fn peaks(source: Direction, period: Span) -> List<Minute> {
   var found = List<Minute>(), peak = source.transit(period.from)

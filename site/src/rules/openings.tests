@@ -52,3 +52,8 @@ test "a source that never sets gets whole nights, even those in which it's lowes
 
   expect openings_for(polar).count(opening => opening.span.minutes() == 480) == 91
 }
+
+test "spans that overlap or touch are joined" {
+  spans = [(20, 30), (0, 10), (2, 4), (10, 12), (25, 31)].map(((from, to)) => Span { from, to })
+  expect merged(spans) == [Span { from: 0, to: 12 }, Span { from: 20, to: 31 }]
+}

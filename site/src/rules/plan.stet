@@ -2,6 +2,7 @@
 import ./booking { Booking, is_free, is_in_reach }
 import ./calendar { Span, Year }
 import ./calibrators
+import ./party { Party }
 import ./problem { Problem, are_estimates_sound, most_room }
 import ./session { Session }
 import ./target { Target }
@@ -53,7 +54,7 @@ pub type Plan {
   claim @sessions == @entries.flat_map(entry => entry.sessions())
   claim every entry in @entries {
     if entry.outcome is :booked(booking) {
-      booking.target == entry.target and booking.year == @year
+      booking.members == [entry.target] and booking.year == @year
     }
   }
   // The telescope is never asked to be in two places at once.
@@ -67,7 +68,7 @@ pub fn Plan.new(targets: [Target], year: Year) -> Plan {
   claim every i, entry in result.entries {
     entry.target == targets[i]
       and if entry.outcome is :booked(booking) {
-        booking.target == targets[i] and booking.year == year
+        booking.members == [targets[i]] and booking.year == year
       }
   }
 
@@ -79,7 +80,7 @@ pub fn Plan.new(targets: [Target], year: Year) -> Plan {
     invariant every i, entry in entries {
       entry.target == targets[i]
         and if entry.outcome is :booked(booking) {
-          booking.target == targets[i] and booking.year == year
+          booking.members == [targets[i]] and booking.year == year
         }
     }
 
@@ -120,7 +121,7 @@ pub fn Plan.taken_before(self, id: Int) -> List<Span> {
 fn outcome_for(target: Target, year: Year, taken: [Span]) -> Outcome {
   claim result.is_fair_to(target, year, taken)
   claim if result is :booked(booking) {
-    booking.target == target
+    booking.members == [target]
       and booking.year == year
       and every session in booking.sessions { is_free(session.span, taken) }
   }
@@ -132,7 +133,7 @@ fn outcome_for(target: Target, year: Year, taken: [Span]) -> Outcome {
 // Uses the nearest calibrator with which the target fits.
 fn try_to_book(target: Target, year: Year, taken: [Span]) -> Booking? {
   claim if result is some(booking) {
-    booking.target == target
+    booking.members == [target]
       and booking.year == year
       and every session in booking.sessions { is_free(session.span, taken) }
   }
@@ -147,7 +148,8 @@ fn try_to_book(target: Target, year: Year, taken: [Span]) -> Booking? {
     }
   }
 
-  nearby = calibrators.near(target.position, target.receiver.reach)
+  party = Party(target, year)
+  nearby = party.best_calibrators()
   for at, calibrator in nearby {
     invariant every it in nearby[..at] {
       if booking.is_estimate_sound(target, it, year, taken) {
@@ -155,7 +157,7 @@ fn try_to_book(target: Target, year: Year, taken: [Span]) -> Booking? {
       }
     }
 
-    if booking.book(target, calibrator, year, taken) is some(found) { return found }
+    if booking.book(party, calibrator, taken) is some(found) { return found }
   }
 
   none

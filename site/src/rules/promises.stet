@@ -5,6 +5,7 @@ import ./booking { Booking }
 import ./calendar { Minute, Season, Year, date_at, season_at }
 import ./plan { Plan }
 import ./sky
+import ./target { Target }
 
 spec fn is_in_year(date: time.Date, year: Year) -> Bool {
   date.year == year and date.month >= 3 or date.year == year + 1 and date.month <= 2
@@ -25,14 +26,18 @@ pub proof fn sessions_are_when_she_asked(booking: Booking) {
       and every minute in session.span.from..session.span.to {
         date_at(minute) returns _
           and is_in_year(date_at(minute), booking.year)
-          and if booking.target.season is some(season) { is_in_season(date_at(minute), season) }
+          and every member in booking.members {
+            if member.season is some(season) { is_in_season(date_at(minute), season) }
+          }
       }
   }
 }
 
 // The calibrator has 0.3° to spare, since the real source may be that far from its listed position.
-pub proof fn the_sky_allows_every_session(booking: Booking) {
-  spec target = sky.in_year(booking.target.position, booking.year)
+pub proof fn the_sky_allows_every_session(booking: Booking, member: Target) {
+  require booking.members.has(member)
+
+  spec target = sky.in_year(member.position, booking.year)
   spec calibrator = sky.in_year(booking.calibrator.position, booking.year)
   claim every session in booking.sessions {
     every minute in session.span.from..=session.span.to {
@@ -40,7 +45,7 @@ pub proof fn the_sky_allows_every_session(booking: Booking) {
         and calibrator.elevation(minute) >= 15.3
         and target.angle_to(sky.sun_at(minute)) >= 10.0
         and calibrator.angle_to(sky.sun_at(minute)) >= 10.3
-        and match booking.target.darkness {
+        and match member.darkness {
           :any_time => true
           :sun_down => sky.sun_elevation(minute) <= -1.0
           :full => sky.sun_elevation(minute) <= -18.0
@@ -51,10 +56,13 @@ pub proof fn the_sky_allows_every_session(booking: Booking) {
 
 // The noise after m minutes is the receiver's over √m, and the signal has to be sigma times that.
 // Both sides are squared here, and are in tenths of a microjansky.
-pub proof fn the_exposure_is_just_enough(booking: Booking) {
-  spec minutes = booking.sessions.sum(session => session.exposure)
-  spec signal = booking.target.flux.units
-  spec noise = 10 * booking.target.receiver.noise * booking.target.sigma
+pub proof fn the_exposure_is_just_enough(booking: Booking, place: Size) {
+  require place < booking.members.size
+
+  spec member = booking.members[place]
+  spec minutes = booking.sessions.sum(session => session.exposure_of(place))
+  spec signal = member.flux.units
+  spec noise = 10 * member.receiver.noise * member.sigma
   claim (minutes - 1) * (signal * signal) < noise * noise <= minutes * (signal * signal)
 }
 

@@ -4,6 +4,7 @@ import ./instrument { Receiver }
 import ./plan { Plan }
 import ./position { Declination, Position, RightAscension }
 import ./problem
+import ./sky
 import ./target { Darkness, Target }
 
 // A generated Position is nearly always close to zero, so tests draw one of these in its place.
@@ -114,4 +115,19 @@ pub fn Crowd.scene(self) -> Scene {
 // What becomes of this target at the end of the list.
 pub fn Scene.outcome(self, target: Target) -> plan.Outcome {
   Plan(@ahead + [target], @year).entries[@ahead.size].outcome
+}
+
+// Another member of a target's group, which lies up to 24° from it.
+pub data Companion { distance: Distance, bearing: Bearing, depth: Depth }
+
+pub type Distance = Int where 0 <= it <= 24
+pub type Bearing = Int where 0 <= it < 12
+
+pub fn Companion.of(self, target: Target) -> Target {
+  place = sky.in_2000(target.position).moved(F64(@distance), F64(30 * @bearing))
+  Target {
+    ..target,
+    position: position.at(min(place.ra(), 359.99).to_fixed(3), place.dec().to_fixed(3)),
+    flux: exposure.Microjanskys.units(@depth * target.receiver.noise / 70),
+  }
 }

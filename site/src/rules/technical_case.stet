@@ -116,11 +116,11 @@ fn season_lines(planned: Plan) -> List<Line> {
 }
 
 fn target_line(booking: Booking) -> Line {
-  line("{booking.target.id}", booking.target.title(), Budget.of(booking.sessions))
+  line("{booking.first().id}", booking.first().title(), Budget.of(booking.sessions))
 }
 
 fn justify(booking: Booking) -> Paragraph {
-  target = booking.target
+  target = booking.first()
   noise = exposure.noise_after(target.receiver, target.exposure())
   sentences = [
     "J2000 {target.position.ra} {target.position.dec}.",
@@ -139,7 +139,7 @@ fn timing(booking: Booking) -> Text {
     else => "{dates.size} sessions, from {dates[0]} to {dates[dates.size - 1]}"
   }
 
-  match booking.target.darkness {
+  match booking.first().darkness {
     :any_time => "It needs no darkness, and is observed in {when}."
     :sun_down => "It is observed with the Sun down, in {when}."
     :full => "It is observed with the Sun at least 18° down, in {when}."

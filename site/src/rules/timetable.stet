@@ -42,7 +42,7 @@ fn row_for(session: Session, booking: Booking) -> Row {
     hours: session.span.clock_text(),
     sidereal: "{sidereal_text(session.span.from)}–{sidereal_text(session.span.to)}",
     season: season_at(session.span.from).label,
-    target: booking.target.title(),
+    target: booking.first().title(),
     calibrator: booking.calibrator.name,
     lowest: lowest_elevation(session, booking),
     exposure: session.exposure,
@@ -59,7 +59,7 @@ fn sidereal_text(minute: Minute) -> Text {
 // The lowest that either source gets. A calibrator near the pole may be lowest in mid-session.
 fn lowest_elevation(session: Session, booking: Booking) -> F64 {
   var lowest = 90.0
-  for position in [booking.target.position, booking.calibrator.position] {
+  for position in [booking.first().position, booking.calibrator.position] {
     source = sky.in_year(position, booking.year)
     for minute in session.span.from..=session.span.to {
       lowest = min(lowest, source.elevation(minute))

@@ -27,8 +27,8 @@ pub fn visibility(target: Target, year: calendar.Year) -> Text {
 }
 
 pub fn calibration(booking: Booking) -> Text {
-  away = degrees_text(booking.calibrator.degrees_from(booking.target.position))
-  "Its calibrator is {booking.calibrator.name}, {away} away, which is visited after every {booking.target.receiver.scan} minutes of exposure or sooner."
+  away = degrees_text(booking.calibrator.degrees_from(booking.first().position))
+  "Its calibrator is {booking.calibrator.name}, {away} away, which is visited after every {booking.first().receiver.scan} minutes of exposure or sooner."
 }
 
 pub fn explain(problem: Problem, target: Target, year: calendar.Year) -> Text {

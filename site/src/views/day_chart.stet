@@ -15,7 +15,7 @@ pub view SessionBrowser(booking: Booking) {
   var wanted = 0
   live place = min(@wanted, booking.sessions.size - 1)
   live session = booking.sessions[@place]
-  live source = sky.in_year(booking.target.position, booking.year)
+  live source = sky.in_year(booking.first().position, booking.year)
   live shown = Day.showing(@source, @session.span, screen.chart_width)
 
   <header>
@@ -62,7 +62,7 @@ pub view SessionBrowser(booking: Booking) {
       </g>
     </DayChart>
     <figcaption>
-      <span><i class="swatch is-exposure"></i>{booking.target.title()}</span>
+      <span><i class="swatch is-exposure"></i>{booking.first().title()}</span>
       <span><i class="swatch is-calibration"></i>{booking.calibrator.name}</span>
       <SkyKey/>
     </figcaption>

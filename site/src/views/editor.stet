@@ -65,7 +65,7 @@ view Booked(booking: Booking) {
     "Fits in {booking.sessions.size.with_noun("session", "sessions")}"
   </h3>
   <Sum budget={Budget.of(booking.sessions)}/>
-  <p>"{wording.visibility(booking.target, booking.year)} {wording.calibration(booking)}"</p>
+  <p>"{wording.visibility(booking.first(), booking.year)} {wording.calibration(booking)}"</p>
 }
 
 view Flagged(problem: Problem, target: Target) {

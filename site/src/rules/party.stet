@@ -1,0 +1,52 @@
+// The targets that are to be booked together: one by itself, or some of a group's members.
+import ./calendar { Span, Year }
+import ./calibrators { Calibrator }
+import ./openings { Opening }
+import ./target { Target }
+
+pub type Party {
+  pub readonly year: Year,
+  pub readonly members: List<Target>,
+  // The calibrators that can serve them all.
+  pub readonly shared: List<Calibrator>,
+  // When one of those after the first is too low, or too near the Sun.
+  times_out: List<Span>,
+}
+  claim @members.size >= 1 and every member in @members { member.agrees_with(@members[0]) }
+  claim every it in @shared { calibrators.all.has(it) and serves_all(it, @members) }
+  claim every it in calibrators.all { if serves_all(it, @members) { @shared.has(it) } }
+  claim if @members.size == 1 { @times_out.is_empty() }
+
+pub fn serves_all(calibrator: Calibrator, members: [Target]) -> Bool {
+  members.all(member => calibrator.can_serve(member.position, member.receiver.reach))
+}
+
+pub fn Party.new(first: Target, year: Year) -> Party {
+  claim result.members == [first] and result.year == year
+
+  shared = calibrators.near(first.position, first.receiver.reach)
+  Party { year, members: [first], shared, times_out: [] }
+}
+
+// This goes on from what's known of the others, so that a large group is quick to put together.
+pub fn Party.along_with(self, member: Target) -> Party {
+  require member.agrees_with(@members[0])
+  claim result.members == @members + [member] and result.year == @year
+
+  Party {
+    year: @year,
+    members: @members + [member],
+    shared: @shared.filter(it => it.can_serve(member.position, member.receiver.reach)),
+    times_out: openings.merged(@times_out + openings.times_out(member, @year)),
+  }
+}
+
+// The best is the one whose farthest member is nearest.
+pub fn Party.best_calibrators(self) -> List<Calibrator> {
+  @shared.sorted_by(it => @members.map(member => it.degrees_from(member.position).ordered_bits()).max() else 0)
+}
+
+// These are the first member's openings, less the times that don't suit one of the others.
+pub fn Party.openings(self, calibrator: Calibrator, taken: [Span]) -> List<Opening> {
+  openings.find(@members[0], calibrator, @year, taken + @times_out)
+}
