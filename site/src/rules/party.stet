@@ -14,7 +14,9 @@ pub type Party {
 }
   claim @members.size >= 1 and every member in @members { member.agrees_with(@members[0]) }
   claim every it in @shared { calibrators.all.has(it) and serves_all(it, @members) }
-  claim every it in calibrators.all { if serves_all(it, @members) { @shared.has(it) } }
+  claim every it in calibrators.all {
+    if serves_all(it, @members) { @shared.has(it) }
+  }
   claim if @members.size == 1 { @times_out.is_empty() }
 
 pub fn serves_all(calibrator: Calibrator, members: [Target]) -> Bool {
@@ -43,7 +45,9 @@ pub fn Party.along_with(self, member: Target) -> Party {
 
 // The best is the one whose farthest member is nearest.
 pub fn Party.best_calibrators(self) -> List<Calibrator> {
-  @shared.sorted_by(it => @members.map(member => it.degrees_from(member.position).ordered_bits()).max() else 0)
+  @shared.sorted_by(
+    it => @members.map(member => it.degrees_from(member.position).ordered_bits()).max() else 0
+  )
 }
 
 // These are the first member's openings, less the times that don't suit one of the others.

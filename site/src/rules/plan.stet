@@ -1,21 +1,30 @@
 // Books every target of a proposal, in order of priority, or says why it can't be.
-import ./booking { Booking, is_free, is_in_reach }
+import ./admission { Verdict }
+import ./booking { Booking }
 import ./calendar { Span, Year }
 import ./calibrators
-import ./party { Party }
 import ./problem { Problem, are_estimates_sound, most_room }
 import ./session { Session }
 import ./target { Target }
 
-pub type Outcome = booked(Booking) | flagged(Problem)
+pub type Outcome = booked(Frozen<Booking>) | flagged(Problem)
 
-pub data Entry { target: Target, outcome: Outcome }
-
-pub fn Entry.sessions(self) -> [Session] {
-  if @outcome is :booked(booking) { booking.sessions[..] } else { [] }
+pub data Entry {
+  target: Target,
+  outcome: Outcome,
+  // The place in the list of its group's first member, which is its own if it has no group.
+  first: Size,
+  // What was settled at this place. That's a whole group at its first member, and nothing at the
+  // others, so that a shared session is counted once.
+  verdict: Verdict,
 }
 
-pub fn Entry.booking(self) -> Booking? {
+// The sessions that were booked at this place in the list.
+pub fn Entry.sessions(self) -> [Session] {
+  if @verdict.booking is some(booking) { booking.sessions[..] } else { [] }
+}
+
+pub fn Entry.booking(self) -> Frozen<Booking>? {
   if @outcome is :booked(found) { found } else { none }
 }
 
@@ -46,16 +55,26 @@ pub spec fn Entry.is_fair_after(self, ahead: [Entry], year: Year) -> Bool {
   taken.size <= Size.max_items() and @outcome.is_fair_to(@target, year, taken)
 }
 
+pub spec fn Outcome.follows_from(self, verdict: Verdict, target: Target) -> Bool {
+  match self {
+    :booked(booking) => verdict.booking == some(booking) and booking.members.has(target)
+    :flagged(problem) => verdict.flags.has(admission.Flag { target, problem })
+      and if verdict.booking is some(booking) { not booking.members.has(target) }
+  }
+}
+
 pub type Plan {
   pub readonly year: Year,
   pub readonly entries: List<Entry>,
   pub readonly sessions: List<Session>,
 }
   claim @sessions == @entries.flat_map(entry => entry.sessions())
+  // A target is booked just if it's a member of the booking that was made at its group's place.
+  claim every i, entry in @entries {
+    entry.first <= i and entry.outcome.follows_from(@entries[entry.first].verdict, entry.target)
+  }
   claim every entry in @entries {
-    if entry.outcome is :booked(booking) {
-      booking.members == [entry.target] and booking.year == @year
-    }
+    if entry.verdict.booking is some(booking) { booking.year == @year }
   }
   // The telescope is never asked to be in two places at once.
   claim every later in 0..@sessions.size {
@@ -65,45 +84,71 @@ pub type Plan {
 pub fn Plan.new(targets: [Target], year: Year) -> Plan {
   // Each target is either flagged, or booked just as it was asked for.
   claim result.year == year and result.entries.size == targets.size
+  claim every i, entry in result.entries { entry.target == targets[i] }
+
   claim every i, entry in result.entries {
-    entry.target == targets[i]
-      and if entry.outcome is :booked(booking) {
-        booking.members == [targets[i]] and booking.year == year
-      }
+    if targets[i].group_key() is none { entry.is_fair_after(result.entries[..i], year) }
   }
 
-  claim every i, entry in result.entries { entry.is_fair_after(result.entries[..i], year) }
-
+  firsts = first_places(targets)
   var entries = List<Entry>(), sessions = List<Session>()
   for at, target in targets {
-    invariant entries.size == at and sessions == entries.flat_map(entry => entry.sessions())
-    invariant every i, entry in entries {
-      entry.target == targets[i]
-        and if entry.outcome is :booked(booking) {
-          booking.members == [targets[i]] and booking.year == year
-        }
+    first = firsts[at]
+    verdict = if first == at {
+      admission.settle(members_at(at, targets, firsts), year, sessions.map(session => session.span))
+    } else {
+      Verdict {}
     }
 
-    invariant every i, entry in entries { entry.is_fair_after(entries[..i], year) }
-
-    taken = sessions.map(session => session.span)
-    entry = Entry { target, outcome: outcome_for(target, year, taken) }
-    spec (ahead, added) = (entries, entry)
-    prove identical(taken[..], times_of(ahead))
-    prove entry.is_fair_after(ahead, year)
+    outcome = outcome_in(if first == at { verdict } else { entries[first].verdict }, target)
+    entry = Entry { target, outcome, first, verdict }
     sessions.extend(entry.sessions())
     entries.push(entry)
-    prove every i, kept in entries { kept.is_fair_after(entries[..i], year) } by {
-      prove identical(entries[..i], ahead[..i])
-      if i < at {
-        prove identical(kept, ahead[i]) and ahead[i].is_fair_after(ahead[..i], year)
-      } else {
-        prove identical(kept, added) and identical(entries[..i], ahead[..])
-      }
-    }
   }
 
   Plan { year, entries, sessions }
+}
+
+// For each target, the place of its group's first member.
+fn first_places(targets: [Target]) -> List<Size> {
+  var by_key = Map<Text, Size>(), places = List<Size>()
+  for at, target in targets {
+    places.push(if target.group_key() is some(key) { by_key.get_or_insert(key, at) } else { at })
+  }
+
+  places
+}
+
+fn members_at(first: Size, targets: [Target], firsts: [Size]) -> List<Target> {
+  var members = List<Target>()
+  for at, target in targets {
+    if firsts[at] == first { members.push(target) }
+  }
+
+  members
+}
+
+fn outcome_in(verdict: Verdict, target: Target) -> Outcome {
+  claim result.follows_from(verdict, target)
+
+  if verdict.booking is some(booking) and booking.members.has(target) { return :booked(booking) }
+  flag = verdict.flags.first_where(it => it.target == target) else panic("it's booked or flagged")
+  :flagged(flag.problem)
+}
+
+// There's one for each group and each other target that gets time, in order of priority.
+pub fn Plan.bookings(self) -> List<Frozen<Booking>> {
+  @entries.filter_map(entry => entry.verdict.booking)
+}
+
+// The members of an entry's group that come before it, whether they're booked or not.
+pub fn Plan.members_ahead(self, own: Entry) -> List<Entry> {
+  place = @entries.find_where(entry => entry.target.id == own.target.id) else @entries.size
+  @entries[..place].filter(entry => entry.first == own.first)
+}
+
+pub fn Plan.admitted_ahead(self, own: Entry) -> List<Target> {
+  @members_ahead(own).filter(entry => not entry.is_flagged()).map(entry => entry.target)
 }
 
 // The times that went to the targets ahead of this one.
@@ -116,49 +161,4 @@ pub fn Plan.taken_before(self, id: Int) -> List<Span> {
 
   place = @entries.find_where(entry => entry.target.id == id) else @entries.size
   @entries[..place].flat_map(entry => entry.sessions()).map(session => session.span)
-}
-
-fn outcome_for(target: Target, year: Year, taken: [Span]) -> Outcome {
-  claim result.is_fair_to(target, year, taken)
-  claim if result is :booked(booking) {
-    booking.members == [target]
-      and booking.year == year
-      and every session in booking.sessions { is_free(session.span, taken) }
-  }
-
-  if try_to_book(target, year, taken) is some(booking) { return :booked(booking) }
-  :flagged(problem.diagnose(target, year, taken))
-}
-
-// Uses the nearest calibrator with which the target fits.
-fn try_to_book(target: Target, year: Year, taken: [Span]) -> Booking? {
-  claim if result is some(booking) {
-    booking.members == [target]
-      and booking.year == year
-      and every session in booking.sessions { is_free(session.span, taken) }
-  }
-
-  claim if result is some(found) { calibrators.all.has(found.calibrator) }
-
-  claim if result is none and are_estimates_sound(target, year, taken) {
-    every it in calibrators.all {
-      if is_in_reach(it, target) {
-        booking.room_for(target, it, year, taken) < target.exposure()
-      }
-    }
-  }
-
-  party = Party(target, year)
-  nearby = party.best_calibrators()
-  for at, calibrator in nearby {
-    invariant every it in nearby[..at] {
-      if booking.is_estimate_sound(target, it, year, taken) {
-        booking.room_for(target, it, year, taken) < target.exposure()
-      }
-    }
-
-    if booking.book(party, calibrator, taken) is some(found) { return found }
-  }
-
-  none
 }

@@ -16,17 +16,22 @@ pub type Problem =
   // It would fit, but for the targets that come before it.
   | crowded_out(room: Int)
   | too_faint(room: Int)
+  // These two are for a group's member that would fit alone, but not with those admitted before it.
+  | no_shared_calibrator
+  | no_shared_time
 
 pub table Problem.label(self) -> Str {
-  :too_low        => "Too low"
-  :too_brief      => "Up too briefly"
-  :no_calibrator  => "No calibrator"
-  :never_dark     => "Not up in the dark"
-  :crowded_out(_) => "Crowded out"
-  :too_faint(_)   => "Too faint"
+  :too_low              => "Too low"
+  :too_brief            => "Up too briefly"
+  :no_calibrator        => "No calibrator"
+  :never_dark           => "Not up in the dark"
+  :crowded_out(_)       => "Crowded out"
+  :too_faint(_)         => "Too faint"
+  :no_shared_calibrator => "No shared calibrator"
+  :no_shared_time       => "Too little time together"
 }
 
-// What each reason says, and the figure that it gives.
+// What each reason says of a target by itself, and the figure that it gives.
 pub spec fn Problem.is_true_of(self, target: Target, year: Year, taken: [Span]) -> Bool {
   opaque
 
@@ -39,6 +44,7 @@ pub spec fn Problem.is_true_of(self, target: Target, year: Year, taken: [Span]) 
     :crowded_out(room) =>
       room == most_room(target, year, taken) and most_room(target, year, []) >= target.exposure()
     :too_faint(room) => room == most_room(target, year, []) and 0 < room < target.exposure()
+    :no_shared_calibrator | :no_shared_time => false
   }
 }
 

@@ -84,8 +84,8 @@ pub proof fn no_minute_is_booked_twice(planned: Plan, minute: Minute) {
 
 // The totals are made from the plan's sessions, so none may be lost or added on the way there.
 pub proof fn the_plan_has_just_what_is_booked(planned: Plan) {
-  claim planned.sessions == planned.entries.flat_map(entry => match entry.outcome {
-    :booked(booking) => booking.sessions[..]
-    :flagged(_) => []
+  claim planned.sessions == planned.entries.flat_map(entry => match entry.verdict.booking {
+    some(booking) => booking.sessions[..]
+    none => []
   })
 }

@@ -4,8 +4,10 @@ import ./instrument { Receiver }
 import ./plan { Plan }
 import ./position { Declination, Position, RightAscension }
 import ./problem
+import ./proposal { Proposal }
 import ./sky
 import ./target { Darkness, Target }
+import ./typed_targets
 
 // A generated Position is nearly always close to zero, so tests draw one of these in its place.
 pub data Spot { hour: Hour, minute: Sixtieth, degree: Degree, arcminute: Sixtieth }
@@ -130,4 +132,32 @@ pub fn Companion.of(self, target: Target) -> Target {
     position: position.at(min(place.ra(), 359.99).to_fixed(3), place.dec().to_fixed(3)),
     flux: exposure.Microjanskys.units(@depth * target.receiver.noise / 70),
   }
+}
+
+// Targets as they'd be pasted into one group, with a semicolon between lines.
+pub fn group_of(lines: Str, season: Season? = none) -> List<Target> {
+  var proposal = Proposal { year: 2027 }
+  for target in typed_targets.read_list(lines.replace("; ", "\n")).targets {
+    proposal.add(Target { ..target, group: "Field", season })
+  }
+
+  proposal.targets
+}
+
+// Pointings that are half a degree apart, from this corner, as lines to paste.
+pub fn grid(ra: F64, columns: Int, dec: F64, rows: Int, flux: Int) -> Text {
+  List.filled_by(columns * rows, i => {
+    "P{i + 1}, {ra + 0.5 * F64(i / rows)}, {dec + 0.5 * F64(i % rows)}, {flux}"
+  }).join("\n")
+}
+
+// A scene's target, and up to three others of its group.
+pub fn Scene.group(self, companions: [Companion]) -> List<Target> {
+  first = Target { ..@target, group: "Field" }
+  var members: List<Target> = [first]
+  for it in companions[..min(companions.size, 3)] {
+    members.push(Target { ..it.of(first), id: first.id + members.size })
+  }
+
+  members
 }

@@ -57,7 +57,7 @@ pub fn write(proposal: Proposal, planned: Plan) -> Case {
       and section.lines[4].shows(planned.sessions)
   }
 
-  bookings = planned.entries.filter_map(entry => entry.booking())
+  bookings = planned.bookings()
   total = line("total", "Total", Budget.of(planned.sessions))
   sections = [
     Section { title: "Aim", paragraphs: paragraphs_of(proposal.aim) },
@@ -65,9 +65,9 @@ pub fn write(proposal: Proposal, planned: Plan) -> Case {
     Section { title: "Hours by season", lines: season_lines(planned) + [total] },
     Section {
       title: "Hours by target",
-      lines: if bookings.is_empty() { [] } else { bookings.map(target_line) + [total] },
+      lines: if bookings.is_empty() { [] } else { bookings.map(it => target_line(it)) + [total] },
     },
-    Section { title: "Targets", paragraphs: bookings.map(justify) },
+    Section { title: "Targets", paragraphs: bookings.map(it => justify(it)) },
     Section { title: "Not requested", paragraphs: flags(planned) },
     Section { title: "Method", paragraphs: wording.method.map(body => Paragraph { body }) },
   ]
@@ -151,7 +151,12 @@ fn flags(planned: Plan) -> List<Paragraph> {
     :booked(_) => none
     :flagged(problem) => some(Paragraph {
       lead: entry.target.title(),
-      body: wording.explain(problem, entry.target, planned.year),
+      body: wording.explain(
+        problem,
+        entry.target,
+        planned.year,
+        admitted: planned.admitted_ahead(entry),
+      ),
     })
   })
 }

@@ -27,8 +27,7 @@ pub Row is fields.Fields
 
 pub fn rows(planned: Plan) -> List<Row> {
   var found = List<Row>()
-  for entry in planned.entries {
-    :booked(booking) = entry.outcome else continue
+  for booking in planned.bookings() {
     for session in booking.sessions { found.push(row_for(session, booking)) }
   }
 

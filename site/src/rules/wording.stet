@@ -31,16 +31,35 @@ pub fn calibration(booking: Booking) -> Text {
   "Its calibrator is {booking.calibrator.name}, {away} away, which is visited after every {booking.first().receiver.scan} minutes of exposure or sooner."
 }
 
-pub fn explain(problem: Problem, target: Target, year: calendar.Year) -> Text {
+// `admitted` has the members of its group that were booked ahead of it.
+pub fn explain(
+  problem: Problem,
+  target: Target,
+  year: calendar.Year,
+  admitted: [Target] = [],
+) -> Text {
+  place = if target.group_name() is none { "it" } else { "its group" }
   needs = "It needs {length_text(target.exposure())} of exposure"
   match problem {
     :too_low => too_low(sky.in_year(target.position, year).highest_elevation())
     :too_brief => "It only grazes the {limit_text} limit, and a session needs it safely above that for {instrument.shortest_window} minutes."
     :no_calibrator => no_calibrator(target)
     :never_dark => "In {period_text(target)}, it and a calibrator are never both up in the dark for long enough. A session needs {instrument.shortest_window} minutes, and a margin at each end."
-    :crowded_out(room) => "{needs}, and at one session a day, the targets ahead of it leave room for {length_text(room)}."
+    :crowded_out(room) => "{needs}, and at one session a day, the targets ahead of {place} leave room for {length_text(room)}."
     :too_faint(room) =>
       "{needs}, and at one session a day, {period_text(target)} has room for {length_text(room)}."
+    :no_shared_calibrator => "It would fit alone, but no calibrator serves it along with {names_text(admitted)}. The {target.receiver.label} needs one that's within {target.receiver.reach}° of them all, and over {degrees_text(calibrators.position_error)} from each."
+    :no_shared_time => "{needs}, and would fit alone. But at one session a day, and only while they can all be observed, there's too little time for it along with {names_text(admitted)}."
+  }
+}
+
+fn names_text(targets: [Target]) -> Text {
+  match targets.map(target => target.title()) {
+    [] => "the rest of its group"
+    [only] => only
+    [one, two] => "{one} and {two}"
+    [one, two, three] => "{one}, {two} and {three}"
+    [one, two, ..] => "{one}, {two} and {targets.size - 2} others"
   }
 }
 

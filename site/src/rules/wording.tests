@@ -7,8 +7,10 @@ const centre = Target { name: "Sgr A*", position: at("17:45:40", "-29:00:28") }
 
 // Why the last of these can't be observed.
 fn reason(targets: [Target]) -> Text {
-  entry = Plan(targets, 2027).entries[targets.size - 1]
-  if entry.outcome is :flagged(problem) { explain(problem, entry.target, 2027) } else { "booked" }
+  planned = Plan(targets, 2027)
+  entry = planned.entries[targets.size - 1]
+  :flagged(problem) = entry.outcome else return "booked"
+  explain(problem, entry.target, 2027, admitted: planned.admitted_ahead(entry))
 }
 
 test "a source on the equator is up for 2 × acos(sin 15° / cos 30.7°) of the sky's turn" {
@@ -85,7 +87,8 @@ test "every flag that speaks of room or of minutes gives the limit that it assum
   wish: samples.Wish,
 ) {
   sentence = explain(problem, wish.target(), 2027)
-  expect sentence.contains("room") == sentence.contains("at one session a day")
+  expect (sentence.contains("room") or sentence.contains("too little time"))
+    == sentence.contains("at one session a day")
   expect sentence.contains("30 minutes")
     == (sentence.contains("margin") or sentence.contains("safely"))
 }
@@ -94,4 +97,19 @@ test "the method gives every limit that the slow model of a target's room has" {
   limit =
     each("one session a day", "30 minutes", "8 h", "15°", "10°", "0.1°", "0.4°", "dusk and dawn")
   expect method.any(paragraph => paragraph.contains(limit))
+}
+
+test "a member that would fit alone is told which others it can't go with" {
+  expect reason(samples.group_of("W, 202.5, 47.2; A, 200, -42; B, 201, -42; D, 62, -62"))
+    == "It would fit alone, but no calibrator serves it along with A and B. The L band needs one that's within 15° of them all, and over 0.3° from each."
+  expect reason(samples.group_of("{samples.grid(198.0, 8, -42.0, 5, 350)}; D, 62, -62"))
+    .contains("along with P1, P2 and 38 others.")
+  expect reason(samples.group_of("E, 266.4, -29, 2; F, 267.4, -29, 2", season: :winter))
+    == "It needs 510 h 25 min of exposure, and would fit alone. But at one session a day, and only while they can all be observed, there's too little time for it along with E."
+}
+
+test "a member that's crowded out is told that it's by the targets ahead of its group" {
+  deep = Target { ..centre, flux: 2.0, season: :winter }
+  expect reason([deep, Target { ..deep, id: 1, group: "Field" }])
+    .contains("the targets ahead of its group leave room for")
 }
