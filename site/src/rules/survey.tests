@@ -22,18 +22,20 @@ const doubt = 0.3
 // The lists below start this many minutes before the period, and end as many after it.
 const lead = 10
 
-// The least and the most exposure that a planner should find room for.
-pub fn room_between(target: Target, year: Year, taken: [Span]) -> (Int, Int) {
+// The least and the most exposure that a planner should find room for. `others` are the rest of its
+// group, which have to keep the same limits throughout.
+pub fn room_between(target: Target, year: Year, taken: [Span], others: [Target] = []) -> (Int, Int) {
   period = target.period(year)
   (from, to) = (period.from - lead, period.to + lead)
-  heights = almanac.elevations(target.position, from, to)
-  angles = sun_angles(target.position, from, to)
+  heights = least((others + [target]).map(it => almanac.elevations(it.position, from, to)))
+  angles = least((others + [target]).map(it => sun_angles(it.position, from, to)))
   open = [full_margins, no_margins].map(margins => open_minutes(target, period, taken, margins))
 
   var rooms = [0, 0]
   for calibrator in calibrators.all {
     away = almanac.angle_between(calibrator.position, target.position)
-    if away <= doubt or away > F64(target.receiver.reach) { continue }
+    distances = others.map(it => almanac.angle_between(calibrator.position, it.position)) + [away]
+    if distances.any(it => it <= doubt or it > F64(target.receiver.reach)) { continue }
     its_heights = almanac.elevations(calibrator.position, from, to).map(it => it - doubt)
     its_sun_angles = sun_angles(calibrator.position, from, to).map(it => it - doubt)
     day = days(target, calibrator.position, year, from, to)
@@ -52,6 +54,15 @@ pub fn room_between(target: Target, year: Year, taken: [Span]) -> (Int, Int) {
   }
 
   (rooms[0], rooms[1])
+}
+
+fn least(lists: [List<F64>]) -> List<F64> {
+  var found = copy lists[0]
+  for list in lists[1..] {
+    for at, value in list { found[at] = min(found[at], value) }
+  }
+
+  found
 }
 
 fn is_up(heights: [F64], at: Int, margins: Margins) -> Bool {
