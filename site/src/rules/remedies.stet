@@ -1,13 +1,26 @@
 // Single changes that would let a flagged target be observed.
+import ./admission { Admission, admit, has_room }
 import ./calendar { Span, Year }
 import ./exposure
 import ./instrument { Receiver }
+import ./plan { Entry, Plan }
 import ./problem { most_room }
 import ./target { Darkness, Target }
 
 pub data Remedy { key label: Text, target: Target }
 
-pub fn find(target: Target, year: Year, taken: [Span]) -> List<Remedy> {
+// The changes that would clear this entry's flag.
+pub fn for_flag(entry: Entry, planned: Plan) -> List<Remedy> {
+  (target, year) = (entry.target, planned.year)
+  taken = planned.taken_before(planned.entries[entry.first].target.id)
+  ahead = planned.members_ahead(entry).map(member => member.target)
+  if ahead.is_empty() { return find(target, year, taken) }
+  leave_group(target, year, planned.taken_before(target.id))
+    + find_in_group(target, ahead, year, taken)
+}
+
+// This is for a target that has no group, or is the first of one.
+fn find(target: Target, year: Year, taken: [Span]) -> List<Remedy> {
   // There's room for each, so by Plan.new's claim it's booked wherever the estimates are sound.
   claim every remedy in result {
     most_room(remedy.target, year, taken) >= remedy.target.exposure()
@@ -34,6 +47,38 @@ pub fn find(target: Target, year: Year, taken: [Span]) -> List<Remedy> {
       remedy => most_room(remedy.target, year, taken) >= remedy.target.exposure()
     )
   )
+}
+
+// It would then be booked at its own place in the list, which is after its group's.
+fn leave_group(target: Target, year: Year, taken: [Span]) -> List<Remedy> {
+  claim result.is_empty() == (most_room(target, year, taken) < target.exposure())
+
+  if most_room(target, year, taken) < target.exposure() { return [] }
+  [Remedy { label: "Take it out of the group", target: Target { ..target, group: "" } }]
+}
+
+// `ahead` has the members that come before it, which a change of setting reaches too.
+fn find_in_group(target: Target, ahead: [Target], year: Year, taken: [Span]) -> List<Remedy> {
+  before = admitted(ahead, year, taken)
+  settings = [whole_year(target), more_light(target), other_bands(target)].filter_map(
+    remedies => remedies.first_where(remedy => {
+      after = admitted(ahead.map(member => member.following(remedy.target)), year, taken)
+
+      // It mustn't get in by putting out a member that comes before it.
+      after.flags.all(flag => before.flags.any(it => it.target.id == flag.target.id))
+        and has_room(after.party_with(remedy.target, year), taken)
+    })
+  )
+
+  // It's the last to be fitted in, so every notch above one that fits does too.
+  place = exposure.notches.partition_point(
+    flux => not has_room(before.party_with(Target { ..target, flux }, year), taken)
+  )
+  settings + settle_for(target, exposure.notches.get(place))
+}
+
+fn admitted(members: [Target], year: Year, taken: [Span]) -> Admission {
+  admit(members, year, taken, party => has_room(party, taken))
 }
 
 fn whole_year(target: Target) -> List<Remedy> {
@@ -64,7 +109,13 @@ fn other_bands(target: Target) -> List<Remedy> {
 
 fn brighter(target: Target, year: Year, taken: [Span]) -> List<Remedy> {
   room = most_room(target, year, taken)
-  flux = exposure.notches.first_where(notch => Target { ..target, flux: notch }.exposure() <= room)
-    else return []
+  settle_for(
+    target,
+    exposure.notches.first_where(notch => Target { ..target, flux: notch }.exposure() <= room),
+  )
+}
+
+fn settle_for(target: Target, notch: exposure.Flux?) -> List<Remedy> {
+  flux = notch else return []
   [Remedy { label: "Settle for {exposure.flux_text(flux)}", target: Target { ..target, flux } }]
 }

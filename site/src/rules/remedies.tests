@@ -1,7 +1,8 @@
 import ./calendar { Season }
 import ./plan { Plan }
 import ./position { at }
-import ./samples { Crowd, Scene, Spot, just_beyond }
+import ./proposal { Proposal }
+import ./samples { Companion, Crowd, Scene, Spot, group_of, just_beyond }
 
 const centre = Target { name: "Sgr A*", position: at("17:45:40", "-29:00:28") }
 
@@ -65,5 +66,66 @@ test "the changes that are offered are just those that get the target booked" (c
   if exposure.notches.last_where(notch => settled is not some(it) or notch < it.flux)
       is some(flux) {
     expect not is_booked(scene, Target { ..target, flux })
+  }
+}
+
+fn buttons(targets: [Target], place: Int) -> List<Text> {
+  planned = Plan(targets, 2027)
+  expect planned.entries[place].is_flagged()
+  for_flag(planned.entries[place], planned).map(remedy => remedy.label)
+}
+
+test "a member is only offered a way out of its group if there's room for it outside" {
+  mixed = group_of("W, 202.5, 47.2, 110; A, 200, -42, 110; D, 62, -62, 110")
+  expect buttons(mixed, 0).is_empty() and buttons(mixed, 2) == ["Take it out of the group"]
+
+  // E and its rounds leave under 2,743 minutes of winter's 33,368, and 7 µJy takes 2,500.
+  deep = group_of("E, 266.4, -29, 2; F, 267.4, -29, 2; G, 266.4, -30, 110", season: :winter)
+  expect buttons(deep, 1) == ["Use the whole year", "Settle for 7 µJy"]
+}
+
+test "a member that leaves would have to wait for the targets between" {
+  [first, last] = group_of("A, 100, -30, 110; E, 266.4, -29, 2", season: :winter) else panic("two")
+  rival = Target { ..last, id: 9, group: "" }
+  expect buttons([first, last, rival], 1) == ["Take it out of the group"]
+  expect buttons([first, rival, last], 2).is_empty()
+}
+
+test "a change for the whole group isn't offered if it would put out a member that's ahead" {
+  // Only the UHF band reaches from one calibrator to both, and it needs over twice the exposure.
+  expect buttons(group_of("E, 266.4, -29, 20; F, 300, -38, 110", season: :winter), 1)
+    == ["Take it out of the group", "Use the UHF band"]
+  expect buttons(group_of("E, 266.4, -29, 2.5; F, 300, -38, 110", season: :winter), 1)
+    == ["Take it out of the group"]
+}
+
+test "every button on a member's flag clears it, and leaving is offered just where it works" (
+  crowd: Crowd,
+  second: Companion,
+  third: Companion,
+  quarters: samples.Quarters,
+) {
+  set_time_limit(5m)
+  scene = crowd.scene()
+  room = most_room(scene.target, scene.year, scene.taken)
+
+  // The members are deep enough to get in each other's way.
+  members =
+    scene.group([second, third]).map(it => samples.deepest_within(it, room * quarters / 4) else it)
+  proposal = Proposal { year: scene.year, targets: scene.ahead + members }
+  planned = Plan(proposal.targets, scene.year)
+  place = planned.entries.find_last_where(entry => entry.is_flagged()) else return
+  entry = planned.entries[place]
+  offered = for_flag(entry, planned).map(remedy => remedy.target)
+  outside = Target { ..entry.target, group: "" }
+  for changed in offered + [outside] {
+    var next = copy proposal
+    next.change_target(changed.id, it => it = copy changed)
+    after = Plan(next.targets, scene.year).entries
+    expect after[place].is_flagged() != offered.has(changed)
+    if changed == outside { continue }
+    for i in 0..place {
+      expect planned.entries[i].is_flagged() or not after[i].is_flagged()
+    }
   }
 }

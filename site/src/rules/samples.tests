@@ -146,9 +146,11 @@ pub fn group_of(lines: Str, season: Season? = none) -> List<Target> {
 
 // Pointings that are half a degree apart, from this corner, as lines to paste.
 pub fn grid(ra: F64, columns: Int, dec: F64, rows: Int, flux: Int) -> Text {
-  List.filled_by(columns * rows, i => {
-    "P{i + 1}, {ra + 0.5 * F64(i / rows)}, {dec + 0.5 * F64(i % rows)}, {flux}"
-  }).join("\n")
+  List
+    .filled_by(columns * rows, i => {
+      "P{i + 1}, {ra + 0.5 * F64(i / rows)}, {dec + 0.5 * F64(i % rows)}, {flux}"
+    })
+    .join("\n")
 }
 
 // A scene's target, and up to three others of its group.

@@ -24,7 +24,12 @@ const lead = 10
 
 // The least and the most exposure that a planner should find room for. `others` are the rest of its
 // group, which have to keep the same limits throughout.
-pub fn room_between(target: Target, year: Year, taken: [Span], others: [Target] = []) -> (Int, Int) {
+pub fn room_between(
+  target: Target,
+  year: Year,
+  taken: [Span],
+  others: [Target] = [],
+) -> (Int, Int) {
   period = target.period(year)
   (from, to) = (period.from - lead, period.to + lead)
   heights = least((others + [target]).map(it => almanac.elevations(it.position, from, to)))

@@ -36,7 +36,7 @@ pub view Editor(entry: Entry) {
     <section class="panel verdict" aria-label="Verdict" tabindex="-1">
       match entry.outcome {
         :booked(booking) => <Booked booking={booking}/>
-        :flagged(problem) => <Flagged problem={problem} target={entry.target}/>
+        :flagged(problem) => <Flagged problem={problem} entry={entry}/>
       }
       <SkyMap selected={entry}/>
     </section>
@@ -68,16 +68,19 @@ view Booked(booking: Booking) {
   <p>"{wording.visibility(booking.first(), booking.year)} {wording.calibration(booking)}"</p>
 }
 
-view Flagged(problem: Problem, target: Target) {
-  live offered = remedies.find(target, draft.planned.year, draft.planned.taken_before(target.id))
+view Flagged(problem: Problem, entry: Entry) {
+  live offered = remedies.for_flag(entry, draft.planned)
+  live admitted = draft.planned.admitted_ahead(entry)
 
   <h3 class="danger" role="status"><Icon name={icons.flag}/>{problem.label()}</h3>
-  <p>"{wording.explain(problem, target, draft.planned.year)} No time is requested for it."</p>
+  <p>
+    "{wording.explain(problem, entry.target, draft.planned.year, admitted: @admitted)} No time is requested for it."
+  </p>
   <div class="row remedies">
     for remedy in @offered {
       <button
         class="small"
-        on.click={draft.change_target(target.id, it => it = copy remedy.target)}
+        on.click={draft.change_target(entry.target.id, it => it = copy remedy.target)}
       >
         {remedy.label}
       </button>
