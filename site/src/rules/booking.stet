@@ -62,6 +62,10 @@ pub type Booking {
 // Its receiver, darkness, season and group go for all the members.
 pub fn Booking.first(self) -> Target { @members[0] }
 
+pub fn Booking.is_group(self) -> Bool { @members[0].group_name() is not none }
+
+pub fn Booking.title(self) -> Text { @members[0].group_name() else @members[0].title() }
+
 // The sessions that are booked keep the exposure's rule too, whatever their group, calibrator or
 // year.
 pub proof fn fainter_never_gets_less(one: Booking, faint: Size, other: Booking, bright: Size) {

@@ -126,7 +126,7 @@ fn justify(booking: Booking) -> Paragraph {
     "J2000 {target.position.ra} {target.position.dec}.",
     "A {target.sigma}σ detection of {target.flux_text()} in the {target.receiver.label} takes {length_text(target.exposure())} of exposure, which brings the noise down to {noise.to_fixed(2)} µJy.",
     wording.visibility(target, booking.year),
-    wording.calibration(booking),
+    wording.calibration(booking, target),
     timing(booking),
   ]
   Paragraph { lead: target.title(), body: sentences.join(" ") }

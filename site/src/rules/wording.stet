@@ -26,9 +26,9 @@ pub fn visibility(target: Target, year: calendar.Year) -> Text {
   "It climbs to {highest}, and is above the {limit_text} limit for {length_text(minutes)} a day."
 }
 
-pub fn calibration(booking: Booking) -> Text {
-  away = degrees_text(booking.calibrator.degrees_from(booking.first().position))
-  "Its calibrator is {booking.calibrator.name}, {away} away, which is visited after every {booking.first().receiver.scan} minutes of exposure or sooner."
+pub fn calibration(booking: Booking, target: Target) -> Text {
+  away = degrees_text(booking.calibrator.degrees_from(target.position))
+  "Its calibrator is {booking.calibrator.name}, {away} away, which is visited after every {target.receiver.scan} minutes of exposure or sooner."
 }
 
 // `admitted` has the members of its group that were booked ahead of it.

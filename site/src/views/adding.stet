@@ -5,6 +5,7 @@ import widgets/combobox { Combobox }
 import widgets/dialog { AlertDialog }
 import ../draft
 import ../rules/known_sources { KnownSource }
+import ../rules/target { Target }
 import ../rules/typed_targets
 
 type Way = one | list
@@ -14,6 +15,7 @@ var name = ""
 var ra = ""
 var dec = ""
 var list_text = ""
+var list_group = ""
 
 pub view AddButtons() {
   var open: Way? = none
@@ -93,12 +95,12 @@ view AddList(on.close) {
   live listing = typed_targets.read_list(@list_text)
 
   fn add() {
-    draft.add(@listing.targets)
+    draft.add(@listing.targets.map(target => Target { ..target, group: @list_group.trim() }))
     finish()
   }
 
   fn finish() {
-    @list_text = ""
+    (@list_text, @list_group) = ("", "")
     on.close()
   }
 
@@ -124,6 +126,13 @@ view AddList(on.close) {
           for note in @listing.notes { <li class="muted">{note}</li> }
         </ul>
       }
+      <label>
+        "Group"
+        <input aria-label="Group" spellcheck="false" value={edit @list_group}/>
+        <small>
+          "Optional. Nearby targets in one group share sessions. If the group is there already, these take its receiver, darkness and season."
+        </small>
+      </label>
       <footer>
         <button type="button" on.click={finish()}>"Cancel"</button>
         <button

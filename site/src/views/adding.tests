@@ -60,6 +60,7 @@ test "what's typed in any field of a dialog stays until it's added or canceled" 
     ("Add a target", "Right ascension, J2000"),
     ("Add a target", "Declination, J2000"),
     ("Paste a list", "One target on each line"),
+    ("Paste a list", "Group"),
   )
   tab = open_tab("/")
   tab.click(button)

@@ -4,6 +4,7 @@ import widgets/toasts
 import ../draft
 import ../rules/booking { Booking }
 import ../rules/budget { Budget }
+import ../rules/calendar { length_text }
 import ../rules/plan { Entry }
 import ../rules/problem { Problem }
 import ../rules/remedies
@@ -35,7 +36,7 @@ pub view Editor(entry: Entry) {
     </section>
     <section class="panel verdict" aria-label="Verdict" tabindex="-1">
       match entry.outcome {
-        :booked(booking) => <Booked booking={booking}/>
+        :booked(booking) => <Booked booking={booking} target={entry.target}/>
         :flagged(problem) => <Flagged problem={problem} entry={entry}/>
       }
       <SkyMap selected={entry}/>
@@ -59,13 +60,18 @@ fn remove(target: Target) {
   draft.change(it => it.remove(target.id))
 }
 
-view Booked(booking: Booking) {
+view Booked(booking: Booking, target: Target) {
   <h3 class="success" role="status">
     <Icon name={icons.circle_check}/>
     "Fits in {booking.sessions.size.with_noun("session", "sessions")}"
   </h3>
   <Sum budget={Budget.of(booking.sessions)}/>
-  <p>"{wording.visibility(booking.first(), booking.year)} {wording.calibration(booking)}"</p>
+  if booking.is_group() {
+    <p class="share">
+      "These figures are for the group {booking.title()}, with {booking.members.size.with_noun("member", "members")} booked. This one gets {length_text(target.exposure())} of the exposure."
+    </p>
+  }
+  <p>"{wording.visibility(target, booking.year)} {wording.calibration(booking, target)}"</p>
 }
 
 view Flagged(problem: Problem, entry: Entry) {

@@ -32,6 +32,7 @@ pub view TargetForm(target: Target) {
       on.enter={draft.change_target(target.id, it => it.position.dec = value)}
     />
     <SignalFields target={target}/>
+    <GroupField target={target}/>
     <label class="both">
       "Receiver"
       <select
@@ -81,6 +82,29 @@ view SignalFields(target: Target) {
     <small aria-hidden="true">"Brighter"</small>
   </div>
 }
+
+// A name counts once it's entered, or on the way to "Field 2" the target would join "Field", and
+// take that group's settings.
+view GroupField(target: Target) {
+  <div class="both group">
+    <EntryField
+      label="Group"
+      current={target.group}
+      parse={read_group}
+      rule=""
+      on.enter={draft.change_target(target.id, it => it.group = copy value)}
+    />
+    <small>
+      if target.group_name() is none {
+        "Optional. Nearby targets in one group share sessions."
+      } else {
+        "The receiver, darkness and season are the whole group's."
+      }
+    </small>
+  </div>
+}
+
+fn read_group(text: Str) -> Text? { some(text.trim()) }
 
 view TimingFields(target: Target) {
   <label>

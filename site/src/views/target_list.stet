@@ -2,6 +2,7 @@
 import icons { Icon }
 import extra/sortable { Sortable }
 import ../draft
+import ../rules/booking { Booking }
 import ../rules/budget { Budget }
 import ../rules/calendar { length_text }
 import ../rules/plan { Entry }
@@ -32,12 +33,24 @@ view TargetRow(entry: Entry) {
     <strong>{entry.target.title()}</strong>
     <small>"{entry.target.receiver.label} · {entry.target.flux_text()}"</small>
     match entry.outcome {
-      :booked(booking) => <span class="hours">
-        {length_text(Budget.of(booking.sessions).requested)}
+      :booked(booking) if booking.is_group() => <span class="hours">
+        "{length_text(entry.target.exposure())} exposure"
       </span>
+      :booked(booking) => <span class="hours">{requested_text(booking)}</span>
       :flagged(problem) => <span class="hours danger">
         <Icon name={icons.flag}/>{problem.label()}
       </span>
     }
+    if entry.target.group_name() is some(name) {
+      <span class="group">
+        <span class="name"><Icon name={icons.group}/>{name}</span>
+        // Only the first member's entry has the group's booking.
+        if entry.verdict.booking is some(booking) {
+          <span class="requested">"{requested_text(booking)} for the group"</span>
+        }
+      </span>
+    }
   </button>
 }
+
+fn requested_text(booking: Booking) -> Text { length_text(Budget.of(booking.sessions).requested) }

@@ -1,4 +1,5 @@
 import test_tabs { BrowserTab, TabStorageArea, css, open_tab }
+import ./target_list { field, open_group }
 
 with test_tabs
 
@@ -95,4 +96,18 @@ test "however the saved text is damaged, it's still offered after the example ha
   tab.type("Name", "Edited")
   tab.click("Download what was saved")
   expect tab.downloads()[0].text() == damaged
+}
+
+test "a group is saved with the proposal, and a file whose members disagree is refused" {
+  tab = open_group(field)
+  tab.reload()
+  tab.click("Save a copy")
+  text = tab.downloads()[0].text()
+  other = open_tab("/", browser: "laptop")
+  (before, after) = text.cut_text("l_band")
+  open_text(other, "{before}s_band{after else ""}")
+  expect other.has_text(css(".toast"), "members need the same receiver, darkness and season")
+  expect requested(other) == "85 h 58 min"
+  open_text(other, text)
+  expect requested(other) == "58 min"
 }

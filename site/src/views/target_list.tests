@@ -1,0 +1,92 @@
+import test_tabs { BrowserTab, css, open_tab }
+
+with test_tabs
+
+pub const field = "A, 200, -42, 110; B, 201, -42, 110; C, 202, -42, 110"
+
+// The lines have semicolons between them.
+pub fn paste(tab: BrowserTab, lines: Str, group: Str) {
+  tab.click("Paste a list")
+  tab.type("One target on each line", lines.replace("; ", "\n"))
+  tab.type(css("dialog input"), group)
+  tab.click(css("dialog button.primary"))
+}
+
+// A proposal for 2027 that has just these targets, in the group "Field".
+pub fn open_group(lines: Str) -> BrowserTab {
+  tab = open_tab("/")
+  tab.store(:unsent, "proposal", `{"year":2027}`)
+  tab.reload()
+  paste(tab, lines, "Field")
+  tab
+}
+
+pub fn choose(tab: BrowserTab, name: Str) { tab.click(css(".target-row strong", text: name)) }
+
+pub fn total(tab: BrowserTab) -> List<Text> { tab.texts(css(".totals .sum dd")) }
+
+fn enter_group(tab: BrowserTab, name: Str) {
+  tab.type("Group", name)
+  tab.press("enter")
+}
+
+test "the list has each member's group and exposure, and the group's time once" {
+  tab = open_group("A, 200, -42, 175; B, 201, -42, 70; C, 202, -42, 175")
+  expect tab.texts(css(".target-row .name")) == ["Field", "Field", "Field"]
+  expect tab.texts(css(".target-row .hours"))
+    == ["4 min exposure", "25 min exposure", "4 min exposure"]
+  expect tab.texts(css(".target-row .requested")) == ["56 min for the group"]
+  expect total(tab) == ["56 min", "33 min", "12 min", "11 min"]
+  choose(tab, "B")
+  expect tab.texts(css(".verdict .sum dd")) == total(tab)
+  expect tab.texts(css(".verdict .share")) == [
+    "These figures are for the group Field, with 3 members booked. This one gets 25 min of the exposure.",
+  ]
+}
+
+test "a receiver that's chosen for one member is the group's, in one step of Undo" {
+  tab = open_group(field)
+  expect total(tab) == ["58 min", "33 min", "14 min", "11 min"]
+  choose(tab, "B")
+  tab.type("Receiver", "s_band")
+  expect tab.texts(css(".target-row small")) == List.filled(3, "S band · 110 µJy")
+  expect total(tab) == ["1 h 19 min", "42 min", "20 min", "17 min"]
+  tab.click("Undo")
+  expect tab.texts(css(".target-row small")) == List.filled(3, "L band · 110 µJy")
+  expect total(tab)[0] == "58 min"
+}
+
+test "targets that are pasted into a group that's there take its settings" {
+  tab = open_group("A, 200, -42, 110")
+  tab.type("Receiver", "s_band")
+  paste(tab, "B, 201, -42, 110; C, 202, -42, 110", " field ")
+  expect total(tab)[0] == "1 h 19 min"
+}
+
+test "a member is flagged for want of a shared calibrator, and its button takes it out" {
+  tab = open_group(
+    "W, 202.5, 47.2, 110; A, 200, -42, 110; B, 201, -42, 110; D, 62, -62, 110; C, 202, -42, 110"
+  )
+  expect tab.texts(css(".target-row .danger")) == ["Too low", "No shared calibrator"]
+  expect tab.texts(css(".target-row .requested")) == ["58 min for the group"]
+  choose(tab, "D")
+  expect tab.has_text(css(".verdict p"), "no calibrator serves it along with A and B.")
+  tab.click("Take it out of the group")
+  expect tab.value("Group") == "" and tab.texts(css(".target-row .hours"))[3] == "28 min"
+  expect total(tab)[0] == "1 h 26 min"
+}
+
+test "a target joins a group once its name is entered, whatever its case" {
+  tab = open_tab("/")
+  enter_group(tab, "Lobes")
+  expect total(tab)[0] == "85 h 58 min"
+  choose(tab, "Fornax A")
+  for name in ["LOBES", "LOBES 2"] { tab.type("Group", name) }
+  tab.press("enter")
+  expect tab.value("Receiver") == "uhf" and total(tab)[0] == "85 h 58 min"
+  enter_group(tab, "LOBES")
+  expect tab.value("Receiver") == "l_band" and tab.value("Darkness") == "any_time"
+  expect tab.texts(css(".verdict h3")) == ["No calibrator"]
+  tab.click("Undo")
+  expect tab.value("Group") == "LOBES 2" and tab.value("Receiver") == "uhf"
+}
