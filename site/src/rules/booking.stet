@@ -66,6 +66,16 @@ pub fn Booking.is_group(self) -> Bool { @members[0].group_name() is not none }
 
 pub fn Booking.title(self) -> Text { @members[0].group_name() else @members[0].title() }
 
+// The members that a session scans, in their order, with the minutes that each gets.
+pub fn Booking.observed_in(self, session: Session) -> List<(Target, Int)> {
+  Set.of(session.steps.filter_map(step => step.member))
+    .map(place => (@members[place], session.exposure_of(place)))
+}
+
+pub fn Booking.observes(self, session: Session, target: Target) -> Bool {
+  session.steps.any(step => step.member is some(place) and @members[place].id == target.id)
+}
+
 // The sessions that are booked keep the exposure's rule too, whatever their group, calibrator or
 // year.
 pub proof fn fainter_never_gets_less(one: Booking, faint: Size, other: Booking, bright: Size) {

@@ -18,4 +18,5 @@ text.limit { fill: var(--flagged); }
 .ends { display: flex; justify-content: space-between; gap: 1rem; margin: 0.3rem 0 0; font-size: 0.85rem; font-variant-numeric: tabular-nums; }
 .parts { color: var(--muted-foreground); text-align: center; }
 details { margin-top: 0.5rem; font-size: 0.85rem; }
-.step-list { columns: 11rem; margin: 0; padding: 0; list-style: none; font-variant-numeric: tabular-nums; }
+.step-list { columns: 11rem; margin: 0; padding: 0; list-style: none; font-variant-numeric: tabular-nums; overflow-wrap: anywhere; }
+.step-list li { break-inside: avoid; }

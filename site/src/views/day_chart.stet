@@ -5,17 +5,19 @@ import ../charts/points { points_text }
 import ../rules/booking { Booking }
 import ../rules/calendar { Span, clock_text, date_text, length_text }
 import ../rules/instrument { elevation_limit }
-import ../rules/session { Session }
+import ../rules/session { Session, Step }
 import ../rules/sky { Direction }
 import ../rules/target { Darkness, Target }
 import ../rules/wording
 import ./screen
 
-pub view SessionBrowser(booking: Booking) {
-  var wanted = 0
+// A member is shown all its group's sessions, starting with the first that scans it.
+pub view SessionBrowser(booking: Booking, target: Target) {
+  var wanted = booking.sessions.find_where(session => booking.observes(session, target)) else 0
   live place = min(@wanted, booking.sessions.size - 1)
   live session = booking.sessions[@place]
-  live source = sky.in_year(booking.first().position, booking.year)
+  live source = sky.in_year(target.position, booking.year)
+  live is_observed = booking.observes(@session, target)
   live shown = Day.showing(@source, @session.span, screen.chart_width)
 
   <header>
@@ -57,17 +59,22 @@ pub view SessionBrowser(booking: Booking) {
         />
       </g>
       <g class="path is-exposure"><Path shown={@shown} source={@source} during={@shown.span()}/></g>
-      <g class="path is-exposure observed">
-        <Path shown={@shown} source={@source} during={@session.span}/>
-      </g>
+      if @is_observed {
+        <g class="path is-exposure observed">
+          <Path shown={@shown} source={@source} during={@session.span}/>
+        </g>
+      }
     </DayChart>
     <figcaption>
-      <span><i class="swatch is-exposure"></i>{booking.first().title()}</span>
+      <span>
+        <i class="swatch is-exposure"></i>{target.title()}
+        if not @is_observed { ", which has no scan in this session" }
+      </span>
       <span><i class="swatch is-calibration"></i>{booking.calibrator.name}</span>
       <SkyKey/>
     </figcaption>
   </figure>
-  <Steps session={@session}/>
+  <Steps session={@session} booking={booking}/>
 }
 
 // A target that has no sessions is shown on a day in the middle of its season.
@@ -159,13 +166,13 @@ view Path(shown: Day, source: Direction, during: Span) {
   for i, line in shown.path(source, during) key i { <polyline points={points_text(line)}/> }
 }
 
-view Steps(session: Session) {
+view Steps(session: Session, booking: Booking) {
   <div class="steps" role="img" aria-label="The steps of the session">
     for i, step in session.steps key i {
       <i
         class="is-{step.activity.name}"
         style.flex-grow={step.minutes}
-        data-tip="{step.activity.label}, {step.minutes} min"
+        data-tip={step_text(step, booking)}
       ></i>
     }
   </div>
@@ -181,8 +188,16 @@ view Steps(session: Session) {
     <ol class="step-list">
       for i, step in session.steps key i {
         start = session.span.from + session.steps[..i].sum(earlier => earlier.minutes)
-        <li>"{clock_text(start)} {step.activity.label}, {step.minutes} min"</li>
+        <li>"{clock_text(start)} {step_text(step, booking)}"</li>
       }
     </ol>
   </details>
+}
+
+fn step_text(step: Step, booking: Booking) -> Text {
+  if booking.is_group() and step.member is some(member) {
+    return "{step.activity.label} of {booking.members[member].title()}, {step.minutes} min"
+  }
+
+  "{step.activity.label}, {step.minutes} min"
 }

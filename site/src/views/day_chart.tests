@@ -1,6 +1,7 @@
 import test_tabs { BrowserTab, css, open_tab }
 import ../rules/almanac
 import ../rules/position
+import ./target_list { choose, open_group }
 
 with test_tabs
 
@@ -80,4 +81,29 @@ test "a session's steps can be read without a pointer" {
     "21:08 Exposure, 20 min",
   ]
   expect steps[65] == "03:16 Calibration, 2 min"
+}
+
+test "a shared session's steps name each scan's target" {
+  tab = open_group("A, 200, -42, 175; B, 201, -42, 70; C, 202, -42, 175")
+  tab.click(css("summary"))
+  expect tab.texts(css(".step-list li")).map(step => step[6..]).filter(it => it[0] != 'T') == [
+    "Calibration, 8 min",
+    "Exposure of A, 4 min",
+    "Exposure of B, 13 min",
+    "Calibration, 2 min",
+    "Exposure of B, 12 min",
+    "Exposure of C, 4 min",
+    "Calibration, 2 min",
+  ]
+  expect tab.attribute(css(".steps > :nth-child(6)"), "data-tip") == "Exposure of B, 13 min"
+}
+
+test "a member's chart has its own path, in each of its group's sessions" {
+  tab = open_group("N1, 190, 38, 20; N2, 212, 36, 20")
+  choose(tab, "N2")
+  expect tab.is_visible("Session 3 of 5") and tab.count(css(".observed")) == 1
+  expect elevations(tab, ".path.is-exposure:not(.observed) polyline").any(it => it > 23.0)
+  tab.click("Earlier session")
+  expect tab.is_visible("N2, which has no scan in this session")
+  expect tab.count(css(".observed")) == 0 and tab.count(css("rect.session")) == 1
 }

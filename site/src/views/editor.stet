@@ -43,7 +43,7 @@ pub view Editor(entry: Entry) {
     </section>
     <section class="panel across">
       if entry.outcome is :booked(booking) {
-        <SessionBrowser key={entry.target.id} booking={booking}/>
+        <SessionBrowser key={entry.target.id} booking={booking} target={entry.target}/>
       } else {
         <SampleDay target={entry.target} year={draft.planned.year}/>
       }

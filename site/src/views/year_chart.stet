@@ -2,14 +2,15 @@
 import ../charts/nights { Nights, left, y }
 import ../charts/points { points_text }
 import ../draft
+import ../rules/booking { Booking }
 import ../rules/calendar { Season, clock_text, date_text, month_start, month_text }
-import ../rules/plan { Entry }
 import ../rules/sky
 import ../rules/target { Darkness, Target }
 import ./day_chart { SkyKey }
 import ./screen
 
 live year = draft.planned.year
+live booked = draft.planned.bookings()
 live chart = Nights { year: @year, width: screen.chart_width }
 
 // One target stands out, along with the hours when it's up.
@@ -19,11 +20,9 @@ pub view TargetYear(target: Target) {
   <figure class="chart">
     <YearChart>
       <path class="time-up" d={@time_up}/>
-      for entry in draft.planned.entries key entry.target.id {
-        <Sessions
-          class={if entry.target.id == target.id { "is-exposure" } else { "is-turning" }}
-          entry={entry}
-        />
+      for booking in @booked key booking.first().id {
+        is_its_own = booking.members.any(member => member.id == target.id)
+        <Sessions class={if is_its_own { "is-exposure" } else { "is-turning" }} booking={booking}/>
       }
     </YearChart>
     <figcaption>
@@ -36,17 +35,15 @@ pub view TargetYear(target: Target) {
 }
 
 pub view WholeYear() {
-  live booked = draft.planned.entries.filter(entry => not entry.is_flagged())
-
   <figure class="chart">
     <YearChart>
-      for i, entry in @booked key entry.target.id {
-        <Sessions class="shade-{i % 8}" entry={entry}/>
+      for i, booking in @booked key booking.first().id {
+        <Sessions class="shade-{i % 8}" booking={booking}/>
       }
     </YearChart>
     <figcaption>
-      for i, entry in @booked key entry.target.id {
-        <span><i class="swatch shade-{i % 8}"></i>{entry.target.title()}</span>
+      for i, booking in @booked key booking.first().id {
+        <span><i class="swatch shade-{i % 8}"></i>{booking.title()}</span>
       }
     </figcaption>
     <figcaption><SkyKey/></figcaption>
@@ -92,10 +89,10 @@ view YearChart(children: view()) {
   </svg>
 }
 
-view Sessions(entry: Entry, ...g) {
+view Sessions(booking: Booking, ...g) {
   <g style.fill="var(--activity)" ...>
-    for session in entry.sessions() key session.span.from {
-      tip = "{entry.target.title()}, {date_text(session.span.from)}, {session.span.clock_text()}"
+    for session in booking.sessions key session.span.from {
+      tip = "{booking.title()}, {date_text(session.span.from)}, {session.span.clock_text()}"
       for i, block in @chart.blocks(session.span) key i {
         <rect
           x={block.x}

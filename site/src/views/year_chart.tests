@@ -1,4 +1,5 @@
 import test_tabs { css, open_tab }
+import ./target_list { choose, open_group }
 
 with test_tabs
 
@@ -19,4 +20,14 @@ test "the hours when a target is up are shaded in its season alone, and not if i
   expect (tab.attribute(css(".time-up"), "d") else "").starts_with("M256.58,144h")
   tab.click(css(".target-row strong", text: "Whirlpool Galaxy (M51)"))
   expect tab.attribute(css(".time-up"), "d") == ""
+}
+
+test "a group's session is drawn once, and belongs to each member that's booked" {
+  tab = open_group("W, 202.5, 47.2, 110; A, 200, -42, 110; B, 201, -42, 110")
+  expect tab.count(css(".year .is-exposure rect")) == 0
+  choose(tab, "B")
+  expect tab.count(css(`.year .is-exposure rect[data-tip^="Field, "]`)) == 1
+  expect tab.count(css(".year rect[data-tip]")) == 1
+  tab.click("Schedule")
+  expect tab.texts(css(`figcaption span:has([class*="shade"])`)) == ["Field"]
 }
