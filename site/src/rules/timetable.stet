@@ -3,8 +3,9 @@ import csv
 import fields
 import time
 import ./booking { Booking }
-import ./calendar { Minute, clock_text, date_at, season_at }
+import ./calendar { Minute, Span, Year, clock_text, date_at, season_at }
 import ./plan { Plan }
+import ./position { Position }
 import ./session { Session }
 import ./sky
 
@@ -21,6 +22,8 @@ pub data Row {
   calibration: Int,
   turning: Int,
   requested: Int,
+  // Such as "A 11; B 11". It's empty for a target that has no group.
+  members: Text,
 }
 
 pub Row is fields.Fields
@@ -35,19 +38,23 @@ pub fn rows(planned: Plan) -> List<Row> {
 }
 
 fn row_for(session: Session, booking: Booking) -> Row {
+  observed = booking.observed_in(session)
+  portions = observed.map(((member, minutes)) => "{member.title()} {minutes}")
+  positions = observed.map(((member, _)) => member.position) + [booking.calibrator.position]
   Row {
     start: session.span.from,
     date: date_at(session.span.from),
     hours: session.span.clock_text(),
     sidereal: "{sidereal_text(session.span.from)}–{sidereal_text(session.span.to)}",
     season: season_at(session.span.from).label,
-    target: booking.first().title(),
+    target: booking.title(),
     calibrator: booking.calibrator.name,
-    lowest: lowest_elevation(session, booking),
+    lowest: lowest_elevation(positions, session.span, booking.year),
     exposure: session.exposure,
     calibration: session.calibration,
     turning: session.turning,
     requested: session.span.minutes(),
+    members: if booking.is_group() { portions.join("; ") } else { "" },
   }
 }
 
@@ -55,14 +62,12 @@ fn sidereal_text(minute: Minute) -> Text {
   clock_text((sky.sidereal_angle(minute) * 4.0).round().to_int_clamped())
 }
 
-// The lowest that either source gets. A calibrator near the pole may be lowest in mid-session.
-fn lowest_elevation(session: Session, booking: Booking) -> F64 {
+// The lowest that any of them gets. A calibrator near the pole may be lowest in mid-session.
+fn lowest_elevation(positions: [Position], span: Span, year: Year) -> F64 {
   var lowest = 90.0
-  for position in [booking.first().position, booking.calibrator.position] {
-    source = sky.in_year(position, booking.year)
-    for minute in session.span.from..=session.span.to {
-      lowest = min(lowest, source.elevation(minute))
-    }
+  for position in positions {
+    source = sky.in_year(position, year)
+    for minute in span.from..=span.to { lowest = min(lowest, source.elevation(minute)) }
   }
 
   lowest
@@ -72,7 +77,7 @@ pub fn csv_text(all: [Row]) -> Text {
   var sheet = csv.Writer.for_people(',')
   sheet.write_row([
     "Date", "SAST", "Sidereal time", "Season", "Target", "Calibrator", "Lowest elevation (deg)",
-    "Exposure (min)", "Calibration (min)", "Turning (min)", "Requested (min)",
+    "Exposure (min)", "Calibration (min)", "Turning (min)", "Requested (min)", "Members",
   ])
   for row in all {
     sheet.write_row([
@@ -87,6 +92,7 @@ pub fn csv_text(all: [Row]) -> Text {
       "{row.calibration}",
       "{row.turning}",
       "{row.requested}",
+      row.members,
     ])
   }
 

@@ -34,7 +34,7 @@ pub view Schedule() {
       <header class="row">
         <h2>{@rows.size.with_noun("session", "sessions")}</h2>
         <span class="muted">
-          "Lengths are in minutes. “Lowest” is the least elevation of the target or its calibrator."
+          "Lengths are in minutes. “Lowest” is the least elevation of any source that the session observes."
         </span>
         <button
           class="end"

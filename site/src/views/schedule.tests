@@ -1,4 +1,5 @@
 import test_tabs { BrowserTab, css, open_tab }
+import ./target_list { field, open_group }
 
 with test_tabs
 
@@ -42,7 +43,8 @@ test "the download has every session" {
   lines = file.text().replace(`"`, "").lines()
   expect lines.size == 14
   expect lines[1]
-    == "2027-04-20,20:54–03:18,10:14–16:39,Autumn,Centaurus A,J1323-4452,49.7,307,40,37,384"
+    == "2027-04-20,20:54–03:18,10:14–16:39,Autumn,Centaurus A,J1323-4452,49.7,307,40,37,384,"
+  expect lines[0].ends_with(",Requested (min),Members")
 }
 
 test "with no targets, the schedule says so" {
@@ -51,4 +53,14 @@ test "with no targets, the schedule says so" {
   tab.click("Schedule")
   expect tab.is_visible("There are no sessions yet. Add a target that can be observed.")
   expect tab.is_disabled("Download CSV")
+}
+
+test "a shared session is one row, under the group's name, and the download has its members" {
+  tab = open_group(field)
+  tab.click("Schedule")
+  expect [2, 6, 8, 9, 10, 11].flat_map(column => cells(tab, column))
+    == ["Field", "J1323-4452", "33", "14", "11", "58"]
+  tab.click("Download CSV")
+  [_, line] = tab.downloads()[0].text().replace(`"`, "").lines() else panic("there's one row")
+  expect line.contains(",Field,J1323-4452,") and line.ends_with(",33,14,11,58,A 11; B 11; C 11")
 }
