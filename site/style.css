@@ -60,7 +60,7 @@ main { padding: 1.25rem var(--gutter) 3rem; }
 .chart button { width: 1.6rem; height: 1.6rem; min-width: 0; min-height: 0; padding: 0; border: 0; background: #ffffff1c; color: #fff; }
 .chart figcaption {
   display: flex; flex-wrap: wrap; justify-content: center; gap: 0.1rem 1.1rem;
-  margin-top: 0.3rem; color: inherit; font-size: 0.78rem;
+  margin-top: 0.3rem; color: inherit; font-size: 0.78rem; overflow-wrap: anywhere;
 }
 .is-day { --activity: var(--daylight); }
 .is-sun_down { --activity: var(--twilight); }

@@ -1,4 +1,5 @@
 import test_tabs { becomes_true, css, open_tab }
+import ./views/target_list { field, paste }
 
 with test_tabs
 
@@ -31,6 +32,7 @@ test "targets can be put in another order, and that can be undone and redone" {
 
 test "no tab is wider than a phone" {
   tab = open_tab("/")
+  if each(false, true) { paste(tab, field, "Field".repeat(12)) }
   tab.resize(360, 740)
   for name in ["Targets", "Schedule", "Technical case", "Telescope"] {
     tab.click(name)

@@ -8,10 +8,23 @@ import ./instrument
 import ./plan { Plan }
 import ./proposal { Proposal }
 import ./session { Session }
+import ./target { Target }
 import ./wording
 
-// `lead` is set in bold, ahead of the rest.
-pub data Paragraph { lead: Text = "", body: Text }
+// `lead` is set in bold, ahead of the rest. A group's paragraph is followed by a table of
+// `members`.
+pub data Paragraph { lead: Text = "", body: Text, members: List<MemberLine> = [] }
+
+pub data MemberLine {
+  id: Text,
+  name: Text,
+  position: Text,
+  signal: Text,
+  significance: Text,
+  exposure: Text,
+}
+
+pub MemberLine is fields.Fields
 
 pub data Line {
   id: Text,
@@ -67,7 +80,10 @@ pub fn write(proposal: Proposal, planned: Plan) -> Case {
       title: "Hours by target",
       lines: if bookings.is_empty() { [] } else { bookings.map(it => target_line(it)) + [total] },
     },
-    Section { title: "Targets", paragraphs: bookings.map(it => justify(it)) },
+    Section {
+      title: "Targets",
+      paragraphs: bookings.map(it => if it.is_group() { justify_group(it) } else { justify(it) }),
+    },
     Section { title: "Not requested", paragraphs: flags(planned) },
     Section { title: "Method", paragraphs: wording.method.map(body => Paragraph { body }) },
   ]
@@ -116,7 +132,7 @@ fn season_lines(planned: Plan) -> List<Line> {
 }
 
 fn target_line(booking: Booking) -> Line {
-  line("{booking.first().id}", booking.first().title(), Budget.of(booking.sessions))
+  line("{booking.first().id}", booking.title(), Budget.of(booking.sessions))
 }
 
 fn justify(booking: Booking) -> Paragraph {
@@ -130,6 +146,35 @@ fn justify(booking: Booking) -> Paragraph {
     timing(booking),
   ]
   Paragraph { lead: target.title(), body: sentences.join(" ") }
+}
+
+fn justify_group(booking: Booking) -> Paragraph {
+  receiver = booking.first().receiver
+  farthest = booking.members
+      .map(member => booking.calibrator.degrees_from(member.position))
+      .max_by(degrees => degrees.ordered_bits())
+    else panic("it has a member")
+  sentences = [
+    "This group has {booking.members.size.with_noun("target", "targets")} in the {receiver.label}, with {length_text(Budget.of(booking.sessions).exposure)} of exposure in all.",
+    "Its calibrator is {booking.calibrator.name}, which is {wording.degrees_text(farthest)} from the farthest member, and is visited after every round of {receiver.scan} minutes or less.",
+    timing(booking),
+  ]
+  Paragraph {
+    lead: booking.title(),
+    body: sentences.join(" "),
+    members: booking.members.map(member_line),
+  }
+}
+
+fn member_line(member: Target) -> MemberLine {
+  MemberLine {
+    id: "{member.id}",
+    name: member.title(),
+    position: "{member.position.ra} {member.position.dec}",
+    signal: member.flux_text(),
+    significance: "{member.sigma}σ",
+    exposure: length_text(member.exposure()),
+  }
 }
 
 fn timing(booking: Booking) -> Text {
@@ -173,6 +218,10 @@ pub fn Case.plain_text(self) -> Text {
           "{paragraph.lead}: {paragraph.body}"
         }
       )
+
+      if not paragraph.members.is_empty() {
+        blocks.push(paragraph.members.map(it => it.plain_text()).join("\n"))
+      }
     }
 
     if not section.lines.is_empty() {
@@ -185,4 +234,8 @@ pub fn Case.plain_text(self) -> Text {
 
 fn Line.plain_text(self) -> Text {
   "{@label}: {@requested} = {@exposure} exposure + {@calibration} calibration + {@turning} turning"
+}
+
+fn MemberLine.plain_text(self) -> Text {
+  "{@name}: J2000 {@position}, {@signal} at {@significance}, {@exposure} exposure"
 }

@@ -12,7 +12,9 @@ textarea { max-height: 18rem; }
 }
 .sheet .byline, footer { color: var(--muted-foreground); font: 0.85rem var(--font-sans); }
 section, footer { margin-top: 1.6rem; }
-.sheet :global(tbody tr:last-child) { font-weight: 700; }
+.sheet :global(.hours-table tbody tr:last-child) { font-weight: 700; }
+.members { margin-bottom: 1rem; font-size: 0.8rem; }
+.members :global(:is(th, td)) { height: auto; padding-block: 0.15rem; }
 
 @media (max-width: 960px) {
   .desk { grid-template-columns: minmax(0, 1fr); }

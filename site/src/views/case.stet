@@ -6,7 +6,7 @@ import widgets/toasts
 import ../draft
 import ../rules/calendar { first_year, last_year, year_text }
 import ../rules/instrument
-import ../rules/technical_case { Case, Line }
+import ../rules/technical_case { Case, Line, MemberLine }
 
 pub view TechnicalCase() {
   live written = technical_case.write(draft.current, draft.planned)
@@ -87,6 +87,9 @@ view Sheet(written: Case) {
             if not paragraph.lead.is_empty() { <strong>"{paragraph.lead}. "</strong> }
             {paragraph.body}
           </p>
+          if not paragraph.members.is_empty() {
+            <Members group={paragraph.lead} lines={paragraph.members}/>
+          }
         }
         if not section.lines.is_empty() { <Hours title={section.title} lines={section.lines}/> }
       </section>
@@ -109,4 +112,19 @@ view Hours(title: Str, lines: List<Line>) {
   })
 
   <data_table.Table class="hours-table" table={@table} label={title}/>
+}
+
+view Members(group: Str, lines: List<MemberLine>) {
+  live columns = [
+    column("name", "Member", sortable: false, cell_class: "wrap"),
+    column("position", "J2000 position", sortable: false),
+    column("signal", "Signal", sortable: false, numeric: true),
+    column("significance", "Significance", sortable: false, numeric: true),
+    column("exposure", "Exposure", sortable: false, numeric: true),
+  ]
+  live table = data_table.table(lines, line => line.id, @columns, query: data_table.Query {
+    page_size: lines.size,
+  })
+
+  <div class="members"><data_table.Table table={@table} label="Members of {group}"/></div>
 }

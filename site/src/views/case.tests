@@ -1,4 +1,6 @@
 import test_tabs { BrowserTab, css, open_tab }
+import ../rules/samples
+import ./target_list { open_group, paste }
 
 with test_tabs
 
@@ -89,4 +91,39 @@ test "the printout is the case alone" {
   tab.set_printing(true)
   expect tab.is_visible("Hours by season")
   expect not tab.is_visible("Print") and not tab.is_visible("Save a copy")
+}
+
+test "a group has one line, one paragraph and a table of the members that are booked" {
+  tab = open_group("A, 200, -42, 175; D, 62, -62, 110; B, 220, -42, 175")
+  paste(tab, "Lone, 100, -30, 350", "")
+  tab.click("Technical case")
+  expect part(tab, "Request", "p")[0].contains("in 2 sessions on 3 targets")
+  expect part(tab, "Hours by target", "tbody tr > :first-child") == ["Field", "Lone", "Total"]
+  expect part(tab, "Hours by target", "tbody tr:first-child > *")
+    == ["Field", "1", "8 min", "10 min", "10 min", "28 min"]
+  [group, _] = part(tab, "Targets", "p") else panic("there are two paragraphs")
+  expect group.starts_with(
+    "Field. This group has 2 targets in the L band, with 8 min of exposure in all. Its calibrator is J1427-4206, which is 12.4° from the farthest member, and is visited after every round of 20 minutes or less. It needs no darkness, and is observed in one session, on "
+  )
+  expect part(tab, "Targets", "tbody tr > *") == [
+    "A", "13:20:00.00 -42:00:00.0", "175 µJy", "5σ", "4 min",
+    "B", "14:40:00.00 -42:00:00.0", "175 µJy", "5σ", "4 min",
+  ]
+  expect part(tab, "Not requested", "p")[0]
+    .starts_with("D. It would fit alone, but no calibrator serves it along with A.")
+  expect part(tab, "Method", "p").any(it => it.contains("A round is a turn, one or more scans"))
+
+  tab.click("Download")
+  expect tab.downloads()[0]
+    .text()
+    .contains(
+      "\n\nA: J2000 13:20:00.00 -42:00:00.0, 175 µJy at 5σ, 4 min exposure\nB: J2000 14:40:00.00"
+    )
+}
+
+test "a large group is tabled in full" {
+  tab = open_group(samples.grid(198.0, 8, -42.0, 5, 350))
+  tab.click("Technical case")
+  expect part(tab, "Targets", "tbody tr > :last-child") == List.filled(40, "1 min")
+  expect part(tab, "Hours by target", "tbody tr > :last-child") == ["1 h 45 min", "1 h 45 min"]
 }

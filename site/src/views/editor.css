@@ -4,7 +4,7 @@
 h2 { overflow-wrap: anywhere; }
 .verdict { display: flex; flex-direction: column; gap: 0.6rem; --sum-size: 1.4rem; }
 .verdict h3 { display: flex; align-items: center; gap: 0.4rem; margin: 0; font: 600 1rem var(--font-sans); }
-.verdict p { margin: 0; font-size: 0.9rem; }
+.verdict p { margin: 0; font-size: 0.9rem; overflow-wrap: anywhere; }
 
 @media (max-width: 1120px) {
   .editor { grid-template-columns: minmax(0, 1fr); }

@@ -44,6 +44,9 @@ pub view Telescope() {
       "Targets are booked from the top of your list. Each gets the nearest of the {calibrators.all.size} calibrators that lets it fit, and then the longest openings that are left, with one session in each, and about one a day at most. Of equally long openings, it gets those where it's highest near midnight."
     </p>
     <p>
+      "A group is booked at its first member's place, with the calibrator whose farthest member is nearest. Its members are admitted in order. They get one session if that's enough, and otherwise fill the longest openings first."
+    </p>
+    <p>
       "A target that doesn't fit in full is flagged, and no time is requested for it. Your proposal is kept in this browser, and isn't sent anywhere."
     </p>
     <h3>"The calibrators"</h3>
