@@ -34,6 +34,7 @@ pub fn find(target: Target, calibrator: Calibrator, year: Year, taken: [Span]) -
   source = sky.in_year(target.position, year)
   reference = sky.in_year(calibrator.position, year)
   period = target.period(year)
+  busy = merged(taken)
 
   var found = List<Opening>()
   for up in both_up(source, reference, period, target.darkness) {
@@ -41,7 +42,8 @@ pub fn find(target: Target, calibrator: Calibrator, year: Year, taken: [Span]) -
     sun = sky.sun_at(peak)
     if source.angle_to(sun) < planning_clearance + sun_drift { continue }
     if reference.angle_to(sun) < calibrator_clearance + sun_drift { continue }
-    span = longest_free(dark_parts(up.overlap(period), target.darkness), taken) else continue
+    parts = dark_parts(up.overlap(period), target.darkness)
+    span = longest_free(parts, reaching_into(up, busy)) else continue
     if span.minutes() < instrument.shortest_window { continue }
     length = min(span.minutes(), instrument.longest_session)
     found.push(Opening { span: span.part_near(peak, length), peak })
@@ -79,6 +81,12 @@ pub fn merged(spans: [Span]) -> List<Span> {
   }
 
   joined
+}
+
+// A group has a busy time for every day, so these are found without going through them all.
+fn reaching_into(span: Span, busy: [Span]) -> [Span] {
+  later = busy[busy.partition_point(other => other.to <= span.from)..]
+  later[..later.partition_point(other => other.from < span.to)]
 }
 
 // The peaks of all the passes that might reach into the period.

@@ -13,7 +13,7 @@ pub data Remedy { key label: Text, target: Target }
 pub fn for_flag(entry: Entry, planned: Plan) -> List<Remedy> {
   (target, year) = (entry.target, planned.year)
   taken = planned.taken_before(planned.entries[entry.first].target.id)
-  ahead = planned.members_ahead(entry).map(member => member.target)
+  ahead = planned.members_ahead(entry)
   if ahead.is_empty() { return find(target, year, taken) }
   leave_group(target, year, planned.taken_before(target.id))
     + find_in_group(target, ahead, year, taken)
@@ -58,28 +58,29 @@ fn leave_group(target: Target, year: Year, taken: [Span]) -> List<Remedy> {
 }
 
 // `ahead` has the members that come before it, which a change of setting reaches too.
-fn find_in_group(target: Target, ahead: [Target], year: Year, taken: [Span]) -> List<Remedy> {
-  before = admitted(ahead, year, taken)
+fn find_in_group(target: Target, ahead: [Entry], year: Year, taken: [Span]) -> List<Remedy> {
+  booked = ahead.filter(entry => not entry.is_flagged()).map(entry => entry.target)
   settings = [whole_year(target), more_light(target), other_bands(target)].filter_map(
     remedies => remedies.first_where(remedy => {
-      after = admitted(ahead.map(member => member.following(remedy.target)), year, taken)
-
-      // It mustn't get in by putting out a member that comes before it.
-      after.flags.all(flag => before.flags.any(it => it.target.id == flag.target.id))
-        and has_room(after.party_with(remedy.target, year), taken)
+      // It mustn't get in by putting out a member that comes before it. The first test is the
+      // quicker, and the second allows for any flagged members that the change would let in.
+      kept = booked.map(member => member.following(remedy.target))
+      if not has_room(together(kept, year).party_with(remedy.target, year), taken) { return false }
+      members = ahead.map(entry => entry.target.following(remedy.target)) + [remedy.target]
+      admit(members, year, taken, party => has_room(party, taken)).flags
+        .all(flag => flag.target != remedy.target and not kept.has(flag.target))
     })
   )
 
   // It's the last to be fitted in, so every notch above one that fits does too.
+  others = together(booked, year)
   place = exposure.notches.partition_point(
-    flux => not has_room(before.party_with(Target { ..target, flux }, year), taken)
+    flux => not has_room(others.party_with(Target { ..target, flux }, year), taken)
   )
   settings + settle_for(target, exposure.notches.get(place))
 }
 
-fn admitted(members: [Target], year: Year, taken: [Span]) -> Admission {
-  admit(members, year, taken, party => has_room(party, taken))
-}
+fn together(members: [Target], year: Year) -> Admission { admit(members, year, [], _ => true) }
 
 fn whole_year(target: Target) -> List<Remedy> {
   if target.season is none { return [] }

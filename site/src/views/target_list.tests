@@ -1,4 +1,5 @@
 import test_tabs { BrowserTab, css, open_tab }
+import ../rules/samples
 
 with test_tabs
 
@@ -89,4 +90,14 @@ test "a target joins a group once its name is entered, whatever its case" {
   expect tab.texts(css(".verdict h3")) == ["No calibrator"]
   tab.click("Undo")
   expect tab.value("Group") == "LOBES 2" and tab.value("Receiver") == "uhf"
+}
+
+// `stet profile` on this test shows how long each change takes.
+test "a change to one of 200 pointings reaches the total" {
+  set_time_limit(120s)
+  tab = open_group(samples.grid(196.0, 20, -42.0, 10, 110))
+  expect total(tab)[1] == "36 h 40 min" and tab.is_visible("Fits in 7 sessions")
+  tab.type("Faintest signal, µJy", "70")
+  tab.press("enter")
+  expect total(tab)[1] == "36 h 54 min"
 }
