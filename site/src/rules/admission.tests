@@ -16,15 +16,16 @@ fn sum_of(targets: [Target]) -> Text {
 fn apart(targets: [Target]) -> List<Target> { targets.map(it => Target { ..it, group: "" }) }
 
 fn verdicts(targets: [Target]) -> List<Text> {
-  Plan(targets, 2027).entries.map(entry => match entry.outcome {
-    :booked(booking) => booking.calibrator.name
+  planned = Plan(targets, 2027)
+  planned.entries.map(entry => match entry.outcome {
+    :booked => (planned.booking_of(entry) else panic("it's booked")).calibrator.name
     :flagged(problem) => problem.label()
   })
 }
 
 fn only_booking(targets: [Target]) -> Booking {
   [only] = Plan(targets, 2027).bookings() else panic("there's one booking")
-  only.value
+  only
 }
 
 fn exposures(booking: Booking) -> List<Int> {

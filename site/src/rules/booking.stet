@@ -2,7 +2,7 @@
 import ./calendar { Minute, Span, Year }
 import ./calibrators { Calibrator, position_error }
 import ./conditions { Conditions, is_dark_enough }
-import ./division { Portions, divide, exact_room_in, is_complete, portion_of, room_in }
+import ./division { Portions, divide, exact_room_in, is_complete, portion_of, room_in, total_of }
 import ./exposure { fainter_is_never_shorter }
 import ./instrument { elevation_limit, longest_session, sun_clearance }
 import ./openings { Opening }
@@ -51,7 +51,7 @@ pub type Booking {
   claim every session in @sessions { session.suits(@members, @calibrator) }
   // Each member gets just the exposure that it needs, and there's no other exposure.
   claim every place, member in @members {
-    @sessions.sum(session => session.exposure_of(place)) == member.exposure()
+    @sessions.sum(session => session.exact_exposure_of(place)) == member.exposure()
   }
   claim @sessions.sum(session => session.exposure) == @members.sum(member => member.exposure())
   // The sessions are in order of time, and don't overlap.
@@ -84,8 +84,8 @@ pub proof fn fainter_never_gets_less(one: Booking, faint: Size, other: Booking, 
   require one.members[faint].sigma == other.members[bright].sigma
   require one.members[faint].flux <= other.members[bright].flux
 
-  claim one.sessions.sum(session => session.exposure_of(faint))
-    >= other.sessions.sum(session => session.exposure_of(bright))
+  claim one.sessions.sum(session => session.exact_exposure_of(faint))
+    >= other.sessions.sum(session => session.exact_exposure_of(bright))
 
   spec target = one.members[faint]
   fainter_is_never_shorter(target.receiver, target.flux, other.members[bright].flux, target.sigma)
@@ -96,7 +96,18 @@ pub spec fn is_in_reach(calibrator: Calibrator, target: Target) -> Bool {
   position_error < calibrator.degrees_from(target.position) <= F64(target.receiver.reach)
 }
 
+spec fn is_clear(member: Target, year: Year, minute: Minute) -> Bool {
+  sky.in_year(member.position, year).elevation(minute) >= elevation_limit
+    and sky.in_year(member.position, year).angle_to(sky.sun_at(minute)) >= sun_clearance
+}
+
 fn conditions_for(members: [Target], calibrator: Calibrator, year: Year) -> Conditions {
+  claim every minute: Minute {
+    if result.hold_at(minute) returns true {
+      every member in members { is_clear(member, year, minute) }
+    }
+  }
+
   Conditions {
     targets: members.map(member => sky.in_year(member.position, year)),
     calibrator: sky.in_year(calibrator.position, year),
@@ -165,6 +176,10 @@ pub fn book(party: Party, calibrator: Calibrator, taken: [Span]) -> Booking? {
   conditions = conditions_for(members, calibrator, year)
   chosen = choose(found, conditions, rhythm_for(members[0], calibrator), room, taken)
   sessions = fill(chosen, try divide(chosen, members, calibrator), members, calibrator)
+  prove every session in sessions {
+    every minute in session.span.from..=session.span.to { conditions.hold_at(minute) }
+  }
+
   Booking { year, members, calibrator, sessions }
 }
 
@@ -249,7 +264,7 @@ fn fill(
   proved require is_in_order(chosen) and division.size == chosen.size
   proved require is_complete(division, members)
   claim every place, member in members {
-    result.sum(session => session.exposure_of(place)) == member.exposure()
+    result.sum(session => session.exact_exposure_of(place)) == member.exposure()
   }
 
   claim result.sum(session => session.exposure) == members.sum(member => member.exposure())
@@ -265,10 +280,12 @@ fn fill(
   var sessions = List<Session>()
   for at, opening in chosen {
     invariant every place in 0..members.size {
-      sessions.sum(session => session.exposure_of(place))
+      sessions.sum(session => session.exact_exposure_of(place))
         == division[..at].sum(portions => portion_of(portions, place))
     }
 
+    invariant sessions.sum(session => session.exposure)
+      == division[..at].sum(portions => total_of(portions))
     invariant every session in sessions {
       every later in chosen[at..] { session.span.to <= later.span.from }
     }

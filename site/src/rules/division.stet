@@ -22,11 +22,14 @@ pub spec fn exact_room_in(found: [Opening], rhythm: Rhythm) -> Int {
 
 pub spec fn portion_of(portions: [Size], member: Int) -> Int { portions.get(member) else 0 }
 
+pub spec fn total_of(portions: [Size]) -> Int { portions.sum() }
+
 // Whether each member gets just the exposure that it needs.
 pub spec fn is_complete(division: [Portions], members: [Target]) -> Bool {
-  every member, target in members {
-    division.sum(portions => portion_of(portions, member)) == target.exposure()
-  }
+  division.sum(portions => total_of(portions)) == members.sum(target => target.exposure())
+    and every member, target in members {
+      division.sum(portions => portion_of(portions, member)) == target.exposure()
+    }
 }
 
 // The portions for each opening. It's none if they haven't room for everything.
@@ -56,17 +59,44 @@ fn spread(found: [Opening], exposure: Int, rhythm: Rhythm) -> List<Portions>? {
 
 // Fills the longest opening first, and then carries on from where that left off.
 fn pack(found: [Opening], members: [Target], calibrator: Calibrator) -> List<Portions>? {
+  claim if result is some(division) {
+    division.size == found.size and is_complete(division, members)
+  }
+
   var division = List.filled(found.size, Portions())
   var left: List<Size> = members.map(target => target.exposure())
   for at in List.filled_by(found.size, at => at).sorted_by(at => -found[at].span.minutes()) {
+    invariant division.size == found.size and left.size == members.size
+    invariant division.sum(portions => total_of(portions)) + left.sum()
+      == members.sum(target => target.exposure())
+    invariant every member, target in members {
+      division.sum(portions => portion_of(portions, member)) + left[member] == target.exposure()
+    }
+
+    if not division[at].is_empty() { panic("each opening comes once") }
     portions = portions_in(found[at].span.minutes(), left, members, calibrator)
     if portions.all(minutes => minutes == 0) { continue }
-    left = List.filled_by(left.size, member => left[member] - portions[member])
+    left = less(left, portions)
     division[at] = portions
     if left.all(minutes => minutes == 0) { return division }
   }
 
   none
+}
+
+fn less(left: [Size], portions: [Size]) -> List<Size> {
+  require portions.size == left.size
+  claim result.size == left.size and result.sum() == left.sum() - portions.sum()
+  claim every member, rest in result { rest == left[member] - portions[member] }
+
+  var rest = List<Size>()
+  for member, minutes in left {
+    invariant rest.sum() == left[..member].sum() - portions[..member].sum()
+
+    rest.push(minutes - portions[member])
+  }
+
+  rest
 }
 
 // As much of what's left as a session of this length holds. The members go in their order, and the

@@ -1,13 +1,13 @@
 // Books every target of a proposal, in order of priority, or says why it can't be.
 import ./admission { Verdict }
-import ./booking { Booking }
+import ./booking { Booking, is_free }
 import ./calendar { Span, Year }
 import ./calibrators
-import ./problem { Problem, are_estimates_sound, most_room }
+import ./problem { Problem }
 import ./session { Session }
 import ./target { Target }
 
-pub type Outcome = booked(Frozen<Booking>) | flagged(Problem)
+pub type Outcome = booked | flagged(Problem)
 
 pub data Entry {
   target: Target,
@@ -24,42 +24,17 @@ pub fn Entry.sessions(self) -> [Session] {
   if @verdict.booking is some(booking) { booking.sessions[..] } else { [] }
 }
 
-pub fn Entry.booking(self) -> Frozen<Booking>? {
-  if @outcome is :booked(found) { found } else { none }
-}
-
 pub fn Entry.is_flagged(self) -> Bool { @outcome is :flagged(_) }
-
-// A target is booked if there's room for it in the time that's left, and is otherwise told why not.
-pub spec fn Outcome.is_fair_to(self, target: Target, year: Year, taken: [Span]) -> Bool {
-  opaque
-
-  match self {
-    :booked(booking) => calibrators.all.has(booking.calibrator)
-    :flagged(problem) => problem.is_true_of(target, year, taken)
-      and if are_estimates_sound(target, year, taken) {
-        most_room(target, year, taken) < target.exposure()
-      }
-  }
-}
 
 pub spec fn times_of(entries: [Entry]) -> [Span] {
   entries.flat_map(entry => entry.sessions()).map(session => session.span)
 }
 
-// Only the targets ahead of it can stand in a target's way.
-pub spec fn Entry.is_fair_after(self, ahead: [Entry], year: Year) -> Bool {
-  opaque
-
-  taken = times_of(ahead)
-  taken.size <= Size.max_items() and @outcome.is_fair_to(@target, year, taken)
-}
-
 pub spec fn Outcome.follows_from(self, verdict: Verdict, target: Target) -> Bool {
   match self {
-    :booked(booking) => verdict.booking == some(booking) and booking.members.has(target)
-    :flagged(problem) => verdict.flags.has(admission.Flag { target, problem })
-      and if verdict.booking is some(booking) { not booking.members.has(target) }
+    :booked => verdict.booked().has(target)
+    :flagged(problem) =>
+      verdict.flags.has(admission.Flag { target, problem }) and not verdict.booked().has(target)
   }
 }
 
@@ -74,7 +49,10 @@ pub type Plan {
     entry.first <= i and entry.outcome.follows_from(@entries[entry.first].verdict, entry.target)
   }
   claim every entry in @entries {
-    if entry.verdict.booking is some(booking) { booking.year == @year }
+    entry.verdict.year == @year
+      and if entry.verdict.booking is some(booking) {
+        booking.year == @year and calibrators.all.has(booking.calibrator)
+      }
   }
   // The telescope is never asked to be in two places at once.
   claim every later in 0..@sessions.size {
@@ -86,33 +64,111 @@ pub fn Plan.new(targets: [Target], year: Year) -> Plan {
   claim result.year == year and result.entries.size == targets.size
   claim every i, entry in result.entries { entry.target == targets[i] }
 
+  // Only what was booked ahead of it can stand in the way of a target or a group. Verdict's claims
+  // say that its flags are fair, given those times.
   claim every i, entry in result.entries {
-    if targets[i].group_key() is none { entry.is_fair_after(result.entries[..i], year) }
+    if not entry.verdict.flags.is_empty() { entry.verdict.taken == times_of(result.entries[..i]) }
   }
+
+  // A group is settled once, at its first member's place, and books no one but its members.
+  claim every i, entry in result.entries { entry.is_in_place(i, targets) }
 
   firsts = first_places(targets)
   var entries = List<Entry>(), sessions = List<Session>()
-  for at, target in targets {
-    first = firsts[at]
-    verdict = if first == at {
-      admission.settle(members_at(at, targets, firsts), year, sessions.map(session => session.span))
-    } else {
-      Verdict {}
+  for at in 0..targets.size {
+    invariant entries.size == at and sessions == entries.flat_map(entry => entry.sessions())
+    invariant every i, entry in entries {
+      entry.target == targets[i] and entry.is_in_place(i, targets)
     }
 
-    outcome = outcome_in(if first == at { verdict } else { entries[first].verdict }, target)
-    entry = Entry { target, outcome, first, verdict }
+    invariant every i, entry in entries {
+      if not entry.verdict.flags.is_empty() { entry.verdict.taken == times_of(entries[..i]) }
+    }
+
+    entry = next_entry(entries, targets, firsts, year, sessions.map(session => session.span))
+    spec ahead = entries
     sessions.extend(entry.sessions())
     entries.push(entry)
+    prove every i in 0..=at { identical(entries[..i], ahead[..i]) }
   }
 
   Plan { year, entries, sessions }
 }
 
+// The entry for the target that comes after those ahead.
+fn next_entry(
+  ahead: [Entry],
+  targets: [Target],
+  firsts: [Size],
+  year: Year,
+  taken: [Span],
+) -> Entry {
+  proved require ahead.size < targets.size and firsts.size == targets.size
+  proved require every i, first in firsts { is_first_of(first, i, targets) }
+  claim result.target == targets[ahead.size] and result.is_in_place(ahead.size, targets)
+  claim result.verdict.year == year
+  claim if not result.verdict.flags.is_empty() { result.verdict.taken == taken }
+  claim result.first <= ahead.size
+    and result.outcome.follows_from(
+      if result.first == ahead.size { result.verdict } else { ahead[result.first].verdict },
+      result.target,
+    )
+  claim if result.verdict.booking is some(booking) {
+    booking.year == year and calibrators.all.has(booking.calibrator)
+  }
+
+  claim every session in result.sessions() { is_free(session.span, taken) }
+
+  (target, first) = (targets[ahead.size], firsts[ahead.size])
+  if first < ahead.size {
+    outcome = outcome_in(ahead[first].verdict, target)
+    return Entry { target, outcome, first, verdict: Verdict.empty(year) }
+  }
+
+  verdict = admission.settle(members_at(first, targets, firsts), year, taken)
+  Entry { target, outcome: outcome_in(verdict, target), first, verdict }
+}
+
+pub spec fn Entry.is_in_place(self, place: Int, targets: [Target]) -> Bool {
+  opaque
+
+  is_first_of(@first, place, targets)
+    and (if targets[place].group_key() is none {
+      if @verdict.booking is none {
+        @verdict.flags.size == 1
+      } else {
+        @verdict.booked() == [targets[place]]
+      }
+    })
+    and every member in @verdict.booked() {
+      @first == place
+        and any at, target in targets { target == member and is_first_of(place, at, targets) }
+    }
+}
+
+pub spec fn is_first_of(first: Int, place: Int, targets: [Target]) -> Bool {
+  key = targets[place].group_key()
+  if key is none { return first == place }
+  0 <= first <= place
+    and targets[first].group_key() == key
+    and every earlier in 0..first { targets[earlier].group_key() != key }
+}
+
 // For each target, the place of its group's first member.
 fn first_places(targets: [Target]) -> List<Size> {
+  claim result.size == targets.size and every i, first in result { is_first_of(first, i, targets) }
+
   var by_key = Map<Text, Size>(), places = List<Size>()
   for at, target in targets {
+    invariant places.size == at and every i, first in places { is_first_of(first, i, targets) }
+    invariant every key, first in by_key {
+      first < at and targets[first].group_key() == some(key) and is_first_of(first, first, targets)
+    }
+
+    invariant every earlier in targets[..at] {
+      if earlier.group_key() is some(key) { by_key.has(key) }
+    }
+
     places.push(if target.group_key() is some(key) { by_key.get_or_insert(key, at) } else { at })
   }
 
@@ -120,8 +176,19 @@ fn first_places(targets: [Target]) -> List<Size> {
 }
 
 fn members_at(first: Size, targets: [Target], firsts: [Size]) -> List<Target> {
+  require first < targets.size and firsts.size == targets.size
+  spec is_alone = every at, its_first in firsts { (its_first == first) == (at == first) }
+  claim if is_alone { result == [targets[first]] }
+  claim every member in result {
+    any at, target in targets { target == member and firsts[at] == first }
+  }
+
   var members = List<Target>()
   for at, target in targets {
+    invariant if is_alone {
+      if at <= first { members.is_empty() } else { members == [targets[first]] }
+    }
+
     if firsts[at] == first { members.push(target) }
   }
 
@@ -131,15 +198,18 @@ fn members_at(first: Size, targets: [Target], firsts: [Size]) -> List<Target> {
 fn outcome_in(verdict: Verdict, target: Target) -> Outcome {
   claim result.follows_from(verdict, target)
 
-  if verdict.booking is some(booking) and booking.members.has(target) { return :booked(booking) }
+  if verdict.booking is some(booking) and booking.members.has(target) { return :booked }
   flag = verdict.flags.first_where(it => it.target == target) else panic("it's booked or flagged")
   :flagged(flag.problem)
 }
 
-// There's one for each group and each other target that gets time, in order of priority.
-pub fn Plan.bookings(self) -> List<Frozen<Booking>> {
-  @entries.filter_map(entry => entry.verdict.booking)
+// It's none if the target is flagged, even if the rest of its group is booked.
+pub fn Plan.booking_of(self, entry: Entry) -> Booking? {
+  if entry.is_flagged() { none } else { @entries[entry.first].verdict.booking }
 }
+
+// There's one for each group and each other target that gets time, in order of priority.
+pub fn Plan.bookings(self) -> List<Booking> { @entries.filter_map(entry => entry.verdict.booking) }
 
 // The members of an entry's group that come before it, whether they're booked or not.
 pub fn Plan.members_ahead(self, own: Entry) -> List<Entry> {

@@ -7,8 +7,9 @@ import ./instrument
 const centre = Target { name: "Sgr A*", position: at("17:45:40", "-29:00:28") }
 
 fn verdicts(targets: [Target]) -> List<Text> {
-  Plan(targets, 2027).entries.map(entry => match entry.outcome {
-    :booked(booking) => booking.calibrator.name
+  planned = Plan(targets, 2027)
+  planned.entries.map(entry => match entry.outcome {
+    :booked => (planned.booking_of(entry) else panic("it's booked")).calibrator.name
     :flagged(problem) => problem.label()
   })
 }
@@ -54,8 +55,9 @@ test "by the almanac, every session keeps the rules, between whole minutes too" 
   second: Wish,
   year: Year,
 ) {
-  for entry in Plan([first.target(), second.target(), first.target()], year).entries {
-    :booked(booking) = entry.outcome else continue
+  planned = Plan([first.target(), second.target(), first.target()], year)
+  for entry in planned.entries {
+    booking = planned.booking_of(entry) else continue
     for session in booking.sessions {
       expect 0 < session.span.minutes() <= 480
       expect session.span.is_within(entry.target.period(year))
@@ -84,7 +86,7 @@ test "a bright target that's well up, with a calibrator in reach, is never flagg
 // The Sun passes J0854+2006 early in August, and stays over 10° from this target.
 test "a calibrator isn't visited while the Sun is beside it" {
   deep = Target { name: "", position: at("09:00", "+30"), flux: 2.8, season: :winter }
-  booking = Plan([deep], 2027).entries[0].booking() else panic("it fits")
+  booking = Plan([deep], 2027).bookings().first() else panic("it fits")
   for session in booking.sessions {
     expect almanac.angle_to_sun(booking.calibrator.position, F64(session.span.from)) > 10.0
   }
@@ -100,7 +102,7 @@ test "a session doesn't begin before the real calibrator has risen" {
     season: :summer,
   }
 
-  booking = Plan([deep], 2027).entries[0].booking() else panic("it fits")
+  booking = Plan([deep], 2027).bookings().first() else panic("it fits")
   expect booking.calibrator.name == "J1239-1023"
   for session in booking.sessions {
     expect almanac.elevation(at("12:39:43", "-10:23:29"), F64(session.span.from)) >= 15.0

@@ -9,7 +9,7 @@ test "a target is booked up to the room that a flag states, and flagged beyond i
   room = most_room(scene.target, scene.year, scene.taken)
   if deepest_within(scene.target, room) is some(deepest) {
     expect room - deepest.exposure() <= room / 80  // A tenth of a microjansky can be 1.1% of it.
-    expect scene.outcome(deepest) is :booked(_)
+    expect scene.outcome(deepest) is :booked
   }
 
   deeper = just_beyond(scene.target, room)
@@ -50,7 +50,7 @@ test "in a year that thirty targets fill, each that's left out could have the ro
     (least, most) = survey.room_between(entry.target, 2027, taken)
     expect least <= room <= most and room < entry.target.exposure()
     deepest = deepest_within(entry.target, room) else continue
-    expect plan.Plan(wanted[..i] + [deepest], 2027).entries[i].outcome is :booked(_)
+    expect plan.Plan(wanted[..i] + [deepest], 2027).entries[i].outcome is :booked
   }
 }
 

@@ -4,6 +4,7 @@ import time
 import ./booking { Booking }
 import ./calendar { Minute, Season, Year, date_at, season_at }
 import ./plan { Plan }
+import ./session { Session, are_in_one_round }
 import ./sky
 import ./target { Target }
 
@@ -60,7 +61,7 @@ pub proof fn the_exposure_is_just_enough(booking: Booking, place: Size) {
   require place < booking.members.size
 
   spec member = booking.members[place]
-  spec minutes = booking.sessions.sum(session => session.exposure_of(place))
+  spec minutes = booking.sessions.sum(session => session.exact_exposure_of(place))
   spec signal = member.flux.units
   spec noise = 10 * member.receiver.noise * member.sigma
   claim (minutes - 1) * (signal * signal) < noise * noise <= minutes * (signal * signal)
@@ -88,4 +89,32 @@ pub proof fn the_plan_has_just_what_is_booked(planned: Plan) {
     some(booking) => booking.sessions[..]
     none => []
   })
+}
+
+// The time away from the calibrator is never more than the receiver's longest scan.
+pub proof fn no_round_is_too_long(booking: Booking, session: Session, first: Size, last: Size) {
+  require booking.sessions.has(session), are_in_one_round(session.steps, first, last)
+
+  claim every member in booking.members {
+    session.steps[first..last + 1].sum(step => step.minutes) <= match member.receiver {
+      :uhf => 30
+      :l_band | :hydrogen => 20
+      :s_band => 12
+    }
+  }
+}
+
+// With one target, every scan has a visit on both sides, with only a turn between.
+pub proof fn a_lone_scan_is_between_visits(booking: Booking, session: Session) {
+  require booking.members.size == 1, booking.sessions.has(session)
+
+  claim every place, step in session.steps {
+    if step.activity == :exposure {
+      2 <= place < session.steps.size - 2
+        and session.steps[place - 2].activity == :calibration
+        and session.steps[place - 1].activity == :turning
+        and session.steps[place + 1].activity == :turning
+        and session.steps[place + 2].activity == :calibration
+    }
+  }
 }

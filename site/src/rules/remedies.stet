@@ -12,7 +12,7 @@ pub data Remedy { key label: Text, target: Target }
 // The changes that would clear this entry's flag.
 pub fn for_flag(entry: Entry, planned: Plan) -> List<Remedy> {
   (target, year) = (entry.target, planned.year)
-  taken = planned.taken_before(planned.entries[entry.first].target.id)
+  taken = planned.entries[entry.first].verdict.taken
   ahead = planned.members_ahead(entry)
   if ahead.is_empty() { return find(target, year, taken) }
   leave_group(target, year, planned.taken_before(target.id))

@@ -29,7 +29,7 @@ test "a remedy that's taken clears the flag" (spot: Spot, darkness: Darkness, se
   }
 }
 
-fn is_booked(scene: Scene, target: Target) -> Bool { scene.outcome(target) is :booked(_) }
+fn is_booked(scene: Scene, target: Target) -> Bool { scene.outcome(target) is :booked }
 
 // The changes that ought to be offered, which are found by really booking each of them.
 fn changes_that_book(scene: Scene, target: Target) -> List<Target> {

@@ -149,7 +149,7 @@ pub spec fn Session.suits(self, members: [Target], calibrator: Calibrator) -> Bo
   turns_suit(@steps, members, calibrator)
     and rounds_are_within(@steps, longest)
     and (every member in 0..members.size {
-      @steps.count(step => step.is_on(member)) == @exposure_of(member).ceil_div(longest)
+      @steps.count(step => step.is_on(member)) == @exact_exposure_of(member).ceil_div(longest)
     })
     and if members.size == 1 {
       rounds = @exposure.ceil_div(longest)
@@ -173,11 +173,52 @@ pub proof fn no_scan_goes_uncalibrated(session: Session) {
 
 pub fn Session.scans(self) -> Int { @steps.count(step => step.activity == :exposure) }
 
-pub fn Session.exposure_of(self, member: Int) -> Int { @steps.sum(step => step.minutes_on(member)) }
+pub fn Session.exposure_of(self, member: Int) -> Int {
+  claim result == @exact_exposure_of(member)
+
+  @steps.sum(step => step.minutes_on(member))
+}
+
+// The same for proofs.
+pub spec fn Session.exact_exposure_of(self, member: Int) -> Int {
+  @steps.sum(step => step.minutes_on(member))
+}
 
 // A session's steps so far. `away` is how long the current round's scans, and the turns between
 // them, have lasted.
 type Tour { members: [Target], calibrator: Calibrator, steps: List<Step>, away: Int }
+  claim @members.size >= 1 and are_in_turn(@steps)
+  claim turns_suit(@steps, @members, @calibrator)
+  claim rounds_are_within(@steps, @members[0].receiver.scan)
+  claim every first in 0..@steps.size {
+    if are_in_one_round(@steps, first, @steps.size - 1) {
+      @steps[first..].sum(step => step.minutes) <= @away
+    }
+  }
+  // With one member, each scan costs a turn out and, once its round ends, a turn back and a visit.
+  claim if @members.size == 1 {
+    scans = @steps.count(step => step.is_on(0))
+    ended = if @steps[@steps.size - 1].member is none { scans } else { scans - 1 }
+    turn = turn_over(@calibrator.degrees_from(@members[0].position))
+    @steps.sum(step => step.minutes_of(:calibration)) == first_visit + ended * later_visit
+      and @steps.sum(step => step.minutes_of(:turning)) == first_turn + (scans + ended) * turn
+  }
+
+// Whether it's the earlier tour with these scans of one member added, and no others.
+spec fn Tour.adds_to(self, earlier: Tour, member: Int, scans: Int, minutes: Int) -> Bool {
+  identical(@members, earlier.members)
+    and @calibrator == earlier.calibrator
+    and @steps.sum(step => step.minutes_of(:exposure))
+      == earlier.steps.sum(step => step.minutes_of(:exposure)) + minutes
+    and every other in 0..@members.size {
+      @scans_of(other) == earlier.scans_of(other) + (if other == member { scans } else { 0 })
+        and @minutes_on(other)
+          == earlier.minutes_on(other) + if other == member { minutes } else { 0 }
+    }
+}
+
+spec fn Tour.scans_of(self, member: Int) -> Int { @steps.count(step => step.is_on(member)) }
+spec fn Tour.minutes_on(self, member: Int) -> Int { @steps.sum(step => step.minutes_on(member)) }
 
 fn Tour.longest_scan(self) -> Int { @members[0].receiver.scan }
 
@@ -189,28 +230,68 @@ fn Tour.turn_to(self, to: Size?) -> Step {
 }
 
 fn Tour.end_round(edit self) {
-  @steps.extend([@turn_to(none), Step { activity: :calibration, minutes: later_visit }])
+  proved require @pointing() is not none
+  claim @pointing() is none and @steps.size > 2 and @adds_to(old self, 0, 0, 0)
+
+  turn = @turn_to(none)
+  @steps.push(turn)
+  @steps.push(Step { activity: :calibration, minutes: later_visit })
   @away = 0
 }
 
-// A scan joins the current round if it fits whole. Two of one member's never would.
-fn Tour.add_scan(edit self, member: Size, minutes: Int) {
-  if @pointing() is some(last) {
-    joined = @away + @turn_to(member).minutes + minutes
-    if last == member or joined > @longest_scan() { @end_round() }
-  }
-
-  turn = @turn_to(member)
-  @away = if @pointing() is none { minutes } else { @away + turn.minutes + minutes }
-  @steps.extend([turn, Step { activity: :exposure, minutes, member }])
+// How long the round would be with this scan in it.
+fn Tour.away_with(self, member: Size, minutes: Int) -> Int {
+  if @pointing() is none { minutes } else { @away + @turn_to(member).minutes + minutes }
 }
 
-// The scans are as even as whole minutes allow.
-fn Tour.add_exposure(edit self, member: Size, exposure: Int) {
-  var left = exposure, scans_left = exposure.ceil_div(@longest_scan())
+fn Tour.add_to_round(edit self, member: Size, minutes: Int) {
+  proved require member < @members.size and minutes >= 1 and @pointing() != some(member)
+  proved require @away_with(member, minutes) <= @longest_scan()
+  claim @pointing() is not none and @adds_to(old self, member, 1, minutes)
+
+  (turn, away) = (@turn_to(member), @away_with(member, minutes))
+  @steps.push(turn)
+  @steps.push(Step { activity: :exposure, minutes, member })
+  @away = away
+
+  spec (before, size) = (old @steps, old @steps.size)
+  prove every first in 0..size + 2 {
+    if are_in_one_round(@steps, first, size + 1) {
+      @steps[first..].sum(step => step.minutes) <= away
+    }
+  } by {
+    if first < size and are_in_one_round(@steps, first, size + 1) {
+      prove are_in_one_round(before, first, size - 1)
+      prove @steps[first..].sum(step => step.minutes)
+        == before[first..].sum(step => step.minutes) + turn.minutes + minutes
+    }
+  }
+
+  prove every last in 0..size {
+    every first in 0..=last {
+      identical(@steps[first..last + 1], before[first..last + 1])
+        and are_in_one_round(@steps, first, last) == are_in_one_round(before, first, last)
+    }
+  }
+}
+
+// The scans are as even as whole minutes allow. Each joins the current round if it fits whole,
+// which two of one member's never would.
+fn Tour.add_exposure(edit self, member: Size, exposure: Size) {
+  proved require member < @members.size
+  claim @adds_to(old self, member, exposure.ceil_div(@longest_scan()), exposure)
+  claim if exposure > 0 or old @pointing() is not none { @pointing() is not none }
+
+  scans = exposure.ceil_div(@longest_scan())
+  var left: Int = exposure, scans_left: Int = scans
   while scans_left > 0 {
+    invariant 0 <= scans_left <= left <= scans_left * @longest_scan()
+    invariant @adds_to(old self, member, scans - scans_left, exposure - left)
+    invariant if scans_left < scans or old @pointing() is not none { @pointing() is not none }
+
     scan = left.ceil_div(scans_left)
-    @add_scan(member, scan)
+    if @pointing() == some(member) or @away_with(member, scan) > @longest_scan() { @end_round() }
+    @add_to_round(member, scan)
     left -= scan
     scans_left -= 1
   }
@@ -228,7 +309,7 @@ pub fn Session.new(
   require exposures.size == members.size and exposures.any(exposure => exposure > 0)
   claim result.span.is_within(window) and result.suits(members, calibrator)
   claim result.exposure == exposures.sum()
-  claim every member, exposure in exposures { result.exposure_of(member) == exposure }
+  claim every member, exposure in exposures { result.exact_exposure_of(member) == exposure }
 
   var tour = Tour {
     members,
@@ -240,8 +321,30 @@ pub fn Session.new(
     away: 0,
   }
 
-  for member, exposure in exposures { tour.add_exposure(member, exposure) }
+  for member, exposure in exposures {
+    invariant identical(tour.members, members) and tour.calibrator == calibrator
+    invariant tour.steps.sum(step => step.minutes_of(:exposure)) == exposures[..member].sum()
+    invariant every other in 0..members.size {
+      given = if other < member { exposures[other] } else { 0 }
+      tour.minutes_on(other) == given
+        and tour.scans_of(other) == given.ceil_div(members[0].receiver.scan)
+    }
+
+    invariant if any earlier in 0..member { exposures[earlier] > 0 } { tour.pointing() is not none }
+
+    tour.add_exposure(member, exposure)
+  }
+
   tour.end_round()
+  prove every member, given in exposures {
+    tour.minutes_on(member) == given
+      and tour.scans_of(member) == given.ceil_div(members[0].receiver.scan)
+  }
+
+  prove if members.size == 1 {
+    exposures.sum() == exposures[0]
+      and tour.scans_of(0) == exposures[0].ceil_div(members[0].receiver.scan)
+  }
 
   exposure = tour.steps.sum(step => step.minutes_of(:exposure))
   calibration = tour.steps.sum(step => step.minutes_of(:calibration))

@@ -193,7 +193,7 @@ fn timing(booking: Booking) -> Text {
 
 fn flags(planned: Plan) -> List<Paragraph> {
   planned.entries.filter_map(entry => match entry.outcome {
-    :booked(_) => none
+    :booked => none
     :flagged(problem) => some(Paragraph {
       lead: entry.target.title(),
       body: wording.explain(

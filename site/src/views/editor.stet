@@ -17,6 +17,8 @@ import ./totals { Sum }
 import ./year_chart { TargetYear }
 
 pub view Editor(entry: Entry) {
+  live booking = draft.planned.booking_of(entry)
+
   <article id="editor" class="editor">
     <section class="panel request" tabindex="-1">
       <header>
@@ -35,14 +37,15 @@ pub view Editor(entry: Entry) {
       <TargetForm key={entry.target.id} target={entry.target}/>
     </section>
     <section class="panel verdict" aria-label="Verdict" tabindex="-1">
-      match entry.outcome {
-        :booked(booking) => <Booked booking={booking} target={entry.target}/>
-        :flagged(problem) => <Flagged problem={problem} entry={entry}/>
+      if entry.outcome is :flagged(problem) {
+        <Flagged problem={problem} entry={entry}/>
+      } else if @booking is some(booking) {
+        <Booked booking={booking} target={entry.target}/>
       }
       <SkyMap selected={entry}/>
     </section>
     <section class="panel across">
-      if entry.outcome is :booked(booking) {
+      if @booking is some(booking) {
         <SessionBrowser key={entry.target.id} booking={booking} target={entry.target}/>
       } else {
         <SampleDay target={entry.target} year={draft.planned.year}/>

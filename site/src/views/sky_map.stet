@@ -79,7 +79,7 @@ view Spotlight(entry: Entry) {
     for i, line in projection.ring(@direction, entry.target.receiver.reach) key i {
       <polyline points={points_text(line)}/>
     }
-    if entry.outcome is :booked(booking) {
+    if draft.planned.booking_of(entry) is some(booking) {
       chosen = place(sky.in_2000(booking.calibrator.position))
       <circle class="chosen" cx={chosen.x.round_to(1)} cy={chosen.y.round_to(1)} r="3"/>
     }

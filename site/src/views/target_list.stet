@@ -2,7 +2,6 @@
 import icons { Icon }
 import extra/sortable { Sortable }
 import ../draft
-import ../rules/booking { Booking }
 import ../rules/budget { Budget }
 import ../rules/calendar { length_text }
 import ../rules/plan { Entry }
@@ -33,10 +32,10 @@ view TargetRow(entry: Entry) {
     <strong>{entry.target.title()}</strong>
     <small>"{entry.target.receiver.label} · {entry.target.flux_text()}"</small>
     match entry.outcome {
-      :booked(booking) if booking.is_group() => <span class="hours">
+      :booked if entry.target.group_name() is not none => <span class="hours">
         "{length_text(entry.target.exposure())} exposure"
       </span>
-      :booked(booking) => <span class="hours">{requested_text(booking)}</span>
+      :booked => <span class="hours">{requested_text(entry)}</span>
       :flagged(problem) => <span class="hours danger">
         <Icon name={icons.flag}/>{problem.label()}
       </span>
@@ -45,12 +44,12 @@ view TargetRow(entry: Entry) {
       <span class="group">
         <span class="name"><Icon name={icons.group}/>{name}</span>
         // Only the first member's entry has the group's booking.
-        if entry.verdict.booking is some(booking) {
-          <span class="requested">"{requested_text(booking)} for the group"</span>
+        if entry.verdict.booking is not none {
+          <span class="requested">"{requested_text(entry)} for the group"</span>
         }
       </span>
     }
   </button>
 }
 
-fn requested_text(booking: Booking) -> Text { length_text(Budget.of(booking.sessions).requested) }
+fn requested_text(entry: Entry) -> Text { length_text(Budget.of(entry.sessions()).requested) }
