@@ -1,5 +1,5 @@
 import test_tabs { becomes_true, css, open_tab }
-import ./views/target_list { field, paste }
+import ./views/target_list { field, open_group, paste }
 
 with test_tabs
 
@@ -43,6 +43,11 @@ test "no tab is wider than a phone" {
 test "random use breaks nothing" {
   set_time_limit(120s)
   open_tab("/").run_random_steps(80)
+}
+
+test "random use of a group breaks nothing" {
+  set_time_limit(120s)
+  open_group("W, 202.5, 47.2; A, 200, -42, 15; D, 62, -62; B, 220, -42, 110").run_random_steps(80)
 }
 
 test "on a phone, choosing a target brings its form into sight" {

@@ -101,3 +101,21 @@ test "a change to one of 200 pointings reaches the total" {
   tab.press("enter")
   expect total(tab)[1] == "36 h 54 min"
 }
+
+test "a group carries on as its members are removed, from either end" {
+  (order, totals) = each(
+    (["D", "B", "A", "W"], ["43 min", "28 min", "0 min", "0 min"]),
+    (["W", "A", "B", "D"], ["1 h 11 min", "56 min", "28 min", "0 min"]),
+  )
+  tab = open_group("W, 202.5, 47.2, 110; A, 200, -42, 110; B, 201, -42, 110")
+  paste(tab, "D, 62, -62, 110", "Other")
+  for i, name in order {
+    choose(tab, name)
+    tab.click("Remove this target")
+    expect total(tab)[0] == totals[i]
+  }
+
+  for _ in order { tab.click("Undo") }
+  expect tab.texts(css(".target-row .requested"))
+    == ["43 min for the group", "28 min for the group"]
+}
