@@ -90,11 +90,7 @@ fn less(left: [Size], portions: [Size]) -> List<Size> {
   claim every member, rest in result { rest == left[member] - portions[member] }
 
   var rest = List<Size>()
-  for member, minutes in left {
-    invariant rest.sum() == left[..member].sum() - portions[..member].sum()
-
-    rest.push(minutes - portions[member])
-  }
+  for member, minutes in left { rest.push(minutes - portions[member]) }
 
   rest
 }

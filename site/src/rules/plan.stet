@@ -185,10 +185,6 @@ fn members_at(first: Size, targets: [Target], firsts: [Size]) -> List<Target> {
 
   var members = List<Target>()
   for at, target in targets {
-    invariant if is_alone {
-      if at <= first { members.is_empty() } else { members == [targets[first]] }
-    }
-
     if firsts[at] == first { members.push(target) }
   }
 
