@@ -51,19 +51,21 @@ and Open use a JSON file.
 
 ## The rules
 
-**No session includes a time when its target or calibrator is below the elevation limit.** It's
-proved that the page's own formula puts both at 15° or more at every whole minute of a session,
-including its first and last. The formula itself is only tested: it agrees to 0.02° with a second
-model, which follows Meeus's *Astronomical Algorithms* and gives the answers to three of its examples.
-Sessions keep 0.1° in hand for that error and for the moments between minutes, and that's tested with
-the second model. A calibrator is proved to clear the limit by a further 0.3°, and it's tested that
-any real source of its name lies that near to the position that the page uses.
+**No session includes a time when any of its targets, or its calibrator, is below the elevation limit.**
+It's proved that the page's own formula puts them all at 15° or more at every whole minute of a session,
+including its first and last. That covers a group's booked members that the session doesn't scan. The
+formula itself is only tested: it agrees to 0.02° with a second model, which follows Meeus's
+*Astronomical Algorithms* and gives the answers to three of its examples. Sessions keep 0.1° in hand for
+that error and for the moments between minutes, and that's tested with the second model. A calibrator is
+proved to clear the limit by a further 0.3°, and it's tested that any real source of its name lies that
+near to the position that the page uses.
 
-**The requested minutes equal exposure plus calibration plus turning, exactly.** This is proved for
-each session and for every total, where what's requested is the time on the clock from start to end.
-It's also proved that the four seasons add up to the whole request, and that each line of the case's
-Hours by season totals, in every column, just the sessions that start in that season's months. Turning
-a minute into a date, and minutes into text such as "2 h 5 min", is only tested.
+**The requested minutes equal exposure plus calibration plus turning, exactly.** This is proved for each
+session and for every total, where what's requested is the time on the clock from start to end. It's
+proved that a group's sessions are in the total, and that no minute is there twice. It's also proved
+that the four seasons add up to the whole request, and that each line of the case's Hours by season
+totals, in every column, just the sessions that start in that season's months. Turning a minute into a
+date, and minutes into text such as "2 h 5 min", is only tested.
 
 **Asking for a fainter signal never shortens the exposure.** This is proved for the exposure that a
 target needs, and for the exposure that its sessions hold. A target that's too faint to fit is
@@ -72,29 +74,38 @@ flagged and gets no time, so the proposal's total can fall. The total then says 
 These are proved too:
 
 - The exposure is the fewest whole minutes that meet the radiometer equation, and a booked target's
-  sessions hold exactly that much.
+  scans add up to exactly that much, in a group or by itself.
 - Every target is either flagged, or booked as it was asked for, with a calibrator from the page's list.
-- Every scan has a calibrator visit on both sides, with only a turn between. No scan is longer than
-  its receiver allows, and a session has no more scans than its exposure needs. Its visits and turns
-  are as long as the instrument's figures say, for its calibrator's distance.
+  A group is booked once, at its first member's place, and with no one but its members.
+- Every scan lies between two visits to the calibrator, and no round's scans and the turns between them
+  last longer than the receiver's longest scan. A target that's by itself has a round for each scan.
+  A session has no more scans of a target than its minutes there need. Its visits and turns are as long
+  as the instrument's figures say, for the distances that they cover.
 - A session lasts 8 hours at most, and lies wholly in the proposal's year, and in the target's season
   if it has one.
 - No two sessions overlap.
-- By the page's own formulas, the calibrator is within the receiver's reach, and is over 0.3° away, so
-  it isn't the target itself. At every whole minute of a session, both sources are 10° or more from
-  the Sun, and the Sun is low enough if the target needs darkness. Those formulas are only tested,
-  against the second model.
+- By the page's own formulas, the calibrator is within the receiver's reach of each target, and is over
+  0.3° away, so it isn't that target itself. At every whole minute of a session, they're all 10° or more
+  from the Sun, and the Sun is low enough if they need darkness. Those formulas are only tested, against
+  the second model.
 
 The rules about elevation, the Sun, darkness, overlap and the calibrator's distance hold because they're
-checked on every booking, and a window or a calibrator that fails is cut down or passed over.
+checked on every booking, and a window or a calibrator that fails is cut down or passed over. That a
+session fits its window is checked as it's placed, and that a group's members agree is checked on every
+change and every file.
 
 **A target that fits isn't flagged.** This is partly proved. The room that a flag states, and the
 changes that it offers, come from a quick estimate of each day's window. An estimate is *sound* if the
 booking's checks would pass all of its windows whole.
 
-- It's proved that where the estimates are sound, a target is flagged only if they give it too little
-  room with every calibrator in reach, in the time that the targets ahead of it leave. It's proved
-  that a flag's figure is the estimate's, and that the estimate has room for each change that's offered.
+- It's proved that where the estimates are sound, a target with no group is flagged only if they give it
+  too little room with every calibrator in reach, in the time that was left by those ahead of it. It's
+  proved that a flag's figure is the estimate's, and that the estimate has room for each change that's
+  offered to such a target.
+- It's proved that a member is only told that it would fit alone if the estimate has room for it alone,
+  and only told that no calibrator serves it with the others if none does. It's only tested that a member
+  that fits is admitted, that there really is too little time when its flag says so, and that its
+  buttons clear its flag.
 - It's only tested that the estimates are sound, and that they miss no time. One that found no windows
   would meet every claim. The tests draw deep targets, chosen seasons and crowded years. They compare
   the room with a slow model that looks at every minute, allowing for the planner's margins. They book
@@ -102,8 +113,10 @@ booking's checks would pass all of its windows whole.
   ones are offered.
 
 The proofs cover calls that return, and don't rule out a panic. These are only tested: that the
-reason for a flag is true of the real sky, the schedule's rows, the rest of the technical case, the
-reading of positions and files, and all that the page shows, draws and saves.
+reason for a flag is true of the real sky, which of the calibrators is chosen, which windows a group
+takes, the order of its scans, that a scan joins a round whenever it fits, which names count as one
+group, the schedule's rows, the rest of the technical case, the reading of positions and files, and all
+that the page shows, draws and saves.
 
 ## Choices that the brief left open
 
@@ -117,6 +130,14 @@ reading of positions and files, and all that the page shows, draws and saves.
   Sagittarius A* in winter has 510 h of exposure at 2 µJy, and none at 1.9 µJy.
 - A target or a group gets about one session a day at most, even where a second would let it fit.
 - Dates that have passed aren't refused. Any year from 2020 can be chosen, and the example is for 2027.
+- A group of several fills each window before it starts on the next, so its last session may be short.
+  One that has a single booked member is spread evenly, as any target is. A session is put where the
+  first booked member is highest, and the schedule and the case spell the group's name as that one does.
+- "Would fit alone" means in its group's place. A member that wouldn't gets the reason that any target
+  would get there. A button that changes the whole group's receiver, darkness or season isn't offered if
+  it would put out a member that's ahead in the list.
+- A member that leaves its group keeps the group's receiver, darkness and season. To rename a group,
+  change the name on each member.
 - "Sun down" means 1° below the horizon, and "Full darkness" 18°. The Moon and refraction are ignored.
 - A window of under 30 minutes isn't used, even for a session that would be shorter.
 - Positions are J2000. A right ascension that's a lone number is in degrees. A pasted line that starts
@@ -128,7 +149,8 @@ reading of positions and files, and all that the page shows, draws and saves.
 
 ## The code
 
-site/src/rules has the rules, as plain functions. Start with booking.stet and plan.stet. promises.stet
+site/src/rules has the rules, as plain functions. Start with booking.stet and plan.stet. admission.stet
+decides who in a group is booked, and division.stet divides their exposure among sessions. promises.stet
 restates what the committee is told, in plain figures, for the prover alone. almanac.tests and
 survey.tests are the second models of the sky and of a target's room. site/src/charts has the drawings'
 geometry, site/src/draft.stet the state, and site/src/views the views.
