@@ -111,8 +111,9 @@ test "a group has its first member's place, even if that member is flagged" {
   expect verdicts([rival, low, deep]) == ["J1830-3602", "Too low", "Crowded out"]
 }
 
+// The almanac's arithmetic can make exactly 8° a hair more.
 fn turn(from: Position, to: Position) -> Int {
-  if almanac.angle_between(from, to) <= 8.0 { 1 } else { 2 }
+  if almanac.angle_between(from, to) < 8.000_000_5 { 1 } else { 2 }
 }
 
 // The minutes of each step, as the ticket's words give them for a session with these exposures.

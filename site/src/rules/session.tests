@@ -49,3 +49,9 @@ test "a session's room for exposure is what its overheads leave" {
   expect [-5, 17, 18, 37, 41, 42, 480].map(length => rhythm.exposure_in(length))
     == [0, 0, 1, 20, 20, 21, 387]
 }
+
+test "a turn between two members that are exactly 8° apart takes one minute" {
+  south = each(-89..36)
+  expect session_of(0, [1, 1], [south, south + 8]).steps[4].minutes == 1
+  expect session_of(0, [1, 1], [south, south + 9]).steps[4].minutes == 2
+}
