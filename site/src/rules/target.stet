@@ -36,8 +36,8 @@ pub fn Target.period(self, year: Year) -> Span {
   if @season is some(season) { season.of_year(year) } else { calendar.whole_year(year) }
 }
 
-// It's rounded, more finely than a position is given, so that two pointings that are exactly 8° apart
-// aren't taken to be a hair more.
+// It's rounded, more finely than a position is given, so that two pointings that are exactly 8°
+// apart aren't taken to be a hair more.
 pub fn Target.degrees_from(self, other: Target) -> F64 {
   sky.in_2000(@position).angle_to(sky.in_2000(other.position)).round_to(6)
 }
