@@ -19,28 +19,29 @@ It's written in Stet, whose pages are experimental. It has been tried only in Ch
   reason, and with buttons for changes that would clear the flag. Drag to change priorities.
 - **Groups.** Give nearby targets the same Group, in their forms or as you paste them, and they share
   sessions.
+- **Calibrator.** Name one in a target's form, or leave the field blank for the page to choose.
 - **Schedule** lists every session, and downloads them as CSV.
 - **Technical case** takes the title, the aim and the year. It gives the case, with its hours by
   season, to print, copy or download.
 - **Telescope** has the instrument's figures, so that you can check the sums, and lists the calibrators.
 
 Undo takes back the last 200 changes, until the page is reloaded or another tab makes a change. Each
-change is saved at once, and outlasts a crash of the browser. A position, a signal, a significance or a
-group counts once you press Enter or leave its field. What's typed in a dialog stays until Add, Cancel
-or a reload. If what's saved can't be read, the page says so, and offers it as a download. Save a copy
-and Open use a JSON file.
+change is saved at once, and outlasts a crash of the browser. A position, a signal, a significance, a
+group or a calibrator counts once you press Enter or leave its field. What's typed in a dialog stays
+until Add, Cancel or a reload. If what's saved can't be read, the page says so, and offers it as a
+download. Save a copy and Open use a JSON file.
 
 ## Groups
 
 - Targets whose group names match, ignoring case and outer spaces, are observed together. They have one
-  receiver, darkness and season. A target that joins takes the group's, and a change to one member's is
-  a change to all. Open refuses a file whose members disagree.
+  receiver, darkness, season and Calibrator field, blank or not. A target that joins takes the group's,
+  and a change to one member's is a change to all. Open refuses a file whose members disagree.
 - A group is booked at its first member's place in the list. Members are admitted in list order, each
   in full or not at all. One that would fit alone in the group's place is flagged if no calibrator
   serves it along with those already admitted, or if there's too little time for them all.
 - The calibrator is in reach of every booked member, and over 0.3° from each. Of those that let the
-  group fit, it's the one whose farthest member is nearest. It and all the booked members keep the
-  limits on elevation and the Sun throughout every session.
+  group fit, the page chooses the one whose farthest member is nearest. It and all the booked members
+  keep the limits on elevation and the Sun throughout every session.
 - A group gets one session if that's enough. Otherwise it takes the longest windows first, and a
   member's exposure may be divided between sessions.
 - After its opening turn and visit, a session is made of rounds: a turn, one or more scans with a turn
@@ -48,6 +49,19 @@ and Open use a JSON file.
   than the receiver's longest scan. Members go in list order, and a scan joins the current round if it
   fits whole.
 - Every button on a member's flag clears it. One of them takes it out of the group, where that works.
+
+## Naming a calibrator
+
+- A target that names a calibrator is observed with that one or not at all, whether or not it's on the
+  page's list. Naming it doesn't add it to the list. A proposal that names none keeps the sessions and
+  hours that it had before there was such a field.
+- The name gives the position: J, hours and minutes, a sign, then degrees and minutes, two digits each,
+  as in J0334-4008. Outer spaces, a small j and a typeset minus are accepted, and the plain form is
+  shown. Anything else, or an impossible position, is refused by the form and by Open.
+- If it's beyond the receiver's reach, or within 0.3° of the target, the target is flagged, with the
+  calibrator's name and distance. "Let the page choose" blanks the field, and is offered where that
+  clears the flag.
+- The sky map marks it, and the technical case says that the investigator chose it.
 
 ## The rules
 
@@ -134,10 +148,10 @@ that the page shows, draws and saves.
   One that has a single booked member is spread evenly, as any target is. A session is put where the
   first booked member is highest, and the schedule and the case spell the group's name as that one does.
 - "Would fit alone" means in its group's place. A member that wouldn't gets the reason that any target
-  would get there. A button that changes the whole group's receiver, darkness or season isn't offered if
-  it would put out a member that's ahead in the list.
-- A member that leaves its group keeps the group's receiver, darkness and season. To rename a group,
-  change the name on each member.
+  would get there. A button that changes the whole group's receiver, calibrator, darkness or season
+  isn't offered if it would put out a member that's ahead in the list.
+- A member that leaves its group keeps the group's receiver, calibrator, darkness and season. To rename
+  a group, change the name on each member.
 - "Sun down" means 1° below the horizon, and "Full darkness" 18°. The Moon and refraction are ignored.
 - A window of under 30 minutes isn't used, even for a session that would be shorter.
 - Positions are J2000. A right ascension that's a lone number is in degrees. A pasted line that starts
