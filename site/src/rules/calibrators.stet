@@ -1,5 +1,6 @@
 // The reference sources. They're bright quasars and radio galaxies that southern arrays use.
-import ./position { Position }
+import unicode
+import ./position { Declination, Position, RightAscension }
 import ./sky
 
 pub data Calibrator { key name: Text, position: Position }
@@ -26,10 +27,37 @@ pub const position_error = 0.3
 
 pub const all: List<Calibrator> = names.words().list().map(named)
 
-fn named(name: Str) -> Calibrator {
+// For names that are written in the source.
+pub fn named(name: Str) -> Calibrator { from_name(name) else panic("{name} gives a position") }
+
+// The name has to be in its plain form.
+fn from_name(name: Str) -> Calibrator? {
+  if name.size != 10 or name[0] != 'J' or name[5] is not '+' | '-' { return none }
+  if name.bytes.count(byte => byte.is_digit()) != 8 { return none }
   Calibrator {
     name,
-    position: position.at("{name[1..3]}:{name[3..5]}", "{name[5..8]}:{name[8..10]}"),
+    position: Position {
+      ra: try RightAscension.read("{name[1..3]}:{name[3..5]}"),
+      dec: try Declination.read("{name[5..8]}:{name[8..10]}"),
+    },
+  }
+}
+
+// What a target's Calibrator field says. One that she names needn't be on the list.
+pub type Choice = blank | named(Calibrator)
+
+pub Choice is Shown {
+  fn text(self) -> Text {
+    if self is :named(calibrator) { calibrator.name } else { "" }
+  }
+}
+
+pub Choice is FromText {
+  misfit = "must be blank, or a real position written as in J0334-4008: J, hours and minutes, a sign, then degrees and minutes"
+
+  fn read(text: Str) -> Choice? {
+    name = unicode.trim(text).replace("j", "J").replace("−", "-").replace("–", "-")
+    if name.is_empty() { Choice.blank } else { Choice.named(try from_name(name)) }
   }
 }
 

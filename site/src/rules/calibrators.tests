@@ -37,3 +37,39 @@ test "any source that could have a calibrator's name is within 0.3° of its posi
     expect almanac.angle_between(real, it.position) < 0.3
   }
 }
+
+fn shown(text: Str) -> Text { Choice.read(text).map(it => "{it}") else "refused" }
+
+test "a name may have outer spaces, a small j and a typeset minus, and is shown plainly" {
+  expect shown(each("J0334-4008", " j0334−4008 ", "\u{a0}J0334–4008\t")) == "J0334-4008"
+  expect Choice.read(each("", "  ")) == Choice.blank
+  edge = each("J0000+0000", "J0000-0000", "J2359-8959", "J1200-9000", "J1200+9000")
+  expect shown(edge) == edge
+}
+
+test "any other name, or an impossible position, is refused" {
+  for name in [
+    "3C 286", "J334-4008", "J0334 4008", "J2400-4008", "J0360-4008", "J0334-4060", "J0334-9001",
+    "J0334+9100", "B0334-4008", "0334-4008", "J0334-40080", "J 334-4008", "J3.34-4008",
+    "J03h4-4008", "J0334--408", "J0334-4°8", "J0é4-4008", "J0334—4008", "J",
+  ] {
+    expect shown(name) == "refused"
+  }
+}
+
+type TwoDigits = Int where 0 <= it <= 99
+
+test "a name is read just if its position is possible, and then it has that position" (
+  hour: TwoDigits,
+  minute: TwoDigits,
+  degree: TwoDigits,
+  arcminute: TwoDigits,
+) {
+  (sign, factor) = each(("+", 1), ("-", -1))
+  name = "J{hour.zero_pad(2)}{minute.zero_pad(2)}{sign}{degree.zero_pad(2)}{arcminute.zero_pad(2)}"
+  is_possible = hour < 24 and minute < 60 and arcminute < 60 and degree * 60 + arcminute <= 90 * 60
+  expect (Choice.read(name) is not none) == is_possible
+  some(:named(it)) = Choice.read(name) else return
+  expect it.name == name and it.position.ra.centiseconds == (hour * 60 + minute) * 6000
+  expect it.position.dec.deciarcseconds == factor * (degree * 60 + arcminute) * 600
+}
