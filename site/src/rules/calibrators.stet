@@ -27,8 +27,7 @@ pub const position_error = 0.3
 
 pub const all: List<Calibrator> = names.words().list().map(named)
 
-// For names that are written in the source.
-pub fn named(name: Str) -> Calibrator { from_name(name) else panic("{name} gives a position") }
+fn named(name: Str) -> Calibrator { from_name(name) else panic("{name} gives a position") }
 
 // The name has to be in its plain form.
 fn from_name(name: Str) -> Calibrator? {

@@ -13,7 +13,8 @@ pub data Proposal {
 }
   where Set.of(targets.map(target => target.id)).size == targets.size,
     "Each target needs an id of its own.",
-    groups_agree(targets), "A group's members need the same receiver, darkness and season."
+    groups_agree(targets),
+    "A group's members need the same receiver, calibrator, darkness and season."
 
 Proposal is Json
 
@@ -34,13 +35,13 @@ pub fn Proposal.add(edit self, target: Target) {
   @targets.push(@joined(Target { ..target, id }))
 }
 
-// A target that joins a group takes its receiver, darkness and season.
+// A target that joins a group takes its receiver, calibrator, darkness and season.
 fn Proposal.joined(self, target: Target) -> Target {
   key = target.group_key() else return target
   target.following(@targets.first_where(other => other.group_key() == key) else return target)
 }
 
-// A change to a member's receiver, darkness or season is made to its whole group.
+// A change to a member's receiver, calibrator, darkness or season is made to its whole group.
 pub fn Proposal.change_target(edit self, id: Int, make_change: fn(edit Target)) {
   place = @place_of(id) else return
   var changed = copy @targets[place]

@@ -1,4 +1,5 @@
 import ./example
+import ./samples { choice }
 
 fn ids(proposal: Proposal) -> List<Int> { proposal.targets.map(target => target.id) }
 
@@ -67,6 +68,7 @@ test "a file with groups reads back, unless the members disagree" {
     Target { ..first, receiver: :uhf },
     Target { ..first, darkness: :full },
     Target { ..first, season: :winter },
+    Target { ..first, calibrator: choice("J1427-4206") },
   )
   text = json.encode(proposal).replace(json.encode(proposal.targets[0]), json.encode(odd))
   expect json.try_decode<Proposal>(text) is none
@@ -80,4 +82,35 @@ test "a file from before there were groups opens" {
     ]}
     `
   expect json.decode<Proposal>(text).targets.map(it => it.group_key()) == [none, none]
+}
+
+fn named(proposal: Proposal) -> List<Text> { proposal.targets.map(it => "{it.calibrator}") }
+
+test "a group shares its calibrator, blank or not, in joining, changing and leaving" {
+  (one, other) = ("J1427-4206", "J0334-4008")
+  var proposal = Proposal { year: 2027, targets: example.galaxies().targets[..3] }
+  proposal.change_target(3, it => it.group = "Field")
+  proposal.change_target(1, it => it.calibrator = choice(one))
+  expect named(proposal) == [one, "", ""]
+  proposal.change_target(1, it => it.group = "Field")
+  expect named(proposal) == ["", "", ""]
+
+  proposal.change_target(3, it => it.calibrator = choice(other))
+  proposal.add(Target { ..proposal.targets[1], group: "field" })
+  expect named(proposal) == [other, "", other, other]
+
+  proposal.change_target(3, it => it.group = "")
+  proposal.change_target(4, it => it.calibrator = :blank)
+  expect named(proposal) == ["", "", other, ""]
+}
+
+test "a file's calibrator is read as the form's is, and is saved in its plain form" {
+  file =
+    `{"year":2027,"targets":[{"name":"A","position":{"ra":"50","dec":"-37"},"calibrator":"?"}]}`
+  opened = json.decode<Proposal>(file.replace("?", " j0334−4008 "))
+  expect json.encode(opened).contains(`"calibrator":"J0334-4008"`)
+  expect json.try_decode<Proposal>(json.encode(opened)) == opened
+  expect named(json.decode<Proposal>(file.replace("?", ""))) == [""]
+  expect named(json.decode<Proposal>(file.replace(`,"calibrator":"?"`, ""))) == [""]
+  expect json.try_decode<Proposal>(file.replace("?", "J0334-9001")) is none
 }

@@ -1,4 +1,5 @@
 import ./calendar { Minute, Season, Span, Year }
+import ./calibrators { Choice }
 import ./exposure
 import ./instrument { Receiver }
 import ./plan { Plan }
@@ -163,3 +164,5 @@ pub fn Scene.group(self, companions: [Companion]) -> List<Target> {
 
   members
 }
+
+pub fn choice(name: Str) -> Choice { Choice.read(name) else panic("{name} is a name") }

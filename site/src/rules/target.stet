@@ -2,6 +2,7 @@
 import json { Json }
 import unicode
 import ./calendar { Season, Span, Year }
+import ./calibrators { Choice }
 import ./exposure { Flux, Sigma }
 import ./instrument { Receiver }
 import ./position { Position }
@@ -25,6 +26,7 @@ pub data Target {
   season: Season? = none,
   // This is as she typed it, and is blank for a target that's observed by itself.
   group: Text = "",
+  calibrator: Choice = :blank,
 }
 
 Target is Json
@@ -54,15 +56,15 @@ pub fn Target.group_name(self) -> Text? {
 // Targets are in one group if they have the same key.
 pub fn Target.group_key(self) -> Text? { unicode.name_key(try @group_name()) }
 
-// A group has one receiver, darkness and season.
+// A group has one receiver, calibrator, darkness and season.
 pub fn Target.agrees_with(self, other: Target) -> Bool {
-  @receiver == other.receiver and @darkness == other.darkness and @season == other.season
+  @receiver == other.receiver and @calibrator == other.calibrator and @darkness == other.darkness and @season == other.season
 }
 
 pub fn Target.following(self, other: Target) -> Target {
   claim result.agrees_with(other)
 
-  Target { ..self, receiver: other.receiver, darkness: other.darkness, season: other.season }
+  Target { ..self, receiver: other.receiver, calibrator: other.calibrator, darkness: other.darkness, season: other.season }
 }
 
 pub fn Target.flux_text(self) -> Text { exposure.flux_text(@flux) }

@@ -106,8 +106,44 @@ test "a group is saved with the proposal, and a file whose members disagree is r
   other = open_tab("/", browser: "laptop")
   (before, after) = text.cut_text("l_band")
   open_text(other, "{before}s_band{after else ""}")
-  expect other.has_text(css(".toast"), "members need the same receiver, darkness and season")
+  expect other.has_text(
+    css(".toast"),
+    "members need the same receiver, calibrator, darkness and season",
+  )
   expect requested(other) == "85 h 58 min"
   open_text(other, text)
   expect requested(other) == "58 min"
+}
+
+test "a copy of the example that was saved before calibrators could be named has its old hours" {
+  text = `
+    {"title":"Winds and fossil lobes in the nearest galaxies","investigator":"Dr Naledi Jacobs",
+    "aim":"We will map the faint outskirts of nearby galaxies, to learn how far black holes and young stars can drive their gas, and how long the traces last.",
+    "year":2027,"targets":[
+      {"id":1,"name":"Centaurus A","position":{"ra":"13:25:27.60","dec":"-43:01:09.0"},"receiver":"l_band","flux":10.0,"sigma":5,"darkness":"any_time","group":""},
+      {"id":2,"name":"Fornax A","position":{"ra":"03:22:41.70","dec":"-37:12:30.0"},"receiver":"uhf","flux":20.0,"sigma":5,"darkness":"sun_down","group":""},
+      {"id":3,"name":"Sagittarius A*","position":{"ra":"17:45:40.00","dec":"-29:00:28.0"},"receiver":"l_band","flux":12.0,"sigma":5,"darkness":"full","group":""},
+      {"id":4,"name":"Sculptor Galaxy (NGC 253)","position":{"ra":"00:47:33.10","dec":"-25:17:18.0"},"receiver":"hydrogen","flux":900.0,"sigma":5,"darkness":"sun_down","group":""},
+      {"id":5,"name":"Tarantula Nebula","position":{"ra":"05:38:38.00","dec":"-69:05:42.0"},"receiver":"l_band","flux":14.0,"sigma":5,"darkness":"any_time","season":"summer","group":""},
+      {"id":6,"name":"Whirlpool Galaxy (M51)","position":{"ra":"13:29:52.70","dec":"+47:11:43.0"},"receiver":"l_band","flux":25.0,"sigma":5,"darkness":"any_time","group":""}
+    ]}
+    `
+  tab = open_tab("/")
+  tab.click("New")
+  open_text(tab, text)
+  tab.click("Schedule")
+  expect requested(tab) == "85 h 58 min" and tab.count(css("tbody tr")) == 13
+}
+
+test "a group that the browser kept before calibrators could be named has its old hours" {
+  text = `
+    {"year":2027,"targets":[
+      {"id":1,"name":"A","position":{"ra":"13:20","dec":"-42"},"flux":110.0,"group":"Field"},
+      {"id":2,"name":"B","position":{"ra":"13:24","dec":"-42"},"flux":110.0,"group":"Field"}
+    ]}
+    `
+  tab = open_tab("/")
+  tab.store(:unsent, "proposal", text)
+  tab.reload()
+  expect requested(tab) == "43 min"
 }
