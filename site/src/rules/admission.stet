@@ -1,7 +1,6 @@
 // Decides which of a group's members are booked. A target that has no group is a group of one here.
 import ./booking { Booking, is_free, is_in_reach }
 import ./calendar { Span, Year }
-import ./calibrators
 import ./division { divide }
 import ./party { Party, serves_all }
 import ./problem { Problem, are_estimates_sound, diagnose, most_room }
@@ -43,7 +42,9 @@ pub spec fn Flag.is_true(self, year: Year, taken: [Span]) -> Bool {
 // If it says that no calibrator serves the member along with those that are booked, none does.
 spec fn Flag.is_true_beside(self, booked: [Target]) -> Bool {
   if @problem is :no_shared_calibrator {
-    every it in calibrators.all { not (is_in_reach(it, @target) and serves_all(it, booked)) }
+    every it in @target.calibrator.candidates() {
+      not (is_in_reach(it, @target) and serves_all(it, booked))
+    }
   }
 }
 
@@ -65,7 +66,7 @@ pub fn settle(members: [Target], year: Year, taken: [Span]) -> Verdict {
 
   claim if result.booking is some(booking) {
     booking.year == year
-      and calibrators.all.has(booking.calibrator)
+      and booking.has_allowed_calibrator()
       and every session in booking.sessions { is_free(session.span, taken) }
   }
 
@@ -148,12 +149,12 @@ fn try_to_book(party: Party, taken: [Span]) -> Booking? {
       and every session in booking.sessions { is_free(session.span, taken) }
   }
 
-  claim if result is some(found) { calibrators.all.has(found.calibrator) }
+  claim if result is some(found) { found.has_allowed_calibrator() }
 
   claim if party.members is [target]
       and result is none
       and are_estimates_sound(target, party.year, taken) {
-    every it in calibrators.all {
+    every it in target.calibrator.candidates() {
       if is_in_reach(it, target) {
         booking.room_for(target, it, party.year, taken) < target.exposure()
       }

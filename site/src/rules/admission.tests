@@ -1,9 +1,10 @@
 import ./almanac
 import ./budget { Budget }
+import ./calibrators
 import ./example
 import ./plan { Plan }
 import ./position { Position }
-import ./samples { Companion, Crowd, grid, group_of }
+import ./samples { Companion, Crowd, grid, group_of, naming }
 import ./session { Session }
 
 const field = "A, 200, -42, 110; B, 201, -42, 110; C, 202, -42, 110"
@@ -109,6 +110,34 @@ test "a group has its first member's place, even if that member is flagged" {
   rival = Target { ..deep, id: 9, group: "" }
   expect verdicts([low, rival, deep]) == ["Too low", "Crowded out", "J1830-3602"]
   expect verdicts([rival, low, deep]) == ["J1830-3602", "Too low", "Crowded out"]
+}
+
+const fornax = "Fornax A, 03:22:41.7, -37:12:30, 25"
+const centaurus = "Centaurus A, 13:25:27.6, -43:01:09, 110"
+
+test "a named calibrator is used though it isn't listed, and no other target gets it" {
+  [first, second] = apart(group_of("{fornax}; {fornax}")) else panic("two")
+  targets = naming("J0334-4008", [first]) + [second]
+  expect verdicts(targets) == ["J0334-4008", "No calibrator"]
+  expect sum_of(targets) == "249 = 196 + 28 + 25 in 1"
+}
+
+test "a named calibrator is used though the page has a nearer one" {
+  alone = apart(group_of(centaurus))
+  expect sum_of(alone) == "28 = 11 + 10 + 7 in 1" and verdicts(alone) == ["J1323-4452"]
+  expect sum_of(naming("J1427-4206", alone)) == "30 = 11 + 10 + 9 in 1"
+  expect sum_of(naming("J1427-4206", group_of(field))) == "64 = 33 + 14 + 17 in 1"
+}
+
+test "a target that its named calibrator can't serve is flagged, and isn't given another" {
+  alone = apart(group_of(centaurus)).map(it => Target { ..it, receiver: :s_band })
+  expect verdicts(naming("J1427-4206", alone)) == ["Calibrator too far"]
+  expect verdicts(naming("J1325-4301", alone)) == ["Calibrator too near"]
+
+  members = naming("J1427-4206", group_of("On it, 14:27, -42; {field}; D, 195, -42, 110"))
+  expect verdicts(members)
+    == ["Calibrator too near", "J1427-4206", "J1427-4206", "J1427-4206", "Calibrator too far"]
+  expect sum_of(members) == "64 = 33 + 14 + 17 in 1"
 }
 
 // The almanac's arithmetic can make exactly 8° a hair more.

@@ -47,6 +47,10 @@ pub type Booking {
   }
   // The calibrator is near enough for the receiver, and too far off to be a target itself.
   claim every member in @members { is_in_reach(@calibrator, member) }
+  // A target that names a calibrator is never booked with another.
+  claim every member in @members {
+    if member.calibrator is :named(wanted) { @calibrator == wanted }
+  }
   // Its rounds are the receiver's, and its turns are as long as their distances call for.
   claim every session in @sessions { session.suits(@members, @calibrator) }
   // Each member gets just the exposure that it needs, and there's no other exposure.
@@ -59,12 +63,17 @@ pub type Booking {
     every earlier in 0..later { @sessions[earlier].span.to <= @sessions[later].span.from }
   }
 
-// Its receiver, darkness, season and group go for all the members.
+// Its receiver, calibrator, darkness, season and group go for all the members.
 pub fn Booking.first(self) -> Target { @members[0] }
 
 pub fn Booking.is_group(self) -> Bool { @members[0].group_name() is not none }
 
 pub fn Booking.title(self) -> Text { @members[0].group_name() else @members[0].title() }
+
+// The page only chooses from its list, whatever other targets have named.
+pub spec fn Booking.has_allowed_calibrator(self) -> Bool {
+  if @members[0].calibrator is :blank { calibrators.all.has(@calibrator) }
+}
 
 // The members that a session scans, in their order, with the minutes that each gets.
 pub fn Booking.observed_in(self, session: Session) -> List<(Target, Int)> {
@@ -149,6 +158,7 @@ pub spec fn is_estimate_sound(
 // Books the party at times that aren't taken. It's none if the year hasn't enough of those, or if
 // the calibrator can't serve every member.
 pub fn book(party: Party, calibrator: Calibrator, taken: [Span]) -> Booking? {
+  require party.members[0].calibrator is not :named(wanted) or calibrator == wanted
   claim if result is some(booking) {
     booking.members == party.members
       and booking.year == party.year

@@ -60,6 +60,11 @@ pub Choice is FromText {
   }
 }
 
+// The calibrators that a target with this choice may be given.
+pub fn Choice.candidates(self) -> List<Calibrator> {
+  if self is :named(calibrator) { [calibrator] } else { all }
+}
+
 pub fn Calibrator.degrees_from(self, place: Position) -> F64 {
   sky.in_2000(@position).angle_to(sky.in_2000(place))
 }
@@ -80,13 +85,13 @@ pub fn nearest(place: Position) -> Calibrator {
 }
 
 // Those that can serve a target here, with the nearest first.
-pub fn near(place: Position, reach: Int) -> List<Calibrator> {
-  claim every it in result { all.has(it) and it.can_serve(place, reach) }
-  claim every it in all {
+pub fn near(place: Position, reach: Int, among: [Calibrator] = all) -> List<Calibrator> {
+  claim every it in result { among.has(it) and it.can_serve(place, reach) }
+  claim every it in among {
     if it.can_serve(place, reach) { result.has(it) }
   }
 
-  all
+  among
     .filter(it => it.can_serve(place, reach))
     .sorted_by(it => it.degrees_from(place).ordered_bits())
 }

@@ -7,14 +7,14 @@ import ./target { Target }
 pub type Party {
   pub readonly year: Year,
   pub readonly members: List<Target>,
-  // The calibrators that can serve them all.
+  // The calibrators that can serve them all. If they name one, there's no other.
   pub readonly shared: List<Calibrator>,
   // When one of those after the first is too low, or too near the Sun.
   times_out: List<Span>,
 }
   claim @members.size >= 1 and every member in @members { member.agrees_with(@members[0]) }
-  claim every it in @shared { calibrators.all.has(it) and serves_all(it, @members) }
-  claim every it in calibrators.all {
+  claim every it in @shared { @members[0].calibrator.candidates().has(it) and serves_all(it, @members) }
+  claim every it in @members[0].calibrator.candidates() {
     if serves_all(it, @members) { @shared.has(it) }
   }
   claim if @members.size == 1 { @times_out.is_empty() }
@@ -26,8 +26,7 @@ pub fn serves_all(calibrator: Calibrator, members: [Target]) -> Bool {
 pub fn Party.new(first: Target, year: Year) -> Party {
   claim result.members == [first] and result.year == year
 
-  shared = calibrators.near(first.position, first.receiver.reach)
-  Party { year, members: [first], shared, times_out: [] }
+  Party { year, members: [first], shared: first.calibrators_in_reach(), times_out: [] }
 }
 
 // This goes on from what's known of the others, so that a large group is quick to put together.

@@ -2,7 +2,6 @@
 import ./admission { Verdict }
 import ./booking { Booking, is_free }
 import ./calendar { Span, Year }
-import ./calibrators
 import ./problem { Problem }
 import ./session { Session }
 import ./target { Target }
@@ -51,7 +50,7 @@ pub type Plan {
   claim every entry in @entries {
     entry.verdict.year == @year
       and if entry.verdict.booking is some(booking) {
-        booking.year == @year and calibrators.all.has(booking.calibrator)
+        booking.year == @year and booking.has_allowed_calibrator()
       }
   }
   // The telescope is never asked to be in two places at once.
@@ -114,7 +113,7 @@ fn next_entry(
       result.target,
     )
   claim if result.verdict.booking is some(booking) {
-    booking.year == year and calibrators.all.has(booking.calibrator)
+    booking.year == year and booking.has_allowed_calibrator()
   }
 
   claim every session in result.sessions() { is_free(session.span, taken) }

@@ -1,4 +1,5 @@
 import ./almanac
+import ./calibrators
 import ./position { Position, at }
 import ./samples { Spot, Wish }
 import ./target { Darkness }

@@ -1,7 +1,7 @@
 // Why a target can't be observed.
 import ./booking { is_in_reach }
 import ./calendar { Span, Year }
-import ./calibrators
+import ./calibrators { position_error }
 import ./instrument
 import ./openings { planning_limit }
 import ./sky
@@ -11,6 +11,9 @@ pub type Problem =
   | too_low
   | too_brief
   | no_calibrator
+  // These give the degrees to the calibrator that she named.
+  | calibrator_too_far(away: F64)
+  | calibrator_too_near(away: F64)
   // It may be up in the dark by itself, but not along with a calibrator.
   | never_dark
   // It would fit, but for the targets that come before it.
@@ -24,6 +27,8 @@ pub table Problem.label(self) -> Str {
   :too_low              => "Too low"
   :too_brief            => "Up too briefly"
   :no_calibrator        => "No calibrator"
+  :calibrator_too_far(_) => "Calibrator too far"
+  :calibrator_too_near(_) => "Calibrator too near"
   :never_dark           => "Not up in the dark"
   :crowded_out(_)       => "Crowded out"
   :too_faint(_)         => "Too faint"
@@ -39,7 +44,9 @@ pub spec fn Problem.is_true_of(self, target: Target, year: Year, taken: [Span]) 
     :too_low => sky.in_year(target.position, year).highest_elevation() < instrument.elevation_limit
     :too_brief => sky.in_year(target.position, year).pass(0, planning_limit).minutes()
       < instrument.shortest_window
-    :no_calibrator => every it in calibrators.all { not is_in_reach(it, target) }
+    :no_calibrator => target.calibrator is :blank and every it in calibrators.all { not is_in_reach(it, target) }
+    :calibrator_too_far(away) => is_named_at(away, target) and away > F64(target.receiver.reach)
+    :calibrator_too_near(away) => is_named_at(away, target) and away <= position_error
     :never_dark => most_room(target, year, []) <= 0
     :crowded_out(room) =>
       room == most_room(target, year, taken) and most_room(target, year, []) >= target.exposure()
@@ -48,8 +55,12 @@ pub spec fn Problem.is_true_of(self, target: Target, year: Year, taken: [Span]) 
   }
 }
 
+spec fn is_named_at(away: F64, target: Target) -> Bool {
+  target.calibrator is :named(it) and it.degrees_from(target.position) == away
+}
+
 pub spec fn are_estimates_sound(target: Target, year: Year, taken: [Span]) -> Bool {
-  every it in calibrators.all {
+  every it in target.calibrator.candidates() {
     if is_in_reach(it, target) { booking.is_estimate_sound(target, it, year, taken) }
   }
 }
@@ -61,24 +72,29 @@ pub fn diagnose(target: Target, year: Year, taken: [Span]) -> Problem {
   source = sky.in_year(target.position, year)
   if source.highest_elevation() < instrument.elevation_limit { return :too_low }
   if source.pass(0, planning_limit).minutes() < instrument.shortest_window { return :too_brief }
-  if calibrators.near(target.position, target.receiver.reach).is_empty() { return :no_calibrator }
+  if target.calibrators_in_reach().is_empty() {
+    :named(it) = target.calibrator else return :no_calibrator
+    away = it.degrees_from(target.position)
+    if it.may_be_at(target.position) { return :calibrator_too_near(away) }
+    return :calibrator_too_far(away)
+  }
 
   room = most_room(target, year, [])
   if room >= target.exposure() { return :crowded_out(most_room(target, year, taken)) }
   if room > 0 { :too_faint(room) } else { :never_dark }
 }
 
-// The most exposure that there's room for, with whichever calibrator is best.
+// The most exposure that there's room for, with the named calibrator or else whichever is best.
 pub fn most_room(target: Target, year: Year, taken: [Span]) -> Int {
-  claim every it in calibrators.all {
+  claim every it in target.calibrator.candidates() {
     if is_in_reach(it, target) { booking.room_for(target, it, year, taken) <= result }
   }
 
-  claim result == 0 or any it in calibrators.all {
+  claim result == 0 or any it in target.calibrator.candidates() {
     is_in_reach(it, target) and booking.room_for(target, it, year, taken) == result
   }
 
-  rooms = calibrators.near(target.position, target.receiver.reach)
+  rooms = target.calibrators_in_reach()
     .map(calibrator => booking.room_for(target, calibrator, year, taken))
 
   rooms.max() else 0

@@ -75,6 +75,7 @@ test "a flagged northern target is told a reason that the almanac bears out" (
       expect target.darkness != :any_time and survey.room_between(target, year, []).0 == 0
     :too_faint(room) => expect 0 < room < target.exposure()
     :crowded_out(_) => panic("there's no other target")
+    :calibrator_too_far(_) | :calibrator_too_near(_) => panic("it names none")
     :no_shared_calibrator | :no_shared_time => panic("it has no group")
   }
 }

@@ -166,3 +166,7 @@ pub fn Scene.group(self, companions: [Companion]) -> List<Target> {
 }
 
 pub fn choice(name: Str) -> Choice { Choice.read(name) else panic("{name} is a name") }
+
+pub fn naming(name: Str, targets: [Target]) -> List<Target> {
+  targets.map(it => Target { ..it, calibrator: choice(name) })
+}

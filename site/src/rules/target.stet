@@ -2,7 +2,7 @@
 import json { Json }
 import unicode
 import ./calendar { Season, Span, Year }
-import ./calibrators { Choice }
+import ./calibrators { Calibrator, Choice }
 import ./exposure { Flux, Sigma }
 import ./instrument { Receiver }
 import ./position { Position }
@@ -42,6 +42,10 @@ pub fn Target.period(self, year: Year) -> Span {
 // apart aren't taken to be a hair more.
 pub fn Target.degrees_from(self, other: Target) -> F64 {
   sky.in_2000(@position).angle_to(sky.in_2000(other.position)).round_to(6)
+}
+
+pub fn Target.calibrators_in_reach(self) -> List<Calibrator> {
+  calibrators.near(@position, @receiver.reach, among: @calibrator.candidates())
 }
 
 pub fn Target.title(self) -> Text {

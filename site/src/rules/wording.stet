@@ -44,7 +44,9 @@ pub fn explain(
     :too_low => too_low(sky.in_year(target.position, year).highest_elevation())
     :too_brief => "It only grazes the {limit_text} limit, and a session needs it safely above that for {instrument.shortest_window} minutes."
     :no_calibrator => no_calibrator(target)
-    :never_dark => "In {period_text(target)}, it and a calibrator are never both up in the dark for long enough. A session needs {instrument.shortest_window} minutes, and a margin at each end."
+    :calibrator_too_far(away) => too_far(away, target)
+    :calibrator_too_near(away) => "The investigator's calibrator, {calibrator_text(target)}, is {degrees_text(away)} away, and may be the target itself. It has to be over {degrees_text(calibrators.position_error)} away."
+    :never_dark => "In {period_text(target)}, it and {calibrator_text(target)} are never both up in the dark for long enough. A session needs {instrument.shortest_window} minutes, and a margin at each end."
     :crowded_out(room) => "{needs}, and at one session a day, the targets ahead of {place} leave room for {length_text(room)}."
     :too_faint(room) =>
       "{needs}, and at one session a day, {period_text(target)} has room for {length_text(room)}."
@@ -79,6 +81,16 @@ fn no_calibrator(target: Target) -> Text {
   }
 
   "{needs}, and the nearest, {nearest.name}, is {away} away."
+}
+
+fn too_far(degrees: F64, target: Target) -> Text {
+  // Just beyond the reach it's rounded up, so that 15.04° doesn't look as if it were within 15°.
+  away = max(degrees, F64(target.receiver.reach) + 0.1)
+  "The investigator's calibrator, {calibrator_text(target)}, is {degrees_text(away)} away, and the {target.receiver.label}'s reach is {target.receiver.reach}°."
+}
+
+fn calibrator_text(target: Target) -> Text {
+  if target.calibrator is :named(it) { it.name } else { "a calibrator" }
 }
 
 fn period_text(target: Target) -> Text {

@@ -1,7 +1,7 @@
 import ./almanac
 import ./plan { Plan }
 import ./position { at }
-import ./samples
+import ./samples { naming }
 
 const centre = Target { name: "Sgr A*", position: at("17:45:40", "-29:00:28") }
 
@@ -112,4 +112,21 @@ test "a member that's crowded out is told that it's by the targets ahead of its 
   deep = Target { ..centre, flux: 2.0, season: :winter }
   expect reason([deep, Target { ..deep, id: 1, group: "Field" }])
     .contains("the targets ahead of its group leave room for")
+}
+
+test "a named calibrator that can't serve is given with its distance" {
+  centaurus = Target { name: "", position: at("13:25:27.6", "-43:01:09"), receiver: :s_band }
+  expect reason(naming("J1427-4206", [centaurus]))
+    == "The investigator's calibrator, J1427-4206, is 11.4° away, and the S band's reach is 10°."
+  expect reason(naming("J1325-3300", [centaurus])).contains("is 10.1° away")
+  expect reason(naming("J0322-3712", [
+    Target { name: "", position: at("03:22:41.7", "-37:12:30") },
+  ]))
+    == "The investigator's calibrator, J0322-3712, is 0.1° away, and may be the target itself. It has to be over 0.3° away."
+}
+
+test "a target that's never up in the dark with its named calibrator isn't told that of any other" {
+  target = Target { ..centre, position: at("13:30", "+43"), darkness: :full, season: :spring }
+  expect reason(naming("J1330+4000", [target]))
+    .starts_with("In spring, it and J1330+4000 are never both up in the dark")
 }
