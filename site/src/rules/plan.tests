@@ -1,7 +1,7 @@
 import ./almanac
 import ./calibrators
 import ./position { Position, at }
-import ./samples { Spot, Wish }
+import ./samples { Spot, Wish, choice }
 import ./target { Darkness }
 import ./instrument
 
@@ -33,7 +33,9 @@ test "each kind of unreachable target gets its own reason" {
 
 // diagnose relies on this, and it would stop being true if a calibrator were added far to the
 // north.
-test "only darkness can leave a target that has a calibrator with no time at all" (spot: Spot) {
+test "only darkness can leave a target that has a listed calibrator with no time at all" (
+  spot: Spot,
+) {
   place = Position { ra: spot.position().ra, dec: at("0", each("+40", "+44", "+44:12", "-75")).dec }
   expect verdict(Target { ..centre, position: place, receiver: :uhf, flux: 0.1 })
     != "Not up in the dark"
@@ -125,4 +127,14 @@ test "a target that's one of the calibrators is given another, or is told that t
     got = verdict(Target { name: "", position: own.position, receiver, flux: 300.0 })
     expect if others.is_empty() { got == "No calibrator" } else { others.any(it => it.name == got) }
   }
+}
+
+test "a named calibrator that isn't up with its target is blamed, and the dark isn't" {
+  darkness = each(Darkness.any_time, Darkness.full)
+  northern = Target { ..centre, position: at("13:30", "+43"), darkness }
+
+  // The first never reaches the limit. The second does, but only once the target has sunk.
+  name = each("J1330+5000", "J1450+4345")
+  expect verdict(Target { ..northern, calibrator: choice(name) }) == "Calibrator too low"
+  expect verdict(Target { ..northern, calibrator: choice("J1330+4330") }) == "J1330+4330"
 }

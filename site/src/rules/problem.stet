@@ -14,6 +14,8 @@ pub type Problem =
   // These give the degrees to the calibrator that she named.
   | calibrator_too_far(away: F64)
   | calibrator_too_near(away: F64)
+  // The one that she named is in reach, but so far north that it's hardly up with the target.
+  | calibrator_too_low
   // It may be up in the dark by itself, but not along with a calibrator.
   | never_dark
   // It would fit, but for the targets that come before it.
@@ -24,16 +26,17 @@ pub type Problem =
   | no_shared_time
 
 pub table Problem.label(self) -> Str {
-  :too_low              => "Too low"
-  :too_brief            => "Up too briefly"
-  :no_calibrator        => "No calibrator"
-  :calibrator_too_far(_) => "Calibrator too far"
+  :too_low                => "Too low"
+  :too_brief              => "Up too briefly"
+  :no_calibrator          => "No calibrator"
+  :calibrator_too_far(_)  => "Calibrator too far"
   :calibrator_too_near(_) => "Calibrator too near"
-  :never_dark           => "Not up in the dark"
-  :crowded_out(_)       => "Crowded out"
-  :too_faint(_)         => "Too faint"
-  :no_shared_calibrator => "No shared calibrator"
-  :no_shared_time       => "Too little time together"
+  :calibrator_too_low     => "Calibrator too low"
+  :never_dark             => "Not up in the dark"
+  :crowded_out(_)         => "Crowded out"
+  :too_faint(_)           => "Too faint"
+  :no_shared_calibrator   => "No shared calibrator"
+  :no_shared_time         => "Too little time together"
 }
 
 // What each reason says of a target by itself, and the figure that it gives.
@@ -44,9 +47,12 @@ pub spec fn Problem.is_true_of(self, target: Target, year: Year, taken: [Span]) 
     :too_low => sky.in_year(target.position, year).highest_elevation() < instrument.elevation_limit
     :too_brief => sky.in_year(target.position, year).pass(0, planning_limit).minutes()
       < instrument.shortest_window
-    :no_calibrator => target.calibrator is :blank and every it in calibrators.all { not is_in_reach(it, target) }
+    :no_calibrator => target.calibrator is :blank
+      and every it in calibrators.all { not is_in_reach(it, target) }
     :calibrator_too_far(away) => is_named_at(away, target) and away > F64(target.receiver.reach)
     :calibrator_too_near(away) => is_named_at(away, target) and away <= position_error
+    :calibrator_too_low => target.calibrator is :named(_)
+      and most_room(Target { ..target, darkness: :any_time }, year, []) <= 0
     :never_dark => most_room(target, year, []) <= 0
     :crowded_out(room) =>
       room == most_room(target, year, taken) and most_room(target, year, []) >= target.exposure()
@@ -81,7 +87,13 @@ pub fn diagnose(target: Target, year: Year, taken: [Span]) -> Problem {
 
   room = most_room(target, year, [])
   if room >= target.exposure() { return :crowded_out(most_room(target, year, taken)) }
-  if room > 0 { :too_faint(room) } else { :never_dark }
+  if room > 0 { return :too_faint(room) }
+  by_day_too = Target { ..target, darkness: :any_time }
+  if target.calibrator is :named(_) and most_room(by_day_too, year, []) <= 0 {
+    return :calibrator_too_low
+  }
+
+  :never_dark
 }
 
 // The most exposure that there's room for, with the named calibrator or else whichever is best.

@@ -1,6 +1,6 @@
 import ./almanac
 import ./plan
-import ./samples { Crowd, Spot, Wish, deepest_within, just_beyond }
+import ./samples { Crowd, Naming, Spot, Wish, deepest_within, just_beyond }
 import ./survey
 
 test "a target is booked up to the room that a flag states, and flagged beyond it" (crowd: Crowd) {
@@ -75,7 +75,41 @@ test "a flagged northern target is told a reason that the almanac bears out" (
       expect target.darkness != :any_time and survey.room_between(target, year, []).0 == 0
     :too_faint(room) => expect 0 < room < target.exposure()
     :crowded_out(_) => panic("there's no other target")
-    :calibrator_too_far(_) | :calibrator_too_near(_) => panic("it names none")
+    :calibrator_too_far(_) | :calibrator_too_near(_) | :calibrator_too_low => panic("it names none")
     :no_shared_calibrator | :no_shared_time => panic("it has no group")
+  }
+}
+
+test "a northern target gets the calibrator that it names, or a reason that the almanac bears out" (
+  wish: Wish,
+  degree: NorthernDegree,
+  naming: Naming,
+  year: Year,
+) {
+  set_time_limit(120s)
+  target = naming.on(Wish { ..wish, spot: Spot { ..wish.spot, degree } }.target())
+  :named(named) = target.calibrator else panic("it names one")
+  apart = almanac.angle_between(named.position, target.position)
+  by_day_too = Target { ..target, darkness: :any_time }
+  planned = plan.Plan([target], year)
+  match planned.entries[0].outcome {
+    :booked => {
+      expect planned.bookings()[0].calibrator == named
+      for session in planned.sessions {
+        for end in [session.span.from, session.span.to] {
+          expect almanac.elevation(named.position, F64(end)) > 15.3
+          expect almanac.angle_to_sun(named.position, F64(end)) > 10.3
+        }
+      }
+    }
+    :flagged(:calibrator_too_far(away)) =>
+      expect away.is_near(apart, 1e-5) and away > F64(target.receiver.reach)
+    :flagged(:calibrator_too_near(away)) => expect away.is_near(apart, 1e-5) and away <= 0.3
+    :flagged(:calibrator_too_low) => expect survey.room_between(by_day_too, year, []).0 == 0
+    :flagged(:never_dark) => {
+      expect survey.room_between(target, year, []).0 == 0
+      expect target.darkness != :any_time and survey.room_between(by_day_too, year, []).1 > 0
+    }
+    :flagged(problem) => expect problem is :too_low | :too_brief | :too_faint(_)
   }
 }

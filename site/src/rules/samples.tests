@@ -170,3 +170,12 @@ pub fn choice(name: Str) -> Choice { Choice.read(name) else panic("{name} is a n
 pub fn naming(name: Str, targets: [Target]) -> List<Target> {
   targets.map(it => Target { ..it, calibrator: choice(name) })
 }
+
+// A calibrator that she names, which lies up to 24° from the target.
+pub data Naming { distance: Distance, bearing: Bearing }
+
+pub fn Naming.on(self, target: Target) -> Target {
+  place = Companion { distance: @distance, bearing: @bearing, depth: 30 }.of(target).position
+  (ra, dec) = ("{place.ra}".replace(":", ""), "{place.dec}".replace(":", ""))
+  Target { ..target, calibrator: choice("J{ra[..4]}{dec[..5]}") }
+}

@@ -2,7 +2,7 @@
 // looks at every minute by the almanac, and shares no code with openings.stet or session.stet.
 import ./almanac
 import ./calendar { Span, Year }
-import ./calibrators
+import ./calibrators { Calibrator }
 import ./position { Position }
 import ./sky
 import ./target { Target }
@@ -37,7 +37,8 @@ pub fn room_between(
   open = [full_margins, no_margins].map(margins => open_minutes(target, period, taken, margins))
 
   var rooms = [0, 0]
-  for calibrator in calibrators.all {
+  allowed: List<Calibrator> = if target.calibrator is :named(it) { [it] } else { calibrators.all }
+  for calibrator in allowed {
     away = almanac.angle_between(calibrator.position, target.position)
     distances = others.map(it => almanac.angle_between(calibrator.position, it.position)) + [away]
     if distances.any(it => it <= doubt or it > F64(target.receiver.reach)) { continue }

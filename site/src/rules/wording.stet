@@ -46,6 +46,7 @@ pub fn explain(
     :no_calibrator => no_calibrator(target)
     :calibrator_too_far(away) => too_far(away, target)
     :calibrator_too_near(away) => "The investigator's calibrator, {calibrator_text(target)}, is {degrees_text(away)} away, and may be the target itself. It has to be over {degrees_text(calibrators.position_error)} away."
+    :calibrator_too_low => "The investigator's calibrator, {calibrator_text(target)}, is too low while the target is up. A session needs them both safely above the {limit_text} limit for {instrument.shortest_window} minutes."
     :never_dark => "In {period_text(target)}, it and {calibrator_text(target)} are never both up in the dark for long enough. A session needs {instrument.shortest_window} minutes, and a margin at each end."
     :crowded_out(room) => "{needs}, and at one session a day, the targets ahead of {place} leave room for {length_text(room)}."
     :too_faint(room) =>

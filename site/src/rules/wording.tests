@@ -130,3 +130,8 @@ test "a target that's never up in the dark with its named calibrator isn't told 
   expect reason(naming("J1330+4000", [target]))
     .starts_with("In spring, it and J1330+4000 are never both up in the dark")
 }
+
+test "a named calibrator that's too low is named in the flag" {
+  expect reason(naming("J1330+5000", [Target { ..centre, position: at("13:30", "+40") }]))
+    == "The investigator's calibrator, J1330+5000, is too low while the target is up. A session needs them both safely above the 15° limit for 30 minutes."
+}
