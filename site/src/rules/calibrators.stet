@@ -3,7 +3,8 @@ import unicode
 import ./position { Declination, Position, RightAscension }
 import ./sky
 
-pub data Calibrator { key name: Text, position: Position }
+// `is_hers` says that she named it, even if it's on the list too.
+pub data Calibrator { key name: Text, position: Position, is_hers: Bool = false }
 
 // A source's name is its position, cut off at the minute, and that's the position that is used.
 const names = """
@@ -56,7 +57,8 @@ pub Choice is FromText {
 
   fn read(text: Str) -> Choice? {
     name = unicode.trim(text).replace("j", "J").replace("−", "-").replace("–", "-")
-    if name.is_empty() { Choice.blank } else { Choice.named(try from_name(name)) }
+    if name.is_empty() { return Choice.blank }
+    Choice.named(Calibrator { ..(try from_name(name)), is_hers: true })
   }
 }
 
@@ -65,8 +67,12 @@ pub fn Choice.candidates(self) -> List<Calibrator> {
   if self is :named(calibrator) { [calibrator] } else { all }
 }
 
+// Hers is rounded, more finely than a position is given, so that exactly 0.3°, 8° or the reach
+// isn't taken for a hair more. To round the page's would change the hours of proposals that name
+// none.
 pub fn Calibrator.degrees_from(self, place: Position) -> F64 {
-  sky.in_2000(@position).angle_to(sky.in_2000(place))
+  degrees = sky.in_2000(@position).angle_to(sky.in_2000(place))
+  if @is_hers { degrees.round_to(6) } else { degrees }
 }
 
 // A target that's this close may be the calibrator itself, and can't be its own reference.

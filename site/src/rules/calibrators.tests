@@ -1,4 +1,5 @@
 import ./almanac
+import ./instrument
 import ./samples { Spot }
 
 test "a name gives its position, and no name comes twice" {
@@ -30,7 +31,9 @@ test "distances agree with the almanac" (spot: Spot) {
 // The claims on a calibrator's elevation and its distance from the Sun leave this much to spare.
 test "any source that could have a calibrator's name is within 0.3° of its position" {
   (seconds, arcseconds) = (each("00", "59.99"), each("00", "59.9"))
-  for it in all {
+
+  // Of all the names that she could give, one on the equator leaves the most in doubt.
+  for it in all + [named("J0000+0000")] {
     name = it.name
     real =
       position.at("{name[1..3]}:{name[3..5]}:{seconds}", "{name[5..8]}:{name[8..10]}:{arcseconds}")
@@ -72,4 +75,16 @@ test "a name is read just if its position is possible, and then it has that posi
   some(:named(it)) = Choice.read(name) else return
   expect it.name == name and it.position.ra.centiseconds == (hour * 60 + minute) * 6000
   expect it.position.dec.deciarcseconds == factor * (degree * 60 + arcminute) * 600
+}
+
+test "a named calibrator that's exactly at a limit isn't taken to be beyond it" {
+  for degree in 0..70 {
+    :named(it) = samples.choice("J1320-{degree.zero_pad(2)}00") else panic("it names one")
+    expect it.may_be_at(position.at("13:20", "-{degree}:18"))
+    expect instrument.turn_across(it.degrees_from(position.at("13:20", "-{degree + 8}"))) == 1
+    for reach in [10, 15, 20] {
+      expect it.can_serve(position.at("13:20", "-{degree + reach}"), reach)
+      expect not it.can_serve(position.at("13:20", "-{degree + reach}:00:00.1"), reach)
+    }
+  }
 }
