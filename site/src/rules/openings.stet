@@ -34,10 +34,18 @@ pub fn find(target: Target, calibrator: Calibrator, year: Year, taken: [Span]) -
   source = sky.in_year(target.position, year)
   reference = sky.in_year(calibrator.position, year)
   period = target.period(year)
-  busy = merged(taken)
+
+  // Near the pole, a calibrator can set and rise again within one of the target's passes, and
+  // both_up only keeps the longer side. That stays for the page's calibrators, so that their hours
+  // do.
+  (stretches, busy) = if calibrator.is_hers and sets(source, planning_limit) {
+    (passes(source, period, planning_limit), merged(taken + times_down(reference, period)))
+  } else {
+    (both_up(source, reference, period, target.darkness), merged(taken))
+  }
 
   var found = List<Opening>()
-  for up in both_up(source, reference, period, target.darkness) {
+  for up in stretches {
     peak = source.transit(up.middle())
     sun = sky.sun_at(peak)
     if source.angle_to(sun) < planning_clearance + sun_drift { continue }
@@ -58,9 +66,20 @@ pub fn times_out(target: Target, year: Year) -> List<Span> {
   period = target.period(year)
   if not sets(source, planning_limit) { return [] }  // It's far from the Sun's path too.
 
+  clear = passes(source, period, planning_limit)
+    .filter(pass => source.angle_to(sky.sun_at(pass.middle())) >= planning_clearance + sun_drift)
+  gaps_between(clear, period)
+}
+
+// The parts of the period in which a calibrator is too low.
+fn times_down(reference: Direction, period: Span) -> List<Span> {
+  if not sets(reference, calibrator_limit) { return [] }
+  gaps_between(passes(reference, period, calibrator_limit), period)
+}
+
+fn gaps_between(usable: [Span], period: Span) -> List<Span> {
   var found = List<Span>(), from = period.from
-  for pass in passes(source, period, planning_limit) {
-    if source.angle_to(sky.sun_at(pass.middle())) < planning_clearance + sun_drift { continue }
+  for pass in usable {
     found.push(Span { from, to: pass.from })
     from = pass.to
   }

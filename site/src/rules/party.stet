@@ -13,7 +13,9 @@ pub type Party {
   times_out: List<Span>,
 }
   claim @members.size >= 1 and every member in @members { member.agrees_with(@members[0]) }
-  claim every it in @shared { @members[0].calibrator.candidates().has(it) and serves_all(it, @members) }
+  claim every it in @shared {
+    @members[0].calibrator.candidates().has(it) and serves_all(it, @members)
+  }
   claim every it in @members[0].calibrator.candidates() {
     if serves_all(it, @members) { @shared.has(it) }
   }

@@ -1,7 +1,7 @@
 import ./almanac
 import ./calendar { Season }
 import ./division { room_in }
-import ./samples { Companion, Crowd, Wish, group_of }
+import ./samples { Companion, Crowd, Naming, Wish, group_of }
 import ./session { rhythm_for }
 import ./survey
 
@@ -28,6 +28,18 @@ test "a group's openings are what a look at every minute finds, less the margins
   set_time_limit(5m)
   scene = Crowd { ..crowd, wish: Wish { ..crowd.wish, season } }.scene()
   expect_surveyed_room(scene.group([second, third]), scene.year, scene.taken)
+}
+
+test "so are the openings of a group that names its calibrator" (
+  crowd: Crowd,
+  season: Season,
+  naming: Naming,
+  second: Companion,
+) {
+  set_time_limit(5m)
+  var scene = Crowd { ..crowd, wish: Wish { ..crowd.wish, season } }.scene()
+  scene.target = naming.on(scene.target)
+  expect_surveyed_room(scene.group([second]), scene.year, scene.taken)
 }
 
 test "members on opposite sides of the pole can use either time when they're both up" {

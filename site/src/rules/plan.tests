@@ -1,5 +1,6 @@
 import ./almanac
 import ./calibrators
+import ./example
 import ./position { Position, at }
 import ./samples { Spot, Wish, choice }
 import ./target { Darkness }
@@ -137,4 +138,11 @@ test "a named calibrator that isn't up with its target is blamed, and the dark i
   name = each("J1330+5000", "J1450+4345")
   expect verdict(Target { ..northern, calibrator: choice(name) }) == "Calibrator too low"
   expect verdict(Target { ..northern, calibrator: choice("J1330+4330") }) == "J1330+4330"
+}
+
+test "to name the calibrators that the page chose for the example changes no session" {
+  planned = Plan(example.galaxies().targets, 2027)
+  named =
+    planned.bookings().map(it => Target { ..it.first(), calibrator: choice(it.calibrator.name) })
+  expect Plan(named, 2027).sessions == planned.sessions
 }

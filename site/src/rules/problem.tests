@@ -1,5 +1,6 @@
 import ./almanac
 import ./plan
+import ./position
 import ./samples { Crowd, Naming, Spot, Wish, deepest_within, just_beyond }
 import ./survey
 
@@ -111,5 +112,37 @@ test "a northern target gets the calibrator that it names, or a reason that the 
       expect target.darkness != :any_time and survey.room_between(by_day_too, year, []).1 > 0
     }
     :flagged(problem) => expect problem is :too_low | :too_brief | :too_faint(_)
+  }
+}
+
+test "with a named calibrator too, the room is what a look at every minute finds, and can be booked" (
+  crowd: Crowd,
+  naming: Naming,
+) {
+  set_time_limit(5m)
+  scene = crowd.scene()
+  target = naming.on(scene.target)
+  room = most_room(target, scene.year, scene.taken)
+  (least, most) = survey.room_between(target, scene.year, scene.taken)
+  expect least <= room <= most
+  expect scene.outcome(just_beyond(target, room)) is :flagged(_)
+  expect scene.outcome(deepest_within(target, room) else return) is :booked
+}
+
+// Both dip below the limit for a short while, hours apart, so they're up together twice a day.
+test "near the pole, a target can use the time on either side of its named calibrator's dip" {
+  set_time_limit(120s)
+  for season in calendar.Season.all {
+    target = Target {
+      name: "",
+      position: position.at("18:00", "-74"),
+      receiver: :uhf,
+      darkness: :full,
+      season,
+      calibrator: samples.choice("J2230-7400"),
+    }
+
+    (least, most) = survey.room_between(target, 2027, [])
+    expect least <= most_room(target, 2027, []) <= most
   }
 }
