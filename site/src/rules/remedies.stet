@@ -35,6 +35,7 @@ fn find(target: Target, year: Year, taken: [Span]) -> List<Remedy> {
   }
 
   kinds = [
+    page_chooses(target),
     whole_year(target),
     more_light(target),
     other_bands(target),
@@ -60,17 +61,16 @@ fn leave_group(target: Target, year: Year, taken: [Span]) -> List<Remedy> {
 // `ahead` has the members that come before it, which a change of setting reaches too.
 fn find_in_group(target: Target, ahead: [Entry], year: Year, taken: [Span]) -> List<Remedy> {
   booked = ahead.filter(entry => not entry.is_flagged()).map(entry => entry.target)
-  settings = [whole_year(target), more_light(target), other_bands(target)].filter_map(
-    remedies => remedies.first_where(remedy => {
-      // It mustn't get in by putting out a member that comes before it. The first test is the
-      // quicker, and the second allows for any flagged members that the change would let in.
-      kept = booked.map(member => member.following(remedy.target))
-      if not has_room(together(kept, year).party_with(remedy.target, year), taken) { return false }
-      members = ahead.map(entry => entry.target.following(remedy.target)) + [remedy.target]
-      admit(members, year, taken, party => has_room(party, taken)).flags
-        .all(flag => flag.target != remedy.target and not kept.has(flag.target))
-    })
-  )
+  kinds = [page_chooses(target), whole_year(target), more_light(target), other_bands(target)]
+  settings = kinds.filter_map(remedies => remedies.first_where(remedy => {
+    // It mustn't get in by putting out a member that comes before it. The first test is the
+    // quicker, and the second allows for any flagged members that the change would let in.
+    kept = booked.map(member => member.following(remedy.target))
+    if not has_room(together(kept, year).party_with(remedy.target, year), taken) { return false }
+    members = ahead.map(entry => entry.target.following(remedy.target)) + [remedy.target]
+    admit(members, year, taken, party => has_room(party, taken)).flags
+      .all(flag => flag.target != remedy.target and not kept.has(flag.target))
+  }))
 
   // It's the last to be fitted in, so every notch above one that fits does too.
   others = together(booked, year)
@@ -81,6 +81,11 @@ fn find_in_group(target: Target, ahead: [Entry], year: Year, taken: [Span]) -> L
 }
 
 fn together(members: [Target], year: Year) -> Admission { admit(members, year, [], _ => true) }
+
+fn page_chooses(target: Target) -> List<Remedy> {
+  if target.calibrator is :blank { return [] }
+  [Remedy { label: "Let the page choose", target: Target { ..target, calibrator: :blank } }]
+}
 
 fn whole_year(target: Target) -> List<Remedy> {
   if target.season is none { return [] }

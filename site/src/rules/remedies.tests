@@ -2,7 +2,7 @@ import ./calendar { Season }
 import ./plan { Plan }
 import ./position { at }
 import ./proposal { Proposal }
-import ./samples { Companion, Crowd, Scene, Spot, group_of, just_beyond }
+import ./samples { Companion, Crowd, Naming, Scene, Spot, choice, group_of, just_beyond, naming }
 
 const centre = Target { name: "Sgr A*", position: at("17:45:40", "-29:00:28") }
 
@@ -17,6 +17,21 @@ test "only the changes that work are offered" {
   expect labels(Target { ..centre, position: at("13:30", "+43"), darkness: :full, season: :spring })
     == ["Use the whole year", "Allow daylight"]
   expect labels(Target { ..centre, position: at("13:30", "+50") }).is_empty()
+}
+
+test "the page offers to choose just where it has a calibrator that clears the flag" {
+  centaurus = Target { name: "", position: at("13:25:27.6", "-43:01:09"), receiver: :s_band }
+  expect labels(Target { ..centaurus, calibrator: choice("J1427-4206") })
+    == ["Let the page choose", "Use the L band"]
+  expect labels(Target { ..centaurus, calibrator: choice("J1325-4301") }) == ["Let the page choose"]
+
+  fornax = Target { name: "", position: at("03:22:41.7", "-37:12:30") }
+  expect labels(Target { ..fornax, calibrator: choice("J0322-3712") }).is_empty()
+
+  // The first of these is too low, and the second is up too briefly for so faint a signal.
+  northern = Target { name: "", position: at("13:30", "+35"), flux: 2.0 }
+  expect labels(Target { ..northern, calibrator: choice("J1330+4800") }) == ["Let the page choose"]
+  expect labels(Target { ..northern, calibrator: choice("J1330+4330") })[0] == "Let the page choose"
 }
 
 test "a remedy that's taken clears the flag" (spot: Spot, darkness: Darkness, season: Season) {
@@ -35,6 +50,7 @@ fn is_booked(scene: Scene, target: Target) -> Bool { scene.outcome(target) is :b
 fn changes_that_book(scene: Scene, target: Target) -> List<Target> {
   var found = List<Target>()
   for kind in [
+    [Target { ..target, calibrator: :blank }][..],
     [Target { ..target, season: none }][..],
     [Darkness.sun_down, Darkness.any_time]
       .filter(darkness => Int(darkness) < Int(target.darkness))
@@ -49,10 +65,14 @@ fn changes_that_book(scene: Scene, target: Target) -> List<Target> {
   found
 }
 
-test "the changes that are offered are just those that get the target booked" (crowd: Crowd) {
+test "the changes that are offered are just those that get the target booked" (
+  crowd: Crowd,
+  named: Naming,
+) {
   set_time_limit(120s)
   scene = crowd.scene()
-  target = just_beyond(scene.target, most_room(scene.target, scene.year, scene.taken))
+  wanted = each(scene.target, named.on(scene.target))
+  target = just_beyond(wanted, most_room(wanted, scene.year, scene.taken))
   planned = Plan(scene.ahead + [target], scene.year)
   offered = find(target, scene.year, planned.taken_before(target.id)).map(remedy => remedy.target)
   expect offered.filter(it => it.flux == target.flux) == changes_that_book(scene, target)
@@ -99,14 +119,31 @@ test "a change for the whole group isn't offered if it would put out a member th
     == ["Take it out of the group"]
 }
 
+test "a member keeps the named calibrator if it leaves, so that only helps if it's in reach" {
+  members = naming("J1427-4206", group_of("A, 200, -42, 110; D, 195, -42, 110"))
+  expect buttons(members, 1) == ["Let the page choose", "Use the UHF band"]
+  expect buttons(members.reversed(), 0) == ["Let the page choose", "Use the UHF band"]
+
+  // The page has a calibrator for this one alone, but none for them both.
+  expect buttons(naming("J1427-4206", group_of("A, 200, -42; D, 62, -62")), 1).is_empty()
+}
+
+test "the page doesn't offer to choose if a member that's ahead needs the named calibrator" {
+  members = naming("J0334-4008", group_of("Fornax A, 03:22:41.7, -37:12:30; D, 75, -44"))
+  expect buttons(members[1..], 0) == ["Let the page choose", "Use the UHF band"]
+  expect buttons(members, 1) == ["Use the UHF band"]
+}
+
 test "every button on a member's flag clears it, and leaving is offered just where it works" (
   crowd: Crowd,
   second: Companion,
   third: Companion,
   quarters: samples.Quarters,
+  named: Naming,
 ) {
   set_time_limit(5m)
-  scene = crowd.scene()
+  var scene = crowd.scene()
+  if each(false, true) { scene.target = named.on(scene.target) }
   room = most_room(scene.target, scene.year, scene.taken)
 
   // The members are deep enough to get in each other's way.
