@@ -130,7 +130,7 @@ view AddList(on.close) {
         "Group"
         <input aria-label="Group" spellcheck="false" value={edit @list_group}/>
         <small>
-          "Optional. Nearby targets in one group share sessions. If the group is there already, these take its receiver, darkness and season."
+          "Optional. Nearby targets in one group share sessions. If the group is there already, these take its receiver, calibrator, darkness and season."
         </small>
       </label>
       <footer>

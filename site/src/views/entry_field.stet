@@ -5,6 +5,8 @@ pub view EntryField<T: Owned + Copy>(
   current: Text,
   parse: fn(Str) -> T?,
   rule: Str,
+  // What the plan uses while the field is blank, if it may be.
+  when_blank: Str = "",
   on.enter: T,
 ) {
   var typed: Text? = none
@@ -41,7 +43,7 @@ pub view EntryField<T: Owned + Copy>(
       />
     </label>
     if @is_refused {
-      <small class="danger" role="alert">"This {rule}. The plan still uses {current}."</small>
+      <small class="danger" role="alert">"This {rule}. The plan still uses {if current.is_empty() { when_blank } else { current[..] }}."</small>
     }
   </div>
 }

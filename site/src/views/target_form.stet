@@ -1,6 +1,7 @@
 // The fields of the selected target. Each change is stored at once.
 import ../draft
 import ../rules/calendar { Season }
+import ../rules/calibrators { Choice }
 import ../rules/exposure
 import ../rules/instrument { Receiver }
 import ../rules/position { Declination, RightAscension }
@@ -44,6 +45,7 @@ pub view TargetForm(target: Target) {
         }
       </select>
     </label>
+    <CalibratorField target={target}/>
     <TimingFields target={target}/>
   </div>
 }
@@ -98,13 +100,27 @@ view GroupField(target: Target) {
       if target.group_name() is none {
         "Optional. Nearby targets in one group share sessions."
       } else {
-        "The receiver, darkness and season are the whole group's."
+        "The receiver, calibrator, darkness and season are the whole group's."
       }
     </small>
   </div>
 }
 
 fn read_group(text: Str) -> Text? { some(text.trim()) }
+
+view CalibratorField(target: Target) {
+  <div class="both naming">
+    <EntryField
+      label="Calibrator"
+      current="{target.calibrator}"
+      parse={Choice.read}
+      rule={Choice.misfit}
+      when_blank="the page's choice"
+      on.enter={draft.change_target(target.id, it => it.calibrator = copy value)}
+    />
+    <small>"Optional, such as J0334-4008. Left blank, the page chooses."</small>
+  </div>
+}
 
 view TimingFields(target: Target) {
   <label>

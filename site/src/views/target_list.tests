@@ -13,12 +13,12 @@ pub fn paste(tab: BrowserTab, lines: Str, group: Str) {
   tab.click(css("dialog button.primary"))
 }
 
-// A proposal for 2027 that has just these targets, in the group "Field".
-pub fn open_group(lines: Str) -> BrowserTab {
+// A proposal for 2027 that has just these targets, in one group.
+pub fn open_group(lines: Str, group: Str = "Field") -> BrowserTab {
   tab = open_tab("/")
   tab.store(:unsent, "proposal", `{"year":2027}`)
   tab.reload()
-  paste(tab, lines, "Field")
+  paste(tab, lines, group)
   tab
 }
 

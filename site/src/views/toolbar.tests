@@ -3,7 +3,7 @@ import ./target_list { field, open_group }
 
 with test_tabs
 
-fn open_text(tab: BrowserTab, text: Str) {
+pub fn open_text(tab: BrowserTab, text: Str) {
   tab.add_file("mine.json", "application/json", text.bytes)
   tab.type(css("input[type=file]"), "mine.json")
 }
