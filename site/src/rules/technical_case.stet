@@ -156,7 +156,7 @@ fn justify_group(booking: Booking) -> Paragraph {
     else panic("it has a member")
   sentences = [
     "This group has {booking.members.size.with_noun("target", "targets")} in the {receiver.label}, with {length_text(Budget.of(booking.sessions).exposure)} of exposure in all.",
-    "Its calibrator is {booking.calibrator.name}, which is {wording.degrees_text(farthest)} from the farthest member, and is visited after every round of {receiver.scan} minutes or less.",
+    "Its calibrator is {booking.calibrator.name}, which is {wording.degrees_text(farthest)} from the farthest member, and is visited after every round of {receiver.scan} minutes or less.{wording.credit(booking.first())}",
     timing(booking),
   ]
   Paragraph {

@@ -28,7 +28,12 @@ pub fn visibility(target: Target, year: calendar.Year) -> Text {
 
 pub fn calibration(booking: Booking, target: Target) -> Text {
   away = degrees_text(booking.calibrator.degrees_from(target.position))
-  "Its calibrator is {booking.calibrator.name}, {away} away, which is visited after every {target.receiver.scan} minutes of exposure or sooner."
+  "Its calibrator is {booking.calibrator.name}, {away} away, which is visited after every {target.receiver.scan} minutes of exposure or sooner.{credit(target)}"
+}
+
+// This follows a sentence about the calibrator.
+pub fn credit(target: Target) -> Text {
+  if target.calibrator is :named(_) { " The investigator chose this calibrator." } else { "" }
 }
 
 // `admitted` has the members of its group that were booked ahead of it.

@@ -1,5 +1,6 @@
 import test_tabs { BrowserTab, css, open_tab }
 import ../rules/samples
+import ./target_form { name_calibrator, open_fornax }
 import ./target_list { open_group, paste }
 
 with test_tabs
@@ -126,4 +127,25 @@ test "a large group is tabled in full" {
   tab.click("Technical case")
   expect part(tab, "Targets", "tbody tr > :last-child") == List.filled(40, "1 min")
   expect part(tab, "Hours by target", "tbody tr > :last-child") == ["1 h 45 min", "1 h 45 min"]
+}
+
+test "the case says which calibrators the investigator chose, and why one of hers can't serve" {
+  tab = open_fornax()
+  name_calibrator(tab, "J0334-4008")
+  paste(tab, "A, 200, -42, 110; B, 201, -42, 110; D, 195, -42, 110", "Field")
+  name_calibrator(tab, "J1427-4206")
+  paste(tab, "E, 200, -42, 110", "")
+  paste(tab, "F, 200, -42, 110", "Other")
+  tab.click("Technical case")
+  notes = part(tab, "Targets", "p")
+  expect notes.map(note => note.contains("investigator")) == [true, true, false, false]
+  expect notes[0].contains(
+    "Its calibrator is J0334-4008, 3.7° away, which is visited after every 20 minutes of exposure or sooner. The investigator chose this calibrator. It needs"
+  )
+  expect notes[1].contains(
+    "Its calibrator is J1427-4206, which is 12.4° from the farthest member, and is visited after every round of 20 minutes or less. The investigator chose this calibrator. It needs"
+  )
+  expect part(tab, "Not requested", "p") == [
+    "D. The investigator's calibrator, J1427-4206, is 16.1° away, and the L band's reach is 15°.",
+  ]
 }

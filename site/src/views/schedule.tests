@@ -1,4 +1,5 @@
 import test_tabs { BrowserTab, css, open_tab }
+import ./target_form { name_calibrator, open_fornax }
 import ./target_list { field, open_group }
 
 with test_tabs
@@ -63,4 +64,14 @@ test "a shared session is one row, under the group's name, and the download has 
   tab.click("Download CSV")
   [_, line] = tab.downloads()[0].text().replace(`"`, "").lines() else panic("there's one row")
   expect line.contains(",Field,J1323-4452,") and line.ends_with(",33,14,11,58,A 11; B 11; C 11")
+}
+
+test "the schedule and its download have a named calibrator" {
+  tab = open_fornax()
+  name_calibrator(tab, " j0334−4008 ")
+  tab.click("Schedule")
+  expect [2, 6, 11].flat_map(column => cells(tab, column)) == ["Fornax A", "J0334-4008", "249"]
+  tab.click("Download CSV")
+  [_, line] = tab.downloads()[0].text().replace(`"`, "").lines() else panic("there's one row")
+  expect line.contains(",Fornax A,J0334-4008,") and line.ends_with(",196,28,25,249,")
 }

@@ -47,6 +47,9 @@ pub view Telescope() {
       "A group is booked at its first member's place, with the calibrator whose farthest member is nearest. Its members are admitted in order. They get one session if that's enough, and otherwise fill the longest openings first."
     </p>
     <p>
+      "If you name a calibrator for a target or a group, no other is used. It needn't be listed below, but the same limits hold for it."
+    </p>
+    <p>
       "A target that doesn't fit in full is flagged, and no time is requested for it. Your proposal is kept in this browser, and isn't sent anywhere."
     </p>
     <h3>"The calibrators"</h3>
