@@ -93,10 +93,23 @@ pub view SampleDay(target: Target, year: calendar.Year) {
   </header>
   <figure class="chart">
     <DayChart shown={@shown}>
+      if target.calibrator is :named(calibrator) {
+        <g class="path is-calibration">
+          <Path
+            shown={@shown}
+            source={sky.in_year(calibrator.position, year)}
+            during={@shown.span()}
+          />
+        </g>
+      }
       <g class="path is-exposure"><Path shown={@shown} source={@source} during={@shown.span()}/></g>
     </DayChart>
     <figcaption>
-      <span><i class="swatch is-exposure"></i>{target.title()}</span><SkyKey/>
+      <span><i class="swatch is-exposure"></i>{target.title()}</span>
+      if target.calibrator is :named(calibrator) {
+        <span><i class="swatch is-calibration"></i>{calibrator.name}</span>
+      }
+      <SkyKey/>
     </figcaption>
   </figure>
 }

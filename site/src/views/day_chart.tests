@@ -1,6 +1,7 @@
 import test_tabs { BrowserTab, css, open_tab }
 import ../rules/almanac
 import ../rules/position
+import ./target_form { name_calibrator }
 import ./target_list { choose, open_group }
 
 with test_tabs
@@ -106,4 +107,15 @@ test "a member's chart has its own path, in each of its group's sessions" {
   tab.click("Earlier session")
   expect tab.is_visible("N2, which has no scan in this session")
   expect tab.count(css(".observed")) == 0 and tab.count(css("rect.session")) == 1
+}
+
+// By 2027 each has moved 0.14° south, so it peaks at 59.44° less the declination in its name.
+test "a named calibrator's path is drawn, even if it's too low for there to be a session" {
+  (name, peak, sessions) = each(("J1330+3500", 24.44, 1), ("J1330+5000", 9.44, 0))
+  tab = open_group("N, 13:30, 40, 110", group: "")
+  name_calibrator(tab, name)
+  drawn = elevations(tab, ".path.is-calibration polyline")
+  expect drawn.any(it => it > peak - 0.1) and drawn.all(it => it < peak + 0.1)
+  expect tab.count(css("rect.session")) == sessions
+  expect tab.has_text(css("svg.day + figcaption"), name)
 }

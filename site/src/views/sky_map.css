@@ -13,7 +13,8 @@ text { text-anchor: middle; font-size: 10px; }
 .spotlight { pointer-events: none; }
 .spotlight polyline { stroke: #fff; stroke-dasharray: 3 2.5; }
 .spotlight text { fill: #fff; font-size: 13px; font-weight: 600; paint-order: stroke; stroke: var(--night); stroke-width: 3; }
-.chosen { fill: var(--calibrator); stroke: #fff; stroke-width: 0.8; }
+.chosen, .named { fill: var(--calibrator); stroke: #fff; stroke-width: 0.8; }
+.swatch.is-named { border-radius: 0; rotate: 45deg; scale: 0.8; }
 
 @media (max-width: 480px) {
   text, .warning-label { font-size: 15px; }

@@ -39,6 +39,11 @@ pub view SkyMap(selected: Entry) {
     <figcaption>
       <span><i class="swatch is-exposure"></i>"Targets"</span>
       <span><i class="swatch is-calibration"></i>"Calibrators"</span>
+      if selected.target.calibrator is :named(calibrator) {
+        <span>
+          <i class="swatch is-calibration is-named"></i>"{calibrator.name}, which you named"
+        </span>
+      }
       <span>"A calibrator has to lie within the {selected.target.receiver.reach}° ring."</span>
     </figcaption>
   </figure>
@@ -79,7 +84,11 @@ view Spotlight(entry: Entry) {
     for i, line in projection.ring(@direction, entry.target.receiver.reach) key i {
       <polyline points={points_text(line)}/>
     }
-    if draft.planned.booking_of(entry) is some(booking) {
+    // One that she named is marked even if the target is flagged, since it may be why.
+    if entry.target.calibrator is :named(calibrator) {
+      named = place(sky.in_2000(calibrator.position))
+      <path class="named" d="M{named.x.to_fixed(1)},{named.y.to_fixed(1)} m0,-5 l5,5 -5,5 -5,-5 z"/>
+    } else if draft.planned.booking_of(entry) is some(booking) {
       chosen = place(sky.in_2000(booking.calibrator.position))
       <circle class="chosen" cx={chosen.x.round_to(1)} cy={chosen.y.round_to(1)} r="3"/>
     }

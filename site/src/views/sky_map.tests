@@ -1,4 +1,6 @@
 import test_tabs { BrowserTab, css, open_tab }
+import ./target_form { name_calibrator }
+import ./target_list { choose }
 
 with test_tabs
 
@@ -33,4 +35,18 @@ test "the ring is at the receiver's reach, and the red zone begins at +44.3°" {
   tab.type("Receiver", "uhf")
   expect outline(tab, ".spotlight polyline").contains("246.4,180.5")
   expect outline(tab, "polygon.too-low").contains("280.0,69.5")
+}
+
+fn mark(tab: BrowserTab) -> Text { tab.attribute(css(".spotlight .named"), "d") else "" }
+
+test "the selected target's named calibrator is marked, whether it's booked or flagged" {
+  tab = open_tab("/")
+  choose(tab, "Fornax A")
+  name_calibrator(tab, "J0334-4008")
+  expect mark(tab).starts_with("M440.2,217.6 ") and tab.is_visible("J0334-4008, which you named")
+  name_calibrator(tab, "J0600-1000")
+  expect mark(tab).starts_with("M425.4,160.1 ")
+  expect tab.texts(css(".verdict h3")) == ["Calibrator too far"]
+  choose(tab, "Centaurus A")
+  expect tab.count(css(".named, .is-named")) == 0 and tab.count(css(".calibrator")) == 99
 }
