@@ -11,10 +11,10 @@ pub type Problem =
   | too_low
   | too_brief
   | no_calibrator
-  // These give the degrees to the calibrator that she named.
-  | calibrator_too_far(away: F64)
-  | calibrator_too_near(away: F64)
-  // The one that she named is in reach, but so far north that it's hardly up with the target.
+  // These three are about the calibrator that she named.
+  | calibrator_too_far
+  | calibrator_too_near
+  // It's in reach, but so far north that it's hardly up with the target.
   | calibrator_too_low
   // It may be up in the dark by itself, but not along with a calibrator.
   | never_dark
@@ -26,17 +26,17 @@ pub type Problem =
   | no_shared_time
 
 pub table Problem.label(self) -> Str {
-  :too_low                => "Too low"
-  :too_brief              => "Up too briefly"
-  :no_calibrator          => "No calibrator"
-  :calibrator_too_far(_)  => "Calibrator too far"
-  :calibrator_too_near(_) => "Calibrator too near"
-  :calibrator_too_low     => "Calibrator too low"
-  :never_dark             => "Not up in the dark"
-  :crowded_out(_)         => "Crowded out"
-  :too_faint(_)           => "Too faint"
-  :no_shared_calibrator   => "No shared calibrator"
-  :no_shared_time         => "Too little time together"
+  :too_low              => "Too low"
+  :too_brief            => "Up too briefly"
+  :no_calibrator        => "No calibrator"
+  :calibrator_too_far   => "Calibrator too far"
+  :calibrator_too_near  => "Calibrator too near"
+  :calibrator_too_low   => "Calibrator too low"
+  :never_dark           => "Not up in the dark"
+  :crowded_out(_)       => "Crowded out"
+  :too_faint(_)         => "Too faint"
+  :no_shared_calibrator => "No shared calibrator"
+  :no_shared_time       => "Too little time together"
 }
 
 // What each reason says of a target by itself, and the figure that it gives.
@@ -49,8 +49,10 @@ pub spec fn Problem.is_true_of(self, target: Target, year: Year, taken: [Span]) 
       < instrument.shortest_window
     :no_calibrator => target.calibrator is :blank
       and every it in calibrators.all { not is_in_reach(it, target) }
-    :calibrator_too_far(away) => is_named_at(away, target) and away > F64(target.receiver.reach)
-    :calibrator_too_near(away) => is_named_at(away, target) and away <= position_error
+    :calibrator_too_far => target.calibrator is :named(it)
+      and not (it.degrees_from(target.position) <= F64(target.receiver.reach))
+    :calibrator_too_near =>
+      target.calibrator is :named(it) and it.degrees_from(target.position) <= position_error
     :calibrator_too_low => target.calibrator is :named(_)
       and most_room(Target { ..target, darkness: :any_time }, year, []) <= 0
     :never_dark => most_room(target, year, []) <= 0
@@ -59,10 +61,6 @@ pub spec fn Problem.is_true_of(self, target: Target, year: Year, taken: [Span]) 
     :too_faint(room) => room == most_room(target, year, []) and 0 < room < target.exposure()
     :no_shared_calibrator | :no_shared_time => false
   }
-}
-
-spec fn is_named_at(away: F64, target: Target) -> Bool {
-  target.calibrator is :named(it) and it.degrees_from(target.position) == away
 }
 
 pub spec fn are_estimates_sound(target: Target, year: Year, taken: [Span]) -> Bool {
@@ -80,9 +78,8 @@ pub fn diagnose(target: Target, year: Year, taken: [Span]) -> Problem {
   if source.pass(0, planning_limit).minutes() < instrument.shortest_window { return :too_brief }
   if target.calibrators_in_reach().is_empty() {
     :named(it) = target.calibrator else return :no_calibrator
-    away = it.degrees_from(target.position)
-    if it.may_be_at(target.position) { return :calibrator_too_near(away) }
-    return :calibrator_too_far(away)
+    if it.may_be_at(target.position) { return :calibrator_too_near }
+    return :calibrator_too_far
   }
 
   room = most_room(target, year, [])

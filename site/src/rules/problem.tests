@@ -76,7 +76,7 @@ test "a flagged northern target is told a reason that the almanac bears out" (
       expect target.darkness != :any_time and survey.room_between(target, year, []).0 == 0
     :too_faint(room) => expect 0 < room < target.exposure()
     :crowded_out(_) => panic("there's no other target")
-    :calibrator_too_far(_) | :calibrator_too_near(_) | :calibrator_too_low => panic("it names none")
+    :calibrator_too_far | :calibrator_too_near | :calibrator_too_low => panic("it names none")
     :no_shared_calibrator | :no_shared_time => panic("it has no group")
   }
 }
@@ -103,9 +103,8 @@ test "a northern target gets the calibrator that it names, or a reason that the 
         }
       }
     }
-    :flagged(:calibrator_too_far(away)) =>
-      expect away.is_near(apart, 1e-5) and away > F64(target.receiver.reach)
-    :flagged(:calibrator_too_near(away)) => expect away.is_near(apart, 1e-5) and away <= 0.3
+    :flagged(:calibrator_too_far) => expect apart > F64(target.receiver.reach)
+    :flagged(:calibrator_too_near) => expect apart <= 0.3
     :flagged(:calibrator_too_low) => expect survey.room_between(by_day_too, year, []).0 == 0
     :flagged(:never_dark) => {
       expect survey.room_between(target, year, []).0 == 0

@@ -3,6 +3,7 @@
 import time
 import ./booking { Booking }
 import ./calendar { Minute, Season, Year, date_at, season_at }
+import ./calibrators
 import ./plan { Plan }
 import ./session { Session, are_in_one_round }
 import ./sky
@@ -89,6 +90,19 @@ pub proof fn the_plan_has_just_what_is_booked(planned: Plan) {
     some(booking) => booking.sessions[..]
     none => []
   })
+}
+
+// Each target that gets time has the calibrator that it names, or else one from the page's list.
+pub proof fn every_target_has_the_calibrator_it_asked_for(planned: Plan) {
+  claim every entry in planned.entries {
+    if entry.outcome is :booked {
+      planned.entries[entry.first].verdict.booking is some(booking)
+        and match entry.target.calibrator {
+          :named(wanted) => booking.calibrator == wanted
+          :blank => calibrators.all.has(booking.calibrator)
+        }
+    }
+  }
 }
 
 // The time away from the calibrator is never more than the receiver's longest scan.

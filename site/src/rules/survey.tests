@@ -62,9 +62,11 @@ pub fn room_between(
   (rooms[0], rooms[1])
 }
 
-// A named calibrator is often a round number of degrees away, which arithmetic can make a hair more.
+// A named calibrator is often a round number of degrees away, which arithmetic can make a hair
+// more.
 fn distance(calibrator: Calibrator, target: Target) -> F64 {
-  almanac.angle_between(calibrator.position, target.position) - (if target.calibrator is :named(_) { 5e-7 } else { 0.0 })
+  almanac.angle_between(calibrator.position, target.position)
+    - (if target.calibrator is :named(_) { 5e-7 } else { 0.0 })
 }
 
 fn least(lists: [List<F64>]) -> List<F64> {

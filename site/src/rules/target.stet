@@ -62,13 +62,22 @@ pub fn Target.group_key(self) -> Text? { unicode.name_key(try @group_name()) }
 
 // A group has one receiver, calibrator, darkness and season.
 pub fn Target.agrees_with(self, other: Target) -> Bool {
-  @receiver == other.receiver and @calibrator == other.calibrator and @darkness == other.darkness and @season == other.season
+  @receiver == other.receiver
+    and @calibrator == other.calibrator
+    and @darkness == other.darkness
+    and @season == other.season
 }
 
 pub fn Target.following(self, other: Target) -> Target {
   claim result.agrees_with(other)
 
-  Target { ..self, receiver: other.receiver, calibrator: other.calibrator, darkness: other.darkness, season: other.season }
+  Target {
+    ..self,
+    receiver: other.receiver,
+    calibrator: other.calibrator,
+    darkness: other.darkness,
+    season: other.season,
+  }
 }
 
 pub fn Target.flux_text(self) -> Text { exposure.flux_text(@flux) }

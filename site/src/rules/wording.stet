@@ -49,8 +49,8 @@ pub fn explain(
     :too_low => too_low(sky.in_year(target.position, year).highest_elevation())
     :too_brief => "It only grazes the {limit_text} limit, and a session needs it safely above that for {instrument.shortest_window} minutes."
     :no_calibrator => no_calibrator(target)
-    :calibrator_too_far(away) => too_far(away, target)
-    :calibrator_too_near(away) => "The investigator's calibrator, {calibrator_text(target)}, is {degrees_text(away)} away, and may be the target itself. It has to be over {degrees_text(calibrators.position_error)} away."
+    :calibrator_too_far => too_far(target)
+    :calibrator_too_near => "The investigator's calibrator, {calibrator_text(target)}, is {degrees_text(degrees_to_named(target))} away, and may be the target itself. It has to be over {degrees_text(calibrators.position_error)} away."
     :calibrator_too_low => "The investigator's calibrator, {calibrator_text(target)}, is too low while the target is up. A session needs them both safely above the {limit_text} limit for {instrument.shortest_window} minutes."
     :never_dark => "In {period_text(target)}, it and {calibrator_text(target)} are never both up in the dark for long enough. A session needs {instrument.shortest_window} minutes, and a margin at each end."
     :crowded_out(room) => "{needs}, and at one session a day, the targets ahead of {place} leave room for {length_text(room)}."
@@ -89,10 +89,15 @@ fn no_calibrator(target: Target) -> Text {
   "{needs}, and the nearest, {nearest.name}, is {away} away."
 }
 
-fn too_far(degrees: F64, target: Target) -> Text {
+fn too_far(target: Target) -> Text {
   // Just beyond the reach it's rounded up, so that 15.04° doesn't look as if it were within 15°.
-  away = max(degrees, F64(target.receiver.reach) + 0.1)
+  away = max(degrees_to_named(target), F64(target.receiver.reach) + 0.1)
   "The investigator's calibrator, {calibrator_text(target)}, is {degrees_text(away)} away, and the {target.receiver.label}'s reach is {target.receiver.reach}°."
+}
+
+fn degrees_to_named(target: Target) -> F64 {
+  :named(it) = target.calibrator else panic("only a target that names one is flagged for it")
+  it.degrees_from(target.position)
 }
 
 fn calibrator_text(target: Target) -> Text {

@@ -86,7 +86,12 @@ test "every flag that speaks of room or of minutes gives the limit that it assum
   problem: Problem,
   wish: samples.Wish,
 ) {
-  sentence = explain(problem, wish.target(), 2027)
+  var target = wish.target()
+  if problem is :calibrator_too_far | :calibrator_too_near {
+    target.calibrator = samples.choice("J0334-4008")
+  }
+
+  sentence = explain(problem, target, 2027)
   expect (sentence.contains("room") or sentence.contains("too little time"))
     == sentence.contains("at one session a day")
   expect sentence.contains("30 minutes")

@@ -43,7 +43,9 @@ pub view EntryField<T: Owned + Copy>(
       />
     </label>
     if @is_refused {
-      <small class="danger" role="alert">"This {rule}. The plan still uses {if current.is_empty() { when_blank } else { current[..] }}."</small>
+      <small class="danger" role="alert">
+        "This {rule}. The plan still uses {if current.is_empty() { when_blank } else { current[..] }}."
+      </small>
     }
   </div>
 }
