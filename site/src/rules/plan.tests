@@ -1,7 +1,11 @@
+import codec
+import random
+import sha256
 import ./almanac
 import ./calibrators
 import ./example
 import ./position { Position, at }
+import ./proposal
 import ./samples { Spot, Wish, choice }
 import ./target { Darkness }
 import ./instrument
@@ -145,4 +149,52 @@ test "to name the calibrators that the page chose for the example changes no ses
   named =
     planned.bookings().map(it => Target { ..it.first(), calibrator: choice(it.calibrator.name) })
   expect Plan(named, 2027).sessions == planned.sessions
+}
+
+// Six targets in one part of the sky. Some are deep, and some are in a group.
+fn varied_targets(seed: Int) -> List<Target> {
+  var rng = random.new(u64(seed)), made = proposal.Proposal { year: 2027 }
+  (hour, degree) = (rng.below(23), rng.below(125) - 90)
+  for i in 0..6 {
+    wish = Wish {
+      spot: Spot {
+        hour: hour + rng.below(2),
+        minute: rng.below(60),
+        degree: degree + rng.below(12),
+        arcminute: rng.below(60),
+      },
+      receiver: instrument.Receiver.all[rng.below(4)],
+      depth: 30 + rng.below(if i % 2 == 0 { 20 } else { 1000 }),
+      darkness: Darkness.all[rng.below(3)],
+      season: calendar.Season.all.get(rng.below(6)),
+    }
+
+    made.add(Target { ..wish.target(), group: if rng.below(2) == 0 { "Field" } else { "" } })
+  }
+
+  made.targets
+}
+
+// The number of sessions in this many proposals, and a hash of their flags, calibrators and steps.
+fn fingerprint(count: Int) -> (Int, Text) {
+  var steps = "", sessions = 0
+  for seed in 0..count {
+    planned = Plan(varied_targets(seed), 2027)
+    sessions += planned.sessions.size
+    for entry in planned.entries {
+      if entry.outcome is :flagged(problem) { steps.add(problem.label()) }
+    }
+
+    for booking in planned.bookings() { steps.add(booking.calibrator.name) }
+    for session in planned.sessions {
+      steps.add("{session.span.from}: {session.steps.map(step => "{step.minutes}").join(" ")}\n")
+    }
+  }
+
+  (sessions, codec.hex(sha256.sha256(steps))[..16])
+}
+
+// These figures came from the version before calibrators could be named.
+test "proposals that name no calibrator keep their sessions, step for step" {
+  expect fingerprint(40) == (1971, "7aea40bdd45dc057")
 }
