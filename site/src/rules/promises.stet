@@ -3,7 +3,7 @@
 import time
 import ./booking { Booking }
 import ./calendar { Minute, Season, Year, date_at, season_at }
-import ./calibrators
+import ./calibrators { Calibrator, Choice }
 import ./plan { Plan }
 import ./session { Session, are_in_one_round }
 import ./sky
@@ -103,6 +103,12 @@ pub proof fn every_target_has_the_calibrator_it_asked_for(planned: Plan) {
         }
     }
   }
+}
+
+// The claims on a flag's fairness go by the candidates, so none may be left out of those.
+pub proof fn every_allowed_calibrator_is_a_candidate(wanted: Calibrator) {
+  claim Choice.blank.candidates() == calibrators.all
+  claim Choice.named(wanted).candidates() == [wanted]
 }
 
 // The time away from the calibrator is never more than the receiver's longest scan.
