@@ -85,12 +85,20 @@ date, and minutes into text such as "2 h 5 min", is only tested.
 target needs, and for the exposure that its sessions hold. A target that's too faint to fit is
 flagged and gets no time, so the proposal's total can fall. The total then says that it leaves one out.
 
+**A target that names a calibrator is never booked with another.** This is proved for every target that
+gets time, in a group or by itself. The other rules here hold for a named calibrator as for a listed one.
+Reading a position from its name is only tested.
+
+**A proposal that names none keeps its sessions and hours.** This is only tested. The example and 40
+varied proposals are compared with what the version before the Calibrator field gave.
+
 These are proved too:
 
 - The exposure is the fewest whole minutes that meet the radiometer equation, and a booked target's
   scans add up to exactly that much, in a group or by itself.
-- Every target is either flagged, or booked as it was asked for, with a calibrator from the page's list.
-  A group is booked once, at its first member's place, and with no one but its members.
+- Every target is either flagged, or booked as it was asked for. If it names no calibrator, it has one
+  from the page's list. A group is booked once, at its first member's place, and with no one but its
+  members.
 - Every scan lies between two visits to the calibrator, and no round's scans and the turns between them
   last longer than the receiver's longest scan. A target that's by itself has a round for each scan.
   A session has no more scans of a target than its minutes there need. Its visits and turns are as long
@@ -110,7 +118,8 @@ change and every file.
 
 **A target that fits isn't flagged.** This is partly proved. The room that a flag states, and the
 changes that it offers, come from a quick estimate of each day's window. An estimate is *sound* if the
-booking's checks would pass all of its windows whole.
+booking's checks would pass all of its windows whole. For a target that names a calibrator, that's the
+only one that counts here.
 
 - It's proved that where the estimates are sound, a target with no group is flagged only if they give it
   too little room with every calibrator in reach, in the time that was left by those ahead of it. It's
@@ -121,10 +130,10 @@ booking's checks would pass all of its windows whole.
   that fits is admitted, that there really is too little time when its flag says so, and that its
   buttons clear its flag.
 - It's only tested that the estimates are sound, and that they miss no time. One that found no windows
-  would meet every claim. The tests draw deep targets, chosen seasons and crowded years. They compare
-  the room with a slow model that looks at every minute, allowing for the planner's margins. They book
-  a target just within its room and just beyond it. They also book each change, to see that the right
-  ones are offered.
+  would meet every claim. The tests draw deep targets, chosen seasons, named calibrators and crowded
+  years. They compare the room with a slow model that looks at every minute, allowing for the planner's
+  margins. They book a target just within its room and just beyond it. They also book each change, to
+  see that the right ones are offered.
 
 The proofs cover calls that return, and don't rule out a panic. These are only tested: that the
 reason for a flag is true of the real sky, which of the calibrators is chosen, which windows a group
@@ -136,8 +145,16 @@ that the page shows, draws and saves.
 
 - An observing year runs from 1 March, so that it holds four whole southern seasons. A session counts
   toward the season in which it starts. Times are South African Standard Time.
-- A session has one calibrator, which is the nearest in reach that lets the target fit. It serves for
-  flux as well as phase. One that's within 0.3° is passed over, since it may be the target itself.
+- A session has one calibrator, which serves for flux as well as phase. The page chooses the nearest in
+  reach that lets the target fit. One that's within 0.3° is passed over, since it may be the target itself.
+- A named calibrator that's in reach, but isn't up with its target for long enough on any day, gets the
+  flag "Calibrator too low". A target that's itself too low, or up too briefly, is told that first,
+  whatever it names. "Let the page choose" is offered on any flag that it clears.
+- A distance that's just beyond the reach is rounded up in its flag, so 15.04° shows as 15.1°.
+- To name the calibrator that the page chose can change the sessions in two rare cases. A named one that's
+  exactly 0.3°, 8° or the reach away counts as just that far, where rounding error can put the page's a
+  hair further. Near the pole, where it and its target are up together twice a day, a named one can use
+  either time, and the page's only the longer. To mend those for the page's would change old proposals.
 - Targets are booked in the order of the list, and none makes way for a fussier one below it. That's
   greedy, so another order may fit a target that this one crowds out.
 - A target is booked in full or not at all, so one that's too faint doesn't keep the time that does fit.
