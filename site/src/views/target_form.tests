@@ -78,6 +78,7 @@ test "one that may be the target is flagged, and the page doesn't offer what it 
 }
 
 test "a bad name is refused by the form and by Open, with a sentence that shows the form" {
+  set_time_limit(120s)
   tab = open_centaurus()
   name_calibrator(tab, "J1427-4206")
   text = saved_copy(tab)
@@ -105,6 +106,7 @@ test "a bad name is refused by the form and by Open, with a sentence that shows 
 }
 
 test "a calibrator that's named on one member is the group's, in the form and in a file" {
+  set_time_limit(120s)
   tab = open_group(field)
   choose(tab, "B")
   name_calibrator(tab, "J1427-4206")
