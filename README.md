@@ -106,34 +106,40 @@ These are proved too:
 - A session lasts 8 hours at most, and lies wholly in the proposal's year, and in the target's season
   if it has one.
 - No two sessions overlap.
-- By the page's own formulas, the calibrator is within the receiver's reach of each target, and is over
-  0.3° away, so it isn't that target itself. At every whole minute of a session, they're all 10° or more
-  from the Sun, and the Sun is low enough if they need darkness. Those formulas are only tested, against
-  the second model.
+- The calibrator is within the receiver's reach of each target, and is over 0.3° away, so it isn't that
+  target itself.
+- At every whole minute of a session, its targets and calibrator are 10° or more from the Sun, and the
+  Sun is low enough if they need darkness.
+
+These proofs go by the page's own formulas for distances and for the Sun, which are only tested, against
+the second model. Rounding error can make a calibrator that the page chooses count as a hair further
+away than it is. So one that's exactly 0.3° away may be used, one at exactly 8° may get the longer turn,
+and one exactly at the reach may be passed over.
 
 The rules about elevation, the Sun, darkness, overlap and the calibrator's distance hold because they're
 checked on every booking, and a window or a calibrator that fails is cut down or passed over. That a
 session fits its window is checked as it's placed, and that a group's members agree is checked on every
 change and every file.
 
-**A target that fits isn't flagged.** This is partly proved. The room that a flag states, and the
-changes that it offers, come from a quick estimate of each day's window. An estimate is *sound* if the
-booking's checks would pass all of its windows whole. For a target that names a calibrator, that's the
-only one that counts here.
+**A target that fits isn't flagged.** Only part of this is proved, and near the south pole it isn't
+always true. The page makes a quick estimate of each day's window, and goes by that in flagging a target
+and in offering changes. The proofs say that the flags agree with the estimate. They don't say that the
+estimate is right, and one that found no time at all would pass them.
 
-- It's proved that where the estimates are sound, a target with no group is flagged only if they give it
-  too little room with every calibrator in reach, in the time that was left by those ahead of it. It's
-  proved that a flag's figure is the estimate's, and that the estimate has room for each change that's
-  offered to such a target.
-- It's proved that a member is only told that it would fit alone if the estimate has room for it alone,
-  and only told that no calibrator serves it with the others if none does. It's only tested that a member
-  that fits is admitted, that there really is too little time when its flag says so, and that its
-  buttons clear its flag.
-- It's only tested that the estimates are sound, and that they miss no time. One that found no windows
-  would meet every claim. The tests draw deep targets, chosen seasons, named calibrators and crowded
-  years. They compare the room with a slow model that looks at every minute, allowing for the planner's
-  margins. They book a target just within its room and just beyond it. They also book each change, to
-  see that the right ones are offered.
+- **Proved, for a target with no group:** it's flagged only if the estimate gives it too little room with
+  each calibrator that it may use, in the time that's left by the targets ahead. This assumes that the
+  estimated windows pass the booking's checks in full. The room that a flag states is the estimate's,
+  and the estimate has room for each change that's offered.
+- **Proved, for a group's member:** it's only told that it would fit alone if the estimate has room for
+  it alone. It's only told that no calibrator serves it with the others if none serves it along with
+  all the booked members.
+- **Only tested:** that the estimated windows pass the booking's checks, that a member that fits is
+  admitted, that there really is too little time when its flag says so, and that a flag's buttons clear
+  it. The room is compared with a slow model that looks at every minute, for deep targets, chosen
+  seasons, named calibrators and crowded years.
+- **Known to fail:** the estimate can miss time near the pole. In a crowded season, a target that never
+  sets can be flagged "Crowded out" though it fits. The slow model divides the days just as the estimate
+  does, so the tests don't catch this. REVIEWS.md has an example.
 
 The proofs cover calls that return, and don't rule out a panic. These are only tested: that the
 reason for a flag is true of the real sky, which of the calibrators is chosen, which windows a group
