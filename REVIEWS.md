@@ -70,3 +70,61 @@ they say otherwise.
 The time that's lost where a target and the page's calibrator are up together twice a day was looked
 for too. The most that was found was an hour in 388, for `Polar, 07:20, -74.3` in the UHF band, in
 Winter and Full darkness.
+
+## 9 January 2027, second review, at 01f91ca
+
+### What was tried
+
+The built page was driven in Chromium, with mouse and key events, where the first review hadn't looked.
+
+- About 540 random proposals for 2020 to 2050, none south of -74°. In each, the technical case's hours
+  by season and by target agreed with the CSV, and one session's steps filled its time on the clock.
+- About 500 tries at getting a flagged target booked by asking for more darkness or for one season, or
+  by reversing its group. None was booked, so the first review's bug 1 wasn't seen away from the pole.
+- Reordering by mouse and keyboard, Undo during a move, and a move with a field half typed. Double
+  clicks, Escape in a field, input methods, and names that resemble a famous source's.
+- A tab that comes back by Back or from being frozen, after another tab has made a change. Full storage,
+  saved text that's cut short, and files that are cut short or edited by hand.
+- The schedule's sorting, filters and search. The case's tables for 380 targets, widths from 320 pixels,
+  and the print layout in dark mode.
+- Full years of 40 deep targets, 300 single ones or a group of 100. A key took under a second.
+
+No session or sum was wrong. The first review's two bugs are still open, since no code has changed.
+
+### Bugs
+
+**1. In a narrow window, a double click on a dialog's Add or Cancel changes a target's faintest signal.**
+
+Make the page's area 1024 × 700 pixels. In a new proposal, choose "Paste a list", enter this line, and
+double-click the middle of "Add 1 target".
+
+    C, 10, -40, 10
+
+- *The right answer* is what one click gives: C has the 10 µJy that she typed, and requests 25 h 33 min.
+- *The page* gives C 100 µJy, and requests 30 min, with no message. The second click lands on the signal's
+  slider, which was behind the dialog.
+
+Cancel does it too. At 1024 × 850, in the example, choose "Add a target" and double-click Cancel.
+Nothing should change, but Centaurus A goes from 10 to 40 µJy, and the request from 85 h 58 min to
+62 h 11 min. The change is saved. Undo takes it back, if she notices before a reload.
+
+It depends on the window. With the example open and not scrolled, the slider lay under the middle of one
+of these buttons at widths of 800 to 1100, and heights of 680 to 720 or 830 to 870. It didn't at the
+widths that were tried from 1133 to 1440. Scrolling moves those heights.
+
+### Known gaps, for the owner to decide
+
+These are in addition to the first review's. All are in the L band, for 2027.
+
+- **"Full darkness" can be booked under a full Moon.** `A, 200, -10, 25` in Full darkness gets the night
+  of 20 April, when the Moon is full and about 9° from the target. README.md says that the Moon is
+  ignored, but neither the Telescope tab nor the technical case does.
+- **A flag's button can put out the members below it, and doesn't say so.** Paste `A, 200, -42, 1`,
+  `B, 201, -42, 3` and `C, 202, -42, 3` into one group, and choose Winter. B and C are booked. "Settle
+  for 2 µJy" on A books A, and flags both of them. README.md only promises to spare the members ahead.
+- **The schedule's search doesn't find dates.** In the example, `20 Apr` gives "No results", though the
+  first row reads "20 Apr 2027". She could take that to mean that the night is free. The code leaves the
+  column out on purpose, but neither the page nor README.md says so.
+- **Open ignores a misspelled key.** In a saved copy of the example, change the first `"flux"` to
+  `"Flux"`. It opens with no warning, and Centaurus A has 25 µJy in place of 10, and 4 h 9 min in place
+  of 25 h 33 min. README.md doesn't mention this. It takes a file that's written or edited by hand.
