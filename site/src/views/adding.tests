@@ -1,4 +1,5 @@
-import test_tabs { css, open_tab, role }
+import test_tabs { css, open_tab, role, wait }
+import ./target_list { open_empty, total }
 
 with test_tabs
 
@@ -83,4 +84,41 @@ test "a line that's taken for a comment isn't left out in silence" {
   tab.type("One target on each line", "North, 10:00, -20\n#2 south, 10:00, -22")
   expect tab.is_visible("Line 2 starts with #, so it's left out.")
     and tab.is_enabled("Add 1 target")
+}
+
+test "a double click on Add leaves the signal as it was pasted, and the slider still works after" {
+  tab = open_empty()
+  tab.resize(1024, 700)
+  tab.click("Paste a list")
+  tab.type("One target on each line", "C, 10, -40, 10")
+  tab.double_click("Add 1 target")
+  expect tab.texts(css(".target-row small")) == ["L band · 10 µJy"]
+  expect total(tab)[0] == "25 h 33 min"
+  tab.click("Undo")
+  expect tab.count(css(".target-row")) == 0
+  tab.click("Redo")
+
+  wait(1s)
+  (signal, slider) = ("Faintest signal, µJy", "Slide the faintest signal")
+  tab.click(slider)
+  expect tab.value(signal) == "100.0"
+  tab.press("right")
+  expect tab.value(signal) == "110.0"
+  box = tab.bounding_box(slider)
+  tab.point_at(slider, box.width / 2.0, box.height / 2.0)
+  tab.pointer_down()
+  tab.point_at(slider, box.width, box.height / 2.0)
+  tab.pointer_up()
+  expect tab.value(signal) == "10000.0"
+}
+
+test "a double click on Cancel changes nothing" {
+  tab = open_tab("/")
+  tab.resize(1024, 850)
+  tab.click("Add a target")
+  tab.double_click("Cancel")
+  expect tab.value("Faintest signal, µJy") == "10.0" and total(tab)[0] == "85 h 58 min"
+  expect tab.is_disabled("Undo")
+  tab.click("Schedule")
+  expect tab.is_visible("13 sessions")
 }

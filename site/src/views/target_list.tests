@@ -13,11 +13,16 @@ pub fn paste(tab: BrowserTab, lines: Str, group: Str) {
   tab.click(css("dialog button.primary"))
 }
 
-// A proposal for 2027 that has just these targets, in one group.
-pub fn open_group(lines: Str, group: Str = "Field") -> BrowserTab {
+pub fn open_empty() -> BrowserTab {
   tab = open_tab("/")
   tab.store(:unsent, "proposal", `{"year":2027}`)
   tab.reload()
+  tab
+}
+
+// A proposal for 2027 that has just these targets, in one group.
+pub fn open_group(lines: Str, group: Str = "Field") -> BrowserTab {
+  tab = open_empty()
   paste(tab, lines, group)
   tab
 }
