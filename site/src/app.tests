@@ -1,4 +1,4 @@
-import test_tabs { becomes_true, css, open_tab }
+import test_tabs { BrowserTab, becomes_true, css, open_tab, wait }
 import ./views/target_list { field, open_group, paste }
 
 with test_tabs
@@ -91,4 +91,61 @@ test "whatever a shape's tooltip tells is also written out somewhere" {
   expect tab.count(css("tbody tr")) == tips[2]
   tab.click("Telescope")
   expect tab.count(css(".calibrators li")) == tips[3]
+}
+
+// Opens a dialog over a proposal of her own, and fills it in.
+fn open_dialog(tab: BrowserTab, opener: Str) {
+  wait(1s)
+  tab.click(opener)
+  if opener == "Paste a list" { tab.type("One target on each line", "C, 10, -40, 10") }
+  if opener == "Add a target" {
+    tab.type("Source name", "C")
+    tab.type("Right ascension, J2000", "10")
+    tab.type("Declination, J2000", "-40")
+  }
+}
+
+// What the page shows, what it has saved, and where the keyboard is.
+fn state_of(tab: BrowserTab) -> (Text, Text?, Text) {
+  focus = css(":focus")
+  (
+    tab.screen(),
+    tab.stored(:unsent, "proposal"),
+    if tab.count(focus) == 0 { "" } else { tab.name_of(focus) },
+  )
+}
+
+test "a double click on a dialog's button does what one click does, whatever lies behind it" {
+  set_time_limit(5m)
+  (opener, button) = each(
+    ("Add a target", "Add"),
+    ("Add a target", "Cancel"),
+    ("Paste a list", "Add 1 target"),
+    ("Paste a list", "Cancel"),
+    ("New", "Replace"),
+    ("New", "Cancel"),
+  )
+  (width, behind) = each(
+    (1024, "Slide the faintest signal"),
+    (1024, "Receiver"),
+    (1024, "Calibrator"),
+    (1024, "Sky map"),
+    (700, css(".target-list li:last-child .target-row")[..]),
+  )
+  states = [false, true].map(is_double => {
+    tab = open_tab("/", browser: "{is_double}")
+    tab.resize(width, 800)
+    tab.type("Name", "Mine")
+    open_dialog(tab, opener)
+
+    // The dialog stays in the middle of the window, so this brings its button over the control.
+    (front, back) = (tab.bounding_box(button), tab.bounding_box(behind))
+    drop = back.y + back.height / 2.0 - front.y - front.height / 2.0
+    tab.resize(width, 800 + (2.0 * drop).to_int_clamped())
+    expect tab.bounding_box(button).overlaps(tab.bounding_box(behind))
+    if is_double { tab.double_click(button) } else { tab.click(button) }
+    state_of(tab)
+  })
+
+  expect states[1] == states[0]
 }
