@@ -31,6 +31,10 @@ group or a calibrator counts once you press Enter or leave its field. What's typ
 until Add, Cancel or a reload. If what's saved can't be read, the page says so, and offers it as a
 download. Save a copy and Open use a JSON file.
 
+A double click or tap on a dialog's button does just what one click does, and never reaches what lay
+behind the dialog. Presses count as one if the browser says so, or if they come within half a second
+and 16 pixels of each other.
+
 ## Groups
 
 - Targets whose group names match, ignoring case and outer spaces, are observed together. They have one

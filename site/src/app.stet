@@ -6,6 +6,7 @@ import widgets/toasts
 import widgets/tooltips
 import ./draft
 import ./views/case { TechnicalCase }
+import ./views/dialog_guard { DialogGuard }
 import ./views/schedule { Schedule }
 import ./views/targets { Targets }
 import ./views/telescope { Telescope }
@@ -67,6 +68,7 @@ view Page() {
       </tabs.Panel>
     </main>
     <dialog.ConfirmDialog/>
+    <DialogGuard/>
     <toasts.ToastList/>
     <tooltips.Tooltips/>
   </div>

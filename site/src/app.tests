@@ -93,9 +93,8 @@ test "whatever a shape's tooltip tells is also written out somewhere" {
   expect tab.count(css(".calibrators li")) == tips[3]
 }
 
-// Opens a dialog over a proposal of her own, and fills it in.
+// Opens a dialog, and fills it in.
 fn open_dialog(tab: BrowserTab, opener: Str) {
-  wait(1s)
   tab.click(opener)
   if opener == "Paste a list" { tab.type("One target on each line", "C, 10, -40, 10") }
   if opener == "Add a target" {
@@ -125,27 +124,31 @@ test "a double click on a dialog's button does what one click does, whatever lie
     ("New", "Replace"),
     ("New", "Cancel"),
   )
-  (width, behind) = each(
+  tab = open_tab("/")
+  tab.type("Name", "Mine")
+  for (width, behind) in [
     (1024, "Slide the faintest signal"),
     (1024, "Receiver"),
     (1024, "Calibrator"),
     (1024, "Sky map"),
-    (700, css(".target-list li:last-child .target-row")[..]),
-  )
-  states = [false, true].map(is_double => {
-    tab = open_tab("/", browser: "{is_double}")
-    tab.resize(width, 800)
-    tab.type("Name", "Mine")
-    open_dialog(tab, opener)
+    (700, css(".target-list li:nth-child(6) .target-row")[..]),
+  ] {
+    states = [false, true].map(is_double => {
+      tab.resize(width, 800)
+      open_dialog(tab, opener)
 
-    // The dialog stays in the middle of the window, so this brings its button over the control.
-    (front, back) = (tab.bounding_box(button), tab.bounding_box(behind))
-    drop = back.y + back.height / 2.0 - front.y - front.height / 2.0
-    tab.resize(width, 800 + (2.0 * drop).to_int_clamped())
-    expect tab.bounding_box(button).overlaps(tab.bounding_box(behind))
-    if is_double { tab.double_click(button) } else { tab.click(button) }
-    state_of(tab)
-  })
+      // The dialog stays in the middle of the window, so this brings its button over the control.
+      (front, back) = (tab.bounding_box(button), tab.bounding_box(behind))
+      drop = back.y + back.height / 2.0 - front.y - front.height / 2.0
+      tab.resize(width, 800 + (2.0 * drop).to_int_clamped())
+      expect tab.bounding_box(button).overlaps(tab.bounding_box(behind))
+      if is_double { tab.double_click(button) } else { tab.click(button) }
+      state = state_of(tab)
+      wait(10s)  // Any toast has gone by then.
+      if button != "Cancel" { tab.click("Undo") }
+      state
+    })
 
-  expect states[1] == states[0]
+    expect states[1] == states[0]
+  }
 }
