@@ -1,5 +1,5 @@
 import test_tabs { css, open_tab, role, wait }
-import ./target_list { open_empty, total }
+import ./target_list { open_empty, paste, total }
 
 with test_tabs
 
@@ -121,4 +121,23 @@ test "a double click on Cancel changes nothing" {
   expect tab.is_disabled("Undo")
   tab.click("Schedule")
   expect tab.is_visible("13 sessions")
+}
+
+test "a list with a decimal comma can't be added until it's mended" {
+  tab = open_empty()
+  tab.click("Paste a list")
+  tab.type("One target on each line", "B, 150, -21\n{each("A, 150, -20,5", "A, 150,25, 20")}")
+  expect tab.is_disabled(css("dialog button.primary"))
+  [mistake] = tab.texts(css(".mistakes li")) else panic("there's one")
+  expect mistake.starts_with("Line 2: Use a decimal point")
+  tab.type("One target on each line", "A, 150, -20.5")
+  tab.click("Add 1 target")
+  expect total(tab)[0] == "4 h 29 min"
+}
+
+test "commas that are all spaced alike part the cells, and with tabs a name may have any" {
+  tab = open_empty()
+  paste(tab, each("A, 150, -20, 5", "A,150,-20,5", "G1,2, north\t150\t-20\t5"), "")
+  expect tab.texts(css(".target-row small")) == ["L band · 5 µJy"]
+  expect total(tab)[0] == "109 h 54 min"
 }
