@@ -28,3 +28,41 @@ test "every line with something on it is a target, or has something said of it" 
   expect listing.targets.size + listing.mistakes.size + listing.notes.size
     == text.lines().count(line => not line.is_blank())
 }
+
+data Figure { whole: Whole, tenth: Tenth? }
+
+type Whole = Int where 1 <= it < 90
+type Tenth = Int where 0 <= it <= 9
+
+fn Figure.text(self, mark: Str) -> Text {
+  if @tenth is some(tenth) { "{@whole}{mark}{tenth}" } else { "{@whole}" }
+}
+
+test "a line with spaces or tabs between its cells is read as she meant it, or is a mistake" (
+  ra: Figure,
+  dec: Figure,
+  flux: Figure?,
+) {
+  (between, mark, sign) = (each(", ", " , ", "\t"), each(".", ","), each("", "-"))
+  figures = [some(ra), some(dec), flux].filter_map(it => it)
+  cells = ["NGC 1", ra.text(mark), sign + dec.text(mark)] + figures[2..].map(it => it.text(mark))
+  listing = read_list(cells.join(between))
+  if mark == "," and figures.any(it => it.tenth is not none) {
+    expect listing.targets.is_empty() and listing.mistakes.size == 1
+    expect between == "\t" or listing.mistakes[0].contains("decimal point")
+  } else {
+    expect listing.targets == [
+      Target {
+        name: "NGC 1",
+        position: position.at(ra.text("."), sign + dec.text(".")),
+        flux: exposure.read_flux(flux?.text(".") else "25") else panic("it's a flux"),
+      },
+    ]
+  }
+}
+
+test "only a line that has both kinds of comma is taken to have a decimal one" {
+  listing = read_list("A,150,-20,5\nB,150, -20\nC, 150,-20\n# G1,2, north\nP1,150, -20")
+  expect listing.targets.map(it => it.name) == ["A", "B", "C"] and listing.notes.size == 1
+  expect listing.mistakes.map(mistake => mistake[..27]) == ["Line 5: Use a decimal point"]
+}
