@@ -183,8 +183,10 @@ that the page shows, draws and saves.
 - A window of under 30 minutes isn't used, even for a session that would be shorter.
 - Positions are J2000. A right ascension that's a lone number is in degrees. A pasted line that starts
   with # is left out.
-- A pasted list has no decimal commas. `A, 150, -20,5` is read as declination -20 and a signal of 5 µJy.
-  With tabs between the cells, a decimal comma is refused.
+- A pasted list has no decimal commas. A line with no tabs is a mistake if one of its commas has a space
+  after it and another stands between two digits, as in `A, 150, -20,5`. The page can't always tell, so
+  `A,150,-20,5` still means declination -20 and a signal of 5 µJy. With tabs between the cells, a decimal
+  comma is refused, and a name may have commas.
 - The calibrators are named after real sources, but their positions come from those names, and are
   only good to about a quarter of a degree. Don't point a real telescope with them.
 

@@ -43,6 +43,12 @@ pub fn read_list(text: Str) -> Listing {
 }
 
 fn read_line(line: Str) -> Target {
+  if has_decimal_comma(line) {
+    fail Unreadable {
+      reason: "Use a decimal point, as in -20.5. If the comma parts two cells, put a space after it.",
+    }
+  }
+
   // A spreadsheet's cells come with tabs between them, and may have commas inside.
   cells = line.split(if line.has('\t') { '\t' } else { ',' }).list()
   match cells {
@@ -57,4 +63,15 @@ fn read_line(line: Str) -> Target {
       reason: "Give a name, a right ascension and a declination, with commas between.",
     }
   }
+}
+
+// Where she puts a space after one comma, another that's between two digits is likely part of a
+// number. Without such a space there's no telling.
+fn has_decimal_comma(line: Str) -> Bool {
+  if line.has('\t') or not line.contains(", ") { return false }
+  for at in 1..line.size - 1 {
+    if line[at] == ',' and line[at - 1].is_digit() and line[at + 1].is_digit() { return true }
+  }
+
+  false
 }
