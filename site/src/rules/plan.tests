@@ -2,11 +2,12 @@ import codec
 import random
 import sha256
 import ./almanac
+import ./budget
 import ./calibrators
 import ./example
 import ./position { Position, at }
 import ./proposal
-import ./samples { Spot, Wish, choice }
+import ./samples { Spot, Wish, choice, group_of, naming }
 import ./target { Darkness }
 import ./instrument
 
@@ -149,6 +150,32 @@ test "to name the calibrators that the page chose for the example changes no ses
   named =
     planned.bookings().map(it => Target { ..it.first(), calibrator: choice(it.calibrator.name) })
   expect Plan(named, 2027).sessions == planned.sessions
+}
+
+fn ungrouped(lines: Str, season: calendar.Season) -> List<Target> {
+  group_of(lines, season: season).map(it => Target { ..it, group: "" })
+}
+
+test "a target that never sets is booked in the time that two others leave, by day or night" {
+  season = each(calendar.Season.winter, calendar.Season.summer)
+  var targets = ungrouped("A, 04:30, -50, 2; B, 13:00, -45, 2; Pole, 08:30, -85, 2.2", season)
+  targets[2].calibrator = choice(each("", "J1619-8418"))
+  expect verdicts(targets)[2] == "J1619-8418"
+  spent = Plan(targets, 2027).entries.map(entry => budget.Budget.of(entry.sessions()))
+  expect spent[..2].map(it => it.requested) == [634 * 60 + 25, 634 * 60 + 25]
+  expect spent[2].exposure == 421 * 60 + 50
+}
+
+test "a target that never sets still gets only one session a day" {
+  expect Plan(ungrouped("Pole, 08:30, -85, 1.8", :winter), 2027).entries[0].outcome
+    == :flagged(:too_faint(554 * 60 + 38))
+}
+
+test "the page's calibrator can be used on either side of its dip, as a named one can" {
+  blank = ungrouped("P, 07:26:25, -73:53:58, 0.5", :winter)
+    .map(it => Target { ..it, receiver: :uhf, darkness: :sun_down })
+  targets = each(blank, naming("J0252-7104", blank))
+  expect Plan(targets, 2027).entries[0].outcome == :flagged(:too_faint(434 * 60 + 27))
 }
 
 // Six targets in one part of the sky. Some are deep, and some are in a group.
