@@ -7,7 +7,7 @@ import ./calibrators
 import ./example
 import ./position { Position, at }
 import ./proposal
-import ./samples { Spot, Wish, choice, group_of, naming }
+import ./samples { Companion, Crowd, PolarDegree, Spot, Wish, choice, group_of, naming }
 import ./target { Darkness }
 import ./instrument
 
@@ -152,6 +152,30 @@ test "to name the calibrators that the page chose for the example changes no ses
   expect Plan(named, 2027).sessions == planned.sessions
 }
 
+// Each booking's members name the calibrator that it was given, and so do the rest of their group.
+fn expect_naming_changes_nothing(targets: [Target], year: Year) {
+  planned = Plan(targets, year)
+  named = planned.entries.map(entry => {
+    booking = planned.entries[entry.first].verdict.booking else return entry.target
+    Target { ..entry.target, calibrator: choice(booking.calibrator.name) }
+  })
+
+  expect Plan(named, year).sessions == planned.sessions
+}
+
+test "near the pole too, to name the calibrator that the page chose changes no session" (
+  crowd: Crowd,
+  degree: PolarDegree,
+  companions: List<Companion>,
+) {
+  set_time_limit(120s)
+  var scene =
+    Crowd { ..crowd, wish: Wish { ..crowd.wish, spot: Spot { ..crowd.wish.spot, degree } } }.scene()
+  room = problem.most_room(scene.target, scene.year, scene.taken)
+  scene.target = samples.deepest_within(scene.target, room * each(9, 10) / 10) else return
+  expect_naming_changes_nothing(scene.ahead + scene.group(companions), scene.year)
+}
+
 fn ungrouped(lines: Str, season: calendar.Season) -> List<Target> {
   group_of(lines, season: season).map(it => Target { ..it, group: "" })
 }
@@ -202,11 +226,11 @@ fn varied_targets(seed: Int) -> List<Target> {
   made.targets
 }
 
-// The number of sessions in this many proposals, and a hash of their flags, calibrators and steps.
-fn fingerprint(count: Int) -> (Int, Text) {
+// The number of sessions in these proposals, and a hash of their flags, calibrators and steps.
+fn fingerprint(proposals: [List<Target>]) -> (Int, Text) {
   var steps = "", sessions = 0
-  for seed in 0..count {
-    planned = Plan(varied_targets(seed), 2027)
+  for targets in proposals {
+    planned = Plan(targets, 2027)
     sessions += planned.sessions.size
     for entry in planned.entries {
       if entry.outcome is :flagged(problem) { steps.add(problem.label()) }
@@ -223,5 +247,21 @@ fn fingerprint(count: Int) -> (Int, Text) {
 
 // These figures came from the version before calibrators could be named.
 test "proposals that name no calibrator keep their sessions, step for step" {
-  expect fingerprint(40) == (1971, "7aea40bdd45dc057")
+  expect fingerprint(List.filled_by(40, seed => varied_targets(seed))) == (1971, "7aea40bdd45dc057")
+}
+
+// These figures came from the version before a free time was kept whole.
+test "a target that never sets keeps its sessions if nothing breaks up its days" {
+  set_time_limit(120s)
+  proposals = List.filled_by(60, i => {
+    target = Target {
+      ..ungrouped("Pole, {i * 7 % 24}:30, -86, {["25", "4", "2"][i % 3]}", :winter)[0],
+      season: calendar.Season.all.get(i % 5),
+      darkness: if i % 4 == 0 { :sun_down } else { :any_time },
+    }
+
+    List.filled(1, target)
+  })
+
+  expect fingerprint(proposals) == (2080, "dcececb13ca96e13")
 }

@@ -1,7 +1,7 @@
 import ./almanac
 import ./plan
 import ./position
-import ./samples { Crowd, Naming, Spot, Wish, deepest_within, just_beyond }
+import ./samples { Crowd, Naming, PolarDegree, Scene, Spot, Wish, deepest_within, just_beyond }
 import ./survey
 
 test "a target is booked up to the room that a flag states, and flagged beyond it" (crowd: Crowd) {
@@ -28,6 +28,21 @@ test "the room is what a look at every minute finds, less the margins" (crowd: C
   scene = crowd.scene()
   (least, most) = survey.room_between(scene.target, scene.year, scene.taken)
   expect least <= most_room(scene.target, scene.year, scene.taken) <= most
+}
+
+test "so is the room near the pole, where a free time may come at any hour" (
+  crowd: Crowd,
+  degree: PolarDegree,
+  season: calendar.Season,
+) {
+  set_time_limit(5m)
+  Scene { year, taken, target, .. } = Crowd { ..crowd, wish: Wish { ..crowd.wish, season } }.scene()
+
+  // The others are up when this one is lowest, or else when it's highest.
+  hour = (crowd.wish.spot.hour + each(12, 0)) % 24
+  polar = Target { ..target, position: Spot { ..crowd.wish.spot, hour, degree }.position() }
+  (least, most) = survey.room_between(polar, year, taken)
+  expect least <= most_room(polar, year, taken) <= most
 }
 
 test "in a year that thirty targets fill, each that's left out could have the room that it's told" {

@@ -24,6 +24,9 @@ pub fn Spot.position(self) -> Position {
   }
 }
 
+// From about -74°, a source never sets.
+pub type PolarDegree = Int where -90 <= it <= -70
+
 // A time within an observing year.
 pub data When { year: Year, week: Week, hour: Hour, minute: Sixtieth }
 

@@ -45,17 +45,26 @@ pub fn room_between(
     its_heights = almanac.elevations(calibrator.position, from, to).map(it => it - doubt)
     its_sun_angles = sun_angles(calibrator.position, from, to).map(it => it - doubt)
     day = days(target, calibrator.position, year, from, to)
+    has_no_break =
+      target.darkness == :any_time and setting_one(target, calibrator.position, year) is none
     for i, margins in [full_margins, no_margins] {
       usable = List.filled_by(to - from, at => {
         open[i][at]
           and is_up(heights, at, margins)
           and is_up(its_heights, at, margins)
           and min(angles[at / 60], its_sun_angles[at / 60]) >= 10.0 + margins.sun
-          and day[at - margins.rising_minutes] == day[at + margins.rising_minutes]
       })
 
-      room = longest_runs(usable, day).sum(run => exposure_in(run, target.receiver.scan, away))
-      rooms[i] = max(rooms[i], room)
+      // Each of these gives every day one free time.
+      var ways: List<List<Int>> = [longest_runs(usable, day, margins.rising_minutes)]
+      if has_no_break and margins == full_margins { ways.push(whole_runs(usable, day)) }
+      if has_no_break and margins == no_margins {
+        ways.extend([runs_in_reach(usable, day), runs_in_reach(usable, noons(from, to))])
+      }
+
+      for runs in ways {
+        rooms[i] = max(rooms[i], runs.sum(run => exposure_in(run, target.receiver.scan, away)))
+      }
     }
   }
 
@@ -118,27 +127,28 @@ fn open_minutes(target: Target, period: Span, taken: [Span], margins: Margins) -
 // target is lowest, or if only its calibrator sets, when that is. If neither sets and it needs the
 // dark, it starts at noon. That's a choice and not a fact of the sky, so it goes by sky.stet.
 fn days(target: Target, calibrator: Position, year: Year, from: Int, to: Int) -> List<Int> {
-  (source, reference) = (sky.in_year(target.position, year), sky.in_year(calibrator, year))
-  setting = if source.half_arc(15.1) < 180.0 {
-    some(source)
-  } else if reference.half_arc(15.1 + doubt) < 180.0 {
-    some(reference)
-  } else {
-    none
-  }
+  setting = setting_one(target, calibrator, year)
+  if setting is none and target.darkness != :any_time { return noons(from, to) }
 
-  if setting is none and target.darkness != :any_time {
-    return List.filled_by(to - from, at => (from + at - 720) / 1440)
-  }
-
-  turned = (sky.sidereal_angle(from) - (setting else source).ra() + 180.0).floor_mod(360.0)
+  lowest = setting else sky.in_year(target.position, year)
+  turned = (sky.sidereal_angle(from) - lowest.ra() + 180.0).floor_mod(360.0)
   List.filled_by(to - from, at => {
     (turned / 360.0 + F64(at) / sky.minutes_to_turn(360.0)).floor().to_int_clamped()
   })
 }
 
-// Each day's longest run of usable minutes.
-fn longest_runs(usable: [Bool], day: [Int]) -> List<Int> {
+fn noons(from: Int, to: Int) -> List<Int> {
+  List.filled_by(to - from, at => (from + at - 720) / 1440)
+}
+
+fn setting_one(target: Target, calibrator: Position, year: Year) -> sky.Direction? {
+  (source, reference) = (sky.in_year(target.position, year), sky.in_year(calibrator, year))
+  if source.half_arc(15.1) < 180.0 { return source }
+  if reference.half_arc(15.1 + doubt) < 180.0 { reference } else { none }
+}
+
+// Each day's longest run of usable minutes, which keeps `slack` minutes from the day's ends.
+fn longest_runs(usable: [Bool], day: [Int], slack: Int) -> List<Int> {
   var longest: List<Int> = [0], run = 0
   for at in 1..usable.size {
     if day[at] != day[at - 1] {
@@ -146,11 +156,46 @@ fn longest_runs(usable: [Bool], day: [Int]) -> List<Int> {
       run = 0
     }
 
-    run = if usable[at] { run + 1 } else { 0 }
+    run = if usable[at] and day[at - slack] == day[at + slack] { run + 1 } else { 0 }
     longest[longest.size - 1] = max(longest[longest.size - 1], run)
   }
 
   longest
+}
+
+fn unbroken_runs(usable: [Bool]) -> List<Span> {
+  var runs = List<Span>()
+  for at in 1..usable.size {
+    if usable[at] and not usable[at - 1] { runs.push(Span { from: at, to: at }) }
+    if usable[at] { runs[runs.size - 1].to += 1 }
+  }
+
+  runs
+}
+
+// Where nothing sets, an unbroken run counts whole, wherever it falls. A planner can always give it
+// to the day that has its middle.
+fn whole_runs(usable: [Bool], day: [Int]) -> List<Int> {
+  var longest = Map<Int, Int>()
+  for run in unbroken_runs(usable) {
+    edit best = longest.get_or_insert(day[run.middle()], 0)
+    best = max(best, run.minutes())
+  }
+
+  longest.values()
+}
+
+// At one session a day, none can do better than the whole of the longest run that reaches each day.
+fn runs_in_reach(usable: [Bool], day: [Int]) -> List<Int> {
+  var longest = Map<Int, Int>()
+  for run in unbroken_runs(usable) {
+    for number in day[run.from]..=day[run.to - 1] {
+      edit best = longest.get_or_insert(number, 0)
+      best = max(best, run.minutes())
+    }
+  }
+
+  longest.values()
 }
 
 // Plays a session out by the technical case's Method, a scan at a time.
