@@ -169,7 +169,13 @@ that the page shows, draws and saves.
   greedy, so another order may fit a target that this one crowds out.
 - A target is booked in full or not at all, so one that's too faint doesn't keep the time that does fit.
   Sagittarius A* in winter has 510 h of exposure at 2 µJy, and none at 1.9 µJy.
-- A target or a group gets about one session a day at most, even where a second would let it fit.
+- A target or a group gets about one session a day at most, even where a second would let it fit. It
+  gets that day's longest free time, on either side of its calibrator's dip if there is one.
+- Where neither a target nor its calibrator sets, a day ends at noon if it needs darkness, and otherwise
+  when it's lowest. An unbroken free time counts whole, up to 8 hours, even if it runs past that, and is
+  only divided between the two days if that gives more room. In the rare case that darkness would then
+  give more room, days end at about noon instead. Of equally long windows, those that take in the
+  target's lowest are used last.
 - Dates that have passed aren't refused. Any year from 2020 can be chosen, and the example is for 2027.
 - A group of several fills each window before it starts on the next, so its last session may be short.
   One that has a single booked member is spread evenly, as any target is. A session is put where the

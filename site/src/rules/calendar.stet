@@ -33,6 +33,13 @@ pub fn Span.overlap(self, other: Span) -> Span {
 pub fn Span.is_within(self, other: Span) -> Bool { other.from <= @from and @to <= other.to }
 pub fn Span.is_apart_from(self, other: Span) -> Bool { @to <= other.from or other.to <= @from }
 
+// Those that overlap this one. They have to be in order and apart, since there may be some for
+// every day, and these are found without going through them all.
+pub fn Span.reached_by(self, others: [Span]) -> [Span] {
+  later = others[others.partition_point(other => other.to <= @from)..]
+  later[..later.partition_point(other => other.from < @to)]
+}
+
 // The span of this length that lies within this one, with its middle as near to `best` as can be.
 pub fn Span.part_near(self, best: Minute, minutes: Int) -> Span {
   require 0 <= minutes <= @minutes()

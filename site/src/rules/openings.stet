@@ -2,7 +2,10 @@
 // These are only suggestions. booking.stet goes over each one that it uses, minute by minute.
 import ./calendar { Minute, Span, Year, minutes_a_day }
 import ./calibrators { Calibrator }
+import ./day_ends
+import ./division { room_in }
 import ./instrument
+import ./session { Rhythm, rhythm_for }
 import ./sky { Direction }
 import ./target { Darkness, Target }
 
@@ -26,38 +29,82 @@ pub data Opening { span: Span, peak: Minute }
 // About one opening a day at most, with the best first. A long one is best, since
 // it wastes least on setting up. Of equally long ones, the best peaks nearest to midnight.
 pub fn find(target: Target, calibrator: Calibrator, year: Year, taken: [Span]) -> List<Opening> {
-  claim every opening in result {
-    instrument.shortest_window <= opening.span.minutes() <= instrument.longest_session
-      and opening.span.is_within(target.period(year))
-  }
+  claim are_windows_in(result, target.period(year))
 
   source = sky.in_year(target.position, year)
   reference = sky.in_year(calibrator.position, year)
   period = target.period(year)
 
-  // Near the pole, a calibrator can set and rise again within one of the target's passes, and
-  // both_up only keeps the longer side. That stays for the page's calibrators, so that their hours
-  // do.
-  (stretches, busy) = if calibrator.is_hers and sets(source, planning_limit) {
-    (passes(source, period, planning_limit), merged(taken + times_down(reference, period)))
-  } else {
-    (both_up(source, reference, period, target.darkness), merged(taken))
+  // Near the pole, a calibrator can set and rise again within one of the target's passes. Its times
+  // down count as taken, so that either side can be used.
+  search = Search { source, reference, period, busy: merged(taken + times_down(reference, period)) }
+  match (sets(source, planning_limit), sets(reference, calibrator_limit)) {
+    (true, _) => search.in_each(passes(source, period, planning_limit), target.darkness)
+    (false, true) => search.in_each(passes(reference, period, calibrator_limit), target.darkness)
+
+    // These have no setting to end a day, and noon is where a cut loses no darkness.
+    (false, false) if target.darkness != :any_time => search.in_each(days(period), target.darkness)
+    (false, false) => search.round_the_clock(rhythm_for(target, calibrator))
   }
+}
+
+spec fn are_windows_in(found: [Opening], period: Span) -> Bool {
+  every opening in found {
+    instrument.shortest_window <= opening.span.minutes() <= instrument.longest_session
+      and opening.span.is_within(period)
+  }
+}
+
+// `busy` is in order of time, and its spans are apart.
+data Search { source: Direction, reference: Direction, period: Span, busy: List<Span> }
+
+// The longest free time of each stretch, with the best first. The target is up in them all.
+fn Search.in_each(self, stretches: [Span], darkness: Darkness) -> List<Opening> {
+  claim are_windows_in(result, @period)
 
   var found = List<Opening>()
   for up in stretches {
-    peak = source.transit(up.middle())
+    peak = @source.transit(up.middle())
     sun = sky.sun_at(peak)
-    if source.angle_to(sun) < planning_clearance + sun_drift { continue }
-    if reference.angle_to(sun) < calibrator_clearance + sun_drift { continue }
-    parts = dark_parts(up.overlap(period), target.darkness)
-    span = longest_free(parts, reaching_into(up, busy)) else continue
-    if span.minutes() < instrument.shortest_window { continue }
+    if @source.angle_to(sun) < planning_clearance + sun_drift { continue }
+    if @reference.angle_to(sun) < calibrator_clearance + sun_drift { continue }
+    span = @window_in(up, darkness) else continue
     length = min(span.minutes(), instrument.longest_session)
     found.push(Opening { span: span.part_near(peak, length), peak })
   }
 
   found.sorted_by(opening => (-opening.span.minutes(), minutes_from_midnight(opening.peak)))
+}
+
+fn Search.window_in(self, up: Span, darkness: Darkness) -> Span? {
+  span = try longest_free(dark_parts(up.overlap(@period), darkness), up.reached_by(@busy))
+  if span.minutes() < instrument.shortest_window { none } else { span }
+}
+
+// This is for sources that never set, by day or night. A day ends at about the target's lowest.
+fn Search.round_the_clock(self, rhythm: Rhythm) -> List<Opening> {
+  claim are_windows_in(result, @period)
+
+  var found = @whole_in_each(passes(@source, @period, planning_limit), rhythm)
+
+  // One such day can have the free times of two nights. Then days have to end at about noon, or it
+  // would gain room by asking for darkness.
+  if room_in(found, rhythm) < room_in(@in_each(days(@period), :sun_down), rhythm) {
+    found = @whole_in_each(days(@period), rhythm)
+  }
+
+  // Of equally long ones, those that take in the target's lowest are the worst.
+  found.sorted_by(
+    it => (-it.span.minutes(), not it.span.is_within(@source.pass(it.peak, planning_limit)))
+  )
+}
+
+fn Search.whole_in_each(self, usual: [Span], rhythm: Rhythm) -> List<Opening> {
+  stretches = day_ends.moved(usual, gaps_between(@busy, @period), rhythm, day => {
+    min(@window_in(day, :any_time)?.minutes() else 0, instrument.longest_session)
+  })
+
+  @in_each(stretches, :any_time)
 }
 
 // The parts of its period in which a target is too low or too near the Sun, in order of time.
@@ -77,11 +124,12 @@ fn times_down(reference: Direction, period: Span) -> List<Span> {
   gaps_between(passes(reference, period, calibrator_limit), period)
 }
 
-fn gaps_between(usable: [Span], period: Span) -> List<Span> {
+// The rest of the period. The spans have to be in order and apart.
+fn gaps_between(spans: [Span], period: Span) -> List<Span> {
   var found = List<Span>(), from = period.from
-  for pass in usable {
-    found.push(Span { from, to: pass.from })
-    from = pass.to
+  for span in period.reached_by(spans) {
+    found.push(Span { from, to: span.from })
+    from = span.to
   }
 
   found.push(Span { from, to: period.to })
@@ -102,12 +150,6 @@ pub fn merged(spans: [Span]) -> List<Span> {
   joined
 }
 
-// A group has a busy time for every day, so these are found without going through them all.
-fn reaching_into(span: Span, busy: [Span]) -> [Span] {
-  later = busy[busy.partition_point(other => other.to <= span.from)..]
-  later[..later.partition_point(other => other.from < span.to)]
-}
-
 // The peaks of all the passes that might reach into the period.
 pub fn peaks(source: Direction, period: Span) -> List<Minute> {
   var found = List<Minute>(), peak = source.transit(period.from)
@@ -117,24 +159,6 @@ pub fn peaks(source: Direction, period: Span) -> List<Minute> {
   }
 
   found
-}
-
-// The stretches in which both sources are up. None is longer than a day.
-fn both_up(
-  source: Direction,
-  reference: Direction,
-  period: Span,
-  darkness: Darkness,
-) -> List<Span> {
-  match (sets(source, planning_limit), sets(reference, calibrator_limit)) {
-    (true, true) => passes(source, period, planning_limit)
-      .map(pass => pass.overlap(reference.pass(pass.middle(), calibrator_limit)))
-    (false, true) => passes(reference, period, calibrator_limit)
-
-    // These have no setting to end a stretch, and noon is where a cut loses no darkness.
-    (false, false) if darkness != :any_time => days(period)
-    else => passes(source, period, planning_limit)
-  }
 }
 
 fn sets(source: Direction, limit: F64) -> Bool { source.half_arc(limit) < 180.0 }

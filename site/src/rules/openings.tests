@@ -1,10 +1,8 @@
 import random
 import ./almanac
 import ./calendar { Season }
-import ./division { room_in }
 import ./position
 import ./samples { Hour, PolarDegree, Sixtieth, Spot, choice }
-import ./session { rhythm_for }
 
 const galactic_centre = Target { name: "Sgr A*", position: position.at("17:45:40", "-29:00:28") }
 
@@ -103,7 +101,10 @@ test "a free time that comes once a day counts whole, up to 8 hours, wherever in
     })
 
     found = find(pole, calibrators.nearest(pole.position), 2027, gaps_between(free, period))
-    for span in free {
+    expect found.sum(it => it.span.minutes()) >= free.sum(span => min(span.minutes(), 480))
+
+    // One of 16 hours or more may hold the whole sessions of two days, in place of its neighbor.
+    for span in free.filter(it => it.minutes() < 960) {
       used = found.filter(it => it.span.is_within(span)).sum(it => it.span.minutes())
       expect used >= min(span.minutes(), 480)
     }
