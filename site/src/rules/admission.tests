@@ -2,6 +2,7 @@ import ./almanac
 import ./budget { Budget }
 import ./calibrators
 import ./example
+import ./instrument { Receiver }
 import ./plan { Plan }
 import ./position { Position }
 import ./samples { Companion, Crowd, grid, group_of, naming }
@@ -220,4 +221,23 @@ test "the estimate admits just the members that really booking each of them woul
       expect alone.flags == [flag]
     }
   }
+}
+
+test "the page's calibrator is judged rightly at each limit, and just beyond it" {
+  (line, receiver, sum, verdict) = each(
+    ("A, 01:08, +16:34, 110", Receiver.l_band, "30 = 11 + 10 + 9 in 1", "J0108+0134"),
+    ("A, 01:08, +16:34:01, 110", Receiver.l_band, "0 = 0 + 0 + 0 in 0", "No calibrator"),
+    ("A, 00:22, +10:14, 110", Receiver.s_band, "39 = 14 + 12 + 13 in 1", "J0022+0014"),
+    ("A, 10:08, +15:30, 110", Receiver.l_band, "28 = 11 + 10 + 7 in 1", "J1008+0730"),
+    ("A, 10:08, +15:30:01, 110", Receiver.l_band, "30 = 11 + 10 + 9 in 1", "J1008+0730"),
+    ("A, 10:08, +07:48, 110", Receiver.l_band, "30 = 11 + 10 + 9 in 1", "J1058+0133"),
+    ("A, 10:08, +07:48:01, 110", Receiver.l_band, "28 = 11 + 10 + 7 in 1", "J1008+0730"),
+  )
+  alone = apart(group_of(line)).map(it => Target { ..it, receiver })
+  expect verdicts(alone) == [verdict] and sum_of(alone) == sum
+}
+
+test "a member that's exactly 8° from the calibrator gets the short turn, whoever chose it" {
+  members = naming(each("", "J1008+0730"), group_of("A, 10:08, +15:30, 110; B, 10:08, +15:00, 110"))
+  expect sum_of(members) == "43 = 22 + 12 + 9 in 1"
 }
