@@ -141,9 +141,8 @@ test "a target that its named calibrator can't serve is flagged, and isn't given
   expect sum_of(members) == "64 = 33 + 14 + 17 in 1"
 }
 
-// The almanac's arithmetic can make exactly 8° a hair more.
 fn turn(from: Position, to: Position) -> Int {
-  if almanac.angle_between(from, to) < 8.000_000_5 { 1 } else { 2 }
+  if almanac.distance(from, to) <= 8.0 { 1 } else { 2 }
 }
 
 // The minutes of each step, as the ticket's words give them for a session with these exposures.

@@ -67,6 +67,10 @@ pub fn angle_between(a: Position, b: Position) -> F64 {
   between((a.ra.degrees(), a.dec.degrees()), (b.ra.degrees(), b.dec.degrees()))
 }
 
+// For comparing with a limit. Sources are often a round number of degrees apart, which arithmetic
+// can make a hair more.
+pub fn distance(a: Position, b: Position) -> F64 { angle_between(a, b) - 5e-7 }
+
 fn minute_of(julian_day: F64) -> F64 { (julian_day - 2451544.5) * 1440.0 + 120.0 }
 
 test "this model gives the answers to Meeus's examples 12.a, 21.b and 25.a" {

@@ -88,3 +88,34 @@ test "a named calibrator that's exactly at a limit isn't taken to be beyond it" 
     }
   }
 }
+
+// Along a meridian, the distance is just the difference in declination.
+test "every listed calibrator is judged by its true distance, at each limit and on either side" {
+  side = each(1, -1)
+  for it in all {
+    for limit in [10_800, 8 * 36_000, 10 * 36_000, 15 * 36_000, 20 * 36_000] {
+      for away in [limit - 1, limit, limit + 1] {
+        deciarcseconds = it.position.dec.deciarcseconds + side * away
+        if deciarcseconds.abs() > 90 * 36_000 { continue }
+        place = Position { ra: it.position.ra, dec: Declination { deciarcseconds } }
+        expect it.may_be_at(place) == (away <= 10_800)
+        expect (instrument.turn_across(it.degrees_from(place)) == 1) == (away <= 8 * 36_000)
+        for reach in [10, 15, 20] {
+          expect it.can_serve(place, reach) == (10_800 < away <= reach * 36_000)
+        }
+      }
+    }
+  }
+}
+
+// So no rule can tell them apart.
+test "a listed calibrator that she names is the very same one" {
+  for it in all { expect Choice.read(it.name) == Choice.named(it) }
+}
+
+// Their distances differ by under a millionth of a degree.
+test "of two calibrators that are all but equally near, the nearer comes first" {
+  place = position.at("13:20:18", "-45:34:38.7")
+  expect near(place, 15)[..2].map(it => it.name) == ["J1323-4452", "J1318-4620"]
+  expect nearest(place) == near(place, 15)[0]
+}

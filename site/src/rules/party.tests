@@ -58,7 +58,7 @@ test "by the almanac, the calibrators that serve a group come by their farthest 
   first = wish.target()
   members = [first, second.of(first), third.of(first)]
   farthest = calibrators.all.filter_map(it => {
-    distances = members.map(member => almanac.angle_between(it.position, member.position))
+    distances = members.map(member => almanac.distance(it.position, member.position))
     if distances.any(away => away <= 0.3 or away > F64(first.receiver.reach)) { return none }
     some((max(max(distances[0], distances[1]), distances[2]), it.name))
   })

@@ -127,7 +127,7 @@ test "a target that's one of the calibrators is given another, or is told that t
   receiver = each(instrument.Receiver.uhf, instrument.Receiver.s_band)
   for own in calibrators.all {
     others = calibrators.all.filter(it => {
-      it != own and almanac.angle_between(it.position, own.position) <= F64(receiver.reach)
+      it != own and almanac.distance(it.position, own.position) <= F64(receiver.reach)
     })
 
     got = verdict(Target { name: "", position: own.position, receiver, flux: 300.0 })

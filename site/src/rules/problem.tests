@@ -82,7 +82,7 @@ test "a flagged northern target is told a reason that the almanac bears out" (
   :flagged(problem) = plan.Plan([target], year).entries[0].outcome else return
   peak = sky.in_year(target.position, year).transit(calendar.month_start(year, 11))
   heights = almanac.elevations(target.position, peak - 700, peak + 700)
-  distances = calibrators.all.map(it => almanac.angle_between(it.position, target.position))
+  distances = calibrators.all.map(it => almanac.distance(it.position, target.position))
   match problem {
     :too_low => expect heights.all(it => it < 15.02)
     :too_brief => expect heights.any(it => it > 14.98) and heights.count(it => it > 15.12) < 33
@@ -105,7 +105,7 @@ test "a northern target gets the calibrator that it names, or a reason that the 
   set_time_limit(120s)
   target = naming.on(Wish { ..wish, spot: Spot { ..wish.spot, degree } }.target())
   :named(named) = target.calibrator else panic("it names one")
-  apart = almanac.angle_between(named.position, target.position)
+  apart = almanac.distance(named.position, target.position)
   by_day_too = Target { ..target, darkness: :any_time }
   planned = plan.Plan([target], year)
   match planned.entries[0].outcome {

@@ -39,8 +39,8 @@ pub fn room_between(
   var rooms = [0, 0]
   allowed: List<Calibrator> = if target.calibrator is :named(it) { [it] } else { calibrators.all }
   for calibrator in allowed {
-    away = distance(calibrator, target)
-    distances = others.map(it => distance(calibrator, it)) + [away]
+    away = almanac.distance(calibrator.position, target.position)
+    distances = others.map(it => almanac.distance(calibrator.position, it.position)) + [away]
     if distances.any(it => it <= doubt or it > F64(target.receiver.reach)) { continue }
     its_heights = almanac.elevations(calibrator.position, from, to).map(it => it - doubt)
     its_sun_angles = sun_angles(calibrator.position, from, to).map(it => it - doubt)
@@ -69,13 +69,6 @@ pub fn room_between(
   }
 
   (rooms[0], rooms[1])
-}
-
-// A named calibrator is often a round number of degrees away, which arithmetic can make a hair
-// more.
-fn distance(calibrator: Calibrator, target: Target) -> F64 {
-  almanac.angle_between(calibrator.position, target.position)
-    - (if target.calibrator is :named(_) { 5e-7 } else { 0.0 })
 }
 
 fn least(lists: [List<F64>]) -> List<F64> {
