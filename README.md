@@ -57,8 +57,8 @@ and 16 pixels of each other.
 ## Naming a calibrator
 
 - A target that names a calibrator is observed with that one or not at all, whether or not it's on the
-  page's list. Naming it doesn't add it to the list. A proposal that names none keeps the sessions and
-  hours that it had before there was such a field.
+  page's list. Naming it doesn't add it to the list. Naming the one that the page chose never changes
+  the sessions.
 - The name gives the position: J, hours and minutes, a sign, then degrees and minutes, two digits each,
   as in J0334-4008. Outer spaces, a small j and a typeset minus are accepted, and the plain form is
   shown. Anything else, or an impossible position, is refused by the form and by Open.
@@ -116,9 +116,8 @@ These are proved too:
   Sun is low enough if they need darkness.
 
 These proofs go by the page's own formulas for distances and for the Sun, which are only tested, against
-the second model. Rounding error can make a calibrator that the page chooses count as a hair further
-away than it is. So one that's exactly 0.3° away may be used, one at exactly 8° may get the longer turn,
-and one exactly at the reach may be passed over.
+the second model. Distances are rounded to a millionth of a degree, so a calibrator that's exactly 0.3°,
+8° or the reach away counts as just that far. That's tested for every one on the list.
 
 The rules about elevation, the Sun, darkness, overlap and the calibrator's distance hold because they're
 checked on every booking, and a window or a calibrator that fails is cut down or passed over. That a
@@ -161,10 +160,6 @@ that the page shows, draws and saves.
   flag "Calibrator too low". A target that's itself too low, or up too briefly, is told that first,
   whatever it names. "Let the page choose" is offered on any flag that it clears.
 - A distance that's just beyond the reach is rounded up in its flag, so 15.04° shows as 15.1°.
-- To name the calibrator that the page chose can change the sessions in two rare cases. A named one that's
-  exactly 0.3°, 8° or the reach away counts as just that far, where rounding error can put the page's a
-  hair further. Near the pole, where it and its target are up together twice a day, a named one can use
-  either time, and the page's only the longer. To mend those for the page's would change old proposals.
 - Targets are booked in the order of the list, and none makes way for a fussier one below it. That's
   greedy, so another order may fit a target that this one crowds out.
 - A target is booked in full or not at all, so one that's too faint doesn't keep the time that does fit.

@@ -3,8 +3,7 @@ import unicode
 import ./position { Declination, Position, RightAscension }
 import ./sky
 
-// `is_hers` says that she named it, even if it's on the list too.
-pub data Calibrator { key name: Text, position: Position, is_hers: Bool = false }
+pub data Calibrator { key name: Text, position: Position }
 
 // A source's name is its position, cut off at the minute, and that's the position that is used.
 const names = """
@@ -58,7 +57,7 @@ pub Choice is FromText {
   fn read(text: Str) -> Choice? {
     name = unicode.trim(text).replace("j", "J").replace("−", "-").replace("–", "-")
     if name.is_empty() { return Choice.blank }
-    Choice.named(Calibrator { ..(try from_name(name)), is_hers: true })
+    Choice.named(try from_name(name))
   }
 }
 
@@ -67,13 +66,16 @@ pub fn Choice.candidates(self) -> List<Calibrator> {
   if self is :named(calibrator) { [calibrator] } else { all }
 }
 
-// Hers is rounded, more finely than a position is given, so that exactly 0.3°, 8° or the reach
-// isn't taken for a hair more. To round the page's would change the hours of proposals that name
-// none.
-pub fn Calibrator.degrees_from(self, place: Position) -> F64 {
-  degrees = sky.in_2000(@position).angle_to(sky.in_2000(place))
-  if @is_hers { degrees.round_to(6) } else { degrees }
+fn Calibrator.angle_to(self, place: Position) -> F64 {
+  sky.in_2000(@position).angle_to(sky.in_2000(place))
 }
+
+// It's rounded, more finely than a position is given, so that exactly 0.3°, 8° or the reach isn't
+// taken for a hair more.
+pub fn Calibrator.degrees_from(self, place: Position) -> F64 { @angle_to(place).round_to(6) }
+
+// A key to sort by, with the nearest first. It isn't rounded, since that would make ties.
+pub fn Calibrator.rank_for(self, place: Position) -> u64 { @angle_to(place).ordered_bits() }
 
 // A target that's this close may be the calibrator itself, and can't be its own reference.
 pub fn Calibrator.may_be_at(self, place: Position) -> Bool {
@@ -86,7 +88,7 @@ pub fn Calibrator.can_serve(self, place: Position, reach: Int) -> Bool {
 
 // The nearest that's surely another source.
 pub fn nearest(place: Position) -> Calibrator {
-  all.filter(it => not it.may_be_at(place)).min_by(it => it.degrees_from(place).ordered_bits())
+  all.filter(it => not it.may_be_at(place)).min_by(it => it.rank_for(place))
     else panic("there are calibrators")
 }
 
@@ -97,7 +99,5 @@ pub fn near(place: Position, reach: Int, among: [Calibrator] = all) -> List<Cali
     if it.can_serve(place, reach) { result.has(it) }
   }
 
-  among
-    .filter(it => it.can_serve(place, reach))
-    .sorted_by(it => it.degrees_from(place).ordered_bits())
+  among.filter(it => it.can_serve(place, reach)).sorted_by(it => it.rank_for(place))
 }

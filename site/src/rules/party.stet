@@ -46,9 +46,7 @@ pub fn Party.along_with(self, member: Target) -> Party {
 
 // The best is the one whose farthest member is nearest.
 pub fn Party.best_calibrators(self) -> List<Calibrator> {
-  @shared.sorted_by(
-    it => @members.map(member => it.degrees_from(member.position).ordered_bits()).max() else 0
-  )
+  @shared.sorted_by(it => @members.map(member => it.rank_for(member.position)).max() else 0)
 }
 
 // These are the first member's openings, less the times that don't suit one of the others.

@@ -147,3 +147,15 @@ test "a group that the browser kept before calibrators could be named has its ol
   tab.reload()
   expect requested(tab) == "43 min"
 }
+
+test "a named calibrator that an earlier version saved is still used" {
+  text = `
+    {"year":2027,"targets":[
+      {"id":1,"name":"A","position":{"ra":"03:22:41.70","dec":"-37:12:30.0"},"calibrator":"J0334-4008"}
+    ]}
+    `
+  tab = open_tab("/")
+  tab.store(:unsent, "proposal", text)
+  tab.reload()
+  expect tab.value("Calibrator") == "J0334-4008" and requested(tab) == "4 h 9 min"
+}
