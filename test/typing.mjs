@@ -41,6 +41,11 @@ async function check() {
   await click("[role=tab]", "Technical case");
   await find(".sheet td", "P1 north");
   await find(".sheet strong", "P1000 north.");
+
+  // These are all the other fields that are saved at each key. None changes a session either.
+  await typeQuickly("Title", ".sheet h2", "north");
+  await typeQuickly("Investigator", ".byline", "north · Korhaan Array · March 2027 to February 2028");
+  await typeQuickly("Scientific aim", ".sheet [aria-label=Aim] p", "north");
 }
 
 // Types " north" at the end of a field, until `selector` shows the text that's expected.

@@ -1,5 +1,5 @@
 import test_tabs { BrowserTab, becomes_true, css, open_tab, wait }
-import ./views/target_list { field, open_group, paste }
+import ./views/target_list { choose, field, open_group, paste }
 
 with test_tabs
 
@@ -151,4 +151,43 @@ test "a double click on a dialog's button does what one click does, whatever lie
 
     expect states[1] == states[0]
   }
+}
+
+// All that's shown, told by a tooltip or downloaded, with each target selected and on each tab.
+fn all_text(tab: BrowserTab, name: Str) -> Text {
+  var text = ""
+  for selected in tab.texts(css(".target-row strong")) {
+    choose(tab, selected)
+    text.add("{tab.screen()} {tab.count(css("[data-tip*='{name}']"))} tips\n")
+  }
+
+  for (part, button) in [("Schedule", "Download CSV"), ("Technical case", "Download")] {
+    tab.click(part)
+    tab.click(button)
+    text.add("{tab.screen()} {tab.count(css("[data-tip*='{name}']"))} tips\n")
+    text.add(tab.downloads().last()?.text() else panic("it was downloaded"))
+  }
+
+  tab.click("Targets")
+  text
+}
+
+test "whatever shows a target's name follows it" {
+  set_time_limit(120s)
+  tab = open_group("Member, 200, -42, 110; Flagged, 62, -62, 110")
+  paste(tab, "Single, 150, -20, 110", "")
+  old_name = each("Member", "Flagged", "Single")
+  choose(tab, old_name)
+  tab.type("Name", "Vega")
+  before = all_text(tab, "Vega")
+  choose(tab, "Vega")
+  tab.type("Name", "Mira")
+  expect all_text(tab, "Mira") == before.replace("Vega", "Mira")
+  expect not before.contains("Unnamed") and tab.count(css("[data-tip*='Unnamed']")) == 0
+
+  choose(tab, "Mira")
+  if old_name == "Flagged" { tab.click("Take it out of the group") }
+  expect tab.value("Name") == "Mira"
+  tab.click("Remove this target")
+  expect tab.has_text(css(".toast"), "Mira was removed")
 }

@@ -176,6 +176,20 @@ test "near the pole too, to name the calibrator that the page chose changes no s
   expect_naming_changes_nothing(scene.ahead + scene.group(companions), scene.year)
 }
 
+test "a name changes no session and no flag" (
+  crowd: Crowd,
+  companions: List<Companion>,
+  names: [Text; 6],
+) {
+  set_time_limit(120s)
+  scene = crowd.scene()
+  unnamed = scene.ahead + scene.group(companions)
+  named = unnamed.map(it => Target { ..it, name: names[it.id - 1] })
+  (before, after) = (Plan(unnamed, scene.year), Plan(named, scene.year))
+  expect after.sessions == before.sessions
+  expect after.entries.map(it => it.outcome) == before.entries.map(it => it.outcome)
+}
+
 fn ungrouped(lines: Str, season: calendar.Season) -> List<Target> {
   group_of(lines, season: season).map(it => Target { ..it, group: "" })
 }
