@@ -9,6 +9,7 @@ It's written in Stet, whose pages are experimental. It has been tried only in Ch
 
     stet run --watch    # serves it at http://127.0.0.1:8080, and needs Node 22.15 or later
     stet test           # runs the tests, some of them in Chromium
+    stet test --scripts # also times typing in a group of 1,000, with test/typing.mjs
     stet prove          # proves the claims
     stet release        # writes the site to site/dist
 
@@ -197,7 +198,8 @@ site/src/rules has the rules, as plain functions. Start with booking.stet and pl
 decides who in a group is booked, and division.stet divides their exposure among sessions. promises.stet
 restates what the committee is told, in plain figures, for the prover alone. almanac.tests and
 survey.tests are the second models of the sky and of a target's room. site/src/charts has the drawings'
-geometry, site/src/draft.stet the state, and site/src/views the views.
+geometry, site/src/draft.stet the state, and site/src/views the views. The page makes its plan without
+the targets' names, so that typing one doesn't make it again. To show a name, look it up by names.stet.
 
 The page uses Stet's look, data tables, sortable list, zoomable frame, undo, file button, icons, tabs,
 dialogs, toasts, tooltips, shortcuts and combobox. It leaves out extra/panes, since the page scrolls as

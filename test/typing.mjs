@@ -107,7 +107,7 @@ const server = createServer((request, response) => {
   const path = join(process.env.SITE, request.url);
   if (!existsSync(path)) return response.writeHead(404).end();
   response.writeHead(200, { "content-type": types[extname(path)] ?? "" }).end(readFileSync(path));
-}).listen(process.env.PORT, "127.0.0.1");
+}).listen(0, "127.0.0.1");
 
 const folder = mkdtempSync(join(tmpdir(), "typing-"));
 const chromium = spawn(
@@ -144,7 +144,7 @@ try {
   await send("Page.addScriptToEvaluateOnNewDocument", {
     source: `localStorage.setItem("proposal", ${JSON.stringify(JSON.stringify(proposal))})`,
   });
-  await send("Page.navigate", { url: `http://127.0.0.1:${process.env.PORT}/index.html` });
+  await send("Page.navigate", { url: `http://127.0.0.1:${server.address().port}/index.html` });
   while (!(await inPage(() => !!document.querySelector(".target-row")))) await sleep(50);
   await check();
 } finally {

@@ -3,6 +3,7 @@ import storage
 import extra/undo
 import ./rules/budget { Budget }
 import ./rules/example
+import ./rules/names { Names, without_names }
 import ./rules/plan { Entry, Plan }
 import ./rules/proposal { Proposal }
 import ./rules/target { Target }
@@ -34,10 +35,11 @@ task hold_unread {
   }
 }
 
-// These two keep the plan from being made again when only the title or the aim changes.
-live targets = @current.targets
+// These two keep the plan from being made again when only a name, the title or the aim changes.
+live targets = without_names(@current.targets)
 live year = @current.year
 
+pub live names = Names(@current.targets)
 pub live planned = Plan(@targets, @year)
 pub live total = Budget.of(@planned.sessions)
 

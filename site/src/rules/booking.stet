@@ -5,6 +5,7 @@ import ./conditions { Conditions, is_dark_enough }
 import ./division { Portions, divide, exact_room_in, is_complete, portion_of, room_in, total_of }
 import ./exposure { fainter_is_never_shorter }
 import ./instrument { elevation_limit, longest_session, sun_clearance }
+import ./names { Names }
 import ./openings { Opening }
 import ./party { Party, serves_all }
 import ./session { Rhythm, Session, rhythm_for }
@@ -68,7 +69,9 @@ pub fn Booking.first(self) -> Target { @members[0] }
 
 pub fn Booking.is_group(self) -> Bool { @members[0].group_name() is not none }
 
-pub fn Booking.title(self) -> Text { @members[0].group_name() else @members[0].title() }
+pub fn Booking.title(self, names: Names) -> Text {
+  @members[0].group_name() else names.title(@members[0])
+}
 
 // The page only chooses from its list, whatever other targets have named.
 pub spec fn Booking.has_allowed_calibrator(self) -> Bool {

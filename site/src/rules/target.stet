@@ -48,10 +48,6 @@ pub fn Target.calibrators_in_reach(self) -> List<Calibrator> {
   calibrators.near(@position, @receiver.reach, among: @calibrator.candidates())
 }
 
-pub fn Target.title(self) -> Text {
-  if @name.is_blank() { "Unnamed target" } else { @name.trim() }
-}
-
 pub fn Target.group_name(self) -> Text? {
   trimmed = unicode.trim(@group)
   if trimmed.is_empty() { none } else { some(trimmed) }

@@ -5,6 +5,7 @@ import ./budget { Budget }
 import ./calendar { Season, date_text, length_text, year_text }
 import ./exposure
 import ./instrument
+import ./names { Names }
 import ./plan { Plan }
 import ./proposal { Proposal }
 import ./session { Session }
@@ -70,7 +71,7 @@ pub fn write(proposal: Proposal, planned: Plan) -> Case {
       and section.lines[4].shows(planned.sessions)
   }
 
-  bookings = planned.bookings()
+  (bookings, names) = (planned.bookings(), Names(proposal.targets))
   total = line("total", "Total", Budget.of(planned.sessions))
   sections = [
     Section { title: "Aim", paragraphs: paragraphs_of(proposal.aim) },
@@ -78,13 +79,21 @@ pub fn write(proposal: Proposal, planned: Plan) -> Case {
     Section { title: "Hours by season", lines: season_lines(planned) + [total] },
     Section {
       title: "Hours by target",
-      lines: if bookings.is_empty() { [] } else { bookings.map(it => target_line(it)) + [total] },
+      lines: if bookings.is_empty() {
+        []
+      } else {
+        bookings.map(it => target_line(it, names)) + [total]
+      },
     },
     Section {
       title: "Targets",
-      paragraphs: bookings.map(it => if it.is_group() { justify_group(it) } else { justify(it) }),
+      paragraphs: bookings.map(it => if it.is_group() {
+        justify_group(it, names)
+      } else {
+        justify(it, names)
+      }),
     },
-    Section { title: "Not requested", paragraphs: flags(planned) },
+    Section { title: "Not requested", paragraphs: flags(planned, names) },
     Section { title: "Method", paragraphs: wording.method.map(body => Paragraph { body }) },
   ]
   credits = [proposal.investigator.trim(), instrument.name, year_text(planned.year)[..]]
@@ -131,11 +140,11 @@ fn season_lines(planned: Plan) -> List<Line> {
   )
 }
 
-fn target_line(booking: Booking) -> Line {
-  line("{booking.first().id}", booking.title(), Budget.of(booking.sessions))
+fn target_line(booking: Booking, names: Names) -> Line {
+  line("{booking.first().id}", booking.title(names), Budget.of(booking.sessions))
 }
 
-fn justify(booking: Booking) -> Paragraph {
+fn justify(booking: Booking, names: Names) -> Paragraph {
   target = booking.first()
   noise = exposure.noise_after(target.receiver, target.exposure())
   sentences = [
@@ -145,10 +154,10 @@ fn justify(booking: Booking) -> Paragraph {
     wording.calibration(booking, target),
     timing(booking),
   ]
-  Paragraph { lead: target.title(), body: sentences.join(" ") }
+  Paragraph { lead: names.title(target), body: sentences.join(" ") }
 }
 
-fn justify_group(booking: Booking) -> Paragraph {
+fn justify_group(booking: Booking, names: Names) -> Paragraph {
   receiver = booking.first().receiver
   farthest = booking.members
       .map(member => booking.calibrator.degrees_from(member.position))
@@ -160,16 +169,16 @@ fn justify_group(booking: Booking) -> Paragraph {
     timing(booking),
   ]
   Paragraph {
-    lead: booking.title(),
+    lead: booking.title(names),
     body: sentences.join(" "),
-    members: booking.members.map(member_line),
+    members: booking.members.map(member => member_line(member, names)),
   }
 }
 
-fn member_line(member: Target) -> MemberLine {
+fn member_line(member: Target, names: Names) -> MemberLine {
   MemberLine {
     id: "{member.id}",
-    name: member.title(),
+    name: names.title(member),
     position: "{member.position.ra} {member.position.dec}",
     signal: member.flux_text(),
     significance: "{member.sigma}σ",
@@ -191,16 +200,16 @@ fn timing(booking: Booking) -> Text {
   }
 }
 
-fn flags(planned: Plan) -> List<Paragraph> {
+fn flags(planned: Plan, names: Names) -> List<Paragraph> {
   planned.entries.filter_map(entry => match entry.outcome {
     :booked => none
     :flagged(problem) => some(Paragraph {
-      lead: entry.target.title(),
+      lead: names.title(entry.target),
       body: wording.explain(
         problem,
         entry.target,
         planned.year,
-        admitted: planned.admitted_ahead(entry),
+        admitted: planned.admitted_ahead(entry).map(member => names.title(member)),
       ),
     })
   })

@@ -47,7 +47,7 @@ test "the case's tables are what the committee would get by adding up the schedu
   }
 
   planned = Plan(proposal.targets, year)
-  (case, rows) = (write(proposal, planned), timetable.rows(planned))
+  (case, rows) = (write(proposal, planned), timetable.rows(planned, Names(proposal.targets)))
   seasons = table_in(case, "Hours by season")
   expect seasons.count(it => it.sessions != "0") >= 3
   for i, (name, months) in [

@@ -4,6 +4,7 @@ import fields
 import time
 import ./booking { Booking }
 import ./calendar { Minute, Span, Year, clock_text, date_at, season_at }
+import ./names { Names }
 import ./plan { Plan }
 import ./position { Position }
 import ./session { Session }
@@ -28,18 +29,18 @@ pub data Row {
 
 pub Row is fields.Fields
 
-pub fn rows(planned: Plan) -> List<Row> {
+pub fn rows(planned: Plan, names: Names) -> List<Row> {
   var found = List<Row>()
   for booking in planned.bookings() {
-    for session in booking.sessions { found.push(row_for(session, booking)) }
+    for session in booking.sessions { found.push(row_for(session, booking, names)) }
   }
 
   found.sorted_by(row => row.start)
 }
 
-fn row_for(session: Session, booking: Booking) -> Row {
+fn row_for(session: Session, booking: Booking, names: Names) -> Row {
   observed = booking.observed_in(session)
-  portions = observed.map(((member, minutes)) => "{member.title()} {minutes}")
+  portions = observed.map(((member, minutes)) => "{names.title(member)} {minutes}")
   positions = observed.map(((member, _)) => member.position) + [booking.calibrator.position]
   Row {
     start: session.span.from,
@@ -47,7 +48,7 @@ fn row_for(session: Session, booking: Booking) -> Row {
     hours: session.span.clock_text(),
     sidereal: "{sidereal_text(session.span.from)}–{sidereal_text(session.span.to)}",
     season: season_at(session.span.from).label,
-    target: booking.title(),
+    target: booking.title(names),
     calibrator: booking.calibrator.name,
     lowest: lowest_elevation(positions, session.span, booking.year),
     exposure: session.exposure,

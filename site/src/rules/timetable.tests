@@ -3,7 +3,7 @@ import ./samples { group_of }
 
 test "a row has just the members that its session scans, and the lowest of those and the calibrator" {
   members = group_of("N1, 190, 38, 20; N2, 212, 38, 20")
-  found = rows(Plan(members, 2027))
+  found = rows(Plan(members, 2027), Names(members))
   expect found.map(row => row.members)
     == ["N1 120", "N1 120", "N1 67; N2 47", "N2 120", "N2 120", "N2 20"]
   for row in found {
@@ -16,7 +16,8 @@ test "a row has just the members that its session scans, and the lowest of those
 }
 
 test "a member that isn't scanned doesn't count toward the lowest elevation" {
-  found = rows(Plan(group_of("High, 200, 25, 15; Low, 200, 38, 350"), 2027))
+  members = group_of("High, 200, 25, 15; Low, 200, 38, 350")
+  found = rows(Plan(members, 2027), Names(members))
   expect found.any(row => not row.members.contains("Low") and row.lowest > 20.0)
   expect found.all(row => not row.members.contains("Low") or row.lowest < 21.5)
 }

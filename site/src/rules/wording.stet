@@ -36,12 +36,12 @@ pub fn credit(target: Target) -> Text {
   if target.calibrator is :named(_) { " The investigator chose this calibrator." } else { "" }
 }
 
-// `admitted` has the members of its group that were booked ahead of it.
+// `admitted` has the names of the members of its group that were booked ahead of it.
 pub fn explain(
   problem: Problem,
   target: Target,
   year: calendar.Year,
-  admitted: [Target] = [],
+  admitted: [Text] = [],
 ) -> Text {
   place = if target.group_name() is none { "it" } else { "its group" }
   needs = "It needs {length_text(target.exposure())} of exposure"
@@ -61,13 +61,13 @@ pub fn explain(
   }
 }
 
-fn names_text(targets: [Target]) -> Text {
-  match targets.map(target => target.title()) {
+fn names_text(names: [Text]) -> Text {
+  match names {
     [] => "the rest of its group"
     [only] => only
     [one, two] => "{one} and {two}"
     [one, two, three] => "{one}, {two} and {three}"
-    [one, two, ..] => "{one}, {two} and {targets.size - 2} others"
+    [one, two, ..] => "{one}, {two} and {names.size - 2} others"
   }
 }
 

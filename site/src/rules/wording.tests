@@ -10,7 +10,7 @@ fn reason(targets: [Target]) -> Text {
   planned = Plan(targets, 2027)
   entry = planned.entries[targets.size - 1]
   :flagged(problem) = entry.outcome else return "booked"
-  explain(problem, entry.target, 2027, admitted: planned.admitted_ahead(entry))
+  explain(problem, entry.target, 2027, admitted: planned.admitted_ahead(entry).map(it => it.name))
 }
 
 test "a source on the equator is up for 2 × acos(sin 15° / cos 30.7°) of the sky's turn" {

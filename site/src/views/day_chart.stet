@@ -2,6 +2,7 @@
 import icons { Icon }
 import ../charts/day { Day, left, y }
 import ../charts/points { points_text }
+import ../draft
 import ../rules/booking { Booking }
 import ../rules/calendar { Span, clock_text, date_text, length_text }
 import ../rules/instrument { elevation_limit }
@@ -67,7 +68,7 @@ pub view SessionBrowser(booking: Booking, target: Target) {
     </DayChart>
     <figcaption>
       <span>
-        <i class="swatch is-exposure"></i>{target.title()}
+        <i class="swatch is-exposure"></i>{draft.names.title(target)}
         if not @is_observed { ", which has no scan in this session" }
       </span>
       <span><i class="swatch is-calibration"></i>{booking.calibrator.name}</span>
@@ -105,7 +106,7 @@ pub view SampleDay(target: Target, year: calendar.Year) {
       <g class="path is-exposure"><Path shown={@shown} source={@source} during={@shown.span()}/></g>
     </DayChart>
     <figcaption>
-      <span><i class="swatch is-exposure"></i>{target.title()}</span>
+      <span><i class="swatch is-exposure"></i>{draft.names.title(target)}</span>
       if target.calibrator is :named(calibrator) {
         <span><i class="swatch is-calibration"></i>{calibrator.name}</span>
       }
@@ -209,7 +210,7 @@ view Steps(session: Session, booking: Booking) {
 
 fn step_text(step: Step, booking: Booking) -> Text {
   if booking.is_group() and step.member is some(member) {
-    return "{step.activity.label} of {booking.members[member].title()}, {step.minutes} min"
+    return "{step.activity.label} of {draft.names.title(booking.members[member])}, {step.minutes} min"
   }
 
   "{step.activity.label}, {step.minutes} min"

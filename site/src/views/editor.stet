@@ -22,7 +22,7 @@ pub view Editor(entry: Entry) {
   <article id="editor" class="editor">
     <section class="panel request" tabindex="-1">
       <header>
-        <h2>{entry.target.title()}</h2>
+        <h2>{draft.names.title(entry.target)}</h2>
         // With a key, the next target's button is a new one, which a double click doesn't reach.
         <button
           key={entry.target.id}
@@ -59,7 +59,7 @@ pub view Editor(entry: Entry) {
 }
 
 fn remove(target: Target) {
-  toasts.show("{target.title()} was removed. Undo brings it back.")
+  toasts.show("{draft.names.title(target)} was removed. Undo brings it back.")
   draft.change(it => it.remove(target.id))
 }
 
@@ -71,7 +71,7 @@ view Booked(booking: Booking, target: Target) {
   <Sum budget={Budget.of(booking.sessions)}/>
   if booking.is_group() {
     <p class="share">
-      "These figures are for the group {booking.title()}, with {booking.members.size.with_noun("member", "members")} booked. This one gets {length_text(target.exposure())} of the exposure."
+      "These figures are for the group {booking.title(draft.names)}, with {booking.members.size.with_noun("member", "members")} booked. This one gets {length_text(target.exposure())} of the exposure."
     </p>
   }
   <p>"{wording.visibility(target, booking.year)} {wording.calibration(booking, target)}"</p>
@@ -79,7 +79,7 @@ view Booked(booking: Booking, target: Target) {
 
 view Flagged(problem: Problem, entry: Entry) {
   live offered = remedies.for_flag(entry, draft.planned)
-  live admitted = draft.planned.admitted_ahead(entry)
+  live admitted = draft.planned.admitted_ahead(entry).map(member => draft.names.title(member))
 
   <h3 class="danger" role="status"><Icon name={icons.flag}/>{problem.label()}</h3>
   <p>
@@ -89,7 +89,10 @@ view Flagged(problem: Problem, entry: Entry) {
     for remedy in @offered {
       <button
         class="small"
-        on.click={draft.change_target(entry.target.id, it => it = copy remedy.target)}
+        on.click={draft.change_target(entry.target.id, it => it = Target {
+          ..remedy.target,
+          name: it.name,
+        })}
       >
         {remedy.label}
       </button>

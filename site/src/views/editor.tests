@@ -103,6 +103,13 @@ test "a name that's typed key by key is undone in one step" {
   expect tab.value("Name") == "Centaurus A" and tab.is_disabled("Undo")
 }
 
+test "a name stays in its field as it was typed, and a blank one gets a stand-in elsewhere" {
+  tab = open_tab("/")
+  (typed, shown) = each((" NGC 5128 ", "NGC 5128"), (" ", "Unnamed target"))
+  tab.type("Name", typed)
+  expect tab.value("Name") == typed and tab.texts(css(".target-row strong"))[0] == shown
+}
+
 test "every target can be removed, and brought back" {
   tab = open_tab("/")
   for _ in 0..6 { tab.click("Remove this target") }

@@ -9,7 +9,7 @@ import ../rules/wording
 import ./year_chart { WholeYear }
 
 pub view Schedule() {
-  live rows = timetable.rows(draft.planned)
+  live rows = timetable.rows(draft.planned, draft.names)
   live columns = [
     column("date", "Date", searchable: false),
     column("target", "Target", filter: true, cell_class: "wrap"),

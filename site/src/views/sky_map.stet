@@ -29,7 +29,7 @@ pub view SkyMap(selected: Entry) {
             cx={spot.x.round_to(1)}
             cy={spot.y.round_to(1)}
             r="4"
-            data-tip={entry.target.title()}
+            data-tip={draft.names.title(entry.target)}
             on.click={draft.select(entry.target.id)}
           />
         }
@@ -93,7 +93,7 @@ view Spotlight(entry: Entry) {
       <circle class="chosen" cx={chosen.x.round_to(1)} cy={chosen.y.round_to(1)} r="3"/>
     }
     <text x={@spot.x.clamp(90.0, projection.width - 90.0)} y={label_height(@spot)}>
-      {entry.target.title()}
+      {draft.names.title(entry.target)}
     </text>
   </g>
 }

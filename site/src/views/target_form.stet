@@ -13,7 +13,7 @@ pub view TargetForm(target: Target) {
     <label class="both">
       "Name"
       <input
-        value={target.name}
+        value={draft.names.as_typed(target)}
         on.input={draft.change_target(target.id, it => it.name = copy value, burst: "name")}
         on.blur={draft.end_burst()}
       />

@@ -12,7 +12,7 @@ pub view TargetList() {
     class="target-list"
     items={draft.planned.entries}
     id={entry => entry.target.id}
-    name={entry => entry.target.title()}
+    name={entry => draft.names.title(entry.target)}
     label="Targets, in order of priority"
     on.move={draft.change(it => it.move(value.id, value.before))}
   >
@@ -29,7 +29,7 @@ view TargetRow(entry: Entry) {
       if screen.is_narrow { Window.scroll_to("editor") }
     }
   >
-    <strong>{entry.target.title()}</strong>
+    <strong>{draft.names.title(entry.target)}</strong>
     <small>"{entry.target.receiver.label} · {entry.target.flux_text()}"</small>
     match entry.outcome {
       :booked if entry.target.group_name() is not none => <span class="hours">

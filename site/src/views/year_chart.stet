@@ -43,7 +43,7 @@ pub view WholeYear() {
     </YearChart>
     <figcaption>
       for i, booking in @booked key booking.first().id {
-        <span><i class="swatch shade-{i % 8}"></i>{booking.title()}</span>
+        <span><i class="swatch shade-{i % 8}"></i>{booking.title(draft.names)}</span>
       }
     </figcaption>
     <figcaption><SkyKey/></figcaption>
@@ -92,7 +92,8 @@ view YearChart(children: view()) {
 view Sessions(booking: Booking, ...g) {
   <g style.fill="var(--activity)" ...>
     for session in booking.sessions key session.span.from {
-      tip = "{booking.title()}, {date_text(session.span.from)}, {session.span.clock_text()}"
+      tip =
+        "{booking.title(draft.names)}, {date_text(session.span.from)}, {session.span.clock_text()}"
       for i, block in @chart.blocks(session.span) key i {
         <rect
           x={block.x}
