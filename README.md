@@ -36,6 +36,10 @@ A double click or tap on a dialog's button does just what one click does, and ne
 behind the dialog. Presses count as one if the browser says so, or if they come within half a second
 and 16 pixels of each other.
 
+A name changes no session, so typing one is quick even in a group of 1,000. Any change that does affect
+the plan takes some seconds in a group of that size, and so does selecting one of its last members if
+it's flagged.
+
 ## Groups
 
 - Targets whose group names match, ignoring case and outer spaces, are observed together. They have one
@@ -94,8 +98,17 @@ flagged and gets no time, so the proposal's total can fall. The total then says 
 gets time, in a group or by itself. The other rules here hold for a named calibrator as for a listed one.
 Reading a position from its name is only tested.
 
-**A proposal that names none keeps its sessions and hours.** This is only tested. The example and 40
-varied proposals are compared with what the version before the Calibrator field gave.
+**Naming the calibrator that the page chose never changes the sessions.** This is only tested. Each listed
+calibrator's name gives the very same calibrator, and plans near the pole are compared, with and without
+groups.
+
+**A target with no group that's booked when it asks for darkness is also booked when it doesn't.** This is
+only tested, by comparing its room for each kind of darkness near the pole, with scraps of time left free.
+
+**Old proposals keep their sessions and hours,** unless a target near the pole now gets more time, or one
+of the page's calibrators is exactly at a limit. That target's may then change, and so may those of the
+targets that are booked after it. This is only tested. The example, 40 varied proposals and 60 targets
+that never set are compared with what earlier versions gave.
 
 These are proved too:
 
@@ -125,10 +138,10 @@ checked on every booking, and a window or a calibrator that fails is cut down or
 session fits its window is checked as it's placed, and that a group's members agree is checked on every
 change and every file.
 
-**A target that fits isn't flagged.** Only part of this is proved, and near the south pole it isn't
-always true. The page makes a quick estimate of each day's window, and goes by that in flagging a target
-and in offering changes. The proofs say that the flags agree with the estimate. They don't say that the
-estimate is right, and one that found no time at all would pass them.
+**A target that fits isn't flagged.** Only part of this is proved. The page makes a quick estimate of
+each day's window, and goes by that in flagging a target and in offering changes. The proofs say that the
+flags agree with the estimate. They don't say that the estimate is right, and one that found no time at
+all would pass them.
 
 - **Proved, for a target with no group:** it's flagged only if the estimate gives it too little room with
   each calibrator that it may use, in the time that's left by the targets ahead. This assumes that the
@@ -140,16 +153,15 @@ estimate is right, and one that found no time at all would pass them.
 - **Only tested:** that the estimated windows pass the booking's checks, that a member that fits is
   admitted, that there really is too little time when its flag says so, and that a flag's buttons clear
   it. The room is compared with a slow model that looks at every minute, for deep targets, chosen
-  seasons, named calibrators and crowded years.
-- **Known to fail:** the estimate can miss time near the pole. In a crowded season, a target that never
-  sets can be flagged "Crowded out" though it fits. The slow model divides the days just as the estimate
-  does, so the tests don't catch this. REVIEWS.md has an example.
+  seasons, named calibrators, crowded years and the pole. For a target that never sets, a daily free time
+  is tried at every hour of the day, and has to count whole.
 
 The proofs cover calls that return, and don't rule out a panic. These are only tested: that the
 reason for a flag is true of the real sky, which of the calibrators is chosen, which windows a group
 takes, the order of its scans, that a scan joins a round whenever it fits, which names count as one
-group, the schedule's rows, the rest of the technical case, the reading of positions and files, and all
-that the page shows, draws and saves.
+group, the schedule's rows, the rest of the technical case, the reading of positions, lists and files, that
+a click that's meant for a dialog never changes what lies behind it, and all that the page shows, draws and
+saves.
 
 ## Choices that the brief left open
 
@@ -167,11 +179,11 @@ that the page shows, draws and saves.
   Sagittarius A* in winter has 510 h of exposure at 2 µJy, and none at 1.9 µJy.
 - A target or a group gets about one session a day at most, even where a second would let it fit. It
   gets that day's longest free time, on either side of its calibrator's dip if there is one.
-- Where neither a target nor its calibrator sets, a day ends at noon if it needs darkness, and otherwise
-  when it's lowest. An unbroken free time counts whole, up to 8 hours, even if it runs past that, and is
-  only divided between the two days if that gives more room. In the rare case that darkness would then
-  give more room, days end at about noon instead. Of equally long windows, those that take in the
-  target's lowest are used last.
+- Where neither a target nor its calibrator sets, a day ends at noon if it needs darkness. For "Day or
+  night" it ends when the target is lowest, or at noon in the rare case that darkness would otherwise
+  give more room. An unbroken free time counts whole, up to 8 hours, even if it runs past the day's end,
+  and is only divided between the two days if that gives more time. Of its equally long windows, those
+  that take in its lowest are used last.
 - Dates that have passed aren't refused. Any year from 2020 can be chosen, and the example is for 2027.
 - A group of several fills each window before it starts on the next, so its last session may be short.
   One that has a single booked member is spread evenly, as any target is. A session is put where the

@@ -1,5 +1,9 @@
 # Reviews
 
+Each review tells of the version that it names. The three bugs below have since been mended, and so have
+the gaps about a decimal comma, a calibrator that's exactly at a limit, and one that's up with its target
+twice a day. The other gaps are still there.
+
 ## 9 January 2027, at 85f9069
 
 ### What was tried
