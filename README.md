@@ -21,7 +21,7 @@ It's written in Stet, whose pages are experimental. It has been tried only in Ch
 - **Groups.** Give nearby targets the same Group, in their forms or as you paste them, and they share
   sessions.
 - **Calibrator.** Name one in a target's form, or leave the field blank for the page to choose.
-- **Schedule** lists every session, and downloads them as CSV.
+- **Schedule** lists every session, and downloads them as CSV. Its search doesn't find dates.
 - **Technical case** takes the title, the aim and the year. It gives the case, with its hours by
   season, to print, copy or download.
 - **Telescope** has the instrument's figures, so that you can check the sums, and lists the calibrators.
@@ -30,7 +30,8 @@ Undo takes back the last 200 changes, until the page is reloaded or another tab 
 change is saved at once, and outlasts a crash of the browser. A position, a signal, a significance, a
 group or a calibrator counts once you press Enter or leave its field. What's typed in a dialog stays
 until Add, Cancel or a reload. If what's saved can't be read, the page says so, and offers it as a
-download. Save a copy and Open use a JSON file.
+download. Save a copy and Open use a JSON file. Open ignores a key that it doesn't know, without a
+warning, so a target whose `flux` is misspelled gets the usual 25 µJy.
 
 A double click or tap on a dialog's button does just what one click does, and never reaches what lay
 behind the dialog. Presses count as one if the browser says so, or if they come within half a second
@@ -58,6 +59,7 @@ it's flagged.
   than the receiver's longest scan. Members go in list order, and a scan joins the current round if it
   fits whole.
 - Every button on a member's flag clears it. One of them takes it out of the group, where that works.
+  A button can put out the group's later members, and doesn't say so.
 
 ## Naming a calibrator
 
