@@ -15,6 +15,31 @@ test "a first visit shows the example, with its hours" {
     == ["25 h 33 min", "19 h 20 min", "27 h 2 min", "14 h 3 min"]
 }
 
+// README.md walks through this one. It needs (70 × 5 ÷ 30)² minutes, which is 137 when rounded up.
+test "a pasted line becomes a session, and then a technical case" {
+  tab = open_tab("/")
+  tab.click("New")
+  tab.click("Technical case")
+  tab.type("Observing year", "2027")
+  tab.click("Targets")
+  paste(tab, "Pictor A, 05:19:49.7, -45:46:44, 30", "")
+  expect tab.is_visible("Fits in 1 session")
+  expect tab.texts(css(".when")) == ["19 Dec 2027, 22:33–01:31 SAST"]
+  expect tab.texts(css(".parts"))
+    == ["2 h 17 min of exposure in 7 scans, 22 min of calibration and 19 min of turning"]
+  expect tab.has_text(css(".verdict p"), "Its calibrator is J0538-4405")
+
+  tab.click("Technical case")
+  tab.click("Download")
+  lines = tab.downloads()[0].text().lines()
+  expect lines.has(
+    "We request 2 h 58 min (178 minutes), in 1 session on 1 target. That is 2 h 17 min of exposure, 22 min of calibration and 19 min of turning."
+  )
+  expect lines.has(
+    "Summer, Dec–Feb: 2 h 58 min = 2 h 17 min exposure + 22 min calibration + 19 min turning"
+  )
+}
+
 test "targets can be put in another order, and that can be undone and redone" {
   tab = open_tab("/")
   expect tab.is_disabled("Undo")

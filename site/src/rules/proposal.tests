@@ -28,6 +28,11 @@ test "a proposal reads back from JSON, unless two targets share an id" {
   expect json.try_decode<Proposal>(text.replace(`"id":2`, `"id":1`)) is none
 }
 
+test "a file has each target's fields side by side, and in this order" {
+  text = `{"title":"","investigator":"","aim":"","year":2027,"targets":[{"id":4,"name":" A ","position":{"ra":"13:20:00.00","dec":"-42:00:00.0"},"receiver":"uhf","flux":1.5,"sigma":3,"darkness":"full","season":"winter","group":"Field","calibrator":"J1427-4206"}]}`
+  expect json.encode(json.decode<Proposal>(text)) == text
+}
+
 fn settings(proposal: Proposal) -> List<Text> {
   proposal.targets.map(it => "{it.receiver.name} {it.darkness.name} {it.season?.name else "any"}")
 }

@@ -1,4 +1,5 @@
 import test_tabs { BrowserTab, css, open_tab }
+import ./target_list { choose, open_group, total }
 
 with test_tabs
 
@@ -159,6 +160,21 @@ test "a target that's crowded out is only offered what fits in the time that's l
   expect tab.count(css(".remedies button")) == 2
   tab.click(css(".remedies button:last-child"))
   expect tab.has_text(css(".verdict h3"), "Fits in")
+}
+
+test "a flag's button keeps the target's new name, and may put out the members below it" {
+  set_time_limit(120s)
+  tab = open_group("A, 200, -42, 1; B, 201, -42, 3; C, 202, -42, 3")
+  tab.type("Season", "winter")
+  expect tab.texts(css(".target-row .danger")) == ["Too faint"] and total(tab)[0] == "562 h 55 min"
+  tab.type("Name", "Deep")
+  tab.click("Settle for 2 µJy")
+  expect tab.value("Name") == "Deep" and total(tab)[0] == "634 h 25 min"
+  expect tab.texts(css(".target-row .danger")) == List.filled(2, "Too little time together")
+  choose(tab, "B")
+  expect tab.has_text(css(".verdict p"), "along with Deep")
+  tab.click("Undo")
+  expect total(tab)[0] == "562 h 55 min" and tab.texts(css(".target-row strong"))[0] == "Deep"
 }
 
 test "the most that can be asked for is flagged with its true exposure" {

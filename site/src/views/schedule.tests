@@ -1,6 +1,6 @@
-import test_tabs { BrowserTab, css, open_tab }
+import test_tabs { BrowserTab, becomes_true, css, open_tab }
 import ./target_form { name_calibrator, open_fornax }
-import ./target_list { field, open_group }
+import ./target_list { field, open_group, paste }
 
 with test_tabs
 
@@ -74,4 +74,43 @@ test "the schedule and its download have a named calibrator" {
   tab.click("Download CSV")
   [_, line] = tab.downloads()[0].text().replace(`"`, "").lines() else panic("there's one row")
   expect line.contains(",Fornax A,J0334-4008,") and line.ends_with(",196,28,25,249,")
+}
+
+// The rows of a download that's made now, less its heading and its quotes.
+fn downloaded_rows(tab: BrowserTab) -> List<Text> {
+  tab.click("Download CSV")
+  text = tab.downloads().last()?.text() else panic("it was downloaded")
+  text.replace(`"`, "").lines()[1..].map(line => line)
+}
+
+test "a group's only booked member is spread evenly, and with a second each window is filled" {
+  tab = open_group("W, 202.5, 47.2, 110", group: "field")
+  paste(tab, "A, 200, -42, 17.7", "FIELD")
+  expect tab.texts(css(".target-row .danger")) == ["Too low"]
+  tab.click("Schedule")
+  expect [2, 8, 9, 10, 11].map(column => cells(tab, column).join(" "))
+    == ["FIELD FIELD", "196 196", "28 28", "25 25", "249 249"]
+
+  tab.click("Targets")
+  paste(tab, "B, 201, -42, 350", "Field")
+  tab.click("Schedule")
+  [first, second] = downloaded_rows(tab) else panic("there are two rows")
+  expect first.ends_with(",387,48,45,480,A 387") and second.ends_with(",6,10,8,24,A 5; B 1")
+}
+
+test "a search narrows the table but not the download, and doesn't find dates" {
+  tab = open_schedule()
+  tab.type(css("input[type=search]"), "Fornax")
+  expect becomes_true(2s, () => cells(tab, 2) == ["Fornax A", "Fornax A"])
+  expect downloaded_rows(tab).size == 13
+  tab.type(css("input[type=search]"), "20 Apr")
+  expect becomes_true(2s, () => tab.screen().contains("No results"))
+}
+
+test "a name that looks like a formula is shown as typed, and is marked as text in the download" {
+  tab = open_group("=1+1, 200, -42, 110", group: "")
+  expect tab.texts(css(".target-row strong")) == ["=1+1"]
+  tab.click("Schedule")
+  [row] = downloaded_rows(tab) else panic("there's one row")
+  expect row.contains(",'=1+1,") and row.ends_with(",11,10,7,28,")
 }

@@ -124,3 +124,18 @@ test "a group carries on as its members are removed, from either end" {
   expect tab.texts(css(".target-row .requested"))
     == ["43 min for the group", "28 min for the group"]
 }
+
+test "a target that's crowded out may be booked once it's dragged above its rival" {
+  set_time_limit(120s)
+  tab = open_group("A, 200, -45, 2.2; B, 202, 35, 4", group: "")
+  for name in ["A", "B"] {
+    choose(tab, name)
+    tab.type("Season", "winter")
+  }
+
+  expect tab.texts(css(".target-row .hours")) == ["524 h 8 min", "Crowded out"]
+  expect tab.has_text(css(".verdict p"), "It needs 127 h 37 min of exposure")
+  expect tab.has_text(css(".verdict p"), "leave room for 104 h 26 min")
+  tab.drag(css(".target-row strong", text: "B"), css(".target-row strong", text: "A"))
+  expect tab.texts(css(".target-row .hours")) == ["160 h 9 min", "524 h 33 min"]
+}

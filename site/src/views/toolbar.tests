@@ -28,6 +28,15 @@ test "a file that isn't a proposal, or breaks a limit, changes nothing" {
   expect requested(tab) == "85 h 58 min" and tab.is_disabled("Undo")
 }
 
+test "Open ignores a key that it doesn't know, so a misspelled signal gets the usual one" {
+  tab = open_tab("/")
+  tab.click("Save a copy")
+  (before, after) = tab.downloads()[0].text().cut_text(`"flux"`)
+  open_text(tab, before + `"Flux"` + (after else ""))
+  expect tab.texts(css(".target-row small"))[0] == "L band · 25 µJy"
+  expect tab.texts(css(".target-row .hours"))[0] == "4 h 9 min" and requested(tab) == "64 h 34 min"
+}
+
 test "New empties the proposal, and the keys undo and redo that" {
   tab = open_tab("/")
   tab.click("New")
