@@ -1,7 +1,7 @@
 // A chart of the observing year, with a column for each night, from noon at the top to noon below.
 import ../rules/calendar { Minute, Span, Year, minutes_a_day, noon_before }
 import ../rules/instrument
-import ../rules/openings
+import ../rules/passes { peaks }
 import ../rules/sky { Direction }
 import ./points { Point }
 
@@ -57,8 +57,8 @@ pub fn Nights.darkness(self, sun_below: F64) -> List<Point> {
 
 // An SVG path over all the times in the period at which a source is above the limit.
 pub fn Nights.time_up(self, source: Direction, period: Span) -> Text {
-  passes = openings.peaks(source, period)
-    .map(peak => source.pass(peak, instrument.elevation_limit).overlap(period))
+  passes =
+    peaks(source, period).map(peak => source.pass(peak, instrument.elevation_limit).overlap(period))
   across = @column_width().to_fixed(2)
   passes
     .filter(pass => pass.minutes() > 0)

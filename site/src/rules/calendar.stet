@@ -87,6 +87,15 @@ pub fn season_at(minute: Minute) -> Season {
 // The noon before this minute, which begins the night that it belongs to.
 pub fn noon_before(minute: Minute) -> Minute { minute - (minute - 720).floor_mod(minutes_a_day) }
 
+// Each day that reaches into the period, from noon to noon. The period starts at a midnight.
+pub fn noon_to_noon(period: Span) -> List<Span> {
+  first_noon = noon_before(period.from)
+  List.filled_by(period.minutes() / minutes_a_day + 1, day => {
+    noon = first_noon + day * minutes_a_day
+    Span { from: noon, to: noon + minutes_a_day }
+  })
+}
+
 pub fn clock_text(minute: Minute) -> Text {
   of_day = minute.floor_mod(minutes_a_day)
   "{(of_day / 60).zero_pad(2)}:{(of_day % 60).zero_pad(2)}"

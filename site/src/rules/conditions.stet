@@ -1,6 +1,6 @@
 // What has to hold at every minute of a session.
 import ./calendar { Minute, Span }
-import ./openings { calibrator_clearance, calibrator_limit, planning_clearance, planning_limit }
+import ./margins { calibrator_clearance, calibrator_limit, planning_clearance, planning_limit }
 import ./sky { Direction }
 import ./target { Darkness }
 

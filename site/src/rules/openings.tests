@@ -37,14 +37,6 @@ test "a source that's never up has no openings" {
   expect openings_for(Target { name: "M31", position: position.at("00:42", "+48") }).is_empty()
 }
 
-test "the longest gap between other sessions is found, in whatever order they come" {
-  day = Span { from: 0, to: 100 }
-  taken = [Span { from: 55, to: 60 }, Span { from: -10, to: 5 }, Span { from: 45, to: 50 }]
-  expect free_part(day, taken + [Span { from: 90, to: 200 }]) == Span { from: 5, to: 45 }
-  expect free_part(day, [Span { from: -1, to: 101 }]) is none
-  expect free_part(day, []) == day
-}
-
 test "a source that never sets gets whole nights, even those in which it's lowest" {
   polar = Target {
     name: "",
@@ -54,11 +46,6 @@ test "a source that never sets gets whole nights, even those in which it's lowes
   }
 
   expect openings_for(polar).count(opening => opening.span.minutes() == 480) == 91
-}
-
-test "spans that overlap or touch are joined" {
-  spans = [(20, 30), (0, 10), (2, 4), (10, 12), (25, 31)].map(((from, to)) => Span { from, to })
-  expect merged(spans) == [Span { from: 0, to: 12 }, Span { from: 20, to: 31 }]
 }
 
 // A target near the pole, and a calibrator of hers that's up to four hours from it.

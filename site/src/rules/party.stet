@@ -1,7 +1,11 @@
 // The targets that are to be booked together: one by itself, or some of a group's members.
 import ./calendar { Span, Year }
 import ./calibrators { Calibrator }
+import ./margins { planning_clearance, planning_limit, sun_drift }
 import ./openings { Opening }
+import ./passes { passes, sets }
+import ./sky
+import ./spans { gaps_between, merged }
 import ./target { Target }
 
 pub type Party {
@@ -40,8 +44,19 @@ pub fn Party.along_with(self, member: Target) -> Party {
     year: @year,
     members: @members + [member],
     shared: @shared.filter(it => it.can_serve(member.position, member.receiver.reach)),
-    times_out: openings.merged(@times_out + openings.times_out(member, @year)),
+    times_out: merged(@times_out + times_out_of(member, @year)),
   }
+}
+
+// The parts of its period in which a member is too low or too near the Sun, in order of time.
+fn times_out_of(member: Target, year: Year) -> List<Span> {
+  source = sky.in_year(member.position, year)
+  period = member.period(year)
+  if not sets(source, planning_limit) { return [] }  // It's far from the Sun's path too.
+
+  clear = passes(source, period, planning_limit)
+    .filter(pass => source.angle_to(sky.sun_at(pass.middle())) >= planning_clearance + sun_drift)
+  gaps_between(clear, period)
 }
 
 // The best is the one whose farthest member is nearest.

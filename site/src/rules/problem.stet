@@ -3,7 +3,7 @@ import ./booking { is_in_reach }
 import ./calendar { Span, Year }
 import ./calibrators { position_error }
 import ./instrument
-import ./openings { planning_limit }
+import ./margins { planning_limit }
 import ./sky
 import ./target { Target }
 

@@ -4,7 +4,7 @@ import ./budget { Budget }
 import ./calendar { length_text }
 import ./calibrators
 import ./instrument { Receiver }
-import ./openings
+import ./margins
 import ./problem { Problem }
 import ./sky
 import ./target { Target }
@@ -118,6 +118,6 @@ pub const method: List<Text> = [
   "A session starts with {instrument.first_turn} minutes of turning and {instrument.first_visit} on the calibrator. Each scan of the target is followed by {instrument.later_visit} more minutes on the calibrator. A turn between the two takes 1 minute, or 2 if they are over {instrument.short_turn.to_fixed(0)}° apart.",
   "The targets of a group share their sessions and one calibrator, and are observed in rounds. A round is a turn, one or more scans with a turn between each two, a turn back, and one visit of {instrument.later_visit} minutes. Each of these turns goes by its own distance. A round's scans and the turns between them last no longer than the receiver's longest scan. The members go in order, and a scan that doesn't fit whole begins a new round. The limits below hold for a group as a whole, and for every member throughout.",
   "A session lasts {length_text(instrument.longest_session)} at most. The target and its calibrator are both above {limit_text} throughout, and at least {instrument.sun_clearance.to_fixed(0)}° from the Sun. No two sessions overlap.",
-  "A target gets about one session a day at most, in a free window of {instrument.shortest_window} minutes or more. The window has a margin of {degrees_text(openings.margin)} from each limit, or {degrees_text(openings.margin + calibrators.position_error)} for the calibrator, and of a few minutes at dusk and dawn.",
+  "A target gets about one session a day at most, in a free window of {instrument.shortest_window} minutes or more. The window has a margin of {degrees_text(margins.margin)} from each limit, or {degrees_text(margins.margin + calibrators.position_error)} for the calibrator, and of a few minutes at dusk and dawn.",
   "Times are in South African Standard Time (UTC+2). The seasons are the southern ones, and a session counts toward the one in which it starts.",
 ]
