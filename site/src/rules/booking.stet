@@ -2,11 +2,12 @@
 import ./calendar { Minute, Span, Year }
 import ./calibrators { Calibrator, position_error }
 import ./conditions { Conditions, is_dark_enough }
-import ./division { Portions, divide, exact_room_in, is_complete, portion_of, room_in, total_of }
+import ./division { Portions, divide, is_complete, portion_of, total_of }
+import ./estimate
 import ./exposure { fainter_is_never_shorter }
 import ./instrument { elevation_limit, longest_session, sun_clearance }
 import ./names { Names }
-import ./openings { Opening }
+import ./openings { Opening, exact_room_in, room_in }
 import ./party { Party, serves_all }
 import ./session { Rhythm, Session, rhythm_for }
 import ./sky
@@ -129,7 +130,7 @@ fn conditions_for(members: [Target], calibrator: Calibrator, year: Year) -> Cond
 
 // The most exposure that the target could get with this calibrator, by the estimate.
 pub fn room_for(target: Target, calibrator: Calibrator, year: Year, taken: [Span]) -> Int {
-  room_in(openings.find(target, calibrator, year, taken), rhythm_for(target, calibrator))
+  room_in(estimate.openings_for(target, calibrator, year, taken), rhythm_for(target, calibrator))
 }
 
 // Whether each opening can be used in full, and along with all the others.
@@ -152,7 +153,7 @@ pub spec fn is_estimate_sound(
   opaque
 
   are_sound(
-    openings.find(target, calibrator, year, taken),
+    estimate.openings_for(target, calibrator, year, taken),
     conditions_for([target], calibrator, year),
     taken,
   )
@@ -221,7 +222,7 @@ fn choose(
 ) -> List<Opening> {
   claim every opening in result {
     is_free(opening.span, taken)
-      and (any estimate in found { opening.span.is_within(estimate.span) })
+      and (any whole in found { opening.span.is_within(whole.span) })
       and every minute in opening.span.from..=opening.span.to { conditions.hold_at(minute) }
   }
 

@@ -94,7 +94,7 @@ test "no estimated opening has to be cut down" (spot: Spot, darkness: target.Dar
     darkness,
   }
 
-  for opening in openings.find(
+  for opening in estimate.openings_for(
     Target { name: "", position: place, darkness },
     calibrator,
     year,
@@ -112,8 +112,9 @@ test "every estimated opening can be used in full, in any season and however cro
   Scene { year, taken, target, .. } = crowd.scene()
   for calibrator in calibrators.near(target.position, target.receiver.reach) {
     conditions = conditions_for([target], calibrator, year)
-    spans =
-      openings.find(target, calibrator, year, taken).map(it => it.span).sorted_by(it => it.from)
+    spans = estimate.openings_for(target, calibrator, year, taken)
+      .map(it => it.span)
+      .sorted_by(it => it.from)
     for i, span in spans {
       expect span.from < span.to and conditions.stretch_of(span) == span
       expect is_free(span, taken) and (i == 0 or spans[i - 1].to <= span.from)

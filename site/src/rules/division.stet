@@ -1,24 +1,13 @@
 // Works out how much of each target's exposure goes in each opening.
 import ./calibrators { Calibrator }
 import ./instrument { Turn, first_turn, first_visit, turn_across }
-import ./openings { Opening }
+import ./openings { Opening, exact_room_in, room_in }
 import ./session { Rhythm, rhythm_for }
 import ./shares { share_out }
 import ./target { Target }
 
 // The minutes that each member gets in one opening. It's empty if the opening isn't used.
 pub type Portions = List<Size>
-
-// How much exposure of one target these openings have room for.
-pub fn room_in(found: [Opening], rhythm: Rhythm) -> Int {
-  claim result == exact_room_in(found, rhythm)
-
-  found.sum(opening => rhythm.exposure_in(opening.span.minutes()))
-}
-
-pub spec fn exact_room_in(found: [Opening], rhythm: Rhythm) -> Int {
-  found.sum(opening => rhythm.exact_exposure_in(opening.span.to - opening.span.from))
-}
 
 pub spec fn portion_of(portions: [Size], member: Int) -> Int { portions.get(member) else 0 }
 

@@ -1,6 +1,7 @@
 // The targets that are to be booked together: one by itself, or some of a group's members.
 import ./calendar { Span, Year }
 import ./calibrators { Calibrator }
+import ./estimate
 import ./margins { planning_clearance, planning_limit, sun_drift }
 import ./openings { Opening }
 import ./passes { passes, sets }
@@ -66,5 +67,5 @@ pub fn Party.best_calibrators(self) -> List<Calibrator> {
 
 // These are the first member's openings, less the times that don't suit one of the others.
 pub fn Party.openings(self, calibrator: Calibrator, taken: [Span]) -> List<Opening> {
-  openings.find(@members[0], calibrator, @year, taken + @times_out)
+  estimate.openings_for(@members[0], calibrator, @year, taken + @times_out)
 }

@@ -1,6 +1,6 @@
 import ./almanac
 import ./calendar { Season }
-import ./division { room_in }
+import ./openings { room_in }
 import ./samples { Companion, Crowd, Naming, Wish, group_of }
 import ./session { rhythm_for }
 import ./survey

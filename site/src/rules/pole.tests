@@ -1,52 +1,13 @@
 import random
-import ./almanac
 import ./calendar { Season }
+import ./calibrators { Calibrator }
+import ./estimate { openings_for }
 import ./position
 import ./samples { Hour, PolarDegree, Sixtieth, Spot, choice }
-
-const galactic_centre = Target { name: "Sgr A*", position: position.at("17:45:40", "-29:00:28") }
-
-fn openings_for(target: Target) -> List<Opening> {
-  find(target, calibrators.nearest(target.position), 2027, [])
-}
-
-test "the best opening is eight hours round a peak at midnight" {
-  best = openings_for(galactic_centre)[0]
-  expect best.span == Span { from: best.peak - 240, to: best.peak + 240 }
-  expect minutes_from_midnight(best.peak) <= 2
-  expect calendar.month_text(best.peak) == "Jun"
-}
-
-test "the weeks when the Sun is close are left out" {
-  found = openings_for(galactic_centre)
-  expect 340 <= found.size <= 352
-  for opening in found {
-    for end in [opening.span.from, opening.span.to] {
-      expect almanac.angle_to_sun(galactic_centre.position, F64(end)) > 10.0
-    }
-  }
-}
-
-test "a season keeps every opening inside it" {
-  found = openings_for(Target { ..galactic_centre, season: :spring })
-  expect found.size >= 91
-  expect found.all(opening => opening.span.is_within(calendar.Season.spring.of_year(2027)))
-}
-
-test "a source that's never up has no openings" {
-  expect openings_for(Target { name: "M31", position: position.at("00:42", "+48") }).is_empty()
-}
-
-test "a source that never sets gets whole nights, even those in which it's lowest" {
-  polar = Target {
-    name: "",
-    position: position.at("23:58", "-84"),
-    darkness: :sun_down,
-    season: :autumn,
-  }
-
-  expect openings_for(polar).count(opening => opening.span.minutes() == 480) == 91
-}
+import ./session { rhythm_for }
+import ./sky
+import ./spans { gaps_between, merged }
+import ./target { Darkness, Target }
 
 // A target near the pole, and a calibrator of hers that's up to four hours from it.
 data Polar {
@@ -87,7 +48,7 @@ test "a free time that comes once a day counts whole, up to 8 hours, wherever in
       Span { from, to: from + 60 * hours - 30 }
     })
 
-    found = find(pole, calibrators.nearest(pole.position), 2027, gaps_between(free, period))
+    found = openings_for(pole, calibrators.nearest(pole.position), 2027, gaps_between(free, period))
     expect found.sum(it => it.span.minutes()) >= free.sum(span => min(span.minutes(), 480))
 
     // One of 16 hours or more may hold the whole sessions of two days, in place of its neighbor.
@@ -120,7 +81,7 @@ test "whatever time is left, to ask for less darkness never leaves less room" (
   for _ in 0..20 {
     taken = all_but_scraps(target.period(2027), edit rng)
     rooms = [Darkness.full, Darkness.sun_down, Darkness.any_time].map(darkness => {
-      found = find(Target { ..target, darkness }, calibrator, 2027, taken)
+      found = openings_for(Target { ..target, darkness }, calibrator, 2027, taken)
       room_in(found, rhythm_for(target, calibrator))
     })
 
@@ -141,7 +102,7 @@ test "whatever time is left, the openings are in it, apart, and about one a day"
   })
 
   taken = each(busy, all_but_scraps(period, edit rng))
-  spans = find(polar.target(), polar.calibrator(), 2027, taken)
+  spans = openings_for(polar.target(), polar.calibrator(), 2027, taken)
     .map(it => it.span)
     .sorted_by(it => it.from)
   for later, span in spans {
