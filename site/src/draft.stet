@@ -3,7 +3,7 @@ import storage
 import extra/undo
 import ./rules/budget { Budget }
 import ./rules/example
-import ./rules/names { Names, without_names }
+import ./rules/names { NamedTarget, Names, without_names }
 import ./rules/plan { Entry, Plan }
 import ./rules/proposal { Proposal }
 import ./rules/target { Target }
@@ -65,16 +65,18 @@ pub fn change_target(id: Int, make_change: fn(edit Target), burst: Str? = none) 
   change(it => it.change_target(id, make_change), burst: burst.map(field => "{field} of {id}"))
 }
 
+pub fn rename(id: Int, name: Str) { change(it => it.rename(id, name), burst: "name of {id}") }
+
 pub fn replace(other: Proposal) {
   change(it => it = copy other)
   @chosen_id = none
 }
 
 // Adds the targets as one step, and selects the first of them.
-pub fn add(added: [Target]) {
+pub fn add(added: [NamedTarget]) {
   first_place = @current.targets.size
   change(it => for target in added { it.add(target) })
-  @chosen_id = @current.targets.get(first_place)?.id
+  @chosen_id = @current.targets.get(first_place)?.target.id
 }
 
 pub fn end_burst() { @last_burst = none }

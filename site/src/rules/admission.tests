@@ -3,9 +3,10 @@ import ./budget { Budget }
 import ./calibrators
 import ./example
 import ./instrument { Receiver }
+import ./names { without_names }
 import ./plan { Plan }
 import ./position { Position }
-import ./samples { Companion, Crowd, grid, group_of, naming }
+import ./samples { Companion, Crowd, grid, group_of, naming, plan_of }
 import ./session { Session }
 
 const field = "A, 200, -42, 110; B, 201, -42, 110; C, 202, -42, 110"
@@ -92,18 +93,17 @@ test "a mosaic pays for setting up once in each session" {
 
 test "a group of one has the sessions that it had by itself" {
   var proposal = example.galaxies()
-  before = Plan(proposal.targets, 2027).sessions
-  expect sum_of(proposal.targets) == "5158 = 4003 + 494 + 661 in 13"
+  before = plan_of(proposal).sessions
+  expect sum_of(without_names(proposal.targets)) == "5158 = 4003 + 494 + 661 in 13"
   proposal.change_target(1, it => it.group = "Radio lobes")
-  expect Plan(proposal.targets, 2027).sessions == before
+  expect plan_of(proposal).sessions == before
 
   // Fornax A takes the L band, in which even by itself it has no calibrator within reach.
   proposal.change_target(2, it => it.group = "RADIO LOBES")
-  expect calibrators.all.all(
-    it => almanac.angle_between(it.position, proposal.targets[1].position) > 15.0
-  )
-  expect verdicts(proposal.targets)[1] == "No calibrator"
-  expect Plan(proposal.targets, 2027).sessions[..4] == before[..4]
+  targets = without_names(proposal.targets)
+  expect calibrators.all.all(it => almanac.angle_between(it.position, targets[1].position) > 15.0)
+  expect verdicts(targets)[1] == "No calibrator"
+  expect plan_of(proposal).sessions[..4] == before[..4]
 }
 
 test "a group has its first member's place, even if that member is flagged" {

@@ -2,7 +2,7 @@ import ./almanac
 import ./position
 import ./samples { Companion, Crowd, Scene, Spot }
 
-const centaurus_a = Target { name: "Cen A", position: position.at("13:25:27.6", "-43:01:09") }
+const centaurus_a = Target { position: position.at("13:25:27.6", "-43:01:09") }
 
 fn booked(target: Target, taken: [Span] = []) -> Booking {
   book(Party(target, 2027), calibrators.nearest(target.position), taken) else panic("it fits")
@@ -94,12 +94,7 @@ test "no estimated opening has to be cut down" (spot: Spot, darkness: target.Dar
     darkness,
   }
 
-  for opening in estimate.openings_for(
-    Target { name: "", position: place, darkness },
-    calibrator,
-    year,
-    [],
-  ) {
+  for opening in estimate.openings_for(Target { position: place, darkness }, calibrator, year, []) {
     expect conditions.hold_at(opening.span.from) and conditions.hold_at(opening.span.to)
   }
 }
@@ -140,7 +135,7 @@ test "every estimated opening of a group can be used in full" (
 }
 
 test "targets that are up at different times only share the time when both are" {
-  first = Target { name: "N1", position: position.at("190", "38"), flux: 20.0 }
+  first = Target { position: position.at("190", "38"), flux: 20.0 }
   party = Party(first, 2027).along_with(Target { ..first, position: position.at("212", "38") })
   [calibrator] = party.best_calibrators() else panic("only one serves both")
   booking = book(party, calibrator, []) else panic("they fit")

@@ -8,7 +8,7 @@ const calibrator = Calibrator { name: "On the equator", position: at("100", "0")
 
 // A target that's this many degrees north of the calibrator, and needs up to this many minutes.
 fn member(minutes: Int, degrees: Int, receiver: Receiver = :l_band) -> Target {
-  samples.deepest_within(Target { name: "", position: at("100", "{degrees}"), receiver }, minutes)
+  samples.deepest_within(Target { position: at("100", "{degrees}"), receiver }, minutes)
     else panic("there's room for a minute")
 }
 

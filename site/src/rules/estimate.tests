@@ -1,7 +1,7 @@
 import ./almanac
 import ./position
 
-const galactic_centre = Target { name: "Sgr A*", position: position.at("17:45:40", "-29:00:28") }
+const galactic_centre = Target { position: position.at("17:45:40", "-29:00:28") }
 
 fn with_nearest(target: Target) -> List<Opening> {
   openings_for(target, calibrators.nearest(target.position), 2027, [])
@@ -31,16 +31,11 @@ test "a season keeps every opening inside it" {
 }
 
 test "a source that's never up has no openings" {
-  expect with_nearest(Target { name: "M31", position: position.at("00:42", "+48") }).is_empty()
+  expect with_nearest(Target { position: position.at("00:42", "+48") }).is_empty()
 }
 
 test "a source that never sets gets whole nights, even those in which it's lowest" {
-  polar = Target {
-    name: "",
-    position: position.at("23:58", "-84"),
-    darkness: :sun_down,
-    season: :autumn,
-  }
+  polar = Target { position: position.at("23:58", "-84"), darkness: :sun_down, season: :autumn }
 
   expect with_nearest(polar).count(opening => opening.span.minutes() == 480) == 91
 }

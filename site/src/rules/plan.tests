@@ -5,13 +5,15 @@ import ./almanac
 import ./budget
 import ./calibrators
 import ./example
+import ./names { without_names }
 import ./position { Position, at }
-import ./proposal
-import ./samples { Companion, Crowd, PolarDegree, Spot, Wish, choice, group_of, naming }
+import ./samples {
+  Companion, Crowd, PolarDegree, Spot, Wish, choice, group_of, naming, plan_of, proposal_of,
+}
 import ./target { Darkness }
 import ./instrument
 
-const centre = Target { name: "Sgr A*", position: at("17:45:40", "-29:00:28") }
+const centre = Target { position: at("17:45:40", "-29:00:28") }
 
 fn verdicts(targets: [Target]) -> List<Text> {
   planned = Plan(targets, 2027)
@@ -89,12 +91,12 @@ test "a bright target that's well up, with a calibrator in reach, is never flagg
 ) {
   place = spot.position()
   if place.dec.degrees() > 35.0 or calibrators.near(place, 15).is_empty() { return }
-  expect not Plan([Target { name: "", position: place, darkness }], year).entries[0].is_flagged()
+  expect not Plan([Target { position: place, darkness }], year).entries[0].is_flagged()
 }
 
 // The Sun passes J0854+2006 early in August, and stays over 10° from this target.
 test "a calibrator isn't visited while the Sun is beside it" {
-  deep = Target { name: "", position: at("09:00", "+30"), flux: 2.8, season: :winter }
+  deep = Target { position: at("09:00", "+30"), flux: 2.8, season: :winter }
   booking = Plan([deep], 2027).bookings().first() else panic("it fits")
   for session in booking.sessions {
     expect almanac.angle_to_sun(booking.calibrator.position, F64(session.span.from)) > 10.0
@@ -103,13 +105,7 @@ test "a calibrator isn't visited while the Sun is beside it" {
 
 // J1239-1023 is really at 12:39:43, so it rises 43 seconds later than its name says.
 test "a session doesn't begin before the real calibrator has risen" {
-  deep = Target {
-    name: "",
-    position: at("12:30", "-10"),
-    flux: 2.8,
-    darkness: :full,
-    season: :summer,
-  }
+  deep = Target { position: at("12:30", "-10"), flux: 2.8, darkness: :full, season: :summer }
 
   booking = Plan([deep], 2027).bookings().first() else panic("it fits")
   expect booking.calibrator.name == "J1239-1023"
@@ -130,7 +126,7 @@ test "a target that's one of the calibrators is given another, or is told that t
       it != own and almanac.distance(it.position, own.position) <= F64(receiver.reach)
     })
 
-    got = verdict(Target { name: "", position: own.position, receiver, flux: 300.0 })
+    got = verdict(Target { position: own.position, receiver, flux: 300.0 })
     expect if others.is_empty() { got == "No calibrator" } else { others.any(it => it.name == got) }
   }
 }
@@ -146,7 +142,7 @@ test "a named calibrator that isn't up with its target is blamed, and the dark i
 }
 
 test "to name the calibrators that the page chose for the example changes no session" {
-  planned = Plan(example.galaxies().targets, 2027)
+  planned = plan_of(example.galaxies())
   named =
     planned.bookings().map(it => Target { ..it.first(), calibrator: choice(it.calibrator.name) })
   expect Plan(named, 2027).sessions == planned.sessions
@@ -183,9 +179,11 @@ test "a name changes no session and no flag" (
 ) {
   set_time_limit(120s)
   scene = crowd.scene()
-  unnamed = scene.ahead + scene.group(companions)
-  named = unnamed.map(it => Target { ..it, name: names[it.id - 1] })
-  (before, after) = (Plan(unnamed, scene.year), Plan(named, scene.year))
+  var proposal = proposal_of(scene.ahead + scene.group(companions), year: scene.year)
+  before = plan_of(proposal)
+  for i, name in names { proposal.rename(i + 1, name) }
+  expect proposal.targets.map(it => it.name) == names[..proposal.targets.size]
+  after = plan_of(proposal)
   expect after.sessions == before.sessions
   expect after.entries.map(it => it.outcome) == before.entries.map(it => it.outcome)
 }
@@ -218,7 +216,7 @@ test "the page's calibrator can be used on either side of its dip, as a named on
 
 // Six targets in one part of the sky. Some are deep, and some are in a group.
 fn varied_targets(seed: Int) -> List<Target> {
-  var rng = random.new(u64(seed)), made = proposal.Proposal { year: 2027 }
+  var rng = random.new(u64(seed)), made = List<Target>()
   (hour, degree) = (rng.below(23), rng.below(125) - 90)
   for i in 0..6 {
     wish = Wish {
@@ -234,10 +232,10 @@ fn varied_targets(seed: Int) -> List<Target> {
       season: calendar.Season.all.get(rng.below(6)),
     }
 
-    made.add(Target { ..wish.target(), group: if rng.below(2) == 0 { "Field" } else { "" } })
+    made.push(Target { ..wish.target(), group: if rng.below(2) == 0 { "Field" } else { "" } })
   }
 
-  made.targets
+  without_names(proposal_of(made).targets)
 }
 
 // The number of sessions in these proposals, and a hash of their flags, calibrators and steps.

@@ -22,7 +22,7 @@ type Lag = Int where -4 <= it <= 4
 
 fn Polar.target(self) -> Target {
   spot = Spot { hour: @hour, minute: 0, degree: @degree, arcminute: 0 }
-  Target { name: "", position: spot.position(), season: @season }
+  Target { position: spot.position(), season: @season }
 }
 
 fn Polar.calibrator(self) -> Calibrator {
@@ -39,7 +39,7 @@ test "a free time that comes once a day counts whole, up to 8 hours, wherever in
   hours: FreeHours,
 ) {
   set_time_limit(120s)
-  pole = Target { name: "", position: position.at("08:30", "-85"), season }
+  pole = Target { position: position.at("08:30", "-85"), season }
   period = pole.period(2027)
   day = each(1440.0, sky.minutes_to_turn(360.0))
   for hour in 0..24 {

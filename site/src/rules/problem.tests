@@ -49,7 +49,6 @@ test "in a year that thirty targets fill, each that's left out could have the ro
   set_time_limit(120s)
   wanted = List.filled_by(30, i => Target {
     id: i,
-    name: "",
     position: Spot { hour: i * 7 % 24, minute: 0, degree: -80 + i * 3, arcminute: 0 }.position(),
     receiver: :uhf,
     flux: 4.0,
@@ -148,7 +147,6 @@ test "near the pole, a target can use the time on either side of its named calib
   set_time_limit(120s)
   for season in calendar.Season.all {
     target = Target {
-      name: "",
       position: position.at("18:00", "-74"),
       receiver: :uhf,
       darkness: :full,

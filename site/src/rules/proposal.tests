@@ -1,7 +1,14 @@
 import ./example
+import ./names { without_names }
 import ./samples { choice }
 
-fn ids(proposal: Proposal) -> List<Int> { proposal.targets.map(target => target.id) }
+fn from_example(place: Int, make_change: fn(edit Target)) -> NamedTarget {
+  var named = copy example.galaxies().targets[place]
+  make_change(edit named.target)
+  named
+}
+
+fn ids(proposal: Proposal) -> List<Int> { proposal.targets.map(it => it.target.id) }
 
 test "targets are added, moved and removed by id" {
   var proposal = Proposal { year: 2027 }
@@ -16,9 +23,8 @@ test "targets are added, moved and removed by id" {
 }
 
 test "a target can be added to a file that has the largest id there is" {
-  target = example.galaxies().targets[0]
-  var proposal = Proposal { year: 2027, targets: [Target { ..target, id: Int.max_value() }] }
-  proposal.add(target)
+  var proposal = Proposal { year: 2027, targets: [from_example(0, it => it.id = Int.max_value())] }
+  proposal.add(example.galaxies().targets[0])
   expect ids(proposal) == [Int.max_value(), 1]
 }
 
@@ -34,16 +40,17 @@ test "a file has each target's fields side by side, and in this order" {
 }
 
 fn settings(proposal: Proposal) -> List<Text> {
-  proposal.targets.map(it => "{it.receiver.name} {it.darkness.name} {it.season?.name else "any"}")
+  without_names(proposal.targets)
+    .map(it => "{it.receiver.name} {it.darkness.name} {it.season?.name else "any"}")
 }
 
 test "a target that joins takes the group's settings, even from higher in the list" {
   var proposal = copy example.galaxies()
   proposal.change_target(5, it => it.group = "Équipe")
   proposal.change_target(2, it => it.group = " ÉQUIPE\u{a0}")
-  proposal.add(Target { ..example.galaxies().targets[3], group: "équipe" })
+  proposal.add(from_example(3, it => it.group = "équipe"))
   expect [1, 4, 6].all(place => settings(proposal)[place] == "l_band any_time summer")
-  expect [1, 4, 6].map(place => proposal.targets[place].flux_text())
+  expect [1, 4, 6].map(place => proposal.targets[place].target.flux_text())
     == ["20 µJy", "14 µJy", "900 µJy"]
 }
 
@@ -54,7 +61,7 @@ test "a change to one member's settings is for them all, until it leaves" {
   proposal.change_target(1, it => it.darkness = :sun_down)
   proposal.change_target(3, it => it.season = :winter)
   proposal.change_target(3, it => it.sigma = 3)
-  expect settings(proposal)[0] == "s_band sun_down winter" and proposal.targets[0].sigma == 5
+  expect settings(proposal)[0] == "s_band sun_down winter" and proposal.targets[0].target.sigma == 5
 
   proposal.change_target(3, it => it.group = " ")
   expect settings(proposal)[2] == "s_band sun_down winter"
@@ -68,14 +75,17 @@ test "a file with groups reads back, unless the members disagree" {
   for id in [1, 6] { proposal.change_target(id, it => it.group = "Field") }
   expect json.try_decode<Proposal>(json.encode(proposal)) == proposal
 
-  first = Target { ..proposal.targets[0], group: " FIELD" }
+  first = Target { ..proposal.targets[0].target, group: " FIELD" }
   odd = each(
     Target { ..first, receiver: :uhf },
     Target { ..first, darkness: :full },
     Target { ..first, season: :winter },
     Target { ..first, calibrator: choice("J1427-4206") },
   )
-  text = json.encode(proposal).replace(json.encode(proposal.targets[0]), json.encode(odd))
+  text = json.encode(proposal).replace(
+    json.encode(proposal.targets[0]),
+    json.encode(NamedTarget { ..proposal.targets[0], target: odd }),
+  )
   expect json.try_decode<Proposal>(text) is none
 }
 
@@ -86,10 +96,10 @@ test "a file from before there were groups opens" {
       {"id":2,"name":"B","position":{"ra":"13:00","dec":"-41"},"darkness":"full"}
     ]}
     `
-  expect json.decode<Proposal>(text).targets.map(it => it.group_key()) == [none, none]
+  expect json.decode<Proposal>(text).targets.map(it => it.target.group_key()) == [none, none]
 }
 
-fn named(proposal: Proposal) -> List<Text> { proposal.targets.map(it => "{it.calibrator}") }
+fn named(proposal: Proposal) -> List<Text> { proposal.targets.map(it => "{it.target.calibrator}") }
 
 test "a group shares its calibrator, blank or not, in joining, changing and leaving" {
   (one, other) = ("J1427-4206", "J0334-4008")
@@ -101,7 +111,7 @@ test "a group shares its calibrator, blank or not, in joining, changing and leav
   expect named(proposal) == ["", "", ""]
 
   proposal.change_target(3, it => it.calibrator = choice(other))
-  proposal.add(Target { ..proposal.targets[1], group: "field" })
+  proposal.add(from_example(1, it => it.group = "field"))
   expect named(proposal) == [other, "", other, other]
 
   proposal.change_target(3, it => it.group = "")

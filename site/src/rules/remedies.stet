@@ -29,7 +29,6 @@ fn find(target: Target, year: Year, taken: [Span]) -> List<Remedy> {
   // It's still the same source, at the same significance.
   claim every remedy in result {
     remedy.target.id == target.id
-      and remedy.target.name == target.name
       and remedy.target.position == target.position
       and remedy.target.sigma == target.sigma
   }

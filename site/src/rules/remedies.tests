@@ -1,10 +1,12 @@
 import ./calendar { Season }
 import ./plan { Plan }
 import ./position { at }
-import ./proposal { Proposal }
-import ./samples { Companion, Crowd, Naming, Scene, Spot, choice, group_of, just_beyond, naming }
+import ./samples {
+  Companion, Crowd, Naming, Scene, Spot, choice, group_of, just_beyond, naming, plan_of,
+  proposal_of,
+}
 
-const centre = Target { name: "Sgr A*", position: at("17:45:40", "-29:00:28") }
+const centre = Target { position: at("17:45:40", "-29:00:28") }
 
 fn labels(target: Target) -> List<Text> { find(target, 2027, []).map(remedy => remedy.label) }
 
@@ -20,22 +22,22 @@ test "only the changes that work are offered" {
 }
 
 test "the page offers to choose just where it has a calibrator that clears the flag" {
-  centaurus = Target { name: "", position: at("13:25:27.6", "-43:01:09"), receiver: :s_band }
+  centaurus = Target { position: at("13:25:27.6", "-43:01:09"), receiver: :s_band }
   expect labels(Target { ..centaurus, calibrator: choice("J1427-4206") })
     == ["Let the page choose", "Use the L band"]
   expect labels(Target { ..centaurus, calibrator: choice("J1325-4301") }) == ["Let the page choose"]
 
-  fornax = Target { name: "", position: at("03:22:41.7", "-37:12:30") }
+  fornax = Target { position: at("03:22:41.7", "-37:12:30") }
   expect labels(Target { ..fornax, calibrator: choice("J0322-3712") }).is_empty()
 
   // The first of these is too low, and the second is up too briefly for so faint a signal.
-  northern = Target { name: "", position: at("13:30", "+35"), flux: 2.0 }
+  northern = Target { position: at("13:30", "+35"), flux: 2.0 }
   expect labels(Target { ..northern, calibrator: choice("J1330+4800") }) == ["Let the page choose"]
   expect labels(Target { ..northern, calibrator: choice("J1330+4330") })[0] == "Let the page choose"
 }
 
 test "a remedy that's taken clears the flag" (spot: Spot, darkness: Darkness, season: Season) {
-  first = Target { id: 1, name: "", position: spot.position(), flux: 6.0, darkness, season }
+  first = Target { id: 1, position: spot.position(), flux: 6.0, darkness, season }
   second = Target { ..first, id: 2, receiver: each(Receiver.l_band, Receiver.s_band), flux: 3.0 }
   planned = Plan([first, second], 2027)
   if not planned.entries[1].is_flagged() { return }
@@ -149,8 +151,8 @@ test "every button on a member's flag clears it, and leaving is offered just whe
   // The members are deep enough to get in each other's way.
   members =
     scene.group([second, third]).map(it => samples.deepest_within(it, room * quarters / 4) else it)
-  proposal = Proposal { year: scene.year, targets: scene.ahead + members }
-  planned = Plan(proposal.targets, scene.year)
+  proposal = proposal_of(scene.ahead + members, year: scene.year)
+  planned = plan_of(proposal)
   place = planned.entries.find_last_where(entry => entry.is_flagged()) else return
   entry = planned.entries[place]
   offered = for_flag(entry, planned).map(remedy => remedy.target)
@@ -158,7 +160,7 @@ test "every button on a member's flag clears it, and leaving is offered just whe
   for changed in offered + [outside] {
     var next = copy proposal
     next.change_target(changed.id, it => it = copy changed)
-    after = Plan(next.targets, scene.year).entries
+    after = plan_of(next).entries
     expect after[place].is_flagged() != offered.has(changed)
     if changed == outside { continue }
     for i in 0..place {

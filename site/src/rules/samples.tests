@@ -2,6 +2,7 @@ import ./calendar { Minute, Season, Span, Year }
 import ./calibrators { Choice }
 import ./exposure
 import ./instrument { Receiver }
+import ./names { NamedTarget, without_names }
 import ./plan { Plan }
 import ./position { Declination, Position, RightAscension }
 import ./problem
@@ -44,7 +45,6 @@ pub data Wish { spot: Spot, receiver: Receiver, depth: Depth, darkness: Darkness
 pub fn Wish.target(self) -> Target {
   flux = exposure.Microjanskys.units(@depth * @receiver.noise / 70)
   Target {
-    name: "",
     position: @spot.position(),
     receiver: @receiver,
     flux,
@@ -78,7 +78,7 @@ pub fn just_beyond(target: Target, minutes: Int) -> Target {
 }
 
 test "there's a depth on each side of an exposure that a round flux needs exactly" {
-  target = Target { name: "", position: position.at("0", "0") }
+  target = Target { position: position.at("0", "0") }
   expect deepest_within(target, 100)?.exposure() == 100
     and just_beyond(target, 100).exposure() == 101
   expect deepest_within(target, 0) is none and just_beyond(target, 0).exposure() == 1
@@ -103,7 +103,6 @@ pub fn Crowd.scene(self) -> Scene {
     hour = (@wish.spot.hour + rival.hours_later).floor_mod(24)
     wanted = Target {
       id: i + 1,
-      name: "",
       position: Spot { ..@wish.spot, hour, degree: -20 }.position(),
       receiver: :uhf,
       darkness: rival.darkness,
@@ -138,15 +137,29 @@ pub fn Companion.of(self, target: Target) -> Target {
   }
 }
 
-// Targets as they'd be pasted into one group, with a semicolon between lines.
-pub fn group_of(lines: Str, season: Season? = none) -> List<Target> {
+// A proposal that has these lines pasted into one group. They have semicolons between them.
+pub fn pasted_group(lines: Str, season: Season? = none) -> Proposal {
   var proposal = Proposal { year: 2027 }
-  for target in typed_targets.read_list(lines.replace("; ", "\n")).targets {
-    proposal.add(Target { ..target, group: "Field", season })
+  for it in typed_targets.read_list(lines.replace("; ", "\n")).targets {
+    proposal.add(NamedTarget { ..it, target: Target { ..it.target, group: "Field", season } })
   }
 
-  proposal.targets
+  proposal
 }
+
+pub fn group_of(lines: Str, season: Season? = none) -> List<Target> {
+  without_names(pasted_group(lines, season: season).targets)
+}
+
+// A proposal that has these targets added in turn, and calls them T1, T2 and so on.
+pub fn proposal_of(targets: [Target], year: Year = 2027) -> Proposal {
+  var proposal = Proposal { year }
+  for i, target in targets { proposal.add(NamedTarget { name: "T{i + 1}", target }) }
+
+  proposal
+}
+
+pub fn plan_of(proposal: Proposal) -> Plan { Plan(without_names(proposal.targets), proposal.year) }
 
 // Pointings that are half a degree apart, from this corner, as lines to paste.
 pub fn grid(ra: F64, columns: Int, dec: F64, rows: Int, flux: Int) -> Text {

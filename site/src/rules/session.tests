@@ -4,7 +4,7 @@ const calibrator = Calibrator { name: "On the equator", position: at("100", "0")
 
 // A session of targets that lie these many degrees north of the calibrator.
 pub fn session_of(start: Minute, exposures: [Size], degrees: [Int]) -> Session {
-  members = degrees.map(dec => Target { name: "", position: at("100", "{dec}") })
+  members = degrees.map(dec => Target { position: at("100", "{dec}") })
   Session(Span { from: start, to: start + 9999 }, start, exposures, members, calibrator)
 }
 

@@ -1,5 +1,4 @@
-// What the astronomer asks for.
-import json { Json }
+// What the astronomer asks for. A target has no name of its own, and names.stet says why.
 import unicode
 import ./calendar { Season, Span, Year }
 import ./calibrators { Calibrator, Choice }
@@ -17,7 +16,6 @@ pub table Darkness | label: Str      | sun_below: F64? {
 
 pub data Target {
   key id: Int = 0,
-  name: Text,
   position: Position,
   receiver: Receiver = :l_band,
   flux: Flux = 25.0,
@@ -28,8 +26,6 @@ pub data Target {
   group: Text = "",
   calibrator: Choice = :blank,
 }
-
-Target is Json
 
 pub fn Target.exposure(self) -> Int { exposure.exposure_minutes(@receiver, @flux, @sigma) }
 

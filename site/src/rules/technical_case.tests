@@ -40,13 +40,9 @@ test "the case's tables are what the committee would get by adding up the schedu
   year: calendar.Year,
 ) {
   // The last of these always fits, and takes more than one season.
-  deep = Target { name: "", position: at("05:38", "-69"), flux: 1.8 }
-  var proposal = Proposal { year }
-  for i, target in [first.target(), second.target(), deep] {
-    proposal.add(Target { ..target, name: "Target {i}" })
-  }
-
-  planned = Plan(proposal.targets, year)
+  deep = Target { position: at("05:38", "-69"), flux: 1.8 }
+  proposal = samples.proposal_of([first.target(), second.target(), deep], year: year)
+  planned = samples.plan_of(proposal)
   (case, rows) = (write(proposal, planned), timetable.rows(planned, Names(proposal.targets)))
   seasons = table_in(case, "Hours by season")
   expect seasons.count(it => it.sessions != "0") >= 3

@@ -1,13 +1,14 @@
 import ./almanac
-import ./samples { group_of }
+import ./samples { pasted_group, plan_of }
 
 test "a row has just the members that its session scans, and the lowest of those and the calibrator" {
-  members = group_of("N1, 190, 38, 20; N2, 212, 38, 20")
-  found = rows(Plan(members, 2027), Names(members))
+  proposal = pasted_group("N1, 190, 38, 20; N2, 212, 38, 20")
+  found = rows(plan_of(proposal), Names(proposal.targets))
   expect found.map(row => row.members)
     == ["N1 120", "N1 120", "N1 67; N2 47", "N2 120", "N2 120", "N2 20"]
   for row in found {
-    positions = members.filter(it => row.members.contains(it.name)).map(it => it.position)
+    positions =
+      proposal.targets.filter(it => row.members.contains(it.name)).map(it => it.target.position)
     heights = (positions + [position.at("13:31", "+30:30")]).flat_map(
       it => almanac.elevations(it, row.start, row.start + row.requested + 1)
     )
@@ -16,8 +17,8 @@ test "a row has just the members that its session scans, and the lowest of those
 }
 
 test "a member that isn't scanned doesn't count toward the lowest elevation" {
-  members = group_of("High, 200, 25, 15; Low, 200, 38, 350")
-  found = rows(Plan(members, 2027), Names(members))
+  proposal = pasted_group("High, 200, 25, 15; Low, 200, 38, 350")
+  found = rows(plan_of(proposal), Names(proposal.targets))
   expect found.any(row => not row.members.contains("Low") and row.lowest > 20.0)
   expect found.all(row => not row.members.contains("Low") or row.lowest < 21.5)
 }

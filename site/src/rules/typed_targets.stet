@@ -1,14 +1,15 @@
 // Reads targets from what someone has typed or pasted.
 import ./exposure
+import ./names { NamedTarget }
 import ./position { Declination, Position, RightAscension }
 import ./target { Target }
 
 pub data Unreadable { reason: Text }
 
-pub fn read(name: Str, ra: Str, dec: Str) -> Target {
+// A blank signal leaves the usual one.
+pub fn read(name: Str, ra: Str, dec: Str, flux: Str = "") -> NamedTarget {
   if name.is_blank() { fail Unreadable { reason: "The target needs a name." } }
-  Target {
-    name: name.trim(),
+  var target = Target {
     position: Position {
       ra: RightAscension.read(ra)
         else fail Unreadable { reason: "The right ascension {RightAscension.misfit}." },
@@ -16,10 +17,21 @@ pub fn read(name: Str, ra: Str, dec: Str) -> Target {
         else fail Unreadable { reason: "The declination {Declination.misfit}." },
     },
   }
+
+  if not flux.is_blank() {
+    target.flux = exposure.read_flux(flux)
+      else fail Unreadable { reason: "The signal {exposure.flux_rule}." }
+  }
+
+  NamedTarget { name: name.trim(), target }
 }
 
 // A mistake has to be mended before the list is added, and a note doesn't.
-pub data Listing { targets: List<Target> = [], mistakes: List<Text> = [], notes: List<Text> = [] }
+pub data Listing {
+  targets: List<NamedTarget> = [],
+  mistakes: List<Text> = [],
+  notes: List<Text> = [],
+}
 
 // Reads a line such as "Pictor A, 05:19:49.7, -45:46:44, 30" for each target. The flux is optional.
 pub fn read_list(text: Str) -> Listing {
@@ -42,7 +54,7 @@ pub fn read_list(text: Str) -> Listing {
   listing
 }
 
-fn read_line(line: Str) -> Target {
+fn read_line(line: Str) -> NamedTarget {
   if has_decimal_comma(line) {
     fail Unreadable {
       reason: "Use a decimal point, as in -20.5. If the comma parts two cells, put a space after it.",
@@ -53,12 +65,7 @@ fn read_line(line: Str) -> Target {
   cells = line.split(if line.has('\t') { '\t' } else { ',' }).list()
   match cells {
     [name, ra, dec] => read(name, ra, dec)
-    [name, ra, dec, flux] if flux.is_blank() => read(name, ra, dec)
-    [name, ra, dec, flux] => Target {
-      ..read(name, ra, dec),
-      flux: exposure.read_flux(flux)
-        else fail Unreadable { reason: "The signal {exposure.flux_rule}." },
-    }
+    [name, ra, dec, flux] => read(name, ra, dec, flux: flux)
     else => fail Unreadable {
       reason: "Give a name, a right ascension and a declination, with commas between.",
     }

@@ -3,8 +3,11 @@ test "a list can have commas or tabs, comments, blank lines and fluxes" {
     read_list("# Mine\r\nPictor A, 05:19:49.7, -45:46:44, 30\r\n\r\nNGC 1, 2\t10.5\t-0.5\t\n")
   expect listing.mistakes.is_empty()
   expect listing.targets == [
-    Target { name: "Pictor A", position: position.at("05:19:49.7", "-45:46:44"), flux: 30.0 },
-    Target { name: "NGC 1, 2", position: position.at("00:42", "-00:30") },
+    NamedTarget {
+      name: "Pictor A",
+      target: Target { position: position.at("05:19:49.7", "-45:46:44"), flux: 30.0 },
+    },
+    NamedTarget { name: "NGC 1, 2", target: Target { position: position.at("00:42", "-00:30") } },
   ]
 }
 
@@ -52,10 +55,12 @@ test "a line with spaces or tabs between its cells is read as she meant it, or i
     expect between == "\t" or listing.mistakes[0].contains("decimal point")
   } else {
     expect listing.targets == [
-      Target {
+      NamedTarget {
         name: "NGC 1",
-        position: position.at(ra.text("."), sign + dec.text(".")),
-        flux: exposure.read_flux(flux?.text(".") else "25") else panic("it's a flux"),
+        target: Target {
+          position: position.at(ra.text("."), sign + dec.text(".")),
+          flux: exposure.read_flux(flux?.text(".") else "25") else panic("it's a flux"),
+        },
       },
     ]
   }

@@ -1,22 +1,31 @@
 import ./almanac
+import ./names { Names }
 import ./plan { Plan }
 import ./position { at }
-import ./samples { naming }
+import ./proposal { Proposal }
+import ./samples { naming, pasted_group, plan_of, proposal_of }
 
-const centre = Target { name: "Sgr A*", position: at("17:45:40", "-29:00:28") }
+const centre = Target { position: at("17:45:40", "-29:00:28") }
 
-// Why the last of these can't be observed.
-fn reason(targets: [Target]) -> Text {
-  planned = Plan(targets, 2027)
-  entry = planned.entries[targets.size - 1]
+// Why its last target can't be observed.
+fn last_reason(proposal: Proposal) -> Text {
+  (planned, names) = (plan_of(proposal), Names(proposal.targets))
+  entry = planned.entries[proposal.targets.size - 1]
   :flagged(problem) = entry.outcome else return "booked"
-  explain(problem, entry.target, 2027, admitted: planned.admitted_ahead(entry).map(it => it.name))
+  explain(
+    problem,
+    entry.target,
+    2027,
+    admitted: planned.admitted_ahead(entry).map(it => names.title(it)),
+  )
 }
 
+fn reason(targets: [Target]) -> Text { last_reason(proposal_of(targets)) }
+
 test "a source on the equator is up for 2 × acos(sin 15° / cos 30.7°) of the sky's turn" {
-  expect visibility(Target { name: "", position: at("06:00", "0") }, 2027)
+  expect visibility(Target { position: at("06:00", "0") }, 2027)
     == "It climbs to 59.3°, and is above the 15° limit for 9 h 38 min a day."
-  expect visibility(Target { name: "", position: at("06:00", "-80") }, 2027)
+  expect visibility(Target { position: at("06:00", "-80") }, 2027)
     == "It climbs to 40.7°, and never sinks below the 15° limit."
 }
 
@@ -105,28 +114,26 @@ test "the method gives every limit that the slow model of a target's room has" {
 }
 
 test "a member that would fit alone is told which others it can't go with" {
-  expect reason(samples.group_of("W, 202.5, 47.2; A, 200, -42; B, 201, -42; D, 62, -62"))
+  expect last_reason(pasted_group("W, 202.5, 47.2; A, 200, -42; B, 201, -42; D, 62, -62"))
     == "It would fit alone, but no calibrator serves it along with A and B. The L band needs one that's within 15° of them all, and over 0.3° from each."
-  expect reason(samples.group_of("{samples.grid(198.0, 8, -42.0, 5, 350)}; D, 62, -62"))
+  expect last_reason(pasted_group("{samples.grid(198.0, 8, -42.0, 5, 350)}; D, 62, -62"))
     .contains("along with P1, P2 and 38 others.")
-  expect reason(samples.group_of("E, 266.4, -29, 2; F, 267.4, -29, 2", season: :winter))
+  expect last_reason(pasted_group("E, 266.4, -29, 2; F, 267.4, -29, 2", season: :winter))
     == "It needs 510 h 25 min of exposure, and would fit alone. But at one session a day, and only while they can all be observed, there's too little time for it along with E."
 }
 
 test "a member that's crowded out is told that it's by the targets ahead of its group" {
   deep = Target { ..centre, flux: 2.0, season: :winter }
-  expect reason([deep, Target { ..deep, id: 1, group: "Field" }])
+  expect reason([deep, Target { ..deep, group: "Field" }])
     .contains("the targets ahead of its group leave room for")
 }
 
 test "a named calibrator that can't serve is given with its distance" {
-  centaurus = Target { name: "", position: at("13:25:27.6", "-43:01:09"), receiver: :s_band }
+  centaurus = Target { position: at("13:25:27.6", "-43:01:09"), receiver: :s_band }
   expect reason(naming("J1427-4206", [centaurus]))
     == "The investigator's calibrator, J1427-4206, is 11.4° away, and the S band's reach is 10°."
   expect reason(naming("J1325-3300", [centaurus])).contains("is 10.1° away")
-  expect reason(naming("J0322-3712", [
-    Target { name: "", position: at("03:22:41.7", "-37:12:30") },
-  ]))
+  expect reason(naming("J0322-3712", [Target { position: at("03:22:41.7", "-37:12:30") }]))
     == "The investigator's calibrator, J0322-3712, is 0.1° away, and may be the target itself. It has to be over 0.3° away."
 }
 

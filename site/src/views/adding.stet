@@ -5,7 +5,6 @@ import widgets/combobox { Combobox }
 import widgets/dialog { AlertDialog }
 import ../draft
 import ../rules/known_sources { KnownSource }
-import ../rules/target { Target }
 import ../rules/typed_targets
 
 type Way = one | list
@@ -95,7 +94,9 @@ view AddList(on.close) {
   live listing = typed_targets.read_list(@list_text)
 
   fn add() {
-    draft.add(@listing.targets.map(target => Target { ..target, group: @list_group.trim() }))
+    var added = copy @listing.targets
+    for edit it in added { it.target.group = @list_group.trim() }
+    draft.add(added)
     finish()
   }
 

@@ -89,10 +89,7 @@ view Flagged(problem: Problem, entry: Entry) {
     for remedy in @offered {
       <button
         class="small"
-        on.click={draft.change_target(entry.target.id, it => it = Target {
-          ..remedy.target,
-          name: it.name,
-        })}
+        on.click={draft.change_target(entry.target.id, it => it = copy remedy.target)}
       >
         {remedy.label}
       </button>

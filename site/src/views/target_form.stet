@@ -14,7 +14,7 @@ pub view TargetForm(target: Target) {
       "Name"
       <input
         value={draft.names.as_typed(target)}
-        on.input={draft.change_target(target.id, it => it.name = copy value, burst: "name")}
+        on.input={draft.rename(target.id, value)}
         on.blur={draft.end_burst()}
       />
     </label>
