@@ -205,12 +205,7 @@ fn flags(planned: Plan, names: Names) -> List<Paragraph> {
     :booked => none
     :flagged(problem) => some(Paragraph {
       lead: names.title(entry.target),
-      body: wording.explain(
-        problem,
-        entry.target,
-        planned.year,
-        admitted: planned.admitted_ahead(entry).map(member => names.title(member)),
-      ),
+      body: wording.explain(problem, entry, planned, names),
     })
   })
 }

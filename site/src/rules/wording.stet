@@ -5,6 +5,8 @@ import ./calendar { length_text }
 import ./calibrators
 import ./instrument { Receiver }
 import ./margins
+import ./names { Names }
+import ./plan { Entry, Plan }
 import ./problem { Problem }
 import ./sky
 import ./target { Target }
@@ -36,13 +38,14 @@ pub fn credit(target: Target) -> Text {
   if target.calibrator is :named(_) { " The investigator chose this calibrator." } else { "" }
 }
 
+// Why this entry is flagged.
+pub fn explain(problem: Problem, entry: Entry, planned: Plan, names: Names) -> Text {
+  admitted = planned.admitted_ahead(entry).map(member => names.title(member))
+  problem_text(problem, entry.target, planned.year, admitted)
+}
+
 // `admitted` has the names of the members of its group that were booked ahead of it.
-pub fn explain(
-  problem: Problem,
-  target: Target,
-  year: calendar.Year,
-  admitted: [Text] = [],
-) -> Text {
+fn problem_text(problem: Problem, target: Target, year: calendar.Year, admitted: [Text]) -> Text {
   place = if target.group_name() is none { "it" } else { "its group" }
   needs = "It needs {length_text(target.exposure())} of exposure"
   match problem {

@@ -1,6 +1,4 @@
 import ./almanac
-import ./names { Names }
-import ./plan { Plan }
 import ./position { at }
 import ./proposal { Proposal }
 import ./samples { naming, pasted_group, plan_of, proposal_of }
@@ -12,12 +10,7 @@ fn last_reason(proposal: Proposal) -> Text {
   (planned, names) = (plan_of(proposal), Names(proposal.targets))
   entry = planned.entries[proposal.targets.size - 1]
   :flagged(problem) = entry.outcome else return "booked"
-  explain(
-    problem,
-    entry.target,
-    2027,
-    admitted: planned.admitted_ahead(entry).map(it => names.title(it)),
-  )
+  explain(problem, entry, planned, names)
 }
 
 fn reason(targets: [Target]) -> Text { last_reason(proposal_of(targets)) }
@@ -100,7 +93,7 @@ test "every flag that speaks of room or of minutes gives the limit that it assum
     target.calibrator = samples.choice("J0334-4008")
   }
 
-  sentence = explain(problem, target, 2027)
+  sentence = problem_text(problem, target, 2027, [])
   expect (sentence.contains("room") or sentence.contains("too little time"))
     == sentence.contains("at one session a day")
   expect sentence.contains("30 minutes")

@@ -79,11 +79,10 @@ view Booked(booking: Booking, target: Target) {
 
 view Flagged(problem: Problem, entry: Entry) {
   live offered = remedies.for_flag(entry, draft.planned)
-  live admitted = draft.planned.admitted_ahead(entry).map(member => draft.names.title(member))
 
   <h3 class="danger" role="status"><Icon name={icons.flag}/>{problem.label()}</h3>
   <p>
-    "{wording.explain(problem, entry.target, draft.planned.year, admitted: @admitted)} No time is requested for it."
+    "{wording.explain(problem, entry, draft.planned, draft.names)} No time is requested for it."
   </p>
   <div class="row remedies">
     for remedy in @offered {
