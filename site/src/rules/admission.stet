@@ -2,7 +2,7 @@
 import ./booking { Booking, is_free, is_in_reach }
 import ./calendar { Span, Year }
 import ./division { divide }
-import ./party { Party, serves_all }
+import ./party { Party, serves_all, with_member }
 import ./problem { Problem, are_estimates_sound, diagnose, most_room }
 import ./target { Target }
 
@@ -111,7 +111,7 @@ pub fn admit(members: [Target], year: Year, taken: [Span], fits: fn(Party) -> Bo
 
   var admission = Admission {}
   for member in members {
-    larger = admission.party_with(member, year)
+    larger = with_member(admission.party, member, year)
     if fits(larger) {
       admission.party = larger
     } else {
@@ -120,10 +120,6 @@ pub fn admit(members: [Target], year: Year, taken: [Span], fits: fn(Party) -> Bo
   }
 
   admission
-}
-
-pub fn Admission.party_with(self, member: Target, year: Year) -> Party {
-  if @party is some(party) { party.along_with(member) } else { Party(member, year) }
 }
 
 // Whether the party fits with some calibrator, by the estimate.

@@ -49,6 +49,19 @@ pub fn Party.along_with(self, member: Target) -> Party {
   }
 }
 
+// The party with one more member, who may be its first.
+pub fn with_member(party: Party?, member: Target, year: Year) -> Party {
+  if party is some(others) { others.along_with(member) } else { Party(member, year) }
+}
+
+// It's none if there are no members.
+pub fn party_of(members: [Target], year: Year) -> Party? {
+  var party: Party? = none
+  for member in members { party = with_member(party, member, year) }
+
+  party
+}
+
 // The parts of its period in which a member is too low or too near the Sun, in order of time.
 fn times_out_of(member: Target, year: Year) -> List<Span> {
   source = sky.in_year(member.position, year)

@@ -5,15 +5,13 @@ import ./samples { Companion, Crowd, Naming, Wish, group_of }
 import ./session { rhythm_for }
 import ./survey
 
-fn party_of(members: [Target], year: Year) -> Party {
-  var party = Party(members[0], year)
-  for member in members[1..] { party = party.along_with(member) }
-  party
+fn all_of(members: [Target], year: Year) -> Party {
+  party_of(members, year) else panic("there are members")
 }
 
 // The size of the openings is measured by how much of the first member's exposure they'd hold.
 fn expect_surveyed_room(members: [Target], year: Year, taken: [Span]) {
-  party = party_of(members, year)
+  party = all_of(members, year)
   rooms = party.shared.map(it => room_in(party.openings(it, taken), rhythm_for(members[0], it)))
   (least, most) = survey.room_between(members[0], year, taken, others: members[1..])
   expect least <= (rooms.max() else 0) <= most
@@ -46,7 +44,7 @@ test "members on opposite sides of the pole can use either time when they're bot
   season = each(Season.autumn, Season.winter, Season.spring, Season.summer)
   members = group_of("A, 10:00, -73; B, 22:00, -73", season: season)
     .map(it => Target { ..it, receiver: :uhf, darkness: :full })
-  expect not party_of(members, 2027).shared.is_empty()
+  expect not all_of(members, 2027).shared.is_empty()
   expect_surveyed_room(members, 2027, [])
 }
 
@@ -63,6 +61,6 @@ test "by the almanac, the calibrators that serve a group come by their farthest 
     some((max(max(distances[0], distances[1]), distances[2]), it.name))
   })
 
-  expect party_of(members, 2027).best_calibrators().map(it => it.name)
+  expect all_of(members, 2027).best_calibrators().map(it => it.name)
     == farthest.sorted_by(it => it.0.ordered_bits()).map(it => it.1)
 }

@@ -1,8 +1,9 @@
 // Single changes that would let a flagged target be observed.
-import ./admission { Admission, admit, has_room }
+import ./admission { admit, has_room }
 import ./calendar { Span, Year }
 import ./exposure
 import ./instrument { Receiver }
+import ./party { party_of, with_member }
 import ./plan { Entry, Plan }
 import ./problem { most_room }
 import ./target { Darkness, Target }
@@ -33,19 +34,9 @@ fn find(target: Target, year: Year, taken: [Span]) -> List<Remedy> {
       and remedy.target.sigma == target.sigma
   }
 
-  kinds = [
-    page_chooses(target),
-    whole_year(target),
-    more_light(target),
-    other_bands(target),
-    brighter(target, year, taken),
-  ]
-
-  // Of each kind, only the smallest change that works is offered.
-  kinds.filter_map(
-    remedies => remedies.first_where(
-      remedy => most_room(remedy.target, year, taken) >= remedy.target.exposure()
-    )
+  smallest_that_work(
+    changes_of_setting(target) + [brighter(target, year, taken)],
+    changed => most_room(changed, year, taken) >= changed.exposure(),
   )
 }
 
@@ -60,26 +51,33 @@ fn leave_group(target: Target, year: Year, taken: [Span]) -> List<Remedy> {
 // `ahead` has the members that come before it, which a change of setting reaches too.
 fn find_in_group(target: Target, ahead: [Entry], year: Year, taken: [Span]) -> List<Remedy> {
   booked = ahead.filter(entry => not entry.is_flagged()).map(entry => entry.target)
-  kinds = [page_chooses(target), whole_year(target), more_light(target), other_bands(target)]
-  settings = kinds.filter_map(remedies => remedies.first_where(remedy => {
+  settings = smallest_that_work(changes_of_setting(target), changed => {
     // It mustn't get in by putting out a member that comes before it. The first test is the
     // quicker, and the second allows for any flagged members that the change would let in.
-    kept = booked.map(member => member.following(remedy.target))
-    if not has_room(together(kept, year).party_with(remedy.target, year), taken) { return false }
-    members = ahead.map(entry => entry.target.following(remedy.target)) + [remedy.target]
+    kept = booked.map(member => member.following(changed))
+    if not has_room(with_member(party_of(kept, year), changed, year), taken) { return false }
+    members = ahead.map(entry => entry.target.following(changed)) + [changed]
     admit(members, year, taken, party => has_room(party, taken)).flags
-      .all(flag => flag.target != remedy.target and not kept.has(flag.target))
-  }))
+      .all(flag => flag.target != changed and not kept.has(flag.target))
+  })
 
   // It's the last to be fitted in, so every notch above one that fits does too.
-  others = together(booked, year)
+  others = party_of(booked, year)
   place = exposure.notches.partition_point(
-    flux => not has_room(others.party_with(Target { ..target, flux }, year), taken)
+    flux => not has_room(with_member(others, Target { ..target, flux }, year), taken)
   )
   settings + settle_for(target, exposure.notches.get(place))
 }
 
-fn together(members: [Target], year: Year) -> Admission { admit(members, year, [], _ => true) }
+// Of each kind of change, only the smallest that works is offered.
+fn smallest_that_work(kinds: [List<Remedy>], works: fn(Target) -> Bool) -> List<Remedy> {
+  kinds.filter_map(remedies => remedies.first_where(remedy => works(remedy.target)))
+}
+
+// A kind of change for each setting that a group shares. The smallest of a kind comes first.
+fn changes_of_setting(target: Target) -> List<List<Remedy>> {
+  [page_chooses(target), whole_year(target), more_light(target), other_bands(target)]
+}
 
 fn page_chooses(target: Target) -> List<Remedy> {
   if target.calibrator is :blank { return [] }
