@@ -2,14 +2,14 @@
 import ./calendar { Minute, Span, Year }
 import ./calibrators { Calibrator, position_error }
 import ./conditions { Conditions, is_dark_enough }
-import ./division { Portions, divide, is_complete, portion_of, total_of }
+import ./division { Allotment, divide, is_complete, is_in_order, portion_of, total_of }
 import ./estimate
 import ./exposure { fainter_is_never_shorter }
 import ./instrument { elevation_limit, longest_session, sun_clearance }
 import ./names { Names }
-import ./openings { Opening, exact_room_in, room_in }
+import ./openings { Opening, are_apart, room_in }
 import ./party { Party, serves_all }
-import ./session { Rhythm, Session, rhythm_for }
+import ./session { Session, rhythm_for }
 import ./sky
 import ./target { Target }
 
@@ -135,11 +135,8 @@ pub fn room_for(target: Target, calibrator: Calibrator, year: Year, taken: [Span
 
 // Whether each opening can be used in full, and along with all the others.
 spec fn are_sound(found: [Opening], conditions: Conditions, taken: [Span]) -> Bool {
-  every later, opening in found {
-    opening.span.from < opening.span.to
-      and conditions.hold_throughout(opening.span)
-      and is_free(opening.span, taken)
-      and every earlier in 0..later { found[earlier].span.is_apart_from(opening.span) }
+  are_apart(found) and every opening in found {
+    conditions.hold_throughout(opening.span) and is_free(opening.span, taken)
   }
 }
 
@@ -184,12 +181,10 @@ pub fn book(party: Party, calibrator: Calibrator, taken: [Span]) -> Booking? {
 
   (members, year) = (party.members, party.year)
   if not serves_all(calibrator, members) { return none }
-  found = party.openings(calibrator, taken)
-  room = try room_needed(found, members, calibrator)
-
   conditions = conditions_for(members, calibrator, year)
-  chosen = choose(found, conditions, rhythm_for(members[0], calibrator), room, taken)
-  sessions = fill(chosen, try divide(chosen, members, calibrator), members, calibrator)
+  found = party.openings(calibrator, taken)
+  division = try divide_and_check(found, members, calibrator, conditions, taken)
+  sessions = fill(division, members, calibrator)
   prove every session in sessions {
     every minute in session.span.from..=session.span.to { conditions.hold_at(minute) }
   }
@@ -197,86 +192,71 @@ pub fn book(party: Party, calibrator: Calibrator, taken: [Span]) -> Booking? {
   Booking { year, members, calibrator, sessions }
 }
 
-// How much of the openings the members take up, as exposure of the first that would fit there. It's
-// none if they need more than there is.
-fn room_needed(found: [Opening], members: [Target], calibrator: Calibrator) -> Int? {
-  rhythm = rhythm_for(members[0], calibrator)
-  if members is [only] {
-    return if room_in(found, rhythm) < only.exposure() { none } else { only.exposure() }
-  }
-
-  used = (try divide(found, members, calibrator)).count(portions => not portions.is_empty())
-  room_in(found[..used], rhythm)
-}
-
 pub fn is_free(span: Span, taken: [Span]) -> Bool { taken.all(other => span.is_apart_from(other)) }
 
-// Takes the best openings until they have room for the exposure, and puts them in order of time.
-// Each is cut down to the minutes at which the conditions really hold.
-fn choose(
+// Divides the exposure among the estimated openings, and goes over each one that's used.
+fn divide_and_check(
+  found: [Opening],
+  members: [Target],
+  calibrator: Calibrator,
+  conditions: Conditions,
+  taken: [Span],
+) -> List<Allotment>? {
+  claim if result is some(division) {
+    is_complete(division, members)
+      and is_in_order(division)
+      and every it in division { is_usable_part(it.opening.span, found, conditions, taken) }
+  }
+
+  claim if members is [only] {
+    has_room = room_in(found, rhythm_for(only, calibrator)) >= only.exposure()
+    if result is none { not (has_room and are_sound(found, conditions, taken)) } else { has_room }
+  }
+
+  division = try divide(found, members, calibrator)
+  used = division.map(it => it.opening)
+  if cut_down(used, conditions, taken) == used { return division }
+
+  // To go over a whole year of openings is slow, so that's only done if the estimate misleads.
+  divide(cut_down(found, conditions, taken), members, calibrator)
+}
+
+spec fn is_usable_part(
+  span: Span,
   found: [Opening],
   conditions: Conditions,
-  rhythm: Rhythm,
-  exposure: Int,
   taken: [Span],
-) -> List<Opening> {
-  claim every opening in result {
-    is_free(opening.span, taken)
-      and (any whole in found { opening.span.is_within(whole.span) })
-      and every minute in opening.span.from..=opening.span.to { conditions.hold_at(minute) }
-  }
+) -> Bool {
+  is_free(span, taken)
+    and (any opening in found { span.is_within(opening.span) })
+    and every minute in span.from..=span.to { conditions.hold_at(minute) }
+}
 
-  claim is_in_order(result)
-  claim if are_sound(found, conditions, taken) {
-    exact_room_in(result, rhythm) >= min(exposure, exact_room_in(found, rhythm))
-  }
+// Cuts each opening down to the minutes at which the conditions really hold. It's passed over if
+// there are none, or if it would overlap a time that's taken or an opening that's ahead of it.
+fn cut_down(found: [Opening], conditions: Conditions, taken: [Span]) -> List<Opening> {
+  claim are_apart(result)
+  claim every opening in result { is_usable_part(opening.span, found, conditions, taken) }
+  claim if are_sound(found, conditions, taken) { result == found }
 
-  var chosen = List<Opening>(), room = 0
+  var kept = List<Opening>()
   for at, opening in found {
-    // If the estimate is sound, every opening so far has been kept whole.
-    invariant room == exact_room_in(chosen, rhythm)
-    invariant if are_sound(found, conditions, taken) {
-      room == exact_room_in(found[..at], rhythm) and every kept in chosen { found[..at].has(kept) }
-    }
+    invariant if are_sound(found, conditions, taken) { kept == found[..at] }
 
-    if room >= exposure { break }
     span = conditions.stretch_of(opening.span) else continue
-    if not is_free(span, taken) { continue }
-    place = place_for(span, chosen) else continue
-    chosen.insert(place, Opening { span, peak: opening.peak })
-    room += rhythm.exposure_in(span.minutes())
+    if span.from < span.to
+        and is_free(span, taken)
+        and kept.all(it => it.span.is_apart_from(span)) {
+      kept.push(Opening { span, peak: opening.peak })
+    }
   }
 
-  chosen
-}
-
-spec fn is_in_order(chosen: [Opening]) -> Bool {
-  every later in 0..chosen.size {
-    every earlier in 0..later { chosen[earlier].span.to <= chosen[later].span.from }
-  }
-}
-
-// Where the span goes in order of time. It's none if it would overlap one that's there.
-fn place_for(span: Span, chosen: [Opening]) -> Size? {
-  claim if span.from < span.to and is_in_order(chosen) and every other in chosen {
-    other.span.from < other.span.to and other.span.is_apart_from(span)
-  } {
-    result is not none
-  }
-
-  place = chosen.find_where(other => other.span.to > span.from) else chosen.size
-  if chosen[place..].all(other => span.to <= other.span.from) { place } else { none }
+  kept
 }
 
 // Each session is put where the first member is highest.
-fn fill(
-  chosen: [Opening],
-  division: [Portions],
-  members: [Target],
-  calibrator: Calibrator,
-) -> List<Session> {
-  proved require is_in_order(chosen) and division.size == chosen.size
-  proved require is_complete(division, members)
+fn fill(division: [Allotment], members: [Target], calibrator: Calibrator) -> List<Session> {
+  proved require is_in_order(division) and is_complete(division, members)
   claim every place, member in members {
     result.sum(session => session.exact_exposure_of(place)) == member.exposure()
   }
@@ -284,7 +264,7 @@ fn fill(
   claim result.sum(session => session.exposure) == members.sum(member => member.exposure())
   claim every session in result {
     session.suits(members, calibrator)
-      and any opening in chosen { session.span.is_within(opening.span) }
+      and any it in division { session.span.is_within(it.opening.span) }
   }
 
   claim every later in 0..result.size {
@@ -292,20 +272,21 @@ fn fill(
   }
 
   var sessions = List<Session>()
-  for at, opening in chosen {
+  for at, it in division {
     invariant every place in 0..members.size {
       sessions.sum(session => session.exact_exposure_of(place))
-        == division[..at].sum(portions => portion_of(portions, place))
+        == division[..at].sum(done => portion_of(done.portions, place))
     }
 
     invariant sessions.sum(session => session.exposure)
-      == division[..at].sum(portions => total_of(portions))
+      == division[..at].sum(done => total_of(done.portions))
     invariant every session in sessions {
-      every later in chosen[at..] { session.span.to <= later.span.from }
+      every later in division[at..] { session.span.to <= later.opening.span.from }
     }
 
-    if division[at].is_empty() { continue }
-    sessions.push(Session(opening.span, opening.peak, division[at], members, calibrator))
+    // An opening that was cut down may be too short for any exposure.
+    if it.portions.all(minutes => minutes == 0) { continue }
+    sessions.push(Session(it.opening.span, it.opening.peak, it.portions, members, calibrator))
   }
 
   sessions

@@ -47,8 +47,8 @@ test "an opening that's wrong is cut down to where both sources are up" {
 
   peak = conditions.targets[0].transit(calendar.month_start(2027, 5))
   whole_day = Opening { span: Span { from: peak - 700, to: peak + 700 }, peak }
-  [kept] = choose([whole_day, whole_day], conditions, Rhythm { scan: 20, turn: 1 }, 9999, [])
-    else panic("the second overlaps the first")
+  [kept] =
+    cut_down([whole_day, whole_day], conditions, []) else panic("the second overlaps the first")
   expect almanac.elevation(position.at("15:00", "-30"), F64(kept.span.from)).is_near(15.5, 0.15)
   expect almanac.elevation(centaurus_a.position, F64(kept.span.to)).is_near(15.2, 0.15)
 }
@@ -70,7 +70,7 @@ test "an opening that's wrong is cut off before the Sun comes within 10°" {
     Opening { span: Span { from: peak - 240, to: peak + 240 }, peak }
   })
 
-  kept = choose(found, conditions, Rhythm { scan: 20, turn: 1 }, 99_999, [])
+  kept = cut_down(found, conditions, [])
   expect kept.map(it => calendar.date_at(it.span.from).day)
     == [1, 2, 3, 4, 5, 6, 7, 8, 9, 10] + List.filled(last_days, 31)
 }

@@ -1,34 +1,54 @@
-// Works out how much of each target's exposure goes in each opening.
+// Works out which openings are used, and how much of each member's exposure goes in each.
 import ./calibrators { Calibrator }
 import ./instrument { Turn, first_turn, first_visit, turn_across }
-import ./openings { Opening, exact_room_in, room_in }
+import ./openings { Opening, are_apart, room_in, stay_apart }
 import ./session { Rhythm, rhythm_for }
 import ./shares { share_out }
 import ./target { Target }
 
-// The minutes that each member gets in one opening. It's empty if the opening isn't used.
+// The minutes that each member gets in one session.
 pub type Portions = List<Size>
+
+pub data Allotment { opening: Opening, portions: Portions }
 
 pub spec fn portion_of(portions: [Size], member: Int) -> Int { portions.get(member) else 0 }
 
 pub spec fn total_of(portions: [Size]) -> Int { portions.sum() }
 
 // Whether each member gets just the exposure that it needs.
-pub spec fn is_complete(division: [Portions], members: [Target]) -> Bool {
-  division.sum(portions => total_of(portions)) == members.sum(target => target.exposure())
+pub spec fn is_complete(division: [Allotment], members: [Target]) -> Bool {
+  division.sum(it => total_of(it.portions)) == members.sum(target => target.exposure())
     and every member, target in members {
-      division.sum(portions => portion_of(portions, member)) == target.exposure()
+      division.sum(it => portion_of(it.portions, member)) == target.exposure()
     }
 }
 
-// The portions for each opening. It's none if they haven't room for everything.
-pub fn divide(found: [Opening], members: [Target], calibrator: Calibrator) -> List<Portions>? {
+pub spec fn is_in_order(division: [Allotment]) -> Bool {
+  every later in 0..division.size {
+    every earlier in 0..later {
+      division[earlier].opening.span.to <= division[later].opening.span.from
+    }
+  }
+}
+
+// Whether it has only these openings, by their start. They may overlap only if those that were
+// found do.
+pub spec fn is_drawn_from(division: [Allotment], found: [Opening]) -> Bool {
+  (every later, it in division {
+    found.has(it.opening)
+      and every earlier in 0..later { division[earlier].opening.span.from <= it.opening.span.from }
+  }) and if are_apart(found) { is_in_order(division) }
+}
+
+// Uses as few of the openings as will do. `found` has the best first. It's none if they haven't
+// room for everything.
+pub fn divide(found: [Opening], members: [Target], calibrator: Calibrator) -> List<Allotment>? {
   claim if result is some(division) {
-    division.size == found.size and is_complete(division, members)
+    is_complete(division, members) and is_drawn_from(division, found)
   }
 
   claim if members is [only] {
-    (result is none) == (exact_room_in(found, rhythm_for(only, calibrator)) < only.exposure())
+    (result is none) == (room_in(found, rhythm_for(only, calibrator)) < only.exposure())
   }
 
   if members is [only] {
@@ -40,34 +60,90 @@ pub fn divide(found: [Opening], members: [Target], calibrator: Calibrator) -> Li
 
 // Shares one target's exposure among the openings by their size, so that the last isn't left with
 // a scrap.
-fn spread(found: [Opening], exposure: Int, rhythm: Rhythm) -> List<Portions>? {
+fn spread(found: [Opening], exposure: Int, rhythm: Rhythm) -> List<Allotment>? {
+  proved require exposure >= 0
+  claim (result is none) == (room_in(found, rhythm) < exposure)
+  claim if result is some(division) {
+    is_drawn_from(division, found)
+      and division.sum(it => total_of(it.portions)) == exposure
+      and division.sum(it => portion_of(it.portions, 0)) == exposure
+  }
+
   if room_in(found, rhythm) < exposure { return none }
-  rooms = found.map(opening => rhythm.exposure_in(opening.span.minutes()))
-  share_out(exposure, rooms).map(share => if share == 0 { Portions() } else { [share] })
+  var count: Size = 0, room = 0
+  while room < exposure {
+    room += rhythm.exposure_in(found[count].span.minutes())
+    count += 1
+  }
+
+  used = found[..count].sorted_by(opening => opening.span.from)
+  proof stay_apart(used, found[..count])
+  shares = share_out(exposure, used.map(opening => rhythm.exposure_in(opening.span.minutes())))
+  all: List<Portions> = shares.map(share => [share])
+  prove all.map(portions => total_of(portions)) == shares
+  prove all.map(portions => portion_of(portions, 0)) == shares
+  allot(used, all)
 }
 
 // Fills the longest opening first, and then carries on from where that left off.
-fn pack(found: [Opening], members: [Target], calibrator: Calibrator) -> List<Portions>? {
+fn pack(found: [Opening], members: [Target], calibrator: Calibrator) -> List<Allotment>? {
   claim if result is some(division) {
-    division.size == found.size and is_complete(division, members)
+    is_complete(division, members) and is_drawn_from(division, found)
   }
 
-  var division = List.filled(found.size, Portions())
+  longest = found.sorted_by(opening => -opening.span.minutes())
+  proof stay_apart(longest, found)
+  all = try fill_in_turn(longest, members, calibrator)
+
+  // Of equally long ones, the earlier gets the members that are earlier in the list.
+  used = longest[..all.size].sorted_by(it => (-it.span.minutes(), it.span.from))
+  proof stay_apart(used, longest[..all.size])
+  allot(used, all)
+}
+
+// Pairs each opening with its portions, and puts them in order of time.
+fn allot(used: [Opening], all: [Portions]) -> List<Allotment> {
+  proved require used.size == all.size
+  claim is_drawn_from(result, used)
+  claim result.sum(it => total_of(it.portions)) == all.sum(portions => total_of(portions))
+  claim every member: Int {
+    result.sum(it => portion_of(it.portions, member))
+      == all.sum(portions => portion_of(portions, member))
+  }
+
+  paired = List.filled_by(used.size, at => Allotment { opening: used[at], portions: all[at] })
+  prove paired.map(it => it.portions) == all and paired.map(it => it.opening) == used
+  spec unsorted = paired
+  division = paired.sorted_by(it => it.opening.span.from)
+  proof permutation_map(division, unsorted, it => it.opening)
+  proof stay_apart(division.map(it => it.opening), used)
+  division
+}
+
+// The portions for each opening, up to the one that takes the last of the exposure.
+fn fill_in_turn(found: [Opening], members: [Target], calibrator: Calibrator) -> List<Portions>? {
+  claim if result is some(all) {
+    all.size <= found.size
+      and all.sum(portions => total_of(portions)) == members.sum(target => target.exposure())
+      and every member, target in members {
+        all.sum(portions => portion_of(portions, member)) == target.exposure()
+      }
+  }
+
+  var all = List<Portions>()
   var left: List<Size> = members.map(target => target.exposure())
-  for at in List.filled_by(found.size, at => at).sorted_by(at => -found[at].span.minutes()) {
-    invariant division.size == found.size and left.size == members.size
-    invariant division.sum(portions => total_of(portions)) + left.sum()
+  for at, opening in found {
+    invariant all.size == at and left.size == members.size
+    invariant all.sum(portions => total_of(portions)) + left.sum()
       == members.sum(target => target.exposure())
     invariant every member, target in members {
-      division.sum(portions => portion_of(portions, member)) + left[member] == target.exposure()
+      all.sum(portions => portion_of(portions, member)) + left[member] == target.exposure()
     }
 
-    if not division[at].is_empty() { panic("each opening comes once") }
-    portions = portions_in(found[at].span.minutes(), left, members, calibrator)
-    if portions.all(minutes => minutes == 0) { continue }
+    portions = portions_in(opening.span.minutes(), left, members, calibrator)
     left = less(left, portions)
-    division[at] = portions
-    if left.all(minutes => minutes == 0) { return division }
+    all.push(portions)
+    if left.all(minutes => minutes == 0) { return all }
   }
 
   none

@@ -12,14 +12,26 @@ fn member(minutes: Int, degrees: Int, receiver: Receiver = :l_band) -> Target {
     else panic("there's room for a minute")
 }
 
+// They're a day apart.
 fn openings_of(lengths: [Int]) -> List<Opening> {
-  lengths.map(length => Opening { span: Span { from: 0, to: length }, peak: 0 })
+  List.filled_by(lengths.size, day => {
+    Opening { span: Span { from: 1440 * day, to: 1440 * day + lengths[day] }, peak: 0 }
+  })
+}
+
+// The portions in each of the openings, which are blank if it isn't used.
+fn portions_text(found: [Opening], exposures: [Int]) -> Text {
+  members = exposures.map(minutes => member(minutes, 1))
+  division = divide(found, members, calibrator) else return "no room"
+  expect division.is_sorted_by(it => it.opening.span.from)
+  found
+    .map(opening => division.filter(it => it.opening == opening).flat_map(it => it.portions))
+    .map(portions => portions.map(it => "{it}").join("+"))
+    .join(", ")
 }
 
 fn divided(lengths: [Int], exposures: [Int]) -> Text {
-  members = exposures.map(minutes => member(minutes, 1))
-  division = divide(openings_of(lengths), members, calibrator) else return "no room"
-  division.map(portions => portions.map(it => "{it}").join("+")).join(", ")
+  portions_text(openings_of(lengths), exposures)
 }
 
 test "one session is used if it's enough, and otherwise the longest openings come first" {
@@ -31,6 +43,12 @@ test "one session is used if it's enough, and otherwise the longest openings com
 
 test "a target that's by itself is spread evenly" {
   expect divided([100, 100], [80]) == "40, 40" and divided([100], [80]) == "no room"
+}
+
+test "of equally long openings the best are used, and those are filled in order of time" {
+  latest_first = openings_of([56, 56, 56]).reversed()
+  expect portions_text(latest_first, [11, 11, 11]) == "0+0+2, 11+11+9, "
+  expect portions_text(latest_first, [41]) == "20, 21, "
 }
 
 type Minutes = Int where 1 <= it <= 70

@@ -13,6 +13,21 @@ pub spec fn are_windows_in(found: [Opening], period: Span) -> Bool {
   }
 }
 
+// Whether none is empty, and no two overlap.
+pub spec fn are_apart(found: [Opening]) -> Bool {
+  every later, opening in found {
+    opening.span.from < opening.span.to
+      and every earlier in 0..later { found[earlier].span.is_apart_from(opening.span) }
+  }
+}
+
+pub proof fn stay_apart(reordered: [Opening], found: [Opening]) {
+  require is_permutation(reordered, found)
+  claim if are_apart(found) { are_apart(reordered) }
+
+  permutation_all_pairs(reordered, found, (one, other) => one.span.is_apart_from(other.span))
+}
+
 // How much exposure of one target these openings have room for.
 pub fn room_in(found: [Opening], rhythm: Rhythm) -> Int {
   claim result == exact_room_in(found, rhythm)

@@ -37,16 +37,22 @@ pub fn Party.new(first: Target, year: Year) -> Party {
 }
 
 // This goes on from what's known of the others, so that a large group is quick to put together.
+fn Party.add(edit self, member: Target) {
+  require member.agrees_with(@members[0])
+  claim @members == old @members + [member] and @year == old @year
+
+  @members.push(member)
+  @shared = @shared.filter(it => it.can_serve(member.position, member.receiver.reach))
+  @times_out = merged(@times_out + times_out_of(member, @year))
+}
+
 pub fn Party.along_with(self, member: Target) -> Party {
   require member.agrees_with(@members[0])
   claim result.members == @members + [member] and result.year == @year
 
-  Party {
-    year: @year,
-    members: @members + [member],
-    shared: @shared.filter(it => it.can_serve(member.position, member.receiver.reach)),
-    times_out: merged(@times_out + times_out_of(member, @year)),
-  }
+  var larger = copy self
+  larger.add(member)
+  larger
 }
 
 // The party with one more member, who may be its first.
@@ -56,8 +62,8 @@ pub fn with_member(party: Party?, member: Target, year: Year) -> Party {
 
 // It's none if there are no members.
 pub fn party_of(members: [Target], year: Year) -> Party? {
-  var party: Party? = none
-  for member in members { party = with_member(party, member, year) }
+  var party = Party(try members.first(), year)
+  for member in members[1..] { party.add(member) }
 
   party
 }
