@@ -1,8 +1,8 @@
 // Works out which openings are used, and how much of each member's exposure goes in each.
 import ./calibrators { Calibrator }
-import ./instrument { Turn, first_turn, first_visit, turn_across }
+import ./instrument { turn_across }
 import ./openings { Opening, are_apart, room_in, stay_apart }
-import ./session { Rhythm, rhythm_for }
+import ./session { Rhythm, Tally, rhythm_for }
 import ./shares { share_out }
 import ./target { Target }
 
@@ -178,29 +178,4 @@ fn portions_in(length: Int, left: [Size], members: [Target], calibrator: Calibra
   }
 
   portions
-}
-
-// How long a session would be if it ended here. `away` is how long its last round's scans and the
-// turns between them last, and `back` is that round's turn back to the calibrator.
-data Tally { length: Int = first_turn + first_visit, away: Int = 0, back: Int = 0 }
-
-// Adds one more member's exposure. `hop` is the turn to it from the member before, if there is one.
-fn Tally.after(self, exposure: Int, rhythm: Rhythm, hop: Turn?) -> Tally {
-  scans = exposure.ceil_div(rhythm.scan)
-  apart = Tally {
-    length: @length + exposure + scans * rhythm.round_trip(),
-    away: exposure / scans,
-    back: rhythm.turn,
-  }
-
-  turn = hop else return apart
-  joined = @away + turn + exposure.ceil_div(scans)
-  if joined > rhythm.scan { return apart }
-
-  // Its first scan needs no round of its own, but the turn back is now from here.
-  Tally {
-    ..apart,
-    length: apart.length - rhythm.round_trip() + turn - @back + rhythm.turn,
-    away: if scans == 1 { joined } else { apart.away },
-  }
 }

@@ -59,7 +59,6 @@ fn length_of(portions: [Size], members: [Target]) -> Int {
   Session(Span { from: 0, to: 9999 }, 0, portions, members, calibrator).span.minutes()
 }
 
-// Tally adds up what Session.new plays out step by step.
 test "a session gets all that fits in its opening, and not a minute more" (
   first: (Minutes, Degrees),
   rest: List<(Minutes, Degrees)>,

@@ -184,6 +184,32 @@ pub spec fn Session.exact_exposure_of(self, member: Int) -> Int {
   @steps.sum(step => step.minutes_on(member))
 }
 
+// How long a session would be if it ended here. It's a quick sum of what a Tour plays out, and
+// Tour.add_exposure is proved to agree with it. `away` is as in a Tour, and `back` is the last
+// round's turn back to the calibrator.
+pub data Tally { length: Int = first_turn + first_visit, away: Int = 0, back: Int = 0 }
+
+// Adds one more member's exposure. `hop` is the turn to it from the member before, if there is one.
+pub fn Tally.after(self, exposure: Int, rhythm: Rhythm, hop: Turn?) -> Tally {
+  scans = exposure.ceil_div(rhythm.scan)
+  apart = Tally {
+    length: @length + exposure + scans * rhythm.round_trip(),
+    away: exposure / scans,
+    back: rhythm.turn,
+  }
+
+  turn = hop else return apart
+  joined = @away + turn + exposure.ceil_div(scans)
+  if joined > rhythm.scan { return apart }
+
+  // Its first scan needs no round of its own, but the turn back is now from here.
+  Tally {
+    ..apart,
+    length: apart.length - rhythm.round_trip() + turn - @back + rhythm.turn,
+    away: if scans == 1 { joined } else { apart.away },
+  }
+}
+
 // A session's steps so far. `away` is how long the current round's scans, and the turns between
 // them, have lasted.
 type Tour { members: [Target], calibrator: Calibrator, steps: List<Step>, away: Int }
@@ -220,6 +246,20 @@ spec fn Tour.adds_to(self, earlier: Tour, member: Int, scans: Int, minutes: Int)
 spec fn Tour.scans_of(self, member: Int) -> Int { @steps.count(step => step.is_on(member)) }
 spec fn Tour.minutes_on(self, member: Int) -> Int { @steps.sum(step => step.minutes_on(member)) }
 
+spec fn Tour.minutes(self) -> Int { @steps.sum(step => step.minutes) }
+
+spec fn Tour.is_tallied_by(self, tally: Tally) -> Bool {
+  last = @steps[@steps.size - 1].member else return tally.length == @minutes()
+  tally.away == @away
+    and tally.back == turn_between(last, none, @members, @calibrator)
+    and tally.length == @minutes() + tally.back + later_visit
+}
+
+spec fn Tour.hop_to(self, member: Size) -> Turn? {
+  last = try @pointing()
+  turn_between(last, member, @members, @calibrator)
+}
+
 fn Tour.longest_scan(self) -> Int { @members[0].receiver.scan }
 
 // Where the dishes point: at a member, or else at the calibrator.
@@ -232,6 +272,7 @@ fn Tour.turn_to(self, to: Size?) -> Step {
 fn Tour.end_round(edit self) {
   proved require @pointing() is not none
   claim @pointing() is none and @steps.size > 2 and @adds_to(old self, 0, 0, 0)
+  claim @minutes() == old @minutes() + old @turn_to(none).minutes + later_visit
 
   turn = @turn_to(none)
   @steps.push(turn)
@@ -247,7 +288,9 @@ fn Tour.away_with(self, member: Size, minutes: Int) -> Int {
 fn Tour.add_to_round(edit self, member: Size, minutes: Int) {
   proved require member < @members.size and minutes >= 1 and @pointing() != some(member)
   proved require @away_with(member, minutes) <= @longest_scan()
-  claim @pointing() is not none and @adds_to(old self, member, 1, minutes)
+  claim @pointing() == some(member) and @adds_to(old self, member, 1, minutes)
+  claim @minutes() == old @minutes() + old @turn_to(member).minutes + minutes
+  claim @away == old @away_with(member, minutes)
 
   (turn, away) = (@turn_to(member), @away_with(member, minutes))
   @steps.push(turn)
@@ -282,18 +325,76 @@ fn Tour.add_exposure(edit self, member: Size, exposure: Size) {
   claim @adds_to(old self, member, exposure.ceil_div(@longest_scan()), exposure)
   claim if exposure > 0 or old @pointing() is not none { @pointing() is not none }
 
+  // The exposure is divided among sessions by a Tally, so that has to keep up with the steps.
+  spec rhythm = Rhythm {
+    scan: old @longest_scan(),
+    turn: old turn_between(member, none, @members, @calibrator),
+  }
+
+  spec hop = old @hop_to(member)
+  spec is_new = exposure > 0 and old @pointing() != some(member)
+  claim every tally: Tally {
+    if is_new
+        and (old self).is_tallied_by(tally)
+        and tally.after(exposure, rhythm, hop) returns next {
+      @is_tallied_by(next)
+    }
+  }
+
   scans = exposure.ceil_div(@longest_scan())
+  if scans == 0 { return }
+
+  // Only the first scan may join a round. `lead_in` is how far into the session that scan starts.
+  spec round_trip = 2 * rhythm.turn + later_visit
+  spec first_scan = exposure.ceil_div(scans)
+  spec last_scan = exposure / scans
+  prove first_scan <= @longest_scan()
+  spec joins = @away_with(member, first_scan) <= @longest_scan()
+  spec first_away = if joins { @away_with(member, first_scan) } else { first_scan }
+  spec lead_in = @minutes()
+    + if joins {
+      @turn_to(member).minutes
+    } else {
+      @turn_to(none).minutes + later_visit + rhythm.turn
+    }
+
   var left: Int = exposure, scans_left: Int = scans
   while scans_left > 0 {
     invariant 0 <= scans_left <= left <= scans_left * @longest_scan()
     invariant @adds_to(old self, member, scans - scans_left, exposure - left)
     invariant if scans_left < scans or old @pointing() is not none { @pointing() is not none }
+    invariant last_scan * scans_left <= left <= last_scan * scans_left + max(scans_left - 1, 0)
+    invariant if scans_left == scans { identical(self, old self) and left == exposure }
+    invariant if is_new and scans_left < scans {
+      @pointing() == some(member)
+        and @minutes() + round_trip == lead_in + exposure - left + (scans - scans_left) * round_trip
+        and if scans_left == 0 {
+          @away == if scans == 1 { first_away } else { last_scan }
+        }
+    }
 
+    spec before = @minutes()
     scan = left.ceil_div(scans_left)
     if @pointing() == some(member) or @away_with(member, scan) > @longest_scan() { @end_round() }
     @add_to_round(member, scan)
+    prove if is_new {
+      @minutes() == scan + if scans_left == scans { lead_in } else { before + round_trip }
+    }
+
     left -= scan
     scans_left -= 1
+  }
+
+  prove every tally: Tally {
+    if is_new
+        and (old self).is_tallied_by(tally)
+        and tally.after(exposure, rhythm, hop) returns next {
+      next.length == lead_in - rhythm.turn + exposure + scans * round_trip
+    }
+  } by {
+    if is_new and (old self).is_tallied_by(tally) {
+      prove joins == (hop is not some(turn) or tally.away + turn + first_scan <= rhythm.scan)
+    }
   }
 }
 
