@@ -240,9 +240,7 @@ fn cut_down(found: [Opening], conditions: Conditions, taken: [Span]) -> List<Ope
   claim if are_sound(found, conditions, taken) { result == found }
 
   var kept = List<Opening>()
-  for at, opening in found {
-    invariant if are_sound(found, conditions, taken) { kept == found[..at] }
-
+  for opening in found {
     span = conditions.stretch_of(opening.span) else continue
     if span.from < span.to
         and is_free(span, taken)

@@ -1,7 +1,7 @@
 // Works out which openings are used, and how much of each member's exposure goes in each.
 import ./calibrators { Calibrator }
 import ./instrument { turn_across }
-import ./openings { Opening, are_apart, room_in, stay_apart }
+import ./openings { Opening, are_apart, room_in }
 import ./session { Rhythm, Tally, rhythm_for }
 import ./shares { share_out }
 import ./target { Target }
@@ -31,8 +31,8 @@ pub spec fn is_in_order(division: [Allotment]) -> Bool {
   }
 }
 
-// Whether it has only these openings, by their start. They may overlap only if those that were
-// found do.
+// Whether its openings are among those found and come by their start. If those are apart, so are
+// its own.
 pub spec fn is_drawn_from(division: [Allotment], found: [Opening]) -> Bool {
   (every later, it in division {
     found.has(it.opening)
@@ -77,7 +77,6 @@ fn spread(found: [Opening], exposure: Int, rhythm: Rhythm) -> List<Allotment>? {
   }
 
   used = found[..count].sorted_by(opening => opening.span.from)
-  proof stay_apart(used, found[..count])
   shares = share_out(exposure, used.map(opening => rhythm.exposure_in(opening.span.minutes())))
   all: List<Portions> = shares.map(share => [share])
   prove all.map(portions => total_of(portions)) == shares
@@ -92,12 +91,10 @@ fn pack(found: [Opening], members: [Target], calibrator: Calibrator) -> List<All
   }
 
   longest = found.sorted_by(opening => -opening.span.minutes())
-  proof stay_apart(longest, found)
   all = try fill_in_turn(longest, members, calibrator)
 
   // Of equally long ones, the earlier gets the members that are earlier in the list.
   used = longest[..all.size].sorted_by(it => (-it.span.minutes(), it.span.from))
-  proof stay_apart(used, longest[..all.size])
   allot(used, all)
 }
 
@@ -111,13 +108,9 @@ fn allot(used: [Opening], all: [Portions]) -> List<Allotment> {
       == all.sum(portions => portion_of(portions, member))
   }
 
-  paired = List.filled_by(used.size, at => Allotment { opening: used[at], portions: all[at] })
-  prove paired.map(it => it.portions) == all and paired.map(it => it.opening) == used
-  spec unsorted = paired
-  division = paired.sorted_by(it => it.opening.span.from)
-  proof permutation_map(division, unsorted, it => it.opening)
-  proof stay_apart(division.map(it => it.opening), used)
-  division
+  List
+    .filled_by(used.size, at => Allotment { opening: used[at], portions: all[at] })
+    .sorted_by(it => it.opening.span.from)
 }
 
 // The portions for each opening, up to the one that takes the last of the exposure.

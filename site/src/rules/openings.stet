@@ -21,13 +21,6 @@ pub spec fn are_apart(found: [Opening]) -> Bool {
   }
 }
 
-pub proof fn stay_apart(reordered: [Opening], found: [Opening]) {
-  require is_permutation(reordered, found)
-  claim if are_apart(found) { are_apart(reordered) }
-
-  permutation_all_pairs(reordered, found, (one, other) => one.span.is_apart_from(other.span))
-}
-
 // How much exposure of one target these openings have room for.
 pub fn room_in(found: [Opening], rhythm: Rhythm) -> Int {
   claim result == exact_room_in(found, rhythm)
