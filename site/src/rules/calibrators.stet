@@ -66,16 +66,14 @@ pub fn Choice.candidates(self) -> List<Calibrator> {
   if self is :named(calibrator) { [calibrator] } else { all }
 }
 
-fn Calibrator.angle_to(self, place: Position) -> F64 {
-  sky.in_2000(@position).angle_to(sky.in_2000(place))
+pub fn Calibrator.degrees_from(self, place: Position) -> F64 {
+  sky.degrees_between(@position, place)
 }
 
-// It's rounded, more finely than a position is given, so that exactly 0.3°, 8° or the reach isn't
-// taken for a hair more.
-pub fn Calibrator.degrees_from(self, place: Position) -> F64 { @angle_to(place).round_to(6) }
-
 // A key to sort by, with the nearest first. It isn't rounded, since that would make ties.
-pub fn Calibrator.rank_for(self, place: Position) -> u64 { @angle_to(place).ordered_bits() }
+pub fn Calibrator.rank_for(self, place: Position) -> u64 {
+  sky.angle_between(@position, place).ordered_bits()
+}
 
 // A target that's this close may be the calibrator itself, and can't be its own reference.
 pub fn Calibrator.may_be_at(self, place: Position) -> Bool {

@@ -27,7 +27,8 @@ pub table Receiver | label: Str   | tuning: Str           | noise: Int | scan: I
 
 pub type Turn = Int where 1 <= it <= 2
 
-// The minutes that it takes to turn between a target and its calibrator, and to settle there.
+// The minutes that it takes to turn between a target and its calibrator, or from one member of a
+// group to the next, and to settle there.
 pub fn turn_across(degrees: F64) -> Turn {
   if degrees <= short_turn { 1 } else { 2 }
 }

@@ -43,6 +43,16 @@ pub fn in_2000(position: Position) -> Direction {
   toward(position.ra.degrees(), position.dec.degrees())
 }
 
+pub fn angle_between(one: Position, other: Position) -> F64 {
+  in_2000(one).angle_to(in_2000(other))
+}
+
+// This is the distance that every limit goes by. It's rounded, more finely than a position is
+// given, so that exactly 0.3°, 8° or the reach isn't taken for a hair more.
+pub fn degrees_between(one: Position, other: Position) -> F64 {
+  angle_between(one, other).round_to(6)
+}
+
 // Where a J2000 position is halfway through an observing year. Precession has moved it round the
 // ecliptic's pole by then, which changes its rising by a minute or two.
 pub fn in_year(position: Position, year: Year) -> Direction {

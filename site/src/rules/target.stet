@@ -34,10 +34,8 @@ pub fn Target.period(self, year: Year) -> Span {
   if @season is some(season) { season.of_year(year) } else { calendar.whole_year(year) }
 }
 
-// It's rounded, more finely than a position is given, so that two pointings that are exactly 8°
-// apart aren't taken to be a hair more.
 pub fn Target.degrees_from(self, other: Target) -> F64 {
-  sky.in_2000(@position).angle_to(sky.in_2000(other.position)).round_to(6)
+  sky.degrees_between(@position, other.position)
 }
 
 pub fn Target.calibrators_in_reach(self) -> List<Calibrator> {

@@ -111,8 +111,10 @@ fn period_text(target: Target) -> Text {
   if target.season is some(season) { season.name } else { "the whole year" }
 }
 
-pub fn parts_text(spent: Budget) -> Text {
-  "{length_text(spent.exposure)} of exposure, {length_text(spent.calibration)} of calibration and {length_text(spent.turning)} of turning"
+// If the number of scans is given, that's said too.
+pub fn parts_text(spent: Budget, scans: Int? = none) -> Text {
+  in_scans = scans.map(count => " in {count.with_noun("scan", "scans")}") else ""
+  "{length_text(spent.exposure)} of exposure{in_scans}, {length_text(spent.calibration)} of calibration and {length_text(spent.turning)} of turning"
 }
 
 pub const method: List<Text> = [

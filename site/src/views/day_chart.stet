@@ -4,7 +4,9 @@ import ../charts/day { Day, left, y }
 import ../charts/points { points_text }
 import ../draft
 import ../rules/booking { Booking }
-import ../rules/calendar { Span, clock_text, date_text, length_text }
+import ../rules/budget { Budget }
+import ../rules/calendar { Span, Year, clock_text, date_text }
+import ../rules/calibrators { Calibrator }
 import ../rules/instrument { elevation_limit }
 import ../rules/session { Session, Step }
 import ../rules/sky { Direction }
@@ -18,7 +20,6 @@ pub view SessionBrowser(booking: Booking, target: Target) {
   live place = min(@wanted, booking.sessions.size - 1)
   live session = booking.sessions[@place]
   live source = sky.in_year(target.position, booking.year)
-  live is_observed = booking.observes(@session, target)
   live shown = Day.showing(@source, @session.span, screen.chart_width)
 
   <header>
@@ -43,43 +44,19 @@ pub view SessionBrowser(booking: Booking, target: Target) {
       <Icon name={icons.chevron_right}/>
     </button>
   </header>
-  <figure class="chart">
-    <DayChart shown={@shown}>
-      <rect
-        class="session"
-        x={@shown.x(@session.span.from)}
-        y={y(90.0)}
-        width={@shown.x(@session.span.to) - @shown.x(@session.span.from)}
-        height={y(0.0) - y(90.0)}
-      />
-      <g class="path is-calibration">
-        <Path
-          shown={@shown}
-          source={sky.in_year(booking.calibrator.position, booking.year)}
-          during={@shown.span()}
-        />
-      </g>
-      <g class="path is-exposure"><Path shown={@shown} source={@source} during={@shown.span()}/></g>
-      if @is_observed {
-        <g class="path is-exposure observed">
-          <Path shown={@shown} source={@source} during={@session.span}/>
-        </g>
-      }
-    </DayChart>
-    <figcaption>
-      <span>
-        <i class="swatch is-exposure"></i>{draft.names.title(target)}
-        if not @is_observed { ", which has no scan in this session" }
-      </span>
-      <span><i class="swatch is-calibration"></i>{booking.calibrator.name}</span>
-      <SkyKey/>
-    </figcaption>
-  </figure>
+  <DayFigure
+    shown={@shown}
+    target={target}
+    calibrator={booking.calibrator}
+    year={booking.year}
+    session={@session.span}
+    is_observed={booking.observes(@session, target)}
+  />
   <Steps session={@session} booking={booking}/>
 }
 
 // A target that has no sessions is shown on a day in the middle of its season.
-pub view SampleDay(target: Target, year: calendar.Year) {
+pub view SampleDay(target: Target, year: Year) {
   live source = sky.in_year(target.position, year)
   live shown = Day {
     middle: @source.transit(target.period(year).middle()),
@@ -92,23 +69,56 @@ pub view SampleDay(target: Target, year: calendar.Year) {
       <p class="when">"Around {date_text(@shown.middle)}, in SAST"</p>
     </hgroup>
   </header>
+  <DayFigure
+    shown={@shown}
+    target={target}
+    calibrator={if target.calibrator is :named(it) { some(it) } else { none }}
+    year={year}
+  />
+}
+
+// The paths of a target and its calibrator, with their key. If there's a session, `is_observed`
+// says whether that scans the target.
+view DayFigure(
+  shown: Day,
+  target: Target,
+  calibrator: Calibrator?,
+  year: Year,
+  session: Span? = none,
+  is_observed: Bool = false,
+) {
+  live source = sky.in_year(target.position, year)
+
   <figure class="chart">
-    <DayChart shown={@shown}>
-      if target.calibrator is :named(calibrator) {
+    <DayChart shown={shown}>
+      if session is some(span) {
+        <rect
+          class="session"
+          x={shown.x(span.from)}
+          y={y(90.0)}
+          width={shown.x(span.to) - shown.x(span.from)}
+          height={y(0.0) - y(90.0)}
+        />
+      }
+      if calibrator is some(it) {
         <g class="path is-calibration">
-          <Path
-            shown={@shown}
-            source={sky.in_year(calibrator.position, year)}
-            during={@shown.span()}
-          />
+          <Path shown={shown} source={sky.in_year(it.position, year)} during={shown.span()}/>
         </g>
       }
-      <g class="path is-exposure"><Path shown={@shown} source={@source} during={@shown.span()}/></g>
+      <g class="path is-exposure"><Path shown={shown} source={@source} during={shown.span()}/></g>
+      if session is some(span) and is_observed {
+        <g class="path is-exposure observed">
+          <Path shown={shown} source={@source} during={span}/>
+        </g>
+      }
     </DayChart>
     <figcaption>
-      <span><i class="swatch is-exposure"></i>{draft.names.title(target)}</span>
-      if target.calibrator is :named(calibrator) {
-        <span><i class="swatch is-calibration"></i>{calibrator.name}</span>
+      <span>
+        <i class="swatch is-exposure"></i>{draft.names.title(target)}
+        if session is not none and not is_observed { ", which has no scan in this session" }
+      </span>
+      if calibrator is some(it) {
+        <span><i class="swatch is-calibration"></i>{it.name}</span>
       }
       <SkyKey/>
     </figcaption>
@@ -192,9 +202,7 @@ view Steps(session: Session, booking: Booking) {
   </div>
   <p class="ends">
     <span>{clock_text(session.span.from)}</span>
-    <span class="parts">
-      "{length_text(session.exposure)} of exposure in {session.scans().with_noun("scan", "scans")}, {length_text(session.calibration)} of calibration and {length_text(session.turning)} of turning"
-    </span>
+    <span class="parts">{wording.parts_text(Budget.of([session]), scans: session.scans())}</span>
     <span>{clock_text(session.span.to)}</span>
   </p>
   <details>
