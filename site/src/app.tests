@@ -1,5 +1,6 @@
 import test_tabs { BrowserTab, becomes_true, css, open_tab, wait }
-import ./views/target_list { choose, field, open_group, paste }
+import ./rules/samples { field }
+import ./views/helpers { choose, download, drag_above, listed, open_with, paste, total }
 
 with test_tabs
 
@@ -9,8 +10,7 @@ test "a first visit shows the example, with its hours" {
   tab = open_tab("/")
   expect tab.texts(css(".target-row .hours"))
     == ["25 h 33 min", "15 h 39 min", "19 h 20 min", "11 h 23 min", "14 h 3 min", "Too low"]
-  expect tab.texts(css(".totals .sum dd"))
-    == ["85 h 58 min", "66 h 43 min", "8 h 14 min", "11 h 1 min"]
+  expect total(tab) == ["85 h 58 min", "66 h 43 min", "8 h 14 min", "11 h 1 min"]
   expect tab.texts(css(".seasons dd:first-of-type"))
     == ["25 h 33 min", "19 h 20 min", "27 h 2 min", "14 h 3 min"]
 }
@@ -22,7 +22,7 @@ test "a pasted line becomes a session, and then a technical case" {
   tab.click("Technical case")
   tab.type("Observing year", "2027")
   tab.click("Targets")
-  paste(tab, "Pictor A, 05:19:49.7, -45:46:44, 30", "")
+  paste(tab, "Pictor A, 05:19:49.7, -45:46:44, 30")
   expect tab.is_visible("Fits in 1 session")
   expect tab.texts(css(".when")) == ["19 Dec 2027, 22:33–01:31 SAST"]
   expect tab.texts(css(".parts"))
@@ -30,8 +30,8 @@ test "a pasted line becomes a session, and then a technical case" {
   expect tab.has_text(css(".verdict p"), "Its calibrator is J0538-4405")
 
   tab.click("Technical case")
-  tab.click("Download")
-  lines = tab.downloads()[0].text().lines()
+  text = download(tab, "Download")
+  lines = text.lines()
   expect lines.has(
     "We request 2 h 58 min (178 minutes), in 1 session on 1 target. That is 2 h 17 min of exposure, 22 min of calibration and 19 min of turning."
   )
@@ -43,21 +43,18 @@ test "a pasted line becomes a session, and then a technical case" {
 test "targets can be put in another order, and that can be undone and redone" {
   tab = open_tab("/")
   expect tab.is_disabled("Undo")
-  tab.drag(
-    css(".target-row strong", text: "Fornax A"),
-    css(".target-row strong", text: "Centaurus A"),
-  )
-  expect tab.texts(css(".target-row strong"))[..2] == ["Fornax A", "Centaurus A"]
+  drag_above(tab, "Fornax A", "Centaurus A")
+  expect listed(tab)[..2] == ["Fornax A", "Centaurus A"]
   tab.click("Undo")
-  expect tab.texts(css(".target-row strong"))[..2] == ["Centaurus A", "Fornax A"]
+  expect listed(tab)[..2] == ["Centaurus A", "Fornax A"]
   tab.click("Redo")
   tab.reload()
-  expect tab.texts(css(".target-row strong"))[..2] == ["Fornax A", "Centaurus A"]
+  expect listed(tab)[..2] == ["Fornax A", "Centaurus A"]
 }
 
 test "no tab is wider than a phone" {
   tab = open_tab("/")
-  if each(false, true) { paste(tab, field, "Field".repeat(12)) }
+  if each(false, true) { paste(tab, field, group: "Field".repeat(12)) }
   tab.resize(360, 740)
   for name in ["Targets", "Schedule", "Technical case", "Telescope"] {
     tab.click(name)
@@ -72,13 +69,14 @@ test "random use breaks nothing" {
 
 test "random use of a group breaks nothing" {
   set_time_limit(120s)
-  open_group("W, 202.5, 47.2; A, 200, -42, 15; D, 62, -62; B, 220, -42, 110").run_random_steps(80)
+  open_with("W, 202.5, 47.2; A, 200, -42, 15; D, 62, -62; B, 220, -42, 110", group: "Field")
+    .run_random_steps(80)
 }
 
 test "on a phone, choosing a target brings its form into sight" {
   tab = open_tab("/")
   tab.resize(360, 740)
-  tab.click(css(".target-row strong", text: "Fornax A"))
+  choose(tab, "Fornax A")
   expect becomes_true(2s, () => tab.bounding_box(css("#editor")).y < 50.0)
   expect tab.attribute(css("svg.day"), "viewBox") == "0 10 400 216"
 }
@@ -181,16 +179,15 @@ test "a double click on a dialog's button does what one click does, whatever lie
 // All that's shown, told by a tooltip or downloaded, with each target selected and on each tab.
 fn all_text(tab: BrowserTab, name: Str) -> Text {
   var text = ""
-  for selected in tab.texts(css(".target-row strong")) {
+  for selected in listed(tab) {
     choose(tab, selected)
     text.add("{tab.screen()} {tab.count(css("[data-tip*='{name}']"))} tips\n")
   }
 
   for (part, button) in [("Schedule", "Download CSV"), ("Technical case", "Download")] {
     tab.click(part)
-    tab.click(button)
     text.add("{tab.screen()} {tab.count(css("[data-tip*='{name}']"))} tips\n")
-    text.add(tab.downloads().last()?.text() else panic("it was downloaded"))
+    text.add(download(tab, button))
   }
 
   tab.click("Targets")
@@ -199,8 +196,8 @@ fn all_text(tab: BrowserTab, name: Str) -> Text {
 
 test "whatever shows a target's name follows it" {
   set_time_limit(120s)
-  tab = open_group("Member, 200, -42, 110; Flagged, 62, -62, 110")
-  paste(tab, "Single, 150, -20, 110", "")
+  tab = open_with("Member, 200, -42, 110; Flagged, 62, -62, 110", group: "Field")
+  paste(tab, "Single, 150, -20, 110")
   old_name = each("Member", "Flagged", "Single")
   choose(tab, old_name)
   tab.type("Name", "Vega")

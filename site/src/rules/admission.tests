@@ -6,10 +6,8 @@ import ./instrument { Receiver }
 import ./names { without_names }
 import ./plan { Plan }
 import ./position { Position }
-import ./samples { Companion, Crowd, grid, group_of, naming, plan_of }
+import ./samples { Companion, Crowd, centaurus, field, fornax, grid, group_of, naming, plan_of }
 import ./session { Session }
-
-const field = "A, 200, -42, 110; B, 201, -42, 110; C, 202, -42, 110"
 
 fn sum_of(targets: [Target]) -> Text {
   spent = Budget.of(Plan(targets, 2027).sessions)
@@ -112,9 +110,6 @@ test "a group has its first member's place, even if that member is flagged" {
   expect verdicts([low, rival, deep]) == ["Too low", "Crowded out", "J1830-3602"]
   expect verdicts([rival, low, deep]) == ["J1830-3602", "Too low", "Crowded out"]
 }
-
-const fornax = "Fornax A, 03:22:41.7, -37:12:30, 25"
-const centaurus = "Centaurus A, 13:25:27.6, -43:01:09, 110"
 
 test "a named calibrator is used though it isn't listed, and no other target gets it" {
   [first, second] = apart(group_of("{fornax}; {fornax}")) else panic("two")

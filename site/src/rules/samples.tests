@@ -137,6 +137,10 @@ pub fn Companion.of(self, target: Target) -> Target {
   }
 }
 
+pub const field = "A, 200, -42, 110; B, 201, -42, 110; C, 202, -42, 110"
+pub const fornax = "Fornax A, 03:22:41.7, -37:12:30, 25"
+pub const centaurus = "Centaurus A, 13:25:27.6, -43:01:09, 110"
+
 // A proposal that has these lines pasted into one group. They have semicolons between them.
 pub fn pasted_group(lines: Str, season: Season? = none) -> Proposal {
   var proposal = Proposal { year: 2027 }

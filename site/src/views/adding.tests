@@ -1,5 +1,5 @@
 import test_tabs { css, open_tab, role, wait }
-import ./target_list { open_empty, paste, total }
+import ./helpers { open_empty, paste, requested }
 
 with test_tabs
 
@@ -93,7 +93,7 @@ test "a double click on Add leaves the signal as it was pasted, and the slider s
   tab.type("One target on each line", "C, 10, -40, 10")
   tab.double_click("Add 1 target")
   expect tab.texts(css(".target-row small")) == ["L band · 10 µJy"]
-  expect total(tab)[0] == "25 h 33 min"
+  expect requested(tab) == "25 h 33 min"
   tab.click("Undo")
   expect tab.count(css(".target-row")) == 0
   tab.click("Redo")
@@ -117,7 +117,7 @@ test "a double click on Cancel changes nothing" {
   tab.resize(1024, 850)
   tab.click("Add a target")
   tab.double_click("Cancel")
-  expect tab.value("Faintest signal, µJy") == "10.0" and total(tab)[0] == "85 h 58 min"
+  expect tab.value("Faintest signal, µJy") == "10.0" and requested(tab) == "85 h 58 min"
   expect tab.is_disabled("Undo")
   tab.click("Schedule")
   expect tab.is_visible("13 sessions")
@@ -132,12 +132,12 @@ test "a list with a decimal comma can't be added until it's mended" {
   expect mistake.starts_with("Line 2: Use a decimal point")
   tab.type("One target on each line", "A, 150, -20.5")
   tab.click("Add 1 target")
-  expect total(tab)[0] == "4 h 29 min"
+  expect requested(tab) == "4 h 29 min"
 }
 
 test "commas that are all spaced alike part the cells, and with tabs a name may have any" {
   tab = open_empty()
-  paste(tab, each("A, 150, -20, 5", "A,150,-20,5", "G1,2, north\t150\t-20\t5"), "")
+  paste(tab, each("A, 150, -20, 5", "A,150,-20,5", "G1,2, north\t150\t-20\t5"))
   expect tab.texts(css(".target-row small")) == ["L band · 5 µJy"]
-  expect total(tab)[0] == "109 h 54 min"
+  expect requested(tab) == "109 h 54 min"
 }

@@ -1,7 +1,6 @@
 import test_tabs { BrowserTab, css, open_tab }
-import ../rules/samples
-import ./target_form { name_calibrator, open_fornax }
-import ./target_list { open_group, paste }
+import ../rules/samples { fornax, grid }
+import ./helpers { download, enter, open_with, paste }
 
 with test_tabs
 
@@ -59,8 +58,7 @@ test "the cover details go into the case, and the year moves the sessions" {
 test "the copy and the download have the same case" {
   tab = open_case()
   tab.click("Copy")
-  tab.click("Download")
-  text = tab.downloads()[0].text()
+  text = download(tab, "Download")
   expect tab.copied() == text
   expect text.contains(
     "\nWinter, Jun–Aug: 19 h 20 min = 14 h 11 min exposure + 1 h 54 min calibration + 3 h 15 min turning\n"
@@ -70,9 +68,7 @@ test "the copy and the download have the same case" {
 
 test "a long list of targets with one name is tabled in full" {
   tab = open_tab("/")
-  tab.click("Paste a list")
-  tab.type("One target on each line", "Total, 13:00, -40, 350\n".repeat(30))
-  tab.click("Add 30 targets")
+  paste(tab, "Total, 13:00, -40, 350; ".repeat(30))
   tab.click("Technical case")
   hours = part(tab, "Hours by target", "tbody tr > :last-child")
   expect hours.count(it => it == "18 min") == 30 and hours[35] == "94 h 58 min"
@@ -95,8 +91,8 @@ test "the printout is the case alone" {
 }
 
 test "a group has one line, one paragraph and a table of the members that are booked" {
-  tab = open_group("A, 200, -42, 175; D, 62, -62, 110; B, 220, -42, 175")
-  paste(tab, "Lone, 100, -30, 350", "")
+  tab = open_with("A, 200, -42, 175; D, 62, -62, 110; B, 220, -42, 175", group: "Field")
+  paste(tab, "Lone, 100, -30, 350")
   tab.click("Technical case")
   expect part(tab, "Request", "p")[0].contains("in 2 sessions on 3 targets")
   expect part(tab, "Hours by target", "tbody tr > :first-child") == ["Field", "Lone", "Total"]
@@ -114,28 +110,25 @@ test "a group has one line, one paragraph and a table of the members that are bo
     .starts_with("D. It would fit alone, but no calibrator serves it along with A.")
   expect part(tab, "Method", "p").any(it => it.contains("A round is a turn, one or more scans"))
 
-  tab.click("Download")
-  expect tab.downloads()[0]
-    .text()
-    .contains(
-      "\n\nA: J2000 13:20:00.00 -42:00:00.0, 175 µJy at 5σ, 4 min exposure\nB: J2000 14:40:00.00"
-    )
+  expect download(tab, "Download").contains(
+    "\n\nA: J2000 13:20:00.00 -42:00:00.0, 175 µJy at 5σ, 4 min exposure\nB: J2000 14:40:00.00"
+  )
 }
 
 test "a large group is tabled in full" {
-  tab = open_group(samples.grid(198.0, 8, -42.0, 5, 350))
+  tab = open_with(grid(198.0, 8, -42.0, 5, 350), group: "Field")
   tab.click("Technical case")
   expect part(tab, "Targets", "tbody tr > :last-child") == List.filled(40, "1 min")
   expect part(tab, "Hours by target", "tbody tr > :last-child") == ["1 h 45 min", "1 h 45 min"]
 }
 
 test "the case says which calibrators the investigator chose, and why one of hers can't serve" {
-  tab = open_fornax()
-  name_calibrator(tab, "J0334-4008")
-  paste(tab, "A, 200, -42, 110; B, 201, -42, 110; D, 195, -42, 110", "Field")
-  name_calibrator(tab, "J1427-4206")
-  paste(tab, "E, 200, -42, 110", "")
-  paste(tab, "F, 200, -42, 110", "Other")
+  tab = open_with(fornax)
+  enter(tab, "Calibrator", "J0334-4008")
+  paste(tab, "A, 200, -42, 110; B, 201, -42, 110; D, 195, -42, 110", group: "Field")
+  enter(tab, "Calibrator", "J1427-4206")
+  paste(tab, "E, 200, -42, 110")
+  paste(tab, "F, 200, -42, 110", group: "Other")
   tab.click("Technical case")
   notes = part(tab, "Targets", "p")
   expect notes.map(note => note.contains("investigator")) == [true, true, false, false]

@@ -1,8 +1,7 @@
 import test_tabs { BrowserTab, css, open_tab }
 import ../rules/almanac
 import ../rules/position
-import ./target_form { name_calibrator }
-import ./target_list { choose, open_group }
+import ./helpers { choose, enter, open_with }
 
 with test_tabs
 
@@ -41,7 +40,7 @@ test "the chart shows the session's times, and the elevations that the almanac g
 
 test "a session that needs full darkness is drawn within it" {
   tab = open_tab("/")
-  tab.click(css(".target-row strong", text: "Sagittarius A*"))
+  choose(tab, "Sagittarius A*")
   (night, session) = (".day rect.is-full", "rect.session")
   expect number(tab, night, "x") < number(tab, session, "x")
   expect number(tab, session, "x") + number(tab, session, "width")
@@ -64,7 +63,7 @@ test "a session's steps are listed, and the sessions can be paged through" {
 
 test "a target that's too low is drawn under the limit" {
   tab = open_tab("/")
-  tab.click(css(".target-row strong", text: "Whirlpool Galaxy (M51)"))
+  choose(tab, "Whirlpool Galaxy (M51)")
   expect elevations(tab, ".path polyline").all(it => it < 12.3)
   expect elevations(tab, ".path polyline").any(it => it > 12.1)
   expect tab.count(css("rect.session")) == 0
@@ -85,7 +84,7 @@ test "a session's steps can be read without a pointer" {
 }
 
 test "a shared session's steps name each scan's target" {
-  tab = open_group("A, 200, -42, 175; B, 201, -42, 70; C, 202, -42, 175")
+  tab = open_with("A, 200, -42, 175; B, 201, -42, 70; C, 202, -42, 175", group: "Field")
   tab.click(css("summary"))
   expect tab.texts(css(".step-list li")).map(step => step[6..]).filter(it => it[0] != 'T') == [
     "Calibration, 8 min",
@@ -100,7 +99,7 @@ test "a shared session's steps name each scan's target" {
 }
 
 test "a member's chart has its own path, in each of its group's sessions" {
-  tab = open_group("N1, 190, 38, 20; N2, 212, 36, 20")
+  tab = open_with("N1, 190, 38, 20; N2, 212, 36, 20", group: "Field")
   choose(tab, "N2")
   expect tab.is_visible("Session 3 of 5") and tab.count(css(".observed")) == 1
   expect elevations(tab, ".path.is-exposure:not(.observed) polyline").any(it => it > 23.0)
@@ -112,8 +111,8 @@ test "a member's chart has its own path, in each of its group's sessions" {
 // By 2027 each has moved 0.14° south, so it peaks at 59.44° less the declination in its name.
 test "a named calibrator's path is drawn, even if it's too low for there to be a session" {
   (name, peak, sessions) = each(("J1330+3500", 24.44, 1), ("J1330+5000", 9.44, 0))
-  tab = open_group("N, 13:30, 40, 110", group: "")
-  name_calibrator(tab, name)
+  tab = open_with("N, 13:30, 40, 110")
+  enter(tab, "Calibrator", name)
   drawn = elevations(tab, ".path.is-calibration polyline")
   expect drawn.any(it => it > peak - 0.1) and drawn.all(it => it < peak + 0.1)
   expect tab.count(css("rect.session")) == sessions

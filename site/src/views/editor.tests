@@ -1,12 +1,7 @@
 import test_tabs { BrowserTab, css, open_tab }
-import ./target_list { choose, open_group, total }
+import ./helpers { choose, enter, listed, open_with, paste, requested, total }
 
 with test_tabs
-
-fn enter(tab: BrowserTab, field: Str, text: Str) {
-  tab.type(field, text)
-  tab.press("enter")
-}
 
 fn figures(tab: BrowserTab) -> List<Text> { tab.texts(css(".verdict .sum dd")) }
 
@@ -17,7 +12,7 @@ test "half the signal takes four times the exposure, and the total follows" {
   enter(tab, "Faintest signal, µJy", "35")
   expect figures(tab) == ["2 h 13 min", "1 h 40 min", "18 min", "15 min"]
   expect tab.texts(css(".verdict h3")) == ["Fits in 1 session"]
-  expect tab.texts(css(".totals .whole dd")) == ["62 h 38 min"]
+  expect requested(tab) == "62 h 38 min"
 }
 
 test "the significance and the receiver change the exposure" {
@@ -50,7 +45,7 @@ test "a target that's moved out of reach is flagged, and its hours are left out"
   expect tab.value("Declination") == "+70:00:00.0"
   expect tab.texts(css(".verdict p"))
     == ["It never rises over the Karoo. No time is requested for it."]
-  expect tab.texts(css(".totals .whole dd")) == ["60 h 25 min"]
+  expect requested(tab) == "60 h 25 min"
   expect tab.texts(css(".left-out")) == ["2 targets left out"]
 }
 
@@ -85,7 +80,7 @@ test "a number that makes no sense changes nothing, and Escape puts the old one 
 test "an entry that's left half way goes to its own target, and not to the next" {
   tab = open_tab("/")
   tab.type("Faintest signal, µJy", "35")
-  tab.click(css(".target-row strong", text: "Fornax A"))
+  choose(tab, "Fornax A")
   expect tab.texts(css(".target-row small"))[..2] == ["L band · 35 µJy", "UHF band · 20 µJy"]
   expect tab.value("Name") == "Fornax A"
 }
@@ -108,14 +103,14 @@ test "a name stays in its field as it was typed, and a blank one gets a stand-in
   tab = open_tab("/")
   (typed, shown) = each((" NGC 5128 ", "NGC 5128"), (" ", "Unnamed target"))
   tab.type("Name", typed)
-  expect tab.value("Name") == typed and tab.texts(css(".target-row strong"))[0] == shown
+  expect tab.value("Name") == typed and listed(tab)[0] == shown
 }
 
 test "every target can be removed, and brought back" {
   tab = open_tab("/")
   for _ in 0..6 { tab.click("Remove this target") }
   expect tab.is_visible("Where shall we point?")
-  expect tab.texts(css(".totals .sum dd")) == ["0 min", "0 min", "0 min", "0 min"]
+  expect total(tab) == ["0 min", "0 min", "0 min", "0 min"]
   tab.click("Undo")
   expect tab.value("Name") == "Whirlpool Galaxy (M51)"
 }
@@ -138,7 +133,7 @@ test "work goes on when the browser's storage is full" {
 
 test "a flag offers a change that clears it" {
   tab = open_tab("/")
-  tab.click(css(".target-row strong", text: "Sagittarius A*"))
+  choose(tab, "Sagittarius A*")
   tab.type("Receiver", "s_band")
   expect tab.texts(css(".verdict h3")) == ["No calibrator"]
   expect tab.texts(css(".remedies button")) == ["Use the L band"]
@@ -150,11 +145,9 @@ test "a flag offers a change that clears it" {
 test "a target that's crowded out is only offered what fits in the time that's left" {
   tab = open_tab("/")
   tab.click("New")
-  tab.click("Paste a list")
-  tab.type("One target on each line", "First, 13:25, -43, 2\nSecond, 13:25, -43, 2")
-  tab.click("Add 2 targets")
+  paste(tab, "First, 13:25, -43, 2; Second, 13:25, -43, 2")
   tab.type("Season", "autumn")
-  tab.click(css(".target-row strong", text: "Second"))
+  choose(tab, "Second")
   tab.type("Season", "autumn")
   expect tab.texts(css(".verdict h3")) == ["Crowded out"]
   expect tab.count(css(".remedies button")) == 2
@@ -164,17 +157,17 @@ test "a target that's crowded out is only offered what fits in the time that's l
 
 test "a flag's button keeps the target's new name, and may put out the members below it" {
   set_time_limit(120s)
-  tab = open_group("A, 200, -42, 1; B, 201, -42, 3; C, 202, -42, 3")
+  tab = open_with("A, 200, -42, 1; B, 201, -42, 3; C, 202, -42, 3", group: "Field")
   tab.type("Season", "winter")
-  expect tab.texts(css(".target-row .danger")) == ["Too faint"] and total(tab)[0] == "562 h 55 min"
+  expect tab.texts(css(".target-row .danger")) == ["Too faint"] and requested(tab) == "562 h 55 min"
   tab.type("Name", "Deep")
   tab.click("Settle for 2 µJy")
-  expect tab.value("Name") == "Deep" and total(tab)[0] == "634 h 25 min"
+  expect tab.value("Name") == "Deep" and requested(tab) == "634 h 25 min"
   expect tab.texts(css(".target-row .danger")) == List.filled(2, "Too little time together")
   choose(tab, "B")
   expect tab.has_text(css(".verdict p"), "along with Deep")
   tab.click("Undo")
-  expect total(tab)[0] == "562 h 55 min" and tab.texts(css(".target-row strong"))[0] == "Deep"
+  expect requested(tab) == "562 h 55 min" and listed(tab)[0] == "Deep"
 }
 
 test "the most that can be asked for is flagged with its true exposure" {
@@ -197,9 +190,9 @@ test "a target that's only up by day is flagged until daylight is allowed" {
 
 test "a double click on Remove doesn't take the first target too" {
   tab = open_tab("/")
-  tab.click(css(".target-row strong", text: "Tarantula Nebula"))
+  choose(tab, "Tarantula Nebula")
   tab.double_click("Remove this target")
-  expect tab.texts(css(".target-row strong"))[0] == "Centaurus A"
+  expect listed(tab)[0] == "Centaurus A"
 }
 
 type Press = click | double_click | held_enter
@@ -208,8 +201,8 @@ test "however Remove is pressed, just the chosen target goes" {
   set_time_limit(120s)
   (place, press) = (each(0, 3, 5), each(Press.click, Press.double_click, Press.held_enter))
   tab = open_tab("/")
-  var names = tab.texts(css(".target-row strong"))
-  tab.click(css(".target-row strong", text: names.remove(place)))
+  var names = listed(tab)
+  choose(tab, names.remove(place))
   match press {
     :click => tab.click("Remove this target")
     :double_click => tab.double_click("Remove this target")
@@ -221,5 +214,5 @@ test "however Remove is pressed, just the chosen target goes" {
     }
   }
 
-  expect tab.texts(css(".target-row strong")) == names
+  expect listed(tab) == names
 }

@@ -1,6 +1,5 @@
 import test_tabs { BrowserTab, css, open_tab }
-import ./target_form { name_calibrator }
-import ./target_list { choose }
+import ./helpers { choose, enter }
 
 with test_tabs
 
@@ -42,9 +41,9 @@ fn mark(tab: BrowserTab) -> Text { tab.attribute(css(".spotlight .named"), "d") 
 test "the selected target's named calibrator is marked, whether it's booked or flagged" {
   tab = open_tab("/")
   choose(tab, "Fornax A")
-  name_calibrator(tab, "J0334-4008")
+  enter(tab, "Calibrator", "J0334-4008")
   expect mark(tab).starts_with("M440.2,217.6 ") and tab.is_visible("J0334-4008, which you named")
-  name_calibrator(tab, "J0600-1000")
+  enter(tab, "Calibrator", "J0600-1000")
   expect mark(tab).starts_with("M425.4,160.1 ")
   expect tab.texts(css(".verdict h3")) == ["Calibrator too far"]
   choose(tab, "Centaurus A")

@@ -1,43 +1,11 @@
-import test_tabs { BrowserTab, css, open_tab }
-import ../rules/samples
+import test_tabs { css, open_tab }
+import ../rules/samples { field, grid }
+import ./helpers { choose, drag_above, enter, open_with, paste, requested, total }
 
 with test_tabs
 
-pub const field = "A, 200, -42, 110; B, 201, -42, 110; C, 202, -42, 110"
-
-// The lines have semicolons between them.
-pub fn paste(tab: BrowserTab, lines: Str, group: Str) {
-  tab.click("Paste a list")
-  tab.type("One target on each line", lines.replace("; ", "\n"))
-  tab.type(css("dialog input"), group)
-  tab.click(css("dialog button.primary"))
-}
-
-pub fn open_empty() -> BrowserTab {
-  tab = open_tab("/")
-  tab.store(:unsent, "proposal", `{"year":2027}`)
-  tab.reload()
-  tab
-}
-
-// A proposal for 2027 that has just these targets, in one group.
-pub fn open_group(lines: Str, group: Str = "Field") -> BrowserTab {
-  tab = open_empty()
-  paste(tab, lines, group)
-  tab
-}
-
-pub fn choose(tab: BrowserTab, name: Str) { tab.click(css(".target-row strong", text: name)) }
-
-pub fn total(tab: BrowserTab) -> List<Text> { tab.texts(css(".totals .sum dd")) }
-
-fn enter_group(tab: BrowserTab, name: Str) {
-  tab.type("Group", name)
-  tab.press("enter")
-}
-
 test "the list has each member's group and exposure, and the group's time once" {
-  tab = open_group("A, 200, -42, 175; B, 201, -42, 70; C, 202, -42, 175")
+  tab = open_with("A, 200, -42, 175; B, 201, -42, 70; C, 202, -42, 175", group: "Field")
   expect tab.texts(css(".target-row .name")) == ["Field", "Field", "Field"]
   expect tab.texts(css(".target-row .hours"))
     == ["4 min exposure", "25 min exposure", "4 min exposure"]
@@ -51,7 +19,7 @@ test "the list has each member's group and exposure, and the group's time once" 
 }
 
 test "a receiver that's chosen for one member is the group's, in one step of Undo" {
-  tab = open_group(field)
+  tab = open_with(field, group: "Field")
   expect total(tab) == ["58 min", "33 min", "14 min", "11 min"]
   choose(tab, "B")
   tab.type("Receiver", "s_band")
@@ -59,19 +27,20 @@ test "a receiver that's chosen for one member is the group's, in one step of Und
   expect total(tab) == ["1 h 19 min", "42 min", "20 min", "17 min"]
   tab.click("Undo")
   expect tab.texts(css(".target-row small")) == List.filled(3, "L band · 110 µJy")
-  expect total(tab)[0] == "58 min"
+  expect requested(tab) == "58 min"
 }
 
 test "targets that are pasted into a group that's there take its settings" {
-  tab = open_group("A, 200, -42, 110")
+  tab = open_with("A, 200, -42, 110", group: "Field")
   tab.type("Receiver", "s_band")
-  paste(tab, "B, 201, -42, 110; C, 202, -42, 110", " field ")
-  expect total(tab)[0] == "1 h 19 min"
+  paste(tab, "B, 201, -42, 110; C, 202, -42, 110", group: " field ")
+  expect requested(tab) == "1 h 19 min"
 }
 
 test "a member is flagged for want of a shared calibrator, and its button takes it out" {
-  tab = open_group(
-    "W, 202.5, 47.2, 110; A, 200, -42, 110; B, 201, -42, 110; D, 62, -62, 110; C, 202, -42, 110"
+  tab = open_with(
+    "W, 202.5, 47.2, 110; A, 200, -42, 110; B, 201, -42, 110; D, 62, -62, 110; C, 202, -42, 110",
+    group: "Field",
   )
   expect tab.texts(css(".target-row .danger")) == ["Too low", "No shared calibrator"]
   expect tab.texts(css(".target-row .requested")) == ["58 min for the group"]
@@ -79,18 +48,18 @@ test "a member is flagged for want of a shared calibrator, and its button takes 
   expect tab.has_text(css(".verdict p"), "no calibrator serves it along with A and B.")
   tab.click("Take it out of the group")
   expect tab.value("Group") == "" and tab.texts(css(".target-row .hours"))[3] == "28 min"
-  expect total(tab)[0] == "1 h 26 min"
+  expect requested(tab) == "1 h 26 min"
 }
 
 test "a target joins a group once its name is entered, whatever its case" {
   tab = open_tab("/")
-  enter_group(tab, "Lobes")
-  expect total(tab)[0] == "85 h 58 min"
+  enter(tab, "Group", "Lobes")
+  expect requested(tab) == "85 h 58 min"
   choose(tab, "Fornax A")
   for name in ["LOBES", "LOBES 2"] { tab.type("Group", name) }
   tab.press("enter")
-  expect tab.value("Receiver") == "uhf" and total(tab)[0] == "85 h 58 min"
-  enter_group(tab, "LOBES")
+  expect tab.value("Receiver") == "uhf" and requested(tab) == "85 h 58 min"
+  enter(tab, "Group", "LOBES")
   expect tab.value("Receiver") == "l_band" and tab.value("Darkness") == "any_time"
   expect tab.texts(css(".verdict h3")) == ["No calibrator"]
   tab.click("Undo")
@@ -100,10 +69,9 @@ test "a target joins a group once its name is entered, whatever its case" {
 // `stet profile` on this test shows how long each change takes.
 test "a change to one of 200 pointings reaches the total" {
   set_time_limit(120s)
-  tab = open_group(samples.grid(196.0, 20, -42.0, 10, 110))
+  tab = open_with(grid(196.0, 20, -42.0, 10, 110), group: "Field")
   expect total(tab)[1] == "36 h 40 min" and tab.is_visible("Fits in 7 sessions")
-  tab.type("Faintest signal, µJy", "70")
-  tab.press("enter")
+  enter(tab, "Faintest signal, µJy", "70")
   expect total(tab)[1] == "36 h 54 min"
 }
 
@@ -112,12 +80,12 @@ test "a group carries on as its members are removed, from either end" {
     (["D", "B", "A", "W"], ["43 min", "28 min", "0 min", "0 min"]),
     (["W", "A", "B", "D"], ["1 h 11 min", "56 min", "28 min", "0 min"]),
   )
-  tab = open_group("W, 202.5, 47.2, 110; A, 200, -42, 110; B, 201, -42, 110")
-  paste(tab, "D, 62, -62, 110", "Other")
+  tab = open_with("W, 202.5, 47.2, 110; A, 200, -42, 110; B, 201, -42, 110", group: "Field")
+  paste(tab, "D, 62, -62, 110", group: "Other")
   for i, name in order {
     choose(tab, name)
     tab.click("Remove this target")
-    expect total(tab)[0] == totals[i]
+    expect requested(tab) == totals[i]
   }
 
   for _ in order { tab.click("Undo") }
@@ -127,7 +95,7 @@ test "a group carries on as its members are removed, from either end" {
 
 test "a target that's crowded out may be booked once it's dragged above its rival" {
   set_time_limit(120s)
-  tab = open_group("A, 200, -45, 2.2; B, 202, 35, 4", group: "")
+  tab = open_with("A, 200, -45, 2.2; B, 202, 35, 4")
   for name in ["A", "B"] {
     choose(tab, name)
     tab.type("Season", "winter")
@@ -136,6 +104,6 @@ test "a target that's crowded out may be booked once it's dragged above its riva
   expect tab.texts(css(".target-row .hours")) == ["524 h 8 min", "Crowded out"]
   expect tab.has_text(css(".verdict p"), "It needs 127 h 37 min of exposure")
   expect tab.has_text(css(".verdict p"), "leave room for 104 h 26 min")
-  tab.drag(css(".target-row strong", text: "B"), css(".target-row strong", text: "A"))
+  drag_above(tab, "B", "A")
   expect tab.texts(css(".target-row .hours")) == ["160 h 9 min", "524 h 33 min"]
 }

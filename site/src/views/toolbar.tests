@@ -1,38 +1,31 @@
-import test_tabs { BrowserTab, TabStorageArea, css, open_tab }
-import ./target_list { field, open_group }
+import test_tabs { TabStorageArea, css, open_tab }
+import ../rules/samples { field }
+import ./helpers { download, open_saved, open_with, requested, upload }
 
 with test_tabs
-
-pub fn open_text(tab: BrowserTab, text: Str) {
-  tab.add_file("mine.json", "application/json", text.bytes)
-  tab.type(css("input[type=file]"), "mine.json")
-}
-
-fn requested(tab: BrowserTab) -> Text { tab.texts(css(".totals .whole dd"))[0] }
 
 test "a copy that's saved opens again, in another browser" {
   tab = open_tab("/")
   tab.type("Season", "summer")
   tab.type("Slide the faintest signal", "38")
-  tab.click("Save a copy")
+  text = download(tab, "Save a copy")
   other = open_tab("/", browser: "laptop")
-  open_text(other, tab.downloads()[0].text())
+  upload(other, text)
   expect other.value("Season") == "summer" and requested(other) == "60 h 55 min"
 }
 
 test "a file that isn't a proposal, or breaks a limit, changes nothing" {
   target = `{"name":"A","position":{"ra":"1:00","dec":"-20"},"flux":0}`
   tab = open_tab("/")
-  open_text(tab, each("", "[1]", "\{}", `{"year":1999}`, "\{\"year\":2027,\"targets\":[{target}]}"))
+  upload(tab, each("", "[1]", "\{}", `{"year":1999}`, "\{\"year\":2027,\"targets\":[{target}]}"))
   expect tab.has_text(css(".toast"), "That file isn't a proposal")
   expect requested(tab) == "85 h 58 min" and tab.is_disabled("Undo")
 }
 
 test "Open ignores a key that it doesn't know, so a misspelled signal gets the usual one" {
   tab = open_tab("/")
-  tab.click("Save a copy")
-  (before, after) = tab.downloads()[0].text().cut_text(`"flux"`)
-  open_text(tab, before + `"Flux"` + (after else ""))
+  (before, after) = download(tab, "Save a copy").cut_text(`"flux"`)
+  upload(tab, before + `"Flux"` + (after else ""))
   expect tab.texts(css(".target-row small"))[0] == "L band · 25 µJy"
   expect tab.texts(css(".target-row .hours"))[0] == "4 h 9 min" and requested(tab) == "64 h 34 min"
 }
@@ -66,10 +59,10 @@ test "saved text that's damaged gives way to the example" {
 test "someone's own work is only replaced if they agree" {
   tab = open_tab("/")
   tab.type("Slide the faintest signal", "38")
-  if each(true, false) { tab.click("New") } else { open_text(tab, `{"year":2028}`) }
+  if each(true, false) { tab.click("New") } else { upload(tab, `{"year":2028}`) }
   tab.click("Cancel")
   expect requested(tab) == "60 h 55 min"
-  open_text(tab, `{"year":2028}`)
+  upload(tab, `{"year":2028}`)
   tab.click("Replace")
   expect requested(tab) == "0 min"
 }
@@ -83,8 +76,7 @@ test "saved text that can't be read is owned up to, and can be downloaded" {
   )
   tab.reload()
   expect tab.has_text(css("main"), "can't be read")
-  tab.click("Download what was saved")
-  expect tab.downloads()[0].text() == `{"year":"soon","aim":"A week's work"}`
+  expect download(tab, "Download what was saved") == `{"year":"soon","aim":"A week's work"}`
 }
 
 test "however the saved text is damaged, it's still offered after the example has been edited" {
@@ -96,31 +88,27 @@ test "however the saved text is damaged, it's still offered after the example ha
     whole.replace(`"id":2`, `"id":1`)[..],
     whole.replace("2027", "2051")[..],
   )
-  tab = open_tab("/")
-  tab.store(:unsent, "proposal", whole)
-  tab.reload()
+  tab = open_saved(whole)
   expect tab.texts(css("h1")) == ["Mine"] and not tab.is_visible("Download what was saved")
   tab.store(:unsent, "proposal", damaged)
   if each(true, false) { tab.reload() }
   tab.type("Name", "Edited")
-  tab.click("Download what was saved")
-  expect tab.downloads()[0].text() == damaged
+  expect download(tab, "Download what was saved") == damaged
 }
 
 test "a group is saved with the proposal, and a file whose members disagree is refused" {
-  tab = open_group(field)
+  tab = open_with(field, group: "Field")
   tab.reload()
-  tab.click("Save a copy")
-  text = tab.downloads()[0].text()
+  text = download(tab, "Save a copy")
   other = open_tab("/", browser: "laptop")
   (before, after) = text.cut_text("l_band")
-  open_text(other, "{before}s_band{after else ""}")
+  upload(other, "{before}s_band{after else ""}")
   expect other.has_text(
     css(".toast"),
     "members need the same receiver, calibrator, darkness and season",
   )
   expect requested(other) == "85 h 58 min"
-  open_text(other, text)
+  upload(other, text)
   expect requested(other) == "58 min"
 }
 
@@ -139,7 +127,7 @@ test "a copy of the example that was saved before calibrators could be named has
     `
   tab = open_tab("/")
   tab.click("New")
-  open_text(tab, text)
+  upload(tab, text)
   tab.click("Schedule")
   expect requested(tab) == "85 h 58 min" and tab.count(css("tbody tr")) == 13
 }
@@ -151,9 +139,7 @@ test "a group that the browser kept before calibrators could be named has its ol
       {"id":2,"name":"B","position":{"ra":"13:24","dec":"-42"},"flux":110.0,"group":"Field"}
     ]}
     `
-  tab = open_tab("/")
-  tab.store(:unsent, "proposal", text)
-  tab.reload()
+  tab = open_saved(text)
   expect requested(tab) == "43 min"
 }
 
@@ -163,8 +149,6 @@ test "a named calibrator that an earlier version saved is still used" {
       {"id":1,"name":"A","position":{"ra":"03:22:41.70","dec":"-37:12:30.0"},"calibrator":"J0334-4008"}
     ]}
     `
-  tab = open_tab("/")
-  tab.store(:unsent, "proposal", text)
-  tab.reload()
+  tab = open_saved(text)
   expect tab.value("Calibrator") == "J0334-4008" and requested(tab) == "4 h 9 min"
 }

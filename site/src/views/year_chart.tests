@@ -1,5 +1,5 @@
 import test_tabs { css, open_tab }
-import ./target_list { choose, open_group }
+import ./helpers { choose, open_with }
 
 with test_tabs
 
@@ -18,12 +18,12 @@ test "the hours when a target is up are shaded in its season alone, and not if i
   tab = open_tab("/")
   tab.type("Season", "winter")
   expect (tab.attribute(css(".time-up"), "d") else "").starts_with("M256.58,144h")
-  tab.click(css(".target-row strong", text: "Whirlpool Galaxy (M51)"))
+  choose(tab, "Whirlpool Galaxy (M51)")
   expect tab.attribute(css(".time-up"), "d") == ""
 }
 
 test "a group's session is drawn once, and belongs to each member that's booked" {
-  tab = open_group("W, 202.5, 47.2, 110; A, 200, -42, 110; B, 201, -42, 110")
+  tab = open_with("W, 202.5, 47.2, 110; A, 200, -42, 110; B, 201, -42, 110", group: "Field")
   expect tab.count(css(".year .is-exposure rect")) == 0
   choose(tab, "B")
   expect tab.count(css(`.year .is-exposure rect[data-tip^="Field, "]`)) == 1
