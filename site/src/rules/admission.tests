@@ -1,42 +1,19 @@
 import ./almanac
-import ./budget { Budget }
 import ./calibrators
 import ./example
 import ./instrument { Receiver }
 import ./names { without_names }
-import ./plan { Plan }
+import ./outcomes { exposures, only_booking, sum_of, verdicts }
 import ./position { Position }
-import ./samples { Companion, Crowd, centaurus, field, fornax, grid, group_of, naming, plan_of }
+import ./samples {
+  Companion, Crowd, centaurus_line, field, fornax_line, grid, group_of, naming, plan_of, singles,
+}
 import ./session { Session }
-
-fn sum_of(targets: [Target]) -> Text {
-  spent = Budget.of(Plan(targets, 2027).sessions)
-  "{spent.requested} = {spent.exposure} + {spent.calibration} + {spent.turning} in {spent.sessions}"
-}
-
-fn apart(targets: [Target]) -> List<Target> { targets.map(it => Target { ..it, group: "" }) }
-
-fn verdicts(targets: [Target]) -> List<Text> {
-  planned = Plan(targets, 2027)
-  planned.entries.map(entry => match entry.outcome {
-    :booked => (planned.booking_of(entry) else panic("it's booked")).calibrator.name
-    :flagged(problem) => problem.label()
-  })
-}
-
-fn only_booking(targets: [Target]) -> Booking {
-  [only] = Plan(targets, 2027).bookings() else panic("there's one booking")
-  only
-}
-
-fn exposures(booking: Booking) -> List<Int> {
-  List.filled_by(booking.members.size, i => booking.sessions.sum(it => it.exposure_of(i)))
-}
 
 test "three pointings share one session" {
   members = group_of(field)
   expect sum_of(members) == "58 = 33 + 14 + 11 in 1" and verdicts(members)[0] == "J1323-4452"
-  expect sum_of(apart(members)) == "84 = 33 + 30 + 21 in 3"
+  expect sum_of(singles(field)) == "84 = 33 + 30 + 21 in 3"
   expect sum_of(members.map(it => Target { ..it, receiver: :s_band })) == "79 = 42 + 20 + 17 in 1"
 }
 
@@ -83,8 +60,9 @@ test "a member for which there's too little time doesn't stop a later one" {
 }
 
 test "a mosaic pays for setting up once in each session" {
-  small = group_of(grid(198.0, 8, -42.0, 5, 350))
-  expect sum_of(small) == "105 = 40 + 16 + 49 in 1" and sum_of(apart(small)).starts_with("720 =")
+  small = grid(198.0, 8, -42.0, 5, 350)
+  expect sum_of(group_of(small)) == "105 = 40 + 16 + 49 in 1"
+  expect sum_of(singles(small)).starts_with("720 =")
   large = only_booking(group_of(grid(196.0, 20, -42.0, 10, 110)))
   expect exposures(large) == List.filled(200, 11) and large.sessions.size == 7
 }
@@ -112,21 +90,21 @@ test "a group has its first member's place, even if that member is flagged" {
 }
 
 test "a named calibrator is used though it isn't listed, and no other target gets it" {
-  [first, second] = apart(group_of("{fornax}; {fornax}")) else panic("two")
+  [first, second] = singles("{fornax_line}; {fornax_line}") else panic("two")
   targets = naming("J0334-4008", [first]) + [second]
   expect verdicts(targets) == ["J0334-4008", "No calibrator"]
   expect sum_of(targets) == "249 = 196 + 28 + 25 in 1"
 }
 
 test "a named calibrator is used though the page has a nearer one" {
-  alone = apart(group_of(centaurus))
+  alone = singles(centaurus_line)
   expect sum_of(alone) == "28 = 11 + 10 + 7 in 1" and verdicts(alone) == ["J1323-4452"]
   expect sum_of(naming("J1427-4206", alone)) == "30 = 11 + 10 + 9 in 1"
   expect sum_of(naming("J1427-4206", group_of(field))) == "64 = 33 + 14 + 17 in 1"
 }
 
 test "a target that its named calibrator can't serve is flagged, and isn't given another" {
-  alone = apart(group_of(centaurus)).map(it => Target { ..it, receiver: :s_band })
+  alone = singles(centaurus_line).map(it => Target { ..it, receiver: :s_band })
   expect verdicts(naming("J1427-4206", alone)) == ["Calibrator too far"]
   expect verdicts(naming("J1325-4301", alone)) == ["Calibrator too near"]
 
@@ -227,7 +205,7 @@ test "the page's calibrator is judged rightly at each limit, and just beyond it"
     ("A, 10:08, +07:48, 110", Receiver.l_band, "30 = 11 + 10 + 9 in 1", "J1058+0133"),
     ("A, 10:08, +07:48:01, 110", Receiver.l_band, "28 = 11 + 10 + 7 in 1", "J1008+0730"),
   )
-  alone = apart(group_of(line)).map(it => Target { ..it, receiver })
+  alone = singles(line).map(it => Target { ..it, receiver })
   expect verdicts(alone) == [verdict] and sum_of(alone) == sum
 }
 

@@ -1,8 +1,6 @@
 import ./almanac
 import ./position
-import ./samples { Companion, Crowd, Scene, Spot }
-
-const centaurus_a = Target { position: position.at("13:25:27.6", "-43:01:09") }
+import ./samples { Companion, Crowd, Scene, Spot, centaurus_a }
 
 fn booked(target: Target, taken: [Span] = []) -> Booking {
   book(Party(target, 2027), calibrators.nearest(target.position), taken) else panic("it fits")

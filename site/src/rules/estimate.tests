@@ -1,31 +1,30 @@
 import ./almanac
 import ./position
-
-const galactic_centre = Target { position: position.at("17:45:40", "-29:00:28") }
+import ./samples { sgr_a }
 
 fn with_nearest(target: Target) -> List<Opening> {
   openings_for(target, calibrators.nearest(target.position), 2027, [])
 }
 
 test "the best opening is eight hours round a peak at midnight" {
-  best = with_nearest(galactic_centre)[0]
+  best = with_nearest(sgr_a)[0]
   expect best.span == Span { from: best.peak - 240, to: best.peak + 240 }
   expect (best.peak - calendar.noon_before(best.peak) - 720).abs() <= 2
   expect calendar.month_text(best.peak) == "Jun"
 }
 
 test "the weeks when the Sun is close are left out" {
-  found = with_nearest(galactic_centre)
+  found = with_nearest(sgr_a)
   expect 340 <= found.size <= 352
   for opening in found {
     for end in [opening.span.from, opening.span.to] {
-      expect almanac.angle_to_sun(galactic_centre.position, F64(end)) > 10.0
+      expect almanac.angle_to_sun(sgr_a.position, F64(end)) > 10.0
     }
   }
 }
 
 test "a season keeps every opening inside it" {
-  found = with_nearest(Target { ..galactic_centre, season: :spring })
+  found = with_nearest(Target { ..sgr_a, season: :spring })
   expect found.size >= 91
   expect found.all(opening => opening.span.is_within(calendar.Season.spring.of_year(2027)))
 }

@@ -5,38 +5,23 @@ import ./almanac
 import ./budget
 import ./calibrators
 import ./example
+import ./instrument
 import ./names { without_names }
+import ./outcomes { verdict, verdicts }
 import ./position { Position, at }
 import ./samples {
-  Companion, Crowd, PolarDegree, Spot, Wish, choice, group_of, naming, plan_of, proposal_of,
+  Companion, Crowd, PolarDegree, Spot, Wish, choice, naming, plan_of, proposal_of, sgr_a, singles,
 }
 import ./target { Darkness }
-import ./instrument
-
-const centre = Target { position: at("17:45:40", "-29:00:28") }
-
-fn verdicts(targets: [Target]) -> List<Text> {
-  planned = Plan(targets, 2027)
-  planned.entries.map(entry => match entry.outcome {
-    :booked => (planned.booking_of(entry) else panic("it's booked")).calibrator.name
-    :flagged(problem) => problem.label()
-  })
-}
-
-fn verdict(target: Target) -> Text { verdicts([target])[0] }
 
 test "each kind of unreachable target gets its own reason" {
-  expect verdict(centre) == "J1830-3602"
-  expect verdict(Target { ..centre, position: at("13:29:53", "+47:11:43") }) == "Too low"
-  expect verdict(Target { ..centre, position: at("13:30", "+44:20") }) == "Up too briefly"
-  expect verdict(Target { ..centre, receiver: :s_band }) == "No calibrator"
-  expect verdict(Target { ..centre, flux: 0.5 }) == "Too faint"
-  expect verdict(Target {
-    ..centre,
-    position: at("13:30", "+43"),
-    darkness: :full,
-    season: :spring,
-  }) == "Not up in the dark"
+  expect verdict(sgr_a) == "J1830-3602"
+  expect verdict(Target { ..sgr_a, position: at("13:29:53", "+47:11:43") }) == "Too low"
+  expect verdict(Target { ..sgr_a, position: at("13:30", "+44:20") }) == "Up too briefly"
+  expect verdict(Target { ..sgr_a, receiver: :s_band }) == "No calibrator"
+  expect verdict(Target { ..sgr_a, flux: 0.5 }) == "Too faint"
+  expect verdict(Target { ..sgr_a, position: at("13:30", "+43"), darkness: :full, season: :spring })
+    == "Not up in the dark"
 }
 
 // diagnose relies on this, and it would stop being true if a calibrator were added far to the
@@ -45,18 +30,18 @@ test "only darkness can leave a target that has a listed calibrator with no time
   spot: Spot,
 ) {
   place = Position { ra: spot.position().ra, dec: at("0", each("+40", "+44", "+44:12", "-75")).dec }
-  expect verdict(Target { ..centre, position: place, receiver: :uhf, flux: 0.1 })
+  expect verdict(Target { ..sgr_a, position: place, receiver: :uhf, flux: 0.1 })
     != "Not up in the dark"
 }
 
 test "of two targets that want the same nights, the first gets them" {
-  deep = Target { ..centre, flux: 2.2, darkness: :full, season: :winter }
-  expect verdicts([deep, deep, centre]) == ["J1830-3602", "Crowded out", "J1830-3602"]
+  deep = Target { ..sgr_a, flux: 2.2, darkness: :full, season: :winter }
+  expect verdicts([deep, deep, sgr_a]) == ["J1830-3602", "Crowded out", "J1830-3602"]
 }
 
 test "sources at the pole and on the far side of it can be booked" {
-  expect verdict(Target { ..centre, position: at("0", "-90") }) == "J1619-8418"
-  expect verdict(Target { ..centre, position: at("0", "+90") }) == "Too low"
+  expect verdict(Target { ..sgr_a, position: at("0", "-90") }) == "J1619-8418"
+  expect verdict(Target { ..sgr_a, position: at("0", "+90") }) == "Too low"
 }
 
 test "no targets make an empty plan" { expect Plan([], 2027).sessions.is_empty() }
@@ -116,7 +101,7 @@ test "a session doesn't begin before the real calibrator has risen" {
 
 // 3C 273 is the calibrator J1229+0203.
 test "a target isn't its own calibrator" {
-  expect verdict(Target { ..centre, position: at("12:29:06.7", "+02:03:09") }) == "J1256-0547"
+  expect verdict(Target { ..sgr_a, position: at("12:29:06.7", "+02:03:09") }) == "J1256-0547"
 }
 
 test "a target that's one of the calibrators is given another, or is told that there's none" {
@@ -133,7 +118,7 @@ test "a target that's one of the calibrators is given another, or is told that t
 
 test "a named calibrator that isn't up with its target is blamed, and the dark isn't" {
   darkness = each(Darkness.any_time, Darkness.full)
-  northern = Target { ..centre, position: at("13:30", "+43"), darkness }
+  northern = Target { ..sgr_a, position: at("13:30", "+43"), darkness }
 
   // The first never reaches the limit. The second does, but only once the target has sunk.
   name = each("J1330+5000", "J1450+4345")
@@ -188,13 +173,9 @@ test "a name changes no session and no flag" (
   expect after.entries.map(it => it.outcome) == before.entries.map(it => it.outcome)
 }
 
-fn ungrouped(lines: Str, season: calendar.Season) -> List<Target> {
-  group_of(lines, season: season).map(it => Target { ..it, group: "" })
-}
-
 test "a target that never sets is booked in the time that two others leave, by day or night" {
   season = each(calendar.Season.winter, calendar.Season.summer)
-  var targets = ungrouped("A, 04:30, -50, 2; B, 13:00, -45, 2; Pole, 08:30, -85, 2.2", season)
+  var targets = singles("A, 04:30, -50, 2; B, 13:00, -45, 2; Pole, 08:30, -85, 2.2", season: season)
   targets[2].calibrator = choice(each("", "J1619-8418"))
   expect verdicts(targets)[2] == "J1619-8418"
   spent = Plan(targets, 2027).entries.map(entry => budget.Budget.of(entry.sessions()))
@@ -203,12 +184,12 @@ test "a target that never sets is booked in the time that two others leave, by d
 }
 
 test "a target that never sets still gets only one session a day" {
-  expect Plan(ungrouped("Pole, 08:30, -85, 1.8", :winter), 2027).entries[0].outcome
+  expect Plan(singles("Pole, 08:30, -85, 1.8", season: :winter), 2027).entries[0].outcome
     == :flagged(:too_faint(554 * 60 + 38))
 }
 
 test "the page's calibrator can be used on either side of its dip, as a named one can" {
-  blank = ungrouped("P, 07:26:25, -73:53:58, 0.5", :winter)
+  blank = singles("P, 07:26:25, -73:53:58, 0.5", season: :winter)
     .map(it => Target { ..it, receiver: :uhf, darkness: :sun_down })
   targets = each(blank, naming("J0252-7104", blank))
   expect Plan(targets, 2027).entries[0].outcome == :flagged(:too_faint(434 * 60 + 27))
@@ -267,7 +248,7 @@ test "a target that never sets keeps its sessions if nothing breaks up its days"
   set_time_limit(120s)
   proposals = List.filled_by(60, i => {
     target = Target {
-      ..ungrouped("Pole, {i * 7 % 24}:30, -86, {["25", "4", "2"][i % 3]}", :winter)[0],
+      ..singles("Pole, {i * 7 % 24}:30, -86, {["25", "4", "2"][i % 3]}", season: :winter)[0],
       season: calendar.Season.all.get(i % 5),
       darkness: if i % 4 == 0 { :sun_down } else { :any_time },
     }

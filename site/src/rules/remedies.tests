@@ -2,27 +2,25 @@ import ./calendar { Season }
 import ./plan { Plan }
 import ./position { at }
 import ./samples {
-  Companion, Crowd, Naming, Scene, Spot, choice, group_of, just_beyond, naming, plan_of,
-  proposal_of,
+  Companion, Crowd, Naming, Scene, Spot, centaurus_a, choice, group_of, just_beyond, naming,
+  plan_of, proposal_of, sgr_a,
 }
-
-const centre = Target { position: at("17:45:40", "-29:00:28") }
 
 fn labels(target: Target) -> List<Text> { find(target, 2027, []).map(remedy => remedy.label) }
 
 test "only the changes that work are offered" {
-  expect labels(Target { ..centre, receiver: :s_band }) == ["Use the L band"]
+  expect labels(Target { ..sgr_a, receiver: :s_band }) == ["Use the L band"]
 
   // Winter has room for 33,368 minutes, and 2 µJy takes 30,625.
-  expect labels(Target { ..centre, flux: 1.4, season: :winter })
+  expect labels(Target { ..sgr_a, flux: 1.4, season: :winter })
     == ["Use the whole year", "Settle for 2 µJy"]
-  expect labels(Target { ..centre, position: at("13:30", "+43"), darkness: :full, season: :spring })
+  expect labels(Target { ..sgr_a, position: at("13:30", "+43"), darkness: :full, season: :spring })
     == ["Use the whole year", "Allow daylight"]
-  expect labels(Target { ..centre, position: at("13:30", "+50") }).is_empty()
+  expect labels(Target { ..sgr_a, position: at("13:30", "+50") }).is_empty()
 }
 
 test "the page offers to choose just where it has a calibrator that clears the flag" {
-  centaurus = Target { position: at("13:25:27.6", "-43:01:09"), receiver: :s_band }
+  centaurus = Target { ..centaurus_a, receiver: :s_band }
   expect labels(Target { ..centaurus, calibrator: choice("J1427-4206") })
     == ["Let the page choose", "Use the L band"]
   expect labels(Target { ..centaurus, calibrator: choice("J1325-4301") }) == ["Let the page choose"]

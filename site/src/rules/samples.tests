@@ -11,6 +11,9 @@ import ./sky
 import ./target { Darkness, Target }
 import ./typed_targets
 
+pub const sgr_a = Target { position: position.at("17:45:40", "-29:00:28") }
+pub const centaurus_a = Target { position: position.at("13:25:27.6", "-43:01:09") }
+
 // A generated Position is nearly always close to zero, so tests draw one of these in its place.
 pub data Spot { hour: Hour, minute: Sixtieth, degree: Degree, arcminute: Sixtieth }
 
@@ -137,22 +140,28 @@ pub fn Companion.of(self, target: Target) -> Target {
   }
 }
 
+// Lines to paste, with semicolons between them.
 pub const field = "A, 200, -42, 110; B, 201, -42, 110; C, 202, -42, 110"
-pub const fornax = "Fornax A, 03:22:41.7, -37:12:30, 25"
-pub const centaurus = "Centaurus A, 13:25:27.6, -43:01:09, 110"
+pub const fornax_line = "Fornax A, 03:22:41.7, -37:12:30, 25"
+pub const centaurus_line = "Centaurus A, 13:25:27.6, -43:01:09, 110"
 
-// A proposal that has these lines pasted into one group. They have semicolons between them.
-pub fn pasted_group(lines: Str, season: Season? = none) -> Proposal {
+// A proposal for 2027 that has these lines pasted into it.
+pub fn pasted(lines: Str, group: Str = "", season: Season? = none) -> Proposal {
   var proposal = Proposal { year: 2027 }
   for it in typed_targets.read_list(lines.replace("; ", "\n")).targets {
-    proposal.add(NamedTarget { ..it, target: Target { ..it.target, group: "Field", season } })
+    proposal.add(NamedTarget { ..it, target: Target { ..it.target, group, season } })
   }
 
   proposal
 }
 
+// These have no group.
+pub fn singles(lines: Str, season: Season? = none) -> List<Target> {
+  without_names(pasted(lines, season: season).targets)
+}
+
 pub fn group_of(lines: Str, season: Season? = none) -> List<Target> {
-  without_names(pasted_group(lines, season: season).targets)
+  without_names(pasted(lines, group: "Field", season: season).targets)
 }
 
 // A proposal that has these targets added in turn, and calls them T1, T2 and so on.

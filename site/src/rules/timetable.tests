@@ -1,8 +1,8 @@
 import ./almanac
-import ./samples { pasted_group, plan_of }
+import ./samples { pasted, plan_of }
 
 test "a row has just the members that its session scans, and the lowest of those and the calibrator" {
-  proposal = pasted_group("N1, 190, 38, 20; N2, 212, 38, 20")
+  proposal = pasted("N1, 190, 38, 20; N2, 212, 38, 20", group: "Field")
   found = rows(plan_of(proposal), Names(proposal.targets))
   expect found.map(row => row.members)
     == ["N1 120", "N1 120", "N1 67; N2 47", "N2 120", "N2 120", "N2 20"]
@@ -17,7 +17,7 @@ test "a row has just the members that its session scans, and the lowest of those
 }
 
 test "a member that isn't scanned doesn't count toward the lowest elevation" {
-  proposal = pasted_group("High, 200, 25, 15; Low, 200, 38, 350")
+  proposal = pasted("High, 200, 25, 15; Low, 200, 38, 350", group: "Field")
   found = rows(plan_of(proposal), Names(proposal.targets))
   expect found.any(row => not row.members.contains("Low") and row.lowest > 20.0)
   expect found.all(row => not row.members.contains("Low") or row.lowest < 21.5)

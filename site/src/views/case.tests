@@ -1,5 +1,5 @@
 import test_tabs { BrowserTab, css, open_tab }
-import ../rules/samples { fornax, grid }
+import ../rules/samples { fornax_line, grid }
 import ./helpers { download, enter, open_with, paste }
 
 with test_tabs
@@ -123,7 +123,7 @@ test "a large group is tabled in full" {
 }
 
 test "the case says which calibrators the investigator chose, and why one of hers can't serve" {
-  tab = open_with(fornax)
+  tab = open_with(fornax_line)
   enter(tab, "Calibrator", "J0334-4008")
   paste(tab, "A, 200, -42, 110; B, 201, -42, 110; D, 195, -42, 110", group: "Field")
   enter(tab, "Calibrator", "J1427-4206")

@@ -1,5 +1,5 @@
 import test_tabs { BrowserTab, becomes_true, css, open_tab }
-import ../rules/samples { field, fornax }
+import ../rules/samples { field, fornax_line }
 import ./helpers { download, enter, listed, open_with, paste }
 
 with test_tabs
@@ -69,7 +69,7 @@ test "a shared session is one row, under the group's name, and the download has 
 }
 
 test "the schedule and its download have a named calibrator" {
-  tab = open_with(fornax)
+  tab = open_with(fornax_line)
   enter(tab, "Calibrator", " j0334−4008 ")
   tab.click("Schedule")
   expect [2, 6, 11].flat_map(column => cells(tab, column)) == ["Fornax A", "J0334-4008", "249"]

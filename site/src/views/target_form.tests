@@ -1,5 +1,5 @@
 import test_tabs { BrowserTab, css, open_tab }
-import ../rules/samples { centaurus, field, fornax }
+import ../rules/samples { centaurus_line, field, fornax_line }
 import ./helpers { choose, download, enter, listed, open_with, paste, requested, total, upload }
 
 with test_tabs
@@ -12,7 +12,7 @@ fn expect_all_show(tab: BrowserTab, name: Str) {
 }
 
 test "Fornax A is booked once she names a calibrator, which is saved and is for it alone" {
-  tab = open_with(fornax)
+  tab = open_with(fornax_line)
   expect tab.texts(css(".verdict h3")) == ["No calibrator"]
   enter(tab, "Calibrator", " j0334−4008 ")
   expect tab.value("Calibrator") == "J0334-4008" and tab.is_visible("Fits in 1 session")
@@ -24,14 +24,14 @@ test "Fornax A is booked once she names a calibrator, which is saved and is for 
   upload(other, download(tab, "Save a copy"))
   expect other.value("Calibrator") == "J0334-4008" and requested(other) == "4 h 9 min"
 
-  paste(tab, fornax)
+  paste(tab, fornax_line)
   expect tab.texts(css(".target-row .hours")) == ["4 h 9 min", "No calibrator"]
   tab.click("Telescope")
   expect not tab.texts(css(".calibrators li")).has("J0334-4008")
 }
 
 test "a name counts on leaving the field, and one Undo or a blank gives the choice back" {
-  tab = open_with(centaurus)
+  tab = open_with(centaurus_line)
   tab.type("Calibrator", "J1427-4206")
   expect total(tab) == ["28 min", "11 min", "10 min", "7 min"]
   tab.press("tab")
@@ -43,7 +43,7 @@ test "a name counts on leaving the field, and one Undo or a blank gives the choi
 }
 
 test "a named calibrator that's beyond the reach is flagged, and the page offers to choose" {
-  tab = open_with(centaurus)
+  tab = open_with(centaurus_line)
   enter(tab, "Calibrator", "J1427-4206")
   tab.type("Receiver", "s_band")
   expect tab.texts(css(".verdict p")) == [
@@ -55,7 +55,7 @@ test "a named calibrator that's beyond the reach is flagged, and the page offers
 }
 
 test "one that may be the target is flagged, and the page doesn't offer what it hasn't got" {
-  tab = open_with(fornax)
+  tab = open_with(fornax_line)
   enter(tab, "Calibrator", "J0322-3712")
   expect tab.has_text(css(".verdict p"), "J0322-3712, is 0.1° away, and may be the target itself")
   expect tab.count(css(".remedies button")) == 0
@@ -63,7 +63,7 @@ test "one that may be the target is flagged, and the page doesn't offer what it 
 
 test "a bad name is refused by the form and by Open, with a sentence that shows the form" {
   set_time_limit(120s)
-  tab = open_with(centaurus)
+  tab = open_with(centaurus_line)
   enter(tab, "Calibrator", "J1427-4206")
   text = download(tab, "Save a copy")
   bad = each(
