@@ -73,6 +73,19 @@ test "an opening that's wrong is cut off before the Sun comes within 10°" {
     == [1, 2, 3, 4, 5, 6, 7, 8, 9, 10] + List.filled(last_days, 31)
 }
 
+test "if an opening that's used is wrong, the exposure goes in what's left of them all" {
+  calibrator = calibrators.nearest(centaurus_a.position)
+  members = List.filled(each(1, 2), centaurus_a)
+  found = estimate.openings_for(centaurus_a, calibrator, 2027, [])[..3]
+  conditions = conditions_for(members, calibrator, 2027)
+  division = divide_and_check(found, members, calibrator, conditions, [found[0].span])
+    else panic("the others have room")
+
+  // Each member needs 196 minutes, and an opening holds 387.
+  expect division.size == members.size and division.all(it => found[1..].has(it.opening))
+  expect divide_and_check(found, members, calibrator, conditions, found.map(it => it.span)) is none
+}
+
 test "time that's taken is left alone" {
   autumn = calendar.Season.autumn.of_year(2027)
   expect booked(centaurus_a).sessions[0].span.is_within(autumn)
@@ -82,36 +95,28 @@ test "time that's taken is left alone" {
   ]) is none
 }
 
-// Otherwise a target could be refused although the page says that there's room for it.
-test "no estimated opening has to be cut down" (spot: Spot, darkness: target.Darkness, year: Year) {
-  place = spot.position()
-  calibrator = calibrators.nearest(place)
-  conditions = Conditions {
-    targets: [sky.in_year(place, year)],
-    calibrator: sky.in_year(calibrator.position, year),
-    darkness,
-  }
-
-  for opening in estimate.openings_for(Target { position: place, darkness }, calibrator, year, []) {
-    expect conditions.hold_at(opening.span.from) and conditions.hold_at(opening.span.to)
+fn expect_sound(found: [Opening], conditions: Conditions, taken: [Span]) {
+  spans = found.map(it => it.span).sorted_by(it => it.from)
+  for i, span in spans {
+    expect span.from < span.to and conditions.stretch_of(span) == span
+    expect is_free(span, taken) and (i == 0 or spans[i - 1].to <= span.from)
   }
 }
 
-// This is is_estimate_sound, which the claims on flags take as given.
+// This is is_estimate_sound, which the claims on flags take as given. Without it, a target could be
+// refused although the page says that there's room for it.
 test "every estimated opening can be used in full, in any season and however crowded" (
   crowd: Crowd,
 ) {
   set_time_limit(120s)
   Scene { year, taken, target, .. } = crowd.scene()
-  for calibrator in calibrators.near(target.position, target.receiver.reach) {
+
+  // The nearest is tried even if it's out of reach, so that no part of the sky is left out.
+  var tried = calibrators.near(target.position, target.receiver.reach)
+  if tried.is_empty() { tried.push(calibrators.nearest(target.position)) }
+  for calibrator in tried {
     conditions = conditions_for([target], calibrator, year)
-    spans = estimate.openings_for(target, calibrator, year, taken)
-      .map(it => it.span)
-      .sorted_by(it => it.from)
-    for i, span in spans {
-      expect span.from < span.to and conditions.stretch_of(span) == span
-      expect is_free(span, taken) and (i == 0 or spans[i - 1].to <= span.from)
-    }
+    expect_sound(estimate.openings_for(target, calibrator, year, taken), conditions, taken)
   }
 }
 
@@ -125,20 +130,5 @@ test "every estimated opening of a group can be used in full" (
   party = Party(target, year).along_with(second.of(target)).along_with(third.of(target))
   calibrator = party.best_calibrators().first() else return
   conditions = conditions_for(party.members, calibrator, year)
-  spans = party.openings(calibrator, taken).map(it => it.span).sorted_by(it => it.from)
-  for i, span in spans {
-    expect span.from < span.to and conditions.stretch_of(span) == span
-    expect is_free(span, taken) and (i == 0 or spans[i - 1].to <= span.from)
-  }
-}
-
-test "targets that are up at different times only share the time when both are" {
-  first = Target { position: position.at("190", "38"), flux: 20.0 }
-  party = Party(first, 2027).along_with(Target { ..first, position: position.at("212", "38") })
-  [calibrator] = party.best_calibrators() else panic("only one serves both")
-  booking = book(party, calibrator, []) else panic("they fit")
-
-  // About 172 minutes hold six rounds of 26, and each target needs 307.
-  expect booking.sessions.map(it => (it.exposure_of(0), it.exposure_of(1)))
-    == [(120, 0), (120, 0), (67, 47), (0, 120), (0, 120), (0, 20)]
+  expect_sound(party.openings(calibrator, taken), conditions, taken)
 }

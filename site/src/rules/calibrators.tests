@@ -50,7 +50,7 @@ test "a name may have outer spaces, a small j and a typeset minus, and is shown 
   expect shown(edge) == edge
 }
 
-test "any other name, or an impossible position, is refused" {
+test "a name that isn't written as J0334-4008 is, or that has an impossible position, is refused" {
   for name in [
     "3C 286", "J334-4008", "J0334 4008", "J2400-4008", "J0360-4008", "J0334-4060", "J0334-9001",
     "J0334+9100", "B0334-4008", "0334-4008", "J0334-40080", "J 334-4008", "J3.34-4008",

@@ -28,7 +28,7 @@ test "a group's openings are what a look at every minute finds, less the margins
   expect_surveyed_room(scene.group([second, third]), scene.year, scene.taken)
 }
 
-test "so are the openings of a group that names its calibrator" (
+test "with a named calibrator, a group's openings are what a look at every minute finds" (
   crowd: Crowd,
   season: Season,
   naming: Naming,

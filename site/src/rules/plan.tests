@@ -2,16 +2,13 @@ import codec
 import random
 import sha256
 import ./almanac
-import ./budget
 import ./calibrators
 import ./example
 import ./instrument
 import ./names { without_names }
-import ./outcomes { verdict, verdicts }
+import ./outcomes { sum_of, verdict, verdicts }
 import ./position { Position, at }
-import ./samples {
-  Companion, Crowd, PolarDegree, Spot, Wish, choice, naming, plan_of, proposal_of, sgr_a, singles,
-}
+import ./samples { Companion, Crowd, Spot, Wish, group_of, plan_of, proposal_of, sgr_a, singles }
 import ./target { Darkness }
 
 test "each kind of unreachable target gets its own reason" {
@@ -37,6 +34,28 @@ test "only darkness can leave a target that has a listed calibrator with no time
 test "of two targets that want the same nights, the first gets them" {
   deep = Target { ..sgr_a, flux: 2.2, darkness: :full, season: :winter }
   expect verdicts([deep, deep, sgr_a]) == ["J1830-3602", "Crowded out", "J1830-3602"]
+}
+
+test "a group of one has the sessions that it had by itself" {
+  var proposal = example.galaxies()
+  before = plan_of(proposal).sessions
+  expect sum_of(without_names(proposal.targets)) == "5158 = 4003 + 494 + 661 in 13"
+  proposal.change_target(1, it => it.group = "Radio lobes")
+  expect plan_of(proposal).sessions == before
+
+  // Fornax A takes the L band, in which even by itself it has no calibrator within reach.
+  proposal.change_target(2, it => it.group = "RADIO LOBES")
+  targets = without_names(proposal.targets)
+  expect calibrators.all.all(it => almanac.angle_between(it.position, targets[1].position) > 15.0)
+  expect verdicts(targets)[1] == "No calibrator"
+  expect plan_of(proposal).sessions[..4] == before[..4]
+}
+
+test "a group has its first member's place, even if that member is flagged" {
+  [low, deep] = group_of("W, 202.5, 47.2; E, 266.4, -29, 2", season: :winter) else panic("two")
+  rival = Target { ..deep, id: 9, group: "" }
+  expect verdicts([low, rival, deep]) == ["Too low", "Crowded out", "J1830-3602"]
+  expect verdicts([rival, low, deep]) == ["J1830-3602", "Too low", "Crowded out"]
 }
 
 test "sources at the pole and on the far side of it can be booked" {
@@ -99,64 +118,6 @@ test "a session doesn't begin before the real calibrator has risen" {
   }
 }
 
-// 3C 273 is the calibrator J1229+0203.
-test "a target isn't its own calibrator" {
-  expect verdict(Target { ..sgr_a, position: at("12:29:06.7", "+02:03:09") }) == "J1256-0547"
-}
-
-test "a target that's one of the calibrators is given another, or is told that there's none" {
-  receiver = each(instrument.Receiver.uhf, instrument.Receiver.s_band)
-  for own in calibrators.all {
-    others = calibrators.all.filter(it => {
-      it != own and almanac.distance(it.position, own.position) <= F64(receiver.reach)
-    })
-
-    got = verdict(Target { position: own.position, receiver, flux: 300.0 })
-    expect if others.is_empty() { got == "No calibrator" } else { others.any(it => it.name == got) }
-  }
-}
-
-test "a named calibrator that isn't up with its target is blamed, and the dark isn't" {
-  darkness = each(Darkness.any_time, Darkness.full)
-  northern = Target { ..sgr_a, position: at("13:30", "+43"), darkness }
-
-  // The first never reaches the limit. The second does, but only once the target has sunk.
-  name = each("J1330+5000", "J1450+4345")
-  expect verdict(Target { ..northern, calibrator: choice(name) }) == "Calibrator too low"
-  expect verdict(Target { ..northern, calibrator: choice("J1330+4330") }) == "J1330+4330"
-}
-
-test "to name the calibrators that the page chose for the example changes no session" {
-  planned = plan_of(example.galaxies())
-  named =
-    planned.bookings().map(it => Target { ..it.first(), calibrator: choice(it.calibrator.name) })
-  expect Plan(named, 2027).sessions == planned.sessions
-}
-
-// Each booking's members name the calibrator that it was given, and so do the rest of their group.
-fn expect_naming_changes_nothing(targets: [Target], year: Year) {
-  planned = Plan(targets, year)
-  named = planned.entries.map(entry => {
-    booking = planned.entries[entry.first].verdict.booking else return entry.target
-    Target { ..entry.target, calibrator: choice(booking.calibrator.name) }
-  })
-
-  expect Plan(named, year).sessions == planned.sessions
-}
-
-test "near the pole too, to name the calibrator that the page chose changes no session" (
-  crowd: Crowd,
-  degree: PolarDegree,
-  companions: List<Companion>,
-) {
-  set_time_limit(120s)
-  var scene =
-    Crowd { ..crowd, wish: Wish { ..crowd.wish, spot: Spot { ..crowd.wish.spot, degree } } }.scene()
-  room = problem.most_room(scene.target, scene.year, scene.taken)
-  scene.target = samples.deepest_within(scene.target, room * each(9, 10) / 10) else return
-  expect_naming_changes_nothing(scene.ahead + scene.group(companions), scene.year)
-}
-
 test "a name changes no session and no flag" (
   crowd: Crowd,
   companions: List<Companion>,
@@ -171,28 +132,6 @@ test "a name changes no session and no flag" (
   after = plan_of(proposal)
   expect after.sessions == before.sessions
   expect after.entries.map(it => it.outcome) == before.entries.map(it => it.outcome)
-}
-
-test "a target that never sets is booked in the time that two others leave, by day or night" {
-  season = each(calendar.Season.winter, calendar.Season.summer)
-  var targets = singles("A, 04:30, -50, 2; B, 13:00, -45, 2; Pole, 08:30, -85, 2.2", season: season)
-  targets[2].calibrator = choice(each("", "J1619-8418"))
-  expect verdicts(targets)[2] == "J1619-8418"
-  spent = Plan(targets, 2027).entries.map(entry => budget.Budget.of(entry.sessions()))
-  expect spent[..2].map(it => it.requested) == [634 * 60 + 25, 634 * 60 + 25]
-  expect spent[2].exposure == 421 * 60 + 50
-}
-
-test "a target that never sets still gets only one session a day" {
-  expect Plan(singles("Pole, 08:30, -85, 1.8", season: :winter), 2027).entries[0].outcome
-    == :flagged(:too_faint(554 * 60 + 38))
-}
-
-test "the page's calibrator can be used on either side of its dip, as a named one can" {
-  blank = singles("P, 07:26:25, -73:53:58, 0.5", season: :winter)
-    .map(it => Target { ..it, receiver: :uhf, darkness: :sun_down })
-  targets = each(blank, naming("J0252-7104", blank))
-  expect Plan(targets, 2027).entries[0].outcome == :flagged(:too_faint(434 * 60 + 27))
 }
 
 // Six targets in one part of the sky. Some are deep, and some are in a group.

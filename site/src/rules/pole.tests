@@ -1,9 +1,12 @@
 import random
+import ./budget { Budget }
 import ./calendar { Season }
 import ./calibrators { Calibrator }
 import ./estimate { openings_for }
+import ./outcomes { verdicts }
+import ./plan { Plan }
 import ./position
-import ./samples { Hour, PolarDegree, Sixtieth, Spot, choice }
+import ./samples { Hour, PolarDegree, Sixtieth, Spot, choice, naming, singles }
 import ./session { rhythm_for }
 import ./sky
 import ./spans { gaps_between, merged }
@@ -112,4 +115,26 @@ test "whatever time is left, the openings are in it, apart, and about one a day"
       expect span.to - spans[earlier].from >= (later - earlier - 1) * 1436
     }
   }
+}
+
+test "a target that never sets is booked in the time that two others leave, by day or night" {
+  season = each(Season.winter, Season.summer)
+  var targets = singles("A, 04:30, -50, 2; B, 13:00, -45, 2; Pole, 08:30, -85, 2.2", season: season)
+  targets[2].calibrator = choice(each("", "J1619-8418"))
+  expect verdicts(targets)[2] == "J1619-8418"
+  spent = Plan(targets, 2027).entries.map(entry => Budget.of(entry.sessions()))
+  expect spent[..2].map(it => it.requested) == [634 * 60 + 25, 634 * 60 + 25]
+  expect spent[2].exposure == 421 * 60 + 50
+}
+
+test "a target that never sets gets only one session a day" {
+  expect Plan(singles("Pole, 08:30, -85, 1.8", season: :winter), 2027).entries[0].outcome
+    == :flagged(:too_faint(554 * 60 + 38))
+}
+
+test "the page's calibrator can be used on either side of its dip, as a named one can" {
+  blank = singles("P, 07:26:25, -73:53:58, 0.5", season: :winter)
+    .map(it => Target { ..it, receiver: :uhf, darkness: :sun_down })
+  targets = each(blank, naming("J0252-7104", blank))
+  expect Plan(targets, 2027).entries[0].outcome == :flagged(:too_faint(434 * 60 + 27))
 }

@@ -30,7 +30,7 @@ test "the room is what a look at every minute finds, less the margins" (crowd: C
   expect least <= most_room(scene.target, scene.year, scene.taken) <= most
 }
 
-test "so is the room near the pole, where a free time may come at any hour" (
+test "near the pole, the room is what a look at every minute finds, at whatever hour the time is free" (
   crowd: Crowd,
   degree: PolarDegree,
   season: calendar.Season,
@@ -128,7 +128,7 @@ test "a northern target gets the calibrator that it names, or a reason that the 
   }
 }
 
-test "with a named calibrator too, the room is what a look at every minute finds, and can be booked" (
+test "with a named calibrator, the room is what a look at every minute finds, and can be booked" (
   crowd: Crowd,
   naming: Naming,
 ) {

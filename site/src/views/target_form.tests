@@ -30,7 +30,7 @@ test "Fornax A is booked once she names a calibrator, which is saved and is for 
   expect not tab.texts(css(".calibrators li")).has("J0334-4008")
 }
 
-test "a name counts on leaving the field, and one Undo or a blank gives the choice back" {
+test "a calibrator counts on leaving its field, and one Undo or a blank gives the choice back" {
   tab = open_with(centaurus_line)
   tab.type("Calibrator", "J1427-4206")
   expect total(tab) == ["28 min", "11 min", "10 min", "7 min"]
@@ -54,7 +54,7 @@ test "a named calibrator that's beyond the reach is flagged, and the page offers
   expect tab.value("Calibrator") == "" and tab.has_text(css(".verdict p"), "J1323-4452")
 }
 
-test "one that may be the target is flagged, and the page doesn't offer what it hasn't got" {
+test "a named calibrator that may be the target is flagged, with no offer that the page can't keep" {
   tab = open_with(fornax_line)
   enter(tab, "Calibrator", "J0322-3712")
   expect tab.has_text(css(".verdict p"), "J0322-3712, is 0.1° away, and may be the target itself")
