@@ -26,7 +26,7 @@ experimental, and it has been tried only in Chromium. You need Stet, and Node 22
 
 ## A first proposal
 
-The page starts with an example of six galaxies and nebulae. These steps replace it with your own.
+The page starts with an example, which has six targets and is for 2027. These steps replace it.
 
 1. Press **New**.
 2. On the **Technical case** tab, set the Observing year to "March 2027 to February 2028".
@@ -109,8 +109,8 @@ if it's flagged.
 
 - A session has one calibrator, which serves for flux as well as phase. It has to be within the
   receiver's reach of each target, and over 0.3° from each, since a nearer one may be the target itself.
-- If a target's Calibrator field is blank, the page chooses from its list. It takes the nearest that lets
-  the target fit, or for a group, the one whose farthest member is nearest.
+- If a target's Calibrator field is blank, the page chooses from its list. Of those that let the target
+  fit, it takes the nearest. For a group, that goes by the farthest member.
 - You can name a calibrator in that field instead, whether or not it's on the list, and that doesn't add
   it to the list. The sky map marks it, and the technical case says that the investigator chose it. Every
   limit holds for it as for a listed one.
@@ -181,7 +181,7 @@ booked target's sessions hold.
 - Every target is either flagged, or booked as it was asked for. A group is booked once, at its first
   member's place, and with no one but its members.
 - A target that names a calibrator is never booked with another, and one that names none gets one from
-  the page's list. Either way, the calibrator is neither too far nor too near.
+  the page's list. Either way, it's at a distance that [Calibrators](#calibrators) allows.
 - Every scan lies between two visits to the calibrator, and no round's scans and the turns between them
   last longer than the receiver's longest scan. A target that's by itself has a round for each scan.
   A session has no more scans of a target than its minutes there need. Its visits and turns are as long
